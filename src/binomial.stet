@@ -1,0 +1,172 @@
+// Draws how many of n people do something, where each does it with the same chance and n differs
+// from lane to lane.
+//
+// Successes add up, so a draw for 0x7d3 people is a draw for 0x700, plus one for 0xd0, plus one
+// for 3. Each digit in each place has an alias table, which turns one random number into a count
+// with one lookup. Nothing loops on a rejection, so lanes never wait for each other. Nor is there
+// a bell-curve shortcut, which would be wrong for the rare huge gift.
+import ./noise { Keys, Row, lanes }
+
+const digit_bits = 4
+const radix = 1 << digit_bits
+
+// The most random numbers that one draw uses, which is how many digits a u32 has.
+pub const positions_per_draw = 32.ceil_div(digit_bits)
+
+// Chances in a table are whole numbers of 1 / certain, so a random u32 meets them exactly.
+const certain = 1 << 32
+
+// Counts that are this much less likely than the likeliest would round to no chance at all.
+const negligible = 1e-12
+
+type ColumnBits = Int where 0 <= it <= 20
+
+// The tables for one place, end to end in order of digit, with `1 << column_bits` cells in each.
+// A column stands for the count `lowest[digit] + column`. A cell's low bits name its alias, another
+// column, and its high bits say how often its own column is kept.
+type Place { column_bits: ColumnBits, lowest: [u32; radix], cells: List<u32> }
+  where cells.size == radix << column_bits
+
+pub type Binomial { places: List<Place> }
+
+// The chances of `lowest` successes, of one more, and so on. They add up to `certain`.
+data Spread { lowest: Int, weights: List<Int> }
+
+fn spread(people: Int, chance: F64) -> Spread {
+  if chance == 1.0 { return Spread { lowest: people, weights: [certain] } }
+
+  // Going outward from the likeliest count by ratios, nothing underflows however many people.
+  odds = chance / (1.0 - chance)
+  likeliest = (F64(people) * chance).round().to_int() else panic("a chance is from 0 to 1")
+  var heights: List<F64> = [1.0], lowest = likeliest, height = 1.0
+  while lowest > 0 and height > negligible {
+    height *= F64(lowest) / (F64(people - lowest + 1) * odds)
+    heights.push(height)
+    lowest -= 1
+  }
+
+  heights.reverse()
+  var highest = likeliest
+  height = 1.0
+  while highest < people and height > negligible {
+    height *= F64(people - highest) * odds / F64(highest + 1)
+    heights.push(height)
+    highest += 1
+  }
+
+  Spread { lowest, weights: whole_weights(heights) }
+}
+
+// Rounds the running total, and not each height, so that the weights add up to exactly `certain`.
+fn whole_weights(heights: [F64]) -> List<Int> {
+  var total = 0.0
+  for height in heights { total += height }
+
+  var weights = List<Int>(), so_far = 0.0, given = 0
+  for height in heights {
+    so_far += height
+    due = (so_far / total * F64(certain)).round().to_int() else panic("heights are finite")
+    weights.push(due - given)
+    given = due
+  }
+
+  weights
+}
+
+// Walker's alias method, in integers: each column that's short of its share is topped up from one
+// that has too much.
+fn alias_table(weights: [Int], column_bits: ColumnBits) -> List<u32> {
+  width = 1 << column_bits
+  share = certain / width
+  var left = copy weights
+  left.grow_to(width, 0)
+
+  // A column that's exactly full stays its own alias.
+  var cells = List.filled_by(width, column => u32(column))
+  var short = List<Int>(), over = List<Int>()
+  for column, weight in left {
+    if weight < share { short.push(column) } else if weight > share { over.push(column) }
+  }
+
+  while short.pop() is some(column) {
+    donor = over.pop() else panic("the weights fill the columns exactly")
+    cells[column] = u32(left[column] * width + donor)
+    left[donor] -= share - left[column]
+    if left[donor] < share { short.push(donor) } else if left[donor] > share { over.push(donor) }
+  }
+
+  cells
+}
+
+// `unit` is how many people a 1 in this place stands for.
+fn Place.new(unit: Int, chance: F64, most: u32) -> Place {
+  // The top place never sees a digit above that of `most`, so those tables needn't widen it.
+  spreads = List.filled_by(radix, digit => spread(min(digit, most / unit) * unit, chance))
+  var column_bits: ColumnBits = 0
+  while spreads.any(each => each.weights.size > 1 << column_bits) { column_bits += 1 }
+
+  var lowest = [u32(0); radix], cells = List<u32>()
+  for digit, each in spreads {
+    lowest[digit] = u32(each.lowest)
+    cells.append(alias_table(each.weights, column_bits))
+  }
+
+  Place { column_bits, lowest, cells }
+}
+
+// Prepares for draws among up to `most` people.
+pub fn Binomial.new(chance: F64, most: u32) -> Binomial {
+  require 0.0 <= chance <= 1.0
+
+  var places = List<Place>(), unit = 1
+  while unit <= most {
+    places.push(Place(unit, chance, most))
+    unit *= radix
+  }
+
+  Binomial { places }
+}
+
+// One trial's draw, which defines what each lane of `draw_row` gives.
+pub fn Binomial.draw(self, people: u32, key: u64, position: Size) -> u32 {
+  var successes: u32 = 0, rest = Int(people)
+  for at, place in @places {
+    digit = rest % radix
+    rest /= radix
+    width = 1 << place.column_bits
+    random = Int(noise.at(key, position + at))
+    cell = Int(place.cells[digit * width + random % width])
+    column = if random / width < cell / width { random % width } else { cell % width }
+    successes += place.lowest[digit] + u32(column)
+  }
+
+  successes
+}
+
+// No lane may have more people than `new` was told. The caller has to enable gathers.
+pub inline fn Binomial.draw_row(self, people: Row, keys: Keys, position: Size) -> Row {
+  var successes: Row = [0; lanes], rest = people
+  for at, place in @places {
+    // A digit of 0 always draws 0, so skipping the places that no lane reaches changes nothing.
+    var any_left: u32 = 0
+    for k in 0..lanes { any_left |= rest[k] }
+    if any_left == 0 { break }
+
+    random = keys.at(position + at)
+    bits = place.column_bits
+    mask = (u32(1) << bits) - 1
+    var index: Row = [0; lanes], cell: Row = [0; lanes]
+    for k in 0..lanes {
+      index[k] = ((rest[k] & (radix - 1)) << bits) | (random[k] & mask)
+    }
+
+    for k in 0..lanes { cell[k] = place.cells[Int(index[k])] }
+    for k in 0..lanes {
+      chosen = if (random[k] | mask) < (cell[k] & ~mask) { random[k] } else { cell[k] }
+      successes[k] += place.lowest[Int(rest[k] & (radix - 1))] + (chosen & mask)
+      rest[k] >>= digit_bits
+    }
+  }
+
+  successes
+}

@@ -1,0 +1,71 @@
+import arrays
+
+type Permille = Int where 0 <= it <= 1000
+
+// The textbook formula, which shares nothing with `spread`'s ratios.
+fn textbook_chance(people: Int, successes: Int, chance: F64) -> F64 {
+  (n, k) = (F64(people), F64(successes))
+  ways = (n + 1.0).ln_gamma() - (k + 1.0).ln_gamma() - (n - k + 1.0).ln_gamma()
+  (ways + k * chance.ln() + (n - k) * (-chance).log1p()).exp()
+}
+
+// How many of the 2^32 random numbers lead to each column of a digit's table.
+fn Place.weights(self, digit: Int) -> List<Int> {
+  width = 1 << @column_bits
+  var weights = List.filled(width, 0)
+  for column in 0..width {
+    cell = Int(@cells[digit * width + column])
+    weights[column] += cell / width
+    weights[cell % width] += (1 << 32) / width - cell / width
+  }
+
+  weights
+}
+
+test "each table holds the textbook chances, and no count above its people" {
+  chance = each(1e-9, 1e-6, 0.002, 0.03, 0.5, 0.97, 1.0 - 1e-9)
+  unit = each(1, radix, radix * radix)
+  place = Place(unit, chance, u32.max_value())
+  for digit in 0..radix {
+    people = digit * unit
+    for column, weight in place.weights(digit) {
+      count = place.lowest[digit] + column
+      if count > people {
+        expect weight == 0
+      } else {
+        expect (F64(weight) / 2.0.powi(32) - textbook_chance(people, count, chance)).abs() < 4e-10
+      }
+    }
+  }
+}
+
+test "nobody or everybody" (people: u32, key: u64) {
+  expect Binomial(0.0, people).draw(people, key, 0) == 0
+  expect Binomial(1.0, people).draw(people, key, 0) == people
+}
+
+test "a lane draws what its trial draws alone" (people: [u16; lanes], odds: Permille, seed: u64) {
+  binomial = Binomial(F64(odds) / 1000.0, people.max() else 0)
+  row = binomial.draw_row(arrays.map(people, n => u32(n)), Keys(seed, 0), 40)
+  for k in 0..lanes {
+    expect row[k] == binomial.draw(people[k], noise.key(seed, k), 40)
+    expect row[k] <= people[k]
+  }
+}
+
+test "draws have the right mean and variance" {
+  (people, chance) = each((7, 0.5), (2003, 0.03), (2003, 0.0005), (1_234_567, 0.01))
+  binomial = Binomial(chance, u32(people))
+  mean = F64(people) * chance
+  variance = mean * (1.0 - chance)
+  var errors = 0.0, squares = 0.0
+  for trial in 0..10_000 {
+    error = F64(binomial.draw(u32(people), noise.key(3, trial), 0)) - mean
+    errors += error
+    squares += error * error
+  }
+
+  // Both allow about four standard errors.
+  expect (errors / 10_000.0).abs() < 0.04 * variance.sqrt()
+  expect (squares / 10_000.0 / variance - 1.0).abs() < 0.07
+}
