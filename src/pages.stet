@@ -1,0 +1,80 @@
+// A donation page as staff describe it: how many of its visitors give, and how much.
+
+pub type Money = Decimal(2)
+pub type Percent = Decimal(4)
+
+// The upper limits are far beyond any charity's. They let `better` compare pages exactly.
+pub type Amount = Money where 0.01 <= it <= 1_000_000_000, "has to be from 0.01 to 1000000000"
+pub type Rate = Percent where 0 <= it <= 100, "has to be a percentage from 0 to 100"
+type Count = Int where 1 <= it <= 1_000_000_000
+
+// `count` of a page's gifts are of this amount.
+pub data GiftSize { amount: Amount, count: Count }
+
+// A mix of gift sizes, written as in "25:600,50:300,5000:2". Only the counts' proportions matter.
+pub type Gifts { pub readonly sizes: List<GiftSize> }
+  where Count.of(sizes.sum(size => size.count)) is not none
+
+fn GiftSize.read(text: Str) -> GiftSize? {
+  (amount, count) = text.cut(':')
+  GiftSize {
+    amount: try Amount.of(try Money.read(amount.trim())),
+    count: try Count.of(try (try count).trim().to_int()),
+  }
+}
+
+pub Gifts is Shown {
+  fn text(self) -> Text { @sizes.map(size => "{size.amount}:{size.count}").join(",") }
+}
+
+pub Gifts is FromText {
+  misfit = "has to be AMOUNT:COUNT pairs, as in 25:600,50:300,5000:2, with each amount and the total count above 0 and at most a billion"
+
+  fn read(text: Str) -> Gifts? {
+    var sizes = List<GiftSize>()
+    for pair in text.split(',') { sizes.push(try GiftSize.read(pair)) }
+    if Count.of(sizes.sum(size => size.count)) is none { return none }
+    Gifts { sizes }
+  }
+}
+
+pub fn Gifts.count(self) -> Int { @sizes.sum(size => size.count) }
+
+fn Gifts.cents(self) -> i128 { @sizes.sum(size => i128(size.amount.units) * size.count) }
+
+pub fn Gifts.average(self) -> F64 { F64(@cents()) / F64(@count()) / 100.0 }
+
+// The smallest size that at least 99 gifts in 100 don't exceed.
+pub fn Gifts.usual_top(self) -> Amount {
+  var above = @count()
+  most_above = above / 100
+  for size in @sizes.sorted_by(size => size.amount) {
+    above -= size.count
+    if above <= most_above { return size.amount }
+  }
+
+  panic("no gift is above the largest")
+}
+
+pub data Page { rate: Rate, gifts: Gifts }
+
+pub fn Page.giving_chance(self) -> F64 { F64(@rate.units) / 1e6 }
+
+// What a visitor gives on average, with huge gifts counted in full.
+pub fn Page.worth(self) -> F64 { @giving_chance() * @gifts.average() }
+
+pub data Pair { a: Page, b: Page }
+
+pub type Side = a | b
+
+// The page that raises more from a visitor, or none for a tie. Floats could break a true tie.
+pub fn Pair.better(self) -> Side? {
+  a = @a.gifts.cents() * @a.rate.units * @b.gifts.count()
+  b = @b.gifts.cents() * @b.rate.units * @a.gifts.count()
+  if a > b { :a } else if b > a { :b } else { none }
+}
+
+// The donations lost, on average, by showing a visitor the worse page.
+pub fn Pair.gap(self) -> F64 {
+  if @better() is none { 0.0 } else { (@a.worth() - @b.worth()).abs() }
+}

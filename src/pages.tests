@@ -1,0 +1,38 @@
+import ./samples { gifts, page, usual_gifts }
+
+expect gifts("25:3, 7.5 : 1").text() == "25.00:3,7.50:1"
+expect gifts("25:3,7.5:1").average() == 20.625
+
+test "gifts that make no sense are refused" {
+  expect Gifts.read(each("", "25", "25:", ":3", "25:3,", "25:1:1", "x:1", "25:1.5")) is none
+}
+
+test "gifts that are out of range are refused" {
+  expect Gifts.read(each("0:1", "-5:1", "0.001:1", "1000000000.01:1", "5:0", "5:-1")) is none
+  expect Gifts.read("5:1000000000,6:1") is none
+}
+
+test "the usual top leaves out at most one gift in a hundred" {
+  expect gifts(usual_gifts).usual_top() == 250
+  expect gifts("900:1,10:99").usual_top() == 10
+  expect gifts("900:1,10:98").usual_top() == 900
+  expect gifts("10:1").usual_top() == 10
+}
+
+test "the better page raises more money, whichever has more donors" {
+  pair = Pair { a: page(4, "10:1"), b: page(2, "10:99,2010:1") }
+  expect pair.better() == :b
+  expect pair.gap().is_near(0.2, 1e-12)
+  expect Pair { a: pair.b, b: pair.a }.better() == :a
+}
+
+test "different pages can tie exactly" {
+  pair = Pair { a: page(3, "0.1:1"), b: page(1, "0.2:7,0.4:7") }
+  expect pair.better() is none
+  expect pair.gap() == 0.0
+}
+
+test "the largest pages can be compared" {
+  a = page(100, "1000000000:1000000000")
+  expect Pair { a, b: page(100, "1000000000:999999999,999999999.99:1") }.better() == :a
+}
