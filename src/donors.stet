@@ -1,0 +1,51 @@
+// Draws a day's gifts on one page: first how many visitors give, and then, a size at a time, how
+// many of the donors that are left give that much.
+import ./binomial { Binomial, positions_per_draw }
+import ./noise { Keys, Row, lanes }
+import ./pages { Amount, Page }
+
+// `among_rest` draws from the donors who gave none of the earlier sizes.
+pub data Tier { amount: Amount, among_rest: Binomial }
+
+// Donors who are in none of the tiers give `last_amount`.
+pub type Donors {
+  pub readonly giving: Binomial,
+  pub readonly tiers: List<Tier>,
+  pub readonly last_amount: Amount,
+}
+
+pub fn Donors.new(page: Page, most_visitors: u32) -> Donors {
+  // With the commonest first, few donors are left for the later draws, which then have few digits.
+  var sizes = page.gifts.sizes.sorted_by(size => -size.count)
+  last = sizes.pop() else panic("a page has a gift size")
+
+  var tiers = List<Tier>(), rest = page.gifts.count()
+  for size in sizes {
+    among_rest = Binomial(F64(size.count) / F64(rest), most_visitors)
+    tiers.push(Tier { amount: size.amount, among_rest })
+    rest -= size.count
+  }
+
+  Donors { giving: Binomial(page.giving_chance(), most_visitors), tiers, last_amount: last.amount }
+}
+
+// How many positions of random numbers one day on this page takes up.
+pub fn Donors.positions(self) -> Size { (@tiers.size + 1) * positions_per_draw }
+
+// Passes `receive` each size of gift, with how many each lane's visitors gave.
+pub inline fn Donors.give(
+  self,
+  visitors: Row,
+  keys: Keys,
+  position: Size,
+  receive: fn(Amount, Row),
+) {
+  var rest = @giving.draw_row(visitors, keys, position)
+  for at, tier in @tiers {
+    counts = tier.among_rest.draw_row(rest, keys, position + (at + 1) * positions_per_draw)
+    for k in 0..lanes { rest[k] -= counts[k] }
+    receive(tier.amount, counts)
+  }
+
+  receive(@last_amount, rest)
+}

@@ -1,0 +1,31 @@
+import arrays
+import ./samples { page }
+
+test "each visitor gives at most once" (visitors: [u8; lanes], seed: u64, all_give: Bool) {
+  donors = Donors(page(if all_give { 100 } else { 90 }), 255)
+  var gifts = [0; lanes]
+  donors.give(arrays.map(visitors, n => u32(n)), Keys(seed, 0), 0, (_, counts) => {
+    for k in 0..lanes { gifts[k] += counts[k] }
+  })
+
+  for k in 0..lanes {
+    expect gifts[k] <= visitors[k]
+    if all_give { expect gifts[k] == visitors[k] }
+  }
+}
+
+test "each size comes as often as it should, even one gift in 10,000" {
+  donors = Donors(page(4, "50:2999,9000:1,20:7000"), 2500)
+  var by_cents = Map<Int, Int>()
+  for batch in 0..1000 {
+    donors.give([2500; lanes], Keys(1, batch * lanes), 0, (amount, counts) => {
+      for count in counts { by_cents.get_or_insert(amount.units, 0) += count }
+    })
+  }
+
+  // 16,000 days of 2,500 visitors should bring 1.6 million gifts. Allow four standard errors.
+  expect by_cents.size == 3
+  for (cents, due) in [(2000, 1_120_000), (5000, 479_840), (900_000, 160)] {
+    expect ((by_cents.get(cents) else 0) - due).abs() < 4 * due.isqrt()
+  }
+}
