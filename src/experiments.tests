@@ -1,0 +1,89 @@
+import ./pages
+import ./plain
+import ./samples { page }
+
+table Sample | rate: Int | gifts: Str {
+  usual      | 3         | "25:500,50:300,100:150,250:48,5000:2"
+  keen       | 6         | "25:500,50:300,100:150,250:48,5000:2"
+  lopsided   | 30        | "0.01:9,1000000000:1"
+  nobody     | 0         | "10:1"
+  everybody  | 100       | "10:1"
+}
+
+fn Sample.donors(self, visitors: Int) -> Donors {
+  Donors(page(pages.Percent.units(@rate * 10_000), @gifts), u32(visitors))
+}
+
+type FewVisitors = Int where 2 <= it <= 5000
+type FewDays = Int where 1 <= it <= 40
+type LowScore = Int where 0 <= it <= 400
+
+fn expect_plain_outcomes(
+  setup: Setup,
+  a: Donors,
+  b: Donors,
+  rule: Rule,
+  threshold: Score?,
+  first: Size,
+) {
+  outcomes = run(setup, a, b, rule, threshold, first)
+  expect outcomes.size == lanes
+  for k, outcome in outcomes {
+    key = noise.key(setup.seed, first + k)
+    expect outcome == plain.run(setup, rule, threshold, (day, side, visitors) => {
+      plain.drawn_gifts(a, b, key, day, side, visitors)
+    })
+  }
+}
+
+test "each lane ends as a plain run does" (
+  visitors: FewVisitors,
+  days: FewDays,
+  a: Sample,
+  b: Sample,
+  rule: Rule,
+  threshold: LowScore?,
+  seed: u64,
+  first: u32,
+) {
+  setup = Setup { visitors, days, cap: 100, seed }
+  expect_plain_outcomes(setup, a.donors(visitors), b.donors(visitors), rule, threshold, first)
+}
+
+test "every rule matches a plain run when lanes stop on different days" {
+  setup = Setup { visitors: 2001, days: 30, cap: 100, seed: 1 }
+  (a, b) = (Sample.usual.donors(2001), Donors(page(3.6), 2001))
+  for rule in policy.all_rules(true) {
+    expect_plain_outcomes(setup, a, b, rule, 150, 0)
+    stopping_days = Set.of(run(setup, a, b, rule, 150, 0).map(outcome => outcome.days))
+    expect (stopping_days.size > 1) == (rule.looks is not :once)
+  }
+}
+
+test "the longest and busiest experiment matches a plain run" {
+  setup = Setup { visitors: 10_000_000, days: 365, cap: 100, seed: 1 }
+  donors = Sample.everybody.donors(setup.visitors)
+  rule = Rule { looks: :daily, traffic: :shifting, counting: :whole }
+  expect_plain_outcomes(setup, Sample.nobody.donors(setup.visitors), donors, rule, none, 0)
+}
+
+test "a verdict stands when the experiment could have gone on longer" (seed: u64, shifts: Bool) {
+  donors = Sample.usual.donors(500)
+  rule = Rule { looks: :daily, traffic: if shifts { :shifting } else { :even }, counting: :whole }
+  short = run(Setup { visitors: 500, days: 8, cap: 100, seed }, donors, donors, rule, 120, 0)
+  long = run(Setup { visitors: 500, days: 60, cap: 100, seed }, donors, donors, rule, 120, 0)
+  for k, outcome in short {
+    if outcome.winner is not none { expect long[k] == outcome }
+  }
+}
+
+test "a page that clearly raises more wins at the first look" {
+  setup = Setup { visitors: 101, days: 30, cap: 100, seed: 1 }
+  (poor, rich) = (Sample.nobody.donors(101), Sample.everybody.donors(101))
+  rule = Rule { looks: :weekly, traffic: :shifting, counting: :whole }
+  for outcome in run(setup, poor, rich, rule, 300, 0) {
+    expect outcome is Outcome { winner: some(:b), days: 7, seen_a: 357, seen_b: 350, .. }
+  }
+
+  expect run(setup, rich, poor, rule, 300, 0).all(outcome => outcome.winner == :a)
+}

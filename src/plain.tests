@@ -1,0 +1,82 @@
+// One experiment at a time, with no lanes or masks, written from README.md's account of the rules.
+// It calls nothing in policy.stet or experiments.stet. The caller supplies the gifts.
+import ./binomial { positions_per_draw }
+import ./donors { Donors }
+import ./experiments { Outcome, Setup }
+import ./pages { Amount, Side }
+import ./policy { Rule }
+
+// Each size of gift, with how many were given.
+pub type Takings = List<(Amount, Int)>
+
+pub fn run(
+  setup: Setup,
+  rule: Rule,
+  threshold: Int?,
+  give: fn(Int, Side, Int) -> Takings,
+) -> Outcome {
+  var seen = [0, 0], raised = [0.0, 0.0], squares = 0.0, percent_b = 50, peak = 0
+  var winner: Side? = none, day = 0
+  while winner is none and day < setup.days {
+    day += 1
+    to_b = max(setup.visitors * percent_b / 100, 1)
+    for (side, visitors) in [(Side.a, setup.visitors - to_b), (Side.b, to_b)] {
+      seen[Int(side)] += visitors
+      for (amount, count) in give(day, side, visitors) {
+        cents = F64(
+          (if rule.counting is :capped and amount > setup.cap { setup.cap } else { amount }).units
+        )
+        raised[Int(side)] += F64(count) * cents
+        squares += F64(count) * cents * cents
+      }
+    }
+
+    looks_today = match rule.looks {
+      :once => false
+      :weekly => day % 7 == 0
+      :daily | :cautious => true
+    }
+
+    if not looks_today and day < setup.days { continue }
+
+    (seen_a, seen_b, total) = (F64(seen[0]), F64(seen[1]), raised[0] + raised[1])
+    spread = (squares - total * total / (seen_a + seen_b)) * seen_a * seen_b
+    lead = if spread > 0.0 {
+      (raised[1] * seen_a - raised[0] * seen_b) / spread.sqrt()
+    } else {
+      0.0
+    }
+
+    weight = if rule.looks is :cautious { (F64(day) / F64(setup.days)).sqrt() } else { 1.0 }
+    score = (lead.abs() * weight * 100.0).ceil().to_int() else panic("a score is finite")
+    peak = max(peak, score)
+    if threshold is some(bar) and score > bar {
+      winner = if lead > 0.0 { :b } else { :a }
+    }
+
+    if rule.traffic is :shifting {
+      percent_b = (50.5 + 20.0 * lead).floor().to_int_clamped(10, 90)
+    }
+  }
+
+  Outcome { winner, days: u32(day), seen_a: u32(seen[0]), seen_b: u32(seen[1]), peak }
+}
+
+// The gifts that the trial with this key gets on this day, one draw at a time.
+pub fn drawn_gifts(a: Donors, b: Donors, key: u64, day: Int, side: Side, visitors: Int) -> Takings {
+  var draw = (day - 1) * (a.tiers.size + b.tiers.size + 2)
+  if side is :b { draw += a.tiers.size + 1 }
+
+  donors = if side is :a { a } else { b }
+  var rest = donors.giving.draw(u32(visitors), key, draw * positions_per_draw)
+  var takings: Takings = []
+  for tier in donors.tiers {
+    draw += 1
+    count = tier.among_rest.draw(rest, key, draw * positions_per_draw)
+    takings.push((tier.amount, Int(count)))
+    rest -= count
+  }
+
+  takings.push((donors.last_amount, Int(rest)))
+  takings
+}
