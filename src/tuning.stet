@@ -1,0 +1,57 @@
+// Chooses a rule's threshold, and judges a count of false winners against the limit.
+import ./experiments { Score }
+import ./pages { Percent }
+
+// The upper limit keeps totals over all trials within 64 bits.
+pub type Trials = Int where 1 <= it <= 10_000_000
+pub type Limit = Percent where 0 < it < 100, "has to be a percentage above 0 and below 100"
+
+// A Percent's units are millionths.
+const million = 1_000_000
+
+// The most false winners that are still under the limit by this many standard errors. It's
+// negative if there are too few trials for even none to be.
+fn most_false_winners(trials: Trials, limit: Limit, standard_errors: u8) -> Int {
+  claim result * million < trials * limit.units
+
+  standard_error = (trials * limit.units * (million - limit.units)).isqrt()
+  (trials * limit.units - standard_errors * standard_error - 1).floor_div(million)
+}
+
+// A count that's only just under the limit may be luck, so the check asks for two standard errors.
+pub fn passes_check(false_winners: Size, trials: Trials, limit: Limit) -> Bool {
+  claim if result { false_winners * million < trials * limit.units }
+
+  false_winners <= most_false_winners(trials, limit, 2)
+}
+
+// A rule that was tuned to the check's own mark would fail it half the time. Three more standard
+// errors cover the luck of both sets of trials, for about 98 rules in 100.
+pub fn tuning_allowance(trials: Trials, limit: Limit) -> Size {
+  max(most_false_winners(trials, limit, 5), 0)
+}
+
+// How many of these trials would have crowned a winner. Traffic never depends on the threshold, so
+// one run to the last day, which finds a trial's peak score, answers that for every threshold.
+pub fn crowned(peaks: [Score], threshold: Int) -> Size { peaks.count(peak => peak > threshold) }
+
+// The lowest threshold that crowns no more than `allowed` of these trials.
+pub fn lowest_threshold(peaks: [Score], allowed: Size) -> Score {
+  claim peaks.count(peak => peak > result) <= allowed
+  claim result == 0 or peaks.count(peak => peak > result - 1) > allowed
+
+  var low: Score = 0, high: Score = peaks.max() else 0
+  while low < high {
+    middle = (low + high) / 2
+    if crowned(peaks, middle) <= allowed { high = middle } else { low = middle + 1 }
+  }
+
+  low
+}
+
+// The threshold that a significance calculator would use, which is 1.96 for a limit of 5%.
+pub fn textbook_threshold(limit: Limit) -> Score {
+  var score: Score = 0
+  while (F64(score) / 100.0 / 2.0.sqrt()).erfc() * F64(million) > F64(limit.units) { score += 1 }
+  score
+}
