@@ -1,0 +1,83 @@
+import random
+import ./noise
+import ./pages { Page }
+import ./plain
+import ./samples { page }
+
+type FewTrials = Int where 1 <= it <= 70
+type LowScore = Int where 0 <= it <= 300
+
+const small = Setup { visitors: 301, days: 10, cap: 250, seed: 1 }
+
+test "a tally adds up plain runs" (
+  trials: FewTrials,
+  rule: Rule,
+  threshold: LowScore,
+  purpose: Purpose,
+) {
+  (a, b) = (Donors(page(5), 301), Donors(page(6), 301))
+  outcomes = List.filled_by(trials, index => {
+    key = noise.key(small.seed, trial_number(purpose, index))
+    plain.run(small, rule, threshold, (day, side, visitors) => {
+      plain.drawn_gifts(a, b, key, day, side, visitors)
+    })
+  })
+
+  tally = Stage { setup: small, a, b, trials }.tally(rule, threshold, purpose)
+  expect tally.seen_a + tally.seen_b == 301 * tally.days
+  expect tally == Tally {
+    a_wins: outcomes.count(each => each.winner == :a),
+    b_wins: outcomes.count(each => each.winner == :b),
+    days: outcomes.sum(each => Int(each.days)),
+    days_to_crown_b: outcomes.filter(each => each.winner == :b).sum(each => Int(each.days)),
+    seen_a: outcomes.sum(each => Int(each.seen_a)),
+    seen_b: outcomes.sum(each => Int(each.seen_b)),
+  }
+}
+
+test "peaks foretell which trials a threshold stops" (
+  trials: FewTrials,
+  rule: Rule,
+  threshold: LowScore,
+) {
+  donors = Donors(page(5), 301)
+  stage = Stage { setup: small, a: donors, b: donors, trials }
+  expect tuning.crowned(stage.peaks(rule), threshold)
+    == stage.tally(rule, threshold, :tuning).winners()
+}
+
+// Asks every visitor in turn, with the library's random numbers and none of our tables.
+fn gifts_one_by_one(edit rng: random.Rng, shown: Page, visitors: Int) -> plain.Takings {
+  weights = shown.gifts.sizes.map(size => F64(size.count))
+  var takings: plain.Takings = []
+  for _ in 0..visitors {
+    if rng.below(1_000_000) < shown.rate.units {
+      takings.push(
+        (shown.gifts.sizes[rng.weighted(weights) else panic("counts are above 0")].amount, 1)
+      )
+    }
+  }
+
+  takings
+}
+
+test "lanes agree with a simulation of each visitor" {
+  setup = Setup { visitors: 100, days: 10, cap: 50, seed: 1 }
+  (page_a, page_b) = (page(10, "20:70,50:28,900:2"), page(14, "20:70,50:28,900:2"))
+  rule = Rule { looks: :daily, traffic: :shifting, counting: each(:whole, :capped) }
+  var rng = random.new(1), slow = Tally {}
+  for _ in 0..2000 {
+    slow.add(Tally.of(plain.run(setup, rule, 180, (_, side, visitors) => {
+      gifts_one_by_one(edit rng, if side is :a { page_a } else { page_b }, visitors)
+    })))
+  }
+
+  (a, b) = (Donors(page_a, 100), Donors(page_b, 100))
+  fast = Stage { setup, a, b, trials: 2000 }.tally(rule, 180, :comparing)
+
+  // Each allows about four standard errors of the difference.
+  expect (fast.b_wins - slow.b_wins).abs() < 125
+  expect (fast.a_wins - slow.a_wins).abs() < 50
+  expect (fast.days - slow.days).abs() < 900
+  expect (fast.seen_b - slow.seen_b).abs() < 60_000
+}
