@@ -1,0 +1,107 @@
+// Tunes each rule, checks it on fresh trials, tries it on the staff's pages, and recommends one.
+import ./donors { Donors }
+import ./experiments { Score, Setup }
+import ./pages { Pair, Side }
+import ./policy { Rule }
+import ./trials { Stage, Tally }
+import ./tuning { Limit, Trials }
+
+// How many days the campaign lasts, counting the experiment. A century's visitors, over the most
+// trials, still fit in 64 bits.
+pub type Horizon = Int where 1 <= it <= 36_500
+
+pub data Plan { pages: Pair, setup: Setup, horizon: Horizon, trials: Trials, limit: Limit }
+  where setup.days <= horizon
+
+// How a rule did on the staff's pages, summed over the trials. A visitor is misdirected if they see
+// the worse page.
+pub data Performance {
+  right_winners: Size,
+  wrong_winners: Size,
+  days: Size,
+  misdirected_while_learning: Int,
+  misdirected_in_all: Int,
+}
+
+// The two counts of false winners are on identical pages: with the textbook's threshold on the
+// tuning trials, and with the tuned one on the checking trials.
+pub data Finding {
+  rule: Rule,
+  threshold: Score,
+  untuned_false_winners: Size,
+  false_winners: Size,
+  performance: Performance,
+}
+
+// After an experiment, everyone sees its winner. With no winner they see A, the current page.
+fn performance(tally: Tally, better: Side?, plan: Plan) -> Performance {
+  later_days = plan.horizon * plan.trials - tally.days
+  later_days_on_b = plan.horizon * tally.b_wins - tally.days_to_crown_b
+  (right_winners, misdirected, later_days_on_worse) = match better {
+    some(:a) => (tally.a_wins, tally.seen_b, later_days_on_b)
+    some(:b) => (tally.b_wins, tally.seen_a, later_days - later_days_on_b)
+    none => (0, 0, 0)
+  }
+
+  Performance {
+    right_winners,
+    wrong_winners: tally.winners() - right_winners,
+    days: tally.days,
+    misdirected_while_learning: misdirected,
+    misdirected_in_all: misdirected + later_days_on_worse * plan.setup.visitors,
+  }
+}
+
+pub fn assess_rules(plan: Plan) -> List<Finding> {
+  a = Donors(plan.pages.a, u32(plan.setup.visitors))
+  b = Donors(plan.pages.b, u32(plan.setup.visitors))
+  twins = Stage { setup: plan.setup, a, b: a, trials: plan.trials }
+  rivals = Stage { setup: plan.setup, a, b, trials: plan.trials }
+
+  // Where the cap trims no gift, a capped rule would only repeat its uncapped twin.
+  sizes = plan.pages.a.gifts.sizes + plan.pages.b.gifts.sizes
+  policy.all_rules(sizes.any(size => size.amount > plan.setup.cap)).map(rule => {
+    peaks = twins.peaks(rule)
+    threshold = tuning.lowest_threshold(peaks, tuning.tuning_allowance(plan.trials, plan.limit))
+    Finding {
+      rule,
+      threshold,
+      untuned_false_winners: tuning.crowned(peaks, tuning.textbook_threshold(plan.limit)),
+      false_winners: twins.tally(rule, threshold, :checking).winners(),
+      performance: performance(
+        rivals.tally(rule, threshold, :comparing),
+        plan.pages.better(),
+        plan,
+      ),
+    }
+  })
+}
+
+// Identical pages can't show every way to be wrong. A capped rule may keep crowning a page that has
+// more donors but raises less, so wrong winners on the staff's own pages are held to the limit too.
+pub fn Finding.is_safe(self, trials: Trials, limit: Limit) -> Bool {
+  tuning.passes_check(@false_winners, trials, limit)
+    and @performance.wrong_winners < (trials * limit.units).ceil_div(1_000_000)
+}
+
+// The safe rule that loses the least over the campaign, and of those the quickest.
+pub fn recommend(findings: [Finding], trials: Trials, limit: Limit) -> Finding? {
+  claim (result is none) == findings.all(finding => not finding.is_safe(trials, limit))
+  claim if result is some(best) {
+    findings.has(best)
+      and best.false_winners * 1_000_000 < trials * limit.units
+      and best.performance.wrong_winners * 1_000_000 < trials * limit.units
+  }
+
+  claim if result is some(best) {
+    every other in findings {
+      if other.is_safe(trials, limit) {
+        best.performance.misdirected_in_all <= other.performance.misdirected_in_all
+      }
+    }
+  }
+
+  findings
+    .filter(finding => finding.is_safe(trials, limit))
+    .min_by(finding => (finding.performance.misdirected_in_all, finding.performance.days))
+}

@@ -1,0 +1,82 @@
+import ./pages { Page }
+import ./samples { page }
+
+fn small_plan(a: Page, b: Page, trials: Trials = 1000) -> Plan {
+  setup = Setup { visitors: 200, days: 8, cap: 250, seed: 1 }
+  Plan { pages: Pair { a, b }, setup, horizon: 100, trials, limit: 10 }
+}
+
+test "losses count the worse page's visitors, during the experiment and after it" {
+  // A wins on day 2, B wins on day 3, and the third trial ends on day 8 with no winner.
+  tally = Tally { a_wins: 1, b_wins: 1, days: 13, days_to_crown_b: 3, seen_a: 1500, seen_b: 1100 }
+  plan = small_plan(page(1), page(1), trials: 3)
+  expect performance(tally, :b, plan) == Performance {
+    right_winners: 1,
+    wrong_winners: 1,
+    days: 13,
+    misdirected_while_learning: 1500,
+    misdirected_in_all: 1500 + (98 + 92) * 200,
+  }
+
+  expect performance(tally, :a, plan).misdirected_while_learning == 1100
+  expect performance(tally, :a, plan).misdirected_in_all == 1100 + 97 * 200
+  expect performance(tally, none, plan)
+    is Performance { right_winners: 0, wrong_winners: 2, misdirected_in_all: 0, .. }
+}
+
+fn finding(false_winners: Size, wrong_winners: Size, lost: Int, days: Size = 9) -> Finding {
+  Finding {
+    rule: Rule { looks: :daily, traffic: :even, counting: :whole },
+    threshold: 200,
+    untuned_false_winners: 0,
+    false_winners,
+    performance: Performance {
+      right_winners: 0,
+      wrong_winners,
+      days,
+      misdirected_while_learning: 0,
+      misdirected_in_all: lost,
+    },
+  }
+}
+
+test "the richest rule is passed over if it's unsafe" {
+  unsafe = each(finding(50, 0, 1), finding(45, 0, 1), finding(0, 50, 1))
+  expect recommend([unsafe, finding(30, 0, 7), finding(36, 49, 5)], 1000, 5) == finding(36, 49, 5)
+  expect recommend([unsafe], 1000, 5) is none
+}
+
+expect recommend([], 1000, 5) is none
+expect recommend([finding(0, 0, 0, 9), finding(0, 0, 0, 8)], 1000, 5) == finding(0, 0, 0, 8)
+
+test "a threshold is tuned on one set of page A's trials, and checked on another" {
+  plan = small_plan(page(8, "10:3,40:1"), page(12, "10:3,40:1"))
+  a = Donors(plan.pages.a, 200)
+  twins = Stage { setup: plan.setup, a, b: a, trials: 1000 }
+  findings = assess_rules(plan)
+  expect findings.size == 7
+
+  // 10% of 1,000 trials, less five standard errors of 9.5, is 52.
+  for found in findings {
+    expect twins.tally(found.rule, found.threshold, :tuning).winners() <= 52
+    expect twins.tally(found.rule, found.threshold - 1, :tuning).winners() > 52
+    expect found.false_winners == twins.tally(found.rule, found.threshold, :checking).winners()
+  }
+
+  expect findings.any(found => {
+    found.false_winners != twins.tally(found.rule, found.threshold, :tuning).winners()
+  })
+}
+
+test "a capped rule that crowns the poorer page isn't recommended" {
+  // B has twice the donors, but A's huge gifts make it worth more.
+  plan = small_plan(page(10, "10:999,50000:1"), page(20, "10:1"), trials: 400)
+  findings = assess_rules(Plan { ..plan, setup: Setup { ..plan.setup, cap: 10 } })
+  expect findings.size == 14
+  for found in findings {
+    if found.rule.counting is :capped {
+      expect tuning.passes_check(found.false_winners, 400, 10)
+      expect not found.is_safe(400, 10)
+    }
+  }
+}
