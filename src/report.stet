@@ -1,0 +1,154 @@
+// Words a study's findings for the staff.
+import unicode { Align }
+import ./experiments { Score }
+import ./pages { Page, Percent }
+import ./policy { Rule }
+import ./study { Finding, Plan }
+import ./tuning
+
+fn percent(rate: Percent) -> Text { "{rate.text().without_trailing_zeros()}%" }
+
+fn share_of_trials(count: Size, plan: Plan) -> Text {
+  "{(100.0 * F64(count) / F64(plan.trials)).to_fixed(2)}%"
+}
+
+fn average_days(finding: Finding, plan: Plan) -> Text {
+  (F64(finding.performance.days) / F64(plan.trials)).to_fixed(1)
+}
+
+fn average_loss(misdirected: Int, plan: Plan) -> Text {
+  (F64(misdirected) / F64(plan.trials) * plan.pages.gap()).to_fixed(0).with_commas()
+}
+
+fn standard_errors(score: Score) -> Text { "{score / 100}.{(score % 100).zero_pad(2)}" }
+
+fn page_line(name: Str, page: Page) -> Text {
+  gift = page.gifts.average().to_fixed(2).with_commas()
+  worth = page.worth().to_fixed(4).with_commas()
+  "Page {name}: {percent(page.rate)} give, {gift} on average, which is {worth} a visitor."
+}
+
+fn introduction(plan: Plan) -> List<Text> {
+  [
+    page_line("A", plan.pages.a),
+    page_line("B", plan.pages.b),
+    match plan.pages.better() {
+      some(:a) => "Page A raises more."
+      some(:b) => "Page B raises more."
+      none => "The pages raise the same, so any winner is wrong."
+    },
+    "{plan.setup.visitors.with_commas()} visitors a day, for up to {plan.setup.days.with_noun("day", "days")} of a {plan.horizon}-day campaign.",
+    "Trials per rule: {plan.trials.with_commas()} to tune it, and as many again to check it and to compare it.",
+  ]
+}
+
+const headings: List<List<Text>> = [
+  ["", "", "", "", "False if", "False", "Right", "Wrong", "", "Lost while", "Lost"],
+  [
+    "Looks", "Traffic", "Gifts", "Threshold", "untuned", "winners", "winners", "winners", "Days",
+    "learning", "in all",
+  ],
+]
+
+fn row(finding: Finding, plan: Plan, is_best: Bool) -> List<Text> {
+  performance = finding.performance
+  var cells: List<Text> = [
+    finding.rule.looks.name,
+    finding.rule.traffic.name,
+    finding.rule.counting.name,
+    standard_errors(finding.threshold),
+    share_of_trials(finding.untuned_false_winners, plan),
+    share_of_trials(finding.false_winners, plan),
+    share_of_trials(performance.right_winners, plan),
+    share_of_trials(performance.wrong_winners, plan),
+    average_days(finding, plan),
+    average_loss(performance.misdirected_while_learning, plan),
+    average_loss(performance.misdirected_in_all, plan),
+  ]
+
+  if is_best { cells.push("best") }
+  if not finding.is_safe(plan.trials, plan.limit) { cells.push("unsafe") }
+  cells
+}
+
+fn comparison(findings: [Finding], best: Finding?, plan: Plan) -> Text {
+  ranked = findings.sorted_by(each => (each.performance.misdirected_in_all, each.performance.days))
+  var alignments = List.filled(3, Align.left)
+  alignments.grow_by(8, :right)
+  unicode.format_table(headings + ranked.map(each => row(each, plan, each == best)), alignments)
+}
+
+fn key(plan: Plan) -> List<Text> {
+  textbook = standard_errors(tuning.textbook_threshold(plan.limit))
+  [
+    "False winners are on identical pages, where the limit is {percent(plan.limit)}. Untuned means a threshold of {textbook}.",
+    "The later columns are on your pages. Losses are against showing the better page all along.",
+  ]
+}
+
+fn instructions(rule: Rule, threshold: Score, plan: Plan) -> List<Text> {
+  last_day = plan.setup.days
+  var steps = List<Text>()
+  steps.push(match rule.looks {
+    :once => "Don't look at the results until day {last_day} is over."
+    :weekly => "Look at the results after every seventh day, and after day {last_day}."
+    :daily | :cautious => "Look at the results after each day."
+  })
+
+  steps.push("Work out B's lead over A in money per visitor, in standard errors.")
+  if rule.counting is :capped {
+    steps.push("In that sum, count any larger gift as {plan.setup.cap.text().with_commas()}.")
+  }
+
+  bar = standard_errors(threshold)
+  steps.push(
+    if rule.looks is :cautious {
+      "Crown a page as soon as it leads by more than {bar} x sqrt({last_day} / days so far)."
+    } else {
+      "Crown a page if it leads by more than {bar}."
+    }
+  )
+
+  steps.push(match rule.traffic {
+    :even => "Split visitors evenly throughout."
+    :shifting =>
+      "Start with an even split. After a look, give B (50 + 20 x its lead)%, from 10% to 90%."
+  })
+
+  steps.push("If there's no winner after day {last_day}, keep page A.")
+  steps
+}
+
+fn advice(best: Finding, plan: Plan) -> List<Text> {
+  rule = best.rule
+  var lines: List<Text> = [
+    "Recommended: {rule.looks.name}, {rule.traffic.name}, {rule.counting.name}.",
+  ]
+  for step in instructions(rule, best.threshold, plan) { lines.push("- {step}") }
+  if plan.pages.better() is not none and best.performance.right_winners * 2 < plan.trials {
+    lines.push(
+      "Even this rule usually fails to crown the better page. More days or visitors would help."
+    )
+  }
+
+  lines
+}
+
+fn no_advice(plan: Plan) -> List<Text> {
+  [
+    "No rule is recommended, since none was shown to stay under the {percent(plan.limit)} limit.",
+    "If false winners are under it or near it, try more --trials. If wrong winners are over it, try more --days.",
+  ]
+}
+
+pub fn text(plan: Plan, findings: [Finding]) -> Text {
+  best = study.recommend(findings, plan.trials, plan.limit)
+  paragraphs: List<Text> = [
+    introduction(plan).join("\n"),
+    comparison(findings, best, plan).trim_end(),
+    key(plan).join("\n"),
+    (if best is some(finding) { advice(finding, plan) } else { no_advice(plan) }).join("\n"),
+  ]
+
+  paragraphs.join("\n\n") + "\n"
+}

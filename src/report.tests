@@ -1,0 +1,81 @@
+import ./experiments { Setup }
+import ./pages { Pair }
+import ./samples { page }
+import ./study { Performance }
+
+// Page B is worth 0.50 more a visitor.
+fn sample_plan() -> Plan {
+  Plan {
+    pages: Pair { a: page(2.5, "100:1"), b: page(0.3, "1000:1") },
+    setup: Setup { visitors: 2000, days: 28, cap: 100, seed: 1 },
+    horizon: 365,
+    trials: 1000,
+    limit: 5,
+  }
+}
+
+fn finding(rule: Rule, false_winners: Size, right_winners: Size, lost: Int) -> Finding {
+  Finding {
+    rule,
+    threshold: 205,
+    untuned_false_winners: 251,
+    false_winners,
+    performance: Performance {
+      right_winners,
+      wrong_winners: 2,
+      days: 12_340,
+      misdirected_while_learning: 5_000_000,
+      misdirected_in_all: lost * 2000,
+    },
+  }
+}
+
+const bold = Rule { looks: :cautious, traffic: :shifting, counting: :capped }
+const patient = Rule { looks: :once, traffic: :even, counting: :whole }
+const weekly = Rule { looks: :weekly, traffic: :even, counting: :whole }
+
+test "a whole report" {
+  findings = [
+    finding(patient, 20, 700, 40_000),
+    finding(bold, 30, 900, 9000),
+    finding(weekly, 60, 950, 3000),
+  ]
+  expect text(sample_plan(), findings) == """
+    Page A: 2.5% give, 100.00 on average, which is 2.5000 a visitor.
+    Page B: 0.3% give, 1,000.00 on average, which is 3.0000 a visitor.
+    Page B raises more.
+    2,000 visitors a day, for up to 28 days of a 365-day campaign.
+    Trials per rule: 1,000 to tune it, and as many again to check it and to compare it.
+
+                                           False if    False    Right    Wrong        Lost while    Lost
+    Looks     Traffic   Gifts   Threshold   untuned  winners  winners  winners  Days    learning  in all
+    weekly    even      whole        2.05    25.10%    6.00%   95.00%    0.20%  12.3       2,500   3,000  unsafe
+    cautious  shifting  capped       2.05    25.10%    3.00%   90.00%    0.20%  12.3       2,500   9,000  best
+    once      even      whole        2.05    25.10%    2.00%   70.00%    0.20%  12.3       2,500  40,000
+
+    False winners are on identical pages, where the limit is 5%. Untuned means a threshold of 1.96.
+    The later columns are on your pages. Losses are against showing the better page all along.
+
+    Recommended: cautious, shifting, capped.
+    - Look at the results after each day.
+    - Work out B's lead over A in money per visitor, in standard errors.
+    - In that sum, count any larger gift as 100.00.
+    - Crown a page as soon as it leads by more than 2.05 x sqrt(28 / days so far).
+    - Start with an even split. After a look, give B (50 + 20 x its lead)%, from 10% to 90%.
+    - If there's no winner after day 28, keep page A.
+
+    """
+}
+
+test "a rule that seldom finds the better page comes with a warning" {
+  report = text(sample_plan(), [finding(patient, 20, 499, 1)])
+  expect report.contains("- Don't look at the results until day 28 is over.\n")
+  expect report.contains("- Crown a page if it leads by more than 2.05.\n- Split visitors evenly")
+  expect report.contains("usually fails to crown the better page")
+}
+
+test "an unsafe rule isn't recommended, even if it's the only one" {
+  report = text(sample_plan(), [finding(weekly, 60, 950, 1)])
+  expect report.contains("No rule is recommended")
+  expect not report.contains("Recommended:") and not report.contains("best")
+}
