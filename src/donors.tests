@@ -17,7 +17,7 @@ test "each visitor gives at most once" (visitors: [u8; lanes], seed: u64, all_gi
 test "each size comes as often as it should, even one gift in 10,000" {
   donors = Donors(page(4, "50:2999,9000:1,20:7000"), 2500)
   var by_cents = Map<Int, Int>()
-  for batch in 0..1000 {
+  for batch in 0..16_000 / lanes {
     donors.give([2500; lanes], Keys(1, batch * lanes), 0, (amount, counts) => {
       for count in counts { by_cents.get_or_insert(amount.units, 0) += count }
     })
