@@ -36,9 +36,32 @@ type Batch {
   peak: Floats = [0.0; lanes],
 }
 
+spec fn Batch.has_counted_everyone(self, visitors: Int) -> Bool {
+  every k in 0..lanes { @seen_a[k] + @seen_b[k] == visitors * @days[k] }
+}
+
+// Each lane that had stopped by then still has the same verdict, stopping day and visitors.
+spec fn Batch.keeps_verdicts_of(self, earlier: Batch) -> Bool {
+  every k in 0..lanes {
+    if earlier.verdict[k] != undecided {
+      @verdict[k] == earlier.verdict[k]
+        and @days[k] == earlier.days[k]
+        and @seen_a[k] == earlier.seen_a[k]
+        and @seen_b[k] == earlier.seen_b[k]
+    }
+  }
+}
+
 // Starts a day, and returns how many visitors each lane sends to A and to B. A lane that has
 // stopped gets none.
 inline fn Batch.admit(edit self, visitors: Visitors) -> (Row, Row) {
+  claim @keeps_verdicts_of(old self)
+  claim every k in 0..lanes {
+    result.0[k] + result.1[k] == if @verdict[k] == undecided { visitors } else { 0 }
+  }
+
+  claim if (old self).has_counted_everyone(visitors) { @has_counted_everyone(visitors) }
+
   var to_a: Row = [0; lanes], to_b: Row = [0; lanes]
   for k in 0..lanes {
     (a, b) = policy.split(visitors, @share[k])
@@ -64,6 +87,8 @@ inline fn bank(edit raised: Floats, edit squares: Floats, amount: Amount, counts
 
 // Peeks at the results so far, to crown a winner or to set tomorrow's traffic.
 inline fn Batch.look(edit self, weight: F64, bar: F64, shifts: Bool) {
+  claim @keeps_verdicts_of(old self)
+
   var leads: Floats = [0.0; lanes]
   for k in 0..lanes {
     leads[k] =
@@ -104,27 +129,46 @@ fn Batch.outcome(self, k: Size) -> Outcome {
   }
 }
 
-simd fn run_batch(setup: Setup, a: Donors, b: Donors, rule: Rule, bar: F64, keys: Keys) -> Batch {
-  simd.enable_gathers()
+// All that happens to a batch happens here.
+inline fn Batch.live(
+  edit self,
+  day: Days,
+  setup: Setup,
+  a: Donors,
+  b: Donors,
+  rule: Rule,
+  bar: F64,
+  keys: Keys,
+) {
+  claim @keeps_verdicts_of(old self)
+  claim if (old self).has_counted_everyone(setup.visitors) { @has_counted_everyone(setup.visitors) }
+
   cap: Amount = if rule.counting is :capped { setup.cap } else { 1_000_000_000 }
-  var batch = Batch {}, position: Size = 0
+  position = (day - 1) * (a.positions() + b.positions())
+  (to_a, to_b) = @admit(setup.visitors)
+  a.give(to_a, keys, position, (amount, counts) => {
+    bank(edit @raised_a, edit @squares, min(amount, cap), counts)
+  })
+
+  b.give(to_b, keys, position + a.positions(), (amount, counts) => {
+    bank(edit @raised_b, edit @squares, min(amount, cap), counts)
+  })
+
+  if rule.looks.is_due(day, setup.days) {
+    @look(rule.looks.weight(day, setup.days), bar, rule.traffic is :shifting)
+  }
+}
+
+simd fn run_batch(setup: Setup, a: Donors, b: Donors, rule: Rule, bar: F64, keys: Keys) -> Batch {
+  claim result.has_counted_everyone(setup.visitors)
+
+  simd.enable_gathers()
+  var batch = Batch {}
   for day in 1..=setup.days {
-    (to_a, to_b) = batch.admit(setup.visitors)
-    a.give(to_a, keys, position, (amount, counts) => {
-      bank(edit batch.raised_a, edit batch.squares, min(amount, cap), counts)
-    })
+    invariant batch.has_counted_everyone(setup.visitors)
 
-    position += a.positions()
-    b.give(to_b, keys, position, (amount, counts) => {
-      bank(edit batch.raised_b, edit batch.squares, min(amount, cap), counts)
-    })
-
-    position += b.positions()
-
-    if rule.looks.is_due(day, setup.days) {
-      batch.look(rule.looks.weight(day, setup.days), bar, rule.traffic is :shifting)
-      if batch.is_finished() { break }
-    }
+    batch.live(day, setup, a, b, rule, bar, keys)
+    if batch.is_finished() { break }
   }
 
   batch
@@ -140,6 +184,10 @@ pub fn run(
   threshold: Score?,
   first: Size,
 ) -> List<Outcome> {
+  claim every outcome in result {
+    outcome.seen_a + outcome.seen_b == setup.visitors * outcome.days
+  }
+
   bar = if threshold is some(score) { F64(score) } else { F64.infinity() }
   batch = run_batch(setup, a, b, rule, bar, Keys(setup.seed, first))
   List.filled_by(lanes, k => batch.outcome(k))
