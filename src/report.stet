@@ -131,6 +131,10 @@ fn advice(best: Finding, plan: Plan) -> List<Text> {
     )
   }
 
+  if best.threshold == 0 {
+    lines.push("Don't rely on this threshold: identical pages too seldom differed to tune one.")
+  }
+
   lines
 }
 

@@ -74,6 +74,11 @@ test "a rule that seldom finds the better page comes with a warning" {
   expect report.contains("usually fails to crown the better page")
 }
 
+test "a threshold of zero, as when nobody gives on page A, comes with a warning" {
+  untunable = Finding { ..finding(patient, 0, 900, 1), threshold: 0 }
+  expect text(sample_plan(), [untunable]).contains("Don't rely on this threshold")
+}
+
 test "an unsafe rule isn't recommended, even if it's the only one" {
   report = text(sample_plan(), [finding(weekly, 60, 950, 1)])
   expect report.contains("No rule is recommended")
