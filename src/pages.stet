@@ -34,7 +34,7 @@ pub Gifts is FromText {
     var sizes = List<GiftSize>()
     for pair in text.split(',') { sizes.push(try GiftSize.read(pair)) }
     if Count.of(sizes.sum(size => size.count)) is none { return none }
-    Gifts { sizes }
+    Gifts { sizes }  // allow(slow-guard): it runs once for each option
   }
 }
 

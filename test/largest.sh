@@ -1,0 +1,19 @@
+#!/bin/sh
+# Runs the built program, $PROGRAM, with the most visitors, days and money that it takes.
+set -eu
+
+# B is better by one donor in 30,000, which even 3.65 billion visitors can barely show.
+"$PROGRAM" --visitors 10000000 --days 365 --horizon 36500 --trials 2000 \
+  --rate-a 3 --rate-b 3.0001 --gifts 25:500,50:300,100:150,250:48,5000:2 > close
+grep -q 'usually fails to crown the better page' close
+
+# Half of the visitors see B for one day, and each is worth 250,000,000.0025 less there.
+"$PROGRAM" --visitors 10000000 --days 365 --horizon 36500 --trials 2000 \
+  --rate-a 100 --rate-b 50 --gifts 1000000000:500000000,0.01:500000000 > rich
+grep -q ' 100.00%  *0.00%  *1.0  *1,250,000,000,012,500  *1,250,000,000,012,500  best$' rich
+
+# The most trials, over the longest campaign, make the largest totals. Nobody gives on A, so they
+# lose the visitors who see it: 5 million on the one day of the experiment, at 1.00 each.
+"$PROGRAM" --visitors 10000000 --days 1 --horizon 36500 --trials 10000000 \
+  --rate-a 0 --rate-b 100 --gifts 1:1 > many
+grep -q ' 100.00%  *0.00%  *1.0  *5,000,000  *5,000,000  best$' many
