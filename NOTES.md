@@ -1,5 +1,14 @@
 # Notes
 
+## Open questions
+- **Is a false winner only one between identical pages?** SPEC.md doesn't say. A rule can pass that
+  check and still keep crowning a page that has more donors but raises less. So a rule also isn't
+  recommended if its wrong winners on the staff's pages reach the limit.
+- **Over what period should a rule "raise money"?** Counting only the experiment would favor
+  whichever rule quits first. So the recommendation counts a whole campaign, of 365 days by default.
+- **Should the recommendation weigh several guesses about page B?** It's for the one pair of pages
+  that staff enter, and another guess may favor another rule.
+
 ## Rules that must always hold
 1. Every visitor sees exactly one page, and gives at most once.
 2. An experiment stops on the same day, with the same verdict, as it would in a plain run by itself.
@@ -8,3 +17,17 @@
    to tune it.
 5. Simulated visitors give as often and as much as staff said they do, huge gifts included.
 6. The same command prints the same report, on any number of cores.
+
+## Other rules that a user would notice
+- Every day has the same number of visitors, and nobody comes back.
+- B's visitors are rounded down, but each page gets at least one a day.
+- If the pages raise exactly the same, any winner is wrong and nothing is lost.
+- Among safe rules that lose the same, the one that takes the fewest days is recommended.
+- Capped rules are left out if no gift is above the cap.
+- The report warns if the recommended rule crowns the better page less than half the time, or if its
+  threshold is 0.
+- A run exits with 0 even if it recommends no rule, with 2 for a wrong option, and with 1 if the
+  report couldn't be written.
+- Amounts have two decimal places and go up to a billion, as does a page's total count of gifts.
+  Percentages have four places. `--help` has the other ranges, which keep the counters from
+  overflowing.
