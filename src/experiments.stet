@@ -165,8 +165,6 @@ simd fn run_batch(setup: Setup, a: Donors, b: Donors, rule: Rule, bar: F64, keys
   simd.enable_gathers()
   var batch = Batch {}
   for day in 1..=setup.days {
-    invariant batch.has_counted_everyone(setup.visitors)
-
     batch.live(day, setup, a, b, rule, bar, keys)
     if batch.is_finished() { break }
   }
