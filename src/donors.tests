@@ -1,10 +1,10 @@
-import arrays
 import ./samples { page }
 
 test "each visitor gives at most once" (visitors: [u8; lanes], seed: u64, all_give: Bool) {
   donors = Donors(page(if all_give { 100 } else { 90 }), 255)
-  var gifts = [0; lanes]
-  donors.give(arrays.map(visitors, n => u32(n)), Keys(seed, 0), 0, (_, counts) => {
+  var crowds: Row = [0; lanes], gifts = [0; lanes]
+  for k in 0..lanes { crowds[k] = visitors[k] }
+  donors.give(crowds, Keys(seed, 0), 0, (_, counts) => {
     for k in 0..lanes { gifts[k] += counts[k] }
   })
 
