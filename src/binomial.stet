@@ -5,7 +5,12 @@
 // for 3. Each digit in each place has an alias table, which turns one random number into a count
 // with one lookup. Nothing loops on a rejection, so lanes never wait for each other. Nor is there
 // a bell-curve shortcut, which would be wrong for the rare huge gift.
+import cpu/simd
 import ./noise { Keys, Row, lanes }
+import ./policy { routes }
+
+// A count of people for each route, in each lane.
+pub type Crowds = [Row; routes]
 
 const digit_bits = 4
 const radix = 1 << digit_bits
@@ -127,7 +132,7 @@ pub fn Binomial.new(chance: F64, most: u32) -> Binomial {
   Binomial { places }
 }
 
-// One trial's draw, which defines what each lane of `draw_row` gives.
+// One trial's draw, which defines what each lane of `draw_rows` gives.
 pub fn Binomial.draw(self, people: u32, key: u64, position: Size) -> u32 {
   var successes: u32 = 0, rest = Int(people)
   for at, place in @places {
@@ -143,30 +148,41 @@ pub fn Binomial.draw(self, people: u32, key: u64, position: Size) -> u32 {
   successes
 }
 
-// No lane may have more people than `new` was told. The caller has to enable gathers.
-pub inline fn Binomial.draw_row(self, people: Row, keys: Keys, position: Size) -> Row {
-  var successes: Row = [0; lanes], rest = people
+// Draws for each route's people. No lane may have more than `new` was told.
+pub simd fn Binomial.draw_rows(self, people: Crowds, keys: Keys, position: Size) -> Crowds {
+  simd.enable_gathers()
+  var successes: Crowds = [[0; lanes]; routes], rest = people
   for at, place in @places {
     // A digit of 0 always draws 0, so skipping the places that no lane reaches changes nothing.
     var any_left: u32 = 0
-    for k in 0..lanes { any_left |= rest[k] }
+    for route in 0..routes {
+      for k in 0..lanes { any_left |= rest[route][k] }
+    }
+
     if any_left == 0 { break }
 
     random = keys.at(position + at)
-    bits = place.column_bits
-    mask = (u32(1) << bits) - 1
-    var index: Row = [0; lanes], cell: Row = [0; lanes]
-    for k in 0..lanes {
-      index[k] = ((rest[k] & (radix - 1)) << bits) | (random[k] & mask)
-    }
-
-    for k in 0..lanes { cell[k] = place.cells[Int(index[k])] }
-    for k in 0..lanes {
-      chosen = if (random[k] | mask) < (cell[k] & ~mask) { random[k] } else { cell[k] }
-      successes[k] += place.lowest[Int(rest[k] & (radix - 1))] + (chosen & mask)
-      rest[k] >>= digit_bits
+    for route in 0..routes {
+      place.draw_row(edit rest[route], random, edit successes[route])
     }
   }
 
   successes
+}
+
+// Takes the last digit off `rest`, and adds its draw to `successes`.
+inline fn Place.draw_row(self, edit rest: Row, random: Row, edit successes: Row) {
+  bits = @column_bits
+  mask = (u32(1) << bits) - 1
+  var index: Row = [0; lanes], cell: Row = [0; lanes]
+  for k in 0..lanes {
+    index[k] = ((rest[k] & (radix - 1)) << bits) | (random[k] & mask)
+  }
+
+  for k in 0..lanes { cell[k] = @cells[Int(index[k])] }
+  for k in 0..lanes {
+    chosen = if (random[k] | mask) < (cell[k] & ~mask) { random[k] } else { cell[k] }
+    successes[k] += @lowest[Int(rest[k] & (radix - 1))] + (chosen & mask)
+    rest[k] >>= digit_bits
+  }
 }

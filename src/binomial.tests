@@ -1,3 +1,5 @@
+import ./samples
+
 type Permille = Int where 0 <= it <= 1000
 
 // The textbook formula, which shares nothing with `spread`'s ratios.
@@ -44,12 +46,13 @@ test "nobody or everybody" (people: u32, key: u64) {
 
 test "a lane draws what its trial draws alone" (people: [u16; lanes], odds: Permille, seed: u64) {
   binomial = Binomial(F64(odds) / 1000.0, people.max() else 0)
-  var crowds: Row = [0; lanes]
-  for k in 0..lanes { crowds[k] = people[k] }
-  row = binomial.draw_row(crowds, Keys(seed, 0), 40)
-  for k in 0..lanes {
-    expect row[k] == binomial.draw(people[k], noise.key(seed, k), 40)
-    expect row[k] <= people[k]
+  crowds = samples.crowds((route, k) => people[(k + route) % lanes])
+  rows = binomial.draw_rows(crowds, Keys(seed, 0), 40)
+  for route, row in rows {
+    for k in 0..lanes {
+      expect row[k] == binomial.draw(crowds[route][k], noise.key(seed, k), 40)
+      expect row[k] <= crowds[route][k]
+    }
   }
 }
 

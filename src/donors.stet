@@ -1,8 +1,9 @@
 // Draws a day's gifts on one page: first how many visitors give, and then, a size at a time, how
 // many of the donors that are left give that much.
-import ./binomial { Binomial, positions_per_draw }
-import ./noise { Keys, Row, lanes }
+import ./binomial { Binomial, Crowds, positions_per_draw }
+import ./noise { Keys, lanes }
 import ./pages { Amount, Page }
+import ./policy { routes }
 
 // `among_rest` draws from the donors who gave none of the earlier sizes.
 pub data Tier { amount: Amount, among_rest: Binomial }
@@ -32,18 +33,21 @@ pub fn Donors.new(page: Page, most_visitors: u32) -> Donors {
 // How many positions of random numbers one day on this page takes up.
 pub fn Donors.positions(self) -> Size { (@tiers.size + 1) * positions_per_draw }
 
-// Passes `receive` each size of gift, with how many each lane's visitors gave.
+// Passes `receive` each size of gift, with how many each lane's visitors gave on each route.
 pub inline fn Donors.give(
   self,
-  visitors: Row,
+  visitors: Crowds,
   keys: Keys,
   position: Size,
-  receive: fn(Amount, Row),
+  receive: fn(Amount, Crowds),
 ) {
-  var rest = @giving.draw_row(visitors, keys, position)
+  var rest = @giving.draw_rows(visitors, keys, position)
   for at, tier in @tiers {
-    counts = tier.among_rest.draw_row(rest, keys, position + (at + 1) * positions_per_draw)
-    for k in 0..lanes { rest[k] -= counts[k] }
+    counts = tier.among_rest.draw_rows(rest, keys, position + (at + 1) * positions_per_draw)
+    for route in 0..routes {
+      for k in 0..lanes { rest[route][k] -= counts[route][k] }
+    }
+
     receive(tier.amount, counts)
   }
 

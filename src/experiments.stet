@@ -1,9 +1,11 @@
-// Runs experiments day by day, one in each SIMD lane. plain.tests has the version to compare with.
-import cpu/simd
+// Runs trials day by day, one in each SIMD lane. Every rule gets the same trials, so all the rules
+// are run on one pass through a trial's random numbers. plain.tests has the version to compare
+// with.
+import ./binomial { Crowds }
 import ./donors { Donors }
 import ./noise { Keys, Row, lanes }
 import ./pages { Amount, Side }
-import ./policy { Days, Rule, Share, Visitors }
+import ./policy { Book, Days, Rule, Share, Visitors, books, routes }
 
 // What all the trials of an experiment have in common. A capped rule counts a gift as at most
 // `cap`.
@@ -12,6 +14,8 @@ pub data Setup { visitors: Visitors, days: Days, cap: Amount, seed: u64 }
 // A score is a weighted lead, in hundredths of a standard error. An experiment stops at the first
 // look whose score is above the threshold. With no threshold, it runs to its last day.
 pub type Score = Size
+
+pub data Contender { rule: Rule, threshold: Score? }
 
 // `peak` is the highest score at any of its looks, rounded up.
 pub data Outcome { winner: Side?, days: u32, seen_a: u32, seen_b: u32, peak: Score }
@@ -23,25 +27,83 @@ const b_won: u32 = 2
 
 type Floats = [F64; lanes]
 
-// The state of each lane's experiment. Money is in cents, as the rule counts it.
-type Batch {
+// The visitors so far on one route, and tomorrow's split. A route runs to the last day, since some
+// of its rules may.
+type Flow {
+  days: u32 = 0,
+  seen_a: Row = [0; lanes],
+  seen_b: Row = [0; lanes],
+  share: [Share; lanes] = [policy.even_share; lanes],
+}
+
+spec fn Flow.has_counted_everyone(self, visitors: Int) -> Bool {
+  every k in 0..lanes { @seen_a[k] + @seen_b[k] == visitors * @days }
+}
+
+// Starts a day, and says how many visitors each lane sends to A and to B.
+inline fn Flow.admit(edit self, visitors: Visitors, edit to_a: Row, edit to_b: Row) {
+  tested claim every k in 0..lanes { to_a[k] + to_b[k] == visitors }
+  tested claim if (old self).has_counted_everyone(visitors) { @has_counted_everyone(visitors) }
+
+  @days += 1
+  for k in 0..lanes {
+    (to_a[k], to_b[k]) = policy.split(visitors, @share[k])
+    @seen_a[k] += to_a[k]
+    @seen_b[k] += to_b[k]
+  }
+}
+
+// One book's running totals. Money is in cents, as the book counts it.
+type Totals { raised: [Floats; 2] = [[0.0; lanes]; 2], squares: Floats = [0.0; lanes] }
+
+simd fn bank(
+  edit totals: [Totals; books],
+  side: Side,
+  amount: Amount,
+  cap: Amount,
+  counts: Crowds,
+) {
+  for book in Book.all {
+    cents = F64((if book.counting is :capped { min(amount, cap) } else { amount }).units)
+    edit total = totals[Int(book)]
+    for k in 0..lanes {
+      money = F64(counts[book.route][k]) * cents
+      total.raised[Int(side)][k] += money
+      total.squares[k] += money * cents
+    }
+  }
+}
+
+inline fn leads_in(totals: Totals, flow: Flow) -> Floats {
+  var leads: Floats = [0.0; lanes]
+  for k in 0..lanes {
+    leads[k] = policy.lead(
+      F64(flow.seen_a[k]),
+      totals.raised[0][k],
+      F64(flow.seen_b[k]),
+      totals.raised[1][k],
+      totals.squares[k],
+    )
+  }
+
+  leads
+}
+
+// How each lane's experiment stands under one rule, as of its latest look.
+pub type Standings {
   verdict: Row = [undecided; lanes],
   days: Row = [0; lanes],
   seen_a: Row = [0; lanes],
   seen_b: Row = [0; lanes],
-  share: [Share; lanes] = [policy.even_share; lanes],
-  raised_a: Floats = [0.0; lanes],
-  raised_b: Floats = [0.0; lanes],
-  squares: Floats = [0.0; lanes],
   peak: Floats = [0.0; lanes],
 }
 
-spec fn Batch.has_counted_everyone(self, visitors: Int) -> Bool {
+spec fn Standings.has_counted_everyone(self, visitors: Int) -> Bool {
   every k in 0..lanes { @seen_a[k] + @seen_b[k] == visitors * @days[k] }
 }
 
 // Each lane that had stopped by then still has the same verdict, stopping day and visitors.
-spec fn Batch.keeps_verdicts_of(self, earlier: Batch) -> Bool {
+spec fn Standings.keeps_verdicts_of(self, earlier: Standings) -> Bool {
   every k in 0..lanes {
     if earlier.verdict[k] != undecided {
       @verdict[k] == earlier.verdict[k]
@@ -52,48 +114,9 @@ spec fn Batch.keeps_verdicts_of(self, earlier: Batch) -> Bool {
   }
 }
 
-// Starts a day, and returns how many visitors each lane sends to A and to B. A lane that has
-// stopped gets none.
-inline fn Batch.admit(edit self, visitors: Visitors) -> (Row, Row) {
-  claim @keeps_verdicts_of(old self)
-  claim every k in 0..lanes {
-    result.0[k] + result.1[k] == if @verdict[k] == undecided { visitors } else { 0 }
-  }
-
-  claim if (old self).has_counted_everyone(visitors) { @has_counted_everyone(visitors) }
-
-  var to_a: Row = [0; lanes], to_b: Row = [0; lanes]
-  for k in 0..lanes {
-    (a, b) = policy.split(visitors, @share[k])
-    is_running = @verdict[k] == undecided
-    to_a[k] = if is_running { a } else { 0 }
-    to_b[k] = if is_running { b } else { 0 }
-    @days[k] += if is_running { 1 } else { 0 }
-    @seen_a[k] += to_a[k]
-    @seen_b[k] += to_b[k]
-  }
-
-  (to_a, to_b)
-}
-
-inline fn bank(edit raised: Floats, edit squares: Floats, amount: Amount, counts: Row) {
-  cents = F64(amount.units)
-  for k in 0..lanes {
-    money = F64(counts[k]) * cents
-    raised[k] += money
-    squares[k] += money * cents
-  }
-}
-
-// Peeks at the results so far, to crown a winner or to set tomorrow's traffic.
-inline fn Batch.look(edit self, weight: F64, bar: F64, shifts: Bool) {
-  claim @keeps_verdicts_of(old self)
-
-  var leads: Floats = [0.0; lanes]
-  for k in 0..lanes {
-    leads[k] =
-      policy.lead(F64(@seen_a[k]), @raised_a[k], F64(@seen_b[k]), @raised_b[k], @squares[k])
-  }
+// Peeks at the results so far, and crowns a winner in each running lane that has one.
+inline fn Standings.look(edit self, flow: Flow, leads: Floats, weight: F64, bar: F64) {
+  tested claim @keeps_verdicts_of(old self)
 
   for k in 0..lanes {
     score = leads[k].abs() * weight * 100.0
@@ -101,23 +124,13 @@ inline fn Batch.look(edit self, weight: F64, bar: F64, shifts: Bool) {
     leader = if leads[k] > 0.0 { b_won } else { a_won }
     @peak[k] = if is_running & (score > @peak[k]) { score } else { @peak[k] }
     @verdict[k] = if is_running & (score > bar) { leader } else { @verdict[k] }
-  }
-
-  if shifts {
-    for k in 0..lanes { @share[k] = policy.shifted_share(leads[k]) }
+    @days[k] = if is_running { flow.days } else { @days[k] }
+    @seen_a[k] = if is_running { flow.seen_a[k] } else { @seen_a[k] }
+    @seen_b[k] = if is_running { flow.seen_b[k] } else { @seen_b[k] }
   }
 }
 
-inline fn Batch.is_finished(self) -> Bool {
-  var running: u32 = 0
-  for k in 0..lanes {
-    running |= if @verdict[k] == undecided { 1 } else { 0 }
-  }
-
-  running == 0
-}
-
-fn Batch.outcome(self, k: Size) -> Outcome {
+pub fn Standings.outcome(self, k: Size) -> Outcome {
   require k < lanes
 
   Outcome {
@@ -129,64 +142,64 @@ fn Batch.outcome(self, k: Size) -> Outcome {
   }
 }
 
-// All that happens to a batch happens here.
-inline fn Batch.live(
-  edit self,
-  day: Days,
-  setup: Setup,
-  a: Donors,
-  b: Donors,
-  rule: Rule,
-  bar: F64,
-  keys: Keys,
-) {
-  claim @keeps_verdicts_of(old self)
-  claim if (old self).has_counted_everyone(setup.visitors) { @has_counted_everyone(setup.visitors) }
+// `standings` has an entry for each contender.
+type Batch {
+  flows: [Flow; routes] = [Flow {}; routes],
+  totals: [Totals; books] = [Totals {}; books],
+  standings: List<Standings>,
+}
 
-  cap: Amount = if rule.counting is :capped { setup.cap } else { 1_000_000_000 }
+simd fn Batch.take_gifts(edit self, day: Days, setup: Setup, a: Donors, b: Donors, keys: Keys) {
+  var to_a: Crowds = [[0; lanes]; routes], to_b: Crowds = [[0; lanes]; routes]
+  for route in 0..routes {
+    @flows[route].admit(setup.visitors, edit to_a[route], edit to_b[route])
+  }
+
   position = (day - 1) * (a.positions() + b.positions())
-  (to_a, to_b) = @admit(setup.visitors)
   a.give(to_a, keys, position, (amount, counts) => {
-    bank(edit @raised_a, edit @squares, min(amount, cap), counts)
+    bank(edit @totals, :a, amount, setup.cap, counts)
   })
 
   b.give(to_b, keys, position + a.positions(), (amount, counts) => {
-    bank(edit @raised_b, edit @squares, min(amount, cap), counts)
+    bank(edit @totals, :b, amount, setup.cap, counts)
   })
+}
 
-  if rule.looks.is_due(day, setup.days) {
-    @look(rule.looks.weight(day, setup.days), bar, rule.traffic is :shifting)
+// Lets this book's rules take today's look, and then sets tomorrow's traffic.
+simd fn Batch.review(edit self, book: Book, day: Days, last_day: Days, contenders: [Contender]) {
+  if book.shifts_after is some(looks) and not looks.is_due(day, last_day) { return }
+
+  edit flow = @flows[book.route]
+  leads = leads_in(@totals[Int(book)], flow)
+  for at, contender in contenders {
+    rule = contender.rule
+    if rule.book() != book or not rule.looks.is_due(day, last_day) { continue }
+    bar = if contender.threshold is some(score) { F64(score) } else { F64.infinity() }
+    @standings[at].look(flow, leads, rule.looks.weight(day, last_day), bar)
+  }
+
+  if book.shifts_after is not none {
+    for k in 0..lanes { flow.share[k] = policy.shifted_share(leads[k]) }
   }
 }
 
-simd fn run_batch(setup: Setup, a: Donors, b: Donors, rule: Rule, bar: F64, keys: Keys) -> Batch {
-  claim result.has_counted_everyone(setup.visitors)
-
-  simd.enable_gathers()
-  var batch = Batch {}
-  for day in 1..=setup.days {
-    batch.live(day, setup, a, b, rule, bar, keys)
-    if batch.is_finished() { break }
-  }
-
-  batch
-}
-
-// Runs the trials numbered from `first`, one in each lane. Both pages' donors have to be prepared
-// for `setup.visitors`.
+// Runs the trials numbered from `first`, one in each lane, and says how they ended under each
+// contender. Both pages' donors have to be prepared for `setup.visitors`.
 pub fn run(
   setup: Setup,
   a: Donors,
   b: Donors,
-  rule: Rule,
-  threshold: Score?,
+  contenders: [Contender],
   first: Size,
-) -> List<Outcome> {
-  claim every outcome in result {
-    outcome.seen_a + outcome.seen_b == setup.visitors * outcome.days
+) -> List<Standings> {
+  tested claim every standings in result { standings.has_counted_everyone(setup.visitors) }
+
+  keys = Keys(setup.seed, first)
+  var batch = Batch { standings: List.filled(contenders.size, Standings {}) }
+  for day in 1..=setup.days {
+    batch.take_gifts(day, setup, a, b, keys)
+    for book in Book.all { batch.review(book, day, setup.days, contenders) }
   }
 
-  bar = if threshold is some(score) { F64(score) } else { F64.infinity() }
-  batch = run_batch(setup, a, b, rule, bar, Keys(setup.seed, first))
-  List.filled_by(lanes, k => batch.outcome(k))
+  take batch.standings
 }

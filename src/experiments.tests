@@ -18,6 +18,18 @@ type FewVisitors = Int where 2 <= it <= 5000
 type FewDays = Int where 1 <= it <= 40
 type LowScore = Int where 0 <= it <= 400
 
+fn run_alone(
+  setup: Setup,
+  a: Donors,
+  b: Donors,
+  rule: Rule,
+  threshold: Score?,
+  first: Size,
+) -> List<Outcome> {
+  ended = run(setup, a, b, [Contender { rule, threshold }], first)
+  List.filled_by(lanes, k => ended[0].outcome(k))
+}
+
 fn expect_plain_outcomes(
   setup: Setup,
   a: Donors,
@@ -26,7 +38,7 @@ fn expect_plain_outcomes(
   threshold: Score?,
   first: Size,
 ) {
-  outcomes = run(setup, a, b, rule, threshold, first)
+  outcomes = run_alone(setup, a, b, rule, threshold, first)
   expect outcomes.size == lanes
   for k, outcome in outcomes {
     key = noise.key(setup.seed, first + k)
@@ -55,8 +67,23 @@ test "every rule matches a plain run when lanes stop on different days" {
   (a, b) = (Sample.usual.donors(2001), Donors(page(3.6), 2001))
   for rule in policy.all_rules(true) {
     expect_plain_outcomes(setup, a, b, rule, 150, 0)
-    stopping_days = Set.of(run(setup, a, b, rule, 150, 0).map(outcome => outcome.days))
+    stopping_days = Set.of(run_alone(setup, a, b, rule, 150, 0).map(outcome => outcome.days))
     expect (stopping_days.size > 1) == (rule.looks is not :once)
+  }
+}
+
+test "rules that run together end as they do alone" (a: Sample, b: Sample, seed: u64) {
+  setup = Setup { visitors: 300, days: 15, cap: 100, seed }
+  (donors_a, donors_b) = (a.donors(300), b.donors(300))
+  var contenders = List<Contender>()
+  for at, rule in policy.all_rules(true) { contenders.push(Contender { rule, threshold: 20 * at }) }
+  for at, ended in run(setup, donors_a, donors_b, contenders, 0) {
+    Contender { rule, threshold } = contenders[at]
+    for k in 0..lanes by 9 {
+      expect ended.outcome(k) == plain.run(setup, rule, threshold, (day, side, visitors) => {
+        plain.drawn_gifts(donors_a, donors_b, noise.key(seed, k), day, side, visitors)
+      })
+    }
   }
 }
 
@@ -70,8 +97,8 @@ test "the longest and busiest experiment matches a plain run" {
 test "a verdict stands when the experiment could have gone on longer" (seed: u64, shifts: Bool) {
   donors = Sample.usual.donors(500)
   rule = Rule { looks: :daily, traffic: if shifts { :shifting } else { :even }, counting: :whole }
-  short = run(Setup { visitors: 500, days: 8, cap: 100, seed }, donors, donors, rule, 120, 0)
-  long = run(Setup { visitors: 500, days: 60, cap: 100, seed }, donors, donors, rule, 120, 0)
+  short = run_alone(Setup { visitors: 500, days: 8, cap: 100, seed }, donors, donors, rule, 120, 0)
+  long = run_alone(Setup { visitors: 500, days: 60, cap: 100, seed }, donors, donors, rule, 120, 0)
   for k, outcome in short {
     if outcome.winner is not none { expect long[k] == outcome }
   }
@@ -81,9 +108,9 @@ test "a page that clearly raises more wins at the first look" {
   setup = Setup { visitors: 101, days: 30, cap: 100, seed: 1 }
   (poor, rich) = (Sample.nobody.donors(101), Sample.everybody.donors(101))
   rule = Rule { looks: :weekly, traffic: :shifting, counting: :whole }
-  for outcome in run(setup, poor, rich, rule, 300, 0) {
+  for outcome in run_alone(setup, poor, rich, rule, 300, 0) {
     expect outcome is Outcome { winner: some(:b), days: 7, seen_a: 357, seen_b: 350, .. }
   }
 
-  expect run(setup, rich, poor, rule, 300, 0).all(outcome => outcome.winner == :a)
+  expect run_alone(setup, rich, poor, rule, 300, 0).all(outcome => outcome.winner == :a)
 }

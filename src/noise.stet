@@ -1,9 +1,8 @@
 // Random numbers that are worked out from a trial's key and a position, with no state in between.
 // So a trial gets the same numbers whichever lane or core runs it, and whatever its neighbors skip.
 
-// How many experiments run side by side. That's two AVX-512 vectors, or four of AVX2's, so that one
-// can compute while another waits for a table lookup.
-pub const lanes = 32
+// How many trials run side by side, which is how many bytes an AVX-512 vector has.
+pub const lanes = 64
 
 // One number for each lane.
 pub type Row = [u32; lanes]

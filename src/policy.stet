@@ -34,6 +34,33 @@ pub fn all_rules(with_capped: Bool) -> List<Rule> {
   rules
 }
 
+// The rules that read the same running totals share a book. A rule's threshold and its weight
+// never move traffic, so 14 rules need only six books. The two even books have the same visitors,
+// which leaves five routes for a trial's traffic to take.
+pub table Book  | route: Route | counting: Counting | shifts_after: Looks? {
+  even_whole    | 0            | :whole             | none
+  even_capped   | 0            | :capped            | none
+  weekly_whole  | 1            | :whole             | :weekly
+  weekly_capped | 2            | :capped            | :weekly
+  daily_whole   | 3            | :whole             | :daily
+  daily_capped  | 4            | :capped            | :daily
+}
+
+pub const books = 6
+pub const routes = 5
+pub type Route = Int where 0 <= it < routes
+
+pub table book_for(traffic: Traffic, looks: Looks, counting: Counting) -> Book {
+  :shifting | :weekly             | :whole  => :weekly_whole
+  :shifting | :weekly             | :capped => :weekly_capped
+  :shifting | :daily or :cautious | :whole  => :daily_whole
+  :shifting | :daily or :cautious | :capped => :daily_capped
+  _         | _                   | :whole  => :even_whole
+  _         | _                   | :capped => :even_capped
+}
+
+pub fn Rule.book(self) -> Book { book_for(@traffic, @looks, @counting) }
+
 pub fn Looks.is_due(self, day: Days, last_day: Days) -> Bool {
   day == last_day or (@every_days is some(period) and day % period == 0)
 }

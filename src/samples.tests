@@ -1,5 +1,8 @@
 // Pages for the tests to share.
+import ./binomial { Crowds }
+import ./noise { lanes }
 import ./pages { Gifts, Page, Rate }
+import ./policy { routes }
 
 // Two gifts in a thousand are huge.
 pub const usual_gifts = "25:500,50:300,100:150,250:48,5000:2"
@@ -7,3 +10,13 @@ pub const usual_gifts = "25:500,50:300,100:150,250:48,5000:2"
 pub fn gifts(text: Str) -> Gifts { Gifts.read(text) else panic("a sample's gifts are valid") }
 
 pub fn page(rate: Rate, mix: Str = usual_gifts) -> Page { Page { rate, gifts: gifts(mix) } }
+
+// `people` is given a route and a lane.
+pub fn crowds(people: fn(Int, Int) -> Int) -> Crowds {
+  var rows: Crowds = [[0; lanes]; routes]
+  for route in 0..routes {
+    for k in 0..lanes { rows[route][k] = u32(people(route, k)) }
+  }
+
+  rows
+}

@@ -1,6 +1,6 @@
 // Tunes each rule, checks it on fresh trials, tries it on the staff's pages, and recommends one.
 import ./donors { Donors }
-import ./experiments { Score, Setup }
+import ./experiments { Contender, Score, Setup }
 import ./pages { Pair, Side }
 import ./policy { Rule }
 import ./trials { Stage, Tally }
@@ -60,20 +60,21 @@ pub fn assess_rules(plan: Plan) -> List<Finding> {
 
   // Where the cap trims no gift, a capped rule would only repeat its uncapped twin.
   sizes = plan.pages.a.gifts.sizes + plan.pages.b.gifts.sizes
-  policy.all_rules(sizes.any(size => size.amount > plan.setup.cap)).map(rule => {
-    peaks = twins.peaks(rule)
-    threshold = tuning.lowest_threshold(peaks, tuning.tuning_allowance(plan.trials, plan.limit))
-    Finding {
-      rule,
-      threshold,
-      untuned_false_winners: tuning.crowned(peaks, tuning.textbook_threshold(plan.limit)),
-      false_winners: twins.tally(rule, threshold, :checking).winners(),
-      performance: performance(
-        rivals.tally(rule, threshold, :comparing),
-        plan.pages.better(),
-        plan,
-      ),
-    }
+  rules = policy.all_rules(sizes.any(size => size.amount > plan.setup.cap))
+
+  peaks = twins.peaks(rules)
+  allowed = tuning.tuning_allowance(plan.trials, plan.limit)
+  thresholds = peaks.map(each => tuning.lowest_threshold(each, allowed))
+  tuned = List.filled_by(rules.size, at => Contender { rule: rules[at], threshold: thresholds[at] })
+  checked = twins.tallies(tuned, :checking)
+  compared = rivals.tallies(tuned, :comparing)
+  textbook = tuning.textbook_threshold(plan.limit)
+  List.filled_by(rules.size, at => Finding {
+    rule: rules[at],
+    threshold: thresholds[at],
+    untuned_false_winners: tuning.crowned(peaks[at], textbook),
+    false_winners: checked[at].winners(),
+    performance: performance(compared[at], plan.pages.better(), plan),
   })
 }
 

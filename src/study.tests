@@ -49,6 +49,10 @@ test "the richest rule is passed over if it's unsafe" {
 expect recommend([], 1000, 5) is none
 expect recommend([finding(0, 0, 0, 9), finding(0, 0, 0, 8)], 1000, 5) == finding(0, 0, 0, 8)
 
+fn winners(stage: Stage, rule: Rule, threshold: Score, purpose: trials.Purpose) -> Size {
+  stage.tallies([Contender { rule, threshold }], purpose)[0].winners()
+}
+
 test "a threshold is tuned on one set of page A's trials, and checked on another" {
   plan = small_plan(page(8, "10:3,40:1"), page(12, "10:3,40:1"))
   a = Donors(plan.pages.a, 200)
@@ -58,13 +62,13 @@ test "a threshold is tuned on one set of page A's trials, and checked on another
 
   // 10% of 1,000 trials, less five standard errors of 9.5, is 52.
   for found in findings {
-    expect twins.tally(found.rule, found.threshold, :tuning).winners() <= 52
-    expect twins.tally(found.rule, found.threshold - 1, :tuning).winners() > 52
-    expect found.false_winners == twins.tally(found.rule, found.threshold, :checking).winners()
+    expect winners(twins, found.rule, found.threshold, :tuning) <= 52
+    expect winners(twins, found.rule, found.threshold - 1, :tuning) > 52
+    expect found.false_winners == winners(twins, found.rule, found.threshold, :checking)
   }
 
   expect findings.any(found => {
-    found.false_winners != twins.tally(found.rule, found.threshold, :tuning).winners()
+    found.false_winners != winners(twins, found.rule, found.threshold, :tuning)
   })
 }
 

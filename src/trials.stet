@@ -1,7 +1,7 @@
 // Runs a whole set of trials on all cores, and sums up how they ended.
 import parallel
 import ./donors { Donors }
-import ./experiments { Outcome, Score, Setup }
+import ./experiments { Contender, Outcome, Score, Setup }
 import ./noise { lanes }
 import ./policy { Rule }
 import ./tuning { Trials }
@@ -55,32 +55,49 @@ const parts = 256
 // The two pages' donors, and how many trials to run on them.
 pub data Stage { setup: Setup, a: read Donors, b: read Donors, trials: Trials }
 
-// The last batch's spare lanes are left out.
-fn Stage.batch(self, rule: Rule, threshold: Score?, purpose: Purpose, batch: Int) -> List<Outcome> {
-  first = batch * lanes
-  var outcomes = experiments.run(@setup, @a, @b, rule, threshold, trial_number(purpose, first))
-  outcomes.truncate(@trials - first)
-  outcomes
-}
-
-// The peak score of each tuning trial.
-pub fn Stage.peaks(self, rule: Rule) -> List<Score> {
-  var peaks = List.filled(@trials, Score(0))
-  peaks.parallel_chunks(lanes, (first, edit chunk) => {
-    for k, outcome in @batch(rule, none, :tuning, first / lanes) { chunk[k] = outcome.peak }
-  })
-
-  peaks
-}
-
-pub fn Stage.tally(self, rule: Rule, threshold: Score, purpose: Purpose) -> Tally {
+// Gives each contender its own copy of `start`, and adds all of that contender's outcomes to it.
+fn Stage.sum_up<T: Owned + Copy>(
+  self,
+  contenders: [Contender],
+  purpose: Purpose,
+  start: T,
+  add: pure fn(edit T, Outcome),
+  join: pure fn(edit T, T),
+) -> List<T> {
   parallel.fold(
     @trials.ceil_div(lanes),
     parts,
-    Tally {},
-    (edit tally, batch) => {
-      for outcome in @batch(rule, threshold, purpose, batch) { tally.add(Tally.of(outcome)) }
+    List.filled(contenders.size, start),
+    (edit sums, batch) => {
+      first = batch * lanes
+      for at, ended in experiments.run(@setup, @a, @b, contenders, trial_number(purpose, first)) {
+        // The last batch's spare lanes are left out.
+        for k in 0..min(lanes, @trials - first) { add(edit sums[at], ended.outcome(k)) }
+      }
     },
-    (edit tally, take part) => tally.add(part),
+    (edit sums, take later) => {
+      for at, sum in later { join(edit sums[at], sum) }
+    },
+  )
+}
+
+// For each rule, the peak score of each tuning trial.
+pub fn Stage.peaks(self, rules: [Rule]) -> List<List<Score>> {
+  @sum_up(
+    rules.map(rule => Contender { rule, threshold: none }),
+    :tuning,
+    List<Score>(),
+    (edit peaks, outcome) => peaks.push(outcome.peak),
+    (edit peaks, later) => peaks.extend(later),
+  )
+}
+
+pub fn Stage.tallies(self, contenders: [Contender], purpose: Purpose) -> List<Tally> {
+  @sum_up(
+    contenders,
+    purpose,
+    Tally {},
+    (edit tally, outcome) => tally.add(Tally.of(outcome)),
+    (edit tally, later) => tally.add(later),
   )
 }

@@ -9,6 +9,10 @@ type LowScore = Int where 0 <= it <= 300
 
 const small = Setup { visitors: 301, days: 10, cap: 250, seed: 1 }
 
+fn Stage.tally(self, rule: Rule, threshold: Score, purpose: Purpose) -> Tally {
+  @tallies([Contender { rule, threshold }], purpose)[0]
+}
+
 test "a tally adds up plain runs" (
   trials: FewTrials,
   rule: Rule,
@@ -42,7 +46,7 @@ test "peaks foretell which trials a threshold stops" (
 ) {
   donors = Donors(page(5), 301)
   stage = Stage { setup: small, a: donors, b: donors, trials }
-  expect tuning.crowned(stage.peaks(rule), threshold)
+  expect tuning.crowned(stage.peaks([rule])[0], threshold)
     == stage.tally(rule, threshold, :tuning).winners()
 }
 
