@@ -72,7 +72,7 @@ pub fn assess_rules(plan: Plan) -> List<Finding> {
   List.filled_by(rules.size, at => Finding {
     rule: rules[at],
     threshold: thresholds[at],
-    untuned_false_winners: tuning.crowned(peaks[at], textbook),
+    untuned_false_winners: peaks[at].crowned(textbook),
     false_winners: checked[at].winners(),
     performance: performance(compared[at], plan.pages.better(), plan),
   })

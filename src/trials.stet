@@ -4,7 +4,7 @@ import ./donors { Donors }
 import ./experiments { Contender, Outcome, Score, Setup }
 import ./noise { lanes }
 import ./policy { Rule }
-import ./tuning { Trials }
+import ./tuning { Peaks, Trials }
 
 // Each purpose has its own trials. Every rule gets the same ones, so luck favors none of them.
 pub type Purpose = tuning | checking | comparing
@@ -64,31 +64,47 @@ fn Stage.sum_up<T: Owned + Copy>(
   add: pure fn(edit T, Outcome),
   join: pure fn(edit T, T),
 ) -> List<T> {
-  parallel.fold(
-    @trials.ceil_div(lanes),
-    parts,
-    List.filled(contenders.size, start),
-    (edit sums, batch) => {
-      first = batch * lanes
-      for at, ended in experiments.run(@setup, @a, @b, contenders, trial_number(purpose, first)) {
-        // The last batch's spare lanes are left out.
-        for k in 0..min(lanes, @trials - first) { add(edit sums[at], ended.outcome(k)) }
-      }
+  batches = @trials.ceil_div(lanes)
+  per_part = batches.ceil_div(parts)
+  blank = List.filled(contenders.size, start)
+
+  // Each part is joined as soon as it ends, so only a few are in memory. The sums are of whole
+  // numbers, so their order doesn't matter.
+  (_, total) = parallel.work_through(
+    (0, blank),
+    at_once: parts,
+    next: (edit agenda) => {
+      if agenda.0 >= batches { return none }
+      agenda.0 += per_part
+      agenda.0 - per_part
     },
-    (edit sums, take later) => {
-      for at, sum in later { join(edit sums[at], sum) }
+    run: (take first_batch) => {
+      var sums = copy blank
+      for batch in first_batch..min(first_batch + per_part, batches) {
+        first = batch * lanes
+        for at, ended in experiments.run(@setup, @a, @b, contenders, trial_number(purpose, first)) {
+          // The last batch's spare lanes are left out.
+          for k in 0..min(lanes, @trials - first) { add(edit sums[at], ended.outcome(k)) }
+        }
+      }
+
+      sums
+    },
+    finish: (edit agenda, take sums) => {
+      for at, sum in sums { join(edit agenda.1[at], sum) }
     },
   )
+
+  total
 }
 
-// For each rule, the peak score of each tuning trial.
-pub fn Stage.peaks(self, rules: [Rule]) -> List<List<Score>> {
+pub fn Stage.peaks(self, rules: [Rule]) -> List<Peaks> {
   @sum_up(
     rules.map(rule => Contender { rule, threshold: none }),
     :tuning,
-    List<Score>(),
-    (edit peaks, outcome) => peaks.push(outcome.peak),
-    (edit peaks, later) => peaks.extend(later),
+    Peaks(),
+    (edit peaks, outcome) => peaks.add(outcome.peak),
+    (edit peaks, other) => peaks.add_all(other),
   )
 }
 
@@ -98,6 +114,6 @@ pub fn Stage.tallies(self, contenders: [Contender], purpose: Purpose) -> List<Ta
     purpose,
     Tally {},
     (edit tally, outcome) => tally.add(Tally.of(outcome)),
-    (edit tally, later) => tally.add(later),
+    (edit tally, other) => tally.add(other),
   )
 }

@@ -46,7 +46,7 @@ test "peaks foretell which trials a threshold stops" (
 ) {
   donors = Donors(page(5), 301)
   stage = Stage { setup: small, a: donors, b: donors, trials }
-  expect tuning.crowned(stage.peaks([rule])[0], threshold)
+  expect stage.peaks([rule])[0].crowned(threshold)
     == stage.tally(rule, threshold, :tuning).winners()
 }
 

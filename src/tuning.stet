@@ -31,19 +31,36 @@ pub fn tuning_allowance(trials: Trials, limit: Limit) -> Size {
   max(most_false_winners(trials, limit, 5), 0)
 }
 
-// How many of these trials would have crowned a winner. Traffic never depends on the threshold, so
-// one run to the last day, which finds a trial's peak score, answers that for every threshold.
-pub fn crowned(peaks: [Score], threshold: Int) -> Size { peaks.count(peak => peak > threshold) }
+// How many tuning trials had each score as their peak. Traffic never depends on the threshold, so
+// one run to the last day, which finds a trial's peak score, answers for every threshold.
+pub type Peaks { by_score: List<Size> = [] }
+
+pub fn Peaks.new() -> Peaks { Peaks {} }
+
+pub fn Peaks.add(edit self, peak: Score) {
+  if peak >= @by_score.size { @by_score.grow_to(peak + 1, 0) }
+  @by_score[peak] += 1
+}
+
+pub fn Peaks.add_all(edit self, other: Peaks) {
+  @by_score.grow_to(other.by_score.size, 0)
+  for score, count in other.by_score { @by_score[score] += count }
+}
+
+// How many of these trials would have crowned a winner.
+pub fn Peaks.crowned(self, threshold: Size) -> Int {
+  if threshold < @by_score.size { @by_score[threshold + 1..].sum(count => count) } else { 0 }
+}
 
 // The lowest threshold that crowns no more than `allowed` of these trials.
-pub fn lowest_threshold(peaks: [Score], allowed: Size) -> Score {
-  claim peaks.count(peak => peak > result) <= allowed
-  claim result == 0 or peaks.count(peak => peak > result - 1) > allowed
+pub fn lowest_threshold(peaks: Peaks, allowed: Size) -> Score {
+  tested claim peaks.crowned(result) <= allowed
+  tested claim result == 0 or peaks.crowned(result - 1) > allowed
 
-  var low: Score = 0, high: Score = peaks.max() else 0
+  var low: Score = 0, high: Score = peaks.by_score.size
   while low < high {
     middle = (low + high) / 2
-    if crowned(peaks, middle) <= allowed { high = middle } else { low = middle + 1 }
+    if peaks.crowned(middle) <= allowed { high = middle } else { low = middle + 1 }
   }
 
   low

@@ -20,12 +20,28 @@ test tuning_allowance {
   10_000_000, 50 => 4_992_094
 }
 
+fn peaks_of(scores: [u16]) -> Peaks {
+  var peaks = Peaks()
+  for score in scores { peaks.add(score) }
+  peaks
+}
+
+test "peaks that are counted in two parts crown what a list does" (
+  some_scores: List<u8>,
+  others: List<u8>,
+  threshold: u8,
+) {
+  var peaks = peaks_of(some_scores.map(score => u16(score)))
+  peaks.add_all(peaks_of(others.map(score => u16(score))))
+  expect peaks.crowned(threshold) == (some_scores + others).count(score => score > threshold)
+}
+
 test "trials that tie are crowned together or not at all" {
-  peaks: List<Score> = [120, 300, 250, 250, 0]
+  peaks = peaks_of([120, 300, 250, 250, 0])
   expect lowest_threshold(peaks, 0) == 300
   expect lowest_threshold(peaks, each(1, 2)) == 250
   expect lowest_threshold(peaks, 3) == 120
   expect lowest_threshold(peaks, each(4, 5)) == 0
 }
 
-expect lowest_threshold([], 0) == 0
+expect lowest_threshold(Peaks(), 0) == 0
