@@ -29,10 +29,15 @@ type ColumnBits = Int where 0 <= it <= 20
 // The tables for one place, end to end in order of digit, with `1 << column_bits` cells in each.
 // A column stands for the count `lowest[digit] + column`. A cell's low bits name its alias, another
 // column, and its high bits say how often its own column is kept.
-type Place { column_bits: ColumnBits, lowest: [u32; radix], cells: List<u32> }
-  where cells.size == radix << column_bits
+pub data Place { column_bits: ColumnBits, lowest: [u32; radix], cells: List<u32> }
 
-pub type Binomial { places: List<Place> }
+// There are tables for up to `ready` people, which is nearly always far fewer than `most`.
+pub type Binomial {
+  chance: F64 where 0.0 <= it <= 1.0,
+  most: u32,
+  pub readonly ready: u32,
+  pub readonly places: List<Place>,
+}
 
 // The chances of `lowest` successes, of one more, and so on. They add up to `certain`.
 data Spread { lowest: Int, weights: List<Int> }
@@ -104,14 +109,17 @@ fn alias_table(weights: [Int], column_bits: ColumnBits) -> List<u32> {
 }
 
 // `unit` is how many people a 1 in this place stands for.
-fn Place.new(unit: Int, chance: F64, most: u32) -> Place {
-  // The top place never sees a digit above that of `most`, so those tables needn't widen it.
-  spreads = List.filled_by(radix, digit => spread(min(digit, most / unit) * unit, chance))
+fn Place.new(unit: Int, chance: F64, most: u32, ready: u32) -> Place {
+  // The top place never sees a digit above that of `most`, so those tables needn't widen it. The
+  // width decides what a random number draws, so it mustn't depend on `ready`.
+  spreads = List.filled_by(min(radix, most / unit + 1), digit => spread(digit * unit, chance))
   var column_bits: ColumnBits = 0
   while spreads.any(each => each.weights.size > 1 << column_bits) { column_bits += 1 }
 
+  needed = spreads.first_items(ready / unit + 1)
   var lowest = [u32(0); radix], cells = List<u32>()
-  for digit, each in spreads {
+  cells.reserve(needed.size << column_bits)
+  for digit, each in needed {
     lowest[digit] = u32(each.lowest)
     cells.append(alias_table(each.weights, column_bits))
   }
@@ -119,21 +127,26 @@ fn Place.new(unit: Int, chance: F64, most: u32) -> Place {
   Place { column_bits, lowest, cells }
 }
 
-// Prepares for draws among up to `most` people.
-pub fn Binomial.new(chance: F64, most: u32) -> Binomial {
-  require 0.0 <= chance <= 1.0
+// Prepares for draws among up to `most` people. A draw among more than `ready` gives the same
+// answer whatever `ready` is, but has to build its own tables first.
+pub fn Binomial.new(chance: F64, most: u32, ready: u32) -> Binomial {
+  require 0.0 <= chance <= 1.0, ready <= most
 
   var places = List<Place>(), unit = 1
-  while unit <= most {
-    places.push(Place(unit, chance, most))
+  while unit <= ready {
+    places.push(Place(unit, chance, most, ready))
     unit *= radix
   }
 
-  Binomial { places }
+  Binomial { chance, most, ready, places }
 }
 
 // One trial's draw, which defines what each lane of `draw_rows` gives.
 pub fn Binomial.draw(self, people: u32, key: u64, position: Size) -> u32 {
+  if people > @ready {
+    return Binomial(@chance, @most, people).draw(people, key, position)
+  }
+
   var successes: u32 = 0, rest = Int(people)
   for at, place in @places {
     digit = rest % radix
@@ -148,19 +161,28 @@ pub fn Binomial.draw(self, people: u32, key: u64, position: Size) -> u32 {
   successes
 }
 
-// Draws for each route's people. No lane may have more than `new` was told.
+pub inline fn largest(people: Crowds) -> u32 {
+  var most: u32 = 0
+  for route in 0..routes {
+    for k in 0..lanes { most = max(most, people[route][k]) }
+  }
+
+  most
+}
+
+// Draws for each route's people.
 pub simd fn Binomial.draw_rows(self, people: Crowds, keys: Keys, position: Size) -> Crowds {
   simd.enable_gathers()
+  var most = largest(people)
+  if most > @ready {
+    return Binomial(@chance, @most, most).draw_rows(people, keys, position)
+  }
+
   var successes: Crowds = [[0; lanes]; routes], rest = people
   for at, place in @places {
     // A digit of 0 always draws 0, so skipping the places that no lane reaches changes nothing.
-    var any_left: u32 = 0
-    for route in 0..routes {
-      for k in 0..lanes { any_left |= rest[route][k] }
-    }
-
-    if any_left == 0 { break }
-
+    if most == 0 { break }
+    most >>= digit_bits
     random = keys.at(position + at)
     for route in 0..routes {
       place.draw_row(edit rest[route], random, edit successes[route])

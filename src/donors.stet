@@ -1,5 +1,6 @@
 // Draws a day's gifts on one page: first how many visitors give, and then, a size at a time, how
 // many of the donors that are left give that much.
+import parallel
 import ./binomial { Binomial, Crowds, positions_per_draw }
 import ./noise { Keys, lanes }
 import ./pages { Amount, Page }
@@ -15,19 +16,31 @@ pub type Donors {
   pub readonly last_amount: Amount,
 }
 
+// A count that these visitors exceed about once in a billion days, if each is counted by `chance`.
+fn likely_most(visitors: u32, chance: F64) -> u32 {
+  mean = F64(visitors) * chance
+  u32((mean + 6.0 * mean.sqrt() + 6.0).to_int_clamped(0, visitors))
+}
+
 pub fn Donors.new(page: Page, most_visitors: u32) -> Donors {
   // With the commonest first, few donors are left for the later draws, which then have few digits.
   var sizes = page.gifts.sizes.sorted_by(size => -size.count)
-  last = sizes.pop() else panic("a page has a gift size")
-
-  var tiers = List<Tier>(), rest = page.gifts.count()
+  all_gifts = page.gifts.count()
+  var rest = all_gifts, rests = List<Int>()
   for size in sizes {
-    among_rest = Binomial(F64(size.count) / F64(rest), most_visitors)
-    tiers.push(Tier { amount: size.amount, among_rest })
+    rests.push(rest)
     rest -= size.count
   }
 
-  Donors { giving: Binomial(page.giving_chance(), most_visitors), tiers, last_amount: last.amount }
+  last = sizes.pop() else panic("a page has a gift size")
+  tiers = parallel.filled_by(sizes.size, at => {
+    ready = likely_most(most_visitors, page.giving_chance() * F64(rests[at]) / F64(all_gifts))
+    among_rest = Binomial(F64(sizes[at].count) / F64(rests[at]), most_visitors, ready)
+    Tier { amount: sizes[at].amount, among_rest }
+  })
+
+  giving = Binomial(page.giving_chance(), most_visitors, most_visitors)
+  Donors { giving, tiers, last_amount: last.amount }
 }
 
 // How many positions of random numbers one day on this page takes up.
