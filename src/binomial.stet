@@ -13,7 +13,7 @@ import ./policy { routes }
 pub type Crowds = [Row; routes]
 
 const digit_bits = 4
-const radix = 1 << digit_bits
+pub const radix = 1 << digit_bits
 
 // The most random numbers that one draw uses, which is how many digits a u32 has.
 pub const positions_per_draw = 32.ceil_div(digit_bits)
@@ -30,6 +30,8 @@ type ColumnBits = Int where 0 <= it <= 20
 // A column stands for the count `lowest[digit] + column`. A cell's low bits name its alias, another
 // column, and its high bits say how often its own column is kept.
 pub data Place { column_bits: ColumnBits, lowest: [u32; radix], cells: List<u32> }
+
+pub fn Place.digits(self) -> Size { @cells.size >> @column_bits }
 
 // There are tables for up to `ready` people, which is nearly always far fewer than `most`.
 pub type Binomial {
@@ -132,13 +134,15 @@ fn Place.new(unit: Int, chance: F64, most: u32, ready: u32) -> Place {
 pub fn Binomial.new(chance: F64, most: u32, ready: u32) -> Binomial {
   require 0.0 <= chance <= 1.0, ready <= most
 
+  // The last place always has all its digits.
+  rounded = min(ready | (radix - 1), most)
   var places = List<Place>(), unit = 1
-  while unit <= ready {
-    places.push(Place(unit, chance, most, ready))
+  while unit <= max(rounded, 1) {
+    places.push(Place(unit, chance, most, rounded))
     unit *= radix
   }
 
-  Binomial { chance, most, ready, places }
+  Binomial { chance, most, ready: rounded, places }
 }
 
 // One trial's draw, which defines what each lane of `draw_rows` gives.

@@ -5,9 +5,10 @@ import ./binomial { Binomial, Crowds, positions_per_draw }
 import ./noise { Keys, lanes }
 import ./pages { Amount, Page }
 import ./policy { routes }
+import ./sheets { ByteCrowds, Sheets, ShortCrowds }
 
 // `among_rest` draws from the donors who gave none of the earlier sizes.
-pub data Tier { amount: Amount, among_rest: Binomial }
+pub data Tier { amount: Amount, among_rest: Sheets }
 
 // Donors who are in none of the tiers give `last_amount`.
 pub type Donors {
@@ -35,7 +36,7 @@ pub fn Donors.new(page: Page, most_visitors: u32) -> Donors {
   last = sizes.pop() else panic("a page has a gift size")
   tiers = parallel.filled_by(sizes.size, at => {
     ready = likely_most(most_visitors, page.giving_chance() * F64(rests[at]) / F64(all_gifts))
-    among_rest = Binomial(F64(sizes[at].count) / F64(rests[at]), most_visitors, ready)
+    among_rest = Sheets(Binomial(F64(sizes[at].count) / F64(rests[at]), most_visitors, ready))
     Tier { amount: sizes[at].amount, among_rest }
   })
 
@@ -54,15 +55,46 @@ pub inline fn Donors.give(
   position: Size,
   receive: fn(Amount, Crowds),
 ) {
-  var rest = @giving.draw_rows(visitors, keys, position)
-  for at, tier in @tiers {
-    counts = tier.among_rest.draw_rows(rest, keys, position + (at + 1) * positions_per_draw)
+  var rest = @giving.draw_rows(visitors, keys, position), at: Size = 0
+  while at < @tiers.size and binomial.largest(rest) > 255 {
+    counts =
+      @tiers[at].among_rest.tables.draw_rows(rest, keys, position + (at + 1) * positions_per_draw)
     for route in 0..routes {
       for k in 0..lanes { rest[route][k] -= counts[route][k] }
     }
 
-    receive(tier.amount, counts)
+    receive(@tiers[at].amount, counts)
+    at += 1
   }
 
-  receive(@last_amount, rest)
+  if at == @tiers.size {
+    receive(@last_amount, rest)
+    return
+  }
+
+  var few = ShortCrowds.of(rest).low, counts = sheets.nobody
+  for later in at..@tiers.size {
+    @tiers[later].among_rest.draw_bytes(
+      few,
+      keys,
+      position + (later + 1) * positions_per_draw,
+      edit counts,
+    )
+    for route in 0..routes {
+      for k in 0..lanes { few[route][k] = few[route][k] -% counts[route][k] }
+    }
+
+    receive(@tiers[later].amount, widened(counts))
+  }
+
+  receive(@last_amount, widened(few))
+}
+
+inline fn widened(counts: ByteCrowds) -> Crowds {
+  var wide: Crowds = [[0; lanes]; routes]
+  for route in 0..routes {
+    for k in 0..lanes { wide[route][k] = counts[route][k] }
+  }
+
+  wide
 }

@@ -6,6 +6,7 @@ pub const lanes = 64
 
 // One number for each lane.
 pub type Row = [u32; lanes]
+pub type ByteRow = [u8; lanes]
 
 // The keys of one trial in each lane, cut in halves because vectors multiply 32 bits fastest.
 pub data Keys { low: Row, high: Row }
@@ -50,6 +51,34 @@ pub inline fn Keys.at(self, position: Size) -> Row {
   }
 
   row
+}
+
+pub fn Keys.key(self, k: Size) -> u64 { (u64(@high[k]) << 32) | u64(@low[k]) }
+
+// Each lane's four bytes, lowest first. Picking from these takes fewer instructions than shifts.
+pub inline fn bytes_of(row: Row) -> [u8; 4 * lanes] {
+  var bytes = [u8(0); 4 * lanes]
+  for k in 0..lanes { bytes.store_le32(4 * k, row[k]) }
+  bytes
+}
+
+// The four bytes of each lane's random number, from the highest down.
+pub data RandomBytes { top: ByteRow, second: ByteRow, third: ByteRow, low: ByteRow }
+
+pub inline fn Keys.bytes_at(self, position: Size) -> RandomBytes {
+  bytes = bytes_of(@at(position))
+  var random = RandomBytes {
+    top: [0; lanes],
+    second: [0; lanes],
+    third: [0; lanes],
+    low: [0; lanes],
+  }
+
+  for k in 0..lanes { random.top[k] = bytes[4 * k + 3] }
+  for k in 0..lanes { random.second[k] = bytes[4 * k + 2] }
+  for k in 0..lanes { random.third[k] = bytes[4 * k + 1] }
+  for k in 0..lanes { random.low[k] = bytes[4 * k] }
+  random
 }
 
 // One trial's random number at this position.

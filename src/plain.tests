@@ -72,7 +72,7 @@ pub fn drawn_gifts(a: Donors, b: Donors, key: u64, day: Int, side: Side, visitor
   var takings: Takings = []
   for tier in donors.tiers {
     draw += 1
-    count = tier.among_rest.draw(rest, key, draw * positions_per_draw)
+    count = tier.among_rest.tables.draw(rest, key, draw * positions_per_draw)
     takings.push((tier.amount, Int(count)))
     rest -= count
   }

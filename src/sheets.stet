@@ -1,0 +1,282 @@
+// Makes binomial.stet's draws with one byte for each lane, so that a vector holds all 64 lanes.
+//
+// A gather takes as long as 40 shuffles, and a shuffle looks 64 lanes up in 128 bytes. So the alias
+// tables are copied to sheets of 128 cells. A sheet keeps only the top 16 bits of each cell, which
+// decide all but one lookup in 65,536. The lanes that are left in doubt are drawn from the tables.
+import hint
+import masks
+import ./binomial { Binomial, Crowds, Place, radix }
+import ./noise { ByteRow, Keys, RandomBytes, lanes }
+import ./policy { routes }
+
+// A count below 256 for each route, in each lane.
+pub type ByteCrowds = [ByteRow; routes]
+
+// Counts below 65,536.
+pub data ShortCrowds { low: ByteCrowds, high: ByteCrowds }
+
+pub const nobody: ByteCrowds = [[0; lanes]; routes]
+
+pub inline fn ShortCrowds.of(people: Crowds) -> ShortCrowds {
+  var short = ShortCrowds { low: nobody, high: nobody }
+  for route in 0..routes {
+    bytes = noise.bytes_of(people[route])
+    for k in 0..lanes { short.low[route][k] = bytes[4 * k] }
+    for k in 0..lanes { short.high[route][k] = bytes[4 * k + 1] }
+  }
+
+  short
+}
+
+pub inline fn ShortCrowds.at(self, route: policy.Route, k: masks.Lane64) -> u32 {
+  u32(@high[route][k]) * 256 + u32(@low[route][k])
+}
+
+// Takes away counts that are no larger. A lane's low byte wraps when it borrows from its high one.
+pub inline fn ShortCrowds.subtract(edit self, other: ShortCrowds) {
+  for route in 0..routes {
+    for k in 0..lanes {
+      borrow: u8 = if @low[route][k] < other.low[route][k] { 1 } else { 0 }
+      @high[route][k] = @high[route][k] -% other.high[route][k] -% borrow
+      @low[route][k] = @low[route][k] -% other.low[route][k]
+    }
+  }
+}
+
+// The most that each lane has on any route.
+pub inline fn most_in_lane(counts: ByteCrowds) -> ByteRow {
+  var most = counts[0]
+  for route in 1..routes {
+    for k in 0..lanes { most[k] = max(most[k], counts[route][k]) }
+  }
+
+  most
+}
+
+// A bit for each lane.
+pub inline fn at_least(row: ByteRow, floor: u8) -> u64 { masks.bitmask_x64(k => row[k] >= floor) }
+
+const sheet_cells = 128
+
+// `top` and `second` are a cell's two highest bytes.
+type Sheet { top: [u8; sheet_cells], second: [u8; sheet_cells], alias: [u8; sheet_cells] }
+
+// `cell_at` names a digit and a column for each of the sheet's cells. A narrow table is repeated.
+// Each alias is stored with its digit's `shift` added.
+fn Sheet.new(place: Place, cell_at: fn(Int) -> (Int, Int), shift: fn(Int) -> Int) -> Sheet {
+  width = 1 << place.column_bits
+  var sheet = Sheet { top: [0; sheet_cells], second: [0; sheet_cells], alias: [0; sheet_cells] }
+  for at in 0..sheet_cells {
+    (digit, column) = cell_at(at)
+    if digit >= place.digits() { continue }
+    cell = place.cells[digit * width + (column & (width - 1))]
+    sheet.top[at] = u8(cell >> 24)
+    sheet.second[at] = u8.wrap(cell >> 16)
+    sheet.alias[at] = u8((Int(cell) & (width - 1)) + shift(digit))
+  }
+
+  sheet
+}
+
+// A cell for each lane.
+data Cells { top: ByteRow, second: ByteRow, alias: ByteRow }
+
+inline fn Sheet.look_up(self, index: ByteRow) -> Cells {
+  var cells = Cells { top: [0; lanes], second: [0; lanes], alias: [0; lanes] }
+  Sheet { top, second, alias } = self
+  for k in 0..lanes { cells.top[k] = top[Int(index[k] & 127)] }
+  for k in 0..lanes { cells.second[k] = second[Int(index[k] & 127)] }
+  for k in 0..lanes { cells.alias[k] = alias[Int(index[k] & 127)] }
+  cells
+}
+
+// Takes `other` in the lanes where `bits` has `bit` set.
+inline fn Cells.or_else(self, other: Cells, bits: ByteRow, bit: u8) -> Cells {
+  var cells = self
+  for k in 0..lanes {
+    is_set = (bits[k] & bit) != 0
+    cells.top[k] = if is_set { other.top[k] } else { @top[k] }
+    cells.second[k] = if is_set { other.second[k] } else { @second[k] }
+    cells.alias[k] = if is_set { other.alias[k] } else { @alias[k] }
+  }
+
+  cells
+}
+
+// Gives `own` where a lane keeps its column, and its alias elsewhere. If the two top bytes don't
+// say which, the lane's bit is set in `doubts`.
+inline fn Cells.choose(self, random: RandomBytes, own: ByteRow, edit doubts: u64) -> ByteRow {
+  var drawn: ByteRow = [0; lanes], bar: ByteRow = [0; lanes], chosen: ByteRow = [0; lanes]
+  for k in 0..lanes {
+    is_level = random.top[k] == @top[k]
+    drawn[k] = if is_level { random.second[k] } else { random.top[k] }
+    bar[k] = if is_level { @second[k] } else { @top[k] }
+  }
+
+  doubts |= masks.bitmask_x64(k => drawn[k] == bar[k])
+  for k in 0..lanes {
+    chosen[k] = if drawn[k] < bar[k] { own[k] } else { @alias[k] }
+  }
+
+  chosen
+}
+
+// The last digit stands for at most 15 people, so its tables have at most 16 columns. A sheet holds
+// eight columns of every digit, and each route looks its own digit up.
+type Units { sheets: [Sheet; 2], column_mask: u8, lowest: [u8; radix], starts_at_zero: Bool }
+
+fn Units.new(place: Place) -> Units {
+  var lowest = [u8(0); radix]
+  for digit in 0..radix { lowest[digit] = u8(place.lowest[digit]) }
+  Units {
+    sheets: [
+      Sheet(place, at => (at % radix, at / radix), _ => 0),
+      Sheet(place, at => (at % radix, 8 + at / radix), _ => 0),
+    ],
+    column_mask: u8((1 << place.column_bits) - 1),
+    lowest,
+    starts_at_zero: lowest.all(count => count == 0),
+  }
+}
+
+inline fn Units.draw(
+  self,
+  people: ByteCrowds,
+  random: RandomBytes,
+  edit doubts: u64,
+) -> ByteCrowds {
+  var column: ByteRow = [0; lanes], index = nobody, counts = nobody
+  for k in 0..lanes { column[k] = random.low[k] & @column_mask }
+  for route in 0..routes {
+    for k in 0..lanes {
+      index[route][k] = (column[k] <<% 4) | (people[route][k] & 15)
+    }
+  }
+
+  if @column_mask < 8 {
+    for route in 0..routes {
+      counts[route] = @sheets[0].look_up(index[route]).choose(random, column, edit doubts)
+    }
+  } else {
+    for route in 0..routes {
+      cells = @sheets[0].look_up(index[route]).or_else(@sheets[1].look_up(index[route]), column, 8)
+      counts[route] = cells.choose(random, column, edit doubts)
+    }
+  }
+
+  if not @starts_at_zero {
+    lowest = @lowest
+    for route in 0..routes {
+      for k in 0..lanes {
+        counts[route][k] = counts[route][k] +% lowest[Int(people[route][k] & 15)]
+      }
+    }
+  }
+
+  counts
+}
+
+// The next digit stands for at most 240 people, so a table fits on one sheet. The routes share a
+// random number, so each digit is looked up once, and each route then picks its own.
+type Sixteens { sheets: List<Sheet>, column_mask: u8, lowest: [u8; radix] }
+
+fn Sixteens.new(place: Place?) -> Sixteens {
+  var sixteens = Sixteens { sheets: [], column_mask: 0, lowest: [0; radix] }
+  some(tables) = place else return sixteens
+  if tables.column_bits > 7 {
+    panic("the likely counts among 240 people span less than 128")
+  }
+
+  sixteens.column_mask = u8((1 << tables.column_bits) - 1)
+  sixteens.sheets.reserve(tables.digits() - 1)
+  for digit in 1..tables.digits() {
+    sixteens.sheets.push(Sheet(tables, at => (digit, at), _ => tables.lowest[digit]))
+    sixteens.lowest[digit] = u8(tables.lowest[digit])
+  }
+
+  sixteens
+}
+
+// `most` is each lane's most people. The sheets start at digit 1, since 0 always draws 0.
+inline fn Sixteens.draw(
+  self,
+  people: ByteCrowds,
+  most: ByteRow,
+  random: RandomBytes,
+  edit doubts: u64,
+) -> ByteCrowds {
+  var counts = nobody
+  for digit in 1..radix {
+    floor = u8(digit * radix)
+    reached = at_least(most, floor)
+    if reached == 0 { break }
+    if digit > @sheets.size {
+      doubts |= reached
+      break
+    }
+
+    // In a column past the end of its table, the sum can wrap, but such a column is never kept.
+    var own: ByteRow = [0; lanes]
+    for k in 0..lanes { own[k] = (random.low[k] & @column_mask) +% @lowest[digit] }
+    drawn = @sheets[digit - 1].look_up(random.low).choose(random, own, edit doubts)
+    for route in 0..routes {
+      for k in 0..lanes {
+        counts[route][k] = if people[route][k] >= floor { drawn[k] } else { counts[route][k] }
+      }
+    }
+  }
+
+  counts
+}
+
+pub type Sheets { pub readonly tables: Binomial, units: Units, sixteens: Sixteens }
+
+pub fn Sheets.new(take tables: Binomial) -> Sheets {
+  (units, sixteens) = (Units(tables.places[0]), Sixteens(tables.places.get(1)))
+  Sheets { tables, units, sixteens }
+}
+
+// Draws one trial's routes from the tables.
+fn Sheets.settle(
+  self,
+  people: ByteCrowds,
+  keys: Keys,
+  position: Size,
+  doubts: u64,
+  edit counts: ByteCrowds,
+) {
+  hint.no_inline()
+  var left = doubts
+  while left != 0 {
+    k = masks.first_set_bit(left)
+    left = masks.clear_first_set_bit(left)
+    for route in 0..routes {
+      counts[route][k] = u8(@tables.draw(people[route][k], keys.key(k), position))
+    }
+  }
+}
+
+// Gives what `tables.draw_rows` would.
+pub inline fn Sheets.draw_bytes(
+  self,
+  people: ByteCrowds,
+  keys: Keys,
+  position: Size,
+  edit counts: ByteCrowds,
+) {
+  var doubts: u64 = 0
+  var drawn = @units.draw(people, keys.bytes_at(position), edit doubts)
+  most = most_in_lane(people)
+  if at_least(most, radix) != 0 {
+    more = @sixteens.draw(people, most, keys.bytes_at(position + 1), edit doubts)
+    for route in 0..routes {
+      for k in 0..lanes { drawn[route][k] = drawn[route][k] +% more[route][k] }
+    }
+  }
+
+  counts = drawn
+  if doubts != 0 {
+    hint.cold_path()
+    @settle(people, keys, position, doubts, edit counts)
+  }
+}
