@@ -1,20 +1,24 @@
 // Draws a day's gifts on one page: first how many visitors give, and then, a size at a time, how
 // many of the donors that are left give that much.
 import parallel
+import ./bank { Tray }
 import ./binomial { Binomial, Crowds, positions_per_draw }
 import ./noise { Keys, lanes }
 import ./pages { Amount, Page }
 import ./policy { routes }
 import ./sheets { ByteCrowds, Sheets, ShortCrowds }
 
-// `among_rest` draws from the donors who gave none of the earlier sizes.
-pub data Tier { amount: Amount, among_rest: Sheets }
+// `among_rest` draws from the donors who gave none of the earlier sizes. `slot` is the size's place
+// in a tray.
+pub data Tier { amount: Amount, slot: Size, among_rest: Sheets }
 
-// Donors who are in none of the tiers give `last_amount`.
+// Donors who are in none of the tiers give `last_amount`. `amounts` has each slot's amount.
 pub type Donors {
   pub readonly giving: Binomial,
   pub readonly tiers: List<Tier>,
   pub readonly last_amount: Amount,
+  last_slot: Size,
+  pub readonly amounts: List<Amount>,
 }
 
 // A count that these visitors exceed about once in a billion days, if each is counted by `chance`.
@@ -33,21 +37,40 @@ pub fn Donors.new(page: Page, most_visitors: u32) -> Donors {
     rest -= size.count
   }
 
+  by_amount = List.filled_by(sizes.size, at => at).sorted_by(at => sizes[at].amount)
+  amounts = by_amount.map(at => sizes[at].amount)
+  var slots = List.filled(sizes.size, Size(0))
+  for slot, at in by_amount { slots[at] = slot }
+
   last = sizes.pop() else panic("a page has a gift size")
   tiers = parallel.filled_by(sizes.size, at => {
     ready = likely_most(most_visitors, page.giving_chance() * F64(rests[at]) / F64(all_gifts))
     among_rest = Sheets(Binomial(F64(sizes[at].count) / F64(rests[at]), most_visitors, ready))
-    Tier { amount: sizes[at].amount, among_rest }
+    Tier { amount: sizes[at].amount, slot: slots[at], among_rest }
   })
 
   giving = Binomial(page.giving_chance(), most_visitors, most_visitors)
-  Donors { giving, tiers, last_amount: last.amount }
+  Donors { giving, tiers, last_amount: last.amount, last_slot: slots[sizes.size], amounts }
 }
 
 // How many positions of random numbers one day on this page takes up.
 pub fn Donors.positions(self) -> Size { (@tiers.size + 1) * positions_per_draw }
 
-// Passes `receive` each size of gift, with how many each lane's visitors gave on each route.
+// Where this tier's random numbers start, if the day's start at `position`.
+fn tier_position(position: Size, tier: Size) -> Size { position + (tier + 1) * positions_per_draw }
+
+// Draws one tier from its tables, and takes its donors from `rest`.
+simd fn Donors.draw_tier(self, at: Size, edit rest: Crowds, keys: Keys, position: Size) -> Crowds {
+  counts = @tiers[at].among_rest.tables.draw_rows(rest, keys, tier_position(position, at))
+  for route in 0..routes {
+    for k in 0..lanes { rest[route][k] -= counts[route][k] }
+  }
+
+  counts
+}
+
+// Passes `receive` each size of gift in turn, with how many each lane's visitors gave on each
+// route.
 pub inline fn Donors.give(
   self,
   visitors: Crowds,
@@ -55,46 +78,60 @@ pub inline fn Donors.give(
   position: Size,
   receive: fn(Amount, Crowds),
 ) {
-  var rest = @giving.draw_rows(visitors, keys, position), at: Size = 0
-  while at < @tiers.size and binomial.largest(rest) > 255 {
-    counts =
-      @tiers[at].among_rest.tables.draw_rows(rest, keys, position + (at + 1) * positions_per_draw)
-    for route in 0..routes {
-      for k in 0..lanes { rest[route][k] -= counts[route][k] }
-    }
-
-    receive(@tiers[at].amount, counts)
-    at += 1
+  var rest = @giving.draw_rows(visitors, keys, position)
+  for at, tier in @tiers {
+    receive(tier.amount, @draw_tier(at, edit rest, keys, position))
   }
 
-  if at == @tiers.size {
-    receive(@last_amount, rest)
-    return
-  }
-
-  var few = ShortCrowds.of(rest).low, counts = sheets.nobody
-  for later in at..@tiers.size {
-    @tiers[later].among_rest.draw_bytes(
-      few,
-      keys,
-      position + (later + 1) * positions_per_draw,
-      edit counts,
-    )
-    for route in 0..routes {
-      for k in 0..lanes { few[route][k] = few[route][k] -% counts[route][k] }
-    }
-
-    receive(@tiers[later].amount, widened(counts))
-  }
-
-  receive(@last_amount, widened(few))
+  receive(@last_amount, rest)
 }
 
-inline fn widened(counts: ByteCrowds) -> Crowds {
-  var wide: Crowds = [[0; lanes]; routes]
-  for route in 0..routes {
-    for k in 0..lanes { wide[route][k] = counts[route][k] }
+// The most gifts that `give_quickly` puts in a tray for one lane.
+pub const most_in_tray = 255
+
+// Draws the same gifts as `give`. It puts the small counts in the tray, and passes the others to
+// `receive`.
+pub inline fn Donors.give_quickly(
+  self,
+  visitors: Crowds,
+  keys: Keys,
+  position: Size,
+  edit tray: Tray,
+  receive: fn(Amount, Crowds),
+) {
+  var rest = @giving.draw_rows(visitors, keys, position), at: Size = 0
+  while binomial.largest(rest) > most_in_tray {
+    if at == @tiers.size {
+      receive(@last_amount, rest)
+      rest = [[0; lanes]; routes]
+    } else {
+      receive(@tiers[at].amount, @draw_tier(at, edit rest, keys, position))
+      tray[@tiers[at].slot / 2][@tiers[at].slot % 2] = sheets.nobody
+      at += 1
+    }
   }
 
-  wide
+  @give_bytes(at, ShortCrowds.of(rest).low, keys, position, edit tray)
+}
+
+// Draws the tiers from `first` on, among fewer than 256 donors.
+simd fn Donors.give_bytes(
+  self,
+  first: Size,
+  donors: ByteCrowds,
+  keys: Keys,
+  position: Size,
+  edit tray: Tray,
+) {
+  var rest = donors
+  for at in first..@tiers.size {
+    tier = @tiers[at]
+    edit counts = tray[tier.slot / 2][tier.slot % 2]
+    tier.among_rest.draw_bytes(rest, keys, tier_position(position, at), edit counts)
+    for route in 0..routes {
+      for k in 0..lanes { rest[route][k] = rest[route][k] -% counts[route][k] }
+    }
+  }
+
+  tray[@last_slot / 2][@last_slot % 2] = rest
 }

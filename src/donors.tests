@@ -18,6 +18,47 @@ test "each visitor gives at most once" (visitors: [u8; lanes], seed: u64, all_gi
   }
 }
 
+// Each size's counts, whether they come in the tray or by themselves.
+fn quick_gifts(donors: Donors, visitors: Crowds, keys: Keys) -> Map<Int, Crowds> {
+  var tray: Tray = List.filled(donors.amounts.size, [[[9; lanes]; routes]; 2])
+  var gifts = Map<Int, Crowds>()
+  donors.give_quickly(visitors, keys, 24, edit tray, (amount, counts) => {
+    add_gifts(edit gifts, amount, counts)
+  })
+
+  for slot, amount in donors.amounts {
+    add_gifts(edit gifts, amount, samples.crowds((route, k) => tray[slot / 2][slot % 2][route][k]))
+  }
+
+  gifts
+}
+
+fn add_gifts(edit gifts: Map<Int, Crowds>, amount: Amount, counts: Crowds) {
+  edit so_far = gifts.get_or_insert(amount.units, [[0; lanes]; routes])
+  for route in 0..routes {
+    for k in 0..lanes { so_far[route][k] += counts[route][k] }
+  }
+}
+
+type Percentage = Int where 0 <= it <= 100
+
+test "giving quickly draws the same gifts" (
+  counts: [u16; 12],
+  sizes: u8,
+  rate: Percentage,
+  most: u16,
+  scale: u8,
+  seed: u64,
+) {
+  mix = List.filled_by(sizes % 12 + 1, at => "{at * 7 % 5 + 1}:{Int(counts[at]) + 1}").join(",")
+  visitors = ((Int(most) * 4) >> (scale % 12)) + 2
+  donors = Donors(page(pages.Percent.units(rate * 10_000), mix), u32(visitors))
+  crowds = samples.crowds((route, k) => visitors * (route * lanes + k + 1) / (routes * lanes))
+  var gifts = Map<Int, Crowds>()
+  donors.give(crowds, Keys(seed, 0), 24, (amount, given) => add_gifts(edit gifts, amount, given))
+  expect quick_gifts(donors, crowds, Keys(seed, 0)) == gifts
+}
+
 test "each size comes as often as it should, even one gift in 10,000" {
   donors = Donors(page(4, "50:2999,9000:1,20:7000"), 2500)
   var by_cents = Map<Int, Int>()

@@ -1,11 +1,13 @@
 // Runs trials day by day, one in each SIMD lane. Every rule gets the same trials, so all the rules
 // are run on one pass through a trial's random numbers. plain.tests has the version to compare
 // with.
+import ./bank { Floats, Till, Totals, Tray }
 import ./binomial { Crowds }
 import ./donors { Donors }
 import ./noise { Keys, Row, lanes }
 import ./pages { Amount, Side }
 import ./policy { Book, Days, Rule, Share, Visitors, books, routes }
+import ./sheets
 
 // What all the trials of an experiment have in common. A capped rule counts a gift as at most
 // `cap`.
@@ -24,8 +26,6 @@ pub data Outcome { winner: Side?, days: u32, seen_a: u32, seen_b: u32, peak: Sco
 const undecided: u32 = 0
 const a_won: u32 = 1
 const b_won: u32 = 2
-
-type Floats = [F64; lanes]
 
 // The visitors so far on one route, and tomorrow's split. A route runs to the last day, since some
 // of its rules may.
@@ -50,27 +50,6 @@ inline fn Flow.admit(edit self, visitors: Visitors, edit to_a: Row, edit to_b: R
     (to_a[k], to_b[k]) = policy.split(visitors, @share[k])
     @seen_a[k] += to_a[k]
     @seen_b[k] += to_b[k]
-  }
-}
-
-// One book's running totals. Money is in cents, as the book counts it.
-type Totals { raised: [Floats; 2] = [[0.0; lanes]; 2], squares: Floats = [0.0; lanes] }
-
-simd fn bank(
-  edit totals: [Totals; books],
-  side: Side,
-  amount: Amount,
-  cap: Amount,
-  counts: Crowds,
-) {
-  for book in Book.all {
-    cents = F64((if book.counting is :capped { min(amount, cap) } else { amount }).units)
-    edit total = totals[Int(book)]
-    for k in 0..lanes {
-      money = F64(counts[book.route][k]) * cents
-      total.raised[Int(side)][k] += money
-      total.squares[k] += money * cents
-    }
   }
 }
 
@@ -142,33 +121,44 @@ pub fn Standings.outcome(self, k: Size) -> Outcome {
   }
 }
 
+// A page's donors, and the till that adds up their gifts.
+type Source { side: Side, donors: read Donors, till: Till }
+
 // `standings` has an entry for each contender.
 type Batch {
   flows: [Flow; routes] = [Flow {}; routes],
-  totals: [Totals; books] = [Totals {}; books],
+  totals: [Totals; books] = [Totals(); books],
   standings: List<Standings>,
+  tray: Tray,
 }
 
-simd fn Batch.take_gifts(edit self, day: Days, setup: Setup, a: Donors, b: Donors, keys: Keys) {
-  var to_a: Crowds = [[0; lanes]; routes], to_b: Crowds = [[0; lanes]; routes]
-  for route in 0..routes {
-    @flows[route].admit(setup.visitors, edit to_a[route], edit to_b[route])
+// Adding gifts `:quickly` gives the same totals as `:in_order`, unless they may have rounded.
+type Adding = quickly | in_order
+
+simd fn Batch.take_gifts(
+  edit self,
+  source: Source,
+  visitors: Crowds,
+  keys: Keys,
+  position: Size,
+  cap: Amount,
+  adding: Adding,
+) {
+  if adding is :in_order {
+    source.donors.give(visitors, keys, position, (amount, counts) => {
+      bank.add(edit @totals, source.side, amount, cap, counts)
+    })
+  } else {
+    source.donors.give_quickly(visitors, keys, position, edit @tray, (amount, counts) => {
+      bank.add(edit @totals, source.side, amount, cap, counts)
+    })
+
+    source.till.add_up(@tray, source.side, edit @totals)
   }
-
-  position = (day - 1) * (a.positions() + b.positions())
-  a.give(to_a, keys, position, (amount, counts) => {
-    bank(edit @totals, :a, amount, setup.cap, counts)
-  })
-
-  b.give(to_b, keys, position + a.positions(), (amount, counts) => {
-    bank(edit @totals, :b, amount, setup.cap, counts)
-  })
 }
 
 // Lets this book's rules take today's look, and then sets tomorrow's traffic.
 simd fn Batch.review(edit self, book: Book, day: Days, last_day: Days, contenders: [Contender]) {
-  if book.shifts_after is some(looks) and not looks.is_due(day, last_day) { return }
-
   edit flow = @flows[book.route]
   leads = leads_in(@totals[Int(book)], flow)
   for at, contender in contenders {
@@ -183,6 +173,44 @@ simd fn Batch.review(edit self, book: Book, day: Days, last_day: Days, contender
   }
 }
 
+// Returns none if adding quickly may have changed a total.
+simd fn run_batch(
+  setup: Setup,
+  sources: [Source; 2],
+  contenders: [Contender],
+  keys: Keys,
+  adding: Adding,
+) -> List<Standings>? {
+  var batch = Batch {
+    standings: List.filled(contenders.size, Standings {}),
+    tray: List.filled(max(sources[0].till.pairs(), sources[1].till.pairs()), [sheets.nobody; 2]),
+  }
+
+  // No book goes more than a week without a look, which settles it.
+  can_wait = 7 * min(setup.visitors, 2 * donors.most_in_tray) <= bank.most_pending_gifts
+  var position: Size = 0, visitors: [Crowds; 2] = [[[0; lanes]; routes]; 2]
+  for day in 1..=setup.days {
+    for route in 0..routes {
+      batch.flows[route].admit(setup.visitors, edit visitors[0][route], edit visitors[1][route])
+    }
+
+    for side, source in sources {
+      batch.take_gifts(source, visitors[side], keys, position, setup.cap, adding)
+      position += source.donors.positions()
+    }
+
+    for book in Book.all {
+      is_due = (book.shifts_after else :daily).is_due(day, setup.days)
+      if can_wait and not is_due { continue }
+      batch.totals[Int(book)].settle()
+      if adding is :quickly and batch.totals[Int(book)].may_have_rounded() { return none }
+      if is_due { batch.review(book, day, setup.days, contenders) }
+    }
+  }
+
+  take batch.standings
+}
+
 // Runs the trials numbered from `first`, one in each lane, and says how they ended under each
 // contender. Both pages' donors have to be prepared for `setup.visitors`.
 pub fn run(
@@ -195,11 +223,12 @@ pub fn run(
   tested claim every standings in result { standings.has_counted_everyone(setup.visitors) }
 
   keys = Keys(setup.seed, first)
-  var batch = Batch { standings: List.filled(contenders.size, Standings {}) }
-  for day in 1..=setup.days {
-    batch.take_gifts(day, setup, a, b, keys)
-    for book in Book.all { batch.review(book, day, setup.days, contenders) }
-  }
+  sources = [
+    Source { side: :a, donors: a, till: Till(a.amounts, setup.cap) },
+    Source { side: :b, donors: b, till: Till(b.amounts, setup.cap) },
+  ]
 
-  take batch.standings
+  run_batch(setup, sources, contenders, keys, :quickly)
+    else run_batch(setup, sources, contenders, keys, :in_order)
+    else panic("adding in order always finishes")
 }

@@ -3,7 +3,6 @@
 // A gather takes as long as 40 shuffles, and a shuffle looks 64 lanes up in 128 bytes. So the alias
 // tables are copied to sheets of 128 cells. A sheet keeps only the top 16 bits of each cell, which
 // decide all but one lookup in 65,536. The lanes that are left in doubt are drawn from the tables.
-import hint
 import masks
 import ./binomial { Binomial, Crowds, Place, radix }
 import ./noise { ByteRow, Keys, RandomBytes, lanes }
@@ -245,7 +244,6 @@ fn Sheets.settle(
   doubts: u64,
   edit counts: ByteCrowds,
 ) {
-  hint.no_inline()
   var left = doubts
   while left != 0 {
     k = masks.first_set_bit(left)
@@ -275,8 +273,5 @@ pub inline fn Sheets.draw_bytes(
   }
 
   counts = drawn
-  if doubts != 0 {
-    hint.cold_path()
-    @settle(people, keys, position, doubts, edit counts)
-  }
+  if doubts != 0 { @settle(people, keys, position, doubts, edit counts) }
 }
