@@ -14,7 +14,7 @@ pub data Tier { amount: Amount, slot: Size, among_rest: Sheets }
 
 // Donors who are in none of the tiers give `last_amount`. `amounts` has each slot's amount.
 pub type Donors {
-  pub readonly giving: Binomial,
+  pub readonly giving: Sheets,
   pub readonly tiers: List<Tier>,
   pub readonly last_amount: Amount,
   last_slot: Size,
@@ -49,7 +49,7 @@ pub fn Donors.new(page: Page, most_visitors: u32) -> Donors {
     Tier { amount: sizes[at].amount, slot: slots[at], among_rest }
   })
 
-  giving = Binomial(page.giving_chance(), most_visitors, most_visitors)
+  giving = Sheets(Binomial(page.giving_chance(), most_visitors, most_visitors))
   Donors { giving, tiers, last_amount: last.amount, last_slot: slots[sizes.size], amounts }
 }
 
@@ -78,7 +78,7 @@ pub inline fn Donors.give(
   position: Size,
   receive: fn(Amount, Crowds),
 ) {
-  var rest = @giving.draw_rows(visitors, keys, position)
+  var rest = @giving.tables.draw_rows(visitors, keys, position)
   for at, tier in @tiers {
     receive(tier.amount, @draw_tier(at, edit rest, keys, position))
   }
@@ -87,7 +87,7 @@ pub inline fn Donors.give(
 }
 
 // The most gifts that `give_quickly` puts in a tray for one lane.
-pub const most_in_tray = 255
+pub const most_in_tray = (1 << 15) - 1
 
 // Draws the same gifts as `give`. It puts the small counts in the tray, and passes the others to
 // `receive`.
@@ -99,20 +99,40 @@ pub inline fn Donors.give_quickly(
   edit tray: Tray,
   receive: fn(Amount, Crowds),
 ) {
-  var rest = @giving.draw_rows(visitors, keys, position), at: Size = 0
-  while binomial.largest(rest) > most_in_tray {
-    if at == @tiers.size {
-      receive(@last_amount, rest)
-      rest = [[0; lanes]; routes]
-    } else {
-      receive(@tiers[at].amount, @draw_tier(at, edit rest, keys, position))
-      tray[@tiers[at].slot / 2][@tiers[at].slot % 2] = sheets.nobody
-      at += 1
+  // Donors only get fewer from tier to tier, so their counts go from four bytes to two, and to one.
+  var at: Size = 0
+  var rest = if @giving.tables.ready <= most_in_tray {
+    @giving.draw_shorts(ShortCrowds.of(visitors), keys, position)
+  } else {
+    var many = @giving.tables.draw_rows(visitors, keys, position)
+    while binomial.largest(many) > most_in_tray {
+      if at == @tiers.size {
+        receive(@last_amount, many)
+        many = [[0; lanes]; routes]
+      } else {
+        receive(@tiers[at].amount, @draw_tier(at, edit many, keys, position))
+        put(edit tray, @tiers[at].slot, sheets.nobody)
+        at += 1
+      }
     }
+
+    ShortCrowds.of(many)
   }
 
-  @give_bytes(at, ShortCrowds.of(rest).low, keys, position, edit tray)
+  while at < @tiers.size and not rest.fit_in_bytes() {
+    tier = @tiers[at]
+    counts = tier.among_rest.draw_shorts(rest, keys, tier_position(position, at))
+    rest.subtract(counts)
+    put(edit tray, tier.slot, counts.low)
+    if not counts.fit_in_bytes() { receive(tier.amount, counts.high_part()) }
+    at += 1
+  }
+
+  if not rest.fit_in_bytes() { receive(@last_amount, rest.high_part()) }
+  @give_bytes(at, rest.low, keys, position, edit tray)
 }
+
+inline fn put(edit tray: Tray, slot: Size, counts: ByteCrowds) { tray[slot / 2][slot % 2] = counts }
 
 // Draws the tiers from `first` on, among fewer than 256 donors.
 simd fn Donors.give_bytes(
@@ -133,5 +153,5 @@ simd fn Donors.give_bytes(
     }
   }
 
-  tray[@last_slot / 2][@last_slot % 2] = rest
+  put(edit tray, @last_slot, rest)
 }

@@ -31,6 +31,31 @@ pub inline fn ShortCrowds.at(self, route: policy.Route, k: masks.Lane64) -> u32 
   u32(@high[route][k]) * 256 + u32(@low[route][k])
 }
 
+pub inline fn ShortCrowds.widened(self) -> Crowds {
+  var people: Crowds = [[0; lanes]; routes]
+  for route in 0..routes {
+    for k in 0..lanes { people[route][k] = @at(route, k) }
+  }
+
+  people
+}
+
+pub inline fn ShortCrowds.fit_in_bytes(self) -> Bool { at_least(most_in_lane(@high), 1) == 0 }
+
+// The counts without their low bytes.
+pub inline fn ShortCrowds.high_part(self) -> Crowds {
+  ShortCrowds { low: nobody, high: @high }.widened()
+}
+
+// A lane's low byte wraps when it carries to its high one.
+inline fn ShortCrowds.add(edit self, route: policy.Route, low: ByteRow, high: ByteRow) {
+  for k in 0..lanes {
+    @low[route][k] = @low[route][k] +% low[k]
+    sum = @high[route][k] +% high[k]
+    @high[route][k] = if @low[route][k] < low[k] { sum +% 1 } else { sum }
+  }
+}
+
 // Takes away counts that are no larger. A lane's low byte wraps when it borrows from its high one.
 pub inline fn ShortCrowds.subtract(edit self, other: ShortCrowds) {
   for route in 0..routes {
@@ -100,6 +125,10 @@ inline fn Cells.or_else(self, other: Cells, bits: ByteRow, bit: u8) -> Cells {
   }
 
   cells
+}
+
+inline fn Sheet.look_up_two(first: Sheet, second: Sheet, index: ByteRow) -> Cells {
+  first.look_up(index).or_else(second.look_up(index), index, sheet_cells)
 }
 
 // Gives `own` where a lane keeps its column, and its alias elsewhere. If the two top bytes don't
@@ -228,30 +257,156 @@ inline fn Sixteens.draw(
   counts
 }
 
-pub type Sheets { pub readonly tables: Binomial, units: Units, sixteens: Sixteens }
+// A table for 256 people or more takes two sheets, or four. Its counts don't fit in a byte, but its
+// aliases are all near its middle, so a sheet has how far each is above the lowest. `bases` has the
+// two bytes of each digit's lowest alias, and then of each digit's lowest count.
+type Upper { sheets: List<Sheet>, per_digit: Size, column_mask: u16, bases: [[u8; 2 * radix]; 2] }
+
+// What a lookup gives for a lane that keeps its own column.
+const own_column: u8 = 255
+
+// If a place is too wide, it has no sheets, and every digit but 0 is left in doubt.
+fn Upper.new(place: Place?) -> Upper {
+  var upper = Upper { sheets: [], per_digit: 2, column_mask: 0, bases: [[0; 2 * radix]; 2] }
+  some(tables) = place else return upper
+  width = 1 << tables.column_bits
+  if width > 4 * sheet_cells { return upper }
+
+  upper.column_mask = u16(width - 1)
+  upper.per_digit = max(width / sheet_cells, 2)
+  upper.sheets.reserve((tables.digits() - 1) * upper.per_digit)
+  for digit in 1..tables.digits() {
+    aliases = tables.cells[digit * width..(digit + 1) * width].map(cell => Int(cell) & (width - 1))
+    (first, last) = (aliases.min() else 0, aliases.max() else 0)
+    if last - first >= own_column { break }
+
+    for part in 0..upper.per_digit {
+      upper.sheets.push(Sheet(tables, at => (digit, part * sheet_cells + at), _ => -first))
+    }
+
+    for (at, base) in [
+      (digit, tables.lowest[digit] + first),
+      (radix + digit, tables.lowest[digit]),
+    ] {
+      upper.bases[0][at] = u8(base % 256)
+      upper.bases[1][at] = u8(base / 256)
+    }
+  }
+
+  upper
+}
+
+// Adds the draws for these digits to `counts`.
+inline fn Upper.draw(
+  self,
+  digits: ByteCrowds,
+  random: RandomBytes,
+  edit counts: ShortCrowds,
+  edit doubts: u64,
+) {
+  most = most_in_lane(digits)
+  var picks: ByteCrowds = [[0; lanes]; routes], digit: u8 = 1, first: Size = 0
+  while at_least(most, digit) != 0 {
+    if first + @per_digit > @sheets.size {
+      doubts |= at_least(most, digit)
+      break
+    }
+
+    var cells = Sheet.look_up_two(@sheets[first], @sheets[first + 1], random.low)
+    if @per_digit == 4 {
+      later = Sheet.look_up_two(@sheets[first + 2], @sheets[first + 3], random.low)
+      cells = cells.or_else(later, random.third, 1)
+    }
+
+    drawn = cells.choose(random, [own_column; lanes], edit doubts)
+    for route in 0..routes {
+      for k in 0..lanes {
+        picks[route][k] = if digits[route][k] == digit { drawn[k] } else { picks[route][k] }
+      }
+    }
+
+    digit += 1
+    first += @per_digit
+  }
+
+  (low_mask, high_mask) = (u8.wrap(@column_mask), u8(@column_mask >> 8))
+  (low_bases, high_bases) = (@bases[0], @bases[1])
+  for route in 0..routes {
+    var base: ByteRow = [0; lanes], low: ByteRow = [0; lanes], high: ByteRow = [0; lanes]
+    for k in 0..lanes {
+      is_own = picks[route][k] == own_column
+      base[k] = if is_own { digits[route][k] | radix } else { digits[route][k] }
+      low[k] = if is_own { random.low[k] & low_mask } else { picks[route][k] }
+      high[k] = if is_own { random.third[k] & high_mask } else { 0 }
+    }
+
+    counts.add(route, low, high)
+    for k in 0..lanes { low[k] = low_bases[Int(base[k] & 31)] }
+    for k in 0..lanes { high[k] = high_bases[Int(base[k] & 31)] }
+    counts.add(route, low, high)
+  }
+}
+
+pub type Sheets {
+  pub readonly tables: Binomial,
+  units: Units,
+  sixteens: Sixteens,
+  uppers: [Upper; 2],
+}
 
 pub fn Sheets.new(take tables: Binomial) -> Sheets {
   (units, sixteens) = (Units(tables.places[0]), Sixteens(tables.places.get(1)))
-  Sheets { tables, units, sixteens }
+  uppers = [Upper(tables.places.get(2)), Upper(tables.places.get(3))]
+  Sheets { tables, units, sixteens, uppers }
 }
 
-// Draws one trial's routes from the tables.
-fn Sheets.settle(
+// With more lanes in doubt than this, it's quicker to draw them all again by gathers.
+const most_drawn_singly = 4
+
+// Draws the lanes that are in doubt from the tables.
+simd fn Sheets.settle(
   self,
-  people: ByteCrowds,
+  people: ShortCrowds,
   keys: Keys,
   position: Size,
   doubts: u64,
-  edit counts: ByteCrowds,
+  edit counts: ShortCrowds,
 ) {
+  if doubts.count_ones() > most_drawn_singly {
+    counts = ShortCrowds.of(@tables.draw_rows(people.widened(), keys, position))
+    return
+  }
+
   var left = doubts
   while left != 0 {
     k = masks.first_set_bit(left)
     left = masks.clear_first_set_bit(left)
     for route in 0..routes {
-      counts[route][k] = u8(@tables.draw(people[route][k], keys.key(k), position))
+      count = @tables.draw(people.at(route, k), keys.key(k), position)
+      counts.low[route][k] = u8(count % 256)
+      counts.high[route][k] = u8(count / 256)
     }
   }
+}
+
+// Draws the last two places.
+inline fn Sheets.draw_low(
+  self,
+  people: ByteCrowds,
+  keys: Keys,
+  position: Size,
+  edit doubts: u64,
+) -> ByteCrowds {
+  var drawn = @units.draw(people, keys.bytes_at(position), edit doubts)
+  most = most_in_lane(people)
+  if at_least(most, radix) != 0 {
+    more = @sixteens.draw(people, most, keys.bytes_at(position + 1), edit doubts)
+    for route in 0..routes {
+      for k in 0..lanes { drawn[route][k] = drawn[route][k] +% more[route][k] }
+    }
+  }
+
+  drawn
 }
 
 // Gives what `tables.draw_rows` would.
@@ -263,15 +418,41 @@ pub inline fn Sheets.draw_bytes(
   edit counts: ByteCrowds,
 ) {
   var doubts: u64 = 0
-  var drawn = @units.draw(people, keys.bytes_at(position), edit doubts)
-  most = most_in_lane(people)
-  if at_least(most, radix) != 0 {
-    more = @sixteens.draw(people, most, keys.bytes_at(position + 1), edit doubts)
-    for route in 0..routes {
-      for k in 0..lanes { drawn[route][k] = drawn[route][k] +% more[route][k] }
-    }
+  counts = @draw_low(people, keys, position, edit doubts)
+  if doubts != 0 {
+    var settled = ShortCrowds { low: counts, high: nobody }
+    @settle(ShortCrowds { low: people, high: nobody }, keys, position, doubts, edit settled)
+    counts = settled.low
+  }
+}
+
+// Gives what `tables.draw_rows` would.
+pub simd fn Sheets.draw_shorts(
+  self,
+  people: ShortCrowds,
+  keys: Keys,
+  position: Size,
+) -> ShortCrowds {
+  var doubts: u64 = 0
+  var counts = ShortCrowds {
+    low: @draw_low(people.low, keys, position, edit doubts),
+    high: [[0; lanes]; routes],
   }
 
-  counts = drawn
+  var digits = people.high
+  for at, upper in @uppers {
+    if at_least(most_in_lane(digits), 1) == 0 { break }
+
+    var last: ByteCrowds = [[0; lanes]; routes]
+    for route in 0..routes {
+      for k in 0..lanes {
+        (digits[route][k], last[route][k]) = (digits[route][k] >> 4, digits[route][k] & 15)
+      }
+    }
+
+    upper.draw(last, keys.bytes_at(position + 2 + at), edit counts, edit doubts)
+  }
+
   if doubts != 0 { @settle(people, keys, position, doubts, edit counts) }
+  counts
 }

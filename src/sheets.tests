@@ -26,6 +26,31 @@ test "sheets draw what their tables do for every count, even where 16 bits leave
   }
 }
 
+test "sheets draw what their tables do for two-byte counts" (
+  people: [u16; lanes],
+  scale: u8,
+  odds: Permille,
+  all_ready: Bool,
+  seed: u64,
+) {
+  most = u32(0xffff) >> (scale % 8)
+  sheets = Sheets(Binomial(F64(odds) / 1000.0, most, if all_ready { most } else { most / 2 }))
+  crowds = samples.crowds((route, k) => people[(k + route) % lanes] >> (scale % 8))
+  expect sheets.draw_shorts(ShortCrowds.of(crowds), Keys(seed, 0), 16).widened()
+    == sheets.tables.draw_rows(crowds, Keys(seed, 0), 16)
+}
+
+test "tables of 256 and 512 columns have sheets, which draw what the tables do" {
+  sheets = Sheets(Binomial(each(0.04, 0.96), 20_000, 20_000))
+  expect sheets.uppers[0].sheets.size == 15 * 2 and sheets.uppers[1].sheets.size == 4 * 4
+
+  (crowds, keys) = (samples.crowds((route, k) => (route * lanes + k) * 61), Keys(1, 0))
+  for position in 0..300 {
+    expect sheets.draw_shorts(ShortCrowds.of(crowds), keys, position).widened()
+      == sheets.tables.draw_rows(crowds, keys, position)
+  }
+}
+
 test "short counts subtract as whole ones do" (counts: [u16; lanes], part: u8) {
   var rest = ShortCrowds.of(samples.crowds((_, k) => counts[k]))
   rest.subtract(ShortCrowds.of(samples.crowds((_, k) => Int(counts[k]) * part / 255)))
