@@ -119,7 +119,12 @@ pub inline fn Donors.give_quickly(
     ShortCrowds.of(many)
   }
 
-  while at < @tiers.size and not rest.fit_in_bytes() {
+  while at < @tiers.size {
+    if rest.fit_in_bytes() {
+      at = @give_bytes(at, edit rest.low, keys, position, edit tray)
+      if at == @tiers.size { break }
+    }
+
     tier = @tiers[at]
     counts = tier.among_rest.draw_shorts(rest, keys, tier_position(position, at))
     rest.subtract(counts)
@@ -129,29 +134,47 @@ pub inline fn Donors.give_quickly(
   }
 
   if not rest.fit_in_bytes() { receive(@last_amount, rest.high_part()) }
-  @give_bytes(at, rest.low, keys, position, edit tray)
+  put(edit tray, @last_slot, rest.low)
 }
 
 inline fn put(edit tray: Tray, slot: Size, counts: ByteCrowds) { tray[slot / 2][slot % 2] = counts }
 
-// Draws the tiers from `first` on, among fewer than 256 donors.
+// Draws the tiers from `first` on, among fewer than 256 donors. It stops at a tier that leaves a
+// lane in doubt, and returns how far it got.
 simd fn Donors.give_bytes(
   self,
   first: Size,
-  donors: ByteCrowds,
+  edit donors: ByteCrowds,
   keys: Keys,
   position: Size,
   edit tray: Tray,
-) {
-  var rest = donors
-  for at in first..@tiers.size {
+) -> Size {
+  var rest: ByteCrowds = [[0; lanes]; routes], counts: ByteCrowds = [[0; lanes]; routes], at = first
+  for route in 0..routes { rest[route] = donors[route] }
+
+  // Working out a tier's random numbers one tier early lets the processor do two things at once.
+  var here = tier_position(position, at)
+  var (next_units, next_sixteens) = keys.bytes_at_both(here, here + 1)
+  while at < @tiers.size {
+    (units, sixteens) = (next_units, next_sixteens)
+    here += positions_per_draw
+    if sheets.at_least(sheets.most_in_lane(rest), 16) != 0 {
+      (next_units, next_sixteens) = keys.bytes_at_both(here, here + 1)
+    } else {
+      next_units = keys.bytes_at(here)
+    }
+
     tier = @tiers[at]
-    edit counts = tray[tier.slot / 2][tier.slot % 2]
-    tier.among_rest.draw_bytes(rest, keys, tier_position(position, at), edit counts)
+    if tier.among_rest.draw_bytes(rest, units, sixteens, edit counts) != 0 { break }
+    edit kept = tray[tier.slot / 2][tier.slot % 2]
     for route in 0..routes {
+      kept[route] = counts[route]
       for k in 0..lanes { rest[route][k] = rest[route][k] -% counts[route][k] }
     }
+
+    at += 1
   }
 
-  put(edit tray, @last_slot, rest)
+  for route in 0..routes { donors[route] = rest[route] }
+  at
 }

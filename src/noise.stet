@@ -8,8 +8,9 @@ pub const lanes = 64
 pub type Row = [u32; lanes]
 pub type ByteRow = [u8; lanes]
 
-// The keys of one trial in each lane, cut in halves because vectors multiply 32 bits fastest.
-pub data Keys { low: Row, high: Row }
+// The keys of one trial in each lane, cut in halves because vectors multiply 32 bits fastest. The
+// low halves are already folded.
+pub type Keys { low: Row, high: Row }
 
 // SplitMix64's finalizer. Each step can be undone, so different inputs give different outputs.
 fn mix64(x: u64) -> u64 {
@@ -18,12 +19,16 @@ fn mix64(x: u64) -> u64 {
   b ^ (b >> 31)
 }
 
-// A two-round hash with constants from Hash Prospector.
-inline fn mix32(x: u32) -> u32 {
-  a = (x ^ (x >> 16)) *% 0x21f0_aaad
-  b = (a ^ (a >> 15)) *% 0x735a_2d97
-  b ^ (b >> 15)
-}
+// Folding distributes over `^`, and folding twice gives the number back.
+inline fn fold(x: u32) -> u32 { x ^ (x >> 16) }
+
+// With a fold before it, this is a two-round hash with constants from Hash Prospector.
+inline fn mix32(x: u32) -> u32 { stir(stir(x *% first_factor) *% second_factor) }
+
+inline fn stir(x: u32) -> u32 { x ^ (x >> 15) }
+
+const first_factor: u32 = 0x21f0_aaad
+const second_factor: u32 = 0x735a_2d97
 
 // Under one seed, no two trial numbers have the same key.
 pub fn key(seed: u64, trial: Size) -> u64 {
@@ -35,25 +40,47 @@ pub fn Keys.new(seed: u64, first: Size) -> Keys {
   var keys = Keys { low: [0; lanes], high: [0; lanes] }
   for k in 0..lanes {
     whole = key(seed, first + k)
-    keys.low[k] = u32.wrap(whole)
+    keys.low[k] = fold(u32.wrap(whole))
     keys.high[k] = u32(whole >> 32)
   }
 
   keys
 }
 
-// Each lane's random number at this position.
-pub inline fn Keys.at(self, position: Size) -> Row {
-  salt = mix64(u64(position))
-  var row: Row = [0; lanes]
-  for k in 0..lanes {
-    row[k] = mix32(mix32(@low[k] ^ u32.wrap(salt)) +% (@high[k] ^ u32(salt >> 32)))
-  }
+// Does `mix32` a step at a time, so that the processor always has several vectors to work on.
+inline fn mix_rows<n>(edit rows: [Row; n]) {
+  for factor in [first_factor, second_factor] {
+    for at in 0..n {
+      for k in 0..lanes { rows[at][k] = rows[at][k] *% factor }
+    }
 
-  row
+    for at in 0..n {
+      for k in 0..lanes { rows[at][k] = stir(rows[at][k]) }
+    }
+  }
 }
 
-pub fn Keys.key(self, k: Size) -> u64 { (u64(@high[k]) << 32) | u64(@low[k]) }
+// Each lane's random numbers at these positions.
+pub inline fn Keys.at_each<n>(self, positions: [Size; n]) -> [Row; n] {
+  var rows: [Row; n] = [[0; lanes]; n]
+  for at in 0..n {
+    salt = fold(u32.wrap(mix64(u64(positions[at]))))
+    for k in 0..lanes { rows[at][k] = @low[k] ^ salt }
+  }
+
+  mix_rows(edit rows)
+  for at in 0..n {
+    salt = u32(mix64(u64(positions[at])) >> 32)
+    for k in 0..lanes { rows[at][k] = fold(rows[at][k] +% (@high[k] ^ salt)) }
+  }
+
+  mix_rows(edit rows)
+  rows
+}
+
+pub inline fn Keys.at(self, position: Size) -> Row { @at_each([position])[0] }
+
+pub fn Keys.key(self, k: Size) -> u64 { (u64(@high[k]) << 32) | u64(fold(@low[k])) }
 
 // Each lane's four bytes, lowest first. Picking from these takes fewer instructions than shifts.
 pub inline fn bytes_of(row: Row) -> [u8; 4 * lanes] {
@@ -65,8 +92,15 @@ pub inline fn bytes_of(row: Row) -> [u8; 4 * lanes] {
 // The four bytes of each lane's random number, from the highest down.
 pub data RandomBytes { top: ByteRow, second: ByteRow, third: ByteRow, low: ByteRow }
 
-pub inline fn Keys.bytes_at(self, position: Size) -> RandomBytes {
-  bytes = bytes_of(@at(position))
+pub inline fn Keys.bytes_at(self, position: Size) -> RandomBytes { RandomBytes.of(@at(position)) }
+
+pub inline fn Keys.bytes_at_both(self, one: Size, other: Size) -> (RandomBytes, RandomBytes) {
+  rows = @at_each([one, other])
+  (RandomBytes.of(rows[0]), RandomBytes.of(rows[1]))
+}
+
+inline fn RandomBytes.of(row: Row) -> RandomBytes {
+  bytes = bytes_of(row)
   var random = RandomBytes {
     top: [0; lanes],
     second: [0; lanes],
@@ -84,5 +118,5 @@ pub inline fn Keys.bytes_at(self, position: Size) -> RandomBytes {
 // One trial's random number at this position.
 pub fn at(trial_key: u64, position: Size) -> u32 {
   salted = trial_key ^ mix64(u64(position))
-  mix32(mix32(u32.wrap(salted)) +% u32(salted >> 32))
+  mix32(fold(mix32(fold(u32.wrap(salted))) +% u32(salted >> 32)))
 }

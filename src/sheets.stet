@@ -127,8 +127,34 @@ inline fn Cells.or_else(self, other: Cells, bits: ByteRow, bit: u8) -> Cells {
   cells
 }
 
-inline fn Sheet.look_up_two(first: Sheet, second: Sheet, index: ByteRow) -> Cells {
-  first.look_up(index).or_else(second.look_up(index), index, sheet_cells)
+// Each half of the lanes has its index replaced by what it finds. The two tests are worded so that
+// the compiler doesn't see that they're opposites, which would cost a copy and a blend.
+inline fn pick(
+  one: [u8; sheet_cells],
+  other: [u8; sheet_cells],
+  index: ByteRow,
+  bits: ByteRow,
+  bit: u8,
+) -> ByteRow {
+  var found = index
+  for k in 0..lanes {
+    found[k] = if (bits[k] & bit) == 0 { one[Int(found[k] & 127)] } else { found[k] }
+  }
+
+  for k in 0..lanes {
+    found[k] = if (bits[k] & bit) >= bit { other[Int(found[k] & 127)] } else { found[k] }
+  }
+
+  found
+}
+
+// Uses the second sheet in the lanes where `bits` has `bit` set, and the first in the others.
+inline fn look_up_two(sheets: [Sheet], index: ByteRow, bits: ByteRow, bit: u8) -> Cells {
+  Cells {
+    top: pick(sheets[0].top, sheets[1].top, index, bits, bit),
+    second: pick(sheets[0].second, sheets[1].second, index, bits, bit),
+    alias: pick(sheets[0].alias, sheets[1].alias, index, bits, bit),
+  }
 }
 
 // Gives `own` where a lane keeps its column, and its alias elsewhere. If the two top bytes don't
@@ -171,13 +197,14 @@ inline fn Units.draw(
   self,
   people: ByteCrowds,
   random: RandomBytes,
+  edit counts: ByteCrowds,
   edit doubts: u64,
-) -> ByteCrowds {
-  var column: ByteRow = [0; lanes], index = nobody, counts = nobody
+) {
+  var column: ByteRow = [0; lanes], index: ByteCrowds = [[0; lanes]; routes]
   for k in 0..lanes { column[k] = random.low[k] & @column_mask }
   for route in 0..routes {
     for k in 0..lanes {
-      index[route][k] = (column[k] <<% 4) | (people[route][k] & 15)
+      index[route][k] = (random.low[k] <<% 4) | (people[route][k] & 15)
     }
   }
 
@@ -187,7 +214,7 @@ inline fn Units.draw(
     }
   } else {
     for route in 0..routes {
-      cells = @sheets[0].look_up(index[route]).or_else(@sheets[1].look_up(index[route]), column, 8)
+      cells = look_up_two(@sheets[..], index[route], random.low, 8)
       counts[route] = cells.choose(random, column, edit doubts)
     }
   }
@@ -200,8 +227,6 @@ inline fn Units.draw(
       }
     }
   }
-
-  counts
 }
 
 // The next digit stands for at most 240 people, so a table fits on one sheet. The routes share a
@@ -225,36 +250,42 @@ fn Sixteens.new(place: Place?) -> Sixteens {
   sixteens
 }
 
-// `most` is each lane's most people. The sheets start at digit 1, since 0 always draws 0.
+// Adds its draws to `counts`. The sheets start at digit 1, since 0 always draws 0.
 inline fn Sixteens.draw(
   self,
   people: ByteCrowds,
-  most: ByteRow,
   random: RandomBytes,
+  edit counts: ByteCrowds,
   edit doubts: u64,
-) -> ByteCrowds {
-  var counts = nobody
-  for digit in 1..radix {
-    floor = u8(digit * radix)
-    reached = at_least(most, floor)
+) {
+  most = most_in_lane(people)
+  var picks: ByteCrowds = [[0; lanes]; routes], below: ByteRow = [radix - 1; lanes], at: Size = 0
+  loop {
+    reached = masks.bitmask_x64(k => most[k] > below[k])
     if reached == 0 { break }
-    if digit > @sheets.size {
+    if at >= @sheets.size {
       doubts |= reached
       break
     }
 
     // In a column past the end of its table, the sum can wrap, but such a column is never kept.
     var own: ByteRow = [0; lanes]
-    for k in 0..lanes { own[k] = (random.low[k] & @column_mask) +% @lowest[digit] }
-    drawn = @sheets[digit - 1].look_up(random.low).choose(random, own, edit doubts)
+    lowest = @lowest[at + 1]
+    for k in 0..lanes { own[k] = (random.low[k] & @column_mask) +% lowest }
+    drawn = @sheets[at].look_up(random.low).choose(random, own, edit doubts)
     for route in 0..routes {
       for k in 0..lanes {
-        counts[route][k] = if people[route][k] >= floor { drawn[k] } else { counts[route][k] }
+        picks[route][k] = if people[route][k] > below[k] { drawn[k] } else { picks[route][k] }
       }
     }
+
+    for k in 0..lanes { below[k] = below[k] +% radix }
+    at += 1
   }
 
-  counts
+  for route in 0..routes {
+    for k in 0..lanes { counts[route][k] = counts[route][k] +% picks[route][k] }
+  }
 }
 
 // A table for 256 people or more takes two sheets, or four. Its counts don't fit in a byte, but its
@@ -312,9 +343,9 @@ inline fn Upper.draw(
       break
     }
 
-    var cells = Sheet.look_up_two(@sheets[first], @sheets[first + 1], random.low)
+    var cells = look_up_two(@sheets[first..], random.low, random.low, 128)
     if @per_digit == 4 {
-      later = Sheet.look_up_two(@sheets[first + 2], @sheets[first + 3], random.low)
+      later = look_up_two(@sheets[first + 2..], random.low, random.low, 128)
       cells = cells.or_else(later, random.third, 1)
     }
 
@@ -389,41 +420,20 @@ simd fn Sheets.settle(
   }
 }
 
-// Draws the last two places.
-inline fn Sheets.draw_low(
-  self,
-  people: ByteCrowds,
-  keys: Keys,
-  position: Size,
-  edit doubts: u64,
-) -> ByteCrowds {
-  var drawn = @units.draw(people, keys.bytes_at(position), edit doubts)
-  most = most_in_lane(people)
-  if at_least(most, radix) != 0 {
-    more = @sixteens.draw(people, most, keys.bytes_at(position + 1), edit doubts)
-    for route in 0..routes {
-      for k in 0..lanes { drawn[route][k] = drawn[route][k] +% more[route][k] }
-    }
-  }
-
-  drawn
-}
-
-// Gives what `tables.draw_rows` would.
+// Draws among fewer than 256 people, given the random numbers at the draw's first two positions.
+// The lanes that are returned are in doubt, and `counts` has what `tables.draw_rows` would for the
+// others.
 pub inline fn Sheets.draw_bytes(
   self,
   people: ByteCrowds,
-  keys: Keys,
-  position: Size,
+  units: RandomBytes,
+  sixteens: RandomBytes,
   edit counts: ByteCrowds,
-) {
+) -> u64 {
   var doubts: u64 = 0
-  counts = @draw_low(people, keys, position, edit doubts)
-  if doubts != 0 {
-    var settled = ShortCrowds { low: counts, high: nobody }
-    @settle(ShortCrowds { low: people, high: nobody }, keys, position, doubts, edit settled)
-    counts = settled.low
-  }
+  @units.draw(people, units, edit counts, edit doubts)
+  @sixteens.draw(people, sixteens, edit counts, edit doubts)
+  doubts
 }
 
 // Gives what `tables.draw_rows` would.
@@ -433,12 +443,9 @@ pub simd fn Sheets.draw_shorts(
   keys: Keys,
   position: Size,
 ) -> ShortCrowds {
-  var doubts: u64 = 0
-  var counts = ShortCrowds {
-    low: @draw_low(people.low, keys, position, edit doubts),
-    high: [[0; lanes]; routes],
-  }
-
+  var counts = ShortCrowds { low: [[0; lanes]; routes], high: [[0; lanes]; routes] }
+  (units, sixteens) = keys.bytes_at_both(position, position + 1)
+  var doubts = @draw_bytes(people.low, units, sixteens, edit counts.low)
   var digits = people.high
   for at, upper in @uppers {
     if at_least(most_in_lane(digits), 1) == 0 { break }

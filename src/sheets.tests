@@ -2,28 +2,37 @@ import ./samples
 
 type Permille = Int where 0 <= it <= 1000
 
-fn expect_same_draws(chance: F64, ready: u8, people: fn(Int, Int) -> Int, seed: u64) {
-  (sheets, crowds) = (Sheets(Binomial(chance, 300, ready)), samples.crowds(people))
+// The lanes that aren't in doubt have to be right. Returns how many are in doubt.
+fn expect_same_draws(sheets: Sheets, crowds: Crowds, keys: Keys, position: Size) -> Int {
   var counts = nobody
-  sheets.draw_bytes(ShortCrowds.of(crowds).low, Keys(seed, 0), 16, edit counts)
-  expect counts == ShortCrowds.of(sheets.tables.draw_rows(crowds, Keys(seed, 0), 16)).low
+  (units, sixteens) = keys.bytes_at_both(position, position + 1)
+  doubts = sheets.draw_bytes(ShortCrowds.of(crowds).low, units, sixteens, edit counts)
+  for route, row in sheets.tables.draw_rows(crowds, keys, position) {
+    for k in 0..lanes { expect counts[route][k] == row[k] or (doubts >> k) % 2 == 1 }
+  }
+
+  expect sheets.draw_shorts(ShortCrowds.of(crowds), keys, position).widened()
+    == sheets.tables.draw_rows(crowds, keys, position)
+
+  doubts.count_ones()
 }
 
 test "sheets draw what their tables do" (people: ByteRow, odds: Permille, ready: u8, seed: u64) {
-  expect_same_draws(F64(odds) / 1000.0, ready, (route, k) => people[(k + route) % lanes], seed)
+  sheets = Sheets(Binomial(F64(odds) / 1000.0, 300, ready))
+  crowds = samples.crowds((route, k) => people[(k + route) % lanes])
+  _ = expect_same_draws(sheets, crowds, Keys(seed, 0), 16)
 }
 
 test "sheets draw what their tables do for every count, even where 16 bits leave a doubt" {
   sheets = Sheets(Binomial(each(1e-9, 0.002, 0.03, 0.5, 0.97, 1.0), 255, 255))
   crowds = samples.crowds((route, k) => (route * lanes + k) % 256)
-  (people, keys) = (ShortCrowds.of(crowds).low, Keys(1, 0))
-
-  // About one draw in 60 has a lane in doubt.
+  var doubts = 0
   for position in 0..1000 {
-    var counts = nobody
-    sheets.draw_bytes(people, keys, position, edit counts)
-    expect counts == ShortCrowds.of(sheets.tables.draw_rows(crowds, keys, position)).low
+    doubts += expect_same_draws(sheets, crowds, Keys(1, 0), position)
   }
+
+  // Each of the 64,000 lanes makes up to 20 lookups.
+  expect 0 < doubts < 60
 }
 
 test "sheets draw what their tables do for two-byte counts" (
