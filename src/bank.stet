@@ -29,7 +29,6 @@ pub type Totals {
   pub readonly squares: Floats = [0.0; lanes],
   pending_raised: [[Limbs; 2]; 2] = [[[0; lanes]; 2]; 2],
   pending_squares: [Limbs; 4] = [[0; lanes]; 4],
-  has_high_limbs: Bool = false,
 }
 
 pub fn Totals.new() -> Totals { Totals {} }
@@ -46,8 +45,9 @@ inline fn carry_over<n>(edit total: Floats, edit limbs: [Limbs; n], from: Size, 
   total = sum
 }
 
-pub simd fn Totals.settle(edit self) {
-  if @has_high_limbs {
+// `has_high_limbs` has to be true if it is for any till that added to this book.
+pub inline fn Totals.settle(edit self, has_high_limbs: Bool) {
+  if has_high_limbs {
     for side in 0..2 {
       carry_over(edit @raised[side], edit @pending_raised[side], 0, 2)
     }
@@ -62,10 +62,18 @@ pub simd fn Totals.settle(edit self) {
   }
 }
 
-// No gift is under a cent, so the squares are the largest total.
-pub inline fn Totals.may_have_rounded(self) -> Bool {
-  masks.bitmask_x64(k => @squares[k] >= exact_limit) != 0
+// A bit for each lane. Taking 16 lanes at a time gives the best machine code.
+pub inline fn above(row: Floats, bar: F64) -> u64 {
+  var found: u64 = 0
+  for part in 0..lanes / 16 {
+    found |= u64(masks.bitmask_x16(k => row[16 * part + k] > bar)) << (16 * part)
+  }
+
+  found
 }
+
+// No gift is under a cent, so the squares are the largest total.
+pub inline fn Totals.may_have_rounded(self) -> Bool { above(@squares, exact_limit - 1.0) != 0 }
 
 fn cents(amount: Amount, counting: Counting, cap: Amount) -> Int {
   (if counting is :capped { min(amount, cap) } else { amount }).units
@@ -141,6 +149,10 @@ pub type Tray = List<[ByteCrowds; 2]>
 
 pub fn Till.pairs(self) -> Size { @lists[0].pairs.size }
 
+pub fn Till.has_high_limbs(self, counting: Counting) -> Bool {
+  @lists[Int(counting)].cheap < @pairs()
+}
+
 // The caller keeps these sums in range, and a vector's multiply-add has no overflow check.
 inline fn add_products(edit sums: Limbs, counts: [i16; 2 * lanes], prices: [i16; 2]) {
   for k in 0..lanes {
@@ -192,7 +204,6 @@ inline fn Totals.add_tray(
     raised[1] = raised_1
     @pending_squares[2] = squares_2
     @pending_squares[3] = squares_3
-    @has_high_limbs = true
   }
 
   raised[0] = raised_0

@@ -20,7 +20,7 @@ fn both_ways(
     for (amount, counts) in gifts { add(edit plain, side, amount, cap, counts) }
   }
 
-  for edit total in quick { total.settle() }
+  for at, edit total in quick { total.settle(till.has_high_limbs(Book.all[at].counting)) }
   (quick, plain)
 }
 

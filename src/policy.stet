@@ -6,12 +6,7 @@ pub type Visitors = Int where 2 <= it <= 10_000_000
 pub type Days = Int where 1 <= it <= 365
 
 // Every rule also looks on the last day. A cautious one looks daily, and asks for more early on.
-pub table Looks | every_days: Int? {
-  once          | none
-  weekly        | 7
-  daily         | 1
-  cautious      | 1
-}
+pub type Looks = once | weekly | daily | cautious
 
 pub type Traffic = even | shifting
 
@@ -62,7 +57,7 @@ pub table book_for(traffic: Traffic, looks: Looks, counting: Counting) -> Book {
 pub fn Rule.book(self) -> Book { book_for(@traffic, @looks, @counting) }
 
 pub fn Looks.is_due(self, day: Days, last_day: Days) -> Bool {
-  day == last_day or (@every_days is some(period) and day % period == 0)
+  day == last_day or self is :daily | :cautious or (self is :weekly and day % 7 == 0)
 }
 
 // What a lead counts for on this day. The cautious weight is O'Brien and Fleming's boundary.
