@@ -79,23 +79,9 @@ fn cents(amount: Amount, counting: Counting, cap: Amount) -> Int {
   (if counting is :capped { min(amount, cap) } else { amount }).units
 }
 
-// Adds one size of gift as a plain run does.
-pub simd fn add(
-  edit totals: [Totals; books],
-  side: Side,
-  amount: Amount,
-  cap: Amount,
-  counts: Crowds,
-) {
-  for book, edit total in totals {
-    price = F64(cents(amount, Book.all[book].counting, cap))
-    row = counts[Book.all[book].route]
-    for k in 0..lanes {
-      money = F64(row[k]) * price
-      total.raised[Int(side)][k] += money
-      total.squares[k] += money * price
-    }
-  }
+pub inline fn Totals.add_sums(edit self, side: Side, raised: Floats, squares: Floats) {
+  for k in 0..lanes { @raised[Int(side)][k] += raised[k] }
+  for k in 0..lanes { @squares[k] += squares[k] }
 }
 
 // The limbs of two sizes' cents, and of their squares.
@@ -124,8 +110,8 @@ fn Prices.new(pair: [Int; 2]) -> Prices {
 // The first `cheap` pairs have a single limb of cents, and so two of squares.
 type PriceList { pairs: List<Prices>, cheap: Size }
 
-// A price list for each way of counting.
-pub type Till { lists: [PriceList; 2] }
+// Takes the gifts on one page. It has a price list for each way of counting.
+pub type Till { pub readonly side: Side, pub readonly cap: Amount, lists: [PriceList; 2] }
 
 fn PriceList.new(amounts: [Amount], counting: Counting, cap: Amount) -> PriceList {
   var list = PriceList { pairs: [], cheap: 0 }
@@ -140,8 +126,21 @@ fn PriceList.new(amounts: [Amount], counting: Counting, cap: Amount) -> PriceLis
 }
 
 // It's fastest if the amounts are in rising order.
-pub fn Till.new(amounts: [Amount], cap: Amount) -> Till {
-  Till { lists: [PriceList(amounts, :whole, cap), PriceList(amounts, :capped, cap)] }
+pub fn Till.new(side: Side, amounts: [Amount], cap: Amount) -> Till {
+  Till { side, cap, lists: [PriceList(amounts, :whole, cap), PriceList(amounts, :capped, cap)] }
+}
+
+// Adds one size of gift as a plain run does.
+pub simd fn Till.add(self, amount: Amount, counts: Crowds, edit totals: [Totals; books]) {
+  for book, edit total in totals {
+    price = F64(cents(amount, Book.all[book].counting, @cap))
+    row = counts[Book.all[book].route]
+    for k in 0..lanes {
+      money = F64(row[k]) * price
+      total.raised[Int(@side)][k] += money
+      total.squares[k] += money * price
+    }
+  }
 }
 
 // A day's counts of each of a till's amounts, in pairs.
@@ -212,8 +211,8 @@ inline fn Totals.add_tray(
 }
 
 // A book has to be settled before any lane has more than `most_pending_gifts` pending.
-pub simd fn Till.add_up(self, tray: [[ByteCrowds; 2]], side: Side, edit totals: [Totals; books]) {
+pub simd fn Till.add_up(self, tray: [[ByteCrowds; 2]], edit totals: [Totals; books]) {
   for book, edit total in totals {
-    total.add_tray(side, Book.all[book].route, @lists[Int(Book.all[book].counting)], tray)
+    total.add_tray(@side, Book.all[book].route, @lists[Int(Book.all[book].counting)], tray)
   }
 }

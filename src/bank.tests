@@ -9,18 +9,18 @@ fn both_ways(
   cap: Amount,
   days: Int,
 ) -> ([Totals; books], [Totals; books]) {
-  till = Till(gifts.map(gift => gift.0), cap)
-  var tray: Tray = List.filled(till.pairs(), [sheets.nobody; 2])
+  tills = Side.all.map(side => Till(side, gifts.map(gift => gift.0), cap))
+  var tray: Tray = List.filled(tills[0].pairs(), [sheets.nobody; 2])
   for at, gift in gifts { tray[at / 2][at % 2] = ShortCrowds.of(gift.1).low }
 
   var quick = [Totals(); books], plain = [Totals(); books]
   for day in 0..days {
-    side = Side.all[day % 2]
-    till.add_up(tray, side, edit quick)
-    for (amount, counts) in gifts { add(edit plain, side, amount, cap, counts) }
+    till = tills[day % 2]
+    till.add_up(tray, edit quick)
+    for (amount, counts) in gifts { till.add(amount, counts, edit plain) }
   }
 
-  for at, edit total in quick { total.settle(till.has_high_limbs(Book.all[at].counting)) }
+  for at, edit total in quick { total.settle(tills[0].has_high_limbs(Book.all[at].counting)) }
   (quick, plain)
 }
 

@@ -1,56 +1,93 @@
 // Draws a day's gifts on one page: first how many visitors give, and then, a size at a time, how
 // many of the donors that are left give that much.
 import parallel
-import ./bank { Tray }
-import ./binomial { Binomial, Crowds, positions_per_draw }
+import ./bank { Till, Totals, Tray }
+import ./binomial { Binomial, Crowds, positions_per_draw, radix }
 import ./noise { Keys, lanes }
 import ./pages { Amount, Page }
-import ./policy { routes }
+import ./policy { books, routes }
+import ./rare { Tail }
 import ./sheets { ByteCrowds, Sheets, ShortCrowds }
 
-// `among_rest` draws from the donors who gave none of the earlier sizes. `slot` is the size's place
-// in a tray.
-pub data Tier { amount: Amount, slot: Size, among_rest: Sheets }
+// `among_rest` draws from the donors who gave none of the earlier sizes.
+pub data Tier { amount: Amount, among_rest: Binomial }
 
-// Donors who are in none of the tiers give `last_amount`. `amounts` has each slot's amount.
+// Donors who are in none of the tiers give `last_amount`.
+//
+// The first tiers are common ones, which have `sheets`, and the others are in the `tail`. Each
+// common size has a slot in a tray, and so does the last size. `amounts` has each slot's amount.
 pub type Donors {
-  pub readonly giving: Sheets,
+  pub readonly giving: Binomial,
   pub readonly tiers: List<Tier>,
   pub readonly last_amount: Amount,
-  last_slot: Size,
+  giving_sheets: Sheets,
+  sheets: List<Sheets>,
+  tail: Tail,
+  slots: List<Size>,
   pub readonly amounts: List<Amount>,
 }
 
-// A count that these visitors exceed about once in a billion days, if each is counted by `chance`.
-fn likely_most(visitors: u32, chance: F64) -> u32 {
-  mean = F64(visitors) * chance
+// A count that's exceeded about once in a billion days, if this is its mean.
+fn likely_most(mean: F64, visitors: u32) -> u32 {
   u32((mean + 6.0 * mean.sqrt() + 6.0).to_int_clamped(0, visitors))
 }
 
+// A tail is faster if it has enough sizes to pay for setting it up, if few lanes have a gift of
+// each size, and if it's seldom left more than 15 donors. These are means, for a whole day's
+// visitors.
+const shortest_tail = 40
+const most_rare_gifts = 0.08
+const most_rare_donors = 7.0
+
 pub fn Donors.new(page: Page, most_visitors: u32) -> Donors {
   // With the commonest first, few donors are left for the later draws, which then have few digits.
-  var sizes = page.gifts.sizes.sorted_by(size => -size.count)
-  all_gifts = page.gifts.count()
-  var rest = all_gifts, rests = List<Int>()
+  sizes = page.gifts.sizes.sorted_by(size => -size.count)
+  var rest = page.gifts.count(), rests = List<Int>()
+  per_count = F64(most_visitors) * page.giving_chance() / F64(rest)
   for size in sizes {
     rests.push(rest)
     rest -= size.count
   }
 
-  by_amount = List.filled_by(sizes.size, at => at).sorted_by(at => sizes[at].amount)
-  amounts = by_amount.map(at => sizes[at].amount)
-  var slots = List.filled(sizes.size, Size(0))
-  for slot, at in by_amount { slots[at] = slot }
-
-  last = sizes.pop() else panic("a page has a gift size")
-  tiers = parallel.filled_by(sizes.size, at => {
-    ready = likely_most(most_visitors, page.giving_chance() * F64(rests[at]) / F64(all_gifts))
-    among_rest = Sheets(Binomial(F64(sizes[at].count) / F64(rests[at]), most_visitors, ready))
-    Tier { amount: sizes[at].amount, slot: slots[at], among_rest }
+  tiers = parallel.filled_by(sizes.size - 1, at => {
+    ready = likely_most(F64(rests[at]) * per_count, most_visitors)
+    among_rest = Binomial(F64(sizes[at].count) / F64(rests[at]), most_visitors, ready)
+    Tier { amount: sizes[at].amount, among_rest }
   })
 
-  giving = Sheets(Binomial(page.giving_chance(), most_visitors, most_visitors))
-  Donors { giving, tiers, last_amount: last.amount, last_slot: slots[sizes.size], amounts }
+  var common = tiers.size
+  while common > 0
+      and F64(sizes[common - 1].count) * per_count <= most_rare_gifts
+      and F64(rests[common - 1]) * per_count <= most_rare_donors
+      and rare.can_take(tiers[common - 1].among_rest.places[0]) {
+    common -= 1
+  }
+
+  if tiers.size - common < shortest_tail { common = tiers.size }
+
+  last_amount = sizes[tiers.size].amount
+  var amounts = tiers[..common].map(tier => tier.amount)
+  amounts.push(last_amount)
+  var slots = List.filled(amounts.size, Size(0))
+  for slot, at in List.filled_by(amounts.size, at => at).sorted_by(at => amounts[at]) {
+    slots[at] = slot
+  }
+
+  giving = Binomial(page.giving_chance(), most_visitors, most_visitors)
+  Donors {
+    giving_sheets: Sheets(giving),
+    sheets: parallel.map(tiers[..common], tier => Sheets(tier.among_rest)),
+    tail: Tail(
+      tiers.size - common,
+      at => tiers[common + at].amount,
+      at => tiers[common + at].among_rest.places[0],
+    ),
+    giving,
+    tiers,
+    last_amount,
+    slots,
+    amounts: amounts.sorted(),
+  }
 }
 
 // How many positions of random numbers one day on this page takes up.
@@ -61,7 +98,7 @@ fn tier_position(position: Size, tier: Size) -> Size { position + (tier + 1) * p
 
 // Draws one tier from its tables, and takes its donors from `rest`.
 simd fn Donors.draw_tier(self, at: Size, edit rest: Crowds, keys: Keys, position: Size) -> Crowds {
-  counts = @tiers[at].among_rest.tables.draw_rows(rest, keys, tier_position(position, at))
+  counts = @tiers[at].among_rest.draw_rows(rest, keys, tier_position(position, at))
   for route in 0..routes {
     for k in 0..lanes { rest[route][k] -= counts[route][k] }
   }
@@ -78,7 +115,7 @@ pub inline fn Donors.give(
   position: Size,
   receive: fn(Amount, Crowds),
 ) {
-  var rest = @giving.tables.draw_rows(visitors, keys, position)
+  var rest = @giving.draw_rows(visitors, keys, position)
   for at, tier in @tiers {
     receive(tier.amount, @draw_tier(at, edit rest, keys, position))
   }
@@ -86,61 +123,101 @@ pub inline fn Donors.give(
   receive(@last_amount, rest)
 }
 
-// The most gifts that `give_quickly` puts in a tray for one lane.
+// The most gifts that `give_quickly` leaves pending in one lane.
 pub const most_in_tray = (1 << 15) - 1
 
-// Draws the same gifts as `give`. It puts the small counts in the tray, and passes the others to
-// `receive`.
-pub inline fn Donors.give_quickly(
+// Adds the gifts that `give` would to `totals`, but not in their order. The till is for `amounts`,
+// and the tray is scratch space for it.
+pub simd fn Donors.give_quickly(
   self,
   visitors: Crowds,
   keys: Keys,
   position: Size,
+  till: Till,
   edit tray: Tray,
-  receive: fn(Amount, Crowds),
+  edit totals: [Totals; books],
 ) {
   // Donors only get fewer from tier to tier, so their counts go from four bytes to two, and to one.
   var at: Size = 0
-  var rest = if @giving.tables.ready <= most_in_tray {
-    @giving.draw_shorts(ShortCrowds.of(visitors), keys, position)
+  var rest = if @giving.ready <= most_in_tray {
+    @giving_sheets.draw_shorts(@giving, ShortCrowds.of(visitors), keys, position)
   } else {
-    var many = @giving.tables.draw_rows(visitors, keys, position)
-    while binomial.largest(many) > most_in_tray {
-      if at == @tiers.size {
-        receive(@last_amount, many)
-        many = [[0; lanes]; routes]
-      } else {
-        receive(@tiers[at].amount, @draw_tier(at, edit many, keys, position))
-        put(edit tray, @tiers[at].slot, sheets.nobody)
-        at += 1
-      }
-    }
-
-    ShortCrowds.of(many)
+    @thin_out(
+      edit at,
+      @giving.draw_rows(visitors, keys, position),
+      most_in_tray,
+      keys,
+      position,
+      till,
+      edit tray,
+      edit totals,
+    )
   }
 
-  while at < @tiers.size {
+  while at < @sheets.size {
     if rest.fit_in_bytes() {
       at = @give_bytes(at, edit rest.low, keys, position, edit tray)
-      if at == @tiers.size { break }
+      if at == @sheets.size { break }
     }
 
-    tier = @tiers[at]
-    counts = tier.among_rest.draw_shorts(rest, keys, tier_position(position, at))
+    counts = @sheets[at].draw_shorts(@tiers[at].among_rest, rest, keys, tier_position(position, at))
     rest.subtract(counts)
-    put(edit tray, tier.slot, counts.low)
-    if not counts.fit_in_bytes() { receive(tier.amount, counts.high_part()) }
+    put(edit tray, @slots[at], counts.low)
+    if not counts.fit_in_bytes() { till.add(@tiers[at].amount, counts.high_part(), edit totals) }
     at += 1
   }
 
-  if not rest.fit_in_bytes() { receive(@last_amount, rest.high_part()) }
-  put(edit tray, @last_slot, rest.low)
+  if at < @tiers.size {
+    if not rest.fit_in_bytes() or sheets.at_least(sheets.most_in_lane(rest.low), radix) != 0 {
+      rest =
+        @thin_out(edit at, rest.widened(), radix - 1, keys, position, till, edit tray, edit totals)
+    }
+
+    @tail.give(
+      at - @sheets.size,
+      edit rest.low,
+      keys,
+      tier_position(position, @sheets.size),
+      till,
+      edit totals,
+    )
+  }
+
+  if not rest.fit_in_bytes() { till.add(@last_amount, rest.high_part(), edit totals) }
+  put(edit tray, @slots[@sheets.size], rest.low)
+  till.add_up(tray, edit totals)
+}
+
+// Draws tiers from their tables until no lane has more than `few` donors left, and returns those.
+fn Donors.thin_out(
+  self,
+  edit at: Size,
+  take rest: Crowds,
+  few: u16,
+  keys: Keys,
+  position: Size,
+  till: Till,
+  edit tray: Tray,
+  edit totals: [Totals; books],
+) -> ShortCrowds {
+  while binomial.largest(rest) > few {
+    if at == @tiers.size {
+      till.add(@last_amount, rest, edit totals)
+      return ShortCrowds { low: sheets.nobody, high: sheets.nobody }
+    }
+
+    till.add(@tiers[at].amount, @draw_tier(at, edit rest, keys, position), edit totals)
+    if at < @sheets.size { put(edit tray, @slots[at], sheets.nobody) }
+    at += 1
+  }
+
+  ShortCrowds.of(rest)
 }
 
 inline fn put(edit tray: Tray, slot: Size, counts: ByteCrowds) { tray[slot / 2][slot % 2] = counts }
 
-// Draws the tiers from `first` on, among fewer than 256 donors. It stops at a tier that leaves a
-// lane in doubt, and returns how far it got.
+// Draws the common tiers from `first` on, among fewer than 256 donors. It stops at a tier that
+// leaves a lane in doubt, and returns how far it got.
 simd fn Donors.give_bytes(
   self,
   first: Size,
@@ -155,7 +232,7 @@ simd fn Donors.give_bytes(
   // Working out a tier's random numbers one tier early lets the processor do two things at once.
   var here = tier_position(position, at)
   var (next_units, next_sixteens) = keys.bytes_at_both(here, here + 1)
-  while at < @tiers.size {
+  while at < @sheets.size {
     (units, sixteens) = (next_units, next_sixteens)
     here += positions_per_draw
     if sheets.at_least(sheets.most_in_lane(rest), 16) != 0 {
@@ -164,9 +241,8 @@ simd fn Donors.give_bytes(
       next_units = keys.bytes_at(here)
     }
 
-    tier = @tiers[at]
-    if tier.among_rest.draw_bytes(rest, units, sixteens, edit counts) != 0 { break }
-    edit kept = tray[tier.slot / 2][tier.slot % 2]
+    if @sheets[at].draw_bytes(rest, units, sixteens, edit counts) != 0 { break }
+    edit kept = tray[@slots[at] / 2][@slots[at] % 2]
     for route in 0..routes {
       kept[route] = counts[route]
       for k in 0..lanes { rest[route][k] = rest[route][k] -% counts[route][k] }

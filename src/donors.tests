@@ -18,26 +18,21 @@ test "each visitor gives at most once" (visitors: [u8; lanes], seed: u64, all_gi
   }
 }
 
-// Each size's counts, whether they come in the tray or by themselves.
-fn quick_gifts(donors: Donors, visitors: Crowds, keys: Keys) -> Map<Int, Crowds> {
-  var tray: Tray = List.filled(donors.amounts.size, [[[9; lanes]; routes]; 2])
-  var gifts = Map<Int, Crowds>()
-  donors.give_quickly(visitors, keys, 24, edit tray, (amount, counts) => {
-    add_gifts(edit gifts, amount, counts)
-  })
-
-  for slot, amount in donors.amounts {
-    add_gifts(edit gifts, amount, samples.crowds((route, k) => tray[slot / 2][slot % 2][route][k]))
+// Compares a day's totals from `give_quickly` with those from `give`.
+fn expect_same_totals(donors: Donors, visitors: Crowds, keys: Keys, position: Size) {
+  till = Till(:b, donors.amounts, 40)
+  var quick = [Totals(); books], plain = [Totals(); books]
+  var tray: Tray = List.filled(till.pairs(), [[[9; lanes]; routes]; 2])
+  donors.give_quickly(visitors, keys, position, till, edit tray, edit quick)
+  donors.give(visitors, keys, position, (amount, counts) => till.add(amount, counts, edit plain))
+  for book, edit totals in quick {
+    totals.settle(true)
+    expect totals.raised == plain[book].raised and totals.squares == plain[book].squares
   }
-
-  gifts
 }
 
-fn add_gifts(edit gifts: Map<Int, Crowds>, amount: Amount, counts: Crowds) {
-  edit so_far = gifts.get_or_insert(amount.units, [[0; lanes]; routes])
-  for route in 0..routes {
-    for k in 0..lanes { so_far[route][k] += counts[route][k] }
-  }
+fn up_to(visitors: Int) -> Crowds {
+  samples.crowds((route, k) => visitors * (k * routes + route + 1) / (routes * lanes))
 }
 
 type Percentage = Int where 0 <= it <= 100
@@ -50,13 +45,41 @@ test "giving quickly draws the same gifts" (
   scale: u8,
   seed: u64,
 ) {
-  mix = List.filled_by(sizes % 12 + 1, at => "{at * 7 % 5 + 1}:{Int(counts[at]) + 1}").join(",")
+  mix = List
+    .filled_by(sizes % 12 + 1, at => "{at * 7 % 11 * 61}.37:{Int(counts[at]) + 1}")
+    .join(",")
   visitors = ((Int(most) * 4) >> (scale % 12)) + 2
   donors = Donors(page(pages.Percent.units(rate * 10_000), mix), u32(visitors))
-  crowds = samples.crowds((route, k) => visitors * (route * lanes + k + 1) / (routes * lanes))
-  var gifts = Map<Int, Crowds>()
-  donors.give(crowds, Keys(seed, 0), 24, (amount, given) => add_gifts(edit gifts, amount, given))
-  expect quick_gifts(donors, crowds, Keys(seed, 0)) == gifts
+  expect_same_totals(donors, up_to(visitors), Keys(seed, 0), 24)
+}
+
+test "giving quickly draws the same gifts from a long tail" (
+  counts: [u8; 70],
+  sizes: u8,
+  common: u16,
+  visitors: u8,
+  seed: u64,
+) {
+  tail =
+    List.filled_by(sizes % 70 + 1, at => "{at * 37 % 71 * 9 + 1}:{counts[at] % 9 + 1}").join(",")
+  donors = Donors(page(40, "25:{Int(common) / 8 + 1},{tail}"), u32(visitors) + 2)
+  expect_same_totals(donors, up_to(Int(visitors) + 2), Keys(seed, 0), 24)
+}
+
+test "a tail is drawn the same on the rare day that it has 16 donors or more" {
+  donors = Donors(page(10, "25:1900,{samples.long_tail(160)}"), 340)
+  expect donors.sheets.size == 1
+
+  var crowded_days = 0
+  for day in 0..60 {
+    (visitors, keys, position) = (samples.crowds((_, _) => 340), Keys(1, 0), day * 400)
+    var rest = donors.giving.draw_rows(visitors, keys, position)
+    _ = donors.draw_tier(0, edit rest, keys, position)
+    crowded_days += Int(binomial.largest(rest) >= 16)
+    expect_same_totals(donors, visitors, keys, position)
+  }
+
+  expect crowded_days > 0
 }
 
 test "each size comes as often as it should, even one gift in 10,000" {

@@ -116,7 +116,7 @@ inline fn Standings.look(
 }
 
 // A page's donors, and the till that adds up their gifts.
-type Source { side: Side, donors: read Donors, till: Till }
+type Source { donors: read Donors, till: Till }
 
 // All of these are whole vectors, which keeps each one on a cache line of its own.
 type Batch {
@@ -130,26 +130,20 @@ type Batch {
 // Adding gifts `:quickly` gives the same totals as `:in_order`, unless they may have rounded.
 type Adding = quickly | in_order
 
-simd fn Source.take_gifts(
+inline fn Source.take_gifts(
   self,
   visitors: Crowds,
   keys: Keys,
   position: Size,
-  cap: Amount,
   adding: Adding,
   edit tray: Tray,
   edit totals: [Totals; books],
 ) {
-  if adding is :in_order {
-    @donors.give(visitors, keys, position, (amount, counts) => {
-      bank.add(edit totals, @side, amount, cap, counts)
+  match adding {
+    :quickly => @donors.give_quickly(visitors, keys, position, @till, edit tray, edit totals)
+    :in_order => @donors.give(visitors, keys, position, (amount, counts) => {
+      @till.add(amount, counts, edit totals)
     })
-  } else {
-    @donors.give_quickly(visitors, keys, position, edit tray, (amount, counts) => {
-      bank.add(edit totals, @side, amount, cap, counts)
-    })
-
-    @till.add_up(tray, @side, edit totals)
   }
 }
 
@@ -204,12 +198,11 @@ simd fn run_batch(
   for day in 1..=setup.days {
     for route, edit flow in batch.flows { flow.admit(batch.to_a[route], batch.to_b[route]) }
     position = (day - 1) * (a.donors.positions() + b.donors.positions())
-    a.take_gifts(batch.to_a, keys, position, setup.cap, adding, edit tray, edit batch.totals)
+    a.take_gifts(batch.to_a, keys, position, adding, edit tray, edit batch.totals)
     b.take_gifts(
       batch.to_b,
       keys,
       position + a.donors.positions(),
-      setup.cap,
       adding,
       edit tray,
       edit batch.totals,
@@ -246,8 +239,8 @@ pub fn run(
 
   keys = Keys(setup.seed, first)
   sources = [
-    Source { side: :a, donors: a, till: Till(a.amounts, setup.cap) },
-    Source { side: :b, donors: b, till: Till(b.amounts, setup.cap) },
+    Source { donors: a, till: Till(:a, a.amounts, setup.cap) },
+    Source { donors: b, till: Till(:b, b.amounts, setup.cap) },
   ]
 
   run_batch(setup, sources, contenders, keys, :quickly)

@@ -99,7 +99,7 @@ pub inline fn Keys.bytes_at_both(self, one: Size, other: Size) -> (RandomBytes, 
   (RandomBytes.of(rows[0]), RandomBytes.of(rows[1]))
 }
 
-inline fn RandomBytes.of(row: Row) -> RandomBytes {
+pub inline fn RandomBytes.of(row: Row) -> RandomBytes {
   bytes = bytes_of(row)
   var random = RandomBytes {
     top: [0; lanes],

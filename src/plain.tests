@@ -68,11 +68,11 @@ pub fn drawn_gifts(a: Donors, b: Donors, key: u64, day: Int, side: Side, visitor
   if side is :b { draw += a.tiers.size + 1 }
 
   donors = if side is :a { a } else { b }
-  var rest = donors.giving.tables.draw(u32(visitors), key, draw * positions_per_draw)
+  var rest = donors.giving.draw(u32(visitors), key, draw * positions_per_draw)
   var takings: Takings = []
   for tier in donors.tiers {
     draw += 1
-    count = tier.among_rest.tables.draw(rest, key, draw * positions_per_draw)
+    count = tier.among_rest.draw(rest, key, draw * positions_per_draw)
     takings.push((tier.amount, Int(count)))
     rest -= count
   }

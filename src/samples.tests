@@ -20,3 +20,8 @@ pub fn crowds(people: fn(Int, Int) -> Int) -> Crowds {
 
   rows
 }
+
+// Odd amounts that were given three times each, on average.
+pub fn long_tail(sizes: Int) -> Text {
+  List.filled_by(sizes, at => "{at * at + 3}.25:{at % 5 + 1}").join(",")
+}

@@ -129,7 +129,7 @@ inline fn Cells.or_else(self, other: Cells, bits: ByteRow, bit: u8) -> Cells {
 
 // Each half of the lanes has its index replaced by what it finds. The two tests are worded so that
 // the compiler doesn't see that they're opposites, which would cost a copy and a blend.
-inline fn pick(
+pub inline fn pick(
   one: [u8; sheet_cells],
   other: [u8; sheet_cells],
   index: ByteRow,
@@ -378,25 +378,20 @@ inline fn Upper.draw(
   }
 }
 
-pub type Sheets {
-  pub readonly tables: Binomial,
-  units: Units,
-  sixteens: Sixteens,
-  uppers: [Upper; 2],
-}
+pub type Sheets { units: Units, sixteens: Sixteens, uppers: [Upper; 2] }
 
-pub fn Sheets.new(take tables: Binomial) -> Sheets {
+pub fn Sheets.new(tables: Binomial) -> Sheets {
   (units, sixteens) = (Units(tables.places[0]), Sixteens(tables.places.get(1)))
   uppers = [Upper(tables.places.get(2)), Upper(tables.places.get(3))]
-  Sheets { tables, units, sixteens, uppers }
+  Sheets { units, sixteens, uppers }
 }
 
 // With more lanes in doubt than this, it's quicker to draw them all again by gathers.
 const most_drawn_singly = 4
 
 // Draws the lanes that are in doubt from the tables.
-simd fn Sheets.settle(
-  self,
+simd fn settle(
+  tables: Binomial,
   people: ShortCrowds,
   keys: Keys,
   position: Size,
@@ -404,7 +399,7 @@ simd fn Sheets.settle(
   edit counts: ShortCrowds,
 ) {
   if doubts.count_ones() > most_drawn_singly {
-    counts = ShortCrowds.of(@tables.draw_rows(people.widened(), keys, position))
+    counts = ShortCrowds.of(tables.draw_rows(people.widened(), keys, position))
     return
   }
 
@@ -413,7 +408,7 @@ simd fn Sheets.settle(
     k = masks.first_set_bit(left)
     left = masks.clear_first_set_bit(left)
     for route in 0..routes {
-      count = @tables.draw(people.at(route, k), keys.key(k), position)
+      count = tables.draw(people.at(route, k), keys.key(k), position)
       counts.low[route][k] = u8(count % 256)
       counts.high[route][k] = u8(count / 256)
     }
@@ -436,9 +431,10 @@ pub inline fn Sheets.draw_bytes(
   doubts
 }
 
-// Gives what `tables.draw_rows` would.
+// Gives what `tables.draw_rows` would, if those are the tables that the sheets were made from.
 pub simd fn Sheets.draw_shorts(
   self,
+  tables: Binomial,
   people: ShortCrowds,
   keys: Keys,
   position: Size,
@@ -460,6 +456,6 @@ pub simd fn Sheets.draw_shorts(
     upper.draw(last, keys.bytes_at(position + 2 + at), edit counts, edit doubts)
   }
 
-  if doubts != 0 { @settle(people, keys, position, doubts, edit counts) }
+  if doubts != 0 { settle(tables, people, keys, position, doubts, edit counts) }
   counts
 }

@@ -3,32 +3,40 @@ import ./samples
 type Permille = Int where 0 <= it <= 1000
 
 // The lanes that aren't in doubt have to be right. Returns how many are in doubt.
-fn expect_same_draws(sheets: Sheets, crowds: Crowds, keys: Keys, position: Size) -> Int {
+fn expect_same_draws(
+  tables: Binomial,
+  sheets: Sheets,
+  crowds: Crowds,
+  keys: Keys,
+  position: Size,
+) -> Int {
   var counts = nobody
   (units, sixteens) = keys.bytes_at_both(position, position + 1)
   doubts = sheets.draw_bytes(ShortCrowds.of(crowds).low, units, sixteens, edit counts)
-  for route, row in sheets.tables.draw_rows(crowds, keys, position) {
+  for route, row in tables.draw_rows(crowds, keys, position) {
     for k in 0..lanes { expect counts[route][k] == row[k] or (doubts >> k) % 2 == 1 }
   }
 
-  expect sheets.draw_shorts(ShortCrowds.of(crowds), keys, position).widened()
-    == sheets.tables.draw_rows(crowds, keys, position)
+  expect sheets.draw_shorts(tables, ShortCrowds.of(crowds), keys, position).widened()
+    == tables.draw_rows(crowds, keys, position)
 
   doubts.count_ones()
 }
 
 test "sheets draw what their tables do" (people: ByteRow, odds: Permille, ready: u8, seed: u64) {
-  sheets = Sheets(Binomial(F64(odds) / 1000.0, 300, ready))
+  tables = Binomial(F64(odds) / 1000.0, 300, ready)
+  sheets = Sheets(tables)
   crowds = samples.crowds((route, k) => people[(k + route) % lanes])
-  _ = expect_same_draws(sheets, crowds, Keys(seed, 0), 16)
+  _ = expect_same_draws(tables, sheets, crowds, Keys(seed, 0), 16)
 }
 
 test "sheets draw what their tables do for every count, even where 16 bits leave a doubt" {
-  sheets = Sheets(Binomial(each(1e-9, 0.002, 0.03, 0.5, 0.97, 1.0), 255, 255))
+  tables = Binomial(each(1e-9, 0.002, 0.03, 0.5, 0.97, 1.0), 255, 255)
+  sheets = Sheets(tables)
   crowds = samples.crowds((route, k) => (route * lanes + k) % 256)
   var doubts = 0
   for position in 0..1000 {
-    doubts += expect_same_draws(sheets, crowds, Keys(1, 0), position)
+    doubts += expect_same_draws(tables, sheets, crowds, Keys(1, 0), position)
   }
 
   // Each of the 64,000 lanes makes up to 20 lookups.
@@ -43,20 +51,22 @@ test "sheets draw what their tables do for two-byte counts" (
   seed: u64,
 ) {
   most = u32(0xffff) >> (scale % 8)
-  sheets = Sheets(Binomial(F64(odds) / 1000.0, most, if all_ready { most } else { most / 2 }))
+  tables = Binomial(F64(odds) / 1000.0, most, if all_ready { most } else { most / 2 })
+  sheets = Sheets(tables)
   crowds = samples.crowds((route, k) => people[(k + route) % lanes] >> (scale % 8))
-  expect sheets.draw_shorts(ShortCrowds.of(crowds), Keys(seed, 0), 16).widened()
-    == sheets.tables.draw_rows(crowds, Keys(seed, 0), 16)
+  expect sheets.draw_shorts(tables, ShortCrowds.of(crowds), Keys(seed, 0), 16).widened()
+    == tables.draw_rows(crowds, Keys(seed, 0), 16)
 }
 
 test "tables of 256 and 512 columns have sheets, which draw what the tables do" {
-  sheets = Sheets(Binomial(each(0.04, 0.96), 20_000, 20_000))
+  tables = Binomial(each(0.04, 0.96), 20_000, 20_000)
+  sheets = Sheets(tables)
   expect sheets.uppers[0].sheets.size == 15 * 2 and sheets.uppers[1].sheets.size == 4 * 4
 
   (crowds, keys) = (samples.crowds((route, k) => (route * lanes + k) * 61), Keys(1, 0))
   for position in 0..300 {
-    expect sheets.draw_shorts(ShortCrowds.of(crowds), keys, position).widened()
-      == sheets.tables.draw_rows(crowds, keys, position)
+    expect sheets.draw_shorts(tables, ShortCrowds.of(crowds), keys, position).widened()
+      == tables.draw_rows(crowds, keys, position)
   }
 }
 
