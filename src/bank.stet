@@ -15,50 +15,52 @@ pub type Floats = [F64; lanes]
 // Every whole number below this is a float.
 const exact_limit = F64(1 << 53)
 
-// A price is cut into limbs that fit an i16.
+// A price is cut into limbs that fit an i16: two for its cents, and four for their square. Most
+// prices have only the lower half of those, so each half is added up by itself.
 const limb_bits = 15
+
+// Sums of one half's limbs.
+type Pending { raised: [Limbs; 2] = [[0; lanes]; 2], squares: [Limbs; 2] = [[0; lanes]; 2] }
 type Limbs = [i32; lanes]
 
 // How many gifts a limb's sum has room for.
 pub const most_pending_gifts = 1 << (31 - limb_bits)
 
-// One book's totals, by side. Money is in cents, as the book counts it. What a till adds is pending
-// until `settle`.
+// One book's totals, by side. Money is in cents, as the book counts it. What a till adds up is
+// pending until `settle`.
 pub type Totals {
   pub readonly raised: [Floats; 2] = [[0.0; lanes]; 2],
   pub readonly squares: Floats = [0.0; lanes],
-  pending_raised: [[Limbs; 2]; 2] = [[[0; lanes]; 2]; 2],
-  pending_squares: [Limbs; 4] = [[0; lanes]; 4],
+  pending: [Pending; 2] = [Pending {}; 2],
 }
 
 pub fn Totals.new() -> Totals { Totals {} }
 
-// `from` is the first limb to move.
-inline fn carry_over<n>(edit total: Floats, edit limbs: [Limbs; n], from: Size, to: Size) {
-  var sum = total
-  for limb in from..to {
-    scale = F64(1 << (limb * limb_bits))
-    for k in 0..lanes { sum[k] = F64(limbs[limb][k]).mul_add(scale, sum[k]) }
-    limbs[limb] = [0; lanes]
+// One vector of 32-bit numbers is a quarter of the lanes.
+pub const quarter_lanes = lanes / 4
+pub type Quarter = Int where 0 <= it < 4
+
+inline fn carry_over(edit total: Floats, edit sums: Limbs, limb: Size, quarter: Quarter) {
+  scale = F64(1 << (limb * limb_bits))
+  for k in 0..quarter_lanes {
+    lane = quarter * quarter_lanes + k
+    total[lane] = F64(sums[lane]).mul_add(scale, total[lane])
   }
 
-  total = sum
+  for k in 0..quarter_lanes { sums[quarter * quarter_lanes + k] = 0 }
 }
 
 // `has_high_limbs` has to be true if it is for any till that added to this book.
-pub inline fn Totals.settle(edit self, has_high_limbs: Bool) {
-  if has_high_limbs {
+pub inline fn Totals.settle(edit self, quarter: Quarter, has_high_limbs: Bool) {
+  for half in 0..2 {
+    if half == 1 and not has_high_limbs { break }
     for side in 0..2 {
-      carry_over(edit @raised[side], edit @pending_raised[side], 0, 2)
+      carry_over(edit @raised[side], edit @pending[half].raised[side], half, quarter)
     }
 
-    carry_over(edit @squares, edit @pending_squares, 0, 4)
-  } else {
-    for side in 0..2 {
-      carry_over(edit @raised[side], edit @pending_raised[side], 0, 1)
+    for limb in 0..2 {
+      carry_over(edit @squares, edit @pending[half].squares[limb], 2 * half + limb, quarter)
     }
-
-    carry_over(edit @squares, edit @pending_squares, 0, 2)
   }
 }
 
@@ -73,7 +75,7 @@ pub inline fn above(row: Floats, bar: F64) -> u64 {
 }
 
 // No gift is under a cent, so the squares are the largest total.
-pub inline fn Totals.may_have_rounded(self) -> Bool { above(@squares, exact_limit - 1.0) != 0 }
+pub simd fn Totals.may_have_rounded(self) -> Bool { above(@squares, exact_limit - 1.0) != 0 }
 
 fn cents(amount: Amount, counting: Counting, cap: Amount) -> Int {
   (if counting is :capped { min(amount, cap) } else { amount }).units
@@ -84,42 +86,46 @@ pub inline fn Totals.add_sums(edit self, side: Side, raised: Floats, squares: Fl
   for k in 0..lanes { @squares[k] += squares[k] }
 }
 
-// The limbs of two sizes' cents, and of their squares.
-type Prices { cents: [[i16; 2]; 2], squares: [[i16; 2]; 4] }
+// One half's limbs of two sizes' cents, and of their squares.
+type Prices { cents: [i16; 2], squares: [[i16; 2]; 2] }
 
 // A single gift of this many cents takes the squares past `exact_limit`, so no larger price is
 // needed: `may_have_rounded` will have the trial run again.
 const highest_price = 1 << 27
 
-fn Prices.new(pair: [Int; 2]) -> Prices {
-  var prices = Prices { cents: [[0; 2]; 2], squares: [[0; 2]; 4] }
+fn Prices.new(pair: [Int; 2], half: Size) -> Prices {
+  var prices = Prices { cents: [0; 2], squares: [[0; 2]; 2] }
   for at, whole in pair {
     price = min(whole, highest_price)
+    prices.cents[at] = limb_of(price, half)
     for limb in 0..2 {
-      prices.cents[limb][at] = i16((price >> (limb * limb_bits)) % (1 << limb_bits))
-    }
-
-    for limb in 0..4 {
-      prices.squares[limb][at] = i16(((price * price) >> (limb * limb_bits)) % (1 << limb_bits))
+      prices.squares[limb][at] = limb_of(price * price, 2 * half + limb)
     }
   }
 
   prices
 }
 
-// The first `cheap` pairs have a single limb of cents, and so two of squares.
-type PriceList { pairs: List<Prices>, cheap: Size }
+fn limb_of(number: Int, limb: Size) -> i16 {
+  i16((number >> (limb * limb_bits)) % (1 << limb_bits))
+}
+
+// `high` is for the last of the pairs. The high limbs of those before are 0.
+type PriceList { low: List<Prices>, high: List<Prices> }
 
 // Takes the gifts on one page. It has a price list for each way of counting.
 pub type Till { pub readonly side: Side, pub readonly cap: Amount, lists: [PriceList; 2] }
 
 fn PriceList.new(amounts: [Amount], counting: Counting, cap: Amount) -> PriceList {
-  var list = PriceList { pairs: [], cheap: 0 }
+  var list = PriceList { low: [], high: [] }
   for pair in amounts.chunks(2) {
-    second = if pair.size == 2 { cents(pair[1], counting, cap) } else { 0 }
-    prices = Prices([cents(pair[0], counting, cap), second])
-    if list.cheap == list.pairs.size and prices.cents[1] == [0, 0] { list.cheap += 1 }
-    list.pairs.push(prices)
+    both = [
+      cents(pair[0], counting, cap),
+      if pair.size == 2 { cents(pair[1], counting, cap) } else { 0 },
+    ]
+    list.low.push(Prices(both, 0))
+    high = Prices(both, 1)
+    if high.cents != [0, 0] or not list.high.is_empty() { list.high.push(high) }
   }
 
   list
@@ -146,10 +152,10 @@ pub simd fn Till.add(self, amount: Amount, counts: Crowds, edit totals: [Totals;
 // A day's counts of each of a till's amounts, in pairs.
 pub type Tray = List<[ByteCrowds; 2]>
 
-pub fn Till.pairs(self) -> Size { @lists[0].pairs.size }
+pub fn Till.pairs(self) -> Size { @lists[0].low.size }
 
 pub fn Till.has_high_limbs(self, counting: Counting) -> Bool {
-  @lists[Int(counting)].cheap < @pairs()
+  not @lists[Int(counting)].high.is_empty()
 }
 
 // The caller keeps these sums in range, and a vector's multiply-add has no overflow check.
@@ -170,49 +176,36 @@ inline fn interleaved(pair: [ByteCrowds; 2], route: policy.Route) -> [i16; 2 * l
   counts
 }
 
-inline fn Totals.add_tray(
+inline fn Pending.add(
   edit self,
   side: Side,
   route: policy.Route,
-  list: PriceList,
+  list: [Prices],
   tray: [[ByteCrowds; 2]],
 ) {
-  pairs = list.pairs[..]
-  used = tray[..pairs.size]
-  edit raised = @pending_raised[Int(side)]
-  var raised_0 = raised[0], squares_0 = @pending_squares[0], squares_1 = @pending_squares[1]
-  for at, prices in pairs[..list.cheap] {
-    counts = interleaved(used[at], route)
-    add_products(edit raised_0, counts, prices.cents[0])
-    add_products(edit squares_0, counts, prices.squares[0])
-    add_products(edit squares_1, counts, prices.squares[1])
+  require tray.size == list.size
+
+  var raised = @raised[Int(side)], lower = @squares[0], upper = @squares[1]
+  for at, prices in list {
+    counts = interleaved(tray[at], route)
+    add_products(edit raised, counts, prices.cents)
+    add_products(edit lower, counts, prices.squares[0])
+    add_products(edit upper, counts, prices.squares[1])
   }
 
-  if list.cheap < pairs.size {
-    var raised_1 = raised[1], squares_2 = @pending_squares[2], squares_3 = @pending_squares[3]
-    for at in list.cheap..pairs.size {
-      (counts, prices) = (interleaved(used[at], route), pairs[at])
-      add_products(edit raised_0, counts, prices.cents[0])
-      add_products(edit raised_1, counts, prices.cents[1])
-      add_products(edit squares_0, counts, prices.squares[0])
-      add_products(edit squares_1, counts, prices.squares[1])
-      add_products(edit squares_2, counts, prices.squares[2])
-      add_products(edit squares_3, counts, prices.squares[3])
-    }
-
-    raised[1] = raised_1
-    @pending_squares[2] = squares_2
-    @pending_squares[3] = squares_3
-  }
-
-  raised[0] = raised_0
-  @pending_squares[0] = squares_0
-  @pending_squares[1] = squares_1
+  @raised[Int(side)] = raised
+  @squares[0] = lower
+  @squares[1] = upper
 }
 
 // A book has to be settled before any lane has more than `most_pending_gifts` pending.
 pub simd fn Till.add_up(self, tray: [[ByteCrowds; 2]], edit totals: [Totals; books]) {
-  for book, edit total in totals {
-    total.add_tray(@side, Book.all[book].route, @lists[Int(Book.all[book].counting)], tray)
+  for at, edit total in totals {
+    book = Book.all[at]
+    PriceList { low, high } = @lists[Int(book.counting)]
+    total.pending[0].add(@side, book.route, low, tray[..low.size])
+    if not high.is_empty() {
+      total.pending[1].add(@side, book.route, high, tray[low.size - high.size..low.size])
+    }
   }
 }

@@ -20,7 +20,12 @@ fn both_ways(
     for (amount, counts) in gifts { till.add(amount, counts, edit plain) }
   }
 
-  for at, edit total in quick { total.settle(tills[0].has_high_limbs(Book.all[at].counting)) }
+  for at, edit total in quick {
+    for quarter in 0..4 {
+      total.settle(quarter, tills[0].has_high_limbs(Book.all[at].counting))
+    }
+  }
+
   (quick, plain)
 }
 

@@ -2,7 +2,7 @@
 // are run on one pass through a trial's random numbers. plain.tests has the version to compare
 // with.
 import masks
-import ./bank { Floats, Till, Totals, Tray }
+import ./bank { Floats, Till, Totals, Tray, quarter_lanes }
 import ./binomial { Crowds }
 import ./donors { Donors }
 import ./noise { Keys, Row, lanes }
@@ -40,15 +40,20 @@ inline fn split(visitors: Visitors, share_of: fn(Size) -> Share, edit to_a: Row,
   for k in 0..lanes { (to_a[k], to_b[k]) = policy.split(visitors, share_of(k)) }
 }
 
-inline fn find_leads(totals: Totals, flow: Flow, edit leads: Floats) {
-  for k in 0..lanes {
-    leads[k] = policy.lead(
-      F64(flow.seen_a[k]),
-      totals.raised[0][k],
-      F64(flow.seen_b[k]),
-      totals.raised[1][k],
-      totals.squares[k],
-    )
+// Settles a book and finds its leads. Going a quarter at a time keeps the divider busy meanwhile.
+inline fn find_leads(edit totals: Totals, has_high_limbs: Bool, flow: Flow, edit leads: Floats) {
+  for quarter in 0..4 {
+    totals.settle(quarter, has_high_limbs)
+    for k in 0..quarter_lanes {
+      lane = quarter * quarter_lanes + k
+      leads[lane] = policy.lead(
+        F64(flow.seen_a[lane]),
+        totals.raised[0][lane],
+        F64(flow.seen_b[lane]),
+        totals.raised[1][lane],
+        totals.squares[lane],
+      )
+    }
   }
 }
 
@@ -60,7 +65,6 @@ type Standings {
   bar: F64,
   running: u64 = u64.max_value(),
   outcomes: Outcomes = [Outcome { winner: none, days: 0, seen_a: 0, seen_b: 0, peak: 0 }; lanes],
-  peak: Floats = [0.0; lanes],
 }
 
 pub type Outcomes = [Outcome; lanes]
@@ -83,8 +87,10 @@ spec fn Standings.keeps_verdicts_of(self, earlier: Standings) -> Bool {
 }
 
 // Peeks at the results so far. A running lane ends if it has a winner, or if this is the last day.
+// `peak` is each lane's highest score so far.
 inline fn Standings.look(
   edit self,
+  edit peak: Floats,
   flow: Flow,
   leads: Floats,
   weight: F64,
@@ -96,7 +102,7 @@ inline fn Standings.look(
   var scores: Floats = [0.0; lanes]
   for k in 0..lanes { scores[k] = leads[k].abs() * weight * 100.0 }
   for k in 0..lanes {
-    @peak[k] = if scores[k] > @peak[k] { scores[k] } else { @peak[k] }
+    peak[k] = if scores[k] > peak[k] { scores[k] } else { peak[k] }
   }
 
   won = bank.above(scores, @bar)
@@ -110,7 +116,7 @@ inline fn Standings.look(
       days: u32(day),
       seen_a: flow.seen_a[k],
       seen_b: flow.seen_b[k],
-      peak: @peak[k].ceil().to_int(0, 1 << 56) else panic("a score is finite"),
+      peak: peak[k].ceil().to_int(0, 1 << 56) else panic("a score is finite"),
     }
   }
 }
@@ -147,19 +153,26 @@ inline fn Source.take_gifts(
   }
 }
 
+simd fn Batch.admit(edit self) {
+  for route, edit flow in @flows { flow.admit(@to_a[route], @to_b[route]) }
+}
+
 // Finds the leads in each book that's read today, and sets tomorrow's traffic by them.
 simd fn Batch.review(edit self, day: Days, setup: Setup, sources: [Source; 2]) {
   // No book goes more than a week without being read.
   can_wait = 7 * min(setup.visitors, 2 * donors.most_in_tray) <= bank.most_pending_gifts
   for at, edit totals in @totals {
     book = Book.all[at]
-    is_read = (book.shifts_after else :daily).is_due(day, setup.days)
-    if can_wait and not is_read { continue }
-    totals.settle(sources.any(source => source.till.has_high_limbs(book.counting)))
-    if not is_read { continue }
+    has_high_limbs = sources.any(source => source.till.has_high_limbs(book.counting))
+    if (book.shifts_after else :daily).is_due(day, setup.days) {
+      find_leads(edit totals, has_high_limbs, @flows[book.route], edit @leads[at])
+    } else if not can_wait {
+      for quarter in 0..4 { totals.settle(quarter, has_high_limbs) }
+    }
+  }
 
-    find_leads(totals, @flows[book.route], edit @leads[at])
-    if book.shifts_after is not none {
+  for at, book in Book.all {
+    if book.shifts_after is some(looks) and looks.is_due(day, setup.days) {
       leads = @leads[at]
       split(
         setup.visitors,
@@ -171,16 +184,30 @@ simd fn Batch.review(edit self, day: Days, setup: Setup, sources: [Source; 2]) {
   }
 }
 
-simd fn Batch.judge(self, day: Days, last_day: Days, edit standings: [Standings]) {
-  for edit each in standings {
+simd fn Batch.judge(
+  self,
+  day: Days,
+  last_day: Days,
+  edit standings: [Standings],
+  edit peaks: [Floats],
+) {
+  for at, edit each in standings {
     if not each.looks.is_due(day, last_day) { continue }
     weight = each.looks.weight(day, last_day)
-    each.look(@flows[each.book.route], @leads[Int(each.book)], weight, day, last_day)
+    each.look(
+      edit peaks[at],
+      @flows[each.book.route],
+      @leads[Int(each.book)],
+      weight,
+      day,
+      last_day,
+    )
   }
 }
 
-// Returns none if adding quickly may have changed a total.
-simd fn run_batch(
+// Returns none if adding quickly may have changed a total. It isn't a `simd fn`, since its steps
+// would be inlined, and are much slower that way.
+fn run_batch(
   setup: Setup,
   sources: [Source; 2],
   contenders: [Contender],
@@ -188,6 +215,7 @@ simd fn run_batch(
   adding: Adding,
 ) -> List<Outcomes>? {
   var batch = Batch {}, standings = contenders.map(contender => Standings(contender))
+  var peaks = List.filled(contenders.size, [0.0; lanes])
   var tray: Tray =
     List.filled(max(sources[0].till.pairs(), sources[1].till.pairs()), [sheets.nobody; 2])
   for route in 0..routes {
@@ -196,7 +224,7 @@ simd fn run_batch(
 
   (a, b) = (sources[0], sources[1])
   for day in 1..=setup.days {
-    for route, edit flow in batch.flows { flow.admit(batch.to_a[route], batch.to_b[route]) }
+    batch.admit()
     position = (day - 1) * (a.donors.positions() + b.donors.positions())
     a.take_gifts(batch.to_a, keys, position, adding, edit tray, edit batch.totals)
     b.take_gifts(
@@ -216,7 +244,7 @@ simd fn run_batch(
       return none
     }
 
-    batch.judge(day, setup.days, edit standings)
+    batch.judge(day, setup.days, edit standings, edit peaks)
   }
 
   standings.map(each => each.outcomes)
