@@ -8,7 +8,7 @@ import ./binomial { Crowds }
 import ./noise { lanes }
 import ./pages { Amount, Side }
 import ./policy { Book, Counting, books }
-import ./sheets { ByteCrowds }
+import ./sheets { ByteCrowds, ShortCrowds }
 
 pub type Floats = [F64; lanes]
 
@@ -147,6 +147,16 @@ pub simd fn Till.add(self, amount: Amount, counts: Crowds, edit totals: [Totals;
       total.squares[k] += money * price
     }
   }
+}
+
+// Adds what a tray leaves out of these counts.
+pub fn Till.add_high_bytes(
+  self,
+  amount: Amount,
+  counts: ShortCrowds,
+  edit totals: [Totals; books],
+) {
+  @add(amount, ShortCrowds { low: sheets.nobody, high: counts.high }.widened(), edit totals)
 }
 
 // A day's counts of each of a till's amounts, in pairs.

@@ -1,5 +1,4 @@
 import ./samples
-import ./sheets { ShortCrowds }
 
 type Cents = Int where 1 <= it <= 100_000_000_000
 

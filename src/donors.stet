@@ -138,20 +138,12 @@ pub simd fn Donors.give_quickly(
   edit totals: [Totals; books],
 ) {
   // Donors only get fewer from tier to tier, so their counts go from four bytes to two, and to one.
-  var at: Size = 0
-  var rest = if @giving.ready <= most_in_tray {
-    @giving_sheets.draw_shorts(@giving, ShortCrowds.of(visitors), keys, position)
+  var at: Size = 0, rest = ShortCrowds.zero(), counts = ShortCrowds.zero()
+  if @giving.ready <= most_in_tray {
+    @giving_sheets.draw_shorts(@giving, ShortCrowds.of(visitors), keys, position, edit rest)
   } else {
-    @thin_out(
-      edit at,
-      @giving.draw_rows(visitors, keys, position),
-      most_in_tray,
-      keys,
-      position,
-      till,
-      edit tray,
-      edit totals,
-    )
+    many = @giving.draw_rows(visitors, keys, position)
+    rest = @thin_out(edit at, many, most_in_tray, keys, position, till, edit tray, edit totals)
   }
 
   while at < @sheets.size {
@@ -160,10 +152,16 @@ pub simd fn Donors.give_quickly(
       if at == @sheets.size { break }
     }
 
-    counts = @sheets[at].draw_shorts(@tiers[at].among_rest, rest, keys, tier_position(position, at))
+    @sheets[at].draw_shorts(
+      @tiers[at].among_rest,
+      rest,
+      keys,
+      tier_position(position, at),
+      edit counts,
+    )
     rest.subtract(counts)
     put(edit tray, @slots[at], counts.low)
-    if not counts.fit_in_bytes() { till.add(@tiers[at].amount, counts.high_part(), edit totals) }
+    if not counts.fit_in_bytes() { till.add_high_bytes(@tiers[at].amount, counts, edit totals) }
     at += 1
   }
 
@@ -183,7 +181,7 @@ pub simd fn Donors.give_quickly(
     )
   }
 
-  if not rest.fit_in_bytes() { till.add(@last_amount, rest.high_part(), edit totals) }
+  if not rest.fit_in_bytes() { till.add_high_bytes(@last_amount, rest, edit totals) }
   put(edit tray, @slots[@sheets.size], rest.low)
   till.add_up(tray, edit totals)
 }
@@ -203,7 +201,7 @@ fn Donors.thin_out(
   while binomial.largest(rest) > few {
     if at == @tiers.size {
       till.add(@last_amount, rest, edit totals)
-      return ShortCrowds { low: sheets.nobody, high: sheets.nobody }
+      return ShortCrowds.zero()
     }
 
     till.add(@tiers[at].amount, @draw_tier(at, edit rest, keys, position), edit totals)
@@ -235,10 +233,12 @@ simd fn Donors.give_bytes(
   while at < @sheets.size {
     (units, sixteens) = (next_units, next_sixteens)
     here += positions_per_draw
-    if sheets.at_least(sheets.most_in_lane(rest), 16) != 0 {
-      (next_units, next_sixteens) = keys.bytes_at_both(here, here + 1)
-    } else {
-      next_units = keys.bytes_at(here)
+    if at + 1 < @sheets.size {
+      if sheets.at_least(sheets.most_in_lane(rest), radix) != 0 {
+        (next_units, next_sixteens) = keys.bytes_at_both(here, here + 1)
+      } else {
+        next_units = keys.bytes_at(here)
+      }
     }
 
     if @sheets[at].draw_bytes(rest, units, sixteens, edit counts) != 0 { break }

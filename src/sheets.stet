@@ -16,8 +16,12 @@ pub data ShortCrowds { low: ByteCrowds, high: ByteCrowds }
 
 pub const nobody: ByteCrowds = [[0; lanes]; routes]
 
+pub inline fn ShortCrowds.zero() -> ShortCrowds {
+  ShortCrowds { low: [[0; lanes]; routes], high: [[0; lanes]; routes] }
+}
+
 pub inline fn ShortCrowds.of(people: Crowds) -> ShortCrowds {
-  var short = ShortCrowds { low: nobody, high: nobody }
+  var short = ShortCrowds.zero()
   for route in 0..routes {
     bytes = noise.bytes_of(people[route])
     for k in 0..lanes { short.low[route][k] = bytes[4 * k] }
@@ -41,11 +45,6 @@ pub inline fn ShortCrowds.widened(self) -> Crowds {
 }
 
 pub inline fn ShortCrowds.fit_in_bytes(self) -> Bool { at_least(most_in_lane(@high), 1) == 0 }
-
-// The counts without their low bytes.
-pub inline fn ShortCrowds.high_part(self) -> Crowds {
-  ShortCrowds { low: nobody, high: @high }.widened()
-}
 
 // A lane's low byte wraps when it carries to its high one.
 inline fn ShortCrowds.add(edit self, route: policy.Route, low: ByteRow, high: ByteRow) {
@@ -438,24 +437,29 @@ pub simd fn Sheets.draw_shorts(
   people: ShortCrowds,
   keys: Keys,
   position: Size,
-) -> ShortCrowds {
-  var counts = ShortCrowds { low: [[0; lanes]; routes], high: [[0; lanes]; routes] }
+  edit counts: ShortCrowds,
+) {
   (units, sixteens) = keys.bytes_at_both(position, position + 1)
-  var doubts = @draw_bytes(people.low, units, sixteens, edit counts.low)
-  var digits = people.high
-  for at, upper in @uppers {
-    if at_least(most_in_lane(digits), 1) == 0 { break }
+  (third, fourth) = keys.bytes_at_both(position + 2, position + 3)
+  var drawn = ShortCrowds.zero()
+  var doubts = @draw_bytes(people.low, units, sixteens, edit drawn.low)
+  var digits: ByteCrowds = [[0; lanes]; routes]
+  for route in 0..routes {
+    for k in 0..lanes { digits[route][k] = people.high[route][k] & 15 }
+  }
 
-    var last: ByteCrowds = [[0; lanes]; routes]
+  @uppers[0].draw(digits, third, edit drawn, edit doubts)
+  if at_least(most_in_lane(people.high), radix) != 0 {
     for route in 0..routes {
-      for k in 0..lanes {
-        (digits[route][k], last[route][k]) = (digits[route][k] >> 4, digits[route][k] & 15)
-      }
+      for k in 0..lanes { digits[route][k] = people.high[route][k] >> 4 }
     }
 
-    upper.draw(last, keys.bytes_at(position + 2 + at), edit counts, edit doubts)
+    @uppers[1].draw(digits, fourth, edit drawn, edit doubts)
+  }
+
+  for route in 0..routes {
+    (counts.low[route], counts.high[route]) = (drawn.low[route], drawn.high[route])
   }
 
   if doubts != 0 { settle(tables, people, keys, position, doubts, edit counts) }
-  counts
 }

@@ -2,6 +2,18 @@ import ./samples
 
 type Permille = Int where 0 <= it <= 1000
 
+fn drawn_shorts(
+  sheets: Sheets,
+  tables: Binomial,
+  crowds: Crowds,
+  keys: Keys,
+  position: Size,
+) -> Crowds {
+  var counts = ShortCrowds.zero()
+  sheets.draw_shorts(tables, ShortCrowds.of(crowds), keys, position, edit counts)
+  counts.widened()
+}
+
 // The lanes that aren't in doubt have to be right. Returns how many are in doubt.
 fn expect_same_draws(
   tables: Binomial,
@@ -17,7 +29,7 @@ fn expect_same_draws(
     for k in 0..lanes { expect counts[route][k] == row[k] or (doubts >> k) % 2 == 1 }
   }
 
-  expect sheets.draw_shorts(tables, ShortCrowds.of(crowds), keys, position).widened()
+  expect drawn_shorts(sheets, tables, crowds, keys, position)
     == tables.draw_rows(crowds, keys, position)
 
   doubts.count_ones()
@@ -54,7 +66,7 @@ test "sheets draw what their tables do for two-byte counts" (
   tables = Binomial(F64(odds) / 1000.0, most, if all_ready { most } else { most / 2 })
   sheets = Sheets(tables)
   crowds = samples.crowds((route, k) => people[(k + route) % lanes] >> (scale % 8))
-  expect sheets.draw_shorts(tables, ShortCrowds.of(crowds), Keys(seed, 0), 16).widened()
+  expect drawn_shorts(sheets, tables, crowds, Keys(seed, 0), 16)
     == tables.draw_rows(crowds, Keys(seed, 0), 16)
 }
 
@@ -65,7 +77,7 @@ test "tables of 256 and 512 columns have sheets, which draw what the tables do" 
 
   (crowds, keys) = (samples.crowds((route, k) => (route * lanes + k) * 61), Keys(1, 0))
   for position in 0..300 {
-    expect sheets.draw_shorts(tables, ShortCrowds.of(crowds), keys, position).widened()
+    expect drawn_shorts(sheets, tables, crowds, keys, position)
       == tables.draw_rows(crowds, keys, position)
   }
 }
