@@ -4,7 +4,7 @@ import parallel
 import ./bank { Till, Totals, Tray }
 import ./binomial { Binomial, Crowds, positions_per_draw, radix }
 import ./noise { Keys, lanes }
-import ./pages { Amount, Page }
+import ./pages { Amount, Page, Pair }
 import ./policy { books, routes }
 import ./rare { Tail }
 import ./sheets { ByteCrowds, Sheets, ShortCrowds }
@@ -12,19 +12,23 @@ import ./sheets { ByteCrowds, Sheets, ShortCrowds }
 // `among_rest` draws from the donors who gave none of the earlier sizes.
 pub data Tier { amount: Amount, among_rest: Binomial }
 
-// Donors who are in none of the tiers give `last_amount`.
+// How a page's donors are shared among its sizes. Those in none of the tiers give `last_amount`.
 //
 // The first tiers are common ones, which have `sheets`, and the others are in the `tail`. Each
 // common size has a slot in a tray, and so does the last size. `amounts` has each slot's amount.
-pub type Donors {
-  pub readonly giving: Binomial,
+pub type Mix {
   pub readonly tiers: List<Tier>,
   pub readonly last_amount: Amount,
-  giving_sheets: Sheets,
   sheets: List<Sheets>,
   tail: Tail,
   slots: List<Size>,
   pub readonly amounts: List<Amount>,
+}
+
+pub type Donors {
+  pub readonly giving: Binomial,
+  giving_sheets: Sheets,
+  pub readonly mix: Frozen<Mix>,
 }
 
 // A count that's exceeded about once in a billion days, if this is its mean.
@@ -39,7 +43,8 @@ const shortest_tail = 40
 const most_rare_gifts = 0.08
 const most_rare_donors = 7.0
 
-pub fn Donors.new(page: Page, most_visitors: u32) -> Donors {
+// The page's rate only decides which draws are fast, and not what they give.
+fn Mix.new(page: Page, most_visitors: u32) -> Mix {
   // With the commonest first, few donors are left for the later draws, which then have few digits.
   sizes = page.gifts.sizes.sorted_by(size => -size.count)
   var rest = page.gifts.count(), rests = List<Int>()
@@ -73,16 +78,13 @@ pub fn Donors.new(page: Page, most_visitors: u32) -> Donors {
     slots[at] = slot
   }
 
-  giving = Binomial(page.giving_chance(), most_visitors, most_visitors)
-  Donors {
-    giving_sheets: Sheets(giving),
+  Mix {
     sheets: parallel.map(tiers[..common], tier => Sheets(tier.among_rest)),
     tail: Tail(
       tiers.size - common,
       at => tiers[common + at].amount,
       at => tiers[common + at].among_rest.places[0],
     ),
-    giving,
     tiers,
     last_amount,
     slots,
@@ -90,14 +92,32 @@ pub fn Donors.new(page: Page, most_visitors: u32) -> Donors {
   }
 }
 
+fn Donors.with_mix(page: Page, most_visitors: u32, take mix: Frozen<Mix>) -> Donors {
+  giving = Binomial(page.giving_chance(), most_visitors, most_visitors)
+  Donors { giving_sheets: Sheets(giving), giving, mix }
+}
+
+pub fn Donors.new(page: Page, most_visitors: u32) -> Donors {
+  Donors.with_mix(page, most_visitors, Frozen.of(Mix(page, most_visitors)))
+}
+
+// Page A's donors and page B's, which share their tables if they have the same gifts.
+pub fn for_both(pages: Pair, most_visitors: u32) -> (Donors, Donors) {
+  Pair { a, b } = pages
+  if a.gifts.sizes != b.gifts.sizes { return (Donors(a, most_visitors), Donors(b, most_visitors)) }
+
+  mix = Frozen.of(Mix(if a.rate > b.rate { a } else { b }, most_visitors))
+  (Donors.with_mix(a, most_visitors, mix), Donors.with_mix(b, most_visitors, mix))
+}
+
 // How many positions of random numbers one day on this page takes up.
-pub fn Donors.positions(self) -> Size { (@tiers.size + 1) * positions_per_draw }
+pub fn Donors.positions(self) -> Size { (@mix.tiers.size + 1) * positions_per_draw }
 
 // Where this tier's random numbers start, if the day's start at `position`.
 fn tier_position(position: Size, tier: Size) -> Size { position + (tier + 1) * positions_per_draw }
 
 // Draws one tier from its tables, and takes its donors from `rest`.
-simd fn Donors.draw_tier(self, at: Size, edit rest: Crowds, keys: Keys, position: Size) -> Crowds {
+simd fn Mix.draw_tier(self, at: Size, edit rest: Crowds, keys: Keys, position: Size) -> Crowds {
   counts = @tiers[at].among_rest.draw_rows(rest, keys, tier_position(position, at))
   for route in 0..routes {
     for k in 0..lanes { rest[route][k] -= counts[route][k] }
@@ -116,18 +136,18 @@ pub inline fn Donors.give(
   receive: fn(Amount, Crowds),
 ) {
   var rest = @giving.draw_rows(visitors, keys, position)
-  for at, tier in @tiers {
-    receive(tier.amount, @draw_tier(at, edit rest, keys, position))
+  for at, tier in @mix.tiers {
+    receive(tier.amount, @mix.draw_tier(at, edit rest, keys, position))
   }
 
-  receive(@last_amount, rest)
+  receive(@mix.last_amount, rest)
 }
 
 // The most gifts that `give_quickly` leaves pending in one lane.
 pub const most_in_tray = (1 << 15) - 1
 
-// Adds the gifts that `give` would to `totals`, but not in their order. The till is for `amounts`,
-// and the tray is scratch space for it.
+// Adds the gifts that `give` would to `totals`, but not in their order. The till is for the mix's
+// `amounts`, and the tray is scratch space for it.
 pub simd fn Donors.give_quickly(
   self,
   visitors: Crowds,
@@ -143,51 +163,62 @@ pub simd fn Donors.give_quickly(
     @giving_sheets.draw_shorts(@giving, ShortCrowds.of(visitors), keys, position, edit rest)
   } else {
     many = @giving.draw_rows(visitors, keys, position)
-    rest = @thin_out(edit at, many, most_in_tray, keys, position, till, edit tray, edit totals)
+    rest = @mix.thin_out(edit at, many, most_in_tray, keys, position, till, edit tray, edit totals)
   }
 
-  while at < @sheets.size {
+  while at < @mix.sheets.size {
     if rest.fit_in_bytes() {
-      at = @give_bytes(at, edit rest.low, keys, position, edit tray)
-      if at == @sheets.size { break }
+      at = @mix.give_bytes(at, edit rest.low, keys, position, edit tray)
+      if at == @mix.sheets.size { break }
     }
 
-    @sheets[at].draw_shorts(
-      @tiers[at].among_rest,
+    @mix.sheets[at].draw_shorts(
+      @mix.tiers[at].among_rest,
       rest,
       keys,
       tier_position(position, at),
       edit counts,
     )
     rest.subtract(counts)
-    put(edit tray, @slots[at], counts.low)
-    if not counts.fit_in_bytes() { till.add_high_bytes(@tiers[at].amount, counts, edit totals) }
+    put(edit tray, @mix.slots[at], counts.low)
+    if not counts.fit_in_bytes() {
+      till.add_high_bytes(@mix.tiers[at].amount, counts, edit totals)
+    }
+
     at += 1
   }
 
-  if at < @tiers.size {
+  if at < @mix.tiers.size {
     if not rest.fit_in_bytes() or sheets.at_least(sheets.most_in_lane(rest.low), radix) != 0 {
-      rest =
-        @thin_out(edit at, rest.widened(), radix - 1, keys, position, till, edit tray, edit totals)
+      rest = @mix.thin_out(
+        edit at,
+        rest.widened(),
+        radix - 1,
+        keys,
+        position,
+        till,
+        edit tray,
+        edit totals,
+      )
     }
 
-    @tail.give(
-      at - @sheets.size,
+    @mix.tail.give(
+      at - @mix.sheets.size,
       edit rest.low,
       keys,
-      tier_position(position, @sheets.size),
+      tier_position(position, @mix.sheets.size),
       till,
       edit totals,
     )
   }
 
-  if not rest.fit_in_bytes() { till.add_high_bytes(@last_amount, rest, edit totals) }
-  put(edit tray, @slots[@sheets.size], rest.low)
+  if not rest.fit_in_bytes() { till.add_high_bytes(@mix.last_amount, rest, edit totals) }
+  put(edit tray, @mix.slots[@mix.sheets.size], rest.low)
   till.add_up(tray, edit totals)
 }
 
 // Draws tiers from their tables until no lane has more than `few` donors left, and returns those.
-fn Donors.thin_out(
+fn Mix.thin_out(
   self,
   edit at: Size,
   take rest: Crowds,
@@ -216,7 +247,7 @@ inline fn put(edit tray: Tray, slot: Size, counts: ByteCrowds) { tray[slot / 2][
 
 // Draws the common tiers from `first` on, among fewer than 256 donors. It stops at a tier that
 // leaves a lane in doubt, and returns how far it got.
-simd fn Donors.give_bytes(
+simd fn Mix.give_bytes(
   self,
   first: Size,
   edit donors: ByteCrowds,

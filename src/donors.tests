@@ -20,7 +20,7 @@ test "each visitor gives at most once" (visitors: [u8; lanes], seed: u64, all_gi
 
 // Compares a day's totals from `give_quickly` with those from `give`.
 fn expect_same_totals(donors: Donors, visitors: Crowds, keys: Keys, position: Size) {
-  till = Till(:b, donors.amounts, 40)
+  till = Till(:b, donors.mix.amounts, 40)
   var quick = [Totals(); books], plain = [Totals(); books]
   var tray: Tray = List.filled(till.pairs(), [[[9; lanes]; routes]; 2])
   donors.give_quickly(visitors, keys, position, till, edit tray, edit quick)
@@ -68,18 +68,32 @@ test "giving quickly draws the same gifts from a long tail" (
 
 test "a tail is drawn the same on the rare day that it has 16 donors or more" {
   donors = Donors(page(10, "25:1900,{samples.long_tail(160)}"), 340)
-  expect donors.sheets.size == 1
+  expect donors.mix.sheets.size == 1
 
   var crowded_days = 0
   for day in 0..60 {
     (visitors, keys, position) = (samples.crowds((_, _) => 340), Keys(1, 0), day * 400)
     var rest = donors.giving.draw_rows(visitors, keys, position)
-    _ = donors.draw_tier(0, edit rest, keys, position)
+    _ = donors.mix.draw_tier(0, edit rest, keys, position)
     crowded_days += Int(binomial.largest(rest) >= 16)
     expect_same_totals(donors, visitors, keys, position)
   }
 
   expect crowded_days > 0
+}
+
+test "pages that share their tables draw what they do alone" {
+  mix = "25:1900,{samples.long_tail(60)}"
+  pair = Pair { a: page(each(1, 90), mix), b: page(9, each(mix, "25:1,30:1")) }
+  (a, b) = for_both(pair, 300)
+  for (donors, shown) in [(a, pair.a), (b, pair.b)] {
+    var shared = List<(Amount, Crowds)>(), alone = List<(Amount, Crowds)>()
+    donors.give(up_to(300), Keys(1, 0), 0, (amount, counts) => shared.push((amount, counts)))
+    Donors(shown, 300)
+      .give(up_to(300), Keys(1, 0), 0, (amount, counts) => alone.push((amount, counts)))
+    expect shared == alone
+    expect_same_totals(donors, up_to(300), Keys(1, 0), 0)
+  }
 }
 
 test "each size comes as often as it should, even one gift in 10,000" {

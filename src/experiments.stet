@@ -59,15 +59,14 @@ inline fn find_leads(edit totals: Totals, has_high_limbs: Bool, flow: Flow, edit
 
 // How each lane's experiment stands under one rule. `running` has a bit for each lane that has no
 // outcome yet.
-type Standings {
+pub type Standings {
   looks: Looks,
   book: Book,
   bar: F64,
   running: u64 = u64.max_value(),
-  outcomes: Outcomes = [Outcome { winner: none, days: 0, seen_a: 0, seen_b: 0, peak: 0 }; lanes],
+  pub readonly outcomes: [Outcome; lanes] =
+    [Outcome { winner: none, days: 0, seen_a: 0, seen_b: 0, peak: 0 }; lanes],
 }
-
-pub type Outcomes = [Outcome; lanes]
 
 fn Standings.new(contender: Contender) -> Standings {
   Standings {
@@ -213,7 +212,7 @@ fn run_batch(
   contenders: [Contender],
   keys: Keys,
   adding: Adding,
-) -> List<Outcomes>? {
+) -> List<Standings>? {
   var batch = Batch {}, standings = contenders.map(contender => Standings(contender))
   var peaks = List.filled(contenders.size, [0.0; lanes])
   var tray: Tray =
@@ -247,7 +246,7 @@ fn run_batch(
     batch.judge(day, setup.days, edit standings, edit peaks)
   }
 
-  standings.map(each => each.outcomes)
+  standings
 }
 
 // Runs the trials numbered from `first`, one in each lane, and says how they ended under each
@@ -258,17 +257,17 @@ pub fn run(
   b: Donors,
   contenders: [Contender],
   first: Size,
-) -> List<Outcomes> {
-  tested claim every outcomes in result {
-    every outcome in outcomes {
+) -> List<Standings> {
+  tested claim every standings in result {
+    every outcome in standings.outcomes {
       outcome.seen_a + outcome.seen_b == setup.visitors * outcome.days
     }
   }
 
   keys = Keys(setup.seed, first)
   sources = [
-    Source { donors: a, till: Till(:a, a.amounts, setup.cap) },
-    Source { donors: b, till: Till(:b, b.amounts, setup.cap) },
+    Source { donors: a, till: Till(:a, a.mix.amounts, setup.cap) },
+    Source { donors: b, till: Till(:b, b.mix.amounts, setup.cap) },
   ]
 
   run_batch(setup, sources, contenders, keys, :quickly)

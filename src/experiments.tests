@@ -27,7 +27,7 @@ fn run_alone(
   first: Size,
 ) -> List<Outcome> {
   ended = run(setup, a, b, [Contender { rule, threshold }], first)
-  copy ended[0][..]
+  copy ended[0].outcomes[..]
 }
 
 fn expect_plain_outcomes(
@@ -80,7 +80,7 @@ test "rules that run together end as they do alone" (a: Sample, b: Sample, seed:
   for at, ended in run(setup, donors_a, donors_b, contenders, 0) {
     Contender { rule, threshold } = contenders[at]
     for k in 0..lanes by 9 {
-      expect ended[k] == plain.run(setup, rule, threshold, (day, side, visitors) => {
+      expect ended.outcomes[k] == plain.run(setup, rule, threshold, (day, side, visitors) => {
         plain.drawn_gifts(donors_a, donors_b, noise.key(seed, k), day, side, visitors)
       })
     }

@@ -64,19 +64,19 @@ pub fn run(
 
 // The gifts that the trial with this key gets on this day, one draw at a time.
 pub fn drawn_gifts(a: Donors, b: Donors, key: u64, day: Int, side: Side, visitors: Int) -> Takings {
-  var draw = (day - 1) * (a.tiers.size + b.tiers.size + 2)
-  if side is :b { draw += a.tiers.size + 1 }
+  var draw = (day - 1) * (a.mix.tiers.size + b.mix.tiers.size + 2)
+  if side is :b { draw += a.mix.tiers.size + 1 }
 
   donors = if side is :a { a } else { b }
   var rest = donors.giving.draw(u32(visitors), key, draw * positions_per_draw)
   var takings: Takings = []
-  for tier in donors.tiers {
+  for tier in donors.mix.tiers {
     draw += 1
     count = tier.among_rest.draw(rest, key, draw * positions_per_draw)
     takings.push((tier.amount, Int(count)))
     rest -= count
   }
 
-  takings.push((donors.last_amount, Int(rest)))
+  takings.push((donors.mix.last_amount, Int(rest)))
   takings
 }

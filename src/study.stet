@@ -1,5 +1,5 @@
 // Tunes each rule, checks it on fresh trials, tries it on the staff's pages, and recommends one.
-import ./donors { Donors }
+import ./donors
 import ./experiments { Contender, Score, Setup }
 import ./pages { Pair, Side }
 import ./policy { Rule }
@@ -53,8 +53,7 @@ fn performance(tally: Tally, better: Side?, plan: Plan) -> Performance {
 }
 
 pub fn assess_rules(plan: Plan) -> List<Finding> {
-  a = Donors(plan.pages.a, u32(plan.setup.visitors))
-  b = Donors(plan.pages.b, u32(plan.setup.visitors))
+  (a, b) = donors.for_both(plan.pages, u32(plan.setup.visitors))
   twins = Stage { setup: plan.setup, a, b: a, trials: plan.trials }
   rivals = Stage { setup: plan.setup, a, b, trials: plan.trials }
 

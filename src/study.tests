@@ -1,3 +1,4 @@
+import ./donors { Donors }
 import ./pages { Page }
 import ./samples { page }
 

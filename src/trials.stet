@@ -84,7 +84,7 @@ fn Stage.sum_up<T: Owned + Copy>(
         first = batch * lanes
         for at, ended in experiments.run(@setup, @a, @b, contenders, trial_number(purpose, first)) {
           // The last batch's spare lanes are left out.
-          for k in 0..min(lanes, @trials - first) { add(edit sums[at], ended[k]) }
+          for k in 0..min(lanes, @trials - first) { add(edit sums[at], ended.outcomes[k]) }
         }
       }
 

@@ -33,9 +33,10 @@ pub fn tuning_allowance(trials: Trials, limit: Limit) -> Size {
 
 // How many tuning trials had each score as their peak. Traffic never depends on the threshold, so
 // one run to the last day, which finds a trial's peak score, answers for every threshold.
-pub type Peaks { by_score: List<Size> = [] }
+pub type Peaks { by_score: List<u32> }
 
-pub fn Peaks.new() -> Peaks { Peaks {} }
+// Identical pages seldom score 5.12, so the list seldom has to grow.
+pub fn Peaks.new() -> Peaks { Peaks { by_score: List.filled(512, u32(0)) } }
 
 pub fn Peaks.add(edit self, peak: Score) {
   if peak >= @by_score.size { @by_score.grow_to(peak + 1, 0) }
@@ -49,7 +50,7 @@ pub fn Peaks.add_all(edit self, other: Peaks) {
 
 // How many of these trials would have crowned a winner.
 pub fn Peaks.crowned(self, threshold: Size) -> Int {
-  if threshold < @by_score.size { @by_score[threshold + 1..].sum(count => count) } else { 0 }
+  if threshold < @by_score.size { @by_score[threshold + 1..].sum(count => Int(count)) } else { 0 }
 }
 
 // The lowest threshold that crowns no more than `allowed` of these trials.

@@ -20,6 +20,8 @@ test tuning_allowance {
   10_000_000, 50 => 4_992_094
 }
 
+type LowScore = Int where 0 <= it <= 1000
+
 fn peaks_of(scores: [u16]) -> Peaks {
   var peaks = Peaks()
   for score in scores { peaks.add(score) }
@@ -27,9 +29,9 @@ fn peaks_of(scores: [u16]) -> Peaks {
 }
 
 test "peaks that are counted in two parts crown what a list does" (
-  some_scores: List<u8>,
-  others: List<u8>,
-  threshold: u8,
+  some_scores: List<LowScore>,
+  others: List<LowScore>,
+  threshold: LowScore,
 ) {
   var peaks = peaks_of(some_scores.map(score => u16(score)))
   peaks.add_all(peaks_of(others.map(score => u16(score))))
