@@ -87,6 +87,46 @@ test "rules that run together end as they do alone" (a: Sample, b: Sample, seed:
   }
 }
 
+test "a long tail of sizes matches a plain run, under each book" {
+  setup = Setup { visitors: 400, days: 8, cap: 100, seed: 1 }
+  mix = "25:900,50:400,{samples.long_tail(70)},50000:1"
+  (a, b) = donors.for_both(pages.Pair { a: page(9, mix), b: page(10, mix) }, 400)
+  for rule in policy.all_rules(true).filter(rule => rule.looks is :weekly | :daily) {
+    expect_plain_outcomes(setup, a, b, rule, 150, 0)
+  }
+}
+
+test "a week of many gifts at the largest single limb matches a plain run" {
+  // Up to 9,362 visitors a day, a weekly book can leave a whole week's gifts pending.
+  visitors = each(9362, 9363, 20_000)
+  mix = List.filled_by(60, at => "327.{67 - at}:1").join(",")
+  everybody = Donors(page(100, mix), u32(visitors))
+  rule = Rule { looks: :weekly, traffic: :shifting, counting: :whole }
+  expect_plain_outcomes(
+    Setup { visitors, days: 8, cap: 100, seed: 1 },
+    everybody,
+    everybody,
+    rule,
+    none,
+    0,
+  )
+}
+
+test "gifts whose squares round are added in order, as in a plain run" {
+  // The totals pass 2^53 in the second week.
+  setup = Setup { visitors: 300, days: 22, cap: 100, seed: 1 }
+  rich = Donors(page(50, "0.07:30,33333.33:20,41000.01:9"), 300)
+  sources = [
+    Source { donors: rich, till: Till(:a, rich.mix.amounts, 100) },
+    Source { donors: rich, till: Till(:b, rich.mix.amounts, 100) },
+  ]
+
+  expect run_batch(Setup { ..setup, days: 7 }, sources, [], Keys(1, 0), :quickly) is not none
+  expect run_batch(setup, sources, [], Keys(1, 0), :quickly) is none
+  rule = Rule { looks: :daily, traffic: :shifting, counting: :whole }
+  expect_plain_outcomes(setup, rich, rich, rule, none, 0)
+}
+
 test "the longest and busiest experiment matches a plain run" {
   setup = Setup { visitors: 10_000_000, days: 365, cap: 100, seed: 1 }
   donors = Sample.everybody.donors(setup.visitors)
