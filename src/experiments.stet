@@ -26,7 +26,16 @@ pub data Outcome { winner: Side?, days: u32, seen_a: u32, seen_b: u32, peak: Sco
 // The visitors so far on one route. It runs to the last day, since some of its rules may.
 type Flow { seen_a: Row = [0; lanes], seen_b: Row = [0; lanes] }
 
+// In every lane, the two pages have this many visitors between them.
+spec fn add_up_to(on_a: Row, on_b: Row, visitors: Int) -> Bool {
+  every k in 0..lanes { on_a[k] + on_b[k] == visitors }
+}
+
 inline fn Flow.admit(edit self, to_a: Row, to_b: Row) {
+  claim every k in 0..lanes {
+    @seen_a[k] == old @seen_a[k] + to_a[k] and @seen_b[k] == old @seen_b[k] + to_b[k]
+  }
+
   for k in 0..lanes {
     @seen_a[k] += to_a[k]
     @seen_b[k] += to_b[k]
@@ -35,7 +44,7 @@ inline fn Flow.admit(edit self, to_a: Row, to_b: Row) {
 
 // Sets how many of a day's visitors each lane sends to A and to B.
 inline fn split(visitors: Visitors, share_of: fn(Size) -> Share, edit to_a: Row, edit to_b: Row) {
-  tested claim every k in 0..lanes { to_a[k] + to_b[k] == visitors }
+  claim add_up_to(to_a, to_b, visitors)
 
   for k in 0..lanes { (to_a[k], to_b[k]) = policy.split(visitors, share_of(k)) }
 }
@@ -67,12 +76,21 @@ pub type Standings {
   pub readonly outcomes: [Outcome; lanes] =
     [Outcome { winner: none, days: 0, seen_a: 0, seen_b: 0, peak: 0 }; lanes],
 }
+  claim every k in 0..lanes {
+    if has_bit(@running, k) { @outcomes[k].winner is none and @outcomes[k].days == 0 }
+  }
 
 fn Standings.new(contender: Contender) -> Standings {
   Standings {
     looks: contender.rule.looks,
     book: contender.rule.book(),
     bar: if contender.threshold is some(score) { F64(score) } else { F64.infinity() },
+  }
+}
+
+spec fn Standings.has_counted_everyone(self, visitors: Int) -> Bool {
+  every k in 0..lanes {
+    @outcomes[k].seen_a + @outcomes[k].seen_b == visitors * @outcomes[k].days
   }
 }
 
@@ -94,9 +112,13 @@ inline fn Standings.look(
   leads: Floats,
   weight: F64,
   day: Days,
-  last_day: Days,
+  setup: Setup,
 ) {
-  tested claim @keeps_verdicts_of(old self)
+  claim @keeps_verdicts_of(old self)
+  claim if (old self).has_counted_everyone(setup.visitors)
+      and add_up_to(flow.seen_a, flow.seen_b, setup.visitors * day) {
+    @has_counted_everyone(setup.visitors)
+  }
 
   var scores: Floats = [0.0; lanes]
   for k in 0..lanes { scores[k] = leads[k].abs() * weight * 100.0 }
@@ -105,9 +127,17 @@ inline fn Standings.look(
   }
 
   won = bank.above(scores, @bar)
-  var ending = if day == last_day { @running } else { @running & won }
+  var ending = if day == setup.days { @running } else { @running & won }
   @running &= ~ending
   while ending != 0 {
+    invariant every k in 0..lanes {
+      if has_bit(ending, k) { has_bit(old @running, k) and not has_bit(@running, k) }
+    }
+
+    invariant every k in 0..lanes {
+      if has_bit(@running, k) or not has_bit(old @running, k) { @outcomes[k] == old @outcomes[k] }
+    }
+
     k = masks.first_set_bit(ending)
     ending = masks.clear_first_set_bit(ending)
     @outcomes[k] = Outcome {
@@ -132,6 +162,16 @@ type Batch {
   leads: [Floats; books] = [[0.0; lanes]; books],
 }
 
+spec fn Batch.splits(self, visitors: Int) -> Bool {
+  every route in 0..routes { add_up_to(@to_a[route], @to_b[route], visitors) }
+}
+
+spec fn Batch.has_seen(self, visitors: Int) -> Bool {
+  every route in 0..routes {
+    add_up_to(@flows[route].seen_a, @flows[route].seen_b, visitors)
+  }
+}
+
 // Adding gifts `:quickly` gives the same totals as `:in_order`, unless they may have rounded.
 type Adding = quickly | in_order
 
@@ -153,11 +193,17 @@ inline fn Source.take_gifts(
 }
 
 simd fn Batch.admit(edit self) {
+  claim every so_far: Int, today: Int {
+    if (old self).has_seen(so_far) and @splits(today) { @has_seen(so_far + today) }
+  }
+
   for route, edit flow in @flows { flow.admit(@to_a[route], @to_b[route]) }
 }
 
 // Finds the leads in each book that's read today, and sets tomorrow's traffic by them.
 simd fn Batch.review(edit self, day: Days, setup: Setup, sources: [Source; 2]) {
+  claim if (old self).splits(setup.visitors) { @splits(setup.visitors) }
+
   // No book goes more than a week without being read.
   can_wait = 7 * min(setup.visitors, 2 * donors.most_in_tray) <= bank.most_pending_gifts
   for at, edit totals in @totals {
@@ -186,21 +232,22 @@ simd fn Batch.review(edit self, day: Days, setup: Setup, sources: [Source; 2]) {
 simd fn Batch.judge(
   self,
   day: Days,
-  last_day: Days,
+  setup: Setup,
   edit standings: [Standings],
   edit peaks: [Floats],
 ) {
+  claim every at in 0..standings.size { standings[at].keeps_verdicts_of((old standings)[at]) }
+  claim every at in 0..standings.size {
+    if (old standings)[at].has_counted_everyone(setup.visitors)
+        and @has_seen(setup.visitors * day) {
+      standings[at].has_counted_everyone(setup.visitors)
+    }
+  }
+
   for at, edit each in standings {
-    if not each.looks.is_due(day, last_day) { continue }
-    weight = each.looks.weight(day, last_day)
-    each.look(
-      edit peaks[at],
-      @flows[each.book.route],
-      @leads[Int(each.book)],
-      weight,
-      day,
-      last_day,
-    )
+    if not each.looks.is_due(day, setup.days) { continue }
+    weight = each.looks.weight(day, setup.days)
+    each.look(edit peaks[at], @flows[each.book.route], @leads[Int(each.book)], weight, day, setup)
   }
 }
 
@@ -213,6 +260,10 @@ fn run_batch(
   keys: Keys,
   adding: Adding,
 ) -> List<Standings>? {
+  claim if result is some(all) {
+    every each in all { each.has_counted_everyone(setup.visitors) }
+  }
+
   var batch = Batch {}, standings = contenders.map(contender => Standings(contender))
   var peaks = List.filled(contenders.size, [0.0; lanes])
   var tray: Tray =
@@ -223,6 +274,9 @@ fn run_batch(
 
   (a, b) = (sources[0], sources[1])
   for day in 1..=setup.days {
+    invariant batch.splits(setup.visitors) and batch.has_seen(setup.visitors * (day - 1))
+    invariant every each in standings { each.has_counted_everyone(setup.visitors) }
+
     batch.admit()
     position = (day - 1) * (a.donors.positions() + b.donors.positions())
     a.take_gifts(batch.to_a, keys, position, adding, edit tray, edit batch.totals)
@@ -243,7 +297,7 @@ fn run_batch(
       return none
     }
 
-    batch.judge(day, setup.days, edit standings, edit peaks)
+    batch.judge(day, setup, edit standings, edit peaks)
   }
 
   standings
@@ -258,7 +312,7 @@ pub fn run(
   contenders: [Contender],
   first: Size,
 ) -> List<Standings> {
-  tested claim every standings in result {
+  claim every standings in result {
     every outcome in standings.outcomes {
       outcome.seen_a + outcome.seen_b == setup.visitors * outcome.days
     }

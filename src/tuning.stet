@@ -48,15 +48,27 @@ pub fn Peaks.add_all(edit self, other: Peaks) {
   for score, count in other.by_score { @by_score[score] += count }
 }
 
+spec fn Peaks.trials_above(self, threshold: Int) -> Int {
+  range_list(0, @by_score.size)
+    .sum(score => if score > threshold { Int(@by_score[score]) } else { 0 })
+}
+
 // How many of these trials would have crowned a winner.
 pub fn Peaks.crowned(self, threshold: Size) -> Int {
-  if threshold < @by_score.size { @by_score[threshold + 1..].sum(count => Int(count)) } else { 0 }
+  claim result == @trials_above(threshold)
+
+  var trials = 0
+  for score, count in @by_score {
+    if score > threshold { trials += count }
+  }
+
+  trials
 }
 
 // The lowest threshold that crowns no more than `allowed` of these trials.
 pub fn lowest_threshold(peaks: Peaks, allowed: Size) -> Score {
-  tested claim peaks.crowned(result) <= allowed
-  tested claim result == 0 or peaks.crowned(result - 1) > allowed
+  claim peaks.trials_above(result) <= allowed
+  claim result == 0 or peaks.trials_above(result - 1) > allowed
 
   var low: Score = 0, high: Score = peaks.by_score.size
   while low < high {
