@@ -3,7 +3,7 @@
 import parallel
 import ./bank { Till, Totals, Tray }
 import ./binomial { Binomial, Crowds, positions_per_draw, radix }
-import ./noise { Keys, lanes }
+import ./noise { ByteRow, Keys, lanes }
 import ./pages { Amount, Page, Pair }
 import ./policy { books, routes }
 import ./rare { Tail }
@@ -258,6 +258,9 @@ simd fn Mix.give_bytes(
   var rest: ByteCrowds = [[0; lanes]; routes], counts: ByteCrowds = [[0; lanes]; routes], at = first
   for route in 0..routes { rest[route] = donors[route] }
 
+  // The subtractions are checked together at the end, which saves five branches for each tier.
+  var excess: ByteRow = [0; lanes]
+
   // Working out a tier's random numbers one tier early lets the processor do two things at once.
   var here = tier_position(position, at)
   var (next_units, next_sixteens) = keys.bytes_at_both(here, here + 1)
@@ -276,12 +279,16 @@ simd fn Mix.give_bytes(
     edit kept = tray[@slots[at] / 2][@slots[at] % 2]
     for route in 0..routes {
       kept[route] = counts[route]
-      for k in 0..lanes { rest[route][k] = rest[route][k] -% counts[route][k] }
+      for k in 0..lanes {
+        excess[k] |= counts[route][k].saturating_sub(rest[route][k])
+        rest[route][k] = rest[route][k] -% counts[route][k]
+      }
     }
 
     at += 1
   }
 
+  if sheets.at_least(excess, 1) != 0 { panic("a size has no more gifts than there are donors") }
   for route in 0..routes { donors[route] = rest[route] }
   at
 }

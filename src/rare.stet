@@ -145,7 +145,7 @@ pub simd fn Tail.give(
         given[b] = i32((if (random | mask) < (cell & ~mask) { random } else { cell }) & mask & 15)
       }
 
-      for b in 0..padded_books { rest[lane + b] = rest[lane + b] -% u8.wrap(given[b]) }
+      for b in 0..padded_books { rest[lane + b] -= u8(given[b]) }
       cents = details[at].cents
       for b in 0..padded_books {
         price = if caps[b] < cents { caps[b] } else { cents }

@@ -1,8 +1,9 @@
 // Makes binomial.stet's draws with one byte for each lane, so that a vector holds all 64 lanes.
 //
-// A gather takes as long as 40 shuffles, and a shuffle looks 64 lanes up in 128 bytes. So the alias
-// tables are copied to sheets of 128 cells. A sheet keeps only the top 16 bits of each cell, which
-// decide all but one lookup in 65,536. The lanes that are left in doubt are drawn from the tables.
+// A gather for 16 lanes takes as long as 35 shuffles, and a shuffle looks 64 lanes up in 128 bytes.
+// So the alias tables are copied to sheets of 128 cells. A sheet keeps only the top 16 bits of each
+// cell, which decide all but one lookup in 65,536. The lanes that are left in doubt are drawn from
+// the tables.
 import masks
 import ./binomial { Binomial, Crowds, Place, radix }
 import ./noise { ByteRow, Keys, RandomBytes, lanes }
@@ -46,7 +47,8 @@ pub inline fn ShortCrowds.widened(self) -> Crowds {
 
 pub inline fn ShortCrowds.fit_in_bytes(self) -> Bool { at_least(most_in_lane(@high), 1) == 0 }
 
-// A lane's low byte wraps when it carries to its high one.
+// A lane's low byte wraps when it carries to its high one. The high one can't, since the parts of a
+// draw add up to no more than its people.
 inline fn ShortCrowds.add(edit self, route: policy.Route, low: ByteRow, high: ByteRow) {
   for k in 0..lanes {
     @low[route][k] = @low[route][k] +% low[k]
@@ -60,7 +62,7 @@ pub inline fn ShortCrowds.subtract(edit self, other: ShortCrowds) {
   for route in 0..routes {
     for k in 0..lanes {
       borrow: u8 = if @low[route][k] < other.low[route][k] { 1 } else { 0 }
-      @high[route][k] = @high[route][k] -% other.high[route][k] -% borrow
+      @high[route][k] -= other.high[route][k] + borrow
       @low[route][k] = @low[route][k] -% other.low[route][k]
     }
   }
@@ -221,9 +223,7 @@ inline fn Units.draw(
   if not @starts_at_zero {
     lowest = @lowest
     for route in 0..routes {
-      for k in 0..lanes {
-        counts[route][k] = counts[route][k] +% lowest[Int(people[route][k] & 15)]
-      }
+      for k in 0..lanes { counts[route][k] += lowest[Int(people[route][k] & 15)] }
     }
   }
 }
@@ -282,6 +282,7 @@ inline fn Sixteens.draw(
     at += 1
   }
 
+  // A count among 15 people and one among 240 can't overflow a byte.
   for route in 0..routes {
     for k in 0..lanes { counts[route][k] = counts[route][k] +% picks[route][k] }
   }
