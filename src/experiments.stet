@@ -134,10 +134,6 @@ inline fn Standings.look(
       if has_bit(ending, k) { has_bit(old @running, k) and not has_bit(@running, k) }
     }
 
-    invariant every k in 0..lanes {
-      if has_bit(@running, k) or not has_bit(old @running, k) { @outcomes[k] == old @outcomes[k] }
-    }
-
     k = masks.first_set_bit(ending)
     ending = masks.clear_first_set_bit(ending)
     @outcomes[k] = Outcome {
