@@ -3,58 +3,59 @@ Page A: 3% give, 69.14 on average, which is 2.0742 a visitor.
 Page B: 3.2% give, 69.14 on average, which is 2.2124 a visitor.
 Page B raises more.
 5,000 visitors a day, for up to 56 days of a 365-day campaign.
-Trials per rule: 200,000 to tune it, and as many again to check it and to compare it.
+Trials per rule: 3,000 to tune it, and as many again to check it and to compare it.
 
                                        False if    False    Right    Wrong        Lost while     Lost
 Looks     Traffic   Gifts   Threshold   untuned  winners  winners  winners  Days    learning   in all
-once      even      capped       1.99     5.01%    4.63%   53.99%    0.00%  56.0      19,359  117,651  best
-cautious  even      capped       2.19     8.35%    4.73%   52.04%    0.00%  48.1      16,633  119,089
-weekly    even      capped       2.52    17.56%    4.90%   42.72%    0.08%  46.0      15,917  138,309
-cautious  shifting  capped       2.25     9.98%    4.60%   37.25%    0.02%  51.5      10,088  144,138
-daily     even      capped       2.82    32.87%    4.76%   36.65%    0.22%  46.1      15,934  151,364
-weekly    shifting  capped       2.51    17.55%    4.77%   32.58%    0.08%  48.0      10,579  154,637
-daily     shifting  capped       2.77    32.69%    4.46%   24.05%    0.26%  49.4       9,841  172,195
-cautious  even      whole        1.93     4.32%    4.68%   25.54%    0.04%  51.5      17,790  176,864
-cautious  shifting  whole        1.91     3.96%    4.62%   21.58%    0.09%  52.8      13,467  181,003
-weekly    even      whole        2.34    12.13%    4.78%   22.54%    0.14%  49.4      17,091  182,615
-once      even      whole        1.71     2.21%    4.59%   22.41%    0.10%  56.0      19,359  185,123
-weekly    shifting  whole        2.27    10.81%    4.68%   19.70%    0.16%  50.0      13,606  185,209
-daily     even      whole        2.67    26.26%    4.74%   19.78%    0.33%  49.3      17,047  188,554
-daily     shifting  whole        2.55    23.53%    4.71%   14.74%    0.44%  50.7      13,001  195,298
+cautious  even      capped       2.32     9.10%    3.20%   46.33%    0.00%  49.6      17,135  131,788  best
+once      even      capped       2.17     4.87%    3.27%   46.67%    0.00%  56.0      19,359  133,300
+weekly    even      capped       2.72    18.57%    2.63%   35.03%    0.07%  48.4      16,725  155,542
+cautious  shifting  capped       2.38    10.03%    3.33%   30.27%    0.00%  52.7      10,126  159,103
+daily     even      capped       2.96    34.07%    2.97%   31.60%    0.13%  47.8      16,521  162,698
+weekly    shifting  capped       2.71    18.37%    3.33%   23.63%    0.07%  50.6      10,713  173,885
+daily     shifting  capped       2.93    32.53%    2.67%   17.53%    0.17%  51.5       9,992  186,233
+cautious  even      whole        2.12     4.57%    3.03%   20.63%    0.00%  52.7      18,235  187,793
+once      even      whole        1.85     2.17%    3.43%   19.30%    0.03%  56.0      19,359  191,766
+weekly    even      whole        2.54    12.47%    2.60%   17.27%    0.07%  51.3      17,745  194,518
+cautious  shifting  whole        2.14     4.80%    2.17%   14.77%    0.03%  54.2      13,385  195,478
+weekly    shifting  whole        2.43    11.33%    3.10%   14.87%    0.13%  51.7      13,624  195,547
+daily     even      whole        2.83    27.10%    3.07%   15.83%    0.17%  50.9      17,593  197,466
+daily     shifting  whole        2.73    24.27%    2.73%    9.37%    0.17%  52.7      13,085  206,776
 
 False winners are on identical pages, where the limit is 5%. Untuned means a threshold of 1.96.
 The later columns are on your pages. Losses are against showing the better page all along.
 
-Recommended: once, even, capped.
-- Don't look at the results until day 56 is over.
+Recommended: cautious, even, capped.
+- Look at the results after each day.
 - Work out B's lead over A in money per visitor, in standard errors.
 - In that sum, count any larger gift as 250.00.
-- Crown a page if it leads by more than 1.99.
+- Crown a page as soon as it leads by more than 2.32 x sqrt(56 / days so far).
 - Split visitors evenly throughout.
 - If there's no winner after day 56, keep page A.
+Even this rule usually fails to crown the better page. More days or visitors would help.
 == sixty_sizes
 Page A: 4% give, 66.37 on average, which is 2.6547 a visitor.
 Page B: 4.2% give, 66.37 on average, which is 2.7874 a visitor.
 Page B raises more.
 20,000 visitors a day, for up to 90 days of a 365-day campaign.
-Trials per rule: 50,000 to tune it, and as many again to check it and to compare it.
+Trials per rule: 3,000 to tune it, and as many again to check it and to compare it.
 
                                        False if    False    Right    Wrong        Lost while     Lost
 Looks     Traffic   Gifts   Threshold   untuned  winners  winners  winners  Days    learning   in all
-weekly    even      capped       2.64    21.31%    4.49%   98.82%    0.01%  32.6      43,324   51,957  best
-daily     even      capped       2.91    36.67%    4.34%   98.07%    0.06%  32.0      42,514   56,749
-cautious  even      capped       2.22     8.76%    4.52%   99.55%    0.00%  43.5      57,759   61,015
-cautious  shifting  capped       2.29    10.81%    4.54%   94.75%    0.00%  58.4      27,117   65,415
-weekly    shifting  capped       2.63    21.79%    4.50%   91.90%    0.01%  41.1      26,122   85,243
-once      even      capped       2.00     4.99%    4.57%   99.67%    0.00%  90.0     119,461  121,900
-daily     shifting  capped       2.87    37.18%    4.60%   84.89%    0.07%  47.0      23,900  134,397
-cautious  shifting  whole        1.81     1.50%    4.23%   32.01%    0.06%  84.6      77,144  573,541
-weekly    shifting  whole        2.05     6.70%    4.32%   31.45%    0.05%  73.8      73,505  574,038
-weekly    even      whole        2.36    16.32%    4.50%   28.87%    0.03%  75.3      99,996  619,328
-daily     even      whole        2.59    27.97%    4.50%   27.73%    0.14%  73.5      97,572  625,499
-cautious  even      whole        2.11     7.00%    4.49%   24.35%    0.04%  84.2     111,740  664,001
-daily     shifting  whole        2.36    15.39%    4.40%   18.34%    0.29%  77.0      70,401  667,206
-once      even      whole        1.98     4.70%    4.36%   20.64%    0.04%  90.0     119,461  698,793
+weekly    even      capped       2.79    22.23%    2.90%   98.40%    0.00%  36.3      48,150   59,831  best
+cautious  even      capped       2.33     8.67%    3.70%   99.53%    0.00%  45.9      60,886   64,293
+daily     even      capped       3.02    37.33%    3.17%   97.53%    0.10%  35.0      46,480   64,723
+cautious  shifting  capped       2.46    11.13%    2.90%   90.63%    0.00%  62.9      28,156   96,537
+once      even      capped       2.11     4.47%    4.07%   99.70%    0.00%  90.0     119,461  121,651
+weekly    shifting  capped       2.81    22.80%    2.63%   86.93%    0.00%  47.3      27,555  122,947
+daily     shifting  capped       3.04    38.27%    3.30%   77.63%    0.10%  53.5      25,524  189,045
+cautious  shifting  whole        1.85     1.27%    3.90%   30.13%    0.07%  85.4      76,839  586,949
+weekly    shifting  whole        2.17     6.97%    2.50%   23.90%    0.00%  77.5      74,666  630,227
+weekly    even      whole        2.47    16.53%    3.50%   24.07%    0.03%  78.0     103,565  657,933
+daily     even      whole        2.70    28.83%    3.20%   23.37%    0.17%  76.2     101,143  660,925
+daily     shifting  whole        2.43    14.43%    3.40%   16.13%    0.27%  78.2      70,448  683,301
+cautious  even      whole        2.19     6.53%    3.63%   21.30%    0.03%  85.2     113,065  687,627
+once      even      whole        2.11     4.73%    3.40%   16.43%    0.03%  90.0     119,461  729,532
 
 False winners are on identical pages, where the limit is 5%. Untuned means a threshold of 1.96.
 The later columns are on your pages. Losses are against showing the better page all along.
@@ -63,7 +64,7 @@ Recommended: weekly, even, capped.
 - Look at the results after every seventh day, and after day 90.
 - Work out B's lead over A in money per visitor, in standard errors.
 - In that sum, count any larger gift as 279.54.
-- Crown a page if it leads by more than 2.64.
+- Crown a page if it leads by more than 2.79.
 - Split visitors evenly throughout.
 - If there's no winner after day 90, keep page A.
 == three_hundred_sizes
@@ -71,33 +72,33 @@ Page A: 3% give, 66.37 on average, which is 1.9910 a visitor.
 Page B: 3.3% give, 66.37 on average, which is 2.1901 a visitor.
 Page B raises more.
 2,000 visitors a day, for up to 42 days of a 365-day campaign.
-Trials per rule: 20,000 to tune it, and as many again to check it and to compare it.
+Trials per rule: 3,000 to tune it, and as many again to check it and to compare it.
 
                                        False if    False    Right    Wrong        Lost while     Lost
 Looks     Traffic   Gifts   Threshold   untuned  winners  winners  winners  Days    learning   in all
-once      even      capped       2.05     5.14%    4.32%   38.38%    0.01%  42.0       8,362   87,624  best
-cautious  even      capped       2.25     8.58%    4.15%   36.30%    0.00%  38.3       7,635   89,566
-weekly    even      capped       2.53    15.87%    4.00%   29.40%    0.08%  37.3       7,420   98,236
-cautious  shifting  capped       2.26     9.37%    4.07%   25.46%    0.06%  39.9       4,947  100,823
-cautious  even      whole        2.06     5.76%    4.33%   25.68%    0.01%  39.2       7,797  103,382
-weekly    shifting  capped       2.50    15.44%    3.83%   23.23%    0.12%  38.0       5,238  103,987
-daily     even      capped       2.85    31.21%    3.90%   24.19%    0.18%  37.2       7,407  104,941
-once      even      whole        1.88     3.23%    3.79%   24.14%    0.02%  42.0       8,362  105,933
-weekly    even      whole        2.40    12.24%    4.03%   20.49%    0.09%  38.2       7,603  109,880
-cautious  shifting  whole        2.05     5.21%    4.09%   18.41%    0.08%  40.3       5,741  110,691
-daily     shifting  capped       2.71    29.55%    4.06%   17.67%    0.36%  38.3       4,833  110,777
-weekly    shifting  whole        2.36    11.15%    3.80%   16.25%    0.11%  38.7       5,950  113,683
-daily     even      whole        2.73    26.59%    3.99%   17.24%    0.23%  38.0       7,572  114,054
-daily     shifting  whole        2.57    23.43%    4.25%   13.14%    0.38%  38.8       5,592  117,368
+cautious  even      capped       2.37     8.10%    2.60%   33.37%    0.00%  38.9       7,736   93,440  best
+once      even      capped       2.22     5.03%    2.40%   33.20%    0.00%  42.0       8,362   94,280
+weekly    even      capped       2.65    15.70%    2.83%   26.33%    0.03%  38.0       7,572  102,326
+cautious  shifting  capped       2.36     9.73%    3.17%   21.53%    0.03%  40.3       4,946  105,872
+cautious  even      whole        2.18     5.43%    3.13%   22.93%    0.00%  39.6       7,882  107,005
+once      even      whole        1.97     3.07%    3.27%   22.73%    0.00%  42.0       8,362  107,743
+daily     even      capped       2.95    30.97%    2.23%   21.90%    0.23%  37.9       7,536  108,025
+weekly    shifting  capped       2.63    16.60%    2.23%   18.87%    0.03%  38.7       5,242  109,600
+weekly    even      whole        2.55    11.93%    3.13%   17.53%    0.03%  38.9       7,739  113,812
+cautious  shifting  whole        2.18     5.90%    2.77%   14.53%    0.07%  40.8       5,795  115,723
+daily     shifting  capped       2.84    31.00%    2.97%   13.63%    0.20%  39.3       4,879  115,991
+daily     even      whole        2.87    27.03%    2.70%   13.83%    0.23%  39.0       7,765  118,629
+weekly    shifting  whole        2.55    11.13%    2.00%   10.70%    0.03%  39.8       6,009  120,871
+daily     shifting  whole        2.70    24.90%    3.20%    9.43%    0.27%  39.7       5,693  122,220
 
 False winners are on identical pages, where the limit is 5%. Untuned means a threshold of 1.96.
 The later columns are on your pages. Losses are against showing the better page all along.
 
-Recommended: once, even, capped.
-- Don't look at the results until day 42 is over.
+Recommended: cautious, even, capped.
+- Look at the results after each day.
 - Work out B's lead over A in money per visitor, in standard errors.
 - In that sum, count any larger gift as 283.00.
-- Crown a page if it leads by more than 2.05.
+- Crown a page as soon as it leads by more than 2.37 x sqrt(42 / days so far).
 - Split visitors evenly throughout.
 - If there's no winner after day 42, keep page A.
 Even this rule usually fails to crown the better page. More days or visitors would help.
@@ -106,33 +107,33 @@ Page A: 4% give, 60.62 on average, which is 2.4246 a visitor.
 Page B: 4.2% give, 60.62 on average, which is 2.5458 a visitor.
 Page B raises more.
 20,000 visitors a day, for up to 90 days of a 365-day campaign.
-Trials per rule: 50,000 to tune it, and as many again to check it and to compare it.
+Trials per rule: 3,000 to tune it, and as many again to check it and to compare it.
 
                                        False if    False    Right    Wrong        Lost while     Lost
 Looks     Traffic   Gifts   Threshold   untuned  winners  winners  winners  Days    learning   in all
-weekly    even      capped       2.65    21.31%    4.39%   98.99%    0.01%  32.2      39,023   45,800  best
-daily     even      capped       2.92    36.44%    4.23%   98.32%    0.05%  31.5      38,173   49,485
-cautious  even      capped       2.22     8.58%    4.44%   99.68%    0.00%  43.0      52,097   54,257
-cautious  shifting  capped       2.29    10.47%    4.46%   95.00%    0.00%  57.8      24,412   57,724
-weekly    shifting  capped       2.64    21.60%    4.25%   92.39%    0.01%  40.7      23,535   74,301
-once      even      capped       2.00     4.90%    4.49%   99.73%    0.00%  90.0     109,107  110,921
-daily     shifting  capped       2.89    36.72%    4.11%   84.97%    0.05%  47.1      21,667  121,966
-weekly    shifting  whole        2.01     5.81%    4.55%   31.99%    0.04%  72.9      67,689  521,255
-cautious  shifting  whole        1.79     1.10%    4.36%   30.23%    0.08%  85.1      71,711  536,955
-daily     even      whole        2.57    27.05%    4.38%   27.65%    0.11%  72.8      88,276  570,880
-weekly    even      whole        2.35    15.66%    4.24%   27.78%    0.04%  75.4      91,390  572,957
-daily     shifting  whole        2.35    14.28%    4.14%   18.30%    0.24%  76.3      64,496  609,760
-cautious  even      whole        2.11     6.91%    4.30%   22.15%    0.04%  84.8     102,757  621,873
-once      even      whole        1.97     4.62%    4.44%   18.77%    0.06%  90.0     109,107  650,721
+cautious  even      capped       2.34     8.73%    3.73%   99.50%    0.00%  45.5      55,125   58,459  best
+weekly    even      capped       2.86    21.97%    2.50%   97.87%    0.00%  36.9      44,740   58,964
+daily     even      capped       3.08    37.10%    2.57%   97.17%    0.03%  35.5      43,023   61,987
+cautious  shifting  capped       2.39     9.50%    3.23%   92.20%    0.00%  60.8      25,095   77,103
+once      even      capped       2.12     4.43%    3.70%   99.60%    0.00%  90.0     109,107  111,774
+weekly    shifting  capped       2.84    22.60%    2.10%   86.47%    0.00%  47.8      25,242  115,478
+daily     shifting  capped       3.00    37.80%    2.93%   79.57%    0.03%  51.7      22,780  159,094
+cautious  shifting  whole        1.84     1.07%    2.97%   27.33%    0.00%  86.0      71,835  556,352
+weekly    shifting  whole        2.08     5.70%    2.80%   26.40%    0.03%  75.5      69,146  559,953
+weekly    even      whole        2.41    15.63%    3.37%   25.77%    0.00%  76.7      92,959  587,921
+daily     even      whole        2.67    26.63%    3.07%   23.90%    0.10%  75.1      91,002  598,627
+daily     shifting  whole        2.48    14.07%    2.50%   14.53%    0.13%  78.8      65,969  636,120
+cautious  even      whole        2.21     6.60%    3.13%   18.57%    0.03%  85.9     104,132  647,108
+once      even      whole        2.08     4.30%    3.57%   15.37%    0.00%  90.0     109,107  673,413
 
 False winners are on identical pages, where the limit is 5%. Untuned means a threshold of 1.96.
 The later columns are on your pages. Losses are against showing the better page all along.
 
-Recommended: weekly, even, capped.
-- Look at the results after every seventh day, and after day 90.
+Recommended: cautious, even, capped.
+- Look at the results after each day.
 - Work out B's lead over A in money per visitor, in standard errors.
 - In that sum, count any larger gift as 250.00.
-- Crown a page if it leads by more than 2.65.
+- Crown a page as soon as it leads by more than 2.34 x sqrt(90 / days so far).
 - Split visitors evenly throughout.
 - If there's no winner after day 90, keep page A.
 == tiny
@@ -140,46 +141,51 @@ Page A: 3% give, 20.00 on average, which is 0.6000 a visitor.
 Page B: 5% give, 20.00 on average, which is 1.0000 a visitor.
 Page B raises more.
 20 visitors a day, for up to 3 days of a 365-day campaign.
-Trials per rule: 10 to tune it, and as many again to check it and to compare it.
+Trials per rule: 3,000 to tune it, and as many again to check it and to compare it.
 
                                       False if    False    Right    Wrong        Lost while    Lost
 Looks     Traffic   Gifts  Threshold   untuned  winners  winners  winners  Days    learning  in all
-daily     shifting  whole       1.70     0.00%    0.00%   20.00%    0.00%   2.8          11   2,328  unsafe
-daily     even      whole       1.56     0.00%    0.00%   10.00%    0.00%   2.9          12   2,618  unsafe
-once      even      whole       1.56     0.00%    0.00%   10.00%    0.00%   3.0          12   2,618  unsafe
-weekly    even      whole       1.56     0.00%    0.00%   10.00%    0.00%   3.0          12   2,618  unsafe
-weekly    shifting  whole       1.56     0.00%    0.00%   10.00%    0.00%   3.0          12   2,618  unsafe
-cautious  even      whole       1.56     0.00%    0.00%   10.00%    0.00%   3.0          12   2,618  unsafe
-cautious  shifting  whole       1.70     0.00%    0.00%    0.00%    0.00%   3.0          11   2,907  unsafe
+cautious  even      whole       1.55     0.30%    2.97%    5.47%    0.80%   3.0          12   2,750  best
+once      even      whole       1.55     0.30%    2.97%    5.47%    0.80%   3.0          12   2,750
+weekly    even      whole       1.55     0.30%    2.97%    5.47%    0.80%   3.0          12   2,750
+weekly    shifting  whole       1.55     0.30%    2.97%    5.47%    0.80%   3.0          12   2,750
+daily     even      whole       1.58     0.30%    3.13%    5.40%    0.87%   3.0          12   2,752
+cautious  shifting  whole       1.36     0.00%    2.80%    4.93%    1.27%   3.0          12   2,765
+daily     shifting  whole       1.50     0.03%    1.63%    3.13%    0.63%   3.0          11   2,817
 
 False winners are on identical pages, where the limit is 5%. Untuned means a threshold of 1.96.
 The later columns are on your pages. Losses are against showing the better page all along.
 
-No rule is recommended, since none was shown to stay under the 5% limit.
-If false winners are under it or near it, try more --trials. If wrong winners are over it, try more --days.
+Recommended: cautious, even, whole.
+- Look at the results after each day.
+- Work out B's lead over A in money per visitor, in standard errors.
+- Crown a page as soon as it leads by more than 1.55 x sqrt(3 / days so far).
+- Split visitors evenly throughout.
+- If there's no winner after day 3, keep page A.
+Even this rule usually fails to crown the better page. More days or visitors would help.
 == busy
 Page A: 5% give, 66.37 on average, which is 3.3184 a visitor.
 Page B: 5.1% give, 66.37 on average, which is 3.3847 a visitor.
 Page B raises more.
 300,000 visitors a day, for up to 30 days of a 365-day campaign.
-Trials per rule: 5,000 to tune it, and as many again to check it and to compare it.
+Trials per rule: 3,000 to tune it, and as many again to check it and to compare it.
 
                                        False if    False    Right    Wrong        Lost while       Lost
 Looks     Traffic   Gifts   Threshold   untuned  winners  winners  winners  Days    learning     in all
-cautious  even      capped       2.30     8.64%    2.88%   99.52%    0.00%  15.2     151,280    183,295  best
-weekly    even      capped       2.56    14.12%    2.88%   99.14%    0.00%  13.1     129,974    187,335
-daily     even      capped       2.91    28.42%    2.96%   97.86%    0.02%  11.2     111,316    254,168
-once      even      capped       2.11     5.36%    2.96%   99.70%    0.00%  30.0     298,653    318,663
-weekly    shifting  capped       2.58    13.82%    2.56%   95.96%    0.00%  14.0      92,677    362,142
-cautious  shifting  capped       2.35     9.84%    3.56%   94.08%    0.00%  20.0      70,840    465,699
-daily     shifting  capped       2.86    29.06%    3.36%   86.10%    0.02%  15.7      62,075    989,309
-cautious  shifting  whole        2.18     8.12%    3.16%   13.30%    0.04%  29.4     216,777  5,999,629
-daily     shifting  whole        2.40    21.34%    2.86%   12.86%    0.10%  28.3     212,888  6,025,318
-cautious  even      whole        2.30     8.10%    3.14%   13.98%    0.10%  29.2     290,438  6,028,058
-once      even      whole        2.15     5.28%    3.08%   13.74%    0.06%  30.0     298,653  6,052,126
-weekly    even      whole        2.51    13.68%    3.08%   12.90%    0.12%  28.6     284,740  6,094,586
-daily     even      whole        2.72    26.36%    3.70%   12.06%    0.06%  28.2     280,728  6,146,387
-weekly    shifting  whole        2.42    12.72%    3.10%   10.78%    0.12%  28.7     231,118  6,182,395
+cautious  even      capped       2.34     8.67%    2.53%   99.37%    0.00%  15.4     153,265    195,508  best
+weekly    even      capped       2.62    14.20%    2.40%   99.00%    0.00%  13.4     133,498    200,197
+daily     even      capped       2.96    28.63%    2.30%   97.70%    0.03%  11.5     114,928    268,529
+once      even      capped       2.13     5.27%    2.80%   99.63%    0.00%  30.0     298,653    323,109
+weekly    shifting  capped       2.64    13.63%    2.47%   95.23%    0.00%  14.5      93,781    411,714
+cautious  shifting  capped       2.34     9.30%    3.33%   94.20%    0.00%  19.8      70,834    457,689
+daily     shifting  capped       2.87    28.60%    3.17%   86.23%    0.03%  15.7      62,338    980,756
+once      even      whole        2.18     5.20%    2.60%   13.40%    0.07%  30.0     298,653  6,074,804
+cautious  even      whole        2.35     8.00%    2.50%   12.93%    0.10%  29.3     291,217  6,098,673
+cautious  shifting  whole        2.21     8.43%    2.57%   11.70%    0.07%  29.5     215,850  6,105,436
+weekly    even      whole        2.54    13.30%    2.87%   12.63%    0.13%  28.7     285,247  6,112,958
+daily     shifting  whole        2.42    21.23%    2.43%   11.40%    0.13%  28.4     212,128  6,121,976
+daily     even      whole        2.77    26.40%    3.40%   10.87%    0.07%  28.4     282,659  6,227,946
+weekly    shifting  whole        2.46    12.23%    2.73%    9.77%    0.13%  28.8     230,264  6,249,226
 
 False winners are on identical pages, where the limit is 5%. Untuned means a threshold of 1.96.
 The later columns are on your pages. Losses are against showing the better page all along.
@@ -188,7 +194,7 @@ Recommended: cautious, even, capped.
 - Look at the results after each day.
 - Work out B's lead over A in money per visitor, in standard errors.
 - In that sum, count any larger gift as 279.54.
-- Crown a page as soon as it leads by more than 2.30 x sqrt(30 / days so far).
+- Crown a page as soon as it leads by more than 2.34 x sqrt(30 / days so far).
 - Split visitors evenly throughout.
 - If there's no winner after day 30, keep page A.
 == sums_that_round
@@ -196,24 +202,24 @@ Page A: 3% give, 249,410.85 on average, which is 7,482.3255 a visitor.
 Page B: 3.2% give, 249,410.85 on average, which is 7,981.1473 a visitor.
 Page B raises more.
 5,000 visitors a day, for up to 56 days of a 365-day campaign.
-Trials per rule: 20,000 to tune it, and as many again to check it and to compare it.
+Trials per rule: 3,000 to tune it, and as many again to check it and to compare it.
 
                                        False if    False    Right    Wrong        Lost while         Lost
 Looks     Traffic   Gifts   Threshold   untuned  winners  winners  winners  Days    learning       in all
-cautious  even      capped       2.24     8.31%    4.29%   77.67%    0.00%  42.2  52,611,162  224,742,435  best
-once      even      capped       2.04     5.07%    4.39%   79.61%    0.00%  56.0  69,835,038  226,938,061
-weekly    even      capped       2.58    18.16%    4.36%   68.25%    0.01%  39.3  49,053,004  293,723,553
-daily     even      capped       2.87    33.23%    4.38%   61.90%    0.09%  39.1  48,782,144  342,570,419
-cautious  shifting  capped       2.29    10.30%    4.51%   58.91%    0.01%  48.0  28,116,703  344,828,578
-weekly    shifting  capped       2.57    17.79%    4.21%   53.15%    0.01%  42.7  29,814,202  390,895,894
-daily     shifting  capped       2.82    33.76%    4.50%   40.99%    0.17%  45.0  27,108,018  482,062,218
-daily     shifting  whole        2.29    15.95%    4.29%    5.46%    0.95%  53.0  62,990,054  792,406,804
-daily     even      whole        2.65    27.25%    4.09%    4.55%    1.22%  53.9  67,158,673  803,495,078
-weekly    shifting  whole        2.15    11.54%    4.07%    3.40%    1.53%  54.7  65,936,829  811,207,505
-weekly    even      whole        2.45    16.50%    3.83%    3.00%    1.45%  54.9  68,457,542  816,804,951
-cautious  shifting  whole        2.00     4.99%    4.33%    2.60%    1.58%  55.8  66,245,446  817,146,323
-cautious  even      whole        2.21     8.24%    4.06%    2.71%    1.54%  55.5  69,267,629  819,481,379
-once      even      whole        2.05     5.25%    3.81%    2.58%    1.39%  56.0  69,835,038  820,592,504
+cautious  even      capped       2.40     8.87%    2.57%   73.10%    0.00%  44.0  54,876,623  262,189,417  best
+once      even      capped       2.23     5.50%    2.33%   74.27%    0.00%  56.0  69,835,038  268,156,571
+weekly    even      capped       2.80    18.17%    1.83%   60.47%    0.00%  42.5  52,966,967  357,642,275
+cautious  shifting  capped       2.40    10.47%    2.97%   53.73%    0.00%  49.2  28,215,343  384,783,072
+daily     even      capped       3.04    32.90%    2.10%   55.50%    0.03%  41.6  51,902,398  394,899,684
+weekly    shifting  capped       2.70    18.63%    2.73%   48.00%    0.00%  44.6  30,106,758  430,860,114
+daily     shifting  capped       2.89    33.93%    3.83%   38.63%    0.07%  46.0  27,278,929  500,305,731
+daily     shifting  whole        2.33    14.60%    3.93%    4.93%    0.83%  53.2  63,520,978  796,985,917
+daily     even      whole        2.69    26.27%    3.37%    4.17%    0.97%  54.1  67,422,404  806,568,922
+weekly    shifting  whole        2.18    10.60%    3.07%    3.07%    1.47%  54.7  65,631,900  813,538,558
+weekly    even      whole        2.51    15.90%    3.13%    3.13%    1.13%  54.9  68,513,992  815,639,163
+cautious  shifting  whole        2.05     4.17%    3.83%    1.90%    1.30%  55.8  66,499,684  822,731,676
+cautious  even      whole        2.30     8.00%    3.13%    2.20%    1.20%  55.7  69,421,016  823,485,628
+once      even      whole        2.19     5.40%    2.60%    2.07%    0.83%  56.0  69,835,038  824,587,193
 
 False winners are on identical pages, where the limit is 5%. Untuned means a threshold of 1.96.
 The later columns are on your pages. Losses are against showing the better page all along.
@@ -222,7 +228,7 @@ Recommended: cautious, even, capped.
 - Look at the results after each day.
 - Work out B's lead over A in money per visitor, in standard errors.
 - In that sum, count any larger gift as 50.01.
-- Crown a page as soon as it leads by more than 2.24 x sqrt(56 / days so far).
+- Crown a page as soon as it leads by more than 2.40 x sqrt(56 / days so far).
 - Split visitors evenly throughout.
 - If there's no winner after day 56, keep page A.
 == other_gifts_on_b
