@@ -8,6 +8,9 @@
   whichever rule quits first. So the recommendation counts a whole campaign, of 365 days by default.
 - **Should the recommendation weigh several guesses about page B?** It's for the one pair of pages
   that staff enter, and another guess may favor another rule.
+- **Must a seed give the same report in later versions?** SPEC.md doesn't say. For now it does, so
+  every size of gift takes its own random numbers each day, however rare it is. Drawing gifts
+  another way could be faster with many sizes, but would move every figure within its sampling error.
 
 ## Rules that must always hold
 1. Every visitor sees exactly one page, and gives at most once.

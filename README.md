@@ -47,11 +47,25 @@ less what they'd give where they were. *Lost in all* adds the rest of the campai
 which everyone sees the winner, or A if there's none. The safe rule that loses least is recommended.
 
 ## Speed
-Each core runs 32 experiments at once, one in each SIMD lane. A day's gifts take a few table lookups
-for each gift size, and not a step for each visitor (src/binomial.stet). On four cores with AVX-512,
-the example's 840,000 experiments take 0.2 s, and a year of 10 million visitors a day takes under
-4 s. Time and memory grow with the number of gift sizes, so group similar amounts: 300 sizes take
-about 8 s at the example's traffic, and 500 MB at the most traffic.
+On four cores with AVX-512, the example's 840,000 experiments take 0.02 s, and a year of 10 million
+visitors a day takes 1 s. These are the first three rehearsals in test/loads.txt:
+
+| Visitors a day | Days | Sizes | Trials | Time | With only AVX2 | Memory |
+|-|-|-|-|-|-|-|
+| 5,000 | 56 | 8 | 200,000 | 0.25 s | 1.4 s | 2.5 MB |
+| 20,000 | 90 | 60 | 50,000 | 0.39 s | 2.7 s | 3.3 MB |
+| 2,000 | 42 | 300 | 20,000 | 0.11 s | 0.3 s | 3.6 MB |
+
+- Each core runs 64 trials at once, one in each SIMD lane, and all 14 rules share one pass through
+  a trial's random numbers (src/experiments.stet).
+- A day's gifts take a few table lookups for each gift size, and not a step for each visitor
+  (src/binomial.stet). Counts up to 32,767 are looked up by byte shuffles (src/sheets.stet), and a
+  long tail of rare sizes is sieved first (src/rare.stet).
+- Gifts are added up in integers (src/bank.stet). If the squares of a trial's gifts reach 2^53 in
+  cents, as one gift of 950,000 does, its batch runs again in floats, which is several times slower.
+
+Time and memory grow with the number of gift sizes and of donors. 300 sizes take about 55 MB if 10
+million visitors a day all give.
 
 ## What's proved, and what's tested
 Proved, for every run that finishes:
@@ -59,18 +73,22 @@ Proved, for every run that finishes:
   experiment's two totals add up to its days' visitors.
 - Another day never changes a stopped experiment's verdict, stopping day or visitors.
 - The three sets of trials have no trial number in common.
-- Given the tuning trials' scores and an allowance of false winners, the threshold is the lowest
-  that keeps within it.
+- Given how many tuning trials peaked at each score, and an allowance of false winners, the
+  threshold is the lowest that keeps within it.
 - The recommended rule's counts of false and wrong winners are under the limit, and no other safe
   rule sends fewer visitors to the worse page. One is recommended whenever any is safe.
 
 Only tested:
-- That those counts come from the right sets of trials, the margins of two and five standard
-  errors, the losses, and the report's wording.
+- That those counts are added up correctly and come from the right sets of trials, the margins of
+  two and five standard errors, the losses, and the report's wording.
 - That every lane's stopping day and verdict match a plain run (src/plain.tests), which shares only
   the random numbers and the tables of chances.
+- That the shuffles and the sieve draw what the tables do, and that the integer sums equal the plain
+  ones and have room for a week's gifts.
 - That the tables hold the textbook chances to within 4 in 10 billion, that nobody gives twice, and
   that the results agree with a simulation of each visitor.
-- That the report is the same on one core as on several.
+- That the report is the same on one core as on several, and the same as when each rule ran by
+  itself (test/reports.sh, and slow/reports.sh at full size).
 
-Indexes and sums that aren't proved safe are checked at run time.
+Indexes and sums that aren't proved safe are checked at run time, apart from a few vector sums in
+src/bank.stet and src/sheets.stet, whose comments say why they fit.
