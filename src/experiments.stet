@@ -94,6 +94,15 @@ spec fn Standings.has_counted_everyone(self, visitors: Int) -> Bool {
   }
 }
 
+// Only a winner ends an experiment before its last day.
+pub spec fn Outcome.ends_in_time(self, last_day: Int) -> Bool {
+  1 <= @days <= last_day and (@days == last_day or @winner is not none)
+}
+
+spec fn Standings.stopped_in_time(self, last_day: Int) -> Bool {
+  every k in 0..lanes { has_bit(@running, k) or @outcomes[k].ends_in_time(last_day) }
+}
+
 // Each lane that had stopped by then still has the same verdict, stopping day and visitors.
 spec fn Standings.keeps_verdicts_of(self, earlier: Standings) -> Bool {
   every k in 0..lanes {
@@ -120,6 +129,12 @@ inline fn Standings.look(
     @has_counted_everyone(setup.visitors)
   }
 
+  claim if (old self).stopped_in_time(setup.days) and day <= setup.days {
+    @stopped_in_time(setup.days)
+  }
+
+  claim if day == setup.days { @running == 0 }
+
   var scores: Floats = [0.0; lanes]
   for k in 0..lanes { scores[k] = leads[k].abs() * weight * 100.0 }
   for k in 0..lanes {
@@ -132,6 +147,16 @@ inline fn Standings.look(
   while ending != 0 {
     invariant every k in 0..lanes {
       if has_bit(ending, k) { has_bit(old @running, k) and not has_bit(@running, k) }
+    }
+
+    invariant every k in 0..lanes {
+      if has_bit(ending, k) { day == setup.days or has_bit(won, k) }
+    }
+
+    invariant if (old self).stopped_in_time(setup.days) and day <= setup.days {
+      every k in 0..lanes {
+        has_bit(@running, k) or has_bit(ending, k) or @outcomes[k].ends_in_time(setup.days)
+      }
     }
 
     k = masks.first_set_bit(ending)
@@ -240,6 +265,16 @@ simd fn Batch.judge(
     }
   }
 
+  claim every at in 0..standings.size {
+    if (old standings)[at].stopped_in_time(setup.days) and day <= setup.days {
+      standings[at].stopped_in_time(setup.days)
+    }
+  }
+
+  claim if day == setup.days {
+    every each in standings { each.running == 0 }
+  }
+
   for at, edit each in standings {
     if not each.looks.is_due(day, setup.days) { continue }
     weight = each.looks.weight(day, setup.days)
@@ -257,8 +292,14 @@ fn run_batch(
   adding: Adding,
 ) -> List<Standings>? {
   claim if result is some(all) {
-    every each in all { each.has_counted_everyone(setup.visitors) }
+    all.size == contenders.size and every each in all {
+      each.has_counted_everyone(setup.visitors)
+        and each.stopped_in_time(setup.days)
+        and each.running == 0
+    }
   }
+
+  claim if adding is :in_order { result is not none }
 
   var batch = Batch {}, standings = contenders.map(contender => Standings(contender))
   var peaks = List.filled(contenders.size, [0.0; lanes])
@@ -269,9 +310,13 @@ fn run_batch(
   }
 
   (a, b) = (sources[0], sources[1])
-  for day in 1..=setup.days {
+  for day in 1..setup.days + 1 {
     invariant batch.splits(setup.visitors) and batch.has_seen(setup.visitors * (day - 1))
     invariant every each in standings { each.has_counted_everyone(setup.visitors) }
+    invariant every each in standings { each.stopped_in_time(setup.days) }
+    invariant if day > setup.days {
+      every each in standings { each.running == 0 }
+    }
 
     batch.admit()
     position = (day - 1) * (a.donors.positions() + b.donors.positions())
@@ -308,9 +353,12 @@ pub fn run(
   contenders: [Contender],
   first: Size,
 ) -> List<Standings> {
+  // Each contender has an outcome in each lane, which counts every visitor until then once.
+  claim result.size == contenders.size
   claim every standings in result {
     every outcome in standings.outcomes {
-      outcome.seen_a + outcome.seen_b == setup.visitors * outcome.days
+      outcome.ends_in_time(setup.days)
+        and outcome.seen_a + outcome.seen_b == setup.visitors * outcome.days
     }
   }
 
