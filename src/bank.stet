@@ -5,6 +5,7 @@
 // small counts in integers, with a multiply-add that takes two sizes in 16 lanes.
 import masks
 import ./binomial { Crowds }
+import ./model { Takings }
 import ./noise { lanes }
 import ./pages { Amount, Side }
 import ./policy { Book, Counting, books }
@@ -36,11 +37,19 @@ pub type Totals {
 
 pub fn Totals.new() -> Totals { Totals {} }
 
+pub spec fn Totals.in_lane(self, k: masks.Lane64) -> Takings {
+  Takings { on_a: @raised[0][k], on_b: @raised[1][k], squares: @squares[k] }
+}
+
 // One vector of 32-bit numbers is a quarter of the lanes.
 pub const quarter_lanes = lanes / 4
 pub type Quarter = Int where 0 <= it < 4
 
 inline fn carry_over(edit total: Floats, edit sums: Limbs, limb: Size, quarter: Quarter) {
+  claim every k in 0..lanes {
+    k / quarter_lanes == quarter or identical(total[k], old total[k])
+  }
+
   scale = F64(1 << (limb * limb_bits))
   for k in 0..quarter_lanes {
     lane = quarter * quarter_lanes + k
@@ -52,6 +61,10 @@ inline fn carry_over(edit total: Floats, edit sums: Limbs, limb: Size, quarter: 
 
 // `has_high_limbs` has to be true if it is for any till that added to this book.
 pub inline fn Totals.settle(edit self, quarter: Quarter, has_high_limbs: Bool) {
+  claim every k in 0..lanes {
+    if k / quarter_lanes != quarter { identical(@in_lane(k), (old self).in_lane(k)) }
+  }
+
   for half in 0..2 {
     if half == 1 and not has_high_limbs { break }
     for side in 0..2 {
@@ -66,6 +79,8 @@ pub inline fn Totals.settle(edit self, quarter: Quarter, has_high_limbs: Bool) {
 
 // A bit for each lane. Taking 16 lanes at a time gives the best machine code.
 pub inline fn above(row: Floats, bar: F64) -> u64 {
+  claim every k in 0..lanes { has_bit(result, k) == (row[k] > bar) }
+
   var found: u64 = 0
   for part in 0..lanes / 16 {
     found |= u64(masks.bitmask_x16(k => row[16 * part + k] > bar)) << (16 * part)

@@ -1,10 +1,13 @@
 // Runs trials day by day, one in each SIMD lane. Every rule gets the same trials, so all the rules
-// are run on one pass through a trial's random numbers. plain.tests has the version to compare
-// with.
+// are run on one pass through a trial's random numbers. The lanes are proved to decide as
+// model.stet does, and tested against plain.tests, which also adds up the gifts.
+part proofs/experiments
+
 import masks
 import ./bank { Floats, Till, Totals, Tray, quarter_lanes }
 import ./binomial { Crowds }
 import ./donors { Donors }
+import ./model { Experiment, Terms }
 import ./noise { Keys, Row, lanes }
 import ./pages { Amount, Side }
 import ./policy { Book, Days, Looks, Rule, Share, Visitors, books, routes }
@@ -45,15 +48,22 @@ inline fn Flow.admit(edit self, to_a: Row, to_b: Row) {
 // Sets how many of a day's visitors each lane sends to A and to B.
 inline fn split(visitors: Visitors, share_of: fn(Size) -> Share, edit to_a: Row, edit to_b: Row) {
   claim add_up_to(to_a, to_b, visitors)
+  claim every k in 0..lanes { to_b[k] == max(visitors * share_of(k) / 100, 1) }
 
   for k in 0..lanes { (to_a[k], to_b[k]) = policy.split(visitors, share_of(k)) }
 }
 
 // Settles a book and finds its leads. Going a quarter at a time keeps the divider busy meanwhile.
 inline fn find_leads(edit totals: Totals, has_high_limbs: Bool, flow: Flow, edit leads: Floats) {
+  claim are_leads(leads, flow, totals, lanes)
+
   for quarter in 0..4 {
+    invariant are_leads(leads, flow, totals, quarter * quarter_lanes)
+
     totals.settle(quarter, has_high_limbs)
     for k in 0..quarter_lanes {
+      invariant are_leads(leads, flow, totals, quarter * quarter_lanes + k)
+
       lane = quarter * quarter_lanes + k
       leads[lane] = policy.lead(
         F64(flow.seen_a[lane]),
@@ -67,7 +77,7 @@ inline fn find_leads(edit totals: Totals, has_high_limbs: Bool, flow: Flow, edit
 }
 
 // How each lane's experiment stands under one rule. `running` has a bit for each lane that has no
-// outcome yet.
+// outcome yet. `shown` is its book's totals at the end of each day so far.
 pub type Standings {
   looks: Looks,
   book: Book,
@@ -75,6 +85,7 @@ pub type Standings {
   running: u64 = u64.max_value(),
   pub readonly outcomes: [Outcome; lanes] =
     [Outcome { winner: none, days: 0, seen_a: 0, seen_b: 0, peak: 0 }; lanes],
+  pub readonly shown: ProofOnly<List<Totals>> = proof_only([]),
 }
   claim every k in 0..lanes {
     if has_bit(@running, k) { @outcomes[k].winner is none and @outcomes[k].days == 0 }
@@ -86,6 +97,29 @@ fn Standings.new(contender: Contender) -> Standings {
     book: contender.rule.book(),
     bar: if contender.threshold is some(score) { F64(score) } else { F64.infinity() },
   }
+}
+
+pub spec fn Contender.terms(self, setup: Setup) -> Terms {
+  Terms { rule: @rule, threshold: @threshold, visitors: setup.visitors, last_day: setup.days }
+}
+
+// The money that lane k had taken in by the end of each day.
+pub spec fn Standings.takings(self, k: masks.Lane64) -> [model.Takings] {
+  @shown.map(totals => totals.in_lane(k))
+}
+
+pub spec fn Outcome.is_end_of(self, alone: Experiment) -> Bool {
+  @winner == alone.winner
+    and @days == alone.days
+    and @seen_a == alone.seen_a
+    and @seen_b == alone.seen_b
+    and alone.peak.ceil().to_int(0, 1 << 56) == @peak
+}
+
+// Each lane ended as its experiment would by itself, if it took in the same money.
+pub spec fn Standings.ends_as_alone(self, terms: Terms) -> Bool {
+  @shown.size == terms.last_day
+    and every k in 0..lanes { @outcomes[k].is_end_of(model.run(terms, @takings(k))) }
 }
 
 spec fn Standings.has_counted_everyone(self, visitors: Int) -> Bool {
@@ -134,6 +168,9 @@ inline fn Standings.look(
   }
 
   claim if day == setup.days { @running == 0 }
+  claim every k in 0..lanes {
+    @has_looked(k, old self, peak, old peak, flow, leads, weight, day, setup.days)
+  }
 
   var scores: Floats = [0.0; lanes]
   for k in 0..lanes { scores[k] = leads[k].abs() * weight * 100.0 }
@@ -145,6 +182,14 @@ inline fn Standings.look(
   var ending = if day == setup.days { @running } else { @running & won }
   @running &= ~ending
   while ending != 0 {
+    invariant every k in 0..lanes {
+      if has_bit(old @running, k) and not has_bit(@running, k) and not has_bit(ending, k) {
+        @outcomes[k].records(k, has_bit(won, k), day, flow, leads, peak)
+      } else {
+        @outcomes[k] == old @outcomes[k]
+      }
+    }
+
     invariant every k in 0..lanes {
       if has_bit(ending, k) { has_bit(old @running, k) and not has_bit(@running, k) }
     }
@@ -214,6 +259,7 @@ inline fn Source.take_gifts(
 }
 
 simd fn Batch.admit(edit self) {
+  claim @has_admitted(old self)
   claim every so_far: Int, today: Int {
     if (old self).has_seen(so_far) and @splits(today) { @has_seen(so_far + today) }
   }
@@ -224,6 +270,7 @@ simd fn Batch.admit(edit self) {
 // Finds the leads in each book that's read today, and sets tomorrow's traffic by them.
 simd fn Batch.review(edit self, day: Days, setup: Setup, sources: [Source; 2]) {
   claim if (old self).splits(setup.visitors) { @splits(setup.visitors) }
+  claim every book: Book { @has_reviewed(book, old @to_b, day, setup) }
 
   // No book goes more than a week without being read.
   can_wait = 7 * min(setup.visitors, 2 * donors.most_in_tray) <= bank.most_pending_gifts
@@ -257,6 +304,7 @@ simd fn Batch.judge(
   edit standings: [Standings],
   edit peaks: [Floats],
 ) {
+  proved require peaks.size == standings.size
   claim every at in 0..standings.size { standings[at].keeps_verdicts_of((old standings)[at]) }
   claim every at in 0..standings.size {
     if (old standings)[at].has_counted_everyone(setup.visitors)
@@ -275,7 +323,12 @@ simd fn Batch.judge(
     every each in standings { each.running == 0 }
   }
 
+  claim every at in 0..standings.size {
+    @has_judged(standings[at], (old standings)[at], peaks[at], (old peaks)[at], day, setup)
+  }
+
   for at, edit each in standings {
+    each.shown = proof_only(each.shown + [@totals[Int(each.book)]])
     if not each.looks.is_due(day, setup.days) { continue }
     weight = each.looks.weight(day, setup.days)
     each.look(edit peaks[at], @flows[each.book.route], @leads[Int(each.book)], weight, day, setup)
@@ -299,6 +352,10 @@ fn run_batch(
     }
   }
 
+  claim if result is some(all) {
+    every at, each in all { each.ends_as_alone(contenders[at].terms(setup)) }
+  }
+
   claim if adding is :in_order { result is not none }
 
   var batch = Batch {}, standings = contenders.map(contender => Standings(contender))
@@ -318,6 +375,20 @@ fn run_batch(
       every each in standings { each.running == 0 }
     }
 
+    invariant standings.size == contenders.size and peaks.size == contenders.size
+    invariant every at, each in standings {
+      each.is_for(contenders[at]) and each.shown.size == day - 1
+    }
+
+    invariant every at, each in standings {
+      every k in 0..lanes {
+        batch.keeps_step(each, peaks[at], contenders[at].terms(setup), k, day - 1)
+      }
+    }
+
+    spec yesterday = batch
+    spec earlier = standings
+    spec earlier_peaks = peaks
     batch.admit()
     position = (day - 1) * (a.donors.positions() + b.donors.positions())
     a.take_gifts(batch.to_a, keys, position, adding, edit tray, edit batch.totals)
@@ -339,6 +410,26 @@ fn run_batch(
     }
 
     batch.judge(day, setup, edit standings, edit peaks)
+    prove batch.has_admitted(yesterday)
+    prove every book: Book { batch.has_reviewed(book, yesterday.to_b, day, setup) }
+    prove every at, each in standings {
+      every k in 0..lanes {
+        batch.keeps_step(each, peaks[at], contenders[at].terms(setup), k, day)
+      }
+    } by {
+      a_day_keeps_step(
+        yesterday,
+        batch,
+        earlier[at],
+        each,
+        earlier_peaks[at],
+        peaks[at],
+        contenders[at],
+        setup,
+        day,
+        k,
+      )
+    }
   }
 
   standings
@@ -362,6 +453,8 @@ pub fn run(
     }
   }
 
+  claim every at, standings in result { standings.ends_as_alone(contenders[at].terms(setup)) }
+
   keys = Keys(setup.seed, first)
   sources = [
     Source { donors: a, till: Till(:a, a.mix.amounts, setup.cap) },
@@ -371,4 +464,19 @@ pub fn run(
   run_batch(setup, sources, contenders, keys, :quickly)
     else run_batch(setup, sources, contenders, keys, :in_order)
     else panic("adding in order always finishes")
+}
+
+// If a lane's experiment had stopped by some day, the outcome that `run` returns is that day's.
+pub proof fn returns_the_first_verdict(
+  standings: Standings,
+  terms: Terms,
+  k: masks.Lane64,
+  day: Size,
+) {
+  require standings.ends_as_alone(terms), day <= terms.last_day
+
+  spec by_then = model.run(terms, standings.takings(k)[..day])
+  claim if by_then.has_stopped(terms) { standings.outcomes[k].is_end_of(by_then) }
+
+  model.verdict_is_final(terms, standings.takings(k), day)
 }

@@ -54,7 +54,11 @@ pub table book_for(traffic: Traffic, looks: Looks, counting: Counting) -> Book {
   _         | _                   | :capped => :even_capped
 }
 
-pub fn Rule.book(self) -> Book { book_for(@traffic, @looks, @counting) }
+pub fn Rule.book(self) -> Book {
+  claim result.counting == @counting
+
+  book_for(@traffic, @looks, @counting)
+}
 
 pub fn Looks.is_due(self, day: Days, last_day: Days) -> Bool {
   day == last_day or self is :daily | :cautious or (self is :weekly and day % 7 == 0)

@@ -1,0 +1,94 @@
+// What README.md's rules make of one experiment, with no lanes, masks or shared routes. It's only
+// for claims, and calls no function of the code that it's compared with.
+import ./pages { Side }
+import ./policy { Days, Rule, Visitors }
+
+// All the money that's come in by the end of some day, as the rule counts it.
+pub data Takings { on_a: F64, on_b: F64, squares: F64 }
+
+pub data Terms { rule: Rule, threshold: Size?, visitors: Visitors, last_day: Days }
+
+pub spec data Experiment {
+  days: Int,
+  seen_a: Int,
+  seen_b: Int,
+  percent_b: Int,
+  peak: F64,
+  winner: Side?,
+}
+
+pub spec fn Terms.to_b(self, percent_b: Int) -> Int { max(@visitors * percent_b / 100, 1) }
+
+pub spec fn Terms.looks_on(self, day: Int) -> Bool {
+  day == @last_day or match @rule.looks {
+    :once => false
+    :weekly => day % 7 == 0
+    :daily | :cautious => true
+  }
+}
+
+pub spec fn lead(seen_a: F64, seen_b: F64, money: Takings) -> F64 {
+  total = money.on_a + money.on_b
+  spread = (money.squares - total * total / (seen_a + seen_b)) * seen_a * seen_b
+  if spread > 0.0 { (money.on_b * seen_a - money.on_a * seen_b) / spread.sqrt() } else { 0.0 }
+}
+
+pub spec fn Terms.weight(self, day: Days) -> F64 {
+  if @rule.looks is :cautious { (F64(day) / F64(@last_day)).sqrt() } else { 1.0 }
+}
+
+pub spec fn Experiment.has_stopped(self, terms: Terms) -> Bool {
+  @winner is not none or @days >= terms.last_day
+}
+
+pub spec fn Experiment.is_in_range(self) -> Bool {
+  0 <= @days <= 365
+    and 0 <= @seen_a <= 10_000_000 * @days
+    and 0 <= @seen_b <= 10_000_000 * @days
+    and 10 <= @percent_b <= 90
+}
+
+pub spec fn Experiment.a_day_later(self, terms: Terms, money: Takings) -> Experiment {
+  require @is_in_range()
+  claim result.is_in_range()
+
+  if @has_stopped(terms) { return self }
+
+  (days, to_b) = (@days + 1, terms.to_b(@percent_b))
+  (seen_a, seen_b) = (@seen_a + terms.visitors - to_b, @seen_b + to_b)
+  if not terms.looks_on(days) { return Experiment { ..self, days, seen_a, seen_b } }
+
+  ahead = lead(F64(seen_a), F64(seen_b), money)
+  score = ahead.abs() * terms.weight(days) * 100.0
+  is_won = terms.threshold is some(bar) and score > F64(bar)
+  Experiment {
+    days,
+    seen_a,
+    seen_b,
+    percent_b: if terms.rule.traffic is :shifting {
+      (50.5 + 20.0 * ahead).to_int_clamped(10, 90)
+    } else {
+      50
+    },
+    peak: if score > @peak { score } else { @peak },
+    winner: if not is_won { none } else if ahead > 0.0 { :b } else { :a },
+  }
+}
+
+// How the experiment stands after these days.
+pub spec fn run(terms: Terms, by_day: [Takings]) -> Experiment {
+  claim result.is_in_range()
+
+  today = by_day.last()
+    else return Experiment { days: 0, seen_a: 0, seen_b: 0, percent_b: 50, peak: 0.0, winner: none }
+  run(terms, by_day[..by_day.size - 1]).a_day_later(terms, today)
+}
+
+// Whatever comes in later, a stopped experiment keeps its verdict, its stopping day and its
+// visitors.
+pub proof fn verdict_is_final(terms: Terms, by_day: [Takings], day: Size) {
+  require day <= by_day.size
+  claim if run(terms, by_day[..day]).has_stopped(terms) {
+    identical(run(terms, by_day), run(terms, by_day[..day]))
+  }
+}

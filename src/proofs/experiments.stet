@@ -1,0 +1,177 @@
+// Why each lane ends as model.stet says. Each step of a day claims just what it does to a lane, and
+// `a_day_keeps_step` shows that together they do what the model's day does.
+part of experiments
+
+spec fn are_leads(leads: Floats, flow: Flow, totals: Totals, lanes_done: Int) -> Bool {
+  every k in 0..min(lanes_done, lanes) {
+    identical(leads[k], model.lead(F64(flow.seen_a[k]), F64(flow.seen_b[k]), totals.in_lane(k)))
+  }
+}
+
+spec fn Standings.is_for(self, contender: Contender) -> Bool {
+  @looks == contender.rule.looks
+    and @book == contender.rule.book()
+    and identical(
+      @bar,
+      if contender.threshold is some(score) { F64(score) } else { F64.infinity() },
+    )
+}
+
+spec fn Outcome.records(
+  self,
+  k: masks.Lane64,
+  is_won: Bool,
+  day: Int,
+  flow: Flow,
+  leads: Floats,
+  peak: Floats,
+) -> Bool {
+  @is_end_of(Experiment {
+    days: day,
+    seen_a: flow.seen_a[k],
+    seen_b: flow.seen_b[k],
+    percent_b: 0,
+    peak: peak[k],
+    winner: if not is_won { none } else if leads[k] > 0.0 { :b } else { :a },
+  })
+}
+
+// What a look does in lane k.
+spec fn Standings.has_looked(
+  self,
+  k: masks.Lane64,
+  earlier: Standings,
+  peak: Floats,
+  earlier_peak: Floats,
+  flow: Flow,
+  leads: Floats,
+  weight: F64,
+  day: Int,
+  last_day: Int,
+) -> Bool {
+  score = leads[k].abs() * weight * 100.0
+  identical(peak[k], if score > earlier_peak[k] { score } else { earlier_peak[k] })
+    and if has_bit(earlier.running, k) and (score > @bar or day == last_day) {
+      not has_bit(@running, k) and @outcomes[k].records(k, score > @bar, day, flow, leads, peak)
+    } else {
+      has_bit(@running, k) == has_bit(earlier.running, k) and @outcomes[k] == earlier.outcomes[k]
+    }
+}
+
+spec fn Batch.has_admitted(self, earlier: Batch) -> Bool {
+  every route in 0..routes {
+    every k in 0..lanes {
+      @flows[route].seen_a[k] == earlier.flows[route].seen_a[k] + earlier.to_a[route][k]
+        and @flows[route].seen_b[k] == earlier.flows[route].seen_b[k] + earlier.to_b[route][k]
+    }
+  }
+}
+
+spec fn Batch.has_reviewed(
+  self,
+  book: Book,
+  earlier_to_b: Crowds,
+  day: Days,
+  setup: Setup,
+) -> Bool {
+  (leads, to_b) = (@leads[Int(book)], @to_b[book.route])
+  if not (book.shifts_after else :daily).is_due(day, setup.days) {
+    return to_b == earlier_to_b[book.route]
+  }
+
+  are_leads(leads, @flows[book.route], @totals[Int(book)], lanes)
+    and if book.shifts_after is none {
+      to_b == earlier_to_b[book.route]
+    } else {
+      every k in 0..lanes {
+        to_b[k] == max(setup.visitors * policy.shifted_share(leads[k]) / 100, 1)
+      }
+    }
+}
+
+spec fn Batch.has_judged(
+  self,
+  now: Standings,
+  earlier: Standings,
+  peak: Floats,
+  earlier_peak: Floats,
+  day: Days,
+  setup: Setup,
+) -> Bool {
+  now.looks == earlier.looks
+    and now.book == earlier.book
+    and identical(now.bar, earlier.bar)
+    and identical(now.shown, earlier.shown + [@totals[Int(now.book)]])
+    and if now.looks.is_due(day, setup.days) {
+      every k in 0..lanes {
+        now.has_looked(
+          k,
+          earlier,
+          peak,
+          earlier_peak,
+          @flows[now.book.route],
+          @leads[Int(now.book)],
+          now.looks.weight(day, setup.days),
+          day,
+          setup.days,
+        )
+      }
+    } else {
+      now.running == earlier.running
+        and now.outcomes == earlier.outcomes
+        and identical(peak, earlier_peak)
+    }
+}
+
+// After `days` days, lane k is where its experiment would be by itself.
+spec fn Batch.keeps_step(
+  self,
+  standings: Standings,
+  peak: Floats,
+  terms: Terms,
+  k: masks.Lane64,
+  days: Int,
+) -> Bool {
+  (alone, route) = (model.run(terms, standings.takings(k)), standings.book.route)
+  if alone.has_stopped(terms) {
+    return not has_bit(standings.running, k) and standings.outcomes[k].is_end_of(alone)
+  }
+
+  has_bit(standings.running, k)
+    and alone.days == days
+    and identical(alone.peak, peak[k])
+    and alone.seen_a == @flows[route].seen_a[k]
+    and alone.seen_b == @flows[route].seen_b[k]
+    and terms.to_b(alone.percent_b) == @to_b[route][k]
+    and (terms.rule.traffic is :shifting or alone.percent_b == 50)
+}
+
+proof fn a_day_keeps_step(
+  yesterday: Batch,
+  today: Batch,
+  earlier: Standings,
+  now: Standings,
+  earlier_peak: Floats,
+  peak: Floats,
+  contender: Contender,
+  setup: Setup,
+  day: Days,
+  k: masks.Lane64,
+) {
+  require day <= setup.days, earlier.is_for(contender), yesterday.splits(setup.visitors)
+  require yesterday.keeps_step(earlier, earlier_peak, contender.terms(setup), k, day - 1)
+  require today.has_admitted(yesterday),
+    today.has_reviewed(earlier.book, yesterday.to_b, day, setup)
+  require today.has_judged(now, earlier, peak, earlier_peak, day, setup)
+  claim today.keeps_step(now, peak, contender.terms(setup), k, day)
+
+  terms = contender.terms(setup)
+  money = today.totals[Int(now.book)].in_lane(k)
+  prove identical(now.takings(k), earlier.takings(k) + [money])
+  prove identical(
+    model.run(terms, now.takings(k)),
+    model.run(terms, earlier.takings(k)).a_day_later(terms, money),
+  )
+  prove terms.looks_on(day) == now.looks.is_due(day, setup.days)
+  prove identical(terms.weight(day), now.looks.weight(day, setup.days))
+}
