@@ -22,6 +22,8 @@ const limb_bits = 15
 
 // Sums of one half's limbs.
 type Pending { raised: [Limbs; 2] = [[0; lanes]; 2], squares: [Limbs; 2] = [[0; lanes]; 2] }
+  claim fit(@raised[0]) and fit(@raised[1]) and fit(@squares[0]) and fit(@squares[1])
+
 type Limbs = [i32; lanes]
 
 // How many gifts a limb's sum has room for.
@@ -102,7 +104,8 @@ pub inline fn Totals.add_sums(edit self, side: Side, raised: Floats, squares: Fl
 }
 
 // One half's limbs of two sizes' cents, and of their squares.
-type Prices { cents: [i16; 2], squares: [[i16; 2]; 2] }
+type Prices { cents: [Limb; 2], squares: [[Limb; 2]; 2] }
+type Limb = i16 where it >= 0
 
 // A single gift of this many cents takes the squares past `exact_limit`, so no larger price is
 // needed: `may_have_rounded` will have the trial run again.
@@ -121,7 +124,7 @@ fn Prices.new(pair: [Int; 2], half: Size) -> Prices {
   prices
 }
 
-fn limb_of(number: Int, limb: Size) -> i16 {
+fn limb_of(number: Int, limb: Size) -> Limb {
   i16((number >> (limb * limb_bits)) % (1 << limb_bits))
 }
 
@@ -183,8 +186,36 @@ pub fn Till.has_high_limbs(self, counting: Counting) -> Bool {
   not @lists[Int(counting)].high.is_empty()
 }
 
-// The caller keeps these sums in range, and a vector's multiply-add has no overflow check.
-inline fn add_products(edit sums: Limbs, counts: [i16; 2 * lanes], prices: [i16; 2]) {
+// What one lane's counts of a pair of sizes add to a limb's sum.
+spec fn worth(
+  pair: [ByteCrowds; 2],
+  route: policy.Route,
+  k: masks.Lane64,
+  prices: [Limb; 2],
+) -> Int {
+  claim 0 <= result <= most_from_a_pair
+
+  pair[0][route][k] * prices[0] + pair[1][route][k] * prices[1]
+}
+
+const most_from_a_pair = 2 * 255 * ((1 << limb_bits) - 1)
+
+// A vector's multiply-add has no overflow check. But this many pairs add less than 2^31, so a sum
+// that has wrapped is still negative after them.
+const pairs_between_checks = (1 << 31) / most_from_a_pair
+
+spec fn unwrapped(sum: i32) -> Int {
+  if sum < 0 { sum + (1 << 32) } else { sum }
+}
+
+inline fn add_products(edit sums: Limbs, counts: [i16; 2 * lanes], prices: [Limb; 2]) {
+  claim every k in 0..lanes {
+    added = counts[2 * k] * prices[0] + counts[2 * k + 1] * prices[1]
+    if 0 <= added and unwrapped(old sums[k]) + added < 1 << 32 {
+      unwrapped(sums[k]) == unwrapped(old sums[k]) + added
+    }
+  }
+
   for k in 0..lanes {
     sums[k] =
       sums[k] +% (i32(counts[2 * k]) * i32(prices[0]) +% i32(counts[2 * k + 1]) * i32(prices[1]))
@@ -192,6 +223,10 @@ inline fn add_products(edit sums: Limbs, counts: [i16; 2 * lanes], prices: [i16;
 }
 
 inline fn interleaved(pair: [ByteCrowds; 2], route: policy.Route) -> [i16; 2 * lanes] {
+  claim every k in 0..lanes {
+    result[2 * k] == pair[0][route][k] and result[2 * k + 1] == pair[1][route][k]
+  }
+
   var counts = [i16(0); 2 * lanes]
   for k in 0..lanes {
     counts[2 * k] = i16(pair[0][route][k])
@@ -199,6 +234,48 @@ inline fn interleaved(pair: [ByteCrowds; 2], route: policy.Route) -> [i16; 2 * l
   }
 
   counts
+}
+
+// `sums` is `earlier` plus exactly what the first `pairs` pairs of the tray are worth.
+spec fn has_added(
+  sums: Limbs,
+  earlier: Limbs,
+  route: policy.Route,
+  tray: [[ByteCrowds; 2]],
+  prices: [[Limb; 2]],
+  pairs: Int,
+) -> Bool {
+  0 <= pairs <= tray.size and pairs <= prices.size and every k in 0..lanes {
+    unwrapped(sums[k])
+      == unwrapped(earlier[k])
+        + range_list(0, pairs).sum(at => worth(tray[at], route, k, prices[at]))
+  }
+}
+
+spec fn are_at_most(sums: Limbs, most: Int) -> Bool {
+  every k in 0..lanes { unwrapped(sums[k]) <= most }
+}
+
+spec fn fit(sums: Limbs) -> Bool {
+  every k in 0..lanes { sums[k] >= 0 }
+}
+
+inline fn any_has_wrapped(one: Limbs, two: Limbs, three: Limbs) -> Bool {
+  claim result or (fit(one) and fit(two) and fit(three))
+
+  var signs = [i32(0); quarter_lanes]
+  for quarter in 0..4 {
+    invariant every lane in 0..quarter * quarter_lanes {
+      signs[lane % quarter_lanes] < 0 or (one[lane] >= 0 and two[lane] >= 0 and three[lane] >= 0)
+    }
+
+    for k in 0..quarter_lanes {
+      lane = quarter * quarter_lanes + k
+      signs[k] |= one[lane] | two[lane] | three[lane]
+    }
+  }
+
+  masks.bitmask_x16(k => signs[k] < 0) != 0
 }
 
 inline fn Pending.add(
@@ -209,13 +286,62 @@ inline fn Pending.add(
   tray: [[ByteCrowds; 2]],
 ) {
   require tray.size == list.size
+  claim has_added(
+    @raised[Int(side)],
+    old @raised[Int(side)],
+    route,
+    tray,
+    list.map(each => each.cents),
+    list.size,
+  )
+  claim has_added(
+    @squares[0],
+    old @squares[0],
+    route,
+    tray,
+    list.map(each => each.squares[0]),
+    list.size,
+  )
+  claim has_added(
+    @squares[1],
+    old @squares[1],
+    route,
+    tray,
+    list.map(each => each.squares[1]),
+    list.size,
+  )
 
-  var raised = @raised[Int(side)], lower = @squares[0], upper = @squares[1]
-  for at, prices in list {
-    counts = interleaved(tray[at], route)
-    add_products(edit raised, counts, prices.cents)
-    add_products(edit lower, counts, prices.squares[0])
-    add_products(edit upper, counts, prices.squares[1])
+  var raised = @raised[Int(side)], lower = @squares[0], upper = @squares[1], first: Size = 0
+  while first < list.size {
+    invariant fit(raised) and fit(lower) and fit(upper)
+    invariant has_added(
+      raised,
+      @raised[Int(side)],
+      route,
+      tray,
+      list.map(each => each.cents),
+      first,
+    )
+    invariant has_added(lower, @squares[0], route, tray, list.map(each => each.squares[0]), first)
+    invariant has_added(upper, @squares[1], route, tray, list.map(each => each.squares[1]), first)
+
+    end = min(first + pairs_between_checks, list.size)
+    for at in first..end {
+      spec most = (1 << 31) - 1 + (at - first) * most_from_a_pair
+
+      invariant are_at_most(raised, most) and are_at_most(lower, most) and are_at_most(upper, most)
+      invariant has_added(raised, @raised[Int(side)], route, tray, list.map(each => each.cents), at)
+      invariant has_added(lower, @squares[0], route, tray, list.map(each => each.squares[0]), at)
+      invariant has_added(upper, @squares[1], route, tray, list.map(each => each.squares[1]), at)
+
+      (counts, prices) = (interleaved(tray[at], route), list[at])
+      add_products(edit raised, counts, prices.cents)
+      add_products(edit lower, counts, prices.squares[0])
+      add_products(edit upper, counts, prices.squares[1])
+    }
+
+    if any_has_wrapped(raised, lower, upper) { panic("a book is settled before its sums are full") }
+    first = end
   }
 
   @raised[Int(side)] = raised
@@ -223,7 +349,8 @@ inline fn Pending.add(
   @squares[1] = upper
 }
 
-// A book has to be settled before any lane has more than `most_pending_gifts` pending.
+// A book has to be settled before any lane has more than `most_pending_gifts` pending. If one of
+// its sums overflows, this panics.
 pub simd fn Till.add_up(self, tray: [[ByteCrowds; 2]], edit totals: [Totals; books]) {
   for at, edit total in totals {
     book = Book.all[at]

@@ -112,6 +112,18 @@ test "a week of many gifts at the largest single limb matches a plain run" {
   )
 }
 
+test "no sum overflows when everyone gives the amount that fills it fastest" {
+  // The first two are on either side of the most that a week can leave pending, and the others of
+  // the most that a day can. With this many sizes, every gift goes through the tray.
+  visitors = each(9362, 9363, 65_534, 65_540)
+  everybody = Donors(page(100, List.filled_by(200, _ => "327.67:1").join(",")), u32(visitors))
+  rule = Rule { looks: :weekly, traffic: :shifting, counting: :whole }
+  setup = Setup { visitors, days: 8, cap: 1000, seed: 1 }
+  for outcome in run_alone(setup, everybody, everybody, rule, 300, 0) {
+    expect outcome is Outcome { winner: none, days: 8, .. }
+  }
+}
+
 test "gifts whose squares round are added in order, as in a plain run" {
   // The totals pass 2^53 in the second week.
   setup = Setup { visitors: 300, days: 22, cap: 100, seed: 1 }
