@@ -166,6 +166,10 @@ pub fn Binomial.draw(self, people: u32, key: u64, position: Size) -> u32 {
 }
 
 pub inline fn largest(people: Crowds) -> u32 {
+  claim every route in 0..routes {
+    every k in 0..lanes { people[route][k] <= result }
+  }
+
   var most: u32 = 0
   for route in 0..routes {
     for k in 0..lanes { most = max(most, people[route][k]) }

@@ -3,7 +3,7 @@
 import parallel
 import ./bank { Till, Totals, Tray }
 import ./binomial { Binomial, Crowds, positions_per_draw, radix }
-import ./noise { ByteRow, Keys, lanes }
+import ./noise { ByteRow, Keys, Row, lanes }
 import ./pages { Amount, Page, Pair }
 import ./policy { books, routes }
 import ./rare { Tail }
@@ -116,8 +116,34 @@ pub fn Donors.positions(self) -> Size { (@mix.tiers.size + 1) * positions_per_dr
 // Where this tier's random numbers start, if the day's start at `position`.
 fn tier_position(position: Size, tier: Size) -> Size { position + (tier + 1) * positions_per_draw }
 
+// How many of each lane's visitors give.
+simd fn Donors.among(self, visitors: Crowds, keys: Keys, position: Size) -> Crowds {
+  claim are_among(result, visitors)
+
+  donors = @giving.draw_rows(visitors, keys, position)
+  var excess: Row = [0; lanes]
+  for route in 0..routes {
+    for k in 0..lanes {
+      excess[k] |= donors[route][k].saturating_sub(visitors[route][k])
+    }
+  }
+
+  if excess.any(extra => extra != 0) { panic("a page has no more donors than visitors") }
+  donors
+}
+
+spec fn are_among(few: Crowds, many: Crowds) -> Bool {
+  every route in 0..routes {
+    every k in 0..lanes { few[route][k] <= many[route][k] }
+  }
+}
+
 // Draws one tier from its tables, and takes its donors from `rest`.
 simd fn Mix.draw_tier(self, at: Size, edit rest: Crowds, keys: Keys, position: Size) -> Crowds {
+  claim every route in 0..routes {
+    every k in 0..lanes { rest[route][k] + result[route][k] == old rest[route][k] }
+  }
+
   counts = @tiers[at].among_rest.draw_rows(rest, keys, tier_position(position, at))
   for route in 0..routes {
     for k in 0..lanes { rest[route][k] -= counts[route][k] }
@@ -135,7 +161,7 @@ pub inline fn Donors.give(
   position: Size,
   receive: fn(Amount, Crowds),
 ) {
-  var rest = @giving.draw_rows(visitors, keys, position)
+  var rest = @among(visitors, keys, position)
   for at, tier in @mix.tiers {
     receive(tier.amount, @mix.draw_tier(at, edit rest, keys, position))
   }
@@ -160,9 +186,11 @@ pub simd fn Donors.give_quickly(
   // Donors only get fewer from tier to tier, so their counts go from four bytes to two, and to one.
   var at: Size = 0, rest = ShortCrowds.zero(), counts = ShortCrowds.zero()
   if @giving.ready <= most_in_tray {
-    @giving_sheets.draw_shorts(@giving, ShortCrowds.of(visitors), keys, position, edit rest)
+    var others = ShortCrowds.of(visitors)
+    @giving_sheets.draw_shorts(@giving, others, keys, position, edit rest)
+    others.subtract(rest)  // This checks that there are no more donors than visitors.
   } else {
-    many = @giving.draw_rows(visitors, keys, position)
+    many = @among(visitors, keys, position)
     rest = @mix.thin_out(edit at, many, most_in_tray, keys, position, till, edit tray, edit totals)
   }
 

@@ -84,6 +84,12 @@ pub fn Keys.key(self, k: Size) -> u64 { (u64(@high[k]) << 32) | u64(fold(@low[k]
 
 // Each lane's four bytes, lowest first. Picking from these takes fewer instructions than shifts.
 pub inline fn bytes_of(row: Row) -> [u8; 4 * lanes] {
+  claim every k in 0..lanes {
+    row[k]
+      == result[4 * k]
+        + 256 * (result[4 * k + 1] + 256 * (result[4 * k + 2] + 256 * result[4 * k + 3]))
+  }
+
   var bytes = [u8(0); 4 * lanes]
   for k in 0..lanes { bytes.store_le32(4 * k, row[k]) }
   bytes

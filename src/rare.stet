@@ -96,6 +96,19 @@ inline fn randoms_for_two(keys: Keys, position: Size, size: Size) -> [Row; 2] {
 // A number for each of one trial's books, padded to fill a vector.
 const padded_books = 8
 
+spec fn are_among(few: ByteCrowds, many: ByteCrowds) -> Bool {
+  every route in 0..routes {
+    every k in 0..lanes { few[route][k] <= many[route][k] }
+  }
+}
+
+// No book has more donors left in a lane than its route has.
+spec fn none_above(rest: [u8; lanes * padded_books], donors: ByteCrowds) -> Bool {
+  every k in 0..lanes {
+    every at in 0..books { rest[padded_books * k + at] <= donors[Book.all[at].route][k] }
+  }
+}
+
 // Draws the sizes from `first` on, takes their donors from `donors`, and adds their gifts to
 // `totals`. The first size of all has its random numbers at `position`.
 pub simd fn Tail.give(
@@ -107,12 +120,16 @@ pub simd fn Tail.give(
   till: Till,
   edit totals: [Totals; books],
 ) {
+  claim are_among(donors, old donors)
+
   var caps = [F64.infinity(); padded_books], rest = [u8(0); lanes * padded_books]
   for at, book in Book.all {
     if book.counting is :capped { caps[at] = F64(till.cap.units) }
   }
 
   for k in 0..lanes {
+    invariant none_above(rest, donors)
+
     for at in 0..books { rest[padded_books * k + at] = donors[Book.all[at].route][k] }
   }
 
@@ -122,6 +139,8 @@ pub simd fn Tail.give(
   // As among the common sizes, the random numbers are worked out one turn early.
   var next = randoms_for_two(keys, position, first)
   for start in first..@sizes.size by stretch {
+    invariant none_above(rest, old donors) and are_among(donors, old donors)
+
     sizes = @sizes[start..min(start + stretch, @sizes.size)]
     details = @details[start..start + sizes.size]
     most = sheets.most_in_lane(donors)
@@ -137,6 +156,8 @@ pub simd fn Tail.give(
     }
 
     for draw in draws[..count] {
+      invariant none_above(rest, old donors)
+
       (at, lane, random) = (Int(draw) / lanes, Int(draw) % lanes * padded_books, randoms[Int(draw)])
       (cells, mask) = (sizes[at].cells[Int(random % radix)], details[at].column_mask)
       var given = [i32(0); padded_books]
@@ -156,6 +177,8 @@ pub simd fn Tail.give(
     }
 
     for at in 1..books {
+      invariant are_among(donors, old donors)
+
       for k in 0..lanes { donors[Book.all[at].route][k] = rest[padded_books * k + at] }
     }
   }

@@ -22,6 +22,10 @@ pub inline fn ShortCrowds.zero() -> ShortCrowds {
 }
 
 pub inline fn ShortCrowds.of(people: Crowds) -> ShortCrowds {
+  claim every route in 0..routes {
+    every k in 0..lanes { result.at(route, k) == people[route][k] % 65_536 }
+  }
+
   var short = ShortCrowds.zero()
   for route in 0..routes {
     bytes = noise.bytes_of(people[route])
@@ -37,6 +41,10 @@ pub inline fn ShortCrowds.at(self, route: policy.Route, k: masks.Lane64) -> u32 
 }
 
 pub inline fn ShortCrowds.widened(self) -> Crowds {
+  claim every route in 0..routes {
+    every k in 0..lanes { result[route][k] == @at(route, k) }
+  }
+
   var people: Crowds = [[0; lanes]; routes]
   for route in 0..routes {
     for k in 0..lanes { people[route][k] = @at(route, k) }
@@ -59,6 +67,12 @@ inline fn ShortCrowds.add(edit self, route: policy.Route, low: ByteRow, high: By
 
 // Takes away counts that are no larger. A lane's low byte wraps when it borrows from its high one.
 pub inline fn ShortCrowds.subtract(edit self, other: ShortCrowds) {
+  claim every route in 0..routes {
+    every k in 0..lanes {
+      @at(route, k) == (old self).at(route, k) - other.at(route, k)
+    }
+  }
+
   for route in 0..routes {
     for k in 0..lanes {
       borrow: u8 = if @low[route][k] < other.low[route][k] { 1 } else { 0 }
