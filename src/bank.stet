@@ -3,6 +3,8 @@
 // The totals are floats, and a plain run adds one size after another. Until a total reaches 2^53,
 // every sum is an exact whole number, so the order makes no difference. A till uses that to add up
 // small counts in integers, with a multiply-add that takes two sizes in 16 lanes.
+part proofs/bank
+
 import masks
 import ./binomial { Crowds }
 import ./model { Takings }
@@ -22,12 +24,12 @@ const limb_bits = 15
 
 // Sums of one half's limbs.
 type Pending { raised: [Limbs; 2] = [[0; lanes]; 2], squares: [Limbs; 2] = [[0; lanes]; 2] }
-  claim fit(@raised[0]) and fit(@raised[1]) and fit(@squares[0]) and fit(@squares[1])
-
 type Limbs = [i32; lanes]
 
 // How many gifts a limb's sum has room for.
 pub const most_pending_gifts = 1 << (31 - limb_bits)
+
+const largest_limb = (1 << limb_bits) - 1
 
 // One book's totals, by side. Money is in cents, as the book counts it. What a till adds up is
 // pending until `settle`.
@@ -52,6 +54,10 @@ inline fn carry_over(edit total: Floats, edit sums: Limbs, limb: Size, quarter: 
     k / quarter_lanes == quarter or identical(total[k], old total[k])
   }
 
+  claim every k in 0..lanes {
+    sums[k] == if k / quarter_lanes == quarter { 0 } else { old sums[k] }
+  }
+
   scale = F64(1 << (limb * limb_bits))
   for k in 0..quarter_lanes {
     lane = quarter * quarter_lanes + k
@@ -67,6 +73,20 @@ pub inline fn Totals.settle(edit self, quarter: Quarter, has_high_limbs: Bool) {
     if k / quarter_lanes != quarter { identical(@in_lane(k), (old self).in_lane(k)) }
   }
 
+  claim every k in 0..lanes {
+    if (old self).lane_has_room(k, 0, has_high_limbs) { @lane_has_room(k, 0, has_high_limbs) }
+  }
+
+  claim every k in 0..lanes {
+    if (old self).lane_has_room(
+      k,
+      if k / quarter_lanes == quarter { 0 } else { most_pending_gifts },
+      has_high_limbs,
+    ) {
+      @lane_has_room(k, most_pending_gifts, has_high_limbs)
+    }
+  }
+
   for half in 0..2 {
     if half == 1 and not has_high_limbs { break }
     for side in 0..2 {
@@ -76,6 +96,16 @@ pub inline fn Totals.settle(edit self, quarter: Quarter, has_high_limbs: Bool) {
     for limb in 0..2 {
       carry_over(edit @squares, edit @pending[half].squares[limb], 2 * half + limb, quarter)
     }
+  }
+}
+
+pub inline fn Totals.settle_all(edit self, has_high_limbs: Bool) {
+  claim @has_settled(old self, 4, has_high_limbs)
+
+  for quarter in 0..4 {
+    invariant @has_settled(old self, quarter, has_high_limbs)
+
+    @settle(quarter, has_high_limbs)
   }
 }
 
@@ -129,10 +159,11 @@ fn limb_of(number: Int, limb: Size) -> Limb {
 }
 
 // `high` is for the last of the pairs. The high limbs of those before are 0.
-type PriceList { low: List<Prices>, high: List<Prices> }
+type PriceList { low: List<Prices>, high: List<Prices> } where high.size <= low.size
 
 // Takes the gifts on one page. It has a price list for each way of counting.
 pub type Till { pub readonly side: Side, pub readonly cap: Amount, lists: [PriceList; 2] }
+  where lists[0].low.size == lists[1].low.size
 
 fn PriceList.new(amounts: [Amount], counting: Counting, cap: Amount) -> PriceList {
   var list = PriceList { low: [], high: [] }
@@ -156,6 +187,8 @@ pub fn Till.new(side: Side, amounts: [Amount], cap: Amount) -> Till {
 
 // Adds one size of gift as a plain run does.
 pub simd fn Till.add(self, amount: Amount, counts: Crowds, edit totals: [Totals; books]) {
+  claim have_same_pending(totals, old totals)
+
   for book, edit total in totals {
     price = F64(cents(amount, Book.all[book].counting, @cap))
     row = counts[Book.all[book].route]
@@ -174,6 +207,8 @@ pub fn Till.add_high_bytes(
   counts: ShortCrowds,
   edit totals: [Totals; books],
 ) {
+  claim have_same_pending(totals, old totals)
+
   @add(amount, ShortCrowds { low: sheets.nobody, high: counts.high }.widened(), edit totals)
 }
 
@@ -186,34 +221,21 @@ pub fn Till.has_high_limbs(self, counting: Counting) -> Bool {
   not @lists[Int(counting)].high.is_empty()
 }
 
-// What one lane's counts of a pair of sizes add to a limb's sum.
-spec fn worth(
-  pair: [ByteCrowds; 2],
-  route: policy.Route,
-  k: masks.Lane64,
-  prices: [Limb; 2],
-) -> Int {
-  claim 0 <= result <= most_from_a_pair
-
-  pair[0][route][k] * prices[0] + pair[1][route][k] * prices[1]
-}
-
-const most_from_a_pair = 2 * 255 * ((1 << limb_bits) - 1)
-
-// A vector's multiply-add has no overflow check. But this many pairs add less than 2^31, so a sum
-// that has wrapped is still negative after them.
-const pairs_between_checks = (1 << 31) / most_from_a_pair
-
-spec fn unwrapped(sum: i32) -> Int {
-  if sum < 0 { sum + (1 << 32) } else { sum }
-}
-
+// A vector's multiply-add has no overflow check, so each caller has to prove that the sums fit.
 inline fn add_products(edit sums: Limbs, counts: [i16; 2 * lanes], prices: [Limb; 2]) {
+  proved require every k in 0..lanes {
+    0 <= counts[2 * k]
+      and 0 <= counts[2 * k + 1]
+      and 0 <= sums[k]
+      and sums[k] + (counts[2 * k] + counts[2 * k + 1]) * largest_limb < 1 << 31
+  }
+
   claim every k in 0..lanes {
-    added = counts[2 * k] * prices[0] + counts[2 * k + 1] * prices[1]
-    if 0 <= added and unwrapped(old sums[k]) + added < 1 << 32 {
-      unwrapped(sums[k]) == unwrapped(old sums[k]) + added
-    }
+    sums[k] == old sums[k] + counts[2 * k] * prices[0] + counts[2 * k + 1] * prices[1]
+  }
+
+  claim every k in 0..lanes {
+    old sums[k] <= sums[k] <= old sums[k] + (counts[2 * k] + counts[2 * k + 1]) * largest_limb
   }
 
   for k in 0..lanes {
@@ -236,48 +258,6 @@ inline fn interleaved(pair: [ByteCrowds; 2], route: policy.Route) -> [i16; 2 * l
   counts
 }
 
-// `sums` is `earlier` plus exactly what the first `pairs` pairs of the tray are worth.
-spec fn has_added(
-  sums: Limbs,
-  earlier: Limbs,
-  route: policy.Route,
-  tray: [[ByteCrowds; 2]],
-  prices: [[Limb; 2]],
-  pairs: Int,
-) -> Bool {
-  0 <= pairs <= tray.size and pairs <= prices.size and every k in 0..lanes {
-    unwrapped(sums[k])
-      == unwrapped(earlier[k])
-        + range_list(0, pairs).sum(at => worth(tray[at], route, k, prices[at]))
-  }
-}
-
-spec fn are_at_most(sums: Limbs, most: Int) -> Bool {
-  every k in 0..lanes { unwrapped(sums[k]) <= most }
-}
-
-spec fn fit(sums: Limbs) -> Bool {
-  every k in 0..lanes { sums[k] >= 0 }
-}
-
-inline fn any_has_wrapped(one: Limbs, two: Limbs, three: Limbs) -> Bool {
-  claim result or (fit(one) and fit(two) and fit(three))
-
-  var signs = [i32(0); quarter_lanes]
-  for quarter in 0..4 {
-    invariant every lane in 0..quarter * quarter_lanes {
-      signs[lane % quarter_lanes] < 0 or (one[lane] >= 0 and two[lane] >= 0 and three[lane] >= 0)
-    }
-
-    for k in 0..quarter_lanes {
-      lane = quarter * quarter_lanes + k
-      signs[k] |= one[lane] | two[lane] | three[lane]
-    }
-  }
-
-  masks.bitmask_x16(k => signs[k] < 0) != 0
-}
-
 inline fn Pending.add(
   edit self,
   side: Side,
@@ -286,6 +266,8 @@ inline fn Pending.add(
   tray: [[ByteCrowds; 2]],
 ) {
   require tray.size == list.size
+  proved require every k in 0..lanes { @has_room(k, gifts_in(tray, route, k)) }
+  claim every k in 0..lanes { @has_gained(old self, k, gifts_in(tray, route, k)) }
   claim has_added(
     @raised[Int(side)],
     old @raised[Int(side)],
@@ -311,37 +293,25 @@ inline fn Pending.add(
     list.size,
   )
 
-  var raised = @raised[Int(side)], lower = @squares[0], upper = @squares[1], first: Size = 0
-  while first < list.size {
-    invariant fit(raised) and fit(lower) and fit(upper)
-    invariant has_added(
-      raised,
-      @raised[Int(side)],
-      route,
-      tray,
-      list.map(each => each.cents),
-      first,
-    )
-    invariant has_added(lower, @squares[0], route, tray, list.map(each => each.squares[0]), first)
-    invariant has_added(upper, @squares[1], route, tray, list.map(each => each.squares[1]), first)
+  var raised = @raised[Int(side)], lower = @squares[0], upper = @squares[1]
+  for at, prices in list {
+    invariant has_grown(raised, @raised[Int(side)], route, tray[..at])
+    invariant has_grown(lower, @squares[0], route, tray[..at])
+    invariant has_grown(upper, @squares[1], route, tray[..at])
+    invariant has_added(raised, @raised[Int(side)], route, tray, list.map(each => each.cents), at)
+    invariant has_added(lower, @squares[0], route, tray, list.map(each => each.squares[0]), at)
+    invariant has_added(upper, @squares[1], route, tray, list.map(each => each.squares[1]), at)
 
-    end = min(first + pairs_between_checks, list.size)
-    for at in first..end {
-      spec most = (1 << 31) - 1 + (at - first) * most_from_a_pair
-
-      invariant are_at_most(raised, most) and are_at_most(lower, most) and are_at_most(upper, most)
-      invariant has_added(raised, @raised[Int(side)], route, tray, list.map(each => each.cents), at)
-      invariant has_added(lower, @squares[0], route, tray, list.map(each => each.squares[0]), at)
-      invariant has_added(upper, @squares[1], route, tray, list.map(each => each.squares[1]), at)
-
-      (counts, prices) = (interleaved(tray[at], route), list[at])
-      add_products(edit raised, counts, prices.cents)
-      add_products(edit lower, counts, prices.squares[0])
-      add_products(edit upper, counts, prices.squares[1])
+    prove every k in 0..lanes {
+      gifts_in(tray[..at], route, k) + tray[at][0][route][k] + tray[at][1][route][k]
+        == gifts_in(tray[..at + 1], route, k)
+        <= gifts_in(tray, route, k)
     }
 
-    if any_has_wrapped(raised, lower, upper) { panic("a book is settled before its sums are full") }
-    first = end
+    counts = interleaved(tray[at], route)
+    add_products(edit raised, counts, prices.cents)
+    add_products(edit lower, counts, prices.squares[0])
+    add_products(edit upper, counts, prices.squares[1])
   }
 
   @raised[Int(side)] = raised
@@ -349,14 +319,34 @@ inline fn Pending.add(
   @squares[1] = upper
 }
 
-// A book has to be settled before any lane has more than `most_pending_gifts` pending. If one of
-// its sums overflows, this panics.
 pub simd fn Till.add_up(self, tray: [[ByteCrowds; 2]], edit totals: [Totals; books]) {
+  proved require @pairs() <= tray.size and every at in 0..books {
+    every k in 0..lanes {
+      totals[at].lane_has_room(k, gifts_in(tray[..@pairs()], Book.all[at].route, k), true)
+    }
+  }
+
+  claim every at in 0..books {
+    every k in 0..lanes {
+      totals[at].has_gained(
+        (old totals)[at],
+        k,
+        gifts_in(tray[..@pairs()], Book.all[at].route, k),
+        @has_high_limbs(Book.all[at].counting),
+      )
+    }
+  }
+
   for at, edit total in totals {
     book = Book.all[at]
     PriceList { low, high } = @lists[Int(book.counting)]
     total.pending[0].add(@side, book.route, low, tray[..low.size])
     if not high.is_empty() {
+      prove every k in 0..lanes {
+        gifts_in(tray[low.size - high.size..low.size], book.route, k)
+          <= gifts_in(tray[..low.size], book.route, k)
+      }
+
       total.pending[1].add(@side, book.route, high, tray[low.size - high.size..low.size])
     }
   }

@@ -1,5 +1,3 @@
-import sim
-import tasks
 import ./samples
 
 type Cents = Int where 1 <= it <= 100_000_000_000
@@ -22,9 +20,7 @@ fn both_ways(
   }
 
   for at, edit total in quick {
-    for quarter in 0..4 {
-      total.settle(quarter, tills[0].has_high_limbs(Book.all[at].counting))
-    }
+    total.settle_all(tills[0].has_high_limbs(Book.all[at].counting))
   }
 
   (quick, plain)
@@ -52,18 +48,4 @@ test "a book has room for the most pending gifts, at the price with the largest 
   gifts: List<(Amount, Crowds)> = [(327.67, samples.crowds((_, _) => 128))]
   (quick, plain) = both_ways(gifts + gifts, 1000, most_pending_gifts / 256)
   expect quick[0].raised == plain[0].raised and quick[0].squares == plain[0].squares
-}
-
-// Each lane gives 255 gifts of each size a day, at the price with the largest limb.
-fn add_full_trays(sizes: Int, days: Int) -> F64 {
-  gifts = List.filled(sizes, (Amount(327.67), samples.crowds((_, _) => 255)))
-  both_ways(gifts, 1000, days).0[0].squares[lanes - 1]
-}
-
-test "a sum that overflows stops the run, even if it would wrap back above zero" {
-  expect add_full_trays(257, 1) == 257.0 * 255.0 * 32_767.0 * 32_767.0
-
-  sim.allow_panics(1)
-  (sizes, days) = each((258, 1), (515, 1), (600, 1), (2, 257), (100, 11))
-  expect tasks.isolated(() => add_full_trays(sizes, days)) fails tasks.StopReport { .. }
 }

@@ -1,11 +1,14 @@
 // Draws a day's gifts on one page: first how many visitors give, and then, a size at a time, how
 // many of the donors that are left give that much.
+part proofs/donors
+
+import masks
 import parallel
 import ./bank { Till, Totals, Tray }
 import ./binomial { Binomial, Crowds, positions_per_draw, radix }
 import ./noise { ByteRow, Keys, Row, lanes }
 import ./pages { Amount, Page, Pair }
-import ./policy { books, routes }
+import ./policy { Book, books, routes }
 import ./rare { Tail }
 import ./sheets { ByteCrowds, Sheets, ShortCrowds }
 
@@ -15,14 +18,26 @@ pub data Tier { amount: Amount, among_rest: Binomial }
 // How a page's donors are shared among its sizes. Those in none of the tiers give `last_amount`.
 //
 // The first tiers are common ones, which have `sheets`, and the others are in the `tail`. Each
-// common size has a slot in a tray, and so does the last size. `amounts` has each slot's amount.
+// common size has a slot in a tray, and so does the last size. `amounts` has each slot's amount,
+// and `sizes` says whose it is.
 pub type Mix {
   pub readonly tiers: List<Tier>,
   pub readonly last_amount: Amount,
   sheets: List<Sheets>,
   tail: Tail,
   slots: List<Size>,
+  sizes: List<Size>,
   pub readonly amounts: List<Amount>,
+}
+  where sheets.size <= tiers.size
+    and slots.size == sheets.size + 1
+    and amounts.size == slots.size
+    and are_inverses(slots, sizes)
+
+fn are_inverses(one: [Size], other: [Size]) -> Bool {
+  one.size == other.size and every i in 0..one.size {
+    one[i] < one.size and other[i] < one.size and other[one[i]] == i and one[other[i]] == i
+  }
 }
 
 pub type Donors {
@@ -74,9 +89,8 @@ fn Mix.new(page: Page, most_visitors: u32) -> Mix {
   var amounts = tiers[..common].map(tier => tier.amount)
   amounts.push(last_amount)
   var slots = List.filled(amounts.size, Size(0))
-  for slot, at in List.filled_by(amounts.size, at => at).sorted_by(at => amounts[at]) {
-    slots[at] = slot
-  }
+  by_amount = List.filled_by(amounts.size, at => Size(at)).sorted_by(at => amounts[at])
+  for slot, at in by_amount { slots[at] = slot }
 
   Mix {
     sheets: parallel.map(tiers[..common], tier => Sheets(tier.among_rest)),
@@ -88,6 +102,7 @@ fn Mix.new(page: Page, most_visitors: u32) -> Mix {
     tiers,
     last_amount,
     slots,
+    sizes: by_amount,
     amounts: amounts.sorted(),
   }
 }
@@ -132,12 +147,6 @@ simd fn Donors.among(self, visitors: Crowds, keys: Keys, position: Size) -> Crow
   donors
 }
 
-spec fn are_among(few: Crowds, many: Crowds) -> Bool {
-  every route in 0..routes {
-    every k in 0..lanes { few[route][k] <= many[route][k] }
-  }
-}
-
 // Draws one tier from its tables, and takes its donors from `rest`.
 simd fn Mix.draw_tier(self, at: Size, edit rest: Crowds, keys: Keys, position: Size) -> Crowds {
   claim every route in 0..routes {
@@ -172,6 +181,37 @@ pub inline fn Donors.give(
 // The most gifts that `give_quickly` leaves pending in one lane.
 pub const most_in_tray = (1 << 15) - 1
 
+// The tables are ready for these visitors, and each book has room for their gifts.
+pub spec fn Donors.can_give(self, visitors: Crowds, totals: [Totals; books]) -> Bool {
+  (every route in 0..routes {
+    every k in 0..lanes { visitors[route][k] <= @giving.ready }
+  })
+    and every at in 0..books {
+      every k in 0..lanes {
+        totals[at].lane_has_room(k, most_pending(visitors, Book.all[at].route, k), true)
+      }
+    }
+}
+
+// No book has more than one new gift pending for each visitor.
+pub spec fn have_given(
+  visitors: Crowds,
+  till: Till,
+  totals: [Totals; books],
+  earlier: [Totals; books],
+) -> Bool {
+  every at, book in Book.all {
+    every k in 0..lanes {
+      totals[at].has_gained(
+        earlier[at],
+        k,
+        most_pending(visitors, book.route, k),
+        till.has_high_limbs(book.counting),
+      )
+    }
+  }
+}
+
 // Adds the gifts that `give` would to `totals`, but not in their order. The till is for the mix's
 // `amounts`, and the tray is scratch space for it.
 pub simd fn Donors.give_quickly(
@@ -183,6 +223,16 @@ pub simd fn Donors.give_quickly(
   edit tray: Tray,
   edit totals: [Totals; books],
 ) {
+  require till.pairs() == (@mix.amounts.size + 1) / 2, till.pairs() <= tray.size
+  proved require @can_give(visitors, totals)
+  claim have_given(visitors, till, totals, old totals)
+
+  // The other page may have left gifts in a slot that this one has no size for.
+  if @mix.slots.size % 2 == 1 { tray[@mix.slots.size / 2][1] = sheets.nobody }
+  prove every route in 0..routes {
+    every k in 0..lanes { @mix.gifts_so_far(tray, 0, route, k) == 0 }
+  }
+
   // Donors only get fewer from tier to tier, so their counts go from four bytes to two, and to one.
   var at: Size = 0, rest = ShortCrowds.zero(), counts = ShortCrowds.zero()
   if @giving.ready <= most_in_tray {
@@ -195,6 +245,9 @@ pub simd fn Donors.give_quickly(
   }
 
   while at < @mix.sheets.size {
+    invariant @mix.accounts_for(tray, @mix.slots_done(at), rest, visitors)
+    invariant bank.have_same_pending(totals, old totals)
+
     if rest.fit_in_bytes() {
       at = @mix.give_bytes(at, edit rest.low, keys, position, edit tray)
       if at == @mix.sheets.size { break }
@@ -208,7 +261,7 @@ pub simd fn Donors.give_quickly(
       edit counts,
     )
     rest.subtract(counts)
-    put(edit tray, @mix.slots[at], counts.low)
+    @mix.put(edit tray, at, counts.low)
     if not counts.fit_in_bytes() {
       till.add_high_bytes(@mix.tiers[at].amount, counts, edit totals)
     }
@@ -241,7 +294,15 @@ pub simd fn Donors.give_quickly(
   }
 
   if not rest.fit_in_bytes() { till.add_high_bytes(@mix.last_amount, rest, edit totals) }
-  put(edit tray, @mix.slots[@mix.sheets.size], rest.low)
+  prove @mix.accounts_for(tray, @mix.sheets.size, rest, visitors)
+  @mix.put(edit tray, @mix.sheets.size, rest.low)
+  prove every route in 0..routes {
+    every k in 0..lanes {
+      bank.gifts_in(tray[..till.pairs()], route, k)
+        == @mix.gifts_so_far(tray, @mix.slots.size, route, k)
+    }
+  }
+
   till.add_up(tray, edit totals)
 }
 
@@ -257,21 +318,69 @@ fn Mix.thin_out(
   edit tray: Tray,
   edit totals: [Totals; books],
 ) -> ShortCrowds {
+  proved require @slots.size <= 2 * tray.size
+  claim bank.have_same_pending(totals, old totals) and tray.size == old tray.size and at >= old at
+  claim every route in 0..routes {
+    every k in 0..lanes {
+      result.at(route, k) <= min(old rest[route][k], few)
+        and @gifts_so_far(tray, @slots_done(at), route, k)
+          == @gifts_so_far(old tray, @slots_done(old at), route, k)
+    }
+  }
+
   while binomial.largest(rest) > few {
+    invariant bank.have_same_pending(totals, old totals) and are_among(rest, old rest)
+    invariant every route in 0..routes {
+      every k in 0..lanes {
+        @gifts_so_far(tray, @slots_done(at), route, k)
+          == @gifts_so_far(old tray, @slots_done(old at), route, k)
+      }
+    }
+
     if at == @tiers.size {
       till.add(@last_amount, rest, edit totals)
       return ShortCrowds.zero()
     }
 
     till.add(@tiers[at].amount, @draw_tier(at, edit rest, keys, position), edit totals)
-    if at < @sheets.size { put(edit tray, @slots[at], sheets.nobody) }
+    if at < @sheets.size { @put(edit tray, at, sheets.nobody) }
     at += 1
   }
 
   ShortCrowds.of(rest)
 }
 
-inline fn put(edit tray: Tray, slot: Size, counts: ByteCrowds) { tray[slot / 2][slot % 2] = counts }
+inline fn Mix.put(self, edit tray: Tray, at: Size, counts: ByteCrowds) {
+  proved require @slots.size <= 2 * tray.size
+  claim tray.size == old tray.size and @has_put(tray, old tray, at, counts)
+
+  tray[@slots[at] / 2][@slots[at] % 2] = counts
+  proof @put_adds(tray, old tray, at, counts)
+}
+
+// Moves `counts` from `rest` to a tray's slot. A lane that had too few is marked in `excess`.
+inline fn move_donors(
+  counts: ByteCrowds,
+  edit rest: ByteCrowds,
+  edit slot: ByteCrowds,
+  edit excess: ByteRow,
+) {
+  claim slot == counts
+  claim every route in 0..routes {
+    every k in 0..lanes {
+      excess[k] != 0
+        or (old excess[k] == 0 and rest[route][k] + counts[route][k] == old rest[route][k])
+    }
+  }
+
+  for route in 0..routes {
+    slot[route] = counts[route]
+    for k in 0..lanes {
+      excess[k] |= counts[route][k].saturating_sub(rest[route][k])
+      rest[route][k] = rest[route][k] -% counts[route][k]
+    }
+  }
+}
 
 // Draws the common tiers from `first` on, among fewer than 256 donors. It stops at a tier that
 // leaves a lane in doubt, and returns how far it got.
@@ -283,6 +392,15 @@ simd fn Mix.give_bytes(
   position: Size,
   edit tray: Tray,
 ) -> Size {
+  proved require @slots.size <= 2 * tray.size and first <= @sheets.size
+  claim tray.size == old tray.size and first <= result <= @sheets.size
+  claim every route in 0..routes {
+    every k in 0..lanes {
+      @gifts_so_far(tray, result, route, k) + donors[route][k]
+        == @gifts_so_far(old tray, first, route, k) + old donors[route][k]
+    }
+  }
+
   var rest: ByteCrowds = [[0; lanes]; routes], counts: ByteCrowds = [[0; lanes]; routes], at = first
   for route in 0..routes { rest[route] = donors[route] }
 
@@ -293,6 +411,15 @@ simd fn Mix.give_bytes(
   var here = tier_position(position, at)
   var (next_units, next_sixteens) = keys.bytes_at_both(here, here + 1)
   while at < @sheets.size {
+    invariant tray.size == old tray.size and first <= at <= @sheets.size
+    invariant every route in 0..routes {
+      every k in 0..lanes {
+        excess[k] != 0
+          or @gifts_so_far(tray, at, route, k) + rest[route][k]
+            == @gifts_so_far(old tray, first, route, k) + donors[route][k]
+      }
+    }
+
     (units, sixteens) = (next_units, next_sixteens)
     here += positions_per_draw
     if at + 1 < @sheets.size {
@@ -304,15 +431,9 @@ simd fn Mix.give_bytes(
     }
 
     if @sheets[at].draw_bytes(rest, units, sixteens, edit counts) != 0 { break }
-    edit kept = tray[@slots[at] / 2][@slots[at] % 2]
-    for route in 0..routes {
-      kept[route] = counts[route]
-      for k in 0..lanes {
-        excess[k] |= counts[route][k].saturating_sub(rest[route][k])
-        rest[route][k] = rest[route][k] -% counts[route][k]
-      }
-    }
-
+    spec earlier = tray
+    move_donors(counts, edit rest, edit tray[@slots[at] / 2][@slots[at] % 2], edit excess)
+    proof @put_adds(tray, earlier, at, counts)
     at += 1
   }
 

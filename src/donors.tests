@@ -26,7 +26,7 @@ fn expect_same_totals(donors: Donors, visitors: Crowds, keys: Keys, position: Si
   donors.give_quickly(visitors, keys, position, till, edit tray, edit quick)
   donors.give(visitors, keys, position, (amount, counts) => till.add(amount, counts, edit plain))
   for book, edit totals in quick {
-    for quarter in 0..4 { totals.settle(quarter, true) }
+    totals.settle_all(true)
     expect totals.raised == plain[book].raised and totals.squares == plain[book].squares
   }
 }

@@ -55,10 +55,11 @@ inline fn split(visitors: Visitors, share_of: fn(Size) -> Share, edit to_a: Row,
 
 // Settles a book and finds its leads. Going a quarter at a time keeps the divider busy meanwhile.
 inline fn find_leads(edit totals: Totals, has_high_limbs: Bool, flow: Flow, edit leads: Floats) {
-  claim are_leads(leads, flow, totals, lanes)
+  claim are_leads(leads, flow, totals, lanes) and totals.has_settled(old totals, 4, has_high_limbs)
 
   for quarter in 0..4 {
     invariant are_leads(leads, flow, totals, quarter * quarter_lanes)
+    invariant totals.has_settled(old totals, quarter, has_high_limbs)
 
     totals.settle(quarter, has_high_limbs)
     for k in 0..quarter_lanes {
@@ -250,6 +251,9 @@ inline fn Source.take_gifts(
   edit tray: Tray,
   edit totals: [Totals; books],
 ) {
+  proved require @donors.can_give(visitors, totals)
+  claim donors.have_given(visitors, @till, totals, old totals)
+
   match adding {
     :quickly => @donors.give_quickly(visitors, keys, position, @till, edit tray, edit totals)
     :in_order => @donors.give(visitors, keys, position, (amount, counts) => {
@@ -267,22 +271,42 @@ simd fn Batch.admit(edit self) {
   for route, edit flow in @flows { flow.admit(@to_a[route], @to_b[route]) }
 }
 
+fn most_gifts_a_day(setup: Setup) -> Size { min(setup.visitors, 2 * donors.most_in_tray) }
+
+// Whether a book can be left unsettled until it's read, which is at least once a week.
+fn can_wait_a_week(setup: Setup) -> Bool { 7 * most_gifts_a_day(setup) <= bank.most_pending_gifts }
+
 // Finds the leads in each book that's read today, and sets tomorrow's traffic by them.
 simd fn Batch.review(edit self, day: Days, setup: Setup, sources: [Source; 2]) {
   claim if (old self).splits(setup.visitors) { @splits(setup.visitors) }
   claim every book: Book { @has_reviewed(book, old @to_b, day, setup) }
+  claim if (old self).has_room(setup, sources, day - 1, 1) { @has_room(setup, sources, day, 0) }
 
-  // No book goes more than a week without being read.
-  can_wait = 7 * min(setup.visitors, 2 * donors.most_in_tray) <= bank.most_pending_gifts
+  @read_books(day, setup, sources)
+  @shift_traffic(day, setup)
+}
+
+inline fn Batch.read_books(edit self, day: Days, setup: Setup, sources: [Source; 2]) {
+  claim every at in 0..books { @has_read(at, (old @totals)[at], day, setup, sources) }
+
+  can_wait = can_wait_a_week(setup)
   for at, edit totals in @totals {
+    invariant every i in 0..at { @has_read(i, (old @totals)[i], day, setup, sources) }
+
     book = Book.all[at]
     has_high_limbs = sources.any(source => source.till.has_high_limbs(book.counting))
+    prove has_high_limbs == has_high_limbs_in(book, sources)
     if (book.shifts_after else :daily).is_due(day, setup.days) {
       find_leads(edit totals, has_high_limbs, @flows[book.route], edit @leads[at])
     } else if not can_wait {
-      for quarter in 0..4 { totals.settle(quarter, has_high_limbs) }
+      totals.settle_all(has_high_limbs)
     }
   }
+}
+
+inline fn Batch.shift_traffic(edit self, day: Days, setup: Setup) {
+  claim if (old self).splits(setup.visitors) { @splits(setup.visitors) }
+  claim every book: Book { @has_shifted(book, old @to_b, day, setup) }
 
   for at, book in Book.all {
     if book.shifts_after is some(looks) and looks.is_due(day, setup.days) {
@@ -344,6 +368,7 @@ fn run_batch(
   keys: Keys,
   adding: Adding,
 ) -> List<Standings>? {
+  proved require sources.all(source => setup.visitors <= source.donors.giving.ready)
   claim if result is some(all) {
     all.size == contenders.size and every each in all {
       each.has_counted_everyone(setup.visitors)
@@ -375,6 +400,7 @@ fn run_batch(
       every each in standings { each.running == 0 }
     }
 
+    invariant batch.has_room(setup, sources, day - 1, 0)
     invariant standings.size == contenders.size and peaks.size == contenders.size
     invariant every at, each in standings {
       each.is_for(contenders[at]) and each.shown.size == day - 1
@@ -400,6 +426,7 @@ fn run_batch(
       edit tray,
       edit batch.totals,
     )
+    prove batch.has_room(setup, sources, day - 1, 1)
     batch.review(day, setup, sources)
 
     // Totals only grow, so it's enough to check on the days when all of them are settled.
@@ -436,7 +463,7 @@ fn run_batch(
 }
 
 // Runs the trials numbered from `first`, one in each lane, and says how they ended under each
-// contender. Both pages' donors have to be prepared for `setup.visitors`.
+// contender.
 pub fn run(
   setup: Setup,
   a: Donors,
@@ -444,6 +471,8 @@ pub fn run(
   contenders: [Contender],
   first: Size,
 ) -> List<Standings> {
+  require setup.visitors <= a.giving.ready, setup.visitors <= b.giving.ready
+
   // Each contender has an outcome in each lane, which counts every visitor until then once.
   claim result.size == contenders.size
   claim every standings in result {

@@ -120,7 +120,7 @@ pub simd fn Tail.give(
   till: Till,
   edit totals: [Totals; books],
 ) {
-  claim are_among(donors, old donors)
+  claim are_among(donors, old donors) and bank.have_same_pending(totals, old totals)
 
   var caps = [F64.infinity(); padded_books], rest = [u8(0); lanes * padded_books]
   for at, book in Book.all {

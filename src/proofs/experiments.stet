@@ -1,5 +1,6 @@
 // Why each lane ends as model.stet says. Each step of a day claims just what it does to a lane, and
-// `a_day_keeps_step` shows that together they do what the model's day does.
+// `a_day_keeps_step` shows that together they do what the model's day does. The last terms count
+// the days whose gifts are pending in a book, to show that its sums have room for them.
 part of experiments
 
 spec fn are_leads(leads: Floats, flow: Flow, totals: Totals, lanes_done: Int) -> Bool {
@@ -74,18 +75,11 @@ spec fn Batch.has_reviewed(
   day: Days,
   setup: Setup,
 ) -> Bool {
-  (leads, to_b) = (@leads[Int(book)], @to_b[book.route])
-  if not (book.shifts_after else :daily).is_due(day, setup.days) {
-    return to_b == earlier_to_b[book.route]
-  }
-
-  are_leads(leads, @flows[book.route], @totals[Int(book)], lanes)
-    and if book.shifts_after is none {
-      to_b == earlier_to_b[book.route]
+  @has_shifted(book, earlier_to_b, day, setup)
+    and if (book.shifts_after else :daily).is_due(day, setup.days) {
+      are_leads(@leads[Int(book)], @flows[book.route], @totals[Int(book)], lanes)
     } else {
-      every k in 0..lanes {
-        to_b[k] == max(setup.visitors * policy.shifted_share(leads[k]) / 100, 1)
-      }
+      true
     }
 }
 
@@ -174,4 +168,52 @@ proof fn a_day_keeps_step(
   )
   prove terms.looks_on(day) == now.looks.is_due(day, setup.days)
   prove identical(terms.weight(day), now.looks.weight(day, setup.days))
+}
+
+spec fn Batch.has_read(
+  self,
+  at: Int,
+  earlier: Totals,
+  day: Days,
+  setup: Setup,
+  sources: [Source; 2],
+) -> Bool {
+  book = Book.all.get(at) else return false
+  is_settled = @totals[at].has_settled(earlier, 4, has_high_limbs_in(book, sources))
+  if (book.shifts_after else :daily).is_due(day, setup.days) {
+    is_settled and are_leads(@leads[at], @flows[book.route], @totals[at], lanes)
+  } else if can_wait_a_week(setup) {
+    identical(@totals[at], earlier)
+  } else {
+    is_settled
+  }
+}
+
+spec fn Batch.has_shifted(self, book: Book, earlier_to_b: Crowds, day: Days, setup: Setup) -> Bool {
+  if book.shifts_after is some(looks) and looks.is_due(day, setup.days) {
+    every k in 0..lanes {
+      @to_b[book.route][k]
+        == max(setup.visitors * policy.shifted_share(@leads[Int(book)][k]) / 100, 1)
+    }
+  } else {
+    @to_b[book.route] == earlier_to_b[book.route]
+  }
+}
+
+spec fn days_pending(book: Book, setup: Setup, days: Int) -> Int {
+  if book.shifts_after == :weekly and can_wait_a_week(setup) { days % 7 } else { 0 }
+}
+
+spec fn has_high_limbs_in(book: Book, sources: [Source; 2]) -> Bool {
+  sources[0].till.has_high_limbs(book.counting) or sources[1].till.has_high_limbs(book.counting)
+}
+
+// Each book's sums hold no more than what `days` days left pending, and `more` days' gifts.
+spec fn Batch.has_room(self, setup: Setup, sources: [Source; 2], days: Int, more: Int) -> Bool {
+  every at, book in Book.all {
+    @totals[at].has_room(
+      bank.most_pending_gifts - (days_pending(book, setup, days) + more) * most_gifts_a_day(setup),
+      has_high_limbs_in(book, sources),
+    )
+  }
 }
