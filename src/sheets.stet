@@ -55,13 +55,16 @@ pub inline fn ShortCrowds.widened(self) -> Crowds {
 
 pub inline fn ShortCrowds.fit_in_bytes(self) -> Bool { at_least(most_in_lane(@high), 1) == 0 }
 
-// A lane's low byte wraps when it carries to its high one. The high one can't, since the parts of a
-// draw add up to no more than its people.
+// A lane's low byte wraps when it carries to its high one.
 inline fn ShortCrowds.add(edit self, route: policy.Route, low: ByteRow, high: ByteRow) {
+  claim every k in 0..lanes {
+    @at(route, k) == (old self).at(route, k) + high[k] * 256 + low[k]
+  }
+
   for k in 0..lanes {
     @low[route][k] = @low[route][k] +% low[k]
-    sum = @high[route][k] +% high[k]
-    @high[route][k] = if @low[route][k] < low[k] { sum +% 1 } else { sum }
+    carry: u8 = if @low[route][k] < low[k] { 1 } else { 0 }
+    @high[route][k] += high[k] + carry
   }
 }
 
@@ -79,6 +82,12 @@ pub inline fn ShortCrowds.subtract(edit self, other: ShortCrowds) {
       @high[route][k] -= other.high[route][k] + borrow
       @low[route][k] = @low[route][k] -% other.low[route][k]
     }
+  }
+}
+
+spec fn none_above(counts: ByteCrowds, most: Int) -> Bool {
+  every route in 0..routes {
+    every k in 0..lanes { counts[route][k] <= most }
   }
 }
 
@@ -100,6 +109,12 @@ const sheet_cells = 128
 // `top` and `second` are a cell's two highest bytes.
 type Sheet { top: [u8; sheet_cells], second: [u8; sheet_cells], alias: [u8; sheet_cells] }
 
+// A lookup of this cell gives at most `most`. `own` is what it gives if it keeps its column, which
+// it never does if both of its top bytes are 0.
+fn Sheet.gives_at_most(self, at: Size, own: Int, most: Int) -> Bool {
+  at < sheet_cells and @alias[at] <= most and (own <= most or (@top[at] == 0 and @second[at] == 0))
+}
+
 // `cell_at` names a digit and a column for each of the sheet's cells. A narrow table is repeated.
 // Each alias is stored with its digit's `shift` added.
 fn Sheet.new(place: Place, cell_at: fn(Int) -> (Int, Int), shift: fn(Int) -> Int) -> Sheet {
@@ -120,7 +135,14 @@ fn Sheet.new(place: Place, cell_at: fn(Int) -> (Int, Int), shift: fn(Int) -> Int
 // A cell for each lane.
 data Cells { top: ByteRow, second: ByteRow, alias: ByteRow }
 
+spec fn Cells.are_from(self, k: masks.Lane64, sheet: Sheet, index: u8) -> Bool {
+  at = Int(index & 127)
+  @top[k] == sheet.top[at] and @second[k] == sheet.second[at] and @alias[k] == sheet.alias[at]
+}
+
 inline fn Sheet.look_up(self, index: ByteRow) -> Cells {
+  claim every k in 0..lanes { result.are_from(k, self, index[k]) }
+
   var cells = Cells { top: [0; lanes], second: [0; lanes], alias: [0; lanes] }
   Sheet { top, second, alias } = self
   for k in 0..lanes { cells.top[k] = top[Int(index[k] & 127)] }
@@ -165,6 +187,12 @@ pub inline fn pick(
 
 // Uses the second sheet in the lanes where `bits` has `bit` set, and the first in the others.
 inline fn look_up_two(sheets: [Sheet], index: ByteRow, bits: ByteRow, bit: u8) -> Cells {
+  claim every k in 0..lanes {
+    if bit == 8 {
+      result.are_from(k, sheets[if (bits[k] & 8) == 0 { 0 } else { 1 }], index[k])
+    }
+  }
+
   Cells {
     top: pick(sheets[0].top, sheets[1].top, index, bits, bit),
     second: pick(sheets[0].second, sheets[1].second, index, bits, bit),
@@ -175,6 +203,10 @@ inline fn look_up_two(sheets: [Sheet], index: ByteRow, bits: ByteRow, bit: u8) -
 // Gives `own` where a lane keeps its column, and its alias elsewhere. If the two top bytes don't
 // say which, the lane's bit is set in `doubts`.
 inline fn Cells.choose(self, random: RandomBytes, own: ByteRow, edit doubts: u64) -> ByteRow {
+  claim every k in 0..lanes {
+    result[k] == @alias[k] or (result[k] == own[k] and (@top[k] != 0 or @second[k] != 0))
+  }
+
   var drawn: ByteRow = [0; lanes], bar: ByteRow = [0; lanes], chosen: ByteRow = [0; lanes]
   for k in 0..lanes {
     is_level = random.top[k] == @top[k]
@@ -191,8 +223,13 @@ inline fn Cells.choose(self, random: RandomBytes, own: ByteRow, edit doubts: u64
 }
 
 // The last digit stands for at most 15 people, so its tables have at most 16 columns. A sheet holds
-// eight columns of every digit, and each route looks its own digit up.
+// eight columns of every digit, and each route looks its own digit up. No cell gives more than 15.
 type Units { sheets: [Sheet; 2], column_mask: u8, lowest: [u8; radix], starts_at_zero: Bool }
+  where column_mask < radix and every at in 0..sheet_cells {
+    most = radix - 1 - Int(lowest[at % radix])
+    sheets[0].gives_at_most(at, u8(at / radix) & column_mask, most)
+      and sheets[1].gives_at_most(at, u8(8 + at / radix) & column_mask, most)
+  }
 
 fn Units.new(place: Place) -> Units {
   var lowest = [u8(0); radix]
@@ -208,6 +245,10 @@ fn Units.new(place: Place) -> Units {
   }
 }
 
+spec fn Units.leaves_room(self, columns: ByteRow, people: ByteRow) -> Bool {
+  every k in 0..lanes { columns[k] + @lowest[Int(people[k] & 15)] < radix }
+}
+
 inline fn Units.draw(
   self,
   people: ByteCrowds,
@@ -215,6 +256,8 @@ inline fn Units.draw(
   edit counts: ByteCrowds,
   edit doubts: u64,
 ) {
+  claim none_above(counts, radix - 1)
+
   var column: ByteRow = [0; lanes], index: ByteCrowds = [[0; lanes]; routes]
   for k in 0..lanes { column[k] = random.low[k] & @column_mask }
   for route in 0..routes {
@@ -223,44 +266,82 @@ inline fn Units.draw(
     }
   }
 
+  prove every route in 0..routes {
+    every k in 0..lanes {
+      at = Int(index[route][k] & 127)
+      at % radix == people[route][k] & 15 and at / radix == random.low[k] & 7
+    }
+  }
+
+  prove every k in 0..lanes {
+    column[k]
+      == (if @column_mask < 8 or (random.low[k] & 8) == 0 {
+        random.low[k] & 7
+      } else {
+        8 + (random.low[k] & 7)
+      }) & @column_mask
+  }
+
   if @column_mask < 8 {
     for route in 0..routes {
+      invariant every done in 0..route { @leaves_room(counts[done], people[done]) }
+
       counts[route] = @sheets[0].look_up(index[route]).choose(random, column, edit doubts)
     }
   } else {
     for route in 0..routes {
+      invariant every done in 0..route { @leaves_room(counts[done], people[done]) }
+
       cells = look_up_two(@sheets[..], index[route], random.low, 8)
       counts[route] = cells.choose(random, column, edit doubts)
     }
   }
 
+  prove every route in 0..routes { @leaves_room(counts[route], people[route]) }
   if not @starts_at_zero {
     lowest = @lowest
+    spec columns = counts
     for route in 0..routes {
+      invariant every done in 0..route {
+        every k in 0..lanes { counts[done][k] < radix }
+      }
+
+      invariant every later in route..routes { counts[later] == columns[later] }
+
       for k in 0..lanes { counts[route][k] += lowest[Int(people[route][k] & 15)] }
+      prove every k in 0..lanes {
+        counts[route][k] == columns[route][k] + @lowest[Int(people[route][k] & 15)]
+      }
     }
   }
 }
 
 // The next digit stands for at most 240 people, so a table fits on one sheet. The routes share a
-// random number, so each digit is looked up once, and each route then picks its own.
+// random number, so each digit is looked up once, and each route then picks its own. No cell
+// gives more than 240.
 type Sixteens { sheets: List<Sheet>, column_mask: u8, lowest: [u8; radix] }
+  where column_mask < sheet_cells and sheets.size < radix and every digit in 1..sheets.size + 1 {
+    every at in 0..sheet_cells {
+      sheets[digit - 1].gives_at_most(at, Int(u8(at) & column_mask) + lowest[digit], most_sixteens)
+    }
+  }
+
+const most_sixteens = radix * (radix - 1)
 
 fn Sixteens.new(place: Place?) -> Sixteens {
-  var sixteens = Sixteens { sheets: [], column_mask: 0, lowest: [0; radix] }
-  some(tables) = place else return sixteens
+  var sheets = List<Sheet>(), lowest = [u8(0); radix]
+  some(tables) = place else return Sixteens { sheets, column_mask: 0, lowest }
   if tables.column_bits > 7 {
     panic("the likely counts among 240 people span less than 128")
   }
 
-  sixteens.column_mask = u8((1 << tables.column_bits) - 1)
-  sixteens.sheets.reserve(tables.digits() - 1)
+  sheets.reserve(tables.digits() - 1)
   for digit in 1..tables.digits() {
-    sixteens.sheets.push(Sheet(tables, at => (digit, at), _ => tables.lowest[digit]))
-    sixteens.lowest[digit] = u8(tables.lowest[digit])
+    sheets.push(Sheet(tables, at => (digit, at), _ => tables.lowest[digit]))
+    lowest[digit] = u8(tables.lowest[digit])
   }
 
-  sixteens
+  Sixteens { sheets, column_mask: u8((1 << tables.column_bits) - 1), lowest }
 }
 
 // Adds its draws to `counts`. The sheets start at digit 1, since 0 always draws 0.
@@ -271,9 +352,19 @@ inline fn Sixteens.draw(
   edit counts: ByteCrowds,
   edit doubts: u64,
 ) {
+  proved require none_above(counts, radix - 1)
+  claim every route in 0..routes {
+    every k in 0..lanes {
+      0 <= counts[route][k] - old counts[route][k] <= most_sixteens
+    }
+  }
+
   most = most_in_lane(people)
   var picks: ByteCrowds = [[0; lanes]; routes], below: ByteRow = [radix - 1; lanes], at: Size = 0
   loop {
+    invariant none_above(picks, most_sixteens)
+    invariant every k in 0..lanes { below[k] == radix * at + radix - 1 }
+
     reached = masks.bitmask_x64(k => most[k] > below[k])
     if reached == 0 { break }
     if at >= @sheets.size {
@@ -286,19 +377,32 @@ inline fn Sixteens.draw(
     lowest = @lowest[at + 1]
     for k in 0..lanes { own[k] = (random.low[k] & @column_mask) +% lowest }
     drawn = @sheets[at].look_up(random.low).choose(random, own, edit doubts)
+    prove every k in 0..lanes { drawn[k] <= most_sixteens }
     for route in 0..routes {
       for k in 0..lanes {
         picks[route][k] = if people[route][k] > below[k] { drawn[k] } else { picks[route][k] }
       }
     }
 
-    for k in 0..lanes { below[k] = below[k] +% radix }
+    for k in 0..lanes { below[k] += radix }
     at += 1
   }
 
-  // A count among 15 people and one among 240 can't overflow a byte.
+  add_bytes(edit counts, picks)
+}
+
+// A check for overflow here would slow every draw, so each caller has to prove that the sums fit.
+inline fn add_bytes(edit counts: ByteCrowds, more: ByteCrowds) {
+  proved require every route in 0..routes {
+    every k in 0..lanes { counts[route][k] + more[route][k] < 256 }
+  }
+
+  claim every route in 0..routes {
+    every k in 0..lanes { counts[route][k] == old counts[route][k] + more[route][k] }
+  }
+
   for route in 0..routes {
-    for k in 0..lanes { counts[route][k] = counts[route][k] +% picks[route][k] }
+    for k in 0..lanes { counts[route][k] = counts[route][k] +% more[route][k] }
   }
 }
 

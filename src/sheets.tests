@@ -89,3 +89,14 @@ test "short counts subtract as whole ones do" (counts: [u16; lanes], part: u8) {
     expect rest.at(4, k) == Int(counts[k]) - Int(counts[k]) * part / 255
   }
 }
+
+// Making a sheet checks that none of its cells gives too many.
+test "sheets can be made for any chance, however near to 0 or 1" {
+  most = each(u32(2), 15, 16, 17, 255, 256)
+  for step in 0..=120 {
+    small = if step == 120 { 0.0 } else { 0.5 * 0.84.powi(step) }
+    for chance in [small, 1.0 - small] {
+      expect Sheets(Binomial(chance, most, most)).sixteens.sheets.size == min(most / 16, 15)
+    }
+  }
+}
