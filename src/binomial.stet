@@ -29,7 +29,13 @@ type ColumnBits = Int where 0 <= it <= 20
 // The tables for one place, end to end in order of digit, with `1 << column_bits` cells in each.
 // A column stands for the count `lowest[digit] + column`. A cell's low bits name its alias, another
 // column, and its high bits say how often its own column is kept.
-pub data Place { column_bits: ColumnBits, lowest: [u32; radix], cells: List<u32> }
+pub type Place {
+  pub readonly column_bits: ColumnBits,
+  pub readonly lowest: [u32; radix],
+  pub readonly cells: List<u32>,
+}
+  claim 1 <= (@cells.size >> @column_bits) <= radix
+    and @cells.size == (@cells.size >> @column_bits) << @column_bits
 
 pub fn Place.digits(self) -> Size { @cells.size >> @column_bits }
 
@@ -40,6 +46,11 @@ pub type Binomial {
   pub readonly ready: u32,
   pub readonly places: List<Place>,
 }
+  // Each digit of each number up to `ready` has its table.
+  claim 1 <= @places.size <= positions_per_draw and @ready < 1 << (digit_bits * @places.size)
+  claim every at, place in @places {
+    place.digits() == min(radix, (@ready >> (digit_bits * at)) + 1)
+  }
 
 // The chances of `lowest` successes, of one more, and so on. They add up to `certain`.
 data Spread { lowest: Int, weights: List<Int> }
@@ -88,6 +99,8 @@ fn whole_weights(heights: [F64]) -> List<Int> {
 // Walker's alias method, in integers: each column that's short of its share is topped up from one
 // that has too much.
 fn alias_table(weights: [Int], column_bits: ColumnBits) -> List<u32> {
+  claim result.size == 1 << column_bits
+
   width = 1 << column_bits
   share = certain / width
   var left = copy weights
@@ -112,6 +125,9 @@ fn alias_table(weights: [Int], column_bits: ColumnBits) -> List<u32> {
 
 // `unit` is how many people a 1 in this place stands for.
 fn Place.new(unit: Int, chance: F64, most: u32, ready: u32) -> Place {
+  proved require 1 <= unit and ready <= most
+  claim result.digits() == min(radix, ready / unit + 1)
+
   // The top place never sees a digit above that of `most`, so those tables needn't widen it. The
   // width decides what a random number draws, so it mustn't depend on `ready`.
   spreads = List.filled_by(min(radix, most / unit + 1), digit => spread(digit * unit, chance))
@@ -122,6 +138,8 @@ fn Place.new(unit: Int, chance: F64, most: u32, ready: u32) -> Place {
   var lowest = [u32(0); radix], cells = List<u32>()
   cells.reserve(needed.size << column_bits)
   for digit, each in needed {
+    invariant cells.size == digit << column_bits
+
     lowest[digit] = u32(each.lowest)
     cells.append(alias_table(each.weights, column_bits))
   }
@@ -138,6 +156,11 @@ pub fn Binomial.new(chance: F64, most: u32, ready: u32) -> Binomial {
   rounded = min(ready | (radix - 1), most)
   var places = List<Place>(), unit = 1
   while unit <= max(rounded, 1) {
+    invariant places.size <= positions_per_draw and unit == 1 << (digit_bits * places.size)
+    invariant every at, place in places {
+      place.digits() == min(radix, (rounded >> (digit_bits * at)) + 1)
+    }
+
     places.push(Place(unit, chance, most, rounded))
     unit *= radix
   }
