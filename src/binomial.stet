@@ -5,6 +5,8 @@
 // for 3. Each digit in each place has an alias table, which turns one random number into a count
 // with one lookup. Nothing loops on a rejection, so lanes never wait for each other. Nor is there
 // a bell-curve shortcut, which would be wrong for the rare huge gift.
+part proofs/binomial
+
 import cpu/simd
 import ./noise { Keys, Row, lanes }
 import ./policy { routes }
@@ -96,10 +98,31 @@ fn whole_weights(heights: [F64]) -> List<Int> {
   weights
 }
 
+// How many of the 2^32 random numbers lead to this column: those that keep it, and those that
+// give up another column for it.
+spec fn chances_of(cells: [u32], width: Int, column: Int) -> Int {
+  opaque
+
+  require width > 0
+
+  range_list(0, cells.size).sum(at => leads_to(cells[at], at, width, column))
+}
+
+spec fn leads_to(cell: Int, at: Int, width: Int, column: Int) -> Int {
+  require width > 0
+
+  (if at == column { cell / width } else { 0 })
+    + (if cell % width == column { certain / width - cell / width } else { 0 })
+}
+
 // Walker's alias method, in integers: each column that's short of its share is topped up from one
 // that has too much.
 fn alias_table(weights: [Int], column_bits: ColumnBits) -> List<u32> {
+  proved require weights.size <= 1 << column_bits
   claim result.size == 1 << column_bits
+  claim every column in 0..result.size {
+    chances_of(result, result.size, column) == (weights.get(column) else 0)
+  }
 
   width = 1 << column_bits
   share = certain / width
@@ -110,16 +133,67 @@ fn alias_table(weights: [Int], column_bits: ColumnBits) -> List<u32> {
   var cells = List.filled_by(width, column => u32(column))
   var short = List<Int>(), over = List<Int>()
   for column, weight in left {
+    invariant every c: Int {
+      short.count_of(c) == Int(0 <= c < column and left[c] < share)
+    }
+
+    invariant every c: Int { over.count_of(c) == Int(0 <= c < column and left[c] > share) }
+
     if weight < share { short.push(column) } else if weight > share { over.push(column) }
   }
 
+  prove every c in 0..width { chances_of(cells, width, c) == share } by {
+    own_aliases(cells, width, c)
+  }
+
   while short.pop() is some(column) {
+    invariant cells.size == width and left.size == width
+    invariant every c: Int {
+      short.count_of(c) == Int(0 <= c < width and cells[c] == c and left[c] < share)
+    }
+
+    invariant every c: Int {
+      over.count_of(c) == Int(0 <= c < width and cells[c] == c and left[c] > share)
+    }
+
+    invariant every c in 0..width {
+      chances_of(cells, width, c) + (if cells[c] == c { left[c] - share } else { 0 })
+        == (weights.get(c) else 0)
+    }
+
+    spec earlier = cells
+    spec left_earlier = left
     donor = over.pop() else panic("the weights fill the columns exactly")
+    prove 0 <= column < width and cells[column] == column and left[column] < share
+    prove 0 <= donor < width and cells[donor] == donor and left[donor] > share
     cells[column] = u32(left[column] * width + donor)
+    prove cells[column] / width == left[column]
+      and cells[column] % width == donor
+      and column % width == column
+      and column / width == 0
+    prove every c in 0..width {
+      chances_of(cells, width, c)
+        == chances_of(earlier, width, c)
+          + (Int(c == donor) - Int(c == column)) * (share - left[column])
+    } by {
+      new_cell(cells, earlier, width, column, c)
+    }
+
+    prove cells[column] != column and cells[donor] == donor
     left[donor] -= share - left[column]
+    prove every c in 0..width {
+      chances_of(cells, width, c) + (if cells[c] == c { left[c] - share } else { 0 })
+        == chances_of(earlier, width, c)
+          + (if earlier[c] == c { left_earlier[c] - share } else { 0 })
+    } by {
+      cases c == column
+      cases c == donor
+    }
+
     if left[donor] < share { short.push(donor) } else if left[donor] > share { over.push(donor) }
   }
 
+  if not over.is_empty() { panic("the weights fill the columns exactly") }
   cells
 }
 

@@ -1,42 +1,14 @@
 import ./samples
+import ./textbook
 
 type Permille = Int where 0 <= it <= 1000
 
-// The textbook formula, which shares nothing with `spread`'s ratios.
-fn textbook_chance(people: Int, successes: Int, chance: F64) -> F64 {
-  (n, k) = (F64(people), F64(successes))
-  ways = (n + 1.0).ln_gamma() - (k + 1.0).ln_gamma() - (n - k + 1.0).ln_gamma()
-  (ways + k * chance.ln() + (n - k) * (-chance).log1p()).exp()
-}
-
-// How many of the 2^32 random numbers lead to each column of a digit's table.
-fn Place.weights(self, digit: Int) -> List<Int> {
-  width = 1 << @column_bits
-  var weights = List.filled(width, 0)
-  for column in 0..width {
-    cell = Int(@cells[digit * width + column])
-    weights[column] += cell / width
-    weights[cell % width] += (1 << 32) / width - cell / width
-  }
-
-  weights
-}
-
 test "each table holds the textbook chances, and no count above its people" {
   chance = each(1e-9, 1e-6, 0.002, 0.03, 0.5, 0.97, 1.0 - 1e-9)
-  unit = each(1, radix, radix * radix)
+  unit = radix.pow(each(0..6))
   place = Place(unit, chance, u32.max_value(), u32.max_value())
-  for digit in 0..radix {
-    people = digit * unit
-    for column, weight in place.weights(digit) {
-      count = place.lowest[digit] + column
-      if count > people {
-        expect weight == 0
-      } else {
-        expect (F64(weight) / 2.0.powi(32) - textbook_chance(people, count, chance)).abs() < 4e-10
-      }
-    }
-  }
+  expect place.digits() == radix
+  textbook.expect_chances_in(place, unit, chance)
 }
 
 test "nobody or everybody" (people: u32, key: u64) {

@@ -1,4 +1,5 @@
 import ./samples { page }
+import ./textbook
 
 test "each visitor gives at most once" (visitors: [u8; lanes], seed: u64, all_give: Bool) {
   donors = Donors(page(if all_give { 100 } else { 90 }), 255)
@@ -110,4 +111,43 @@ test "each size comes as often as it should, even one gift in 10,000" {
   for (cents, due) in [(2000, 1_120_000), (5000, 479_840), (900_000, 160)] {
     expect ((by_cents.get(cents) else 0) - due).abs() < 4 * due.isqrt()
   }
+}
+
+type Millionths = Int where 0 <= it <= 1_000_000
+
+// The size at position i is of i + 1 dollars.
+fn expect_staff_chances(donors: Donors, rate: Millionths, counts: [Int]) {
+  textbook.expect_chances(donors.giving, F64(rate) / 1e6)
+
+  var left = copy counts
+  for tier in donors.mix.tiers {
+    at = tier.amount.units / 100 - 1
+    expect left[at] > 0
+    textbook.expect_chances(tier.among_rest, F64(left[at]) / F64(left.sum()))
+    left[at] = 0
+  }
+
+  expect left.sum() == left[donors.mix.last_amount.units / 100 - 1] > 0
+}
+
+// The plain run draws from these same tables, so it can't tell if they're wrong.
+test "both pages' tables hold the chances that staff entered" (
+  rates: [Millionths; 2],
+  sizes: [[(u16, u8); 5]; 2],
+  same_gifts: Bool,
+  scale: u8,
+) {
+  mixes = List.filled_by(2, side => {
+    entered = sizes[if same_gifts { 0 } else { side }]
+    entered[..1 + entered[0].1 % 5].map(((count, shift)) => (Int(count) + 1) << (shift % 12))
+  })
+
+  shown = List.filled_by(2, side => {
+    mix = List.filled_by(mixes[side].size, at => "{at + 1}:{mixes[side][at]}").join(",")
+    page(pages.Percent.units(rates[side]), mix)
+  })
+
+  (a, b) = for_both(Pair { a: shown[0], b: shown[1] }, 10_000_000 >> (scale % 23))
+  expect_staff_chances(a, rates[0], mixes[0])
+  expect_staff_chances(b, rates[1], mixes[1])
 }
