@@ -49,71 +49,213 @@ fn Tally.add(edit self, other: Tally) {
   @seen_b += other.seen_b
 }
 
-// Enough parts to keep many cores busy until the end.
-const parts = 256
+pub spec fn Tally.sums_up(self, outcomes: [Outcome]) -> Bool {
+  @a_wins == outcomes.count(each => each.winner == :a)
+    and @b_wins == outcomes.count(each => each.winner == :b)
+    and @days == outcomes.sum(each => each.days)
+    and @days_to_crown_b == outcomes.sum(each => if each.winner == :b { each.days } else { 0 })
+    and @seen_a == outcomes.sum(each => each.seen_a)
+    and @seen_b == outcomes.sum(each => each.seen_b)
+}
+
+fn Tally.of_all(outcomes: [Outcome]) -> Tally {
+  claim result.sums_up(outcomes)
+
+  var tally = Tally {}
+  for at, outcome in outcomes {
+    invariant tally.sums_up(outcomes[..at])
+
+    tally.add(Tally.of(outcome))
+  }
+
+  tally
+}
+
+pub spec fn are_peaks_of(peaks: Peaks, outcomes: [Outcome]) -> Bool {
+  every threshold: Int {
+    peaks.trials_above(threshold) == outcomes.count(each => each.peak > threshold)
+  }
+}
+
+// What's kept of one contender's outcomes. Only tuning needs the peaks, which on different pages
+// can be in the millions.
+type Summary {
+  tally: Tally = Tally {},
+  peaks: Peaks?,
+  outcomes: ProofOnly<List<Outcome>> = proof_only([]),
+}
+  claim @tally.sums_up(@outcomes)
+  claim if @peaks is some(peaks) { are_peaks_of(peaks, @outcomes) }
+
+fn Summary.add_all(edit self, outcomes: [Outcome]) {
+  claim @outcomes == old @outcomes + outcomes and (@peaks is none) == (old @peaks is none)
+
+  @tally.add(Tally.of_all(outcomes))
+  if edit @peaks is some(peaks) { count_peaks(edit peaks, outcomes) }
+  @outcomes = proof_only(@outcomes + outcomes)
+}
+
+fn count_peaks(edit peaks: Peaks, outcomes: [Outcome]) {
+  claim every threshold: Int {
+    peaks.trials_above(threshold)
+      == (old peaks).trials_above(threshold) + outcomes.count(each => each.peak > threshold)
+  }
+
+  for at, outcome in outcomes {
+    invariant every threshold: Int {
+      peaks.trials_above(threshold)
+        == (old peaks).trials_above(threshold) + outcomes[..at].count(each => each.peak > threshold)
+    }
+
+    peaks.add(outcome.peak)
+  }
+}
+
+fn Summary.join(edit self, later: Summary) {
+  proved require (@peaks is none) == (later.peaks is none)
+  claim @outcomes == old @outcomes + later.outcomes and (@peaks is none) == (old @peaks is none)
+
+  @tally.add(later.tally)
+  if edit @peaks is some(peaks) and later.peaks is some(more) { peaks.add_all(more) }
+  @outcomes = proof_only(@outcomes + later.outcomes)
+}
 
 // The two pages' donors, and how many trials to run on them.
 pub data Stage { setup: Setup, a: read Donors, b: read Donors, trials: Trials }
 
-// Gives each contender its own copy of `start`, and adds all of that contender's outcomes to it.
-fn Stage.sum_up<T: Owned + Copy>(
+// How one trial of a set ends for the contender at `at`. To a proof it's none if the run panics.
+fn Stage.outcome(self, contenders: [Contender], at: Int, purpose: Purpose, index: Int) -> Outcome? {
+  first = trial_number(purpose, index / lanes * lanes)
+  experiments.run(@setup, @a, @b, contenders, first)[at].outcomes[index % lanes]
+}
+
+// It stands in for a missing outcome, and `ends_in_time` rules it out.
+const never_ended = Outcome { winner: none, days: 0, seen_a: 0, seen_b: 0, peak: 0 }
+
+spec fn Stage.outcomes_in(
+  self,
+  contenders: [Contender],
+  at: Size,
+  purpose: Purpose,
+  from: Size,
+  to: Size,
+) -> [Outcome] {
+  range_list(from, to).map(index => @outcome(contenders, at, purpose, index) else never_ended)
+}
+
+// Each trial of the set for this purpose, once.
+pub spec fn Stage.outcomes(self, contenders: [Contender], at: Size, purpose: Purpose) -> [Outcome] {
+  @outcomes_in(contenders, at, purpose, 0, @trials)
+}
+
+// Each contender's summary is of just these trials.
+spec fn Stage.covers(
+  self,
+  summaries: [Summary],
+  contenders: [Contender],
+  purpose: Purpose,
+  from: Size,
+  to: Size,
+) -> Bool {
+  summaries.size == contenders.size and every at, summary in summaries {
+    (summary.peaks is not none) == (purpose is :tuning)
+      and summary.outcomes == @outcomes_in(contenders, at, purpose, from, to)
+      and summary.outcomes.all(each => each.ends_in_time(@setup.days))
+  }
+}
+
+fn blank(contenders: [Contender], purpose: Purpose) -> List<Summary> {
+  List.filled(contenders.size, Summary { peaks: if purpose is :tuning { Peaks() } else { none } })
+}
+
+// Sums up the trials from `from`, which starts a batch, up to `to`.
+fn Stage.run_part(
   self,
   contenders: [Contender],
   purpose: Purpose,
-  start: T,
-  add: pure fn(edit T, Outcome),
-  join: pure fn(edit T, T),
-) -> List<T> {
-  batches = @trials.ceil_div(lanes)
-  per_part = batches.ceil_div(parts)
-  blank = List.filled(contenders.size, start)
+  from: Size,
+  to: Size,
+) -> List<Summary> {
+  proved require from % lanes == 0 and from <= to
+  claim @covers(result, contenders, purpose, from, to)
 
-  // Each part is joined as soon as it ends, so only a few are in memory. The sums are of whole
-  // numbers, so their order doesn't matter.
-  (_, total) = parallel.work_through(
-    (0, blank),
-    at_once: parts,
-    next: (edit agenda) => {
-      if agenda.0 >= batches { return none }
-      agenda.0 += per_part
-      agenda.0 - per_part
-    },
-    run: (take first_batch) => {
-      var sums = copy blank
-      for batch in first_batch..min(first_batch + per_part, batches) {
-        first = batch * lanes
-        for at, ended in experiments.run(@setup, @a, @b, contenders, trial_number(purpose, first)) {
-          // The last batch's spare lanes are left out.
-          for k in 0..min(lanes, @trials - first) { add(edit sums[at], ended.outcomes[k]) }
-        }
+  var summaries = blank(contenders, purpose), first = from
+  while first < to {
+    invariant from <= first <= to and (first == to or first % lanes == 0)
+    invariant @covers(summaries, contenders, purpose, from, first)
+
+    // The last batch's spare lanes are left out.
+    end = min(first + lanes, to)
+    ended = experiments.run(@setup, @a, @b, contenders, trial_number(purpose, first))
+    for at, edit summary in summaries { summary.add_all(ended[at].outcomes[..end - first]) }
+
+    prove every at in 0..contenders.size {
+      summaries[at].outcomes == @outcomes_in(contenders, at, purpose, from, end)
+    } by {
+      prove every index in first..end {
+        @outcome(contenders, at, purpose, index) == ended[at].outcomes[index - first]
       }
 
-      sums
-    },
-    finish: (edit agenda, take sums) => {
-      for at, sum in sums { join(edit agenda.1[at], sum) }
-    },
-  )
+      prove @outcomes_in(contenders, at, purpose, first, end) == ended[at].outcomes[..end - first]
+      range_list_join(from, first, end)
+    }
+
+    first = end
+  }
+
+  summaries
+}
+
+// Enough parts to keep many cores busy until the end. A part's peaks take 2 KB for each rule, so
+// tuning has fewer.
+fn most_parts(purpose: Purpose) -> Int {
+  if purpose is :tuning { 64 } else { 256 }
+}
+
+fn Stage.sum_up(self, contenders: [Contender], purpose: Purpose) -> List<Summary> {
+  claim @covers(result, contenders, purpose, 0, @trials)
+
+  per_part = @trials.ceil_div(lanes).ceil_div(most_parts(purpose)) * lanes
+  parts = parallel.filled_by(@trials.ceil_div(per_part), part => {
+    @run_part(contenders, purpose, part * per_part, min((part + 1) * per_part, @trials))
+  })
+
+  var total = blank(contenders, purpose)
+  for part, summaries in parts {
+    spec done = min(part * per_part, @trials)
+
+    invariant @covers(total, contenders, purpose, 0, done)
+
+    spec end = min((part + 1) * per_part, @trials)
+    prove @covers(summaries, contenders, purpose, done, end)
+    for at, edit summary in total { summary.join(summaries[at]) }
+    proof range_list_join(0, done, end)
+  }
 
   total
 }
 
+// With no threshold, a trial runs to its last day.
+pub fn untuned(rules: [Rule]) -> List<Contender> {
+  rules.map(rule => Contender { rule, threshold: none })
+}
+
 pub fn Stage.peaks(self, rules: [Rule]) -> List<Peaks> {
-  @sum_up(
-    rules.map(rule => Contender { rule, threshold: none }),
-    :tuning,
-    Peaks(),
-    (edit peaks, outcome) => peaks.add(outcome.peak),
-    (edit peaks, other) => peaks.add_all(other),
-  )
+  claim result.size == rules.size
+  claim every at, peaks in result { are_peaks_of(peaks, @outcomes(untuned(rules), at, :tuning)) }
+  claim every at in 0..rules.size {
+    @outcomes(untuned(rules), at, :tuning).all(each => each.ends_in_time(@setup.days))
+  }
+
+  @sum_up(untuned(rules), :tuning).map(summary => summary.peaks else panic("tuning counts peaks"))
 }
 
 pub fn Stage.tallies(self, contenders: [Contender], purpose: Purpose) -> List<Tally> {
-  @sum_up(
-    contenders,
-    purpose,
-    Tally {},
-    (edit tally, outcome) => tally.add(Tally.of(outcome)),
-    (edit tally, other) => tally.add(other),
-  )
+  claim result.size == contenders.size
+  claim every at, tally in result { tally.sums_up(@outcomes(contenders, at, purpose)) }
+  claim every at in 0..contenders.size {
+    @outcomes(contenders, at, purpose).all(each => each.ends_in_time(@setup.days))
+  }
+
+  @sum_up(contenders, purpose).map(summary => summary.tally)
 }

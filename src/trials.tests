@@ -50,6 +50,22 @@ test "peaks foretell which trials a threshold stops" (
     == stage.tally(rule, threshold, :tuning).winners()
 }
 
+test "each trial is counted once when a part has several batches, and the last is short" {
+  (trials, purpose) = each((64 * 64 + 1, Purpose.tuning), (256 * 64 + 65, Purpose.checking))
+  (a, b) = (Donors(page(0, "1:1"), 2), Donors(page(100, "1:1"), 2))
+  stage = Stage { setup: Setup { ..small, visitors: 2, days: 1 }, a, b, trials }
+  rule = Rule { looks: :once, traffic: :even, counting: :whole }
+  expect stage.tally(rule, 100, purpose) == Tally {
+    b_wins: trials,
+    days: trials,
+    days_to_crown_b: trials,
+    seen_a: trials,
+    seen_b: trials,
+  }
+
+  expect stage.peaks([rule])[0].crowned(100) == trials
+}
+
 // Asks every visitor in turn, with the library's random numbers and none of our tables.
 fn gifts_one_by_one(edit rng: random.Rng, shown: Page, visitors: Int) -> plain.Takings {
   weights = shown.gifts.sizes.map(size => F64(size.count))

@@ -36,19 +36,66 @@ pub fn tuning_allowance(trials: Trials, limit: Limit) -> Size {
 pub type Peaks { by_score: List<u32> }
 
 // Identical pages seldom score 5.12, so the list seldom has to grow.
-pub fn Peaks.new() -> Peaks { Peaks { by_score: List.filled(512, u32(0)) } }
+pub fn Peaks.new() -> Peaks {
+  claim every threshold: Int { result.trials_above(threshold) == 0 }
+
+  Peaks { by_score: List.filled(512, u32(0)) }
+}
 
 pub fn Peaks.add(edit self, peak: Score) {
+  claim every threshold: Int {
+    @trials_above(threshold) == (old self).trials_above(threshold) + Int(peak > threshold)
+  }
+
   if peak >= @by_score.size { @by_score.grow_to(peak + 1, 0) }
   @by_score[peak] += 1
+  prove every threshold: Int {
+    @trials_above(threshold) == (old self).trials_above(threshold) + Int(peak > threshold)
+  } by {
+    (old self).pad(@by_score.size, threshold)
+    @pad(@by_score.size, threshold)
+    sum_differs_at(
+      range_list(0, @by_score.size),
+      peak,
+      score => @if_above(score, threshold),
+      score => (old self).if_above(score, threshold),
+    )
+  }
 }
 
 pub fn Peaks.add_all(edit self, other: Peaks) {
+  claim every threshold: Int {
+    @trials_above(threshold) == (old self).trials_above(threshold) + other.trials_above(threshold)
+  }
+
   @by_score.grow_to(other.by_score.size, 0)
   for score, count in other.by_score { @by_score[score] += count }
+  prove every threshold: Int {
+    @trials_above(threshold) == (old self).trials_above(threshold) + other.trials_above(threshold)
+  } by {
+    (old self).pad(@by_score.size, threshold)
+    other.pad(@by_score.size, threshold)
+    @pad(@by_score.size, threshold)
+    prove every score in 0..@by_score.size {
+      @if_above(score, threshold)
+        == (old self).if_above(score, threshold) + other.if_above(score, threshold)
+    }
+  }
 }
 
-spec fn Peaks.trials_above(self, threshold: Int) -> Int {
+spec fn Peaks.if_above(self, score: Int, threshold: Int) -> Int {
+  if score > threshold { Int(@by_score.get(score) else 0) } else { 0 }
+}
+
+// No trial had a score past the end of the list.
+proof fn Peaks.pad(self, size: Int, threshold: Int) {
+  require size >= @by_score.size
+  claim @trials_above(threshold) == range_list(0, size).sum(score => @if_above(score, threshold))
+
+  range_list_join(0, @by_score.size, size)
+}
+
+pub spec fn Peaks.trials_above(self, threshold: Int) -> Int {
   range_list(0, @by_score.size)
     .sum(score => if score > threshold { Int(@by_score[score]) } else { 0 })
 }
