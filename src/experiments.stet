@@ -484,6 +484,11 @@ pub fn run(
 
   claim every at, standings in result { standings.ends_as_alone(contenders[at].terms(setup)) }
 
+  // Lane k draws its random numbers from the key of trial `first + k`.
+  claim before run_batch(_, _, _, used, _) {
+    every k in 0..lanes { used.key(k) == noise.key(setup.seed, first + k) }
+  }
+
   keys = Keys(setup.seed, first)
   sources = [
     Source { donors: a, till: Till(:a, a.mix.amounts, setup.cap) },

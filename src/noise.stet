@@ -1,5 +1,6 @@
 // Random numbers that are worked out from a trial's key and a position, with no state in between.
 // So a trial gets the same numbers whichever lane or core runs it, and whatever its neighbors skip.
+part proofs/noise
 
 // How many trials run side by side, which is how many bytes an AVX-512 vector has.
 pub const lanes = 64
@@ -35,8 +36,21 @@ pub fn key(seed: u64, trial: Size) -> u64 {
   mix64(mix64(seed) +% (u64(trial) + 1) *% 0x9e37_79b9_7f4a_7c15)
 }
 
+pub proof fn trials_share_no_key(seed: u64, one: Size, other: Size) {
+  claim if one != other { key(seed, one) != key(seed, other) }
+
+  mixing_loses_nothing(
+    mix64(seed) +% (u64(one) + 1) *% 0x9e37_79b9_7f4a_7c15,
+    mix64(seed) +% (u64(other) + 1) *% 0x9e37_79b9_7f4a_7c15,
+  )
+  can_undo(u64(one) + 1, 0x9e37_79b9_7f4a_7c15, 0xf1de_83e1_9937_733d)
+  can_undo(u64(other) + 1, 0x9e37_79b9_7f4a_7c15, 0xf1de_83e1_9937_733d)
+}
+
 // The keys of the trials from `first` on.
 pub fn Keys.new(seed: u64, first: Size) -> Keys {
+  claim every k in 0..lanes { result.key(k) == key(seed, first + k) }
+
   var keys = Keys { low: [0; lanes], high: [0; lanes] }
   for k in 0..lanes {
     whole = key(seed, first + k)

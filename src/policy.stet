@@ -17,6 +17,8 @@ pub data Rule { looks: Looks, traffic: Traffic, counting: Counting }
 
 // A rule that looks once has nothing to shift traffic by.
 pub fn all_rules(with_capped: Bool) -> List<Rule> {
+  claim result.size == if with_capped { 14 } else { 7 }
+
   var rules = List<Rule>()
   for counting in Counting.all {
     if counting is :capped and not with_capped { continue }

@@ -1,6 +1,6 @@
 // Tunes each rule, checks it on fresh trials, tries it on the staff's pages, and recommends one.
-import ./donors
-import ./experiments { Contender, Score, Setup }
+import ./donors { Donors }
+import ./experiments { Contender, Outcome, Score, Setup }
 import ./pages { Pair, Side }
 import ./policy { Rule }
 import ./trials { Stage, Tally }
@@ -52,7 +52,45 @@ fn performance(tally: Tally, better: Side?, plan: Plan) -> Performance {
   }
 }
 
+spec fn crowned_at(threshold: Int, untuned: [Outcome]) -> Int {
+  untuned.count(each => each.peak > threshold)
+}
+
+spec fn contenders(findings: [Finding], are_tuned: Bool) -> [Contender] {
+  findings.map(each => Contender {
+    rule: each.rule,
+    threshold: if are_tuned { each.threshold } else { none },
+  })
+}
+
+// The finding at `at` counts what its own rule did, with its own threshold, in each set of trials.
+spec fn is_borne_out(findings: [Finding], at: Size, plan: Plan, a: Donors, b: Donors) -> Bool {
+  require at < findings.size <= 14
+
+  (found, better) = (findings[at], plan.pages.better())
+  twins = Stage { setup: plan.setup, a, b: a, trials: plan.trials }
+  rivals = Stage { setup: plan.setup, a, b, trials: plan.trials }
+  tuned_on = twins.outcomes(contenders(findings, false), at, :tuning)
+  checked_on = twins.outcomes(contenders(findings, true), at, :checking)
+  compared_on = rivals.outcomes(contenders(findings, true), at, :comparing)
+  allowed = tuning.tuning_allowance(plan.trials, plan.limit)
+
+  crowned_at(found.threshold, tuned_on) <= allowed
+    and (found.threshold == 0 or crowned_at(found.threshold - 1, tuned_on) > allowed)
+    and found.false_winners == checked_on.count(each => each.winner is not none)
+    and found.performance.right_winners
+      == compared_on.count(each => each.winner is not none and each.winner == better)
+    and found.performance.wrong_winners
+      == compared_on.count(each => each.winner is not none and each.winner != better)
+    and found.performance.days == compared_on.sum(each => each.days)
+}
+
 pub fn assess_rules(plan: Plan) -> List<Finding> {
+  claim result.size == 7 or result.size == 14
+  claim if donors.for_both(plan.pages, u32(plan.setup.visitors)) returns both {
+    every at in 0..result.size { is_borne_out(result, at, plan, both.0, both.1) }
+  }
+
   (a, b) = donors.for_both(plan.pages, u32(plan.setup.visitors))
   twins = Stage { setup: plan.setup, a, b: a, trials: plan.trials }
   rivals = Stage { setup: plan.setup, a, b, trials: plan.trials }
@@ -68,18 +106,46 @@ pub fn assess_rules(plan: Plan) -> List<Finding> {
   checked = twins.tallies(tuned, :checking)
   compared = rivals.tallies(tuned, :comparing)
   textbook = tuning.textbook_threshold(plan.limit)
-  List.filled_by(rules.size, at => Finding {
+  findings = List.filled_by(rules.size, at => Finding {
     rule: rules[at],
     threshold: thresholds[at],
     untuned_false_winners: peaks[at].crowned(textbook),
     false_winners: checked[at].winners(),
     performance: performance(compared[at], plan.pages.better(), plan),
   })
+
+  prove identical(contenders(findings, true), tuned)
+  prove identical(contenders(findings, false), trials.untuned(rules))
+  prove every at in 0..rules.size { is_borne_out(findings, at, plan, a, b) } by {
+    winners_add_up(twins.outcomes(tuned, at, :checking), none)
+    winners_add_up(rivals.outcomes(tuned, at, :comparing), plan.pages.better())
+  }
+
+  findings
+}
+
+proof fn winners_add_up(outcomes: [Outcome], better: Side?) {
+  spec (a_wins, b_wins) =
+    (outcomes.count(each => each.winner == :a), outcomes.count(each => each.winner == :b))
+  spec right = match better {
+    some(:a) => a_wins
+    some(:b) => b_wins
+    none => 0
+  }
+
+  claim outcomes.count(each => each.winner is not none) == a_wins + b_wins
+  claim outcomes.count(each => each.winner is not none and each.winner == better) == right
+  claim outcomes.count(each => each.winner is not none and each.winner != better)
+    == a_wins + b_wins - right
 }
 
 // Identical pages can't show every way to be wrong. A capped rule may keep crowning a page that has
 // more donors but raises less, so wrong winners on the staff's own pages are held to the limit too.
 pub fn Finding.is_safe(self, trials: Trials, limit: Limit) -> Bool {
+  claim result
+    == (tuning.passes_check(@false_winners, trials, limit)
+      and @performance.wrong_winners * 1_000_000 < trials * limit.units)
+
   tuning.passes_check(@false_winners, trials, limit)
     and @performance.wrong_winners < (trials * limit.units).ceil_div(1_000_000)
 }

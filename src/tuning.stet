@@ -22,6 +22,16 @@ fn most_false_winners(trials: Trials, limit: Limit, standard_errors: u8) -> Int 
 pub fn passes_check(false_winners: Size, trials: Trials, limit: Limit) -> Bool {
   claim if result { false_winners * million < trials * limit.units }
 
+  // The margin is in millionths of a trial, and two standard errors are right to within one of
+  // those.
+  spec margin = trials * limit.units - false_winners * million
+  spec variance = trials * limit.units * (million - limit.units)
+  claim if result { (margin + 1) * (margin + 1) > 4 * variance }
+  claim if margin > 0 and margin * margin > 4 * variance { result }
+
+  spec root = variance.isqrt()
+  prove 0 <= root and root * root <= variance
+  prove if 0 < margin <= 2 * root { margin * margin <= 4 * root * root }
   false_winners <= most_false_winners(trials, limit, 2)
 }
 
