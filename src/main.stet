@@ -46,6 +46,16 @@ fn Options.plan(self) -> Plan {
 }
 
 fn main() -> u8 {
+  // The report is of the findings for the plan that staff entered.
+  claim before study.assess_rules(assessed) {
+    any cli.read<Options>(_, _, _, _, _) returned entered { assessed == entered.plan() }
+  }
+
+  claim before io.write_stdout(printed) {
+    last study.assess_rules(assessed) returned findings
+      and printed == report.text(assessed, findings).bytes
+  }
+
   options = cli.read<Options>("rehearse") catch e { return cli.report(e) }
   plan = options.plan()
   io.write_stdout(report.text(plan, study.assess_rules(plan))) catch e {

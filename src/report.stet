@@ -20,7 +20,11 @@ fn average_loss(misdirected: Int, plan: Plan) -> Text {
   (F64(misdirected) / F64(plan.trials) * plan.pages.gap()).to_fixed(0).with_commas()
 }
 
-fn standard_errors(score: Score) -> Text { "{score / 100}.{(score % 100).zero_pad(2)}" }
+fn standard_errors(score: Score) -> Text {
+  claim result == "{score / 100}.{score / 10 % 10}{score % 10}"
+
+  "{score / 100}.{(score % 100).zero_pad(2)}"
+}
 
 fn page_line(name: Str, page: Page) -> Text {
   gift = page.gifts.average().to_fixed(2).with_commas()
@@ -86,7 +90,20 @@ fn key(plan: Plan) -> List<Text> {
   ]
 }
 
+// The step that tells staff when to stop.
+spec fn gives_threshold(step: [u8], rule: Rule, threshold: Score, plan: Plan) -> Bool {
+  bar = "{threshold / 100}.{threshold / 10 % 10}{threshold % 10}"
+  step
+    == if rule.looks is :cautious {
+      "Crown a page as soon as it leads by more than {bar} x sqrt({plan.setup.days} / days so far)."
+    } else {
+      "Crown a page if it leads by more than {bar}."
+    }
+}
+
 fn instructions(rule: Rule, threshold: Score, plan: Plan) -> List<Text> {
+  claim result.size >= 3 and gives_threshold(result[result.size - 3], rule, threshold, plan)
+
   last_day = plan.setup.days
   var steps = List<Text>()
   steps.push(match rule.looks {
@@ -120,6 +137,12 @@ fn instructions(rule: Rule, threshold: Score, plan: Plan) -> List<Text> {
 }
 
 fn advice(best: Finding, plan: Plan) -> List<Text> {
+  claim result.first()
+    == "Recommended: {best.rule.looks.name}, {best.rule.traffic.name}, {best.rule.counting.name}."
+  claim every at, step in instructions(best.rule, best.threshold, plan) {
+    result.get(at + 1) == "- {step}"
+  }
+
   rule = best.rule
   var lines: List<Text> = [
     "Recommended: {rule.looks.name}, {rule.traffic.name}, {rule.counting.name}.",
@@ -146,6 +169,15 @@ fn no_advice(plan: Plan) -> List<Text> {
 }
 
 pub fn text(plan: Plan, findings: [Finding]) -> Text {
+  // It ends with the advice for the finding that was chosen, and has no other.
+  spec chosen = study.recommend(findings, plan.trials, plan.limit)
+  claim before advice(advised, _) { advised == chosen }
+  claim if chosen is some(best) {
+    result.ends_with(advice(best, plan).join("\n") + "\n")
+  } else {
+    result.ends_with(no_advice(plan).join("\n") + "\n")
+  }
+
   best = study.recommend(findings, plan.trials, plan.limit)
   paragraphs: List<Text> = [
     introduction(plan).join("\n"),
