@@ -1,5 +1,9 @@
 // These tests run the real main on a simulated machine.
 import server/scenarios { run_command }
+import ./donors { Donors }
+import ./plain
+import ./policy { Rule }
+import ./samples
 
 fn with_tool(scene: fn()) { scenarios.run(main, autostart: false, scene) }
 
@@ -60,5 +64,55 @@ test "a value that's out of range is refused by its option's name" with scenario
       run = run_command("{small} {option} {value}")
       expect run.exit_code == 2 and run.stdout == "" and run.stderr.contains(option)
     }
+  })
+}
+
+// The rest of the line that begins this way.
+fn line_after(printed: Str, start: Str) -> Str? {
+  printed.lines().filter_map(line => line.strip_prefix(start)).first()
+}
+
+// Reads the rule from the steps that staff would follow, and not from its name.
+fn rule_in_steps(printed: Str) -> Rule {
+  Rule {
+    looks: if printed.contains("x sqrt(") {
+      :cautious
+    } else if printed.contains("after each day") {
+      :daily
+    } else if printed.contains("after every seventh day") {
+      :weekly
+    } else {
+      :once
+    },
+    traffic: if printed.contains("Split visitors evenly") { :even } else { :shifting },
+    counting: if printed.contains("count any larger gift as 20.00.") { :capped } else { :whole },
+  }
+}
+
+test "following the printed steps gives the best row's false winners, under the limit"
+    with scenarios {
+  (rate_b, horizon, seed) = each((15, 365, 1), (4, 8, 2), (11, 20, 3), (9, 365, 4))
+  with_tool(() => {
+    printed = run_command(
+      "--visitors 200 --rate-a 8 --rate-b {rate_b} --gifts 20:199,60:1 --days 8 --trials 400 --limit 20 --horizon {horizon} --seed {seed}"
+    ).stdout
+    rule = rule_in_steps(printed)
+    (looks, traffic, counting) = (rule.looks.name, rule.traffic.name, rule.counting.name)
+    expect line_after(printed, "Recommended: ") == "{looks}, {traffic}, {counting}."
+
+    step = line_after(printed, "- Crown a page ") else panic("a step gives the threshold")
+    bar = step.words().first_where(word => word[0].is_digit())?.trim_suffix(".")
+      else panic("it has a number")
+    threshold = bar.replace(".", "").to_int() else panic("the number is in hundredths")
+    a = Donors(samples.page(8, "20:199,60:1"), 200)
+    setup = Setup { visitors: 200, days: 8, cap: 20, seed: u64(seed) }
+    false_winners =
+      plain.run_set(setup, a, a, rule, threshold, 1, 400).count(each => each.winner is not none)
+    expect 0 < false_winners < 80
+
+    best = printed.lines().first_where(line => line.ends_with("best")) else panic("a row is best")
+    row = best.words().list()
+    expect row[..4].join(" ") == "{looks} {traffic} {counting} {bar}"
+    expect row[5] == "{(F64(false_winners) / 4.0).to_fixed(2)}%"
   })
 }

@@ -3,6 +3,7 @@
 import ./binomial { positions_per_draw }
 import ./donors { Donors }
 import ./experiments { Outcome, Setup }
+import ./noise
 import ./pages { Amount, Side }
 import ./policy { Rule }
 
@@ -60,6 +61,27 @@ pub fn run(
   }
 
   Outcome { winner, days: u32(day), seen_a: u32(seen[0]), seen_b: u32(seen[1]), peak }
+}
+
+// A whole set of trials. Set 0 is for tuning, 1 for checking and 2 for comparing.
+pub fn run_set(
+  setup: Setup,
+  a: Donors,
+  b: Donors,
+  rule: Rule,
+  threshold: Int?,
+  set: Int,
+  trials: Int,
+) -> List<Outcome> {
+  List.filled_by(trials, index => {
+    key = noise.key(setup.seed, (set << 32) + index)
+    run(
+      setup,
+      rule,
+      threshold,
+      (day, side, visitors) => drawn_gifts(a, b, key, day, side, visitors),
+    )
+  })
 }
 
 // The gifts that the trial with this key gets on this day, one draw at a time.

@@ -1,5 +1,5 @@
-import ./donors { Donors }
 import ./pages { Page }
+import ./plain
 import ./samples { page }
 
 fn small_plan(a: Page, b: Page, trials: Trials = 1000) -> Plan {
@@ -84,4 +84,77 @@ test "a capped rule that crowns the poorer page isn't recommended" {
       expect not found.is_safe(400, 10)
     }
   }
+}
+
+// The visitors who see the worse page in one trial's whole campaign, counted a day at a time.
+fn misdirected_in(outcome: Outcome, worse: Side?, plan: Plan) -> (Int, Int) {
+  some(side) = worse else return (0, 0)
+  learning = Int(if side is :a { outcome.seen_a } else { outcome.seen_b })
+  var later = 0
+  for _ in Int(outcome.days)..plan.horizon {
+    if (outcome.winner else :a) == side { later += plan.setup.visitors }
+  }
+
+  (learning, learning + later)
+}
+
+// README.md's three steps, on lists of plain runs.
+fn plain_finding(rule: Rule, worse: Side?, plan: Plan) -> Finding {
+  Plan { setup, trials: count, .. } = plan
+  (a, b) = (Donors(plan.pages.a, u32(setup.visitors)), Donors(plan.pages.b, u32(setup.visitors)))
+  peaks = plain.run_set(setup, a, a, rule, none, 0, count).map(each => each.peak).sorted()
+  threshold = peaks[count - 1 - tuning.tuning_allowance(count, plan.limit)]
+  textbook = tuning.textbook_threshold(plan.limit)
+  compared = plain.run_set(setup, a, b, rule, threshold, 2, count)
+  winners = compared.filter_map(each => each.winner)
+  wrong_winners = winners.count(winner => worse is none or worse == winner)
+  Finding {
+    rule,
+    threshold,
+    untuned_false_winners: plain.run_set(setup, a, a, rule, textbook, 0, count)
+      .count(each => each.winner is not none),
+    false_winners: plain.run_set(setup, a, a, rule, threshold, 1, count)
+      .count(each => each.winner is not none),
+    performance: Performance {
+      right_winners: winners.size - wrong_winners,
+      wrong_winners,
+      days: compared.sum(each => Int(each.days)),
+      misdirected_while_learning: compared.sum(each => misdirected_in(each, worse, plan).0),
+      misdirected_in_all: compared.sum(each => misdirected_in(each, worse, plan).1),
+    },
+  }
+}
+
+type FewVisitors = Int where 2 <= it <= 255
+type FewDays = Int where 1 <= it <= 15
+type FewTrials = Int where 1 <= it <= 130
+
+test "a finding is what plain runs of its three sets give" (
+  visitors: FewVisitors,
+  days: FewDays,
+  count: FewTrials,
+  worse: Side?,
+  which: u8,
+  seed: u64,
+) {
+  // B's gifts average the same as A's, so the rates decide which page is worse.
+  rate_b: pages.Rate = match worse {
+    some(:a) => 30
+    some(:b) => 12
+    none => 20
+  }
+
+  plan = Plan {
+    pages: Pair { a: page(20, "10:9,110:1"), b: page(rate_b, "15:1,25:1") },
+    setup: Setup { visitors, days, cap: 20, seed },
+    horizon: days + which % 4,
+    trials: count,
+    limit: 40,
+  }
+
+  findings = assess_rules(plan)
+  expect findings.map(each => each.rule) == policy.all_rules(true)
+
+  found = findings[which % 14]
+  expect found == plain_finding(found.rule, worse, plan)
 }
