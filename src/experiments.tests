@@ -1,3 +1,4 @@
+import sim
 import ./pages
 import ./plain
 import ./samples { page }
@@ -60,6 +61,35 @@ test "each lane ends as a plain run does" (
 ) {
   setup = Setup { visitors, days, cap: 100, seed }
   expect_plain_outcomes(setup, a.donors(visitors), b.donors(visitors), rule, threshold, first)
+}
+
+// Up to 80 sizes, from a cent to 10 million, whose counts can be far enough apart to make a tail.
+fn any_page() -> pages.Page {
+  (bits, top_count) = (1 + Sim.below(30), sim.one_of([1, 100, 10_000]))
+  sizes = List.filled_by(1 + Sim.below(sim.one_of([6, 80])), at => {
+    "{pages.Money.units(1 + Sim.below(1 << bits))}:{(1 + Sim.below(9)) * if at < 2 { top_count } else { 1 }}"
+  })
+
+  page(pages.Percent.units(Sim.below(101) * 10_000), sizes.join(","))
+}
+
+test "lanes end as plain runs do on any two pages, with any number of visitors" (
+  crowd: u32,
+  scale: u8,
+  seed: u64,
+) {
+  visitors = 2 + ((Int(crowd) % 9_999_999) >> (scale % 20))
+  cap: Amount = pages.Money.units(1 + Sim.below(100_000))
+  setup = Setup { visitors, days: 1 + Sim.below(9), cap, seed }
+  (a, b) = donors.for_both(pages.Pair { a: any_page(), b: any_page() }, u32(visitors))
+  contenders =
+    policy.all_rules(true).map(rule => Contender { rule, threshold: sim.one_of([none, some(250)]) })
+  for at, ended in run(setup, a, b, contenders, 0) {
+    (Contender { rule, threshold }, k) = (contenders[at], Sim.below(lanes))
+    expect ended.outcomes[k] == plain.run(setup, rule, threshold, (day, side, shown) => {
+      plain.drawn_gifts(a, b, noise.key(seed, k), day, side, shown)
+    })
+  }
 }
 
 test "every rule matches a plain run when lanes stop on different days" {
