@@ -102,11 +102,7 @@ pub inline fn Totals.settle(edit self, quarter: Quarter, has_high_limbs: Bool) {
 pub inline fn Totals.settle_all(edit self, has_high_limbs: Bool) {
   claim @has_settled(old self, 4, has_high_limbs)
 
-  for quarter in 0..4 {
-    invariant @has_settled(old self, quarter, has_high_limbs)
-
-    @settle(quarter, has_high_limbs)
-  }
+  for quarter in 0..4 { @settle(quarter, has_high_limbs) }
 }
 
 // A bit for each lane. Taking 16 lanes at a time gives the best machine code.
@@ -301,12 +297,6 @@ inline fn Pending.add(
     invariant has_added(raised, @raised[Int(side)], route, tray, list.map(each => each.cents), at)
     invariant has_added(lower, @squares[0], route, tray, list.map(each => each.squares[0]), at)
     invariant has_added(upper, @squares[1], route, tray, list.map(each => each.squares[1]), at)
-
-    prove every k in 0..lanes {
-      gifts_in(tray[..at], route, k) + tray[at][0][route][k] + tray[at][1][route][k]
-        == gifts_in(tray[..at + 1], route, k)
-        <= gifts_in(tray, route, k)
-    }
 
     counts = interleaved(tray[at], route)
     add_products(edit raised, counts, prices.cents)

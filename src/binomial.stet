@@ -162,7 +162,6 @@ fn alias_table(weights: [Int], column_bits: ColumnBits) -> List<u32> {
     }
 
     spec earlier = cells
-    spec left_earlier = left
     donor = over.pop() else panic("the weights fill the columns exactly")
     prove 0 <= column < width and cells[column] == column and left[column] < share
     prove 0 <= donor < width and cells[donor] == donor and left[donor] > share
@@ -179,16 +178,7 @@ fn alias_table(weights: [Int], column_bits: ColumnBits) -> List<u32> {
       new_cell(cells, earlier, width, column, c)
     }
 
-    prove cells[column] != column and cells[donor] == donor
     left[donor] -= share - left[column]
-    prove every c in 0..width {
-      chances_of(cells, width, c) + (if cells[c] == c { left[c] - share } else { 0 })
-        == chances_of(earlier, width, c)
-          + (if earlier[c] == c { left_earlier[c] - share } else { 0 })
-    } by {
-      cases c == column
-      cases c == donor
-    }
 
     if left[donor] < share { short.push(donor) } else if left[donor] > share { over.push(donor) }
   }

@@ -330,12 +330,6 @@ fn Mix.thin_out(
 
   while binomial.largest(rest) > few {
     invariant bank.have_same_pending(totals, old totals) and are_among(rest, old rest)
-    invariant every route in 0..routes {
-      every k in 0..lanes {
-        @gifts_so_far(tray, @slots_done(at), route, k)
-          == @gifts_so_far(old tray, @slots_done(old at), route, k)
-      }
-    }
 
     if at == @tiers.size {
       till.add(@last_amount, rest, edit totals)
@@ -411,7 +405,6 @@ simd fn Mix.give_bytes(
   var here = tier_position(position, at)
   var (next_units, next_sixteens) = keys.bytes_at_both(here, here + 1)
   while at < @sheets.size {
-    invariant tray.size == old tray.size and first <= at <= @sheets.size
     invariant every route in 0..routes {
       every k in 0..lanes {
         excess[k] != 0

@@ -55,16 +55,11 @@ inline fn split(visitors: Visitors, share_of: fn(Size) -> Share, edit to_a: Row,
 
 // Settles a book and finds its leads. Going a quarter at a time keeps the divider busy meanwhile.
 inline fn find_leads(edit totals: Totals, has_high_limbs: Bool, flow: Flow, edit leads: Floats) {
-  claim are_leads(leads, flow, totals, lanes) and totals.has_settled(old totals, 4, has_high_limbs)
+  claim are_leads(leads, flow, totals) and totals.has_settled(old totals, 4, has_high_limbs)
 
   for quarter in 0..4 {
-    invariant are_leads(leads, flow, totals, quarter * quarter_lanes)
-    invariant totals.has_settled(old totals, quarter, has_high_limbs)
-
     totals.settle(quarter, has_high_limbs)
     for k in 0..quarter_lanes {
-      invariant are_leads(leads, flow, totals, quarter * quarter_lanes + k)
-
       lane = quarter * quarter_lanes + k
       leads[lane] = policy.lead(
         F64(flow.seen_a[lane]),
@@ -193,10 +188,6 @@ inline fn Standings.look(
 
     invariant every k in 0..lanes {
       if has_bit(ending, k) { has_bit(old @running, k) and not has_bit(@running, k) }
-    }
-
-    invariant every k in 0..lanes {
-      if has_bit(ending, k) { day == setup.days or has_bit(won, k) }
     }
 
     invariant if (old self).stopped_in_time(setup.days) and day <= setup.days {
@@ -437,8 +428,6 @@ fn run_batch(
     }
 
     batch.judge(day, setup, edit standings, edit peaks)
-    prove batch.has_admitted(yesterday)
-    prove every book: Book { batch.has_reviewed(book, yesterday.to_b, day, setup) }
     prove every at, each in standings {
       every k in 0..lanes {
         batch.keeps_step(each, peaks[at], contenders[at].terms(setup), k, day)

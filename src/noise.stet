@@ -43,6 +43,8 @@ pub proof fn trials_share_no_key(seed: u64, one: Size, other: Size) {
     mix64(seed) +% (u64(one) + 1) *% 0x9e37_79b9_7f4a_7c15,
     mix64(seed) +% (u64(other) + 1) *% 0x9e37_79b9_7f4a_7c15,
   )
+
+  // The golden ratio's factor is odd, so it has an inverse.
   can_undo(u64(one) + 1, 0x9e37_79b9_7f4a_7c15, 0xf1de_83e1_9937_733d)
   can_undo(u64(other) + 1, 0x9e37_79b9_7f4a_7c15, 0xf1de_83e1_9937_733d)
 }

@@ -128,8 +128,6 @@ pub simd fn Tail.give(
   }
 
   for k in 0..lanes {
-    invariant none_above(rest, donors)
-
     for at in 0..books { rest[padded_books * k + at] = donors[Book.all[at].route][k] }
   }
 
@@ -156,8 +154,6 @@ pub simd fn Tail.give(
     }
 
     for draw in draws[..count] {
-      invariant none_above(rest, old donors)
-
       (at, lane, random) = (Int(draw) / lanes, Int(draw) % lanes * padded_books, randoms[Int(draw)])
       (cells, mask) = (sizes[at].cells[Int(random % radix)], details[at].column_mask)
       var given = [i32(0); padded_books]
@@ -177,8 +173,6 @@ pub simd fn Tail.give(
     }
 
     for at in 1..books {
-      invariant are_among(donors, old donors)
-
       for k in 0..lanes { donors[Book.all[at].route][k] = rest[padded_books * k + at] }
     }
   }

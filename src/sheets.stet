@@ -309,9 +309,6 @@ inline fn Units.draw(
       invariant every later in route..routes { counts[later] == columns[later] }
 
       for k in 0..lanes { counts[route][k] += lowest[Int(people[route][k] & 15)] }
-      prove every k in 0..lanes {
-        counts[route][k] == columns[route][k] + @lowest[Int(people[route][k] & 15)]
-      }
     }
   }
 }
@@ -363,7 +360,6 @@ inline fn Sixteens.draw(
   var picks: ByteCrowds = [[0; lanes]; routes], below: ByteRow = [radix - 1; lanes], at: Size = 0
   loop {
     invariant none_above(picks, most_sixteens)
-    invariant every k in 0..lanes { below[k] == radix * at + radix - 1 }
 
     reached = masks.bitmask_x64(k => most[k] > below[k])
     if reached == 0 { break }

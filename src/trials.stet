@@ -62,11 +62,7 @@ fn Tally.of_all(outcomes: [Outcome]) -> Tally {
   claim result.sums_up(outcomes)
 
   var tally = Tally {}
-  for at, outcome in outcomes {
-    invariant tally.sums_up(outcomes[..at])
-
-    tally.add(Tally.of(outcome))
-  }
+  for outcome in outcomes { tally.add(Tally.of(outcome)) }
 
   tally
 }
@@ -101,14 +97,7 @@ fn count_peaks(edit peaks: Peaks, outcomes: [Outcome]) {
       == (old peaks).trials_above(threshold) + outcomes.count(each => each.peak > threshold)
   }
 
-  for at, outcome in outcomes {
-    invariant every threshold: Int {
-      peaks.trials_above(threshold)
-        == (old peaks).trials_above(threshold) + outcomes[..at].count(each => each.peak > threshold)
-    }
-
-    peaks.add(outcome.peak)
-  }
+  for outcome in outcomes { peaks.add(outcome.peak) }
 }
 
 fn Summary.join(edit self, later: Summary) {

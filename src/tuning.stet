@@ -63,7 +63,6 @@ pub fn Peaks.add(edit self, peak: Score) {
     @trials_above(threshold) == (old self).trials_above(threshold) + Int(peak > threshold)
   } by {
     (old self).pad(@by_score.size, threshold)
-    @pad(@by_score.size, threshold)
     sum_differs_at(
       range_list(0, @by_score.size),
       peak,
@@ -101,8 +100,6 @@ spec fn Peaks.if_above(self, score: Int, threshold: Int) -> Int {
 proof fn Peaks.pad(self, size: Int, threshold: Int) {
   require size >= @by_score.size
   claim @trials_above(threshold) == range_list(0, size).sum(score => @if_above(score, threshold))
-
-  range_list_join(0, @by_score.size, size)
 }
 
 pub spec fn Peaks.trials_above(self, threshold: Int) -> Int {

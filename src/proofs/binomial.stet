@@ -18,9 +18,5 @@ proof fn own_aliases(cells: [u32], width: Int, column: Int) {
   require cells.size == width, 0 <= column < width, every at, cell in cells { cell == at }
   claim chances_of(cells, width, column) == certain / width
 
-  prove every at in 0..width {
-    leads_to(cells[at], at, width, column) == if at == column { certain / width } else { 0 }
-  }
-
   sum_differs_at(range_list(0, width), column, i => leads_to(cells[i], i, width, column), _ => 0)
 }

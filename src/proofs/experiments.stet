@@ -3,8 +3,8 @@
 // the days whose gifts are pending in a book, to show that its sums have room for them.
 part of experiments
 
-spec fn are_leads(leads: Floats, flow: Flow, totals: Totals, lanes_done: Int) -> Bool {
-  every k in 0..min(lanes_done, lanes) {
+spec fn are_leads(leads: Floats, flow: Flow, totals: Totals) -> Bool {
+  every k in 0..lanes {
     identical(leads[k], model.lead(F64(flow.seen_a[k]), F64(flow.seen_b[k]), totals.in_lane(k)))
   }
 }
@@ -77,7 +77,7 @@ spec fn Batch.has_reviewed(
 ) -> Bool {
   @has_shifted(book, earlier_to_b, day, setup)
     and if (book.shifts_after else :daily).is_due(day, setup.days) {
-      are_leads(@leads[Int(book)], @flows[book.route], @totals[Int(book)], lanes)
+      are_leads(@leads[Int(book)], @flows[book.route], @totals[Int(book)])
     } else {
       true
     }
@@ -181,7 +181,7 @@ spec fn Batch.has_read(
   book = Book.all.get(at) else return false
   is_settled = @totals[at].has_settled(earlier, 4, has_high_limbs_in(book, sources))
   if (book.shifts_after else :daily).is_due(day, setup.days) {
-    is_settled and are_leads(@leads[at], @flows[book.route], @totals[at], lanes)
+    is_settled and are_leads(@leads[at], @flows[book.route], @totals[at])
   } else if can_wait_a_week(setup) {
     identical(@totals[at], earlier)
   } else {

@@ -20,6 +20,8 @@ proof fn mixing_loses_nothing(x: u64, y: u64) {
   (xa, ya) = (x1 *% 0xbf58_476d_1ce4_e5b9, y1 *% 0xbf58_476d_1ce4_e5b9)
   (x2, y2) = (xa ^ (xa >> 27), ya ^ (ya >> 27))
   (xb, yb) = (x2 *% 0x94d0_49bb_1331_11eb, y2 *% 0x94d0_49bb_1331_11eb)
+
+  // Each of the three shifts and two products can be undone, for either input.
   can_unshift(x)
   can_unshift(y)
   can_unshift(xa)
