@@ -52,9 +52,9 @@ visitors a day takes 1 s. These are the first three rehearsals in test/loads.txt
 
 | Visitors a day | Days | Sizes | Trials | Time | With only AVX2 | Memory |
 |-|-|-|-|-|-|-|
-| 5,000 | 56 | 8 | 200,000 | 0.25 s | 1.4 s | 2.5 MB |
-| 20,000 | 90 | 60 | 50,000 | 0.39 s | 2.7 s | 3.3 MB |
-| 2,000 | 42 | 300 | 20,000 | 0.11 s | 0.3 s | 3.6 MB |
+| 5,000 | 56 | 8 | 200,000 | 0.25 s | 1.4 s | 4.3 MB |
+| 20,000 | 90 | 60 | 50,000 | 0.39 s | 2.7 s | 5.0 MB |
+| 2,000 | 42 | 300 | 20,000 | 0.11 s | 0.3 s | 5.4 MB |
 
 - Each core runs 64 trials at once, one in each SIMD lane, and all 14 rules share one pass through
   a trial's random numbers (src/experiments.stet).
@@ -69,26 +69,50 @@ million visitors a day all give.
 
 ## What's proved, and what's tested
 Proved, for every run that finishes:
-- Each day's visitors are split between the pages with none lost or counted twice, and an
-  experiment's two totals add up to its days' visitors.
-- Another day never changes a stopped experiment's verdict, stopping day or visitors.
-- The three sets of trials have no trial number in common.
-- Given how many tuning trials peaked at each score, and an allowance of false winners, the
-  threshold is the lowest that keeps within it.
-- The recommended rule's counts of false and wrong winners are under the limit, and no other safe
-  rule sends fewer visitors to the worse page. One is recommended whenever any is safe.
+- **Every trial ends.** Each rule has an outcome for each trial, on a day from the first to the
+  last, and only a winner ends one early.
+- **Every visitor sees one page.** Each day's visitors are split with none lost or counted twice,
+  and an experiment's two totals add up to its days' visitors.
+- **Lanes decide as a lone experiment does.** Given the money that a lane has taken in by each day,
+  its visitors, stopping day, verdict and peak score are those of src/model.stet, which follows
+  "The rules" above. That the money is right is only tested.
+- **A verdict is final.** The outcome that's counted is the one from the day that the experiment
+  stopped, whatever came in later.
+- **A rule is checked on fresh trials.** Its false winners are counted over the checking trials,
+  each once, with page A's donors on both sides and the threshold that was tuned. Its right and wrong
+  winners and its days are counted over the comparing trials in the same way. No two trials of the
+  three sets have the same key for their random numbers.
+- **The threshold is the lowest** for which the tuning trials that peak above it are within the
+  allowance. The allowance's five standard errors are only tested, and so is that those trials are
+  the ones that the threshold would crown.
+- **The recommended rule is safe.** Its false winners are two standard errors under the limit, its
+  wrong winners are under it, and no other safe rule has a lower count of visitors sent to the worse
+  page. One is recommended whenever any is safe.
+- **The report names that rule.** What's printed is the report for the findings just worked out, and
+  it ends with the chosen rule's name and a step that gives its threshold, or with no recommendation.
+- **The integer sums are exact.** A day's or a week's gifts always fit in them (src/bank.stet), and
+  no sum of byte counts overflows unnoticed (src/sheets.stet).
+- **The tables of chances are whole.** Each has as many cells as its width says, each digit that it's
+  ready for has one, and each holds exactly the weights that it was built from.
+
+Checked at run time, so that a fault stops the run:
+- Each day, a page has no more donors than visitors, and no size takes more donors than are left.
+- As they're made, that the shuffles' sheets for counts below 256 give none that's too large, and
+  that each size has its own slot. The proofs about sums rest on these checks and the one above.
+- Any other index or sum that isn't proved safe. The random numbers' arithmetic is meant to wrap.
 
 Only tested:
-- That those counts are added up correctly and come from the right sets of trials, the margins of
-  two and five standard errors, the losses, and the report's wording.
-- That every lane's stopping day and verdict match a plain run (src/plain.tests), which shares only
-  the random numbers and the tables of chances.
-- That the shuffles and the sieve draw what the tables do, and that the integer sums equal the plain
-  ones and have room for a week's gifts.
-- That the tables hold the textbook chances to within 4 in 10 billion, that nobody gives twice, and
-  that the results agree with a simulation of each visitor.
+- That a lane's money is right: that the shuffles and the sieve draw what the tables do, that prices
+  are cut into integers and put back correctly, and that a total which may have rounded is added
+  again in floats. Lanes are compared with a plain run (src/plain.tests), on generated pages too.
+- That the tables, which the plain run shares, hold the textbook's chances for the rates and counts
+  that staff entered, to within 4 in 10 billion (src/textbook.tests). The results also agree with a
+  simulation of each visitor that shares neither the tables nor the random numbers.
+- That the random numbers look independent.
+- Reading the options, which page is better, the losses, the untuned column, the table's figures and
+  the rest of the report's wording. Findings are compared with plain runs of all three sets, and one
+  test follows the printed steps to get the printed false winners.
 - That the report is the same on one core as on several, and the same as when each rule ran by
   itself (test/reports.sh, and slow/reports.sh at full size).
 
-Indexes and sums that aren't proved safe are checked at run time, apart from a few vector sums in
-src/bank.stet and src/sheets.stet, whose comments say why they fit.
+`stet prove --list-claims` lists the claims. Longer steps of their proofs are in src/proofs/.
