@@ -1,9 +1,11 @@
 // These tests run the real main on a simulated machine.
 import server/scenarios { run_command }
 import ./donors { Donors }
+import ./noise
 import ./plain
 import ./policy { Rule }
 import ./samples
+import ./staff
 
 fn with_tool(scene: fn()) { scenarios.run(main, autostart: false, scene) }
 
@@ -114,5 +116,27 @@ test "following the printed steps gives the best row's false winners, under the 
     row = best.words().list()
     expect row[..4].join(" ") == "{looks} {traffic} {counting} {bar}"
     expect row[5] == "{(F64(false_winners) / 4.0).to_fixed(2)}%"
+  })
+}
+
+// How many of 200 new experiments on two copies of this page crown one, if staff follow the report.
+fn false_winners_by_hand(printed: Str, shown: Page, visitors: Int) -> Int {
+  twin = Donors(shown, u32(visitors))
+  endings = List.filled_by(200, trial => {
+    staff.follow(printed, visitors, (day, side, seen) => {
+      plain.drawn_gifts(twin, twin, noise.key(99, trial), day, side, seen)
+    })
+  })
+
+  endings.count(each => each.winner is not none)
+}
+
+test "staff who have only the steps of a shifting rule stay under the limit" with scenarios {
+  with_tool(() => {
+    printed = run_command(
+      "--visitors 200 --rate-a 3 --rate-b 2 --gifts {samples.usual_gifts} --days 21 --trials 1000"
+    ).stdout
+    expect printed.contains("Start with an even split")
+    expect false_winners_by_hand(printed, samples.page(3), 200) < 10
   })
 }

@@ -1,0 +1,91 @@
+// Runs an experiment as staff would who have only the report's steps to go by. They keep every
+// gift, and measure each from the mean, so they share no running total or formula with the lanes.
+import ./pages { Money, Side }
+import ./plain { Takings }
+
+// What some visitors gave, in cents, and how many gave that much.
+type Ledger = List<(Int, Int)>
+
+fn visitors_in(ledger: Ledger) -> Int { ledger.sum(((_, count)) => count) }
+
+fn raised(ledger: Ledger) -> i128 { ledger.sum(((cents, count)) => i128(cents) * count) }
+
+fn variance(ledger: Ledger) -> F64 {
+  (seen, total) = (visitors_in(ledger), raised(ledger))
+  var squares = 0.0
+  for (cents, count) in ledger {
+    squares += F64(count) * (F64(i128(cents) * seen - total) / F64(seen)).powi(2)
+  }
+
+  squares / F64(seen)
+}
+
+// Unless it's told to pool them, a calculator gives each page its own variance, as in Welch's test.
+fn lead(a: Ledger, b: Ledger, is_pooled: Bool) -> F64 {
+  (on_a, on_b) = (F64(visitors_in(a)), F64(visitors_in(b)))
+  ahead = F64(raised(b) * visitors_in(a) - raised(a) * visitors_in(b)) / on_a / on_b
+  squared_error = if is_pooled {
+    variance(a + b) * (1.0 / on_a + 1.0 / on_b)
+  } else {
+    variance(a) / on_a + variance(b) / on_b
+  }
+
+  if squared_error > 0.0 { ahead / squared_error.sqrt() } else { 0.0 }
+}
+
+// The number that follows these words, in hundredths.
+fn hundredths_after(printed: Str, words: Str) -> Int? {
+  word = try (try printed.cut_text(words).1).words().first()
+  Money.read(word.replace(",", "").trim_suffix("."))?.units
+}
+
+// A close call is one where a lead was so near to a boundary that rounding may have decided.
+pub data Ending { winner: Side?, days: Int, seen_b: Int, had_close_call: Bool }
+
+// In standard errors. It's a tenth of a threshold's last digit.
+const close = 0.001
+
+// `give` is passed a day, a page and that page's visitors.
+pub fn follow(printed: Str, visitors: Int, give: fn(Int, Side, Int) -> Takings) -> Ending {
+  last_day = (hundredths_after(printed, "no winner after day ") else panic("a step ends it")) / 100
+  threshold = hundredths_after(printed, "leads by more than ") else panic("a step crowns a page")
+  cap = hundredths_after(printed, "count any larger gift as ") else Int.max_value()
+
+  var ledgers: [Ledger; 2] = [[], []], percent_b = 50
+  var winner: Side? = none, day = 0, had_close_call = false
+  while winner is none and day < last_day {
+    day += 1
+    to_b = max(visitors * percent_b / 100, 1)
+    for (side, shown) in [(Side.a, visitors - to_b), (Side.b, to_b)] {
+      gifts: Ledger =
+        give(day, side, shown).map(((amount, count)) => (min(amount.units, cap), count))
+      ledgers[Int(side)].push((0, shown - visitors_in(gifts)))
+      ledgers[Int(side)].append(gifts)
+    }
+
+    looks_today = day == last_day
+      or printed.contains("after each day")
+      or (printed.contains("after every seventh day") and day % 7 == 0)
+    if not looks_today { continue }
+
+    ahead = lead(ledgers[0], ledgers[1], printed.contains("one s for both pages"))
+    var bar = F64(threshold) / 100.0
+    if printed.contains("x sqrt({last_day} / days so far)") {
+      bar *= (F64(last_day) / F64(day)).sqrt()
+    }
+
+    if ahead.abs() > bar {
+      winner = if ahead > 0.0 { :b } else { :a }
+    }
+
+    if ahead != 0.0 and (ahead.abs() - bar).abs() < close { had_close_call = true }
+    if printed.contains("give B (50 + 20 x its lead)%, from 10% to 90%") {
+      percent_b = percent_for(ahead)
+      if percent_for(ahead - close) != percent_for(ahead + close) { had_close_call = true }
+    }
+  }
+
+  Ending { winner, days: day, seen_b: visitors_in(ledgers[1]), had_close_call }
+}
+
+fn percent_for(ahead: F64) -> Int { (50.0 + 20.0 * ahead).round().to_int_clamped(10, 90) }
