@@ -1,7 +1,7 @@
 import sim
 import ./pages
 import ./plain
-import ./samples { page }
+import ./samples { any_page, page }
 
 table Sample | rate: Int | gifts: Str {
   usual      | 3         | "25:500,50:300,100:150,250:48,5000:2"
@@ -61,16 +61,6 @@ test "each lane ends as a plain run does" (
 ) {
   setup = Setup { visitors, days, cap: 100, seed }
   expect_plain_outcomes(setup, a.donors(visitors), b.donors(visitors), rule, threshold, first)
-}
-
-// Up to 80 sizes, from a cent to 10 million, whose counts can be far enough apart to make a tail.
-fn any_page() -> pages.Page {
-  (bits, top_count) = (1 + Sim.below(30), sim.one_of([1, 100, 10_000]))
-  sizes = List.filled_by(1 + Sim.below(sim.one_of([6, 80])), at => {
-    "{pages.Money.units(1 + Sim.below(1 << bits))}:{(1 + Sim.below(9)) * if at < 2 { top_count } else { 1 }}"
-  })
-
-  page(pages.Percent.units(Sim.below(101) * 10_000), sizes.join(","))
 }
 
 test "lanes end as plain runs do on any two pages, with any number of visitors" (

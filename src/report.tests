@@ -1,6 +1,11 @@
-import ./experiments { Setup }
-import ./pages { Pair }
-import ./samples { page }
+import sim
+import ./donors
+import ./experiments { Contender, Setup }
+import ./noise { lanes }
+import ./pages { Amount, Money, Pair }
+import ./plain
+import ./samples { any_page, page }
+import ./staff
 import ./study { Performance }
 
 // Page B is worth 0.50 more a visitor.
@@ -83,4 +88,31 @@ test "an unsafe rule isn't recommended, even if it's the only one" {
   report = text(sample_plan(), [finding(weekly, 60, 950, 1)])
   expect report.contains("No rule is recommended")
   expect not report.contains("Recommended:") and not report.contains("best")
+}
+
+// Under every rule, staff who follow its steps end a trial as its lane does.
+fn expect_steps_match_lanes(pair: Pair, cap: Amount, seed: u64) {
+  visitors = 2 + (Sim.below(9_999_999) >> (23 - Sim.below(24)))
+  setup = Setup { visitors, days: 1 + Sim.below(16), cap, seed }
+  plan = Plan { ..sample_plan(), pages: pair, setup }
+  (a, b) = donors.for_both(pair, u32(visitors))
+  (rules, threshold) = (policy.all_rules(true), Size(Sim.below(300)))
+  contenders = rules.map(rule => Contender { rule, threshold })
+  for at, ended in experiments.run(setup, a, b, contenders, 0) {
+    k = Sim.below(lanes)
+    steps = instructions(rules[at], threshold, plan).join("\n")
+    by_hand = staff.follow(steps, visitors, (day, side, shown) => {
+      plain.drawn_gifts(a, b, noise.key(seed, k), day, side, shown)
+    })
+
+    if by_hand.had_close_call { continue }
+    lane = ended.outcomes[k]
+    expect (lane.winner, Int(lane.days), Int(lane.seen_b))
+      == (by_hand.winner, by_hand.days, by_hand.seen_b)
+  }
+}
+
+test "a rule's steps say all that's needed to do what was rehearsed" (seed: u64) {
+  cap: Amount = Money.units(1 + Sim.below(1_000_000))
+  expect_steps_match_lanes(Pair { a: any_page(), b: any_page() }, cap, seed)
 }

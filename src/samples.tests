@@ -1,4 +1,5 @@
 // Pages for the tests to share.
+import sim
 import ./binomial { Crowds }
 import ./noise { lanes }
 import ./pages { Gifts, Page, Rate }
@@ -24,4 +25,14 @@ pub fn crowds(people: fn(Int, Int) -> Int) -> Crowds {
 // Odd amounts that were given three times each, on average.
 pub fn long_tail(sizes: Int) -> Text {
   List.filled_by(sizes, at => "{at * at + 3}.25:{at % 5 + 1}").join(",")
+}
+
+// Up to 80 sizes, from a cent to 10 million, whose counts can be far enough apart to make a tail.
+pub fn any_page() -> Page {
+  (bits, top_count) = (1 + Sim.below(30), sim.one_of([1, 100, 10_000]))
+  sizes = List.filled_by(1 + Sim.below(sim.one_of([6, 80])), at => {
+    "{pages.Money.units(1 + Sim.below(1 << bits))}:{(1 + Sim.below(9)) * if at < 2 { top_count } else { 1 }}"
+  })
+
+  page(pages.Percent.units(Sim.below(101) * 10_000), sizes.join(","))
 }
