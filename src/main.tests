@@ -77,7 +77,7 @@ fn line_after(printed: Str, start: Str) -> Str? {
 // Reads the rule from the steps that staff would follow, and not from its name.
 fn rule_in_steps(printed: Str) -> Rule {
   Rule {
-    looks: if printed.contains("x sqrt(") {
+    looks: if printed.contains("x sqrt(8 / days so far)") {
       :cautious
     } else if printed.contains("after each day") {
       :daily

@@ -112,9 +112,16 @@ fn instructions(rule: Rule, threshold: Score, plan: Plan) -> List<Text> {
     :daily | :cautious => "Look at the results after each day."
   })
 
+  // With a variance for each page, as calculators have, a shifting rule goes far over the limit.
   steps.push("Work out B's lead over A in money per visitor, in standard errors.")
+  steps.push(
+    "A standard error is s x sqrt(1 / visitors on A + 1 / visitors on B), with one s for both pages."
+  )
+  steps.push(
+    "s is the standard deviation of what all visitors so far gave, counting 0 for those who didn't."
+  )
   if rule.counting is :capped {
-    steps.push("In that sum, count any larger gift as {plan.setup.cap.text().with_commas()}.")
+    steps.push("In those sums, count any larger gift as {plan.setup.cap.text().with_commas()}.")
   }
 
   bar = standard_errors(threshold)

@@ -64,7 +64,9 @@ test "a whole report" {
     Recommended: cautious, shifting, capped.
     - Look at the results after each day.
     - Work out B's lead over A in money per visitor, in standard errors.
-    - In that sum, count any larger gift as 100.00.
+    - A standard error is s x sqrt(1 / visitors on A + 1 / visitors on B), with one s for both pages.
+    - s is the standard deviation of what all visitors so far gave, counting 0 for those who didn't.
+    - In those sums, count any larger gift as 100.00.
     - Crown a page as soon as it leads by more than 2.05 x sqrt(28 / days so far).
     - Start with an even split. After a look, give B (50 + 20 x its lead)%, from 10% to 90%.
     - If there's no winner after day 28, keep page A.

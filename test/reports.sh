@@ -1,6 +1,6 @@
 #!/bin/sh
-# Runs the built program, $PROGRAM, on each rehearsal in loads.txt, with 3,000 trials. reports.txt is
-# what it printed when it ran each rule by itself, so a faster design has to print exactly the same.
+# Runs the built program, $PROGRAM, on each rehearsal in loads.txt, with 3,000 trials. reports.txt has
+# the figures from running each rule by itself, so a faster design has to print exactly the same.
 set -eu
 
 here=$(dirname "$0")

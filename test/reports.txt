@@ -28,7 +28,9 @@ The later columns are on your pages. Losses are against showing the better page 
 Recommended: cautious, even, capped.
 - Look at the results after each day.
 - Work out B's lead over A in money per visitor, in standard errors.
-- In that sum, count any larger gift as 250.00.
+- A standard error is s x sqrt(1 / visitors on A + 1 / visitors on B), with one s for both pages.
+- s is the standard deviation of what all visitors so far gave, counting 0 for those who didn't.
+- In those sums, count any larger gift as 250.00.
 - Crown a page as soon as it leads by more than 2.32 x sqrt(56 / days so far).
 - Split visitors evenly throughout.
 - If there's no winner after day 56, keep page A.
@@ -63,7 +65,9 @@ The later columns are on your pages. Losses are against showing the better page 
 Recommended: weekly, even, capped.
 - Look at the results after every seventh day, and after day 90.
 - Work out B's lead over A in money per visitor, in standard errors.
-- In that sum, count any larger gift as 279.54.
+- A standard error is s x sqrt(1 / visitors on A + 1 / visitors on B), with one s for both pages.
+- s is the standard deviation of what all visitors so far gave, counting 0 for those who didn't.
+- In those sums, count any larger gift as 279.54.
 - Crown a page if it leads by more than 2.79.
 - Split visitors evenly throughout.
 - If there's no winner after day 90, keep page A.
@@ -97,7 +101,9 @@ The later columns are on your pages. Losses are against showing the better page 
 Recommended: cautious, even, capped.
 - Look at the results after each day.
 - Work out B's lead over A in money per visitor, in standard errors.
-- In that sum, count any larger gift as 283.00.
+- A standard error is s x sqrt(1 / visitors on A + 1 / visitors on B), with one s for both pages.
+- s is the standard deviation of what all visitors so far gave, counting 0 for those who didn't.
+- In those sums, count any larger gift as 283.00.
 - Crown a page as soon as it leads by more than 2.37 x sqrt(42 / days so far).
 - Split visitors evenly throughout.
 - If there's no winner after day 42, keep page A.
@@ -132,7 +138,9 @@ The later columns are on your pages. Losses are against showing the better page 
 Recommended: cautious, even, capped.
 - Look at the results after each day.
 - Work out B's lead over A in money per visitor, in standard errors.
-- In that sum, count any larger gift as 250.00.
+- A standard error is s x sqrt(1 / visitors on A + 1 / visitors on B), with one s for both pages.
+- s is the standard deviation of what all visitors so far gave, counting 0 for those who didn't.
+- In those sums, count any larger gift as 250.00.
 - Crown a page as soon as it leads by more than 2.34 x sqrt(90 / days so far).
 - Split visitors evenly throughout.
 - If there's no winner after day 90, keep page A.
@@ -159,6 +167,8 @@ The later columns are on your pages. Losses are against showing the better page 
 Recommended: cautious, even, whole.
 - Look at the results after each day.
 - Work out B's lead over A in money per visitor, in standard errors.
+- A standard error is s x sqrt(1 / visitors on A + 1 / visitors on B), with one s for both pages.
+- s is the standard deviation of what all visitors so far gave, counting 0 for those who didn't.
 - Crown a page as soon as it leads by more than 1.55 x sqrt(3 / days so far).
 - Split visitors evenly throughout.
 - If there's no winner after day 3, keep page A.
@@ -193,7 +203,9 @@ The later columns are on your pages. Losses are against showing the better page 
 Recommended: cautious, even, capped.
 - Look at the results after each day.
 - Work out B's lead over A in money per visitor, in standard errors.
-- In that sum, count any larger gift as 279.54.
+- A standard error is s x sqrt(1 / visitors on A + 1 / visitors on B), with one s for both pages.
+- s is the standard deviation of what all visitors so far gave, counting 0 for those who didn't.
+- In those sums, count any larger gift as 279.54.
 - Crown a page as soon as it leads by more than 2.34 x sqrt(30 / days so far).
 - Split visitors evenly throughout.
 - If there's no winner after day 30, keep page A.
@@ -227,7 +239,9 @@ The later columns are on your pages. Losses are against showing the better page 
 Recommended: cautious, even, capped.
 - Look at the results after each day.
 - Work out B's lead over A in money per visitor, in standard errors.
-- In that sum, count any larger gift as 50.01.
+- A standard error is s x sqrt(1 / visitors on A + 1 / visitors on B), with one s for both pages.
+- s is the standard deviation of what all visitors so far gave, counting 0 for those who didn't.
+- In those sums, count any larger gift as 50.01.
 - Crown a page as soon as it leads by more than 2.40 x sqrt(56 / days so far).
 - Split visitors evenly throughout.
 - If there's no winner after day 56, keep page A.
@@ -261,6 +275,8 @@ The later columns are on your pages. Losses are against showing the better page 
 Recommended: cautious, shifting, whole.
 - Look at the results after each day.
 - Work out B's lead over A in money per visitor, in standard errors.
+- A standard error is s x sqrt(1 / visitors on A + 1 / visitors on B), with one s for both pages.
+- s is the standard deviation of what all visitors so far gave, counting 0 for those who didn't.
 - Crown a page as soon as it leads by more than 2.24 x sqrt(20 / days so far).
 - Start with an even split. After a look, give B (50 + 20 x its lead)%, from 10% to 90%.
 - If there's no winner after day 20, keep page A.
