@@ -140,3 +140,22 @@ test "staff who have only the steps of a shifting rule stay under the limit" wit
     expect false_winners_by_hand(printed, samples.page(3), 200) < 10
   })
 }
+
+test "staff stay under the limit when everybody gives nearly the same" with scenarios {
+  mix = "1000000:1,1000000.01:1"
+  with_tool(() => {
+    printed = run_command(
+      "--visitors 2000 --rate-a 100 --rate-b 100 --gifts {mix} --days 21 --trials 1000"
+    ).stdout
+    expect false_winners_by_hand(printed, samples.page(100, mix), 2000) < 10
+  })
+}
+
+test "rounding doesn't hide that identical pages never differed" with scenarios {
+  with_tool(() => {
+    printed = run_command(
+      "--visitors 9999999 --rate-a 100 --rate-b 100 --gifts 999999999.99:1 --trials 100"
+    ).stdout
+    expect printed.contains("Don't rely on this threshold")
+  })
+}
