@@ -118,3 +118,8 @@ test "a rule's steps say all that's needed to do what was rehearsed" (seed: u64)
   cap: Amount = Money.units(1 + Sim.below(1_000_000))
   expect_steps_match_lanes(Pair { a: any_page(), b: any_page() }, cap, seed)
 }
+
+test "rounding changes no verdict, however large and close together the gifts are" (seed: u64) {
+  (pair, cap) = samples.any_close_pages()
+  expect_steps_match_lanes(pair, cap, seed)
+}

@@ -2,7 +2,7 @@
 import sim
 import ./binomial { Crowds }
 import ./noise { lanes }
-import ./pages { Gifts, Page, Rate }
+import ./pages { Amount, Gifts, Money, Page, Pair, Rate }
 import ./policy { routes }
 
 // Two gifts in a thousand are huge.
@@ -31,8 +31,30 @@ pub fn long_tail(sizes: Int) -> Text {
 pub fn any_page() -> Page {
   (bits, top_count) = (1 + Sim.below(30), sim.one_of([1, 100, 10_000]))
   sizes = List.filled_by(1 + Sim.below(sim.one_of([6, 80])), at => {
-    "{pages.Money.units(1 + Sim.below(1 << bits))}:{(1 + Sim.below(9)) * if at < 2 { top_count } else { 1 }}"
+    "{Money.units(1 + Sim.below(1 << bits))}:{(1 + Sim.below(9)) * if at < 2 { top_count } else { 1 }}"
   })
 
   page(pages.Percent.units(Sim.below(101) * 10_000), sizes.join(","))
+}
+
+// Two pages whose gifts are close together, from a cent to a billion, and a cap that may be among
+// them. Often nearly everybody gives, and a page may have a rare gift that's far from the others.
+pub fn any_close_pages() -> (Pair, Amount) {
+  (least, span) = (1 + any_cents(), 2 << Sim.below(sim.one_of([3, 20])))
+  cap = sim.one_of([Int(100_000_000_000), least + Sim.below(span), 1 + any_cents()])
+  (Pair { a: close_page(least, span), b: close_page(least, span) }, Money.units(cap))
+}
+
+fn any_cents() -> Int {
+  (99_990_000_000 - Sim.below(1 << 30)) >> Sim.below(sim.one_of([12, 37]))
+}
+
+fn close_page(least: Int, span: Int) -> Page {
+  var sizes = List.filled_by(1 + Sim.below(4), _ => {
+    "{Money.units(least + Sim.below(span))}:{1 << Sim.below(sim.one_of([2, 28]))}"
+  })
+
+  if Sim.below(4) == 3 { sizes.push("{Money.units(1 + any_cents())}:1") }
+  rates: List<Rate> = [100, 99.9999, 99, 50]
+  page(sim.one_of(rates), sizes.join(","))
 }
