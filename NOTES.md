@@ -20,10 +20,12 @@
    to tune it.
 5. Simulated visitors give as often and as much as staff said they do, huge gifts included.
 6. The same command prints the same report, on any number of cores.
+7. Staff who go by the printed steps alone decide as the rehearsed trials did.
 
 ## Other rules that a user would notice
 - Every day has the same number of visitors, and nobody comes back.
 - B's visitors are rounded down, but each page gets at least one a day.
+- A lead that's exactly on a threshold may round to either side of it.
 - If the pages raise exactly the same, any winner is wrong and nothing is lost.
 - Among safe rules that lose the same, the one that takes the fewest days is recommended.
 - Capped rules are left out if no gift is above the cap.

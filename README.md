@@ -63,6 +63,8 @@ visitors a day takes 1 s. These are the first three rehearsals in test/loads.txt
   long tail of rare sizes is sieved first (src/rare.stet).
 - Gifts are added up in integers (src/bank.stet). If the squares of a trial's gifts reach 2^53 in
   cents, as one gift of 950,000 does, its batch runs again in floats, which is several times slower.
+- A batch also runs in floats if everybody on page A gives nearly the same on some trial's first day.
+  That trial measures gifts from a baseline, so that rounding can't swamp them (src/baseline.stet).
 
 Time and memory grow with the number of gift sizes and of donors. 300 sizes take about 55 MB if 10
 million visitors a day all give.
@@ -105,6 +107,9 @@ Only tested:
 - That a lane's money is right: that the shuffles and the sieve draw what the tables do, that prices
   are cut into integers and put back correctly, and that a total which may have rounded is added
   again in floats. Lanes are compared with a plain run (src/plain.tests), on generated pages too.
+- That rounding changes no verdict, unless a lead is within 0.001 of a boundary, and that the printed
+  steps are the rule that was rehearsed. Lanes are compared with staff who go by those steps alone,
+  and measure each gift from the exact mean (src/staff.tests).
 - That the tables, which the plain run shares, hold the textbook's chances for the rates and counts
   that staff entered, to within 4 in 10 billion (src/textbook.tests). The results also agree with a
   simulation of each visitor that shares neither the tables nor the random numbers.

@@ -9,7 +9,7 @@ import masks
 import ./binomial { Crowds }
 import ./model { Takings }
 import ./noise { lanes }
-import ./pages { Amount, Side }
+import ./pages { Amount, Money, Side }
 import ./policy { Book, Counting, books }
 import ./sheets { ByteCrowds, ShortCrowds }
 
@@ -120,7 +120,7 @@ pub inline fn above(row: Floats, bar: F64) -> u64 {
 // No gift is under a cent, so the squares are the largest total.
 pub simd fn Totals.may_have_rounded(self) -> Bool { above(@squares, exact_limit - 1.0) != 0 }
 
-fn cents(amount: Amount, counting: Counting, cap: Amount) -> Int {
+pub fn cents(amount: Money, counting: Counting, cap: Amount) -> Int {
   (if counting is :capped { min(amount, cap) } else { amount }).units
 }
 
@@ -181,14 +181,28 @@ pub fn Till.new(side: Side, amounts: [Amount], cap: Amount) -> Till {
   Till { side, cap, lists: [PriceList(amounts, :whole, cap), PriceList(amounts, :capped, cap)] }
 }
 
+// The cents that each lane takes off what a visitor gave, for each way of counting.
+pub type Baselines = [Floats; 2]
+
+pub const no_baselines: Baselines = [[0.0; lanes]; 2]
+
 // Adds one size of gift as a plain run does.
-pub simd fn Till.add(self, amount: Amount, counts: Crowds, edit totals: [Totals; books]) {
+pub simd fn Till.add(
+  self,
+  amount: Money,
+  counts: Crowds,
+  edit totals: [Totals; books],
+  baselines: Baselines = no_baselines,
+) {
   claim have_same_pending(totals, old totals)
 
   for book, edit total in totals {
-    price = F64(cents(amount, Book.all[book].counting, @cap))
+    counting = Book.all[book].counting
+    counted = F64(cents(amount, counting, @cap))
+    baseline = baselines[Int(counting)]
     row = counts[Book.all[book].route]
     for k in 0..lanes {
+      price = counted - baseline[k]
       money = F64(row[k]) * price
       total.raised[Int(@side)][k] += money
       total.squares[k] += money * price

@@ -147,6 +147,16 @@ simd fn Donors.among(self, visitors: Crowds, keys: Keys, position: Size) -> Crow
   donors
 }
 
+// How many of each lane's visitors `give` leaves out.
+pub simd fn Donors.give_nothing(self, visitors: Crowds, keys: Keys, position: Size) -> Crowds {
+  var others = @among(visitors, keys, position)
+  for route in 0..routes {
+    for k in 0..lanes { others[route][k] = visitors[route][k] - others[route][k] }
+  }
+
+  others
+}
+
 // Draws one tier from its tables, and takes its donors from `rest`.
 simd fn Mix.draw_tier(self, at: Size, edit rest: Crowds, keys: Keys, position: Size) -> Crowds {
   claim every route in 0..routes {

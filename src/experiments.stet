@@ -4,7 +4,8 @@
 part proofs/experiments
 
 import masks
-import ./bank { Floats, Till, Totals, Tray, quarter_lanes }
+import ./bank { Baselines, Floats, Till, Totals, Tray, quarter_lanes }
+import ./baseline
 import ./binomial { Crowds }
 import ./donors { Donors }
 import ./model { Experiment, Terms }
@@ -230,8 +231,9 @@ spec fn Batch.has_seen(self, visitors: Int) -> Bool {
   }
 }
 
-// Adding gifts `:quickly` gives the same totals as `:in_order`, unless they may have rounded.
-type Adding = quickly | in_order
+// Adding gifts `:quickly` gives the same totals as `:in_order` with no baselines, unless they may
+// have rounded.
+type Adding = quickly | in_order(Baselines)
 
 inline fn Source.take_gifts(
   self,
@@ -247,9 +249,15 @@ inline fn Source.take_gifts(
 
   match adding {
     :quickly => @donors.give_quickly(visitors, keys, position, @till, edit tray, edit totals)
-    :in_order => @donors.give(visitors, keys, position, (amount, counts) => {
-      @till.add(amount, counts, edit totals)
-    })
+    :in_order(baselines) => {
+      @donors.give(visitors, keys, position, (amount, counts) => {
+        @till.add(amount, counts, edit totals, baselines)
+      })
+
+      if baselines != bank.no_baselines {
+        @till.add(0, @donors.give_nothing(visitors, keys, position), edit totals, baselines)
+      }
+    }
   }
 }
 
@@ -372,7 +380,7 @@ fn run_batch(
     every at, each in all { each.ends_as_alone(contenders[at].terms(setup)) }
   }
 
-  claim if adding is :in_order { result is not none }
+  claim if adding is :in_order(_) { result is not none }
 
   var batch = Batch {}, standings = contenders.map(contender => Standings(contender))
   var peaks = List.filled(contenders.size, [0.0; lanes])
@@ -484,8 +492,13 @@ pub fn run(
     Source { donors: b, till: Till(:b, b.mix.amounts, setup.cap) },
   ]
 
-  run_batch(setup, sources, contenders, keys, :quickly)
-    else run_batch(setup, sources, contenders, keys, :in_order)
+  baselines = baseline.for_lanes(a, setup.visitors, setup.days, setup.cap, keys)
+  if baselines == bank.no_baselines
+      and run_batch(setup, sources, contenders, keys, :quickly) is some(ended) {
+    return ended
+  }
+
+  run_batch(setup, sources, contenders, keys, :in_order(baselines))
     else panic("adding in order always finishes")
 }
 

@@ -132,6 +132,15 @@ test "a week of many gifts at the largest single limb matches a plain run" {
   )
 }
 
+fn run_quickly(setup: Setup, twin: Donors, contenders: [Contender]) -> List<Standings>? {
+  sources = [
+    Source { donors: twin, till: Till(:a, twin.mix.amounts, setup.cap) },
+    Source { donors: twin, till: Till(:b, twin.mix.amounts, setup.cap) },
+  ]
+
+  run_batch(setup, sources, contenders, Keys(setup.seed, 0), :quickly)
+}
+
 test "no sum overflows when everyone gives the amount that fills it fastest" {
   // The first two are on either side of the most that a week can leave pending, and the others of
   // the most that a day can. With this many sizes, every gift goes through the tray.
@@ -139,7 +148,11 @@ test "no sum overflows when everyone gives the amount that fills it fastest" {
   everybody = Donors(page(100, List.filled_by(200, _ => "327.67:1").join(",")), u32(visitors))
   rule = Rule { looks: :weekly, traffic: :shifting, counting: :whole }
   setup = Setup { visitors, days: 8, cap: 1000, seed: 1 }
-  for outcome in run_alone(setup, everybody, everybody, rule, 300, 0) {
+
+  // Equal gifts get a baseline, so `run` wouldn't add them quickly.
+  quick = run_quickly(setup, everybody, [Contender { rule, threshold: 300 }])
+    else panic("no total rounds")
+  for outcome in run_alone(setup, everybody, everybody, rule, 300, 0) + quick[0].outcomes[..] {
     expect outcome is Outcome { winner: none, days: 8, .. }
   }
 }
@@ -148,13 +161,8 @@ test "gifts whose squares round are added in order, as in a plain run" {
   // The totals pass 2^53 in the second week.
   setup = Setup { visitors: 300, days: 22, cap: 100, seed: 1 }
   rich = Donors(page(50, "0.07:30,33333.33:20,41000.01:9"), 300)
-  sources = [
-    Source { donors: rich, till: Till(:a, rich.mix.amounts, 100) },
-    Source { donors: rich, till: Till(:b, rich.mix.amounts, 100) },
-  ]
-
-  expect run_batch(Setup { ..setup, days: 7 }, sources, [], Keys(1, 0), :quickly) is not none
-  expect run_batch(setup, sources, [], Keys(1, 0), :quickly) is none
+  expect run_quickly(Setup { ..setup, days: 7 }, rich, []) is not none
+  expect run_quickly(setup, rich, []) is none
   rule = Rule { looks: :daily, traffic: :shifting, counting: :whole }
   expect_plain_outcomes(setup, rich, rich, rule, none, 0)
 }

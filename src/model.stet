@@ -3,7 +3,7 @@
 import ./pages { Side }
 import ./policy { Days, Rule, Visitors }
 
-// All the money that's come in by the end of some day, as the rule counts it.
+// All the money that's come in by the end of some day, as the rule counts it, less any baseline.
 pub data Takings { on_a: F64, on_b: F64, squares: F64 }
 
 pub data Terms { rule: Rule, threshold: Size?, visitors: Visitors, last_day: Days }

@@ -10,6 +10,14 @@ import ./policy { Rule }
 // Each size of gift, with how many were given.
 pub type Takings = List<(Amount, Int)>
 
+// A baseline only changes how the floats round. staff.tests does without one.
+fn baseline_for(gifts: [(Int, Int)], setup: Setup) -> Int {
+  given = gifts.filter(gift => gift.1 > 0).map(gift => i128(gift.0)).sorted()
+  (least, most) = (given[0], given[given.size - 1])
+  range = max(most - least, 1)
+  if most * most * setup.visitors * setup.days > (range * range) << 36 { Int(least) } else { 0 }
+}
+
 pub fn run(
   setup: Setup,
   rule: Rule,
@@ -17,16 +25,23 @@ pub fn run(
   give: fn(Int, Side, Int) -> Takings,
 ) -> Outcome {
   var seen = [0, 0], raised = [0.0, 0.0], squares = 0.0, percent_b = 50, peak = 0
-  var winner: Side? = none, day = 0
+  var winner: Side? = none, day = 0, baseline = 0
   while winner is none and day < setup.days {
     day += 1
     to_b = max(setup.visitors * percent_b / 100, 1)
     for (side, visitors) in [(Side.a, setup.visitors - to_b), (Side.b, to_b)] {
       seen[Int(side)] += visitors
-      for (amount, count) in give(day, side, visitors) {
-        cents = F64(
-          (if rule.counting is :capped and amount > setup.cap { setup.cap } else { amount }).units
+      var gifts = give(day, side, visitors).map(((amount, count)) => {
+        (
+          (if rule.counting is :capped and amount > setup.cap { setup.cap } else { amount }).units,
+          count,
         )
+      })
+
+      gifts.push((0, visitors - gifts.sum(gift => gift.1)))
+      if day == 1 and side is :a { baseline = baseline_for(gifts, setup) }
+      for (counted, count) in gifts {
+        cents = F64(counted - baseline)
         raised[Int(side)] += F64(count) * cents
         squares += F64(count) * cents * cents
       }
