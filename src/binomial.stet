@@ -43,7 +43,7 @@ pub fn Place.digits(self) -> Size { @cells.size >> @column_bits }
 
 // There are tables for up to `ready` people, which is nearly always far fewer than `most`.
 pub type Binomial {
-  chance: F64 where 0.0 <= it <= 1.0,
+  pub readonly chance: F64 where 0.0 <= it <= 1.0,
   most: u32,
   pub readonly ready: u32,
   pub readonly places: List<Place>,

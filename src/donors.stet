@@ -7,7 +7,7 @@ import parallel
 import ./bank { Till, Totals, Tray }
 import ./binomial { Binomial, Crowds, positions_per_draw, radix }
 import ./noise { ByteRow, Keys, Row, lanes }
-import ./pages { Amount, Page, Pair }
+import ./pages { Amount, GiftSize, Page, Pair }
 import ./policy { Book, books, routes }
 import ./rare { Tail }
 import ./sheets { ByteCrowds, Sheets, ShortCrowds }
@@ -28,6 +28,7 @@ pub type Mix {
   slots: List<Size>,
   sizes: List<Size>,
   pub readonly amounts: List<Amount>,
+  made_from: ProofOnly<List<GiftSize>>,
 }
   where sheets.size <= tiers.size
     and slots.size == sheets.size + 1
@@ -46,6 +47,11 @@ pub type Donors {
   pub readonly mix: Frozen<Mix>,
 }
 
+// They were made from this page's rate and gifts.
+pub spec fn Donors.are_for(self, page: Page) -> Bool {
+  identical(@giving.chance, F64(page.rate.units) / 1e6) and @mix.made_from == page.gifts.sizes
+}
+
 // A count that's exceeded about once in a billion days, if this is its mean.
 fn likely_most(mean: F64, visitors: u32) -> u32 {
   u32((mean + 6.0 * mean.sqrt() + 6.0).to_int_clamped(0, visitors))
@@ -60,6 +66,8 @@ const most_rare_donors = 7.0
 
 // The page's rate only decides which draws are fast, and not what they give.
 fn Mix.new(page: Page, most_visitors: u32) -> Mix {
+  claim result.made_from == page.gifts.sizes
+
   // With the commonest first, few donors are left for the later draws, which then have few digits.
   sizes = page.gifts.sizes.sorted_by(size => -size.count)
   var rest = page.gifts.count(), rests = List<Int>()
@@ -104,6 +112,7 @@ fn Mix.new(page: Page, most_visitors: u32) -> Mix {
     slots,
     sizes: by_amount,
     amounts: amounts.sorted(),
+    made_from: proof_only(page.gifts.sizes),
   }
 }
 
@@ -118,6 +127,8 @@ pub fn Donors.new(page: Page, most_visitors: u32) -> Donors {
 
 // Page A's donors and page B's, which share their tables if they have the same gifts.
 pub fn for_both(pages: Pair, most_visitors: u32) -> (Donors, Donors) {
+  claim result.0.are_for(pages.a) and result.1.are_for(pages.b)
+
   Pair { a, b } = pages
   if a.gifts.sizes != b.gifts.sizes { return (Donors(a, most_visitors), Donors(b, most_visitors)) }
 

@@ -155,6 +155,7 @@ pub fn recommend(findings: [Finding], trials: Trials, limit: Limit) -> Finding? 
   claim (result is none) == findings.all(finding => not finding.is_safe(trials, limit))
   claim if result is some(best) {
     findings.has(best)
+      and best.is_safe(trials, limit)
       and best.false_winners * 1_000_000 < trials * limit.units
       and best.performance.wrong_winners * 1_000_000 < trials * limit.units
   }

@@ -38,7 +38,24 @@ pub fn passes_check(false_winners: Size, trials: Trials, limit: Limit) -> Bool {
 // A rule that was tuned to the check's own mark would fail it half the time. Three more standard
 // errors cover the luck of both sets of trials, for about 98 rules in 100.
 pub fn tuning_allowance(trials: Trials, limit: Limit) -> Size {
-  max(most_false_winners(trials, limit, 5), 0)
+  // It's five standard errors under the limit, to within five millionths of a trial, and one more
+  // false winner wouldn't be.
+  spec margin = trials * limit.units - result * million
+  spec variance = trials * limit.units * (million - limit.units)
+  claim result == 0 or (margin > 0 and (margin + 4) * (margin + 4) > 25 * variance)
+  claim margin <= million or (margin - million) * (margin - million) <= 25 * variance
+
+  allowed = max(most_false_winners(trials, limit, 5), 0)
+  proof within_five_roots(
+    trials * limit.units - (allowed + 1) * million,
+    variance.isqrt(),
+    variance,
+  )
+  allowed
+}
+
+proof fn within_five_roots(margin: Int, root: Int, variance: Int) {
+  claim if 0 < margin <= 5 * root and root * root <= variance { margin * margin <= 25 * variance }
 }
 
 // How many tuning trials had each score as their peak. Traffic never depends on the threshold, so
