@@ -18,6 +18,11 @@ pub data Rule { looks: Looks, traffic: Traffic, counting: Counting }
 // A rule that looks once has nothing to shift traffic by.
 pub fn all_rules(with_capped: Bool) -> List<Rule> {
   claim result.size == if with_capped { 14 } else { 7 }
+  claim every rule: Rule {
+    result.has(rule)
+      == ((with_capped or rule.counting is :whole)
+        and (rule.looks is not :once or rule.traffic is :even))
+  }
 
   var rules = List<Rule>()
   for counting in Counting.all {

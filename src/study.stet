@@ -52,6 +52,26 @@ fn performance(tally: Tally, better: Side?, plan: Plan) -> Performance {
   }
 }
 
+spec fn saw_worse_page(outcome: Outcome, better: Side?) -> Int {
+  if better == :a { outcome.seen_b } else if better == :b { outcome.seen_a } else { 0 }
+}
+
+spec fn later_days_on_worse_page(outcome: Outcome, better: Side?, horizon: Int) -> Int {
+  if better is none or better == (outcome.winner else :a) { 0 } else { horizon - outcome.days }
+}
+
+spec fn Performance.counts_misdirected(
+  self,
+  outcomes: [Outcome],
+  better: Side?,
+  plan: Plan,
+) -> Bool {
+  learning = outcomes.sum(each => saw_worse_page(each, better))
+  later_days = outcomes.sum(each => later_days_on_worse_page(each, better, plan.horizon))
+  @misdirected_while_learning == learning
+    and @misdirected_in_all == learning + later_days * plan.setup.visitors
+}
+
 spec fn crowned_at(threshold: Int, untuned: [Outcome]) -> Int {
   untuned.count(each => each.peak > threshold)
 }
@@ -83,10 +103,12 @@ spec fn is_borne_out(findings: [Finding], at: Size, plan: Plan, a: Donors, b: Do
     and found.performance.wrong_winners
       == compared_on.count(each => each.winner is not none and each.winner != better)
     and found.performance.days == compared_on.sum(each => each.days)
+    and found.performance.counts_misdirected(compared_on, better, plan)
 }
 
 pub fn assess_rules(plan: Plan) -> List<Finding> {
   claim result.size == 7 or result.size == 14
+  claim result.map(each => each.rule) == policy.all_rules(result.size == 14)
   claim if donors.for_both(plan.pages, u32(plan.setup.visitors)) returns both {
     every at in 0..result.size { is_borne_out(result, at, plan, both.0, both.1) }
   }
@@ -119,6 +141,7 @@ pub fn assess_rules(plan: Plan) -> List<Finding> {
   prove every at in 0..rules.size { is_borne_out(findings, at, plan, a, b) } by {
     winners_add_up(twins.outcomes(tuned, at, :checking), none)
     winners_add_up(rivals.outcomes(tuned, at, :comparing), plan.pages.better())
+    losses_add_up(rivals.outcomes(tuned, at, :comparing), plan.pages.better(), plan.horizon)
   }
 
   findings
@@ -137,6 +160,23 @@ proof fn winners_add_up(outcomes: [Outcome], better: Side?) {
   claim outcomes.count(each => each.winner is not none and each.winner == better) == right
   claim outcomes.count(each => each.winner is not none and each.winner != better)
     == a_wins + b_wins - right
+}
+
+proof fn losses_add_up(outcomes: [Outcome], better: Side?, horizon: Int) {
+  spec later_days_on_b = horizon * outcomes.count(each => each.winner == :b)
+    - outcomes.sum(each => if each.winner == :b { each.days } else { 0 })
+
+  claim outcomes.sum(each => saw_worse_page(each, better)) == match better {
+    some(:a) => outcomes.sum(each => each.seen_b)
+    some(:b) => outcomes.sum(each => each.seen_a)
+    none => 0
+  }
+
+  claim outcomes.sum(each => later_days_on_worse_page(each, better, horizon)) == match better {
+    some(:a) => later_days_on_b
+    some(:b) => horizon * outcomes.size - outcomes.sum(each => each.days) - later_days_on_b
+    none => 0
+  }
 }
 
 // Identical pages can't show every way to be wrong. A capped rule may keep crowning a page that has
