@@ -157,7 +157,7 @@ fn advice(best: Finding, plan: Plan) -> List<Text> {
   for step in instructions(rule, best.threshold, plan) { lines.push("- {step}") }
   if plan.pages.better() is not none and best.performance.right_winners * 2 < plan.trials {
     lines.push(
-      "Even this rule usually fails to crown the better page. More days or visitors would help."
+      "This rule usually fails to crown the better page. More days or visitors would help."
     )
   }
 

@@ -78,7 +78,7 @@ test "a rule that seldom finds the better page comes with a warning" {
   report = text(sample_plan(), [finding(patient, 20, 499, 1)])
   expect report.contains("- Don't look at the results until day 28 is over.\n")
   expect report.contains("- Crown a page if it leads by more than 2.05.\n- Split visitors evenly")
-  expect report.contains("usually fails to crown the better page")
+  expect report.contains("\nThis rule usually fails to crown the better page")
 }
 
 test "a threshold of zero, as when nobody gives on page A, comes with a warning" {

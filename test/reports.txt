@@ -34,7 +34,7 @@ Recommended: cautious, even, capped.
 - Crown a page as soon as it leads by more than 2.32 x sqrt(56 / days so far).
 - Split visitors evenly throughout.
 - If there's no winner after day 56, keep page A.
-Even this rule usually fails to crown the better page. More days or visitors would help.
+This rule usually fails to crown the better page. More days or visitors would help.
 == sixty_sizes
 Page A: 4% give, 66.37 on average, which is 2.6547 a visitor.
 Page B: 4.2% give, 66.37 on average, which is 2.7874 a visitor.
@@ -107,7 +107,7 @@ Recommended: cautious, even, capped.
 - Crown a page as soon as it leads by more than 2.37 x sqrt(42 / days so far).
 - Split visitors evenly throughout.
 - If there's no winner after day 42, keep page A.
-Even this rule usually fails to crown the better page. More days or visitors would help.
+This rule usually fails to crown the better page. More days or visitors would help.
 == sixty_sizes_thin_tail
 Page A: 4% give, 60.62 on average, which is 2.4246 a visitor.
 Page B: 4.2% give, 60.62 on average, which is 2.5458 a visitor.
@@ -172,7 +172,7 @@ Recommended: cautious, even, whole.
 - Crown a page as soon as it leads by more than 1.55 x sqrt(3 / days so far).
 - Split visitors evenly throughout.
 - If there's no winner after day 3, keep page A.
-Even this rule usually fails to crown the better page. More days or visitors would help.
+This rule usually fails to crown the better page. More days or visitors would help.
 == busy
 Page A: 5% give, 66.37 on average, which is 3.3184 a visitor.
 Page B: 5.1% give, 66.37 on average, which is 3.3847 a visitor.
