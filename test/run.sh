@@ -37,3 +37,10 @@ code=0
 "$PROGRAM" --visitors 2000 2> err || code=$?
 [ "$code" = 2 ]
 grep -q -- --rate-a err
+
+if [ -c /dev/full ]; then
+  code=0
+  rehearse "$PROGRAM" --trials 100 > /dev/full 2> err || code=$?
+  [ "$code" = 1 ]
+  grep -q 'the report is incomplete' err
+fi
