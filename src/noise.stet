@@ -46,6 +46,8 @@ pub proof fn trials_share_no_key(seed: u64, one: Size, other: Size) {
 
   // The golden ratio's factor is odd, so it has an inverse.
   can_undo(u64(one) + 1, 0x9e37_79b9_7f4a_7c15, 0xf1de_83e1_9937_733d)
+
+  // The same inverse gives the other trial back, so equal keys would mean equal trials.
   can_undo(u64(other) + 1, 0x9e37_79b9_7f4a_7c15, 0xf1de_83e1_9937_733d)
 }
 

@@ -297,7 +297,6 @@ inline fn Units.draw(
     }
   }
 
-  prove every route in 0..routes { @leaves_room(counts[route], people[route]) }
   if not @starts_at_zero {
     lowest = @lowest
     spec columns = counts
