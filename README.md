@@ -26,7 +26,8 @@ pages a third of the time. With the threshold raised from 1.96 to 2.85, daily lo
 At each look, a rule works out B's *lead*: B's money per visitor minus A's, divided by the standard
 error `s * sqrt(1/visitors on A + 1/visitors on B)`. Here `s` is the standard deviation of what all
 visitors so far gave, counting 0 for those who didn't. A page that leads by more than the threshold
-is crowned, which ends the experiment.
+is crowned, which ends the experiment. Use that formula, and not a calculator that gives each page
+its own `s`: with one of those, a shifting rule's false winners can go from 4% to over 30%.
 
 | Column | Choices |
 |-|-|
@@ -66,8 +67,9 @@ visitors a day takes 1 s. These are the first three rehearsals in test/loads.txt
 - A batch also runs in floats if everybody on page A gives nearly the same on some trial's first day.
   That trial measures gifts from a baseline, so that rounding can't swamp them (src/baseline.stet).
 
-Time and memory grow with the number of gift sizes and of donors. 300 sizes take about 55 MB if 10
-million visitors a day all give.
+Time and memory grow with the number of gift sizes and of donors. 300 equally common sizes take
+about 100 MB if 10 million visitors a day all give. An amount that's listed twice counts as two
+sizes, so add up its counts first.
 
 ## What's proved, and what's tested
 Proved, for every run that finishes:
@@ -81,12 +83,15 @@ Proved, for every run that finishes:
 - **A verdict is final.** The outcome that's counted is the one from the day that the experiment
   stopped, whatever came in later.
 - **A rule is checked on fresh trials.** Its false winners are counted over the checking trials,
-  each once, with page A's donors on both sides and the threshold that was tuned. Its right and wrong
-  winners and its days are counted over the comparing trials in the same way. No two trials of the
-  three sets have the same key for their random numbers.
+  each once, with the threshold that was tuned, and with donors made from page A on both sides. Its
+  right and wrong winners and its days are counted over the comparing trials in the same way. No two
+  trials of the three sets have the same key for their random numbers.
 - **The threshold is the lowest** for which the tuning trials that peak above it are within the
-  allowance. The allowance's five standard errors are only tested, and so is that those trials are
-  the ones that the threshold would crown.
+  allowance, which is five standard errors under the limit, or else 0. That those trials are the
+  ones that the threshold would crown is only tested.
+- **The losses count the right visitors.** Given which page is worse, they count those who saw it in
+  each comparing trial, and those who'd see it for the rest of the campaign.
+- **No rule is left out.** The findings are for all 14 rules, or for the seven uncapped ones.
 - **The recommended rule is safe.** Its false winners are two standard errors under the limit, its
   wrong winners are under it, and no other safe rule has a lower count of visitors sent to the worse
   page. One is recommended whenever any is safe.
@@ -114,9 +119,10 @@ Only tested:
   that staff entered, to within 4 in 10 billion (src/textbook.tests). The results also agree with a
   simulation of each visitor that shares neither the tables nor the random numbers.
 - That the random numbers look independent.
-- Reading the options, which page is better, the losses, the untuned column, the table's figures and
-  the rest of the report's wording. Findings are compared with plain runs of all three sets, and one
-  test follows the printed steps to get the printed false winners.
+- Reading the options, which page is better and by how much, when the capped rules are left out, the
+  untuned column, the table's figures and the rest of the report's wording. Findings are compared
+  with plain runs of all three sets, and one test follows the printed steps to get the printed false
+  winners.
 - That the report is the same on one core as on several, and the same as when each rule ran by
   itself (test/reports.sh, and slow/reports.sh at full size).
 
