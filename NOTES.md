@@ -1,22 +1,7 @@
 # Notes
 
 ## Open questions
-- **Is a false winner only one between identical pages?** SPEC.md doesn't say. A rule can pass that
-  check and still keep crowning a page that has more donors but raises less. So a rule also isn't
-  recommended if its wrong winners on the staff's pages reach the limit.
-- **Should two copies of page B be checked too?** Only copies of A are. If A gets about one gift in
-  the whole experiment (200 visitors a day at 0.01%), a threshold of 1.23 is recommended with no
-  warning, and it would crown one of two copies of a 1% page 80% of the time. A threshold of 0 is
-  still recommended, with a warning. Checking both pages would refuse these, for a third more time.
-- **Over what period should a rule "raise money"?** Counting only the experiment would favor
-  whichever rule quits first. So the recommendation counts a whole campaign, of 365 days by default.
-- **Should the recommendation weigh several guesses about page B?** It's for the one pair of pages
-  that staff enter, and another guess may favor another rule. If they guess that A is better, having
-  no winner costs nothing afterward, so a rule that seldom crowns a page can come first.
-- **Must a seed give the same report in later versions?** SPEC.md doesn't say. For now it does, so
-  every size of gift takes its own random numbers each day, however rare it is. Drawing gifts
-  another way, or merging repeated amounts, could be much faster with thousands of sizes, but would
-  move every figure within its sampling error.
+None.
 
 ## Rules that must always hold
 1. Every visitor sees exactly one page, and gives at most once.
@@ -25,7 +10,8 @@
 4. A rule is recommended only if it stays under the false winner limit on trials that weren't used
    to tune it.
 5. Simulated visitors give as often and as much as staff said they do, huge gifts included.
-6. The same command prints the same report, on any number of cores.
+6. The same command prints the same report, on any number of cores. It does in later versions too,
+   except where a ticket changes the answer.
 7. Staff who go by the printed steps alone decide as the rehearsed trials did.
 
 ## Other rules that a user would notice

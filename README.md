@@ -47,6 +47,9 @@ Each rule gets three separate sets of trials, of 20,000 each unless you set `--t
 less what they'd give where they were. *Lost in all* adds the rest of the campaign (`--horizon`), in
 which everyone sees the winner, or A if there's none. The safe rule that loses least is recommended.
 
+The recommendation is for the pages that you entered. Another guess about B may favor another rule,
+so try a few.
+
 ## Speed
 On four cores with AVX-512, the example's 840,000 experiments take 0.02 s, and a year of 10 million
 visitors a day takes 1 s. These are the first three rehearsals in test/loads.txt:
