@@ -141,6 +141,16 @@ test "staff who have only the steps of a shifting rule stay under the limit" wit
   })
 }
 
+test "staff stay under the limit if both pages really give at B's rate" with scenarios {
+  (visitors, rate_a, days) = each((50, "0.5", 14), (200, "0.01", 42))
+  with_tool(() => {
+    printed = run_command(
+      "--visitors {visitors} --rate-a {rate_a} --rate-b 1 --days {days} --gifts {samples.usual_gifts} --trials 1000"
+    ).stdout
+    expect false_winners_by_hand(printed, samples.page(1), visitors) < 10
+  })
+}
+
 test "staff stay under the limit when everybody gives nearly the same" with scenarios {
   mix = "1000000:1,1000000.01:1"
   with_tool(() => {
