@@ -106,11 +106,29 @@ spec fn is_borne_out(findings: [Finding], at: Size, plan: Plan, a: Donors, b: Do
     and found.performance.counts_misdirected(compared_on, better, plan)
 }
 
+// On two copies of a page, the finding at `at` crowns one in fewer checking trials than the limit.
+spec fn holds_limit(findings: [Finding], at: Size, plan: Plan, page: Donors) -> Bool {
+  require at < findings.size <= 14
+
+  twins = Stage { setup: plan.setup, a: page, b: page, trials: plan.trials }
+  checked_on = twins.outcomes(contenders(findings, true), at, :checking)
+  checked_on.count(each => each.winner is not none) * 1_000_000 < plan.trials * plan.limit.units
+}
+
 pub fn assess_rules(plan: Plan) -> List<Finding> {
   claim result.size == 7 or result.size == 14
   claim result.map(each => each.rule) == policy.all_rules(result.size == 14)
   claim if donors.for_both(plan.pages, u32(plan.setup.visitors)) returns both {
     every at in 0..result.size { is_borne_out(result, at, plan, both.0, both.1) }
+  }
+
+  // A rule that may be recommended holds the limit on copies of either page.
+  claim if donors.for_both(plan.pages, u32(plan.setup.visitors)) returns both {
+    every at, found in result {
+      if found.is_safe(plan.trials, plan.limit) {
+        holds_limit(result, at, plan, both.0) and holds_limit(result, at, plan, both.1)
+      }
+    }
   }
 
   (a, b) = donors.for_both(plan.pages, u32(plan.setup.visitors))

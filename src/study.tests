@@ -1,3 +1,4 @@
+import sim
 import ./pages { Page }
 import ./plain
 import ./samples { page }
@@ -157,4 +158,23 @@ test "a finding is what plain runs of its three sets give" (
 
   found = findings[which % 14]
   expect found == plain_finding(found.rule, worse, plan)
+}
+
+fn on_copies(found: Finding) -> (Rule, Score, Size, Size) {
+  (found.rule, found.threshold, found.untuned_false_winners, found.false_winners)
+}
+
+test "swapping the pages changes no threshold, and no count of false winners" (
+  visitors: FewVisitors,
+  days: FewDays,
+  count: FewTrials,
+  seed: u64,
+) {
+  // B may have A's rate, A's gifts, both or neither.
+  (a, other) = (samples.any_page(), samples.any_page())
+  b = Page { rate: sim.one_of([a.rate, other.rate]), gifts: sim.one_of([a.gifts, other.gifts]) }
+  setup = Setup { visitors, days, cap: 20, seed }
+  plan = Plan { pages: Pair { a, b }, setup, horizon: days, trials: count, limit: 40 }
+  swapped = assess_rules(Plan { ..plan, pages: Pair { a: b, b: a } })
+  expect assess_rules(plan).map(on_copies) == swapped.map(on_copies)
 }
