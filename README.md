@@ -15,9 +15,9 @@ The report ranks the rules, and ends with instructions for the best. Here are th
 
                                            False if    False    Right    Wrong        Lost while     Lost
     Looks     Traffic   Gifts   Threshold   untuned  winners  winners  winners  Days    learning   in all
-    daily     even      capped       2.85    32.33%    4.19%   99.68%    0.01%  16.0       8,240    9,269  best
-    cautious  shifting  capped       2.26     9.43%    4.39%   97.88%    0.00%  33.9       5,852   12,628
-    once      even      whole        2.00     4.67%    4.53%   52.58%    0.00%  56.0      28,896  180,129
+    daily     even      capped       2.85    32.81%    4.19%   99.68%    0.01%  16.0       8,240    9,269  best
+    cautious  shifting  capped       2.29     9.99%    3.99%   97.63%    0.00%  34.4       5,904   13,478
+    once      even      whole        2.01     4.82%    4.38%   52.15%    0.00%  56.0      28,896  181,484
 
 So stopping on the first day that a calculator says "significant" would crown one of two identical
 pages a third of the time. With the threshold raised from 1.96 to 2.85, daily looks are safe.
@@ -36,12 +36,14 @@ its own `s`: with one of those, a shifting rule's false winners can go from 4% t
 | Gifts | `whole` counts gifts in full. `capped` counts each as at most `--cap` when it works out the lead. By default that's the higher of the two pages' 99th percentiles. |
 
 Each rule gets three separate sets of trials, of 20,000 each unless you set `--trials`.
-1. **Tuning,** on two copies of page A, finds the lowest threshold whose false winners are five
-   standard errors under `--limit`, or none if there are too few trials for that.
-2. **Checking,** on two copies again, gives the False winners column. It has to be two standard
-   errors under the limit, or the rule is marked `unsafe`.
-3. **Comparing,** on your A and B, gives the columns after that. Wrong winners have to be under the
-   limit too.
+1. **Tuning,** on two copies of A and on two copies of B, finds each page's lowest threshold whose
+   false winners are five standard errors under `--limit`, or none if there are too few trials for
+   that. The rule gets the higher of the two.
+2. **Checking** tries that threshold on each page's copies again. Both pages' false winners have to
+   be two standard errors under the limit, or the rule is marked `unsafe`. False winners shows the
+   higher of the two pages' figures, and so does False if untuned.
+3. **Comparing,** on your A and B, gives the later columns. Wrong winners have to be under the limit
+   too.
 
 *Lost while learning* is what the worse page's visitors would be expected to give on the better one,
 less what they'd give where they were. *Lost in all* adds the rest of the campaign (`--horizon`), in
@@ -86,18 +88,19 @@ Proved, for every run that finishes:
 - **A verdict is final.** The outcome that's counted is the one from the day that the experiment
   stopped, whatever came in later.
 - **A rule is checked on fresh trials.** Its false winners are counted over the checking trials,
-  each once, with the threshold that was tuned, and with donors made from page A on both sides. Its
-  right and wrong winners and its days are counted over the comparing trials in the same way. No two
-  trials of the three sets have the same key for their random numbers.
-- **The threshold is the lowest** for which the tuning trials that peak above it are within the
-  allowance, which is five standard errors under the limit, or else 0. That those trials are the
-  ones that the threshold would crown is only tested.
+  each once, with the threshold that was tuned, on copies of A and on copies of B, and the higher
+  count is kept. Its right and wrong winners and its days are counted over the comparing trials with
+  that same threshold. No two trials of the three sets have the same key for their random numbers,
+  though A's copies and B's use the same keys.
+- **The threshold is the lowest** for which, on both pages, the tuning trials that peak above it are
+  within the allowance, which is five standard errors under the limit, or else 0. That those trials
+  are the ones that the threshold would crown is only tested.
 - **The losses count the right visitors.** Given which page is worse, they count those who saw it in
   each comparing trial, and those who'd see it for the rest of the campaign.
 - **No rule is left out.** The findings are for all 14 rules, or for the seven uncapped ones.
-- **The recommended rule is safe.** Its false winners are two standard errors under the limit, its
-  wrong winners are under it, and no other safe rule has a lower count of visitors sent to the worse
-  page. One is recommended whenever any is safe.
+- **The recommended rule is safe.** Its false winners on copies of either page are two standard
+  errors under the limit, its wrong winners are under it, and no other safe rule has a lower count
+  of visitors sent to the worse page. One is recommended whenever any is safe.
 - **The report names that rule.** What's printed is the report for the findings just worked out, and
   it ends with the chosen rule's name and a step that gives its threshold, or with no recommendation.
 - **The integer sums are exact.** A day's or a week's gifts always fit in them (src/bank.stet), and
@@ -121,6 +124,7 @@ Only tested:
 - That the tables, which the plain run shares, hold the textbook's chances for the rates and counts
   that staff entered, to within 4 in 10 billion (src/textbook.tests). The results also agree with a
   simulation of each visitor that shares neither the tables nor the random numbers.
+- That swapping the pages changes no threshold, and neither column of false winners.
 - That the random numbers look independent.
 - Reading the options, which page is better and by how much, when the capped rules are left out, the
   untuned column, the table's figures and the rest of the report's wording. Findings are compared

@@ -128,6 +128,7 @@ pub fn Donors.new(page: Page, most_visitors: u32) -> Donors {
 // Page A's donors and page B's, which share their tables if they have the same gifts.
 pub fn for_both(pages: Pair, most_visitors: u32) -> (Donors, Donors) {
   claim result.0.are_for(pages.a) and result.1.are_for(pages.b)
+  claim if pages.a == pages.b { identical(result.0, result.1) }
 
   Pair { a, b } = pages
   if a.gifts.sizes != b.gifts.sizes { return (Donors(a, most_visitors), Donors(b, most_visitors)) }

@@ -4,7 +4,7 @@ import ./experiments { Contender, Outcome, Score, Setup }
 import ./pages { Pair, Side }
 import ./policy { Rule }
 import ./trials { Stage, Tally }
-import ./tuning { Limit, Trials }
+import ./tuning { Limit, Peaks, Trials }
 
 // How many days the campaign lasts, counting the experiment. A century's visitors, over the most
 // trials, still fit in 64 bits.
@@ -23,8 +23,8 @@ pub data Performance {
   misdirected_in_all: Int,
 }
 
-// The two counts of false winners are on identical pages: with the textbook's threshold on the
-// tuning trials, and with the tuned one on the checking trials.
+// The two counts of false winners are on copies of A or on copies of B, whichever has more: with
+// the textbook's threshold on the tuning trials, and with the tuned one on the checking trials.
 pub data Finding {
   rule: Rule,
   threshold: Score,
@@ -72,10 +72,6 @@ spec fn Performance.counts_misdirected(
     and @misdirected_in_all == learning + later_days * plan.setup.visitors
 }
 
-spec fn crowned_at(threshold: Int, untuned: [Outcome]) -> Int {
-  untuned.count(each => each.peak > threshold)
-}
-
 spec fn contenders(findings: [Finding], are_tuned: Bool) -> [Contender] {
   findings.map(each => Contender {
     rule: each.rule,
@@ -83,21 +79,38 @@ spec fn contenders(findings: [Finding], are_tuned: Bool) -> [Contender] {
   })
 }
 
+// How many tuning trials peak above this threshold, under the rule of the finding at `at`.
+spec fn crowned_in_tuning(twins: Stage, findings: [Finding], at: Size, threshold: Int) -> Int {
+  require at < findings.size <= 14
+
+  twins.outcomes(contenders(findings, false), at, :tuning).count(each => each.peak > threshold)
+}
+
+// How many checking trials have a winner, under that finding's rule and threshold.
+spec fn crowned_in_checking(twins: Stage, findings: [Finding], at: Size) -> Int {
+  require at < findings.size <= 14
+
+  twins.outcomes(contenders(findings, true), at, :checking).count(each => each.winner is not none)
+}
+
 // The finding at `at` counts what its own rule did, with its own threshold, in each set of trials.
 spec fn is_borne_out(findings: [Finding], at: Size, plan: Plan, a: Donors, b: Donors) -> Bool {
   require at < findings.size <= 14
 
   (found, better) = (findings[at], plan.pages.better())
-  twins = Stage { setup: plan.setup, a, b: a, trials: plan.trials }
+  twins_a = Stage { setup: plan.setup, a, b: a, trials: plan.trials }
+  twins_b = Stage { setup: plan.setup, a: b, b, trials: plan.trials }
   rivals = Stage { setup: plan.setup, a, b, trials: plan.trials }
-  tuned_on = twins.outcomes(contenders(findings, false), at, :tuning)
-  checked_on = twins.outcomes(contenders(findings, true), at, :checking)
   compared_on = rivals.outcomes(contenders(findings, true), at, :comparing)
   allowed = tuning.tuning_allowance(plan.trials, plan.limit)
 
-  crowned_at(found.threshold, tuned_on) <= allowed
-    and (found.threshold == 0 or crowned_at(found.threshold - 1, tuned_on) > allowed)
-    and found.false_winners == checked_on.count(each => each.winner is not none)
+  crowned_in_tuning(twins_a, findings, at, found.threshold) <= allowed
+    and crowned_in_tuning(twins_b, findings, at, found.threshold) <= allowed
+    and (found.threshold == 0
+      or crowned_in_tuning(twins_a, findings, at, found.threshold - 1) > allowed
+      or crowned_in_tuning(twins_b, findings, at, found.threshold - 1) > allowed)
+    and found.false_winners
+      == max(crowned_in_checking(twins_a, findings, at), crowned_in_checking(twins_b, findings, at))
     and found.performance.right_winners
       == compared_on.count(each => each.winner is not none and each.winner == better)
     and found.performance.wrong_winners
@@ -111,8 +124,7 @@ spec fn holds_limit(findings: [Finding], at: Size, plan: Plan, page: Donors) -> 
   require at < findings.size <= 14
 
   twins = Stage { setup: plan.setup, a: page, b: page, trials: plan.trials }
-  checked_on = twins.outcomes(contenders(findings, true), at, :checking)
-  checked_on.count(each => each.winner is not none) * 1_000_000 < plan.trials * plan.limit.units
+  crowned_in_checking(twins, findings, at) * 1_000_000 < plan.trials * plan.limit.units
 }
 
 pub fn assess_rules(plan: Plan) -> List<Finding> {
@@ -132,32 +144,44 @@ pub fn assess_rules(plan: Plan) -> List<Finding> {
   }
 
   (a, b) = donors.for_both(plan.pages, u32(plan.setup.visitors))
-  twins = Stage { setup: plan.setup, a, b: a, trials: plan.trials }
+  twins_a = Stage { setup: plan.setup, a, b: a, trials: plan.trials }
+  twins_b = Stage { setup: plan.setup, a: b, b, trials: plan.trials }
   rivals = Stage { setup: plan.setup, a, b, trials: plan.trials }
 
   // Where the cap trims no gift, a capped rule would only repeat its uncapped twin.
   sizes = plan.pages.a.gifts.sizes + plan.pages.b.gifts.sizes
   rules = policy.all_rules(sizes.any(size => size.amount > plan.setup.cap))
 
-  peaks = twins.peaks(rules)
+  // If the pages are the same, B's copies would only repeat A's trials.
+  are_same = plan.pages.a == plan.pages.b
+  peaks_a = twins_a.peaks(rules)
+  peaks_b: [Peaks] = if are_same { peaks_a } else { twins_b.peaks(rules) }
   allowed = tuning.tuning_allowance(plan.trials, plan.limit)
-  thresholds = peaks.map(each => tuning.lowest_threshold(each, allowed))
+  thresholds = List.filled_by(rules.size, at => {
+    max(
+      tuning.lowest_threshold(peaks_a[at], allowed),
+      tuning.lowest_threshold(peaks_b[at], allowed),
+    )
+  })
+
   tuned = List.filled_by(rules.size, at => Contender { rule: rules[at], threshold: thresholds[at] })
-  checked = twins.tallies(tuned, :checking)
+  checked_a = twins_a.tallies(tuned, :checking)
+  checked_b: [Tally] = if are_same { checked_a } else { twins_b.tallies(tuned, :checking) }
   compared = rivals.tallies(tuned, :comparing)
   textbook = tuning.textbook_threshold(plan.limit)
   findings = List.filled_by(rules.size, at => Finding {
     rule: rules[at],
     threshold: thresholds[at],
-    untuned_false_winners: peaks[at].crowned(textbook),
-    false_winners: checked[at].winners(),
+    untuned_false_winners: max(peaks_a[at].crowned(textbook), peaks_b[at].crowned(textbook)),
+    false_winners: max(checked_a[at].winners(), checked_b[at].winners()),
     performance: performance(compared[at], plan.pages.better(), plan),
   })
 
   prove identical(contenders(findings, true), tuned)
   prove identical(contenders(findings, false), trials.untuned(rules))
   prove every at in 0..rules.size { is_borne_out(findings, at, plan, a, b) } by {
-    winners_add_up(twins.outcomes(tuned, at, :checking), none)
+    winners_add_up(twins_a.outcomes(tuned, at, :checking), none)
+    winners_add_up(twins_b.outcomes(tuned, at, :checking), none)
     winners_add_up(rivals.outcomes(tuned, at, :comparing), plan.pages.better())
     losses_add_up(rivals.outcomes(tuned, at, :comparing), plan.pages.better(), plan.horizon)
   }

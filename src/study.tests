@@ -51,26 +51,32 @@ test "the richest rule is passed over if it's unsafe" {
 expect recommend([], 1000, 5) is none
 expect recommend([finding(0, 0, 0, 9), finding(0, 0, 0, 8)], 1000, 5) == finding(0, 0, 0, 8)
 
-fn winners(stage: Stage, rule: Rule, threshold: Score, purpose: trials.Purpose) -> Size {
-  stage.tallies([Contender { rule, threshold }], purpose)[0].winners()
+// The winners on copies of A or on copies of B, whichever has more.
+fn most_winners(plan: Plan, rule: Rule, threshold: Score, purpose: trials.Purpose) -> Size {
+  var most: Size = 0
+  for shown in [plan.pages.a, plan.pages.b] {
+    twin = Donors(shown, u32(plan.setup.visitors))
+    twins = Stage { setup: plan.setup, a: twin, b: twin, trials: plan.trials }
+    most = max(most, twins.tallies([Contender { rule, threshold }], purpose)[0].winners())
+  }
+
+  most
 }
 
-test "a threshold is tuned on one set of page A's trials, and checked on another" {
+test "a threshold is tuned on one set of each page's trials, and checked on another" {
   plan = small_plan(page(8, "10:3,40:1"), page(12, "10:3,40:1"))
-  a = Donors(plan.pages.a, 200)
-  twins = Stage { setup: plan.setup, a, b: a, trials: 1000 }
   findings = assess_rules(plan)
   expect findings.size == 7
 
   // 10% of 1,000 trials, less five standard errors of 9.5, is 52.
   for found in findings {
-    expect winners(twins, found.rule, found.threshold, :tuning) <= 52
-    expect winners(twins, found.rule, found.threshold - 1, :tuning) > 52
-    expect found.false_winners == winners(twins, found.rule, found.threshold, :checking)
+    expect most_winners(plan, found.rule, found.threshold, :tuning) <= 52
+    expect most_winners(plan, found.rule, found.threshold - 1, :tuning) > 52
+    expect found.false_winners == most_winners(plan, found.rule, found.threshold, :checking)
   }
 
   expect findings.any(found => {
-    found.false_winners != winners(twins, found.rule, found.threshold, :tuning)
+    found.false_winners != most_winners(plan, found.rule, found.threshold, :tuning)
   })
 }
 
@@ -99,12 +105,22 @@ fn misdirected_in(outcome: Outcome, worse: Side?, plan: Plan) -> (Int, Int) {
   (learning, learning + later)
 }
 
+fn plain_threshold(twin: Donors, rule: Rule, plan: Plan) -> Score {
+  outcomes = plain.run_set(plan.setup, twin, twin, rule, none, 0, plan.trials)
+  peaks = outcomes.map(each => each.peak).sorted()
+  peaks[plan.trials - 1 - tuning.tuning_allowance(plan.trials, plan.limit)]
+}
+
+fn plain_false_winners(twin: Donors, rule: Rule, threshold: Score, set: Int, plan: Plan) -> Size {
+  plain.run_set(plan.setup, twin, twin, rule, threshold, set, plan.trials)
+    .count(each => each.winner is not none)
+}
+
 // README.md's three steps, on lists of plain runs.
 fn plain_finding(rule: Rule, worse: Side?, plan: Plan) -> Finding {
   Plan { setup, trials: count, .. } = plan
   (a, b) = (Donors(plan.pages.a, u32(setup.visitors)), Donors(plan.pages.b, u32(setup.visitors)))
-  peaks = plain.run_set(setup, a, a, rule, none, 0, count).map(each => each.peak).sorted()
-  threshold = peaks[count - 1 - tuning.tuning_allowance(count, plan.limit)]
+  threshold = max(plain_threshold(a, rule, plan), plain_threshold(b, rule, plan))
   textbook = tuning.textbook_threshold(plan.limit)
   compared = plain.run_set(setup, a, b, rule, threshold, 2, count)
   winners = compared.filter_map(each => each.winner)
@@ -112,10 +128,14 @@ fn plain_finding(rule: Rule, worse: Side?, plan: Plan) -> Finding {
   Finding {
     rule,
     threshold,
-    untuned_false_winners: plain.run_set(setup, a, a, rule, textbook, 0, count)
-      .count(each => each.winner is not none),
-    false_winners: plain.run_set(setup, a, a, rule, threshold, 1, count)
-      .count(each => each.winner is not none),
+    untuned_false_winners: max(
+      plain_false_winners(a, rule, textbook, 0, plan),
+      plain_false_winners(b, rule, textbook, 0, plan),
+    ),
+    false_winners: max(
+      plain_false_winners(a, rule, threshold, 1, plan),
+      plain_false_winners(b, rule, threshold, 1, plan),
+    ),
     performance: Performance {
       right_winners: winners.size - wrong_winners,
       wrong_winners,

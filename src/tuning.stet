@@ -138,7 +138,10 @@ pub fn Peaks.crowned(self, threshold: Size) -> Int {
 
 // The lowest threshold that crowns no more than `allowed` of these trials.
 pub fn lowest_threshold(peaks: Peaks, allowed: Size) -> Score {
-  claim peaks.trials_above(result) <= allowed
+  claim every threshold: Int {
+    if threshold >= result { peaks.trials_above(threshold) <= allowed }
+  }
+
   claim result == 0 or peaks.trials_above(result - 1) > allowed
 
   var low: Score = 0, high: Score = peaks.by_score.size

@@ -28,6 +28,13 @@ awk '
   END { exit failed || rules != 14 }
 ' report
 
+# A small charity's thresholds are set by page B here, whose copies get more gifts than A's.
+gifts=25:500,50:300,100:150,250:48,5000:2
+"$PROGRAM" --visitors 50 --rate-a 0.5 --rate-b 1 --days 14 --gifts $gifts > small
+grep -q '^daily  *even  *capped  *2\.00 ' small
+"$PROGRAM" --visitors 200 --rate-a 0.01 --rate-b 1 --gifts $gifts > small
+grep -q '^daily  *shifting  *capped  *2\.14 ' small
+
 # The report doesn't depend on how many cores there are.
 if one_core=$(taskset -cp $$ 2> /dev/null | sed 's/.*: \([0-9]*\).*/\1/') && [ -n "$one_core" ]; then
   rehearse taskset -c "$one_core" "$PROGRAM" | diff report -
