@@ -69,6 +69,19 @@ test "a value that's out of range is refused by its option's name" with scenario
   })
 }
 
+test "a second list of gifts is refused by its option's name" with scenarios {
+  (lists, option) = each(
+    ("--gifts 5000:2 --gifts 25:500,50:300,100:150,250:48", "--gifts"),
+    ("--gifts-b 25:1 --gifts 50:1 --gifts-b 25:1", "--gifts-b"),
+  )
+
+  with_tool(() => {
+    run = run_command("--visitors 2000 --rate-a 3 --rate-b 3.8 --trials 20 {lists}")
+    expect run.exit_code == 2
+    expect run.stdout == "" and run.stderr.starts_with("rehearse: {option} ")
+  })
+}
+
 // The rest of the line that begins this way.
 fn line_after(printed: Str, start: Str) -> Str? {
   printed.lines().filter_map(line => line.strip_prefix(start)).first()
