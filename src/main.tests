@@ -82,6 +82,39 @@ test "a second list of gifts is refused by its option's name" with scenarios {
   })
 }
 
+// One use of --gifts or --gifts-b, which may be joined to its value by `=`.
+data Listing { side: pages.Side, is_joined: Bool, amount: Few, count: Few }
+type Few = Int where 1 <= it <= 3
+type Listings = List<Listing> where it.size <= 4
+
+fn average_of(listings: [Listing]) -> Text {
+  total = listings.sum(one => one.amount * one.count)
+  (F64(total) / F64(listings.sum(one => one.count))).to_fixed(2)
+}
+
+test "every gift on the command line is counted, or the command is refused" (listings: Listings)
+    with scenarios {
+  var line = "--visitors 2 --rate-a 1 --rate-b 2 --days 1 --trials 1"
+  for listed in listings {
+    line.add(if listed.side is :a { " --gifts" } else { " --gifts-b" })
+    line.add("{if listed.is_joined { "=" } else { " " }}{listed.amount}:{listed.count}")
+  }
+
+  (for_a, for_b) = (listings.filter(one => one.side is :a), listings.filter(one => one.side is :b))
+  with_tool(() => {
+    run = run_command(line)
+    if run.exit_code == 0 {
+      on_b = average_of(if for_b.is_empty() { for_a } else { for_b })
+      expect run.stdout.contains("Page A: 1% give, {average_of(for_a)} on average")
+      expect run.stdout.contains("Page B: 2% give, {on_b} on average")
+    } else {
+      expect run.exit_code == 2 and run.stdout == ""
+    }
+
+    expect (run.exit_code == 0) == (for_a.size == 1 and for_b.size <= 1)
+  })
+}
+
 // The rest of the line that begins this way.
 fn line_after(printed: Str, start: Str) -> Str? {
   printed.lines().filter_map(line => line.strip_prefix(start)).first()
