@@ -14,6 +14,7 @@ None.
    except where a ticket changes the answer.
 7. Staff who go by the printed steps alone decide as the rehearsed trials did.
 8. Swapping the two pages changes no rule's threshold, nor either of its columns of false winners.
+9. Every gift that staff list is counted, or the command is refused.
 
 ## Other rules that a user would notice
 - Every day has the same number of visitors, and nobody comes back.
@@ -26,7 +27,7 @@ None.
   threshold is 0.
 - The table's percentages have two places, so under a limit below 0.01%, a safe rule and an unsafe
   one can both show 0.00%.
-- If an option is given twice, the last one counts, even for `--gifts`.
+- A second `--gifts` or `--gifts-b` is refused. If any other option is repeated, the last one counts.
 - A run exits with 0 even if it recommends no rule, with 2 for a wrong option, and with 1 if the
   report couldn't be written.
 - Amounts have two decimal places and go up to a billion, as does a page's total count of gifts.

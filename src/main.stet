@@ -45,6 +45,18 @@ fn Options.plan(self) -> Plan {
   }
 }
 
+const gift_options: [Literal; 2] = ["--gifts", "--gifts-b"]
+
+// Only an option's last use counts, so a second list of gifts would drop the first. They aren't
+// declared as Lists, since `--help` would then say that they can be repeated.
+fn refuse_second_lists() {
+  for option in gift_options {
+    if Env.args().count(arg => arg.cut('=').0 == option) > 1 {
+      fail cli.invalid("rehearse", "{option} can only be given once, so put its gifts in one list")
+    }
+  }
+}
+
 fn main() -> u8 {
   // The report is of the findings for the plan that staff entered.
   claim before study.assess_rules(assessed) {
@@ -57,6 +69,7 @@ fn main() -> u8 {
   }
 
   options = cli.read<Options>("rehearse") catch e { return cli.report(e) }
+  refuse_second_lists() catch e { return cli.report(e) }
   plan = options.plan()
   io.write_stdout(report.text(plan, study.assess_rules(plan))) catch e {
     return io.report(1, "rehearse: the report is incomplete: {e}")

@@ -63,7 +63,9 @@ test "a value that's out of range is refused by its option's name" with scenario
       ("--cap", "0"),
       ("--trials", "0"),
     ] {
-      run = run_command("{small} {option} {value}")
+      // A second --gifts would be refused whatever its value.
+      others = small.replace("{option} 20:199,900:1 ", "")
+      run = run_command("{others} {option} {value}")
       expect run.exit_code == 2 and run.stdout == "" and run.stderr.contains(option)
     }
   })
