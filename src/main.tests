@@ -117,6 +117,19 @@ test "every gift on the command line is counted, or the command is refused" (lis
   })
 }
 
+test "a year's gifts, pasted one by one, give the report for their totals" with scenarios {
+  amounts = ["50", "25", "100", "25.00", "250", "25", "50", "5000"]
+  pasted = List.filled_by(10_000, at => "{amounts[at % 8]}:1").join(",")
+
+  // A run's time goes by how many sizes there are.
+  expect samples.gifts(pasted).sizes.size == 5
+  with_tool(() => {
+    options = "--visitors 200 --rate-a 5 --rate-b 15 --days 8 --trials 200"
+    added_up = run_command("{options} --gifts 50:2500,25:3750,100:1250,250:1250,5000:1250")
+    expect added_up.exit_code == 0 and run_command("{options} --gifts {pasted}") == added_up
+  })
+}
+
 // The rest of the line that begins this way.
 fn line_after(printed: Str, start: Str) -> Str? {
   printed.lines().filter_map(line => line.strip_prefix(start)).first()
