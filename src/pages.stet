@@ -14,6 +14,10 @@ pub data GiftSize { amount: Amount, count: Count }
 // A mix of gift sizes, written as in "25:600,50:300,5000:2". Only the counts' proportions matter.
 pub type Gifts { pub readonly sizes: List<GiftSize> }
   where Count.of(sizes.sum(size => size.count)) is not none
+  // No amount has two sizes, since each size costs a draw on every day of every trial.
+  claim every later in 0..@sizes.size {
+    every earlier in 0..later { @sizes[earlier].amount != @sizes[later].amount }
+  }
 
 fn GiftSize.read(text: Str) -> GiftSize? {
   (amount, count) = text.cut(':')
