@@ -27,7 +27,7 @@ None.
   threshold is 0.
 - The table's percentages have two places, so under a limit below 0.01%, a safe rule and an unsafe
   one can both show 0.00%.
-- A second `--gifts` or `--gifts-b` is refused. If any other option is repeated, the last one counts.
+- If an option other than `--gifts` or `--gifts-b` is repeated, the last one counts.
 - A run exits with 0 even if it recommends no rule, with 2 for a wrong option, and with 1 if the
   report couldn't be written.
 - Amounts have two decimal places and go up to a billion, as does a page's total count of gifts.

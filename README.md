@@ -9,7 +9,10 @@ traffic and stopping raise money without crowning false winners.
 
 That's 2,000 visitors a day, of whom 3% give on A, the current page, and 3.8% would give on B. Of
 every 1,000 gifts, 500 are of 25, and so on up to 2 huge ones of 5,000. Counts from last year's
-records will do. `--gifts-b` gives B its own mix, and `--help` lists the other options.
+records will do, and so will the gifts one by one, as in `25:1,50:1,25.00:1`. An amount that's listed
+more than once is one size, with its counts added, in the place where it first appears. `--gifts-b`
+gives B its own mix. Each page's gifts go in one list, so a second `--gifts` or `--gifts-b` is
+refused. `--help` lists the other options.
 
 The report ranks the rules, and ends with instructions for the best. Here are three of its 14 rows:
 
@@ -73,8 +76,7 @@ visitors a day takes 1 s. These are the first three rehearsals in test/loads.txt
   That trial measures gifts from a baseline, so that rounding can't swamp them (src/baseline.stet).
 
 Time and memory grow with the number of gift sizes and of donors. 300 equally common sizes take
-about 100 MB if 10 million visitors a day all give. An amount that's listed twice counts as two
-sizes, so add up its counts first.
+about 100 MB if 10 million visitors a day all give.
 
 ## What's proved, and what's tested
 Proved, for every run that finishes:
@@ -103,6 +105,9 @@ Proved, for every run that finishes:
   of visitors sent to the worse page. One is recommended whenever any is safe.
 - **The report names that rule.** What's printed is the report for the findings just worked out, and
   it ends with the chosen rule's name and a step that gives its threshold, or with no recommendation.
+- **Adding up a list loses no gift.** Each amount in it gets exactly one size, whose count is the
+  total that was listed for that amount. Reading the list's text, and the sizes' order, are only
+  tested.
 - **The integer sums are exact.** A day's or a week's gifts always fit in them (src/bank.stet), and
   no sum of byte counts overflows unnoticed (src/sheets.stet).
 - **The tables of chances are whole.** Each has as many cells as its width says, each digit that it's

@@ -47,7 +47,7 @@ test "giving quickly draws the same gifts" (
   seed: u64,
 ) {
   mix = List
-    .filled_by(sizes % 12 + 1, at => "{at * 7 % 11 * 61}.37:{Int(counts[at]) + 1}")
+    .filled_by(sizes % 12 + 1, at => "{at * 7 % 12 * 61}.37:{Int(counts[at]) + 1}")
     .join(",")
   visitors = ((Int(most) * 4) >> (scale % 12)) + 2
   donors = Donors(page(pages.Percent.units(rate * 10_000), mix), u32(visitors))

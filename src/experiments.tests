@@ -143,11 +143,13 @@ fn run_quickly(setup: Setup, twin: Donors, contenders: [Contender]) -> List<Stan
 
 test "no sum overflows when everyone gives the amount that fills it fastest" {
   // The first two are on either side of the most that a week can leave pending, and the others of
-  // the most that a day can. With this many sizes, every gift goes through the tray.
+  // the most that a day can. With this many sizes, every gift goes through the tray, and the cap
+  // counts each of them as that amount.
   visitors = each(9362, 9363, 65_534, 65_540)
-  everybody = Donors(page(100, List.filled_by(200, _ => "327.67:1").join(",")), u32(visitors))
-  rule = Rule { looks: :weekly, traffic: :shifting, counting: :whole }
-  setup = Setup { visitors, days: 8, cap: 1000, seed: 1 }
+  mix = List.filled_by(200, at => "{pages.Money.units(32_767 + at)}:1").join(",")
+  everybody = Donors(page(100, mix), u32(visitors))
+  rule = Rule { looks: :weekly, traffic: :shifting, counting: :capped }
+  setup = Setup { visitors, days: 8, cap: 327.67, seed: 1 }
 
   // Equal gifts get a baseline, so `run` wouldn't add them quickly.
   quick = run_quickly(setup, everybody, [Contender { rule, threshold: 300 }])

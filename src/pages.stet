@@ -27,6 +27,29 @@ fn GiftSize.read(text: Str) -> GiftSize? {
   }
 }
 
+spec fn gifts_of(amount: Amount, sizes: [GiftSize]) -> Int {
+  sizes.sum(size => if size.amount == amount { size.count } else { 0 })
+}
+
+// Makes one size of each amount, in the place where it first appears.
+fn added_up(listed: [GiftSize]) -> List<GiftSize> {
+  claim every gift in listed { result.any(size => size.amount == gift.amount) }
+  claim every size in result { size.count == gifts_of(size.amount, listed) }
+
+  var counts = Map<Amount, Int>()
+  for at, size in listed {
+    invariant every amount: Amount {
+      (counts.get(amount) else 0) == gifts_of(amount, listed[..at])
+    }
+
+    invariant every gift in listed[..at] { counts.has(gift.amount) }
+
+    counts.get_or_insert(size.amount, 0) += size.count
+  }
+
+  counts.map((amount, count) => GiftSize { amount, count })
+}
+
 pub Gifts is Shown {
   fn text(self) -> Text { @sizes.map(size => "{size.amount}:{size.count}").join(",") }
 }
@@ -35,10 +58,10 @@ pub Gifts is FromText {
   misfit = "has to be AMOUNT:COUNT pairs, as in 25:600,50:300,5000:2, with each amount and the total count above 0 and at most a billion"
 
   fn read(text: Str) -> Gifts? {
-    var sizes = List<GiftSize>()
-    for pair in text.split(',') { sizes.push(try GiftSize.read(pair)) }
-    if Count.of(sizes.sum(size => size.count)) is none { return none }
-    Gifts { sizes }  // allow(slow-guard): it runs once for each option
+    var listed = List<GiftSize>()
+    for pair in text.split(',') { listed.push(try GiftSize.read(pair)) }
+    if Count.of(listed.sum(size => size.count)) is none { return none }
+    Gifts { sizes: added_up(listed) }  // allow(slow-guard): it runs once for each option
   }
 }
 

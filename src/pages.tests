@@ -10,6 +10,22 @@ test "gifts that make no sense are refused" {
 test "gifts that are out of range are refused" {
   expect Gifts.read(each("0:1", "-5:1", "0.001:1", "1000000000.01:1", "5:0", "5:-1")) is none
   expect Gifts.read("5:1000000000,6:1") is none
+  expect Gifts.read(each("5:1000000000,5:1", "5:2,5:0", "5:2,5:-1")) is none
+}
+
+expect gifts("50:1,25:2,50.0:3,7:1,25.00:4").text() == "50.00:4,25.00:6,7.00:1"
+expect gifts("5:999999999,5:1").text() == "5.00:1000000000"
+
+test "a repeated amount is one size, where it first appears" (first: (u8, u8), more: [(u8, u8)]) {
+  listed = ([first] + more).map(((amount, count)) => (Int(amount) % 6 + 1, Int(count) + 1))
+  var due = List<Text>()
+  for at, (amount, _) in listed {
+    if listed[..at].any(earlier => earlier.0 == amount) { continue }
+    due.push("{amount}.00:{listed.filter(gift => gift.0 == amount).sum(gift => gift.1)}")
+  }
+
+  written = listed.map(((amount, count)) => "{amount}{["", ".0", ".00"][count % 3]}:{count}")
+  expect gifts(written.join(",")).text() == due.join(",")
 }
 
 test "the usual top leaves out at most one gift in a hundred" {

@@ -254,20 +254,20 @@ Trials per rule: 3,000 to tune it, and as many again to check it and to compare 
 
                                        False if    False    Right    Wrong        Lost while         Lost
 Looks     Traffic   Gifts   Threshold   untuned  winners  winners  winners  Days    learning       in all
-cautious  shifting  whole        2.24     7.53%    3.27%  100.00%    0.00%  12.1   1,099,627    1,099,627  best
-daily     shifting  whole        2.57    22.77%    2.80%   99.77%    0.23%   8.0     853,927    1,353,305
-daily     even      whole        2.84    26.27%    2.73%   99.93%    0.07%   4.1   1,215,362    1,358,519
-weekly    shifting  whole        2.46    10.67%    2.77%  100.00%    0.00%   7.0   2,068,438    2,068,438
-weekly    even      whole        2.53    11.20%    3.07%  100.00%    0.00%   7.0   2,071,746    2,071,746
-cautious  even      whole        2.37     8.47%    2.87%  100.00%    0.00%   7.4   2,177,195    2,177,195
+cautious  shifting  whole        2.31     8.10%    2.53%  100.00%    0.00%  12.5   1,120,915    1,120,915  best
+daily     even      whole        2.80    26.27%    3.17%   99.80%    0.20%   3.7   1,103,612    1,533,084
+daily     shifting  whole        2.58    24.03%    2.57%   99.63%    0.37%   8.0     851,098    1,637,578
+weekly    shifting  whole        2.49    10.63%    2.43%  100.00%    0.00%   7.0   2,068,852    2,068,852
+weekly    even      whole        2.55    11.20%    2.17%  100.00%    0.00%   7.0   2,073,814    2,073,814
+cautious  even      whole        2.37     8.47%    2.57%  100.00%    0.00%   7.4   2,181,330    2,181,330
 once      even      whole        2.24     6.10%    2.63%  100.00%    0.00%  20.0   5,907,461    5,907,461
-once      even      capped       2.21     5.13%    2.70%   75.80%    0.00%  20.0   5,907,461   55,228,848
-cautious  even      capped       2.35     7.50%    3.00%   74.60%    0.00%  15.8   4,675,066   56,442,142
-weekly    even      capped       2.50    10.60%    2.67%   70.60%    0.00%  15.5   4,572,670   64,492,042
-daily     even      capped       2.88    26.07%    2.97%   61.07%    0.03%  14.6   4,316,286   83,669,037
-weekly    shifting  capped       2.51    10.40%    2.90%   57.97%    0.00%  16.0   3,233,777   88,900,816
-cautious  shifting  capped       2.37     8.80%    3.13%   49.33%    0.03%  18.1   2,537,806  105,801,594
-daily     shifting  capped       2.82    24.97%    3.37%   32.07%    0.10%  17.4   2,484,123  140,947,711
+once      even      capped       2.25     5.57%    3.00%   75.33%    0.00%  20.0   5,907,461   56,179,949
+cautious  even      capped       2.36     7.90%    3.20%   74.07%    0.00%  15.8   4,670,438   57,524,487
+weekly    even      capped       2.57    10.93%    3.07%   67.47%    0.00%  15.8   4,657,146   70,962,483
+daily     even      capped       2.89    26.07%    3.10%   60.93%    0.03%  14.6   4,319,437   83,943,931
+weekly    shifting  capped       2.51    10.43%    2.83%   58.43%    0.00%  15.9   3,201,629   87,917,566
+cautious  shifting  capped       2.36     8.73%    3.23%   50.73%    0.00%  18.1   2,522,887  102,931,993
+daily     shifting  capped       2.83    24.73%    3.33%   31.70%    0.07%  17.4   2,473,651  141,681,579
 
 False winners are on identical pages, where the limit is 5%. Untuned means a threshold of 1.96.
 The later columns are on your pages. Losses are against showing the better page all along.
@@ -277,6 +277,6 @@ Recommended: cautious, shifting, whole.
 - Work out B's lead over A in money per visitor, in standard errors.
 - A standard error is s x sqrt(1 / visitors on A + 1 / visitors on B), with one s for both pages.
 - s is the standard deviation of what all visitors so far gave, counting 0 for those who didn't.
-- Crown a page as soon as it leads by more than 2.24 x sqrt(20 / days so far).
+- Crown a page as soon as it leads by more than 2.31 x sqrt(20 / days so far).
 - Start with an even split. After a look, give B (50 + 20 x its lead)%, from 10% to 90%.
 - If there's no winner after day 20, keep page A.
