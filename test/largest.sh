@@ -17,3 +17,9 @@ grep -q ' 100.00%  *0.00%  *1.0  *1,250,000,000,012,500  *1,250,000,000,012,500 
 "$PROGRAM" --visitors 10000000 --days 1 --horizon 36500 --trials 10000000 \
   --rate-a 0 --rate-b 100 --gifts 1:1 > many
 grep -q ' 100.00%  *0.00%  *1.0  *5,000,000  *5,000,000  best$' many
+
+# About the longest list that fits in one argument. It gives the report for its totals.
+pasted=$(awk 'BEGIN { printf "9:1"; for (n = 0; n < 16000; n++) printf ",2:1,5:1" }')
+"$PROGRAM" --visitors 2000 --rate-a 3 --rate-b 3.8 --trials 1000 --gifts "$pasted" > pasted
+"$PROGRAM" --visitors 2000 --rate-a 3 --rate-b 3.8 --trials 1000 --gifts 9:1,2:16000,5:16000 > totals
+diff pasted totals
