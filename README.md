@@ -97,9 +97,13 @@ Proved, for every run that finishes:
 - **The threshold is the lowest** for which, on both pages, the tuning trials that peak above it are
   within the allowance, which is five standard errors under the limit, or else 0. That those trials
   are the ones that the threshold would crown is only tested.
+- **It doesn't matter which page is A.** With the same cap, swapping the pages changes no rule's
+  threshold, nor either of its counts of false winners. That the default cap stays the same is only
+  tested.
 - **The losses count the right visitors.** Given which page is worse, they count those who saw it in
   each comparing trial, and those who'd see it for the rest of the campaign.
-- **No rule is left out.** The findings are for all 14 rules, or for the seven uncapped ones.
+- **No rule is left out.** The findings are for all 14 rules, or for the seven uncapped ones if no
+  gift is above the cap.
 - **The recommended rule is safe.** Its false winners on copies of either page are two standard
   errors under the limit, its wrong winners are under it, and no other safe rule has a lower count
   of visitors sent to the worse page. One is recommended whenever any is safe.
@@ -129,10 +133,9 @@ Only tested:
 - That the tables, which the plain run shares, hold the textbook's chances for the rates and counts
   that staff entered, to within 4 in 10 billion (src/textbook.tests). The results also agree with a
   simulation of each visitor that shares neither the tables nor the random numbers.
-- That swapping the pages changes no threshold, and neither column of false winners.
 - That the random numbers look independent.
-- Reading the options, which page is better and by how much, when the capped rules are left out, the
-  untuned column, the table's figures and the rest of the report's wording. Findings are compared
+- Reading the options, refusing a second list of gifts, which page is better and by how much, the
+  untuned threshold, the table's figures and the rest of the report's wording. Findings are compared
   with plain runs of all three sets, and one test follows the printed steps to get the printed false
   winners.
 - That the report is the same on one core as on several, and the same as when each rule ran by

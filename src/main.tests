@@ -46,6 +46,12 @@ test "options reach the plan" {
   expect cli.parse<Options>("rehearse", words + ["--cap", "12.5"]).plan().setup.cap == 12.5
 }
 
+test "the default cap is the higher of the pages' usual tops, whichever is A" {
+  lists = each("--gifts 10:1 --gifts-b 30:99,900:1", "--gifts 30:99,900:1 --gifts-b 10:1")
+  line = "--visitors 9 --rate-a 1 --rate-b 2 {lists}"
+  expect cli.parse<Options>("rehearse", line.words().list()).plan().setup.cap == 30
+}
+
 test "a value that's out of range is refused by its option's name" with scenarios {
   with_tool(() => {
     for (option, value) in [

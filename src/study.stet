@@ -1,4 +1,6 @@
 // Tunes each rule, checks it on fresh trials, tries it on the staff's pages, and recommends one.
+part proofs/study
+
 import ./donors { Donors }
 import ./experiments { Contender, Outcome, Score, Setup }
 import ./pages { Pair, Side }
@@ -93,15 +95,21 @@ spec fn crowned_in_checking(twins: Stage, findings: [Finding], at: Size) -> Int 
   twins.outcomes(contenders(findings, true), at, :checking).count(each => each.winner is not none)
 }
 
-// The finding at `at` counts what its own rule did, with its own threshold, in each set of trials.
-spec fn is_borne_out(findings: [Finding], at: Size, plan: Plan, a: Donors, b: Donors) -> Bool {
+// The finding at `at` has the lowest threshold that suits the copies of both pages, and the higher
+// of their counts of false winners.
+spec fn is_tuned_and_checked(
+  findings: [Finding],
+  at: Size,
+  plan: Plan,
+  textbook: Int,
+  a: Donors,
+  b: Donors,
+) -> Bool {
   require at < findings.size <= 14
 
-  (found, better) = (findings[at], plan.pages.better())
+  found = findings[at]
   twins_a = Stage { setup: plan.setup, a, b: a, trials: plan.trials }
   twins_b = Stage { setup: plan.setup, a: b, b, trials: plan.trials }
-  rivals = Stage { setup: plan.setup, a, b, trials: plan.trials }
-  compared_on = rivals.outcomes(contenders(findings, true), at, :comparing)
   allowed = tuning.tuning_allowance(plan.trials, plan.limit)
 
   crowned_in_tuning(twins_a, findings, at, found.threshold) <= allowed
@@ -109,9 +117,23 @@ spec fn is_borne_out(findings: [Finding], at: Size, plan: Plan, a: Donors, b: Do
     and (found.threshold == 0
       or crowned_in_tuning(twins_a, findings, at, found.threshold - 1) > allowed
       or crowned_in_tuning(twins_b, findings, at, found.threshold - 1) > allowed)
+    and found.untuned_false_winners == max(
+      crowned_in_tuning(twins_a, findings, at, textbook),
+      crowned_in_tuning(twins_b, findings, at, textbook),
+    )
     and found.false_winners
       == max(crowned_in_checking(twins_a, findings, at), crowned_in_checking(twins_b, findings, at))
-    and found.performance.right_winners
+}
+
+// The finding at `at` counts what its own rule did, with its own threshold, on the staff's pages.
+spec fn is_borne_out(findings: [Finding], at: Size, plan: Plan, a: Donors, b: Donors) -> Bool {
+  require at < findings.size <= 14
+
+  (found, better) = (findings[at], plan.pages.better())
+  rivals = Stage { setup: plan.setup, a, b, trials: plan.trials }
+  compared_on = rivals.outcomes(contenders(findings, true), at, :comparing)
+
+  found.performance.right_winners
       == compared_on.count(each => each.winner is not none and each.winner == better)
     and found.performance.wrong_winners
       == compared_on.count(each => each.winner is not none and each.winner != better)
@@ -128,10 +150,18 @@ spec fn holds_limit(findings: [Finding], at: Size, plan: Plan, page: Donors) -> 
 }
 
 pub fn assess_rules(plan: Plan) -> List<Finding> {
-  claim result.size == 7 or result.size == 14
+  spec listed = plan.pages.a.gifts.sizes + plan.pages.b.gifts.sizes
+  claim result.size == if listed.any(size => size.amount > plan.setup.cap) { 14 } else { 7 }
   claim result.map(each => each.rule) == policy.all_rules(result.size == 14)
   claim if donors.for_both(plan.pages, u32(plan.setup.visitors)) returns both {
     every at in 0..result.size { is_borne_out(result, at, plan, both.0, both.1) }
+  }
+
+  spec usual = tuning.textbook_threshold(plan.limit)
+  claim if donors.for_both(plan.pages, u32(plan.setup.visitors)) returns both {
+    every at in 0..result.size {
+      is_tuned_and_checked(result, at, plan, usual, both.0, both.1)
+    }
   }
 
   // A rule that may be recommended holds the limit on copies of either page.
@@ -179,9 +209,12 @@ pub fn assess_rules(plan: Plan) -> List<Finding> {
 
   prove identical(contenders(findings, true), tuned)
   prove identical(contenders(findings, false), trials.untuned(rules))
-  prove every at in 0..rules.size { is_borne_out(findings, at, plan, a, b) } by {
+  prove every at in 0..rules.size { is_tuned_and_checked(findings, at, plan, textbook, a, b) } by {
     winners_add_up(twins_a.outcomes(tuned, at, :checking), none)
     winners_add_up(twins_b.outcomes(tuned, at, :checking), none)
+  }
+
+  prove every at in 0..rules.size { is_borne_out(findings, at, plan, a, b) } by {
     winners_add_up(rivals.outcomes(tuned, at, :comparing), plan.pages.better())
     losses_add_up(rivals.outcomes(tuned, at, :comparing), plan.pages.better(), plan.horizon)
   }
