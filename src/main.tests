@@ -173,11 +173,15 @@ test "following the printed steps gives the best row's false winners, under the 
     bar = step.words().first_where(word => word[0].is_digit())?.trim_suffix(".")
       else panic("it has a number")
     threshold = bar.replace(".", "").to_int() else panic("the number is in hundredths")
-    a = Donors(samples.page(8, "20:199,60:1"), 200)
     setup = Setup { visitors: 200, days: 8, cap: 20, seed: u64(seed) }
-    false_winners =
-      plain.run_set(setup, a, a, rule, threshold, 1, 400).count(each => each.winner is not none)
-    expect 0 < false_winners < 80
+    var false_winners = 0
+    for rate in [8, rate_b] {
+      twin = Donors(samples.page(pages.Percent.units(rate * 10_000), "20:199,60:1"), 200)
+      checked = plain.run_set(setup, twin, twin, rule, threshold, 1, 400)
+      crowned = checked.count(each => each.winner is not none)
+      expect 0 < crowned < 80
+      false_winners = max(false_winners, crowned)
+    }
 
     best = printed.lines().first_where(line => line.ends_with("best")) else panic("a row is best")
     row = best.words().list()
