@@ -1,7 +1,11 @@
 # Notes
 
 ## Open questions
-None.
+- **May a run take more than twice as long as it did without B's copies, if B is much more work than
+  A?** The ticket allows twice, and most runs take 1.6 to 1.8 times as long. But B's donors are now
+  drawn five times for every one time before, and the ticket fixes those trials. So it's about twice
+  for 2,000 visitors at 0.001% against 50%, and four times for 200,000 at 0.01% against 50% with 60
+  sizes, or for one size on A against 300 on B. For now, the limit on B's copies comes before time.
 
 ## Rules that must always hold
 1. Every visitor sees exactly one page, and gives at most once.

@@ -56,15 +56,17 @@ The recommendation is for the pages that you entered. Another guess about B may 
 so try a few.
 
 ## Speed
-On four cores with AVX-512, the example's 840,000 experiments take 0.02 s, and a year of 10 million
-visitors a day takes 1 s. These are the first three rehearsals in test/loads.txt:
+On four cores with AVX-512, the example's 1.4 million experiments take 0.11 s, and a year of 10
+million visitors a day takes 4 s. These are the first three rehearsals in test/loads.txt:
 
 | Visitors a day | Days | Sizes | Trials | Time | With only AVX2 | Memory |
 |-|-|-|-|-|-|-|
-| 5,000 | 56 | 8 | 200,000 | 0.25 s | 1.4 s | 4.3 MB |
-| 20,000 | 90 | 60 | 50,000 | 0.39 s | 2.7 s | 5.0 MB |
-| 2,000 | 42 | 300 | 20,000 | 0.11 s | 0.3 s | 5.4 MB |
+| 5,000 | 56 | 8 | 200,000 | 1.5 s | 10 s | 4.9 MB |
+| 20,000 | 90 | 60 | 50,000 | 2.6 s | 17 s | 5.5 MB |
+| 2,000 | 42 | 300 | 20,000 | 0.7 s | 2 s | 5.8 MB |
 
+- B's copies take about two fifths of that, and more if B has far more donors or sizes than A.
+  They're skipped if the pages have the same rate and the same list of gifts.
 - Each core runs 64 trials at once, one in each SIMD lane, and all 14 rules share one pass through
   a trial's random numbers (src/experiments.stet).
 - A day's gifts take a few table lookups for each gift size, and not a step for each visitor
