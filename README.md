@@ -9,10 +9,10 @@ traffic and stopping raise money without crowning false winners.
 
 That's 2,000 visitors a day, of whom 3% give on A, the current page, and 3.8% would give on B. Of
 every 1,000 gifts, 500 are of 25, and so on up to 2 huge ones of 5,000. Counts from last year's
-records will do, and so will the gifts one by one, as in `25:1,50:1,25.00:1`. An amount that's listed
-more than once is one size, with its counts added, in the place where it first appears. `--gifts-b`
-gives B its own mix. Each page's gifts go in one list, so a second `--gifts` or `--gifts-b` is
-refused. `--help` lists the other options.
+records will do, and so will the gifts one by one, as in `25:1,50:1,25.00:1`. An amount that's
+listed more than once is one size, with its counts added, in the place where it first appears.
+`--gifts-b` gives B its own mix. Each page's gifts go in one list, so a second `--gifts` or
+`--gifts-b` is refused. `--help` lists the other options.
 
 The report ranks the rules, and ends with instructions for the best. Here are three of its 14 rows:
 
