@@ -1,27 +1,35 @@
 # Notes
 
 ## Open questions
-- **May a run take more than twice as long as it did without B's copies, if B is much more work than
-  A?** The ticket allows twice, and most runs take 1.6 to 1.8 times as long. But B's donors are now
-  drawn five times for every one time before, and the ticket fixes those trials. So it's about twice
-  for 2,000 visitors at 0.001% against 50%, and four times for 200,000 at 0.01% against 50% with 60
-  sizes, or for one size on A against 300 on B. For now, the limit on B's copies comes before time.
+None.
 
 ## Rules that must always hold
 1. Every visitor sees exactly one page, and gives at most once.
 2. An experiment stops on the same day, with the same verdict, as it would in a plain run by itself.
 3. A stopped experiment's verdict never changes.
 4. A rule is recommended only if it stays under the false winner limit on copies of A and on copies
-   of B, in trials that weren't used to tune it.
+   of B, on the calendar if there is one, in trials that weren't used to tune it.
 5. Simulated visitors give as often and as much as staff said they do, huge gifts included.
 6. The same command prints the same report, on any number of cores. It does in later versions too,
    except where a ticket changes the answer.
 7. Staff who go by the printed steps alone decide as the rehearsed trials did.
 8. Swapping the two pages changes no rule's threshold, nor either of its columns of false winners.
 9. Every gift that staff list is counted, or the command is refused.
+10. Each day has the visitors and the giving that the calendar says.
+11. With a calendar, if the pages raised the same per visitor on each day so far, the lead is exactly
+    0, however the days and the traffic differed.
 
 ## Other rules that a user would notice
-- Every day has the same number of visitors, and nobody comes back.
+- Without a calendar, every day is alike. Nobody comes back.
+- A calendar starts on day 1 and repeats. It scales each day's visitors, rounded down, and both pages'
+  rates, unrounded.
+- A calendar is refused if it's malformed or given twice, if a stretch has no days or they total over
+  366, if a percentage is outside 0 to 10,000, or if any stretch, reached or not, gives a day under 2
+  or over 10,000,000 visitors or a page a rate over 100%.
+- With any calendar, even a flat one, the lead compares the pages within each day.
+- A visitor who sees the worse page loses the usual gap times that day's giving.
+- Without a calendar, a report that recommends a shifting rule ends with a warning.
+- A run where B is much more work than A may take several times as long as one on A alone.
 - B's visitors are rounded down, but each page gets at least one a day.
 - A lead that's exactly on a threshold may round to either side of it.
 - If the pages raise exactly the same, any winner is wrong and nothing is lost.
@@ -31,7 +39,7 @@
   threshold is 0.
 - The table's percentages have two places, so under a limit below 0.01%, a safe rule and an unsafe
   one can both show 0.00%.
-- If an option other than `--gifts` or `--gifts-b` is repeated, the last one counts.
+- If an option other than `--gifts`, `--gifts-b` or `--calendar` is repeated, the last one counts.
 - A run exits with 0 even if it recommends no rule, with 2 for a wrong option, and with 1 if the
   report couldn't be written.
 - Amounts have two decimal places and go up to a billion, as does a page's total count of gifts.
