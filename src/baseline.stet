@@ -21,12 +21,12 @@ fn choose(least: Int, most: Int, all_visitors: Int) -> Int {
 // A lane's baseline is 0 if any of those visitors gave nothing, as they nearly always do.
 pub fn for_lanes(a: Donors, visitors: Visitors, days: Days, cap: Amount, keys: Keys) -> Baselines {
   first_day: Crowds = [[policy.split(visitors, policy.even_share).0; lanes]; policy.routes]
-  gave_nothing = a.give_nothing(first_day, keys, 0)[0]
+  gave_nothing = a.give_nothing(1, first_day, keys, 0)[0]
   var baselines = bank.no_baselines
   if not gave_nothing.has(0) { return baselines }
 
   var ranges: [(Amount, Amount)?; lanes] = [none; lanes]
-  a.give(first_day, keys, 0, (amount, counts) => {
+  a.give(1, first_day, keys, 0, (amount, counts) => {
     for k, edit range in ranges {
       if gave_nothing[k] > 0 or counts[0][k] == 0 { continue }
       (least, most) = range else (amount, amount)

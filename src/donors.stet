@@ -6,9 +6,10 @@ import masks
 import parallel
 import ./bank { Till, Totals, Tray }
 import ./binomial { Binomial, Crowds, positions_per_draw, radix }
+import ./calendar { Day, Scale }
 import ./noise { ByteRow, Keys, Row, lanes }
 import ./pages { Amount, GiftSize, Page, Pair }
-import ./policy { Book, books, routes }
+import ./policy { Book, Days, books, routes }
 import ./rare { Tail }
 import ./sheets { ByteCrowds, Sheets, ShortCrowds }
 
@@ -41,15 +42,17 @@ fn are_inverses(one: [Size], other: [Size]) -> Bool {
   }
 }
 
-pub type Donors {
-  pub readonly giving: Binomial,
-  giving_sheets: Sheets,
-  pub readonly mix: Frozen<Mix>,
-}
+// Draws how many visitors give, at one rate.
+pub type Giving { pub readonly tables: Binomial, sheets: Sheets }
 
-// They were made from this page's rate and gifts.
-pub spec fn Donors.are_for(self, page: Page) -> Bool {
-  identical(@giving.chance, F64(page.rate.units) / 1e6) and @mix.made_from == page.gifts.sizes
+// `by_day` has an entry for each day of the experiment. Days with the same giving share one.
+pub type Donors { pub readonly by_day: List<Frozen<Giving>>, pub readonly mix: Frozen<Mix> }
+
+// They were made from this page's gifts, and from its rate as each of these days scales it.
+pub spec fn Donors.are_for(self, page: Page, days: [Day]) -> Bool {
+  @mix.made_from == page.gifts.sizes and @by_day.size == days.size and every at, day in days {
+    identical(@by_day[at].tables.chance, F64(page.rate.units * day.giving) / 1e8)
+  }
 }
 
 // A count that's exceeded about once in a billion days, if this is its mean.
@@ -58,20 +61,27 @@ fn likely_most(mean: F64, visitors: u32) -> u32 {
 }
 
 // A tail is faster if it has enough sizes to pay for setting it up, if few lanes have a gift of
-// each size, and if it's seldom left more than 15 donors. These are means, for a whole day's
-// visitors.
+// each size, and if it's seldom left more than 15 donors. These are means, for all the visitors
+// of the day with the most donors.
 const shortest_tail = 40
 const most_rare_gifts = 0.08
 const most_rare_donors = 7.0
 
+fn most_visitors_in(days: [Day]) -> u32 {
+  u32(days.map(day => day.visitors).max() else panic("there's at least one day"))
+}
+
 // The page's rate only decides which draws are fast, and not what they give.
-fn Mix.new(page: Page, most_visitors: u32) -> Mix {
+fn Mix.new(page: Page, days: [Day]) -> Mix {
   claim result.made_from == page.gifts.sizes
+
+  most_visitors = most_visitors_in(days)
+  richest = days.max_by(day => day.visitors * day.giving) else panic("there's at least one day")
 
   // With the commonest first, few donors are left for the later draws, which then have few digits.
   sizes = page.gifts.sizes.sorted_by(size => -size.count)
   var rest = page.gifts.count(), rests = List<Int>()
-  per_count = F64(most_visitors) * page.giving_chance() / F64(rest)
+  per_count = F64(richest.visitors) * page.giving_chance(richest.giving) / F64(rest)
   for size in sizes {
     rests.push(rest)
     rest -= size.count
@@ -116,25 +126,33 @@ fn Mix.new(page: Page, most_visitors: u32) -> Mix {
   }
 }
 
-fn Donors.with_mix(page: Page, most_visitors: u32, take mix: Frozen<Mix>) -> Donors {
-  giving = Binomial(page.giving_chance(), most_visitors, most_visitors)
-  Donors { giving_sheets: Sheets(giving), giving, mix }
+fn Giving.new(page: Page, giving: Scale, days: [Day]) -> Giving {
+  most_visitors = most_visitors_in(days.filter(day => day.giving == giving))
+  tables = Binomial(page.giving_chance(giving), most_visitors, most_visitors)
+  Giving { sheets: Sheets(tables), tables }
 }
 
-pub fn Donors.new(page: Page, most_visitors: u32) -> Donors {
-  Donors.with_mix(page, most_visitors, Frozen.of(Mix(page, most_visitors)))
+fn Donors.with_mix(page: Page, days: [Day], take mix: Frozen<Mix>) -> Donors {
+  scales = Set.of(days.map(day => day.giving)).keys()
+  made = parallel.map(scales, giving => Frozen.of(Giving(page, giving, days)))
+  by_day = days.map(day => made[scales.find(day.giving) else panic("each day's giving is listed")])
+  Donors { by_day, mix }
+}
+
+pub fn Donors.new(page: Page, days: [Day]) -> Donors {
+  Donors.with_mix(page, days, Frozen.of(Mix(page, days)))
 }
 
 // Page A's donors and page B's, which share their tables if they have the same gifts.
-pub fn for_both(pages: Pair, most_visitors: u32) -> (Donors, Donors) {
-  claim result.0.are_for(pages.a) and result.1.are_for(pages.b)
+pub fn for_both(pages: Pair, days: [Day]) -> (Donors, Donors) {
+  claim result.0.are_for(pages.a, days) and result.1.are_for(pages.b, days)
   claim if pages.a == pages.b { identical(result.0, result.1) }
 
   Pair { a, b } = pages
-  if a.gifts.sizes != b.gifts.sizes { return (Donors(a, most_visitors), Donors(b, most_visitors)) }
+  if a.gifts.sizes != b.gifts.sizes { return (Donors(a, days), Donors(b, days)) }
 
-  mix = Frozen.of(Mix(if a.rate > b.rate { a } else { b }, most_visitors))
-  (Donors.with_mix(a, most_visitors, mix), Donors.with_mix(b, most_visitors, mix))
+  mix = Frozen.of(Mix(if a.rate > b.rate { a } else { b }, days))
+  (Donors.with_mix(a, days, mix), Donors.with_mix(b, days, mix))
 }
 
 // How many positions of random numbers one day on this page takes up.
@@ -144,10 +162,10 @@ pub fn Donors.positions(self) -> Size { (@mix.tiers.size + 1) * positions_per_dr
 fn tier_position(position: Size, tier: Size) -> Size { position + (tier + 1) * positions_per_draw }
 
 // How many of each lane's visitors give.
-simd fn Donors.among(self, visitors: Crowds, keys: Keys, position: Size) -> Crowds {
+simd fn Donors.among(self, day: Days, visitors: Crowds, keys: Keys, position: Size) -> Crowds {
   claim are_among(result, visitors)
 
-  donors = @giving.draw_rows(visitors, keys, position)
+  donors = @by_day[day - 1].tables.draw_rows(visitors, keys, position)
   var excess: Row = [0; lanes]
   for route in 0..routes {
     for k in 0..lanes {
@@ -160,8 +178,14 @@ simd fn Donors.among(self, visitors: Crowds, keys: Keys, position: Size) -> Crow
 }
 
 // How many of each lane's visitors `give` leaves out.
-pub simd fn Donors.give_nothing(self, visitors: Crowds, keys: Keys, position: Size) -> Crowds {
-  var others = @among(visitors, keys, position)
+pub simd fn Donors.give_nothing(
+  self,
+  day: Days,
+  visitors: Crowds,
+  keys: Keys,
+  position: Size,
+) -> Crowds {
+  var others = @among(day, visitors, keys, position)
   for route in 0..routes {
     for k in 0..lanes { others[route][k] = visitors[route][k] - others[route][k] }
   }
@@ -187,12 +211,13 @@ simd fn Mix.draw_tier(self, at: Size, edit rest: Crowds, keys: Keys, position: S
 // route.
 pub inline fn Donors.give(
   self,
+  day: Days,
   visitors: Crowds,
   keys: Keys,
   position: Size,
   receive: fn(Amount, Crowds),
 ) {
-  var rest = @among(visitors, keys, position)
+  var rest = @among(day, visitors, keys, position)
   for at, tier in @mix.tiers {
     receive(tier.amount, @mix.draw_tier(at, edit rest, keys, position))
   }
@@ -203,11 +228,12 @@ pub inline fn Donors.give(
 // The most gifts that `give_quickly` leaves pending in one lane.
 pub const most_in_tray = (1 << 15) - 1
 
-// The tables are ready for these visitors, and each book has room for their gifts.
-pub spec fn Donors.can_give(self, visitors: Crowds, totals: [Totals; books]) -> Bool {
-  (every route in 0..routes {
-    every k in 0..lanes { visitors[route][k] <= @giving.ready }
-  })
+// The day's tables are ready for these visitors, and each book has room for their gifts.
+pub spec fn Donors.can_give(self, day: Days, visitors: Crowds, totals: [Totals; books]) -> Bool {
+  day <= @by_day.size
+    and (every route in 0..routes {
+      every k in 0..lanes { visitors[route][k] <= @by_day[day - 1].tables.ready }
+    })
     and every at in 0..books {
       every k in 0..lanes {
         totals[at].lane_has_room(k, most_pending(visitors, Book.all[at].route, k), true)
@@ -238,6 +264,7 @@ pub spec fn have_given(
 // `amounts`, and the tray is scratch space for it.
 pub simd fn Donors.give_quickly(
   self,
+  day: Days,
   visitors: Crowds,
   keys: Keys,
   position: Size,
@@ -246,7 +273,7 @@ pub simd fn Donors.give_quickly(
   edit totals: [Totals; books],
 ) {
   require till.pairs() == (@mix.amounts.size + 1) / 2, till.pairs() <= tray.size
-  proved require @can_give(visitors, totals)
+  proved require @can_give(day, visitors, totals)
   claim have_given(visitors, till, totals, old totals)
 
   // The other page may have left gifts in a slot that this one has no size for.
@@ -257,12 +284,13 @@ pub simd fn Donors.give_quickly(
 
   // Donors only get fewer from tier to tier, so their counts go from four bytes to two, and to one.
   var at: Size = 0, rest = ShortCrowds.zero(), counts = ShortCrowds.zero()
-  if @giving.ready <= most_in_tray {
+  giving = @by_day[day - 1]
+  if giving.tables.ready <= most_in_tray {
     var others = ShortCrowds.of(visitors)
-    @giving_sheets.draw_shorts(@giving, others, keys, position, edit rest)
+    giving.sheets.draw_shorts(giving.tables, others, keys, position, edit rest)
     others.subtract(rest)  // This checks that there are no more donors than visitors.
   } else {
-    many = @among(visitors, keys, position)
+    many = @among(day, visitors, keys, position)
     rest = @mix.thin_out(edit at, many, most_in_tray, keys, position, till, edit tray, edit totals)
   }
 

@@ -7,6 +7,7 @@ import masks
 import ./bank { Baselines, Floats, Till, Totals, Tray, quarter_lanes }
 import ./baseline
 import ./binomial { Crowds }
+import ./calendar { Day }
 import ./donors { Donors }
 import ./model { Experiment, Terms }
 import ./noise { Keys, Row, lanes }
@@ -17,6 +18,15 @@ import ./sheets
 // What all the trials of an experiment have in common. A capped rule counts a gift as at most
 // `cap`.
 pub data Setup { visitors: Visitors, days: Days, cap: Amount, seed: u64 }
+
+// The days that the experiment may run for.
+pub fn Setup.schedule(self) -> List<Day> { List.filled(@days, Day { visitors: @visitors }) }
+
+// These donors have tables for each day's visitors.
+pub fn Setup.can_use(self, givers: Donors) -> Bool {
+  @days <= givers.by_day.size
+    and every at in 0..@days { @visitors <= givers.by_day[at].tables.ready }
+}
 
 // A score is a weighted lead, in hundredths of a standard error. An experiment stops at the first
 // look whose score is above the threshold. With no threshold, it runs to its last day.
@@ -237,6 +247,7 @@ type Adding = quickly | in_order(Baselines)
 
 inline fn Source.take_gifts(
   self,
+  day: Days,
   visitors: Crowds,
   keys: Keys,
   position: Size,
@@ -244,18 +255,18 @@ inline fn Source.take_gifts(
   edit tray: Tray,
   edit totals: [Totals; books],
 ) {
-  proved require @donors.can_give(visitors, totals)
+  proved require @donors.can_give(day, visitors, totals)
   claim donors.have_given(visitors, @till, totals, old totals)
 
   match adding {
-    :quickly => @donors.give_quickly(visitors, keys, position, @till, edit tray, edit totals)
+    :quickly => @donors.give_quickly(day, visitors, keys, position, @till, edit tray, edit totals)
     :in_order(baselines) => {
-      @donors.give(visitors, keys, position, (amount, counts) => {
+      @donors.give(day, visitors, keys, position, (amount, counts) => {
         @till.add(amount, counts, edit totals, baselines)
       })
 
       if baselines != bank.no_baselines {
-        @till.add(0, @donors.give_nothing(visitors, keys, position), edit totals, baselines)
+        @till.add(0, @donors.give_nothing(day, visitors, keys, position), edit totals, baselines)
       }
     }
   }
@@ -367,7 +378,7 @@ fn run_batch(
   keys: Keys,
   adding: Adding,
 ) -> List<Standings>? {
-  proved require sources.all(source => setup.visitors <= source.donors.giving.ready)
+  proved require sources.all(source => setup.can_use(source.donors))
   claim if result is some(all) {
     all.size == contenders.size and every each in all {
       each.has_counted_everyone(setup.visitors)
@@ -416,8 +427,9 @@ fn run_batch(
     spec earlier_peaks = peaks
     batch.admit()
     position = (day - 1) * (a.donors.positions() + b.donors.positions())
-    a.take_gifts(batch.to_a, keys, position, adding, edit tray, edit batch.totals)
+    a.take_gifts(day, batch.to_a, keys, position, adding, edit tray, edit batch.totals)
     b.take_gifts(
+      day,
       batch.to_b,
       keys,
       position + a.donors.positions(),
@@ -468,7 +480,7 @@ pub fn run(
   contenders: [Contender],
   first: Size,
 ) -> List<Standings> {
-  require setup.visitors <= a.giving.ready, setup.visitors <= b.giving.ready
+  require setup.can_use(a), setup.can_use(b)
 
   // Each contender has an outcome in each lane, which counts every visitor until then once.
   claim result.size == contenders.size

@@ -1,7 +1,7 @@
 import sim
 import ./pages
 import ./plain
-import ./samples { any_page, page }
+import ./samples { any_page, page, steady }
 
 table Sample | rate: Int | gifts: Str {
   usual      | 3         | "25:500,50:300,100:150,250:48,5000:2"
@@ -12,7 +12,7 @@ table Sample | rate: Int | gifts: Str {
 }
 
 fn Sample.donors(self, visitors: Int) -> Donors {
-  Donors(page(pages.Percent.units(@rate * 10_000), @gifts), u32(visitors))
+  Donors(page(pages.Percent.units(@rate * 10_000), @gifts), steady(visitors))
 }
 
 type FewVisitors = Int where 2 <= it <= 5000
@@ -71,7 +71,7 @@ test "lanes end as plain runs do on any two pages, with any number of visitors" 
   visitors = 2 + ((Int(crowd) % 9_999_999) >> (scale % 20))
   cap: Amount = pages.Money.units(1 + Sim.below(100_000))
   setup = Setup { visitors, days: 1 + Sim.below(9), cap, seed }
-  (a, b) = donors.for_both(pages.Pair { a: any_page(), b: any_page() }, u32(visitors))
+  (a, b) = donors.for_both(pages.Pair { a: any_page(), b: any_page() }, steady(visitors))
   contenders =
     policy.all_rules(true).map(rule => Contender { rule, threshold: sim.one_of([none, some(250)]) })
   for at, ended in run(setup, a, b, contenders, 0) {
@@ -84,7 +84,7 @@ test "lanes end as plain runs do on any two pages, with any number of visitors" 
 
 test "every rule matches a plain run when lanes stop on different days" {
   setup = Setup { visitors: 2001, days: 30, cap: 100, seed: 1 }
-  (a, b) = (Sample.usual.donors(2001), Donors(page(3.6), 2001))
+  (a, b) = (Sample.usual.donors(2001), Donors(page(3.6), steady(2001)))
   for rule in policy.all_rules(true) {
     expect_plain_outcomes(setup, a, b, rule, 150, 0)
     stopping_days = Set.of(run_alone(setup, a, b, rule, 150, 0).map(outcome => outcome.days))
@@ -110,7 +110,7 @@ test "rules that run together end as they do alone" (a: Sample, b: Sample, seed:
 test "a long tail of sizes matches a plain run, under each book" {
   setup = Setup { visitors: 400, days: 8, cap: 100, seed: 1 }
   mix = "25:900,50:400,{samples.long_tail(70)},50000:1"
-  (a, b) = donors.for_both(pages.Pair { a: page(9, mix), b: page(10, mix) }, 400)
+  (a, b) = donors.for_both(pages.Pair { a: page(9, mix), b: page(10, mix) }, steady(400))
   for rule in policy.all_rules(true).filter(rule => rule.looks is :weekly | :daily) {
     expect_plain_outcomes(setup, a, b, rule, 150, 0)
   }
@@ -120,7 +120,7 @@ test "a week of many gifts at the largest single limb matches a plain run" {
   // Up to 9,362 visitors a day, a weekly book can leave a whole week's gifts pending.
   visitors = each(9362, 9363, 20_000)
   mix = List.filled_by(60, at => "327.{67 - at}:1").join(",")
-  everybody = Donors(page(100, mix), u32(visitors))
+  everybody = Donors(page(100, mix), steady(visitors))
   rule = Rule { looks: :weekly, traffic: :shifting, counting: :whole }
   expect_plain_outcomes(
     Setup { visitors, days: 8, cap: 100, seed: 1 },
@@ -147,7 +147,7 @@ test "no sum overflows when everyone gives the amount that fills it fastest" {
   // counts each of them as that amount.
   visitors = each(9362, 9363, 65_534, 65_540)
   mix = List.filled_by(200, at => "{pages.Money.units(32_767 + at)}:1").join(",")
-  everybody = Donors(page(100, mix), u32(visitors))
+  everybody = Donors(page(100, mix), steady(visitors))
   rule = Rule { looks: :weekly, traffic: :shifting, counting: :capped }
   setup = Setup { visitors, days: 8, cap: 327.67, seed: 1 }
 
@@ -162,7 +162,7 @@ test "no sum overflows when everyone gives the amount that fills it fastest" {
 test "gifts whose squares round are added in order, as in a plain run" {
   // The totals pass 2^53 in the second week.
   setup = Setup { visitors: 300, days: 22, cap: 100, seed: 1 }
-  rich = Donors(page(50, "0.07:30,33333.33:20,41000.01:9"), 300)
+  rich = Donors(page(50, "0.07:30,33333.33:20,41000.01:9"), steady(300))
   expect run_quickly(Setup { ..setup, days: 7 }, rich, []) is not none
   expect run_quickly(setup, rich, []) is none
   rule = Rule { looks: :daily, traffic: :shifting, counting: :whole }

@@ -176,7 +176,8 @@ test "following the printed steps gives the best row's false winners, under the 
     setup = Setup { visitors: 200, days: 8, cap: 20, seed: u64(seed) }
     var false_winners = 0
     for rate in [8, rate_b] {
-      twin = Donors(samples.page(pages.Percent.units(rate * 10_000), "20:199,60:1"), 200)
+      twin =
+        Donors(samples.page(pages.Percent.units(rate * 10_000), "20:199,60:1"), setup.schedule())
       checked = plain.run_set(setup, twin, twin, rule, threshold, 1, 400)
       crowned = checked.count(each => each.winner is not none)
       expect 0 < crowned < 80
@@ -192,7 +193,7 @@ test "following the printed steps gives the best row's false winners, under the 
 
 // How many of 200 new experiments on two copies of this page crown one, if staff follow the report.
 fn false_winners_by_hand(printed: Str, shown: Page, visitors: Int) -> Int {
-  twin = Donors(shown, u32(visitors))
+  twin = Donors(shown, samples.steady(visitors))
   endings = List.filled_by(200, trial => {
     staff.follow(printed, visitors, (day, side, seen) => {
       plain.drawn_gifts(twin, twin, noise.key(99, trial), day, side, seen)

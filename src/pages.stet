@@ -85,7 +85,8 @@ pub fn Gifts.usual_top(self) -> Amount {
 
 pub data Page { rate: Rate, gifts: Gifts }
 
-pub fn Page.giving_chance(self) -> F64 { F64(@rate.units) / 1e6 }
+// `giving` is a percentage of the page's usual rate.
+pub fn Page.giving_chance(self, giving: Int = 100) -> F64 { F64(@rate.units * giving) / 1e8 }
 
 // What a visitor gives on average, with huge gifts counted in full.
 pub fn Page.worth(self) -> F64 { @giving_chance() * @gifts.average() }

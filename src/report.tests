@@ -97,7 +97,7 @@ fn expect_steps_match_lanes(pair: Pair, cap: Amount, seed: u64) {
   visitors = 2 + (Sim.below(9_999_999) >> (23 - Sim.below(24)))
   setup = Setup { visitors, days: 1 + Sim.below(16), cap, seed }
   plan = Plan { ..sample_plan(), pages: pair, setup }
-  (a, b) = donors.for_both(pair, u32(visitors))
+  (a, b) = donors.for_both(pair, setup.schedule())
   (rules, threshold) = (policy.all_rules(true), Size(Sim.below(300)))
   contenders = rules.map(rule => Contender { rule, threshold })
   for at, ended in experiments.run(setup, a, b, contenders, 0) {

@@ -1,6 +1,7 @@
 // Pages for the tests to share.
 import sim
 import ./binomial { Crowds }
+import ./calendar { Day }
 import ./noise { lanes }
 import ./pages { Amount, Gifts, Money, Page, Pair, Rate }
 import ./policy { routes }
@@ -11,6 +12,9 @@ pub const usual_gifts = "25:500,50:300,100:150,250:48,5000:2"
 pub fn gifts(text: Str) -> Gifts { Gifts.read(text) else panic("a sample's gifts are valid") }
 
 pub fn page(rate: Rate, mix: Str = usual_gifts) -> Page { Page { rate, gifts: gifts(mix) } }
+
+// A year of usual days.
+pub fn steady(visitors: Int) -> List<Day> { List.filled(365, Day { visitors }) }
 
 // `people` is given a route and a lane.
 pub fn crowds(people: fn(Int, Int) -> Int) -> Crowds {

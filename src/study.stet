@@ -153,19 +153,19 @@ pub fn assess_rules(plan: Plan) -> List<Finding> {
   spec listed = plan.pages.a.gifts.sizes + plan.pages.b.gifts.sizes
   claim result.size == if listed.any(size => size.amount > plan.setup.cap) { 14 } else { 7 }
   claim result.map(each => each.rule) == policy.all_rules(result.size == 14)
-  claim if donors.for_both(plan.pages, u32(plan.setup.visitors)) returns both {
+  claim if donors.for_both(plan.pages, plan.setup.schedule()) returns both {
     every at in 0..result.size { is_borne_out(result, at, plan, both.0, both.1) }
   }
 
   spec usual = tuning.textbook_threshold(plan.limit)
-  claim if donors.for_both(plan.pages, u32(plan.setup.visitors)) returns both {
+  claim if donors.for_both(plan.pages, plan.setup.schedule()) returns both {
     every at in 0..result.size {
       is_tuned_and_checked(result, at, plan, usual, both.0, both.1)
     }
   }
 
   // A rule that may be recommended holds the limit on copies of either page.
-  claim if donors.for_both(plan.pages, u32(plan.setup.visitors)) returns both {
+  claim if donors.for_both(plan.pages, plan.setup.schedule()) returns both {
     every at, found in result {
       if found.is_safe(plan.trials, plan.limit) {
         holds_limit(result, at, plan, both.0) and holds_limit(result, at, plan, both.1)
@@ -173,7 +173,7 @@ pub fn assess_rules(plan: Plan) -> List<Finding> {
     }
   }
 
-  (a, b) = donors.for_both(plan.pages, u32(plan.setup.visitors))
+  (a, b) = donors.for_both(plan.pages, plan.setup.schedule())
   twins_a = Stage { setup: plan.setup, a, b: a, trials: plan.trials }
   twins_b = Stage { setup: plan.setup, a: b, b, trials: plan.trials }
   rivals = Stage { setup: plan.setup, a, b, trials: plan.trials }

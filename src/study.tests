@@ -55,7 +55,7 @@ expect recommend([finding(0, 0, 0, 9), finding(0, 0, 0, 8)], 1000, 5) == finding
 fn most_winners(plan: Plan, rule: Rule, threshold: Score, purpose: trials.Purpose) -> Size {
   var most: Size = 0
   for shown in [plan.pages.a, plan.pages.b] {
-    twin = Donors(shown, u32(plan.setup.visitors))
+    twin = Donors(shown, plan.setup.schedule())
     twins = Stage { setup: plan.setup, a: twin, b: twin, trials: plan.trials }
     most = max(most, twins.tallies([Contender { rule, threshold }], purpose)[0].winners())
   }
@@ -119,7 +119,7 @@ fn plain_false_winners(twin: Donors, rule: Rule, threshold: Score, set: Int, pla
 // README.md's three steps, on lists of plain runs.
 fn plain_finding(rule: Rule, worse: Side?, plan: Plan) -> Finding {
   Plan { setup, trials: count, .. } = plan
-  (a, b) = (Donors(plan.pages.a, u32(setup.visitors)), Donors(plan.pages.b, u32(setup.visitors)))
+  (a, b) = (Donors(plan.pages.a, setup.schedule()), Donors(plan.pages.b, setup.schedule()))
   threshold = max(plain_threshold(a, rule, plan), plain_threshold(b, rule, plan))
   textbook = tuning.textbook_threshold(plan.limit)
   compared = plain.run_set(setup, a, b, rule, threshold, 2, count)

@@ -2,7 +2,7 @@ import random
 import ./noise
 import ./pages { Page }
 import ./plain
-import ./samples { page }
+import ./samples { page, steady }
 
 type FewTrials = Int where 1 <= it <= 70
 type LowScore = Int where 0 <= it <= 300
@@ -19,7 +19,7 @@ test "a tally adds up plain runs" (
   threshold: LowScore,
   purpose: Purpose,
 ) {
-  (a, b) = (Donors(page(5), 301), Donors(page(6), 301))
+  (a, b) = (Donors(page(5), steady(301)), Donors(page(6), steady(301)))
   outcomes = List.filled_by(trials, index => {
     key = noise.key(small.seed, trial_number(purpose, index))
     plain.run(small, rule, threshold, (day, side, visitors) => {
@@ -44,7 +44,7 @@ test "peaks foretell which trials a threshold stops" (
   rule: Rule,
   threshold: LowScore,
 ) {
-  donors = Donors(page(5), 301)
+  donors = Donors(page(5), steady(301))
   stage = Stage { setup: small, a: donors, b: donors, trials }
   expect stage.peaks([rule])[0].crowned(threshold)
     == stage.tally(rule, threshold, :tuning).winners()
@@ -52,7 +52,7 @@ test "peaks foretell which trials a threshold stops" (
 
 test "each trial is counted once when a part has several batches, and the last is short" {
   (trials, purpose) = each((64 * 64 + 1, Purpose.tuning), (256 * 64 + 65, Purpose.checking))
-  (a, b) = (Donors(page(0, "1:1"), 2), Donors(page(100, "1:1"), 2))
+  (a, b) = (Donors(page(0, "1:1"), steady(2)), Donors(page(100, "1:1"), steady(2)))
   stage = Stage { setup: Setup { ..small, visitors: 2, days: 1 }, a, b, trials }
   rule = Rule { looks: :once, traffic: :even, counting: :whole }
   expect stage.tally(rule, 100, purpose) == Tally {
@@ -92,7 +92,7 @@ test "lanes agree with a simulation of each visitor" {
     })))
   }
 
-  (a, b) = (Donors(page_a, 100), Donors(page_b, 100))
+  (a, b) = (Donors(page_a, steady(100)), Donors(page_b, steady(100)))
   fast = Stage { setup, a, b, trials: 2000 }.tally(rule, 180, :comparing)
 
   // Each allows about four standard errors of the difference.

@@ -19,8 +19,8 @@ pub fn page_order_is_ignored(plan: Plan) -> ProofOnly<Bool> {
 
   swapped = Plan { ..plan, pages: Pair { a: plan.pages.b, b: plan.pages.a } }
   (one, other) = (assess_rules(plan), assess_rules(swapped))
-  (a, b) = donors.for_both(plan.pages, u32(plan.setup.visitors))
-  turned = donors.for_both(swapped.pages, u32(plan.setup.visitors))
+  (a, b) = donors.for_both(plan.pages, plan.setup.schedule())
+  turned = donors.for_both(swapped.pages, plan.setup.schedule())
   textbook = tuning.textbook_threshold(plan.limit)
   prove identical(turned.0, b) and identical(turned.1, a)
   prove one.size == other.size
