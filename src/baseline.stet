@@ -6,7 +6,7 @@ import ./binomial { Crowds }
 import ./donors { Donors }
 import ./noise { Keys, lanes }
 import ./pages { Amount }
-import ./policy { Counting, Days, Visitors }
+import ./policy { Counting, Visitors }
 
 // If the squares add up to no more than this many times the squared differences, a variance keeps
 // 16 of a float's 53 bits.
@@ -19,8 +19,14 @@ fn choose(least: Int, most: Int, all_visitors: Int) -> Int {
 }
 
 // A lane's baseline is 0 if any of those visitors gave nothing, as they nearly always do.
-pub fn for_lanes(a: Donors, visitors: Visitors, days: Days, cap: Amount, keys: Keys) -> Baselines {
-  first_day: Crowds = [[policy.split(visitors, policy.even_share).0; lanes]; policy.routes]
+pub fn for_lanes(
+  a: Donors,
+  first_visitors: Visitors,
+  all_visitors: Int,
+  cap: Amount,
+  keys: Keys,
+) -> Baselines {
+  first_day: Crowds = [[policy.split(first_visitors, policy.even_share).0; lanes]; policy.routes]
   gave_nothing = a.give_nothing(1, first_day, keys, 0)[0]
   var baselines = bank.no_baselines
   if not gave_nothing.has(0) { return baselines }
@@ -38,7 +44,7 @@ pub fn for_lanes(a: Donors, visitors: Visitors, days: Days, cap: Amount, keys: K
     some((least, most)) = range else continue
     for counting in Counting.all {
       (low, high) = (bank.cents(least, counting, cap), bank.cents(most, counting, cap))
-      baselines[Int(counting)][k] = F64(choose(low, high, visitors * days))
+      baselines[Int(counting)][k] = F64(choose(low, high, all_visitors))
     }
   }
 

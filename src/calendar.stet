@@ -86,4 +86,4 @@ spec fn has_stretch(days: [Day], start: Int, stretch: Stretch, visitors: Int) ->
 }
 
 // The campaign's first day is number 1.
-pub fn Calendar.day(self, number: Int) -> Day { @days[(number - 1).floor_mod(@days.size)] }
+pub fn Calendar.day(self, number: Size) -> Day { @days[(number - 1).floor_mod(@days.size)] }

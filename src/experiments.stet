@@ -7,7 +7,7 @@ import masks
 import ./bank { Baselines, Floats, Till, Totals, Tray, quarter_lanes }
 import ./baseline
 import ./binomial { Crowds }
-import ./calendar { Day }
+import ./calendar { Calendar, Day }
 import ./donors { Donors }
 import ./model { Experiment, Terms }
 import ./noise { Keys, Row, lanes }
@@ -15,17 +15,50 @@ import ./pages { Amount, Side }
 import ./policy { Book, Days, Looks, Rule, Share, Visitors, books, routes }
 import ./sheets
 
-// What all the trials of an experiment have in common. A capped rule counts a gift as at most
-// `cap`.
-pub data Setup { visitors: Visitors, days: Days, cap: Amount, seed: u64 }
+// What all the trials of an experiment have in common. `visitors` is for a usual day. A capped rule
+// counts a gift as at most `cap`.
+pub data Setup {
+  visitors: Visitors,
+  days: Days,
+  cap: Amount,
+  seed: u64,
+  calendar: Calendar? = none,
+}
+
+// The first day is number 1.
+pub fn Setup.day(self, number: Size) -> Day {
+  if @calendar is some(given) { given.day(number) } else { Day { visitors: @visitors } }
+}
 
 // The days that the experiment may run for.
-pub fn Setup.schedule(self) -> List<Day> { List.filled(@days, Day { visitors: @visitors }) }
+pub fn Setup.schedule(self) -> List<Day> {
+  claim result.size == @days and every at, day in result { day == @day(at + 1) }
+
+  List.filled_by(@days, at => @day(at + 1))
+}
+
+pub spec fn Setup.visitors_by(self, day: Size) -> Int {
+  if day == 0 { 0 } else { @visitors_by(day - 1) + @day(day).visitors }
+}
+
+// The visitors in this many days from the start.
+pub fn Setup.count_visitors(self, days: Size) -> Int {
+  claim result == @visitors_by(days)
+
+  var total = 0
+  for done in 0..days {
+    invariant total == @visitors_by(done)
+
+    total += @day(done + 1).visitors
+  }
+
+  total
+}
 
 // These donors have tables for each day's visitors.
 pub fn Setup.can_use(self, givers: Donors) -> Bool {
   @days <= givers.by_day.size
-    and every at in 0..@days { @visitors <= givers.by_day[at].tables.ready }
+    and every at in 0..@days { @day(at + 1).visitors <= givers.by_day[at].tables.ready }
 }
 
 // A score is a weighted lead, in hundredths of a standard error. An experiment stops at the first
@@ -56,12 +89,14 @@ inline fn Flow.admit(edit self, to_a: Row, to_b: Row) {
   }
 }
 
-// Sets how many of a day's visitors each lane sends to A and to B.
-inline fn split(visitors: Visitors, share_of: fn(Size) -> Share, edit to_a: Row, edit to_b: Row) {
-  claim add_up_to(to_a, to_b, visitors)
-  claim every k in 0..lanes { to_b[k] == max(visitors * share_of(k) / 100, 1) }
+type Shares = [Share; lanes]
 
-  for k in 0..lanes { (to_a[k], to_b[k]) = policy.split(visitors, share_of(k)) }
+// Sets how many of a day's visitors each lane sends to A and to B.
+inline fn split(visitors: Visitors, shares: Shares, edit to_a: Row, edit to_b: Row) {
+  claim add_up_to(to_a, to_b, visitors)
+  claim every k in 0..lanes { to_b[k] == max(visitors * shares[k] / 100, 1) }
+
+  for k in 0..lanes { (to_a[k], to_b[k]) = policy.split(visitors, shares[k]) }
 }
 
 // Settles a book and finds its leads. Going a quarter at a time keeps the divider busy meanwhile.
@@ -107,7 +142,13 @@ fn Standings.new(contender: Contender) -> Standings {
 }
 
 pub spec fn Contender.terms(self, setup: Setup) -> Terms {
-  Terms { rule: @rule, threshold: @threshold, visitors: setup.visitors, last_day: setup.days }
+  Terms {
+    rule: @rule,
+    threshold: @threshold,
+    visitors: setup.visitors,
+    last_day: setup.days,
+    calendar: setup.calendar,
+  }
 }
 
 // The money that lane k had taken in by the end of each day.
@@ -129,9 +170,9 @@ pub spec fn Standings.ends_as_alone(self, terms: Terms) -> Bool {
     and every k in 0..lanes { @outcomes[k].is_end_of(model.run(terms, @takings(k))) }
 }
 
-spec fn Standings.has_counted_everyone(self, visitors: Int) -> Bool {
+spec fn Standings.has_counted_everyone(self, setup: Setup) -> Bool {
   every k in 0..lanes {
-    @outcomes[k].seen_a + @outcomes[k].seen_b == visitors * @outcomes[k].days
+    @outcomes[k].seen_a + @outcomes[k].seen_b == setup.visitors_by(@outcomes[k].days)
   }
 }
 
@@ -165,9 +206,9 @@ inline fn Standings.look(
   setup: Setup,
 ) {
   claim @keeps_verdicts_of(old self)
-  claim if (old self).has_counted_everyone(setup.visitors)
-      and add_up_to(flow.seen_a, flow.seen_b, setup.visitors * day) {
-    @has_counted_everyone(setup.visitors)
+  claim if (old self).has_counted_everyone(setup)
+      and add_up_to(flow.seen_a, flow.seen_b, setup.visitors_by(day)) {
+    @has_counted_everyone(setup)
   }
 
   claim if (old self).stopped_in_time(setup.days) and day <= setup.days {
@@ -224,15 +265,12 @@ type Source { donors: read Donors, till: Till }
 
 // All of these are whole vectors, which keeps each one on a cache line of its own.
 type Batch {
+  shares: [Shares; routes] = [[policy.even_share; lanes]; routes],
   to_a: Crowds = [[0; lanes]; routes],
   to_b: Crowds = [[0; lanes]; routes],
   flows: [Flow; routes] = [Flow {}; routes],
   totals: [Totals; books] = [Totals(); books],
   leads: [Floats; books] = [[0.0; lanes]; books],
-}
-
-spec fn Batch.splits(self, visitors: Int) -> Bool {
-  every route in 0..routes { add_up_to(@to_a[route], @to_b[route], visitors) }
 }
 
 spec fn Batch.has_seen(self, visitors: Int) -> Bool {
@@ -272,24 +310,32 @@ inline fn Source.take_gifts(
   }
 }
 
-simd fn Batch.admit(edit self) {
-  claim @has_admitted(old self)
-  claim every so_far: Int, today: Int {
-    if (old self).has_seen(so_far) and @splits(today) { @has_seen(so_far + today) }
+// Splits a day's visitors between the pages.
+simd fn Batch.admit(edit self, visitors: Visitors) {
+  claim every route in 0..routes { add_up_to(@to_a[route], @to_b[route], visitors) }
+  claim @has_admitted(old self, visitors)
+  claim every so_far: Int {
+    if (old self).has_seen(so_far) { @has_seen(so_far + visitors) }
   }
 
-  for route, edit flow in @flows { flow.admit(@to_a[route], @to_b[route]) }
+  for route, edit flow in @flows {
+    split(visitors, @shares[route], edit @to_a[route], edit @to_b[route])
+    flow.admit(@to_a[route], @to_b[route])
+  }
 }
 
-fn most_gifts_a_day(setup: Setup) -> Size { min(setup.visitors, 2 * donors.most_in_tray) }
+// A calendar's day can have more visitors than a usual one.
+fn most_gifts_a_day(setup: Setup) -> Size {
+  in_trays = 2 * donors.most_in_tray
+  if setup.calendar is none { min(setup.visitors, in_trays) } else { in_trays }
+}
 
 // Whether a book can be left unsettled until it's read, which is at least once a week.
 fn can_wait_a_week(setup: Setup) -> Bool { 7 * most_gifts_a_day(setup) <= bank.most_pending_gifts }
 
 // Finds the leads in each book that's read today, and sets tomorrow's traffic by them.
 simd fn Batch.review(edit self, day: Days, setup: Setup, sources: [Source; 2]) {
-  claim if (old self).splits(setup.visitors) { @splits(setup.visitors) }
-  claim every book: Book { @has_reviewed(book, old @to_b, day, setup) }
+  claim every book: Book { @has_reviewed(book, old @shares, day, setup) }
   claim if (old self).has_room(setup, sources, day - 1, 1) { @has_room(setup, sources, day, 0) }
 
   @read_books(day, setup, sources)
@@ -315,18 +361,12 @@ inline fn Batch.read_books(edit self, day: Days, setup: Setup, sources: [Source;
 }
 
 inline fn Batch.shift_traffic(edit self, day: Days, setup: Setup) {
-  claim if (old self).splits(setup.visitors) { @splits(setup.visitors) }
-  claim every book: Book { @has_shifted(book, old @to_b, day, setup) }
+  claim every book: Book { @has_shifted(book, old @shares, day, setup) }
 
   for at, book in Book.all {
     if book.shifts_after is some(looks) and looks.is_due(day, setup.days) {
       leads = @leads[at]
-      split(
-        setup.visitors,
-        k => policy.shifted_share(leads[k]),
-        edit @to_a[book.route],
-        edit @to_b[book.route],
-      )
+      for k in 0..lanes { @shares[book.route][k] = policy.shifted_share(leads[k]) }
     }
   }
 }
@@ -341,9 +381,8 @@ simd fn Batch.judge(
   proved require peaks.size == standings.size
   claim every at in 0..standings.size { standings[at].keeps_verdicts_of((old standings)[at]) }
   claim every at in 0..standings.size {
-    if (old standings)[at].has_counted_everyone(setup.visitors)
-        and @has_seen(setup.visitors * day) {
-      standings[at].has_counted_everyone(setup.visitors)
+    if (old standings)[at].has_counted_everyone(setup) and @has_seen(setup.visitors_by(day)) {
+      standings[at].has_counted_everyone(setup)
     }
   }
 
@@ -381,9 +420,7 @@ fn run_batch(
   proved require sources.all(source => setup.can_use(source.donors))
   claim if result is some(all) {
     all.size == contenders.size and every each in all {
-      each.has_counted_everyone(setup.visitors)
-        and each.stopped_in_time(setup.days)
-        and each.running == 0
+      each.has_counted_everyone(setup) and each.stopped_in_time(setup.days) and each.running == 0
     }
   }
 
@@ -397,14 +434,10 @@ fn run_batch(
   var peaks = List.filled(contenders.size, [0.0; lanes])
   var tray: Tray =
     List.filled(max(sources[0].till.pairs(), sources[1].till.pairs()), [sheets.nobody; 2])
-  for route in 0..routes {
-    split(setup.visitors, _ => policy.even_share, edit batch.to_a[route], edit batch.to_b[route])
-  }
-
   (a, b) = (sources[0], sources[1])
   for day in 1..setup.days + 1 {
-    invariant batch.splits(setup.visitors) and batch.has_seen(setup.visitors * (day - 1))
-    invariant every each in standings { each.has_counted_everyone(setup.visitors) }
+    invariant batch.has_seen(setup.visitors_by(day - 1))
+    invariant every each in standings { each.has_counted_everyone(setup) }
     invariant every each in standings { each.stopped_in_time(setup.days) }
     invariant if day > setup.days {
       every each in standings { each.running == 0 }
@@ -425,7 +458,7 @@ fn run_batch(
     spec yesterday = batch
     spec earlier = standings
     spec earlier_peaks = peaks
-    batch.admit()
+    batch.admit(setup.day(day).visitors)
     position = (day - 1) * (a.donors.positions() + b.donors.positions())
     a.take_gifts(day, batch.to_a, keys, position, adding, edit tray, edit batch.totals)
     b.take_gifts(
@@ -487,7 +520,7 @@ pub fn run(
   claim every standings in result {
     every outcome in standings.outcomes {
       outcome.ends_in_time(setup.days)
-        and outcome.seen_a + outcome.seen_b == setup.visitors * outcome.days
+        and outcome.seen_a + outcome.seen_b == setup.visitors_by(outcome.days)
     }
   }
 
@@ -504,7 +537,8 @@ pub fn run(
     Source { donors: b, till: Till(:b, b.mix.amounts, setup.cap) },
   ]
 
-  baselines = baseline.for_lanes(a, setup.visitors, setup.days, setup.cap, keys)
+  baselines =
+    baseline.for_lanes(a, setup.day(1).visitors, setup.count_visitors(setup.days), setup.cap, keys)
   if baselines == bank.no_baselines
       and run_batch(setup, sources, contenders, keys, :quickly) is some(ended) {
     return ended

@@ -63,23 +63,38 @@ test "each lane ends as a plain run does" (
   expect_plain_outcomes(setup, a.donors(visitors), b.donors(visitors), rule, threshold, first)
 }
 
-test "lanes end as plain runs do on any two pages, with any number of visitors" (
-  crowd: u32,
-  scale: u8,
-  seed: u64,
-) {
+fn any_setup(crowd: u32, scale: u8, seed: u64) -> Setup {
   visitors = 2 + ((Int(crowd) % 9_999_999) >> (scale % 20))
   cap: Amount = pages.Money.units(1 + Sim.below(100_000))
-  setup = Setup { visitors, days: 1 + Sim.below(9), cap, seed }
-  (a, b) = donors.for_both(pages.Pair { a: any_page(), b: any_page() }, steady(visitors))
+  Setup { visitors, days: 1 + Sim.below(9), cap, seed }
+}
+
+fn expect_all_rules_match(setup: Setup, pair: pages.Pair) {
+  (a, b) = donors.for_both(pair, setup.schedule())
   contenders =
     policy.all_rules(true).map(rule => Contender { rule, threshold: sim.one_of([none, some(250)]) })
   for at, ended in run(setup, a, b, contenders, 0) {
     (Contender { rule, threshold }, k) = (contenders[at], Sim.below(lanes))
     expect ended.outcomes[k] == plain.run(setup, rule, threshold, (day, side, shown) => {
-      plain.drawn_gifts(a, b, noise.key(seed, k), day, side, shown)
+      plain.drawn_gifts(a, b, noise.key(setup.seed, k), day, side, shown)
     })
   }
+}
+
+test "lanes end as plain runs do on any two pages, with any number of visitors" (
+  crowd: u32,
+  scale: u8,
+  seed: u64,
+) {
+  expect_all_rules_match(any_setup(crowd, scale, seed), pages.Pair { a: any_page(), b: any_page() })
+}
+
+test "lanes end as plain runs do on any calendar" (crowd: u32, scale: u8, seed: u64) {
+  (setup, pair) = (any_setup(crowd, scale, seed), pages.Pair { a: any_page(), b: any_page() })
+  expect_all_rules_match(
+    Setup { ..setup, calendar: samples.any_calendar(pair, setup.visitors) },
+    pair,
+  )
 }
 
 test "every rule matches a plain run when lanes stop on different days" {
@@ -157,6 +172,23 @@ test "no sum overflows when everyone gives the amount that fills it fastest" {
   for outcome in run_alone(setup, everybody, everybody, rule, 300, 0) + quick[0].outcomes[..] {
     expect outcome is Outcome { winner: none, days: 8, .. }
   }
+}
+
+test "nor does one overflow when a calendar makes a small site busy" {
+  setup = Setup {
+    visitors: 700,
+    days: 8,
+    cap: 327.67,
+    seed: 1,
+    calendar: samples.calendar_of("1:100:1,7:9360:100", 700),
+  }
+
+  mix = List.filled_by(200, at => "{pages.Money.units(32_767 + at)}:1").join(",")
+  everybody = Donors(page(100, mix), setup.schedule())
+  rule = Rule { looks: :weekly, traffic: :shifting, counting: :capped }
+  quick = run_quickly(setup, everybody, [Contender { rule, threshold: none }])
+    else panic("no total rounds")
+  expect quick[0].outcomes[..2] == plain.run_set(setup, everybody, everybody, rule, none, 0, 2)
 }
 
 test "gifts whose squares round are added in order, as in a plain run" {

@@ -1,12 +1,19 @@
 // What README.md's rules make of one experiment, with no lanes, masks or shared routes. It's only
 // for claims, and calls no function of the code that it's compared with.
+import ./calendar { Calendar }
 import ./pages { Side }
 import ./policy { Days, Rule, Visitors }
 
 // All the money that's come in by the end of some day, as the rule counts it, less any baseline.
 pub data Takings { on_a: F64, on_b: F64, squares: F64 }
 
-pub data Terms { rule: Rule, threshold: Size?, visitors: Visitors, last_day: Days }
+pub data Terms {
+  rule: Rule,
+  threshold: Size?,
+  visitors: Visitors,
+  last_day: Days,
+  calendar: Calendar?,
+}
 
 pub spec data Experiment {
   days: Int,
@@ -17,7 +24,15 @@ pub spec data Experiment {
   winner: Side?,
 }
 
-pub spec fn Terms.to_b(self, percent_b: Int) -> Int { max(@visitors * percent_b / 100, 1) }
+pub spec fn Terms.visitors_on(self, day: Days) -> Visitors {
+  if @calendar is some(given) {
+    given.days[(day - 1) % given.days.size].visitors
+  } else {
+    @visitors
+  }
+}
+
+pub spec fn sent_to_b(visitors: Int, percent_b: Int) -> Int { max(visitors * percent_b / 100, 1) }
 
 pub spec fn Terms.looks_on(self, day: Int) -> Bool {
   day == @last_day or match @rule.looks {
@@ -54,8 +69,9 @@ pub spec fn Experiment.a_day_later(self, terms: Terms, money: Takings) -> Experi
 
   if @has_stopped(terms) { return self }
 
-  (days, to_b) = (@days + 1, terms.to_b(@percent_b))
-  (seen_a, seen_b) = (@seen_a + terms.visitors - to_b, @seen_b + to_b)
+  (days, visitors) = (@days + 1, terms.visitors_on(@days + 1))
+  to_b = sent_to_b(visitors, @percent_b)
+  (seen_a, seen_b) = (@seen_a + visitors - to_b, @seen_b + to_b)
   if not terms.looks_on(days) { return Experiment { ..self, days, seen_a, seen_b } }
 
   ahead = lead(F64(seen_a), F64(seen_b), money)

@@ -1,6 +1,7 @@
 // One experiment at a time, with no lanes or masks, written from README.md's account of the rules.
 // It calls nothing in policy.stet or experiments.stet. The caller supplies the gifts.
 import ./binomial { positions_per_draw }
+import ./calendar { Day }
 import ./donors { Donors }
 import ./experiments { Outcome, Setup }
 import ./noise
@@ -10,12 +11,21 @@ import ./policy { Rule }
 // Each size of gift, with how many were given.
 pub type Takings = List<(Amount, Int)>
 
+// The campaign's first days, for which the calendar is laid end to end.
+pub fn first_days(setup: Setup, count: Int) -> List<Day> {
+  some(given) = setup.calendar else return List.filled(count, Day { visitors: setup.visitors })
+  var days = List<Day>()
+  while days.size < count { days.extend(given.days) }
+  days.truncate(count)
+  days
+}
+
 // A baseline only changes how the floats round. staff.tests does without one.
-fn baseline_for(gifts: [(Int, Int)], setup: Setup) -> Int {
+fn baseline_for(gifts: [(Int, Int)], days: [Day]) -> Int {
   given = gifts.filter(gift => gift.1 > 0).map(gift => i128(gift.0)).sorted()
   (least, most) = (given[0], given[given.size - 1])
   range = max(most - least, 1)
-  if most * most * setup.visitors * setup.days > (range * range) << 36 { Int(least) } else { 0 }
+  if most * most * days.sum(day => day.visitors) > (range * range) << 36 { Int(least) } else { 0 }
 }
 
 pub fn run(
@@ -24,12 +34,14 @@ pub fn run(
   threshold: Int?,
   give: fn(Int, Side, Int) -> Takings,
 ) -> Outcome {
+  days = first_days(setup, setup.days)
   var seen = [0, 0], raised = [0.0, 0.0], squares = 0.0, percent_b = 50, peak = 0
   var winner: Side? = none, day = 0, baseline = 0
   while winner is none and day < setup.days {
     day += 1
-    to_b = max(setup.visitors * percent_b / 100, 1)
-    for (side, visitors) in [(Side.a, setup.visitors - to_b), (Side.b, to_b)] {
+    today = days[day - 1]
+    to_b = max(today.visitors * percent_b / 100, 1)
+    for (side, visitors) in [(Side.a, today.visitors - to_b), (Side.b, to_b)] {
       seen[Int(side)] += visitors
       var gifts = give(day, side, visitors).map(((amount, count)) => {
         (
@@ -39,7 +51,7 @@ pub fn run(
       })
 
       gifts.push((0, visitors - gifts.sum(gift => gift.1)))
-      if day == 1 and side is :a { baseline = baseline_for(gifts, setup) }
+      if day == 1 and side is :a { baseline = baseline_for(gifts, days) }
       for (counted, count) in gifts {
         cents = F64(counted - baseline)
         raised[Int(side)] += F64(count) * cents

@@ -1,7 +1,7 @@
 // Pages for the tests to share.
 import sim
 import ./binomial { Crowds }
-import ./calendar { Day }
+import ./calendar { Calendar, Day, Stretches }
 import ./noise { lanes }
 import ./pages { Amount, Gifts, Money, Page, Pair, Rate }
 import ./policy { routes }
@@ -15,6 +15,25 @@ pub fn page(rate: Rate, mix: Str = usual_gifts) -> Page { Page { rate, gifts: gi
 
 // A year of usual days.
 pub fn steady(visitors: Int) -> List<Day> { List.filled(365, Day { visitors }) }
+
+pub fn calendar_of(text: Str, visitors: Int) -> Calendar {
+  Calendar(Stretches.read(text) else panic("a sample's calendar is valid"), visitors)
+}
+
+// Up to four short stretches that suit these pages. Their figures are often at a limit.
+pub fn any_calendar(pair: Pair, visitors: Int) -> Calendar {
+  (fewest, most) = (200.ceil_div(visitors), min(1_000_000_099 / visitors, 10_000))
+  keenest = min(100_000_000 / max(max(pair.a.rate, pair.b.rate).units, 1), 10_000)
+  stretches = List.filled_by(1 + Sim.below(4), _ => {
+    "{1 + Sim.below(4)}:{any_scale(fewest, most)}:{any_scale(0, keenest)}"
+  })
+
+  calendar_of(stretches.join(","), visitors)
+}
+
+fn any_scale(least: Int, most: Int) -> Int {
+  sim.one_of([100, least, most, least + Sim.below(most - least + 1)])
+}
 
 // `people` is given a route and a lane.
 pub fn crowds(people: fn(Int, Int) -> Int) -> Crowds {

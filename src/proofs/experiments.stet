@@ -59,11 +59,13 @@ spec fn Standings.has_looked(
     }
 }
 
-spec fn Batch.has_admitted(self, earlier: Batch) -> Bool {
+spec fn Batch.has_admitted(self, earlier: Batch, visitors: Int) -> Bool {
   every route in 0..routes {
     every k in 0..lanes {
-      @flows[route].seen_a[k] == earlier.flows[route].seen_a[k] + earlier.to_a[route][k]
-        and @flows[route].seen_b[k] == earlier.flows[route].seen_b[k] + earlier.to_b[route][k]
+      @to_b[route][k] == model.sent_to_b(visitors, earlier.shares[route][k])
+        and @to_a[route][k] == visitors - @to_b[route][k]
+        and @flows[route].seen_a[k] == earlier.flows[route].seen_a[k] + @to_a[route][k]
+        and @flows[route].seen_b[k] == earlier.flows[route].seen_b[k] + @to_b[route][k]
     }
   }
 }
@@ -71,11 +73,11 @@ spec fn Batch.has_admitted(self, earlier: Batch) -> Bool {
 spec fn Batch.has_reviewed(
   self,
   book: Book,
-  earlier_to_b: Crowds,
+  earlier_shares: [Shares; routes],
   day: Days,
   setup: Setup,
 ) -> Bool {
-  @has_shifted(book, earlier_to_b, day, setup)
+  @has_shifted(book, earlier_shares, day, setup)
     and if (book.shifts_after else :daily).is_due(day, setup.days) {
       are_leads(@leads[Int(book)], @flows[book.route], @totals[Int(book)])
     } else {
@@ -136,7 +138,7 @@ spec fn Batch.keeps_step(
     and identical(alone.peak, peak[k])
     and alone.seen_a == @flows[route].seen_a[k]
     and alone.seen_b == @flows[route].seen_b[k]
-    and terms.to_b(alone.percent_b) == @to_b[route][k]
+    and alone.percent_b == @shares[route][k]
     and (terms.rule.traffic is :shifting or alone.percent_b == 50)
 }
 
@@ -152,10 +154,10 @@ proof fn a_day_keeps_step(
   day: Days,
   k: masks.Lane64,
 ) {
-  require day <= setup.days, earlier.is_for(contender), yesterday.splits(setup.visitors)
+  require day <= setup.days, earlier.is_for(contender)
   require yesterday.keeps_step(earlier, earlier_peak, contender.terms(setup), k, day - 1)
-  require today.has_admitted(yesterday),
-    today.has_reviewed(earlier.book, yesterday.to_b, day, setup)
+  require today.has_admitted(yesterday, setup.day(day).visitors),
+    today.has_reviewed(earlier.book, yesterday.shares, day, setup)
   require today.has_judged(now, earlier, peak, earlier_peak, day, setup)
   claim today.keeps_step(now, peak, contender.terms(setup), k, day)
 
@@ -189,14 +191,19 @@ spec fn Batch.has_read(
   }
 }
 
-spec fn Batch.has_shifted(self, book: Book, earlier_to_b: Crowds, day: Days, setup: Setup) -> Bool {
+spec fn Batch.has_shifted(
+  self,
+  book: Book,
+  earlier_shares: [Shares; routes],
+  day: Days,
+  setup: Setup,
+) -> Bool {
   if book.shifts_after is some(looks) and looks.is_due(day, setup.days) {
     every k in 0..lanes {
-      @to_b[book.route][k]
-        == max(setup.visitors * policy.shifted_share(@leads[Int(book)][k]) / 100, 1)
+      @shares[book.route][k] == policy.shifted_share(@leads[Int(book)][k])
     }
   } else {
-    @to_b[book.route] == earlier_to_b[book.route]
+    @shares[book.route] == earlier_shares[book.route]
   }
 }
 
