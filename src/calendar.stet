@@ -52,6 +52,10 @@ pub fn Stretches.suit_rate(self, rate: Rate) -> Bool {
 
 pub data Day { visitors: Visitors, giving: Scale = usual }
 
+// A visitor's stake is their day's giving. It's what they lose if they see the worse page, as a
+// percentage of the usual gap.
+pub fn Day.stake(self) -> Int { @visitors * @giving }
+
 // These days repeat until the campaign ends.
 pub type Calendar { pub readonly days: List<Day> } where days.size >= 1
 

@@ -7,7 +7,7 @@ import masks
 import ./bank { Baselines, Floats, Till, Totals, Tray, quarter_lanes }
 import ./baseline
 import ./binomial { Crowds }
-import ./calendar { Calendar, Day }
+import ./calendar { Calendar, Day, Scale }
 import ./donors { Donors }
 import ./model { Experiment, Terms }
 import ./noise { Keys, Row, lanes }
@@ -55,6 +55,24 @@ pub fn Setup.count_visitors(self, days: Size) -> Int {
   total
 }
 
+pub spec fn Setup.stake_by(self, day: Size) -> Int {
+  if day == 0 { 0 } else { @stake_by(day - 1) + @day(day).visitors * @day(day).giving }
+}
+
+// The stake of all those visitors.
+pub fn Setup.count_stake(self, days: Size) -> Int {
+  claim result == @stake_by(days)
+
+  var total = 0
+  for done in 0..days {
+    invariant total == @stake_by(done)
+
+    total += @day(done + 1).stake()
+  }
+
+  total
+}
+
 // These donors have tables for each day's visitors.
 pub fn Setup.can_use(self, givers: Donors) -> Bool {
   @days <= givers.by_day.size
@@ -67,25 +85,52 @@ pub type Score = Size
 
 pub data Contender { rule: Rule, threshold: Score? }
 
-// `peak` is the highest score at any of its looks, rounded up.
-pub data Outcome { winner: Side?, days: u32, seen_a: u32, seen_b: u32, peak: Score }
+// `stake_a` is the stake of A's visitors. `peak` is the highest score at any look, rounded up.
+pub data Outcome {
+  winner: Side?,
+  days: u32,
+  seen_a: u32,
+  seen_b: u32,
+  stake_a: Int,
+  stake_b: Int,
+  peak: Score,
+}
 
 // The visitors so far on one route. It runs to the last day, since some of its rules may.
-type Flow { seen_a: Row = [0; lanes], seen_b: Row = [0; lanes] }
+// `extra_a` is how far the stake of A's visitors is above the usual, so a usual day adds nothing.
+type Flow {
+  seen_a: Row = [0; lanes],
+  seen_b: Row = [0; lanes],
+  extra_a: [Int; lanes] = [0; lanes],
+  extra_b: [Int; lanes] = [0; lanes],
+}
+
+inline fn stake(seen: u32, extra: Int) -> Int { Int(seen) * calendar.usual + extra }
 
 // In every lane, the two pages have this many visitors between them.
 spec fn add_up_to(on_a: Row, on_b: Row, visitors: Int) -> Bool {
   every k in 0..lanes { on_a[k] + on_b[k] == visitors }
 }
 
-inline fn Flow.admit(edit self, to_a: Row, to_b: Row) {
+inline fn Flow.admit(edit self, to_a: Row, to_b: Row, giving: Scale) {
   claim every k in 0..lanes {
     @seen_a[k] == old @seen_a[k] + to_a[k] and @seen_b[k] == old @seen_b[k] + to_b[k]
+  }
+
+  claim every k in 0..lanes {
+    @stake_a(k) == (old self).stake_a(k) + to_a[k] * giving
+      and @stake_b(k) == (old self).stake_b(k) + to_b[k] * giving
   }
 
   for k in 0..lanes {
     @seen_a[k] += to_a[k]
     @seen_b[k] += to_b[k]
+  }
+
+  if giving == calendar.usual { return }
+  for k in 0..lanes {
+    @extra_a[k] += Int(to_a[k]) * (giving - calendar.usual)
+    @extra_b[k] += Int(to_b[k]) * (giving - calendar.usual)
   }
 }
 
@@ -125,8 +170,15 @@ pub type Standings {
   book: Book,
   bar: F64,
   running: u64 = u64.max_value(),
-  pub readonly outcomes: [Outcome; lanes] =
-    [Outcome { winner: none, days: 0, seen_a: 0, seen_b: 0, peak: 0 }; lanes],
+  pub readonly outcomes: [Outcome; lanes] = [Outcome {
+    winner: none,
+    days: 0,
+    seen_a: 0,
+    seen_b: 0,
+    stake_a: 0,
+    stake_b: 0,
+    peak: 0,
+  }; lanes],
   pub readonly shown: ProofOnly<List<Totals>> = proof_only([]),
 }
   claim every k in 0..lanes {
@@ -161,6 +213,8 @@ pub spec fn Outcome.is_end_of(self, alone: Experiment) -> Bool {
     and @days == alone.days
     and @seen_a == alone.seen_a
     and @seen_b == alone.seen_b
+    and @stake_a == alone.stake_a
+    and @stake_b == alone.stake_b
     and alone.peak.ceil().to_int(0, 1 << 56) == @peak
 }
 
@@ -179,6 +233,11 @@ spec fn Standings.has_counted_everyone(self, setup: Setup) -> Bool {
 // Only a winner ends an experiment before its last day.
 pub spec fn Outcome.ends_in_time(self, last_day: Int) -> Bool {
   1 <= @days <= last_day and (@days == last_day or @winner is not none)
+}
+
+// Its two stakes add up to that of its days' visitors.
+pub spec fn Outcome.has_whole_stake(self, setup: Setup) -> Bool {
+  @stake_a + @stake_b == setup.stake_by(@days)
 }
 
 spec fn Standings.stopped_in_time(self, last_day: Int) -> Bool {
@@ -255,6 +314,8 @@ inline fn Standings.look(
       days: u32(day),
       seen_a: flow.seen_a[k],
       seen_b: flow.seen_b[k],
+      stake_a: stake(flow.seen_a[k], flow.extra_a[k]),
+      stake_b: stake(flow.seen_b[k], flow.extra_b[k]),
       peak: peak[k].ceil().to_int(0, 1 << 56) else panic("a score is finite"),
     }
   }
@@ -311,16 +372,16 @@ inline fn Source.take_gifts(
 }
 
 // Splits a day's visitors between the pages.
-simd fn Batch.admit(edit self, visitors: Visitors) {
-  claim every route in 0..routes { add_up_to(@to_a[route], @to_b[route], visitors) }
-  claim @has_admitted(old self, visitors)
+simd fn Batch.admit(edit self, today: Day) {
+  claim every route in 0..routes { add_up_to(@to_a[route], @to_b[route], today.visitors) }
+  claim @has_admitted(old self, today)
   claim every so_far: Int {
-    if (old self).has_seen(so_far) { @has_seen(so_far + visitors) }
+    if (old self).has_seen(so_far) { @has_seen(so_far + today.visitors) }
   }
 
   for route, edit flow in @flows {
-    split(visitors, @shares[route], edit @to_a[route], edit @to_b[route])
-    flow.admit(@to_a[route], @to_b[route])
+    split(today.visitors, @shares[route], edit @to_a[route], edit @to_b[route])
+    flow.admit(@to_a[route], @to_b[route], today.giving)
   }
 }
 
@@ -458,7 +519,7 @@ fn run_batch(
     spec yesterday = batch
     spec earlier = standings
     spec earlier_peaks = peaks
-    batch.admit(setup.day(day).visitors)
+    batch.admit(setup.day(day))
     position = (day - 1) * (a.donors.positions() + b.donors.positions())
     a.take_gifts(day, batch.to_a, keys, position, adding, edit tray, edit batch.totals)
     b.take_gifts(
@@ -521,6 +582,7 @@ pub fn run(
     every outcome in standings.outcomes {
       outcome.ends_in_time(setup.days)
         and outcome.seen_a + outcome.seen_b == setup.visitors_by(outcome.days)
+        and outcome.has_whole_stake(setup)
     }
   }
 

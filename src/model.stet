@@ -1,6 +1,6 @@
 // What README.md's rules make of one experiment, with no lanes, masks or shared routes. It's only
 // for claims, and calls no function of the code that it's compared with.
-import ./calendar { Calendar }
+import ./calendar { Calendar, Day }
 import ./pages { Side }
 import ./policy { Days, Rule, Visitors }
 
@@ -19,17 +19,16 @@ pub spec data Experiment {
   days: Int,
   seen_a: Int,
   seen_b: Int,
+  stake_a: Int,
+  stake_b: Int,
   percent_b: Int,
   peak: F64,
   winner: Side?,
 }
 
-pub spec fn Terms.visitors_on(self, day: Days) -> Visitors {
-  if @calendar is some(given) {
-    given.days[(day - 1) % given.days.size].visitors
-  } else {
-    @visitors
-  }
+pub spec fn Terms.day(self, number: Days) -> Day {
+  some(given) = @calendar else return Day { visitors: @visitors, giving: 100 }
+  given.days[(number - 1) % given.days.size]
 }
 
 pub spec fn sent_to_b(visitors: Int, percent_b: Int) -> Int { max(visitors * percent_b / 100, 1) }
@@ -69,18 +68,19 @@ pub spec fn Experiment.a_day_later(self, terms: Terms, money: Takings) -> Experi
 
   if @has_stopped(terms) { return self }
 
-  (days, visitors) = (@days + 1, terms.visitors_on(@days + 1))
+  days = @days + 1
+  Day { visitors, giving } = terms.day(days)
   to_b = sent_to_b(visitors, @percent_b)
   (seen_a, seen_b) = (@seen_a + visitors - to_b, @seen_b + to_b)
-  if not terms.looks_on(days) { return Experiment { ..self, days, seen_a, seen_b } }
+  (stake_a, stake_b) = (@stake_a + (visitors - to_b) * giving, @stake_b + to_b * giving)
+  evening = Experiment { ..self, days, seen_a, seen_b, stake_a, stake_b }
+  if not terms.looks_on(days) { return evening }
 
   ahead = lead(F64(seen_a), F64(seen_b), money)
   score = ahead.abs() * terms.weight(days) * 100.0
   is_won = terms.threshold is some(bar) and score > F64(bar)
   Experiment {
-    days,
-    seen_a,
-    seen_b,
+    ..evening,
     percent_b: if terms.rule.traffic is :shifting {
       (50.5 + 20.0 * ahead).to_int_clamped(10, 90)
     } else {
@@ -95,8 +95,17 @@ pub spec fn Experiment.a_day_later(self, terms: Terms, money: Takings) -> Experi
 pub spec fn run(terms: Terms, by_day: [Takings]) -> Experiment {
   claim result.is_in_range()
 
-  today = by_day.last()
-    else return Experiment { days: 0, seen_a: 0, seen_b: 0, percent_b: 50, peak: 0.0, winner: none }
+  today = by_day.last() else return Experiment {
+    days: 0,
+    seen_a: 0,
+    seen_b: 0,
+    stake_a: 0,
+    stake_b: 0,
+    percent_b: 50,
+    peak: 0.0,
+    winner: none,
+  }
+
   run(terms, by_day[..by_day.size - 1]).a_day_later(terms, today)
 }
 

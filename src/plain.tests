@@ -35,7 +35,7 @@ pub fn run(
   give: fn(Int, Side, Int) -> Takings,
 ) -> Outcome {
   days = first_days(setup, setup.days)
-  var seen = [0, 0], raised = [0.0, 0.0], squares = 0.0, percent_b = 50, peak = 0
+  var seen = [0, 0], stakes = [0, 0], raised = [0.0, 0.0], squares = 0.0, percent_b = 50, peak = 0
   var winner: Side? = none, day = 0, baseline = 0
   while winner is none and day < setup.days {
     day += 1
@@ -43,6 +43,7 @@ pub fn run(
     to_b = max(today.visitors * percent_b / 100, 1)
     for (side, visitors) in [(Side.a, today.visitors - to_b), (Side.b, to_b)] {
       seen[Int(side)] += visitors
+      stakes[Int(side)] += visitors * today.giving
       var gifts = give(day, side, visitors).map(((amount, count)) => {
         (
           (if rule.counting is :capped and amount > setup.cap { setup.cap } else { amount }).units,
@@ -87,7 +88,15 @@ pub fn run(
     }
   }
 
-  Outcome { winner, days: u32(day), seen_a: u32(seen[0]), seen_b: u32(seen[1]), peak }
+  Outcome {
+    winner,
+    days: u32(day),
+    seen_a: u32(seen[0]),
+    seen_b: u32(seen[1]),
+    stake_a: stakes[0],
+    stake_b: stakes[1],
+    peak,
+  }
 }
 
 // A whole set of trials. Set 0 is for tuning, 1 for checking and 2 for comparing.

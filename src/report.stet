@@ -1,5 +1,6 @@
 // Words a study's findings for the staff.
 import unicode { Align }
+import ./calendar { usual }
 import ./experiments { Score }
 import ./pages { Page, Percent }
 import ./policy { Rule }
@@ -16,8 +17,10 @@ fn average_days(finding: Finding, plan: Plan) -> Text {
   (F64(finding.performance.days) / F64(plan.trials)).to_fixed(1)
 }
 
-fn average_loss(misdirected: Int, plan: Plan) -> Text {
-  (F64(misdirected) / F64(plan.trials) * plan.pages.gap()).to_fixed(0).with_commas()
+fn average_loss(stake: i128, plan: Plan) -> Text {
+  // Dividing first keeps a whole number of usual visitors from being rounded twice.
+  visitors = F64(stake / usual) + F64(stake % usual) / F64(usual)
+  (visitors / F64(plan.trials) * plan.pages.gap()).to_fixed(0).with_commas()
 }
 
 fn standard_errors(score: Score) -> Text {

@@ -29,8 +29,8 @@ fn finding(rule: Rule, false_winners: Size, right_winners: Size, lost: Int) -> F
       right_winners,
       wrong_winners: 2,
       days: 12_340,
-      misdirected_while_learning: 5_000_000,
-      misdirected_in_all: lost * 2000,
+      misdirected_while_learning: 500_000_000,
+      misdirected_in_all: lost * 200_000,
     },
   }
 }
@@ -72,6 +72,17 @@ test "a whole report" {
     - If there's no winner after day 28, keep page A.
 
     """
+}
+
+test "a loss counts part of a usual visitor, and more of them than 64 bits hold" {
+  expect average_loss(150, Plan {
+    ..sample_plan(),
+    trials: 1,
+    pages: Pair { a: page(0), b: page(100, "100:1") },
+  }) == "150"
+
+  expect average_loss(i128(1 << 40) * 1_000_000_000, Plan { ..sample_plan(), trials: 10_000_000 })
+    == (1 << 39).with_commas()
 }
 
 test "a rule that seldom finds the better page comes with a warning" {

@@ -8,21 +8,20 @@ import ./policy { Rule }
 import ./trials { Stage, Tally }
 import ./tuning { Limit, Peaks, Trials }
 
-// How many days the campaign lasts, counting the experiment. A century's visitors, over the most
-// trials, still fit in 64 bits.
+// How many days the campaign lasts, counting the experiment.
 pub type Horizon = Int where 1 <= it <= 36_500
 
 pub data Plan { pages: Pair, setup: Setup, horizon: Horizon, trials: Trials, limit: Limit }
   where setup.days <= horizon
 
 // How a rule did on the staff's pages, summed over the trials. A visitor is misdirected if they see
-// the worse page.
+// the worse page, and is counted by their stake. A century's, over the most trials, needs 75 bits.
 pub data Performance {
   right_winners: Size,
   wrong_winners: Size,
   days: Size,
-  misdirected_while_learning: Int,
-  misdirected_in_all: Int,
+  misdirected_while_learning: i128,
+  misdirected_in_all: i128,
 }
 
 // The two counts of false winners are on copies of A or on copies of B, whichever has more: with
@@ -37,11 +36,12 @@ pub data Finding {
 
 // After an experiment, everyone sees its winner. With no winner they see A, the current page.
 fn performance(tally: Tally, better: Side?, plan: Plan) -> Performance {
-  later_days = plan.horizon * plan.trials - tally.days
-  later_days_on_b = plan.horizon * tally.b_wins - tally.days_to_crown_b
-  (right_winners, misdirected, later_days_on_worse) = match better {
-    some(:a) => (tally.a_wins, tally.seen_b, later_days_on_b)
-    some(:b) => (tally.b_wins, tally.seen_a, later_days - later_days_on_b)
+  campaign = i128(plan.setup.count_stake(plan.horizon))
+  later = campaign * plan.trials - tally.stake_a - tally.stake_b
+  later_on_b = campaign * tally.b_wins - tally.stake_to_crown_b
+  (right_winners, misdirected, later_on_worse) = match better {
+    some(:a) => (tally.a_wins, tally.stake_b, later_on_b)
+    some(:b) => (tally.b_wins, tally.stake_a, later - later_on_b)
     none => (0, 0, 0)
   }
 
@@ -50,16 +50,17 @@ fn performance(tally: Tally, better: Side?, plan: Plan) -> Performance {
     wrong_winners: tally.winners() - right_winners,
     days: tally.days,
     misdirected_while_learning: misdirected,
-    misdirected_in_all: misdirected + later_days_on_worse * plan.setup.visitors,
+    misdirected_in_all: misdirected + later_on_worse,
   }
 }
 
 spec fn saw_worse_page(outcome: Outcome, better: Side?) -> Int {
-  if better == :a { outcome.seen_b } else if better == :b { outcome.seen_a } else { 0 }
+  if better == :a { outcome.stake_b } else if better == :b { outcome.stake_a } else { 0 }
 }
 
-spec fn later_days_on_worse_page(outcome: Outcome, better: Side?, horizon: Int) -> Int {
-  if better is none or better == (outcome.winner else :a) { 0 } else { horizon - outcome.days }
+spec fn later_on_worse_page(outcome: Outcome, better: Side?, plan: Plan) -> Int {
+  if better is none or better == (outcome.winner else :a) { return 0 }
+  plan.setup.stake_by(plan.horizon) - plan.setup.stake_by(outcome.days)
 }
 
 spec fn Performance.counts_misdirected(
@@ -69,9 +70,8 @@ spec fn Performance.counts_misdirected(
   plan: Plan,
 ) -> Bool {
   learning = outcomes.sum(each => saw_worse_page(each, better))
-  later_days = outcomes.sum(each => later_days_on_worse_page(each, better, plan.horizon))
-  @misdirected_while_learning == learning
-    and @misdirected_in_all == learning + later_days * plan.setup.visitors
+  later = outcomes.sum(each => later_on_worse_page(each, better, plan))
+  @misdirected_while_learning == learning and @misdirected_in_all == learning + later
 }
 
 spec fn contenders(findings: [Finding], are_tuned: Bool) -> [Contender] {
@@ -216,7 +216,7 @@ pub fn assess_rules(plan: Plan) -> List<Finding> {
 
   prove every at in 0..rules.size { is_borne_out(findings, at, plan, a, b) } by {
     winners_add_up(rivals.outcomes(tuned, at, :comparing), plan.pages.better())
-    losses_add_up(rivals.outcomes(tuned, at, :comparing), plan.pages.better(), plan.horizon)
+    losses_add_up(rivals.outcomes(tuned, at, :comparing), plan.pages.better(), plan)
   }
 
   findings
@@ -237,19 +237,23 @@ proof fn winners_add_up(outcomes: [Outcome], better: Side?) {
     == a_wins + b_wins - right
 }
 
-proof fn losses_add_up(outcomes: [Outcome], better: Side?, horizon: Int) {
-  spec later_days_on_b = horizon * outcomes.count(each => each.winner == :b)
-    - outcomes.sum(each => if each.winner == :b { each.days } else { 0 })
+proof fn losses_add_up(outcomes: [Outcome], better: Side?, plan: Plan) {
+  require outcomes.all(each => each.has_whole_stake(plan.setup))
+
+  spec campaign = plan.setup.stake_by(plan.horizon)
+  spec (on_a, on_b) = (outcomes.sum(each => each.stake_a), outcomes.sum(each => each.stake_b))
+  spec later_on_b = campaign * outcomes.count(each => each.winner == :b)
+    - outcomes.sum(each => if each.winner == :b { each.stake_a + each.stake_b } else { 0 })
 
   claim outcomes.sum(each => saw_worse_page(each, better)) == match better {
-    some(:a) => outcomes.sum(each => each.seen_b)
-    some(:b) => outcomes.sum(each => each.seen_a)
+    some(:a) => on_b
+    some(:b) => on_a
     none => 0
   }
 
-  claim outcomes.sum(each => later_days_on_worse_page(each, better, horizon)) == match better {
-    some(:a) => later_days_on_b
-    some(:b) => horizon * outcomes.size - outcomes.sum(each => each.days) - later_days_on_b
+  claim outcomes.sum(each => later_on_worse_page(each, better, plan)) == match better {
+    some(:a) => later_on_b
+    some(:b) => campaign * outcomes.size - on_a - on_b - later_on_b
     none => 0
   }
 }

@@ -10,18 +10,26 @@ fn small_plan(a: Page, b: Page, trials: Trials = 1000) -> Plan {
 
 test "losses count the worse page's visitors, during the experiment and after it" {
   // A wins on day 2, B wins on day 3, and the third trial ends on day 8 with no winner.
-  tally = Tally { a_wins: 1, b_wins: 1, days: 13, days_to_crown_b: 3, seen_a: 1500, seen_b: 1100 }
+  tally = Tally {
+    a_wins: 1,
+    b_wins: 1,
+    days: 13,
+    stake_to_crown_b: 60_000,
+    stake_a: 150_000,
+    stake_b: 110_000,
+  }
+
   plan = small_plan(page(1), page(1), trials: 3)
   expect performance(tally, :b, plan) == Performance {
     right_winners: 1,
     wrong_winners: 1,
     days: 13,
-    misdirected_while_learning: 1500,
-    misdirected_in_all: 1500 + (98 + 92) * 200,
+    misdirected_while_learning: 150_000,
+    misdirected_in_all: 150_000 + (98 + 92) * 20_000,
   }
 
-  expect performance(tally, :a, plan).misdirected_while_learning == 1100
-  expect performance(tally, :a, plan).misdirected_in_all == 1100 + 97 * 200
+  expect performance(tally, :a, plan).misdirected_while_learning == 110_000
+  expect performance(tally, :a, plan).misdirected_in_all == 110_000 + 97 * 20_000
   expect performance(tally, none, plan)
     is Performance { right_winners: 0, wrong_winners: 2, misdirected_in_all: 0, .. }
 }
@@ -93,13 +101,13 @@ test "a capped rule that crowns the poorer page isn't recommended" {
   }
 }
 
-// The visitors who see the worse page in one trial's whole campaign, counted a day at a time.
+// The stake of those who see the worse page in one trial's whole campaign, counted a day at a time.
 fn misdirected_in(outcome: Outcome, worse: Side?, plan: Plan) -> (Int, Int) {
   some(side) = worse else return (0, 0)
-  learning = Int(if side is :a { outcome.seen_a } else { outcome.seen_b })
+  learning = if side is :a { outcome.stake_a } else { outcome.stake_b }
   var later = 0
-  for _ in Int(outcome.days)..plan.horizon {
-    if (outcome.winner else :a) == side { later += plan.setup.visitors }
+  for day in plain.first_days(plan.setup, plan.horizon)[Int(outcome.days)..] {
+    if (outcome.winner else :a) == side { later += day.visitors * day.giving }
   }
 
   (learning, learning + later)
@@ -156,6 +164,7 @@ test "a finding is what plain runs of its three sets give" (
   count: FewTrials,
   worse: Side?,
   which: u8,
+  has_calendar: Bool,
   seed: u64,
 ) {
   // B's gifts average the same as A's, so the rates decide which page is worse.
@@ -165,9 +174,11 @@ test "a finding is what plain runs of its three sets give" (
     none => 20
   }
 
+  pair = Pair { a: page(20, "10:9,110:1"), b: page(rate_b, "15:1,25:1") }
+  calendar = if has_calendar { some(samples.any_calendar(pair, visitors)) } else { none }
   plan = Plan {
-    pages: Pair { a: page(20, "10:9,110:1"), b: page(rate_b, "15:1,25:1") },
-    setup: Setup { visitors, days, cap: 20, seed },
+    pages: pair,
+    setup: Setup { visitors, days, cap: 20, seed, calendar },
     horizon: days + which % 4,
     trials: count,
     limit: 40,

@@ -17,14 +17,14 @@ pub proof fn sets_share_no_trial(one: Purpose, i: Index, other: Purpose, j: Inde
   claim if one != other or i != j { trial_number(one, i) != trial_number(other, j) }
 }
 
-// Totals over a set of trials. `days_to_crown_b` covers only the trials that B won.
+// Totals over a set of trials. `stake_to_crown_b` covers only the trials that B won.
 pub data Tally {
   a_wins: Size = 0,
   b_wins: Size = 0,
   days: Size = 0,
-  days_to_crown_b: Size = 0,
-  seen_a: Size = 0,
-  seen_b: Size = 0,
+  stake_to_crown_b: i128 = 0,
+  stake_a: i128 = 0,
+  stake_b: i128 = 0,
 }
 
 pub fn Tally.winners(self) -> Size { @a_wins + @b_wins }
@@ -34,9 +34,9 @@ fn Tally.of(outcome: Outcome) -> Tally {
     a_wins: Int(outcome.winner == :a),
     b_wins: Int(outcome.winner == :b),
     days: outcome.days,
-    days_to_crown_b: if outcome.winner == :b { outcome.days } else { 0 },
-    seen_a: outcome.seen_a,
-    seen_b: outcome.seen_b,
+    stake_to_crown_b: if outcome.winner == :b { outcome.stake_a + outcome.stake_b } else { 0 },
+    stake_a: outcome.stake_a,
+    stake_b: outcome.stake_b,
   }
 }
 
@@ -44,18 +44,19 @@ fn Tally.add(edit self, other: Tally) {
   @a_wins += other.a_wins
   @b_wins += other.b_wins
   @days += other.days
-  @days_to_crown_b += other.days_to_crown_b
-  @seen_a += other.seen_a
-  @seen_b += other.seen_b
+  @stake_to_crown_b += other.stake_to_crown_b
+  @stake_a += other.stake_a
+  @stake_b += other.stake_b
 }
 
 pub spec fn Tally.sums_up(self, outcomes: [Outcome]) -> Bool {
   @a_wins == outcomes.count(each => each.winner == :a)
     and @b_wins == outcomes.count(each => each.winner == :b)
     and @days == outcomes.sum(each => each.days)
-    and @days_to_crown_b == outcomes.sum(each => if each.winner == :b { each.days } else { 0 })
-    and @seen_a == outcomes.sum(each => each.seen_a)
-    and @seen_b == outcomes.sum(each => each.seen_b)
+    and @stake_to_crown_b
+      == outcomes.sum(each => if each.winner == :b { each.stake_a + each.stake_b } else { 0 })
+    and @stake_a == outcomes.sum(each => each.stake_a)
+    and @stake_b == outcomes.sum(each => each.stake_b)
 }
 
 fn Tally.of_all(outcomes: [Outcome]) -> Tally {
@@ -119,7 +120,15 @@ fn Stage.outcome(self, contenders: [Contender], at: Int, purpose: Purpose, index
 }
 
 // It stands in for a missing outcome, and `ends_in_time` rules it out.
-const never_ended = Outcome { winner: none, days: 0, seen_a: 0, seen_b: 0, peak: 0 }
+const never_ended = Outcome {
+  winner: none,
+  days: 0,
+  seen_a: 0,
+  seen_b: 0,
+  stake_a: 0,
+  stake_b: 0,
+  peak: 0,
+}
 
 spec fn Stage.outcomes_in(
   self,
@@ -150,6 +159,7 @@ spec fn Stage.covers(
     (summary.peaks is not none) == (purpose is :tuning)
       and summary.outcomes == @outcomes_in(contenders, at, purpose, from, to)
       and summary.outcomes.all(each => each.ends_in_time(@setup.days))
+      and summary.outcomes.all(each => each.has_whole_stake(@setup))
   }
 }
 
@@ -244,6 +254,10 @@ pub fn Stage.tallies(self, contenders: [Contender], purpose: Purpose) -> List<Ta
   claim every at, tally in result { tally.sums_up(@outcomes(contenders, at, purpose)) }
   claim every at in 0..contenders.size {
     @outcomes(contenders, at, purpose).all(each => each.ends_in_time(@setup.days))
+  }
+
+  claim every at in 0..contenders.size {
+    @outcomes(contenders, at, purpose).all(each => each.has_whole_stake(@setup))
   }
 
   @sum_up(contenders, purpose).map(summary => summary.tally)

@@ -28,14 +28,15 @@ test "a tally adds up plain runs" (
   })
 
   tally = Stage { setup: small, a, b, trials }.tally(rule, threshold, purpose)
-  expect tally.seen_a + tally.seen_b == 301 * tally.days
+  expect tally.stake_a + tally.stake_b == 30_100 * tally.days
   expect tally == Tally {
     a_wins: outcomes.count(each => each.winner == :a),
     b_wins: outcomes.count(each => each.winner == :b),
     days: outcomes.sum(each => Int(each.days)),
-    days_to_crown_b: outcomes.filter(each => each.winner == :b).sum(each => Int(each.days)),
-    seen_a: outcomes.sum(each => Int(each.seen_a)),
-    seen_b: outcomes.sum(each => Int(each.seen_b)),
+    stake_to_crown_b: outcomes.filter(each => each.winner == :b).sum(each => Int(each.days))
+      * 30_100,
+    stake_a: 100 * outcomes.sum(each => Int(each.seen_a)),
+    stake_b: 100 * outcomes.sum(each => Int(each.seen_b)),
   }
 }
 
@@ -58,9 +59,9 @@ test "each trial is counted once when a part has several batches, and the last i
   expect stage.tally(rule, 100, purpose) == Tally {
     b_wins: trials,
     days: trials,
-    days_to_crown_b: trials,
-    seen_a: trials,
-    seen_b: trials,
+    stake_to_crown_b: 200 * trials,
+    stake_a: 100 * trials,
+    stake_b: 100 * trials,
   }
 
   expect stage.peaks([rule])[0].crowned(100) == trials
@@ -99,5 +100,5 @@ test "lanes agree with a simulation of each visitor" {
   expect (fast.b_wins - slow.b_wins).abs() < 125
   expect (fast.a_wins - slow.a_wins).abs() < 50
   expect (fast.days - slow.days).abs() < 900
-  expect (fast.seen_b - slow.seen_b).abs() < 60_000
+  expect (fast.stake_b - slow.stake_b).abs() < 60_000 * 100
 }

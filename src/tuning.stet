@@ -2,7 +2,7 @@
 import ./experiments { Score }
 import ./pages { Percent }
 
-// The upper limit keeps totals over all trials within 64 bits.
+// The upper limit keeps the counts over all trials within 64 bits.
 pub type Trials = Int where 1 <= it <= 10_000_000
 pub type Limit = Percent where 0 < it < 100, "has to be a percentage above 0 and below 100"
 

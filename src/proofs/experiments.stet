@@ -3,6 +3,9 @@
 // the days whose gifts are pending in a book, to show that its sums have room for them.
 part of experiments
 
+spec fn Flow.stake_a(self, k: masks.Lane64) -> Int { @seen_a[k] * 100 + @extra_a[k] }
+spec fn Flow.stake_b(self, k: masks.Lane64) -> Int { @seen_b[k] * 100 + @extra_b[k] }
+
 spec fn are_leads(leads: Floats, flow: Flow, totals: Totals) -> Bool {
   every k in 0..lanes {
     identical(leads[k], model.lead(F64(flow.seen_a[k]), F64(flow.seen_b[k]), totals.in_lane(k)))
@@ -31,6 +34,8 @@ spec fn Outcome.records(
     days: day,
     seen_a: flow.seen_a[k],
     seen_b: flow.seen_b[k],
+    stake_a: flow.stake_a(k),
+    stake_b: flow.stake_b(k),
     percent_b: 0,
     peak: peak[k],
     winner: if not is_won { none } else if leads[k] > 0.0 { :b } else { :a },
@@ -59,13 +64,17 @@ spec fn Standings.has_looked(
     }
 }
 
-spec fn Batch.has_admitted(self, earlier: Batch, visitors: Int) -> Bool {
+spec fn Batch.has_admitted(self, earlier: Batch, today: Day) -> Bool {
   every route in 0..routes {
     every k in 0..lanes {
-      @to_b[route][k] == model.sent_to_b(visitors, earlier.shares[route][k])
-        and @to_a[route][k] == visitors - @to_b[route][k]
+      @to_b[route][k] == model.sent_to_b(today.visitors, earlier.shares[route][k])
+        and @to_a[route][k] == today.visitors - @to_b[route][k]
         and @flows[route].seen_a[k] == earlier.flows[route].seen_a[k] + @to_a[route][k]
         and @flows[route].seen_b[k] == earlier.flows[route].seen_b[k] + @to_b[route][k]
+        and @flows[route].stake_a(k)
+          == earlier.flows[route].stake_a(k) + @to_a[route][k] * today.giving
+        and @flows[route].stake_b(k)
+          == earlier.flows[route].stake_b(k) + @to_b[route][k] * today.giving
     }
   }
 }
@@ -138,6 +147,8 @@ spec fn Batch.keeps_step(
     and identical(alone.peak, peak[k])
     and alone.seen_a == @flows[route].seen_a[k]
     and alone.seen_b == @flows[route].seen_b[k]
+    and alone.stake_a == @flows[route].stake_a(k)
+    and alone.stake_b == @flows[route].stake_b(k)
     and alone.percent_b == @shares[route][k]
     and (terms.rule.traffic is :shifting or alone.percent_b == 50)
 }
@@ -156,7 +167,7 @@ proof fn a_day_keeps_step(
 ) {
   require day <= setup.days, earlier.is_for(contender)
   require yesterday.keeps_step(earlier, earlier_peak, contender.terms(setup), k, day - 1)
-  require today.has_admitted(yesterday, setup.day(day).visitors),
+  require today.has_admitted(yesterday, setup.day(day)),
     today.has_reviewed(earlier.book, yesterday.shares, day, setup)
   require today.has_judged(now, earlier, peak, earlier_peak, day, setup)
   claim today.keeps_step(now, peak, contender.terms(setup), k, day)
