@@ -9,6 +9,7 @@ import ./baseline
 import ./binomial { Crowds }
 import ./calendar { Calendar, Day, Scale }
 import ./donors { Donors }
+import ./ledger { Ledger }
 import ./model { Experiment, Terms }
 import ./noise { Keys, Row, lanes }
 import ./pages { Amount, Side }
@@ -164,7 +165,7 @@ inline fn find_leads(edit totals: Totals, has_high_limbs: Bool, flow: Flow, edit
 }
 
 // How each lane's experiment stands under one rule. `running` has a bit for each lane that has no
-// outcome yet. `shown` is its book's totals at the end of each day so far.
+// outcome yet. `shown` is its book's totals and ledger at the end of each day so far.
 pub type Standings {
   looks: Looks,
   book: Book,
@@ -179,7 +180,7 @@ pub type Standings {
     stake_b: 0,
     peak: 0,
   }; lanes],
-  pub readonly shown: ProofOnly<List<Totals>> = proof_only([]),
+  pub readonly shown: ProofOnly<List<(Totals, Ledger)>> = proof_only([]),
 }
   claim every k in 0..lanes {
     if has_bit(@running, k) { @outcomes[k].winner is none and @outcomes[k].days == 0 }
@@ -203,9 +204,9 @@ pub spec fn Contender.terms(self, setup: Setup) -> Terms {
   }
 }
 
-// The money that lane k had taken in by the end of each day.
-pub spec fn Standings.takings(self, k: masks.Lane64) -> [model.Takings] {
-  @shown.map(totals => totals.in_lane(k))
+// The money that lane k took in on each day, and by the end of it.
+pub spec fn Standings.takings(self, k: masks.Lane64) -> [model.Receipts] {
+  @shown.map(day => day.1.in_lane(k, day.0))
 }
 
 pub spec fn Outcome.is_end_of(self, alone: Experiment) -> Bool {
@@ -331,6 +332,7 @@ type Batch {
   to_b: Crowds = [[0; lanes]; routes],
   flows: [Flow; routes] = [Flow {}; routes],
   totals: [Totals; books] = [Totals(); books],
+  ledgers: [Ledger; books] = [Ledger(); books],
   leads: [Floats; books] = [[0.0; lanes]; books],
 }
 
@@ -353,6 +355,7 @@ inline fn Source.take_gifts(
   adding: Adding,
   edit tray: Tray,
   edit totals: [Totals; books],
+  edit ledgers: [Ledger],
 ) {
   proved require @donors.can_give(day, visitors, totals)
   claim donors.have_given(visitors, @till, totals, old totals)
@@ -360,8 +363,10 @@ inline fn Source.take_gifts(
   match adding {
     :quickly => @donors.give_quickly(day, visitors, keys, position, @till, edit tray, edit totals)
     :in_order(baselines) => {
+      for edit each in ledgers { each.open_day(@till.side) }
       @donors.give(day, visitors, keys, position, (amount, counts) => {
         @till.add(amount, counts, edit totals, baselines)
+        ledger.add_gifts(@till, amount, counts, edit ledgers)
       })
 
       if baselines != bank.no_baselines {
@@ -396,7 +401,8 @@ fn can_wait_a_week(setup: Setup) -> Bool { 7 * most_gifts_a_day(setup) <= bank.m
 
 // Finds the leads in each book that's read today, and sets tomorrow's traffic by them.
 simd fn Batch.review(edit self, day: Days, setup: Setup, sources: [Source; 2]) {
-  claim every book: Book { @has_reviewed(book, old @shares, day, setup) }
+  proved require setup.calendar is none
+  claim every book: Book { @has_reviewed(book, old @shares, old @ledgers, day, setup) }
   claim if (old self).has_room(setup, sources, day - 1, 1) { @has_room(setup, sources, day, 0) }
 
   @read_books(day, setup, sources)
@@ -419,6 +425,32 @@ inline fn Batch.read_books(edit self, day: Days, setup: Setup, sources: [Source;
       totals.settle_all(has_high_limbs)
     }
   }
+}
+
+// Does what `review` does, on a calendar. Each book is settled daily, since every day has a
+// surplus.
+simd fn Batch.review_within_days(
+  edit self,
+  day: Days,
+  setup: Setup,
+  sources: [Source; 2],
+  adding: Adding,
+) {
+  proved require setup.calendar is not none
+  claim every book: Book { @has_reviewed(book, old @shares, old @ledgers, day, setup) }
+  claim if (old self).has_room(setup, sources, day - 1, 1) { @has_room(setup, sources, day, 0) }
+
+  for at, book in Book.all {
+    invariant every i in 0..at { @has_compared(i, old self, sources) }
+
+    @totals[at].settle_all(sources.any(source => source.till.has_high_limbs(book.counting)))
+    if adding is :quickly { @ledgers[at].read_off(@totals[at]) }
+    @ledgers[at].close_day(@to_a[book.route], @to_b[book.route])
+    flow = @flows[book.route]
+    @ledgers[at].find_leads(flow.seen_a, flow.seen_b, @totals[at], edit @leads[at])
+  }
+
+  @shift_traffic(day, setup)
 }
 
 inline fn Batch.shift_traffic(edit self, day: Days, setup: Setup) {
@@ -462,7 +494,7 @@ simd fn Batch.judge(
   }
 
   for at, edit each in standings {
-    each.shown = proof_only(each.shown + [@totals[Int(each.book)]])
+    each.shown = proof_only(each.shown + [(@totals[Int(each.book)], @ledgers[Int(each.book)])])
     if not each.looks.is_due(day, setup.days) { continue }
     weight = each.looks.weight(day, setup.days)
     each.look(edit peaks[at], @flows[each.book.route], @leads[Int(each.book)], weight, day, setup)
@@ -495,6 +527,9 @@ fn run_batch(
   var peaks = List.filled(contenders.size, [0.0; lanes])
   var tray: Tray =
     List.filled(max(sources[0].till.pairs(), sources[1].till.pairs()), [sheets.nobody; 2])
+
+  // Only a calendar needs the ledgers kept.
+  kept = if setup.calendar is none { 0 } else { books }
   (a, b) = (sources[0], sources[1])
   for day in 1..setup.days + 1 {
     invariant batch.has_seen(setup.visitors_by(day - 1))
@@ -521,7 +556,16 @@ fn run_batch(
     spec earlier_peaks = peaks
     batch.admit(setup.day(day))
     position = (day - 1) * (a.donors.positions() + b.donors.positions())
-    a.take_gifts(day, batch.to_a, keys, position, adding, edit tray, edit batch.totals)
+    a.take_gifts(
+      day,
+      batch.to_a,
+      keys,
+      position,
+      adding,
+      edit tray,
+      edit batch.totals,
+      edit batch.ledgers[..kept],
+    )
     b.take_gifts(
       day,
       batch.to_b,
@@ -530,9 +574,14 @@ fn run_batch(
       adding,
       edit tray,
       edit batch.totals,
+      edit batch.ledgers[..kept],
     )
     prove batch.has_room(setup, sources, day - 1, 1)
-    batch.review(day, setup, sources)
+    if setup.calendar is none {
+      batch.review(day, setup, sources)
+    } else {
+      batch.review_within_days(day, setup, sources, adding)
+    }
 
     // Totals only grow, so it's enough to check on the days when all of them are settled.
     if adding is :quickly

@@ -228,3 +228,21 @@ test "a page that clearly raises more wins at the first look" {
 
   expect run_alone(setup, rich, poor, rule, 300, 0).all(outcome => outcome.winner == :a)
 }
+
+test "nobody ever leads if on each day everybody gives the same, or nobody gives" {
+  (visitors, gift) = each((3, "19.99:1"), (4_273_503, "19.99:1"), (4_273_503, "999999999.99:1"))
+  stretches = each("1:100:100,1:200:0,2:234:100", "1:67:0,3:233:100,1:101:100")
+  setup = Setup {
+    visitors,
+    days: 10,
+    cap: 7.77,
+    seed: 1,
+    calendar: samples.calendar_of(stretches, visitors),
+  }
+
+  twin = Donors(page(100, gift), setup.schedule())
+  contenders = policy.all_rules(true).map(rule => Contender { rule, threshold: 0 })
+  for ended in run(setup, twin, twin, contenders, 0) {
+    expect ended.outcomes.all(outcome => outcome is Outcome { winner: none, peak: 0, .. })
+  }
+}

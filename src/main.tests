@@ -195,7 +195,7 @@ test "following the printed steps gives the best row's false winners, under the 
 fn false_winners_by_hand(printed: Str, shown: Page, visitors: Int) -> Int {
   twin = Donors(shown, samples.steady(visitors))
   endings = List.filled_by(200, trial => {
-    staff.follow(printed, visitors, (day, side, seen) => {
+    staff.follow(printed, List.filled(365, visitors), (day, side, seen) => {
       plain.drawn_gifts(twin, twin, noise.key(99, trial), day, side, seen)
     })
   })

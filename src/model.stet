@@ -7,6 +7,9 @@ import ./policy { Days, Rule, Visitors }
 // All the money that's come in by the end of some day, as the rule counts it, less any baseline.
 pub data Takings { on_a: F64, on_b: F64, squares: F64 }
 
+// The cents that each page raised on one day, as the rule counts them, and the takings by its end.
+pub data Receipts { on_a: Int, on_b: Int, so_far: Takings }
+
 pub data Terms {
   rule: Rule,
   threshold: Size?,
@@ -21,6 +24,8 @@ pub spec data Experiment {
   seen_b: Int,
   stake_a: Int,
   stake_b: Int,
+  surpluses: F64,
+  weights: F64,
   percent_b: Int,
   peak: F64,
   winner: Side?,
@@ -47,6 +52,21 @@ pub spec fn lead(seen_a: F64, seen_b: F64, money: Takings) -> F64 {
   if spread > 0.0 { (money.on_b * seen_a - money.on_a * seen_b) / spread.sqrt() } else { 0.0 }
 }
 
+// B's money less both pages' money times B's share of the visitors. It's exact until it's divided.
+pub spec fn surplus(to_a: u32, on_a: Int, to_b: u32, on_b: Int) -> F64 {
+  F64(i128(on_b * (to_a + to_b) - (on_a + on_b) * to_b)) / (F64(to_a) + F64(to_b))
+}
+
+pub spec fn day_weight(to_a: u32, to_b: u32) -> F64 {
+  F64(to_a) * F64(to_b) / (F64(to_a) + F64(to_b))
+}
+
+pub spec fn lead_within_days(surpluses: F64, weights: F64, seen: F64, money: Takings) -> F64 {
+  total = money.on_a + money.on_b
+  spread = (money.squares - total * total / seen) / seen * weights
+  if spread > 0.0 { surpluses / spread.sqrt() } else { 0.0 }
+}
+
 pub spec fn Terms.weight(self, day: Days) -> F64 {
   if @rule.looks is :cautious { (F64(day) / F64(@last_day)).sqrt() } else { 1.0 }
 }
@@ -62,7 +82,7 @@ pub spec fn Experiment.is_in_range(self) -> Bool {
     and 10 <= @percent_b <= 90
 }
 
-pub spec fn Experiment.a_day_later(self, terms: Terms, money: Takings) -> Experiment {
+pub spec fn Experiment.a_day_later(self, terms: Terms, money: Receipts) -> Experiment {
   require @is_in_range()
   claim result.is_in_range()
 
@@ -71,12 +91,20 @@ pub spec fn Experiment.a_day_later(self, terms: Terms, money: Takings) -> Experi
   days = @days + 1
   Day { visitors, giving } = terms.day(days)
   to_b = sent_to_b(visitors, @percent_b)
-  (seen_a, seen_b) = (@seen_a + visitors - to_b, @seen_b + to_b)
-  (stake_a, stake_b) = (@stake_a + (visitors - to_b) * giving, @stake_b + to_b * giving)
-  evening = Experiment { ..self, days, seen_a, seen_b, stake_a, stake_b }
+  to_a = visitors - to_b
+  (seen_a, seen_b) = (@seen_a + to_a, @seen_b + to_b)
+  (stake_a, stake_b) = (@stake_a + to_a * giving, @stake_b + to_b * giving)
+  surpluses = @surpluses + surplus(u32(to_a), money.on_a, u32(to_b), money.on_b)
+  weights = @weights + day_weight(u32(to_a), u32(to_b))
+  evening = Experiment { ..self, days, seen_a, seen_b, stake_a, stake_b, surpluses, weights }
   if not terms.looks_on(days) { return evening }
 
-  ahead = lead(F64(seen_a), F64(seen_b), money)
+  ahead = if terms.calendar is none {
+    lead(F64(seen_a), F64(seen_b), money.so_far)
+  } else {
+    lead_within_days(surpluses, weights, F64(seen_a) + F64(seen_b), money.so_far)
+  }
+
   score = ahead.abs() * terms.weight(days) * 100.0
   is_won = terms.threshold is some(bar) and score > F64(bar)
   Experiment {
@@ -92,7 +120,7 @@ pub spec fn Experiment.a_day_later(self, terms: Terms, money: Takings) -> Experi
 }
 
 // How the experiment stands after these days.
-pub spec fn run(terms: Terms, by_day: [Takings]) -> Experiment {
+pub spec fn run(terms: Terms, by_day: [Receipts]) -> Experiment {
   claim result.is_in_range()
 
   today = by_day.last() else return Experiment {
@@ -101,6 +129,8 @@ pub spec fn run(terms: Terms, by_day: [Takings]) -> Experiment {
     seen_b: 0,
     stake_a: 0,
     stake_b: 0,
+    surpluses: 0.0,
+    weights: 0.0,
     percent_b: 50,
     peak: 0.0,
     winner: none,
@@ -111,7 +141,7 @@ pub spec fn run(terms: Terms, by_day: [Takings]) -> Experiment {
 
 // Whatever comes in later, a stopped experiment keeps its verdict, its stopping day and its
 // visitors.
-pub proof fn verdict_is_final(terms: Terms, by_day: [Takings], day: Size) {
+pub proof fn verdict_is_final(terms: Terms, by_day: [Receipts], day: Size) {
   require day <= by_day.size
   claim if run(terms, by_day[..day]).has_stopped(terms) {
     identical(run(terms, by_day), run(terms, by_day[..day]))

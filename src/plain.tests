@@ -36,12 +36,14 @@ pub fn run(
 ) -> Outcome {
   days = first_days(setup, setup.days)
   var seen = [0, 0], stakes = [0, 0], raised = [0.0, 0.0], squares = 0.0, percent_b = 50, peak = 0
-  var winner: Side? = none, day = 0, baseline = 0
+  var winner: Side? = none, day = 0, baseline = 0, surpluses = 0.0, weights = 0.0
   while winner is none and day < setup.days {
     day += 1
     today = days[day - 1]
     to_b = max(today.visitors * percent_b / 100, 1)
-    for (side, visitors) in [(Side.a, today.visitors - to_b), (Side.b, to_b)] {
+    to_a = today.visitors - to_b
+    var money = [i128(0), 0]
+    for (side, visitors) in [(Side.a, to_a), (Side.b, to_b)] {
       seen[Int(side)] += visitors
       stakes[Int(side)] += visitors * today.giving
       var gifts = give(day, side, visitors).map(((amount, count)) => {
@@ -54,12 +56,15 @@ pub fn run(
       gifts.push((0, visitors - gifts.sum(gift => gift.1)))
       if day == 1 and side is :a { baseline = baseline_for(gifts, days) }
       for (counted, count) in gifts {
+        money[Int(side)] += counted * count
         cents = F64(counted - baseline)
         raised[Int(side)] += F64(count) * cents
         squares += F64(count) * cents * cents
       }
     }
 
+    surpluses += F64(money[1] * today.visitors - money.sum() * to_b) / F64(today.visitors)
+    weights += F64(to_a * to_b) / F64(today.visitors)
     looks_today = match rule.looks {
       :once => false
       :weekly => day % 7 == 0
@@ -69,13 +74,14 @@ pub fn run(
     if not looks_today and day < setup.days { continue }
 
     (seen_a, seen_b, total) = (F64(seen[0]), F64(seen[1]), raised[0] + raised[1])
-    spread = (squares - total * total / (seen_a + seen_b)) * seen_a * seen_b
-    lead = if spread > 0.0 {
-      (raised[1] * seen_a - raised[0] * seen_b) / spread.sqrt()
+    deviations = squares - total * total / (seen_a + seen_b)
+    (ahead, spread) = if setup.calendar is none {
+      (raised[1] * seen_a - raised[0] * seen_b, deviations * seen_a * seen_b)
     } else {
-      0.0
+      (surpluses, deviations / (seen_a + seen_b) * weights)
     }
 
+    lead = if spread > 0.0 { ahead / spread.sqrt() } else { 0.0 }
     weight = if rule.looks is :cautious { (F64(day) / F64(setup.days)).sqrt() } else { 1.0 }
     score = (lead.abs() * weight * 100.0).ceil().to_int() else panic("a score is finite")
     peak = max(peak, score)

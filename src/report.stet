@@ -104,6 +104,18 @@ spec fn gives_threshold(step: [u8], rule: Rule, threshold: Score, plan: Plan) ->
     }
 }
 
+// With a variance for each page, as calculators have, a shifting rule goes far over the limit.
+const overall_lead: List<Text> = [
+  "Work out B's lead over A in money per visitor, in standard errors.",
+  "A standard error is s x sqrt(1 / visitors on A + 1 / visitors on B), with one s for both pages.",
+]
+
+const lead_within_days: List<Text> = [
+  "A day's surplus is B's money - both pages' money x B's share of the visitors, all for that day.",
+  "A day's weight is its visitors on A x its visitors on B / its visitors on both.",
+  "B's lead is the sum of the surpluses / (s x sqrt(the sum of the weights)), with one s for both pages.",
+]
+
 fn instructions(rule: Rule, threshold: Score, plan: Plan) -> List<Text> {
   claim result.size >= 3 and gives_threshold(result[result.size - 3], rule, threshold, plan)
 
@@ -115,11 +127,7 @@ fn instructions(rule: Rule, threshold: Score, plan: Plan) -> List<Text> {
     :daily | :cautious => "Look at the results after each day."
   })
 
-  // With a variance for each page, as calculators have, a shifting rule goes far over the limit.
-  steps.push("Work out B's lead over A in money per visitor, in standard errors.")
-  steps.push(
-    "A standard error is s x sqrt(1 / visitors on A + 1 / visitors on B), with one s for both pages."
-  )
+  steps.extend(if plan.setup.calendar is none { overall_lead } else { lead_within_days })
   steps.push(
     "s is the standard deviation of what all visitors so far gave, counting 0 for those who didn't."
   )

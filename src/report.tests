@@ -104,9 +104,11 @@ test "an unsafe rule isn't recommended, even if it's the only one" {
 }
 
 // Under every rule, staff who follow its steps end a trial as its lane does.
-fn expect_steps_match_lanes(pair: Pair, cap: Amount, seed: u64) {
+fn expect_steps_match_lanes(pair: Pair, cap: Amount, seed: u64, has_calendar: Bool = false) {
   visitors = 2 + (Sim.below(9_999_999) >> (23 - Sim.below(24)))
-  setup = Setup { visitors, days: 1 + Sim.below(16), cap, seed }
+  given = if has_calendar { some(samples.any_calendar(pair, visitors)) } else { none }
+  setup = Setup { visitors, days: 1 + Sim.below(16), cap, seed, calendar: given }
+  by_day = plain.first_days(setup, setup.days).map(day => Int(day.visitors))
   plan = Plan { ..sample_plan(), pages: pair, setup }
   (a, b) = donors.for_both(pair, setup.schedule())
   (rules, threshold) = (policy.all_rules(true), Size(Sim.below(300)))
@@ -114,7 +116,7 @@ fn expect_steps_match_lanes(pair: Pair, cap: Amount, seed: u64) {
   for at, ended in experiments.run(setup, a, b, contenders, 0) {
     k = Sim.below(lanes)
     steps = instructions(rules[at], threshold, plan).join("\n")
-    by_hand = staff.follow(steps, visitors, (day, side, shown) => {
+    by_hand = staff.follow(steps, by_day, (day, side, shown) => {
       plain.drawn_gifts(a, b, noise.key(seed, k), day, side, shown)
     })
 
@@ -133,4 +135,14 @@ test "a rule's steps say all that's needed to do what was rehearsed" (seed: u64)
 test "rounding changes no verdict, however large and close together the gifts are" (seed: u64) {
   (pair, cap) = samples.any_close_pages()
   expect_steps_match_lanes(pair, cap, seed)
+}
+
+test "the steps for a calendar say all that's needed too" (seed: u64) {
+  cap: Amount = Money.units(1 + Sim.below(1_000_000))
+  expect_steps_match_lanes(Pair { a: any_page(), b: any_page() }, cap, seed, has_calendar: true)
+}
+
+test "nor does rounding change a verdict on a calendar" (seed: u64) {
+  (pair, cap) = samples.any_close_pages()
+  expect_steps_match_lanes(pair, cap, seed, has_calendar: true)
 }

@@ -33,6 +33,18 @@ fn lead(a: Ledger, b: Ledger, is_pooled: Bool) -> F64 {
   if squared_error > 0.0 { ahead / squared_error.sqrt() } else { 0.0 }
 }
 
+// `days` has each day's gifts on A and on B.
+fn lead_within_days(days: [[Ledger; 2]], s: F64) -> F64 {
+  var surpluses = 0.0, weights = 0.0
+  for [a, b] in days {
+    both = visitors_in(a + b)
+    surpluses += F64(raised(b) * both - raised(a + b) * visitors_in(b)) / F64(both)
+    weights += F64(visitors_in(a)) * F64(visitors_in(b)) / F64(both)
+  }
+
+  if s == 0.0 { 0.0 } else { surpluses / (s * weights.sqrt()) }
+}
+
 // The number that follows these words, in hundredths.
 fn hundredths_after(printed: Str, words: Str) -> Int? {
   word = try (try printed.cut_text(words).1).words().first()
@@ -45,22 +57,25 @@ pub data Ending { winner: Side?, days: Int, seen_b: Int, had_close_call: Bool }
 // In standard errors. It's a tenth of a threshold's last digit.
 const close = 0.001
 
-// `give` is passed a day, a page and that page's visitors.
-pub fn follow(printed: Str, visitors: Int, give: fn(Int, Side, Int) -> Takings) -> Ending {
+// `visitors` has each day's. `give` is passed a day, a page and that page's visitors.
+pub fn follow(printed: Str, visitors: [Int], give: fn(Int, Side, Int) -> Takings) -> Ending {
   last_day = (hundredths_after(printed, "no winner after day ") else panic("a step ends it")) / 100
   threshold = hundredths_after(printed, "leads by more than ") else panic("a step crowns a page")
   cap = hundredths_after(printed, "count any larger gift as ") else Int.max_value()
 
-  var ledgers: [Ledger; 2] = [[], []], percent_b = 50
+  var ledgers: [Ledger; 2] = [[], []], days = List<[Ledger; 2]>(), percent_b = 50
   var winner: Side? = none, day = 0, had_close_call = false
   while winner is none and day < last_day {
     day += 1
-    to_b = max(visitors * percent_b / 100, 1)
-    for (side, shown) in [(Side.a, visitors - to_b), (Side.b, to_b)] {
+    days.push([[], []])
+    to_b = max(visitors[day - 1] * percent_b / 100, 1)
+    for (side, shown) in [(Side.a, visitors[day - 1] - to_b), (Side.b, to_b)] {
       gifts: Ledger =
         give(day, side, shown).map(((amount, count)) => (min(amount.units, cap), count))
-      ledgers[Int(side)].push((0, shown - visitors_in(gifts)))
-      ledgers[Int(side)].append(gifts)
+      edit today = days[day - 1][Int(side)]
+      today.push((0, shown - visitors_in(gifts)))
+      today.append(gifts)
+      ledgers[Int(side)].extend(today)
     }
 
     looks_today = day == last_day
@@ -68,7 +83,12 @@ pub fn follow(printed: Str, visitors: Int, give: fn(Int, Side, Int) -> Takings) 
       or (printed.contains("after every seventh day") and day % 7 == 0)
     if not looks_today { continue }
 
-    ahead = lead(ledgers[0], ledgers[1], printed.contains("one s for both pages"))
+    ahead = if printed.contains("sum of the surpluses / (s x sqrt(the sum of the weights))") {
+      lead_within_days(days, variance(ledgers[0] + ledgers[1]).sqrt())
+    } else {
+      lead(ledgers[0], ledgers[1], printed.contains("one s for both pages"))
+    }
+
     var bar = F64(threshold) / 100.0
     if printed.contains("x sqrt({last_day} / days so far)") {
       bar *= (F64(last_day) / F64(day)).sqrt()

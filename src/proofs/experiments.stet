@@ -36,6 +36,8 @@ spec fn Outcome.records(
     seen_b: flow.seen_b[k],
     stake_a: flow.stake_a(k),
     stake_b: flow.stake_b(k),
+    surpluses: 0.0,
+    weights: 0.0,
     percent_b: 0,
     peak: peak[k],
     winner: if not is_won { none } else if leads[k] > 0.0 { :b } else { :a },
@@ -83,15 +85,30 @@ spec fn Batch.has_reviewed(
   self,
   book: Book,
   earlier_shares: [Shares; routes],
+  earlier_ledgers: [Ledger; books],
   day: Days,
   setup: Setup,
 ) -> Bool {
   @has_shifted(book, earlier_shares, day, setup)
-    and if (book.shifts_after else :daily).is_due(day, setup.days) {
+    and if setup.calendar is not none {
+      @has_closed_day(book, earlier_ledgers[Int(book)])
+    } else if (book.shifts_after else :daily).is_due(day, setup.days) {
       are_leads(@leads[Int(book)], @flows[book.route], @totals[Int(book)])
     } else {
       true
     }
+}
+
+spec fn Batch.has_closed_day(self, book: Book, earlier: Ledger) -> Bool {
+  (now, flow) = (@ledgers[Int(book)], @flows[book.route])
+  now.has_closed(earlier, @to_a[book.route], @to_b[book.route])
+    and now.has_leads(flow.seen_a, flow.seen_b, @totals[Int(book)], @leads[Int(book)])
+}
+
+spec fn Batch.has_compared(self, at: Int, earlier: Batch, sources: [Source; 2]) -> Bool {
+  book = Book.all.get(at) else return false
+  @totals[at].has_settled(earlier.totals[at], 4, has_high_limbs_in(book, sources))
+    and @has_closed_day(book, earlier.ledgers[at])
 }
 
 spec fn Batch.has_judged(
@@ -106,7 +123,7 @@ spec fn Batch.has_judged(
   now.looks == earlier.looks
     and now.book == earlier.book
     and identical(now.bar, earlier.bar)
-    and identical(now.shown, earlier.shown + [@totals[Int(now.book)]])
+    and identical(now.shown, earlier.shown + [(@totals[Int(now.book)], @ledgers[Int(now.book)])])
     and if now.looks.is_due(day, setup.days) {
       every k in 0..lanes {
         now.has_looked(
@@ -149,6 +166,9 @@ spec fn Batch.keeps_step(
     and alone.seen_b == @flows[route].seen_b[k]
     and alone.stake_a == @flows[route].stake_a(k)
     and alone.stake_b == @flows[route].stake_b(k)
+    and (terms.calendar is none
+      or (identical(alone.surpluses, @ledgers[Int(standings.book)].surpluses[k])
+        and identical(alone.weights, @ledgers[Int(standings.book)].weights[k])))
     and alone.percent_b == @shares[route][k]
     and (terms.rule.traffic is :shifting or alone.percent_b == 50)
 }
@@ -168,12 +188,12 @@ proof fn a_day_keeps_step(
   require day <= setup.days, earlier.is_for(contender)
   require yesterday.keeps_step(earlier, earlier_peak, contender.terms(setup), k, day - 1)
   require today.has_admitted(yesterday, setup.day(day)),
-    today.has_reviewed(earlier.book, yesterday.shares, day, setup)
+    today.has_reviewed(earlier.book, yesterday.shares, yesterday.ledgers, day, setup)
   require today.has_judged(now, earlier, peak, earlier_peak, day, setup)
   claim today.keeps_step(now, peak, contender.terms(setup), k, day)
 
   terms = contender.terms(setup)
-  money = today.totals[Int(now.book)].in_lane(k)
+  money = today.ledgers[Int(now.book)].in_lane(k, today.totals[Int(now.book)])
   prove identical(now.takings(k), earlier.takings(k) + [money])
   prove identical(
     model.run(terms, now.takings(k)),
