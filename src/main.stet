@@ -1,5 +1,6 @@
 import cli
 import io
+import ./calendar { Calendar, Stretches }
 import ./experiments { Setup }
 import ./pages { Amount, Gifts, Page, Pair, Rate }
 import ./policy { Days, Visitors }
@@ -17,17 +18,24 @@ data Options {
   gifts_b: Gifts?,  // B's gift sizes, if they differ
   days: Days = 42,  // the longest that the experiment may run
   horizon: Horizon = 365,  // days in the whole campaign, counting the experiment
+  calendar: Stretches?,  // busy and quiet days, in percent of the usual, as in 35:100:100,7:200:300
   limit: Limit = 5,  // the false winner limit, as a percentage
   cap: Amount?,  // the most that capped rules count a gift as, or else the 99th percentile
   trials: Trials = 20_000,  // experiments in each set of trials
   seed: u64 = 1,  // another seed gives other trials
-} where days <= horizon, "--horizon can't be shorter than --days"
+}
+  where days <= horizon, "--horizon can't be shorter than --days",
+    calendar?.suit_visitors(visitors) else true,
+    "--calendar has to give each day from 2 to 10000000 visitors",
+    calendar?.suit_rate(max(rate_a, rate_b)) else true,
+    "--calendar can't take either page's rate over 100%"
 
 Options is cli.Cli {
   rate_a as "--rate-a PERCENT",
   rate_b as "--rate-b PERCENT",
   gifts as "--gifts AMOUNT:COUNT,...",
   gifts_b as "--gifts-b AMOUNT:COUNT,...",
+  calendar as "--calendar DAYS:VISITORS:GIVING,...",
   limit as "--limit PERCENT",
   cap as "--cap AMOUNT"
 }
@@ -38,21 +46,35 @@ fn Options.plan(self) -> Plan {
   cap = @cap else max(a.gifts.usual_top(), b.gifts.usual_top())
   Plan {
     pages: Pair { a, b },
-    setup: Setup { visitors: @visitors, days: @days, cap, seed: @seed },
+    setup: Setup {
+      visitors: @visitors,
+      days: @days,
+      cap,
+      seed: @seed,
+      calendar: @calendar.map(stretches => Calendar(stretches, @visitors)),
+    },
     horizon: @horizon,
     trials: @trials,
     limit: @limit,
   }
 }
 
-const gift_options: [Literal; 2] = ["--gifts", "--gifts-b"]
+// Each option that takes a list, and what it lists.
+const list_options: [(Literal, Literal); 3] = [
+  ("--gifts", "gifts"),
+  ("--gifts-b", "gifts"),
+  ("--calendar", "stretches"),
+]
 
-// Only an option's last use counts, so a second list of gifts would drop the first. They aren't
+// Only an option's last use counts, so a second list would drop the first. They aren't
 // declared as Lists, since `--help` would then say that they can be repeated.
 fn refuse_second_lists() {
-  for option in gift_options {
+  for (option, items) in list_options {
     if Env.args().count(arg => arg.cut('=').0 == option) > 1 {
-      fail cli.invalid("rehearse", "{option} can only be given once, so put its gifts in one list")
+      fail cli.invalid(
+        "rehearse",
+        "{option} can only be given once, so put its {items} in one list",
+      )
     }
   }
 }

@@ -90,6 +90,26 @@ test "a second list of gifts is refused by its option's name" with scenarios {
   })
 }
 
+test "a calendar that's wrong, or doesn't suit the other options, is refused by name"
+    with scenarios {
+  with_tool(() => {
+    for options in [
+      "--visitors 2000 --rate-a 3 --rate-b 40 --days 14 --horizon 14 --calendar 35:100:100,7:100:251",
+      "--visitors 2000 --rate-a 40 --rate-b 3 --calendar 35:100:100,7:100:251",
+      "--visitors 10 --rate-a 3 --rate-b 4 --calendar 5:100:100,2:19:100",
+      "--visitors 10000000 --rate-a 3 --rate-b 4 --calendar 365:100:100,1:101:100",
+      "--visitors 2000 --rate-a 3 --rate-b 4 --calendar 35:100:100 --calendar=7:200:300",
+      "--visitors 2000 --rate-a 3 --rate-b 4 --calendar 35:100",
+      "--visitors 2000 --rate-a 3 --rate-b 4 --calendar -1:100:100",
+      "--visitors 2000 --rate-a 3 --rate-b 4 --calendar=",
+    ] {
+      run = run_command("--gifts {samples.usual_gifts} {options}")
+      expect run.exit_code == 2 and run.stdout == ""
+      expect run.stderr.lines()[0].contains("--calendar")
+    }
+  })
+}
+
 // One use of --gifts or --gifts-b, which may be joined to its value by `=`.
 data Listing { side: pages.Side, is_joined: Bool, amount: Few, count: Few }
 type Few = Int where 1 <= it <= 3
@@ -192,10 +212,10 @@ test "following the printed steps gives the best row's false winners, under the 
 }
 
 // How many of 200 new experiments on two copies of this page crown one, if staff follow the report.
-fn false_winners_by_hand(printed: Str, shown: Page, visitors: Int) -> Int {
-  twin = Donors(shown, samples.steady(visitors))
+fn false_winners_by_hand(printed: Str, shown: Page, days: [calendar.Day]) -> Int {
+  (twin, visitors) = (Donors(shown, days), days.map(day => Int(day.visitors)))
   endings = List.filled_by(200, trial => {
-    staff.follow(printed, List.filled(365, visitors), (day, side, seen) => {
+    staff.follow(printed, visitors, (day, side, seen) => {
       plain.drawn_gifts(twin, twin, noise.key(99, trial), day, side, seen)
     })
   })
@@ -209,7 +229,24 @@ test "staff who have only the steps of a shifting rule stay under the limit" wit
       "--visitors 200 --rate-a 3 --rate-b 2 --gifts {samples.usual_gifts} --days 21 --trials 1000"
     ).stdout
     expect printed.contains("Start with an even split")
-    expect false_winners_by_hand(printed, samples.page(3), 200) < 10
+    expect false_winners_by_hand(printed, samples.page(3), samples.steady(200)) < 10
+  })
+}
+
+test "if giving surges late, a shifting rule's steps only hold the limit when that was rehearsed"
+    with scenarios {
+  options =
+    "--visitors 500 --rate-a 3 --rate-b 2 --gifts {samples.usual_gifts} --days 21 --trials 1000"
+  surge = "14:100:100,7:200:300"
+  days = samples.calendar_of(surge, 500).days
+  with_tool(() => {
+    (unaware, aware) =
+      (run_command(options).stdout, run_command("{options} --calendar {surge}").stdout)
+    expect unaware.contains("Start with an even split")
+      and aware.contains("Start with an even split")
+    expect false_winners_by_hand(unaware, samples.page(3), days) > 50
+    expect false_winners_by_hand(aware, samples.page(3), days) < 10
+    expect false_winners_by_hand(aware, samples.page(2), days) < 10
   })
 }
 
@@ -219,7 +256,7 @@ test "staff stay under the limit if both pages really give at B's rate" with sce
     printed = run_command(
       "--visitors {visitors} --rate-a {rate_a} --rate-b 1 --days {days} --gifts {samples.usual_gifts} --trials 1000"
     ).stdout
-    expect false_winners_by_hand(printed, samples.page(1), visitors) < 10
+    expect false_winners_by_hand(printed, samples.page(1), samples.steady(visitors)) < 10
   })
 }
 
@@ -229,7 +266,7 @@ test "staff stay under the limit when everybody gives nearly the same" with scen
     printed = run_command(
       "--visitors 2000 --rate-a 100 --rate-b 100 --gifts {mix} --days 21 --trials 1000"
     ).stdout
-    expect false_winners_by_hand(printed, samples.page(100, mix), 2000) < 10
+    expect false_winners_by_hand(printed, samples.page(100, mix), samples.steady(2000)) < 10
   })
 }
 
@@ -482,6 +519,200 @@ test "other options may be repeated, and a threshold of 0 is recommended with a 
     - Crown a page if it leads by more than 0.00.
     - Split visitors evenly throughout.
     - If there's no winner after day 8, keep page A.
+    Don't rely on this threshold: identical pages too seldom differed to tune one.
+    """
+  expect_report(options, printed)
+}
+
+test "a calendar scales the visitors and the giving, and repeats" with scenarios {
+  options = "--visitors 10 --days 9 --horizon 31 --trials 1000 --rate-a 0 --rate-b 50 --gifts 20:1 --calendar 2:100:0,3:159:200"
+  printed = """
+    Page A: 0% give, 20.00 on average, which is 0.0000 a visitor.
+    Page B: 50% give, 20.00 on average, which is 10.0000 a visitor.
+    Page B raises more.
+    10 visitors a day, for up to 9 days of a 31-day campaign.
+    The 5-day calendar scales those figures and repeats, so the campaign has 400 visitors.
+    Trials per rule: 1,000 to tune it, and as many again to check it and to compare it.
+
+                                          False if    False    Right    Wrong        Lost while    Lost
+    Looks     Traffic   Gifts  Threshold   untuned  winners  winners  winners  Days    learning  in all
+    daily     even      whole       0.00     0.00%    0.00%  100.00%    0.00%   3.0         160     160  best
+    daily     shifting  whole       0.00     0.00%    0.00%  100.00%    0.00%   3.0         160     160
+    cautious  even      whole       0.00     0.00%    0.00%  100.00%    0.00%   3.0         160     160
+    cautious  shifting  whole       0.00     0.00%    0.00%  100.00%    0.00%   3.0         160     160
+    weekly    even      whole       0.00     0.00%    0.00%  100.00%    0.00%   7.0         480     480
+    weekly    shifting  whole       0.00     0.00%    0.00%  100.00%    0.00%   7.0         480     480
+    once      even      whole       0.00     0.00%    0.00%  100.00%    0.00%   9.0         800     800
+
+    False winners are on identical pages, where the limit is 5%. Untuned means a threshold of 1.96.
+    The later columns are on your pages. Losses are against showing the better page all along.
+
+    Recommended: daily, even, whole.
+    - Look at the results after each day.
+    - A day's surplus is B's money - both pages' money x B's share of the visitors, all for that day.
+    - A day's weight is its visitors on A x its visitors on B / its visitors on both.
+    - B's lead is the sum of the surpluses / (s x sqrt(the sum of the weights)), with one s for both pages.
+    - s is the standard deviation of what all visitors so far gave, counting 0 for those who didn't.
+    - Crown a page if it leads by more than 0.00.
+    - Split visitors evenly throughout.
+    - If there's no winner after day 9, keep page A.
+    Don't rely on this threshold: identical pages too seldom differed to tune one.
+    """
+  expect_report(options, printed)
+}
+
+test "pages that raise the same per visitor each day never lead" with scenarios {
+  options = "--visitors 3 --days 10 --horizon 10 --trials 1000 --rate-a 100 --rate-b 100 --gifts 19.99:1 --calendar 1:100:100,1:200:0,2:234:100"
+  printed = """
+    Page A: 100% give, 19.99 on average, which is 19.9900 a visitor.
+    Page B: 100% give, 19.99 on average, which is 19.9900 a visitor.
+    The pages raise the same, so any winner is wrong.
+    3 visitors a day, for up to 10 days of a 10-day campaign.
+    The 4-day calendar scales those figures and repeats, so the campaign has 55 visitors.
+    Trials per rule: 1,000 to tune it, and as many again to check it and to compare it.
+
+                                          False if    False    Right    Wrong        Lost while    Lost
+    Looks     Traffic   Gifts  Threshold   untuned  winners  winners  winners  Days    learning  in all
+    once      even      whole       0.00     0.00%    0.00%    0.00%    0.00%  10.0           0       0  best
+    weekly    even      whole       0.00     0.00%    0.00%    0.00%    0.00%  10.0           0       0
+    weekly    shifting  whole       0.00     0.00%    0.00%    0.00%    0.00%  10.0           0       0
+    daily     even      whole       0.00     0.00%    0.00%    0.00%    0.00%  10.0           0       0
+    daily     shifting  whole       0.00     0.00%    0.00%    0.00%    0.00%  10.0           0       0
+    cautious  even      whole       0.00     0.00%    0.00%    0.00%    0.00%  10.0           0       0
+    cautious  shifting  whole       0.00     0.00%    0.00%    0.00%    0.00%  10.0           0       0
+
+    False winners are on identical pages, where the limit is 5%. Untuned means a threshold of 1.96.
+    The later columns are on your pages. Losses are against showing the better page all along.
+
+    Recommended: once, even, whole.
+    - Don't look at the results until day 10 is over.
+    - A day's surplus is B's money - both pages' money x B's share of the visitors, all for that day.
+    - A day's weight is its visitors on A x its visitors on B / its visitors on both.
+    - B's lead is the sum of the surpluses / (s x sqrt(the sum of the weights)), with one s for both pages.
+    - s is the standard deviation of what all visitors so far gave, counting 0 for those who didn't.
+    - Crown a page if it leads by more than 0.00.
+    - Split visitors evenly throughout.
+    - If there's no winner after day 10, keep page A.
+    Don't rely on this threshold: identical pages too seldom differed to tune one.
+    """
+  expect_report(options, printed)
+}
+
+test "a calendar weighs the losses after the experiment, and capped rules cap each day's money"
+    with scenarios {
+  options = "--visitors 101 --days 7 --horizon 41 --trials 1000 --rate-a 25 --rate-b 25 --gifts 10:1 --gifts-b 30:1 --cap 10 --calendar 7:100:400,3:50:100,1:1000:38"
+  printed = """
+    Page A: 25% give, 10.00 on average, which is 2.5000 a visitor.
+    Page B: 25% give, 30.00 on average, which is 7.5000 a visitor.
+    Page B raises more.
+    101 visitors a day, for up to 7 days of a 41-day campaign.
+    The 11-day calendar scales those figures and repeats, so the campaign has 6,358 visitors.
+    Trials per rule: 1,000 to tune it, and as many again to check it and to compare it.
+
+                                           False if    False    Right    Wrong        Lost while    Lost
+    Looks     Traffic   Gifts   Threshold   untuned  winners  winners  winners  Days    learning  in all
+    daily     even      whole        0.00     0.00%    0.00%  100.00%    0.00%   1.0       1,020   1,020  best
+    daily     shifting  whole        0.00     0.00%    0.00%  100.00%    0.00%   1.0       1,020   1,020
+    cautious  even      whole        0.00     0.00%    0.00%  100.00%    0.00%   1.0       1,020   1,020
+    cautious  shifting  whole        0.00     0.00%    0.00%  100.00%    0.00%   1.0       1,020   1,020
+    once      even      whole        0.00     0.00%    0.00%  100.00%    0.00%   7.0       7,140   7,140
+    weekly    even      whole        0.00     0.00%    0.00%  100.00%    0.00%   7.0       7,140   7,140
+    weekly    shifting  whole        0.00     0.00%    0.00%  100.00%    0.00%   7.0       7,140   7,140
+    once      even      capped       0.00     0.00%    0.00%    0.00%    0.00%   7.0       7,140  57,817
+    weekly    even      capped       0.00     0.00%    0.00%    0.00%    0.00%   7.0       7,140  57,817
+    weekly    shifting  capped       0.00     0.00%    0.00%    0.00%    0.00%   7.0       7,140  57,817
+    daily     even      capped       0.00     0.00%    0.00%    0.00%    0.00%   7.0       7,140  57,817
+    daily     shifting  capped       0.00     0.00%    0.00%    0.00%    0.00%   7.0       7,140  57,817
+    cautious  even      capped       0.00     0.00%    0.00%    0.00%    0.00%   7.0       7,140  57,817
+    cautious  shifting  capped       0.00     0.00%    0.00%    0.00%    0.00%   7.0       7,140  57,817
+
+    False winners are on identical pages, where the limit is 5%. Untuned means a threshold of 1.96.
+    The later columns are on your pages. Losses are against showing the better page all along.
+
+    Recommended: daily, even, whole.
+    - Look at the results after each day.
+    - A day's surplus is B's money - both pages' money x B's share of the visitors, all for that day.
+    - A day's weight is its visitors on A x its visitors on B / its visitors on both.
+    - B's lead is the sum of the surpluses / (s x sqrt(the sum of the weights)), with one s for both pages.
+    - s is the standard deviation of what all visitors so far gave, counting 0 for those who didn't.
+    - Crown a page if it leads by more than 0.00.
+    - Split visitors evenly throughout.
+    - If there's no winner after day 7, keep page A.
+    Don't rely on this threshold: identical pages too seldom differed to tune one.
+    """
+  expect_report(options, printed)
+}
+
+test "days on which nobody gives cost nothing, and crown nobody" with scenarios {
+  options = "--visitors 7 --days 15 --horizon 20 --trials 1000 --rate-a 12.5 --rate-b 12.5 --gifts 50:1 --gifts-b 10:1 --calendar 8:300:0,20:100:800"
+  printed = """
+    Page A: 12.5% give, 50.00 on average, which is 6.2500 a visitor.
+    Page B: 12.5% give, 10.00 on average, which is 1.2500 a visitor.
+    Page A raises more.
+    7 visitors a day, for up to 15 days of a 20-day campaign.
+    The 28-day calendar scales those figures and repeats, so the campaign has 252 visitors.
+    Trials per rule: 1,000 to tune it, and as many again to check it and to compare it.
+
+                                          False if    False    Right    Wrong        Lost while    Lost
+    Looks     Traffic   Gifts  Threshold   untuned  winners  winners  winners  Days    learning  in all
+    daily     even      whole       0.00     0.00%    0.00%  100.00%    0.00%   9.0         120     120  best
+    daily     shifting  whole       0.00     0.00%    0.00%  100.00%    0.00%   9.0         120     120
+    cautious  even      whole       0.00     0.00%    0.00%  100.00%    0.00%   9.0         120     120
+    cautious  shifting  whole       0.00     0.00%    0.00%  100.00%    0.00%   9.0         120     120
+    weekly    even      whole       0.00     0.00%    0.00%  100.00%    0.00%  14.0         720     720
+    weekly    shifting  whole       0.00     0.00%    0.00%  100.00%    0.00%  14.0         720     720
+    once      even      whole       0.00     0.00%    0.00%  100.00%    0.00%  15.0         840     840
+
+    False winners are on identical pages, where the limit is 5%. Untuned means a threshold of 1.96.
+    The later columns are on your pages. Losses are against showing the better page all along.
+
+    Recommended: daily, even, whole.
+    - Look at the results after each day.
+    - A day's surplus is B's money - both pages' money x B's share of the visitors, all for that day.
+    - A day's weight is its visitors on A x its visitors on B / its visitors on both.
+    - B's lead is the sum of the surpluses / (s x sqrt(the sum of the weights)), with one s for both pages.
+    - s is the standard deviation of what all visitors so far gave, counting 0 for those who didn't.
+    - Crown a page if it leads by more than 0.00.
+    - Split visitors evenly throughout.
+    - If there's no winner after day 15, keep page A.
+    Don't rely on this threshold: identical pages too seldom differed to tune one.
+    """
+  expect_report(options, printed)
+}
+
+test "the losses are right for the longest and richest calendar" with scenarios {
+  options = "--visitors 100000 --days 1 --horizon 36500 --trials 20000 --rate-a 0 --rate-b 1 --gifts 1:1 --calendar 1:1:0,365:10000:10000"
+  printed = """
+    Page A: 0% give, 1.00 on average, which is 0.0000 a visitor.
+    Page B: 1% give, 1.00 on average, which is 0.0100 a visitor.
+    Page B raises more.
+    100,000 visitors a day, for up to 1 day of a 36500-day campaign.
+    The 366-day calendar scales those figures and repeats, so the campaign has 364,000,100,000 visitors.
+    Trials per rule: 20,000 to tune it, and as many again to check it and to compare it.
+
+                                          False if    False    Right    Wrong        Lost while             Lost
+    Looks     Traffic   Gifts  Threshold   untuned  winners  winners  winners  Days    learning           in all
+    once      even      whole       0.00     0.00%    0.00%    0.00%    0.00%   1.0           0  364,000,000,000  best
+    weekly    even      whole       0.00     0.00%    0.00%    0.00%    0.00%   1.0           0  364,000,000,000
+    weekly    shifting  whole       0.00     0.00%    0.00%    0.00%    0.00%   1.0           0  364,000,000,000
+    daily     even      whole       0.00     0.00%    0.00%    0.00%    0.00%   1.0           0  364,000,000,000
+    daily     shifting  whole       0.00     0.00%    0.00%    0.00%    0.00%   1.0           0  364,000,000,000
+    cautious  even      whole       0.00     0.00%    0.00%    0.00%    0.00%   1.0           0  364,000,000,000
+    cautious  shifting  whole       0.00     0.00%    0.00%    0.00%    0.00%   1.0           0  364,000,000,000
+
+    False winners are on identical pages, where the limit is 5%. Untuned means a threshold of 1.96.
+    The later columns are on your pages. Losses are against showing the better page all along.
+
+    Recommended: once, even, whole.
+    - Don't look at the results until day 1 is over.
+    - A day's surplus is B's money - both pages' money x B's share of the visitors, all for that day.
+    - A day's weight is its visitors on A x its visitors on B / its visitors on both.
+    - B's lead is the sum of the surpluses / (s x sqrt(the sum of the weights)), with one s for both pages.
+    - s is the standard deviation of what all visitors so far gave, counting 0 for those who didn't.
+    - Crown a page if it leads by more than 0.00.
+    - Split visitors evenly throughout.
+    - If there's no winner after day 1, keep page A.
+    This rule usually fails to crown the better page. More days or visitors would help.
     Don't rely on this threshold: identical pages too seldom differed to tune one.
     """
   expect_report(options, printed)

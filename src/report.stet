@@ -36,7 +36,7 @@ fn page_line(name: Str, page: Page) -> Text {
 }
 
 fn introduction(plan: Plan) -> List<Text> {
-  [
+  var lines: List<Text> = [
     page_line("A", plan.pages.a),
     page_line("B", plan.pages.b),
     match plan.pages.better() {
@@ -45,8 +45,19 @@ fn introduction(plan: Plan) -> List<Text> {
       none => "The pages raise the same, so any winner is wrong."
     },
     "{plan.setup.visitors.with_commas()} visitors a day, for up to {plan.setup.days.with_noun("day", "days")} of a {plan.horizon}-day campaign.",
-    "Trials per rule: {plan.trials.with_commas()} to tune it, and as many again to check it and to compare it.",
   ]
+
+  if plan.setup.calendar is some(given) {
+    visitors = plan.setup.count_visitors(plan.horizon).with_commas()
+    lines.push(
+      "The {given.days.size}-day calendar scales those figures and repeats, so the campaign has {visitors} visitors."
+    )
+  }
+
+  lines.push(
+    "Trials per rule: {plan.trials.with_commas()} to tune it, and as many again to check it and to compare it."
+  )
+  lines
 }
 
 const headings: List<List<Text>> = [
