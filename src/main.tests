@@ -401,6 +401,7 @@ test "A's copies set the thresholds if nobody gives on B" with scenarios {
     - Crown a page if it leads by more than 2.63.
     - Start with an even split. After a look, give B (50 + 20 x its lead)%, from 10% to 90%.
     - If there's no winner after day 14, keep page A.
+    Shifting traffic is only safe if all days are alike. If yours aren't, give a --calendar.
     """
   expect_report(options, printed)
 }

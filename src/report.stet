@@ -187,6 +187,12 @@ fn advice(best: Finding, plan: Plan) -> List<Text> {
     lines.push("Don't rely on this threshold: identical pages too seldom differed to tune one.")
   }
 
+  if rule.traffic is :shifting and plan.setup.calendar is none {
+    lines.push(
+      "Shifting traffic is only safe if all days are alike. If yours aren't, give a --calendar."
+    )
+  }
+
   lines
 }
 

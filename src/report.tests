@@ -70,6 +70,7 @@ test "a whole report" {
     - Crown a page as soon as it leads by more than 2.05 x sqrt(28 / days so far).
     - Start with an even split. After a look, give B (50 + 20 x its lead)%, from 10% to 90%.
     - If there's no winner after day 28, keep page A.
+    Shifting traffic is only safe if all days are alike. If yours aren't, give a --calendar.
 
     """
 }
@@ -95,6 +96,14 @@ test "a rule that seldom finds the better page comes with a warning" {
 test "a threshold of zero, as when nobody gives on page A, comes with a warning" {
   untunable = Finding { ..finding(patient, 0, 900, 1), threshold: 0 }
   expect text(sample_plan(), [untunable]).contains("Don't rely on this threshold")
+}
+
+test "the warning about shifting comes last, and only if there's no calendar" {
+  (plan, findings) = (sample_plan(), [Finding { ..finding(bold, 0, 1, 1), threshold: 0 }])
+  expect text(plan, findings).ends_with("give a --calendar.\n")
+
+  flat = Setup { ..plan.setup, calendar: samples.calendar_of("1:100:100", 2000) }
+  expect text(Plan { ..plan, setup: flat }, findings).ends_with("to tune one.\n")
 }
 
 test "an unsafe rule isn't recommended, even if it's the only one" {

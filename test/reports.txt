@@ -173,6 +173,7 @@ Recommended: cautious, shifting, whole.
 - Start with an even split. After a look, give B (50 + 20 x its lead)%, from 10% to 90%.
 - If there's no winner after day 3, keep page A.
 This rule usually fails to crown the better page. More days or visitors would help.
+Shifting traffic is only safe if all days are alike. If yours aren't, give a --calendar.
 == busy
 Page A: 5% give, 66.37 on average, which is 3.3184 a visitor.
 Page B: 5.1% give, 66.37 on average, which is 3.3847 a visitor.
@@ -280,3 +281,4 @@ Recommended: cautious, shifting, whole.
 - Crown a page as soon as it leads by more than 2.31 x sqrt(20 / days so far).
 - Start with an even split. After a look, give B (50 + 20 x its lead)%, from 10% to 90%.
 - If there's no winner after day 20, keep page A.
+Shifting traffic is only safe if all days are alike. If yours aren't, give a --calendar.
