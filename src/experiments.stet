@@ -385,8 +385,10 @@ simd fn Batch.admit(edit self, today: Day) {
   }
 
   for route, edit flow in @flows {
-    split(today.visitors, @shares[route], edit @to_a[route], edit @to_b[route])
-    flow.admit(@to_a[route], @to_b[route], today.giving)
+    var to_a: Row = [0; lanes], to_b: Row = [0; lanes]
+    split(today.visitors, @shares[route], edit to_a, edit to_b)
+    flow.admit(to_a, to_b, today.giving)
+    (@to_a[route], @to_b[route]) = (to_a, to_b)
   }
 }
 

@@ -29,17 +29,6 @@ pub data Tally {
 
 pub fn Tally.winners(self) -> Size { @a_wins + @b_wins }
 
-fn Tally.of(outcome: Outcome) -> Tally {
-  Tally {
-    a_wins: Int(outcome.winner == :a),
-    b_wins: Int(outcome.winner == :b),
-    days: outcome.days,
-    stake_to_crown_b: if outcome.winner == :b { outcome.stake_a + outcome.stake_b } else { 0 },
-    stake_a: outcome.stake_a,
-    stake_b: outcome.stake_b,
-  }
-}
-
 fn Tally.add(edit self, other: Tally) {
   @a_wins += other.a_wins
   @b_wins += other.b_wins
@@ -59,13 +48,22 @@ pub spec fn Tally.sums_up(self, outcomes: [Outcome]) -> Bool {
     and @stake_b == outcomes.sum(each => each.stake_b)
 }
 
+// One batch's totals fit in 64 bits, which are quicker to add up.
 fn Tally.of_all(outcomes: [Outcome]) -> Tally {
   claim result.sums_up(outcomes)
 
-  var tally = Tally {}
-  for outcome in outcomes { tally.add(Tally.of(outcome)) }
+  var a_wins = 0, b_wins = 0, days = 0, stake_to_crown_b = 0, stake_a = 0, stake_b = 0
+  for outcome in outcomes {
+    b_won = Int(outcome.winner == :b)
+    a_wins += Int(outcome.winner == :a)
+    b_wins += b_won
+    days += outcome.days
+    stake_to_crown_b += b_won * (outcome.stake_a + outcome.stake_b)
+    stake_a += outcome.stake_a
+    stake_b += outcome.stake_b
+  }
 
-  tally
+  Tally { a_wins, b_wins, days, stake_to_crown_b, stake_a, stake_b }
 }
 
 pub spec fn are_peaks_of(peaks: Peaks, outcomes: [Outcome]) -> Bool {

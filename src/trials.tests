@@ -88,9 +88,11 @@ test "lanes agree with a simulation of each visitor" {
   rule = Rule { looks: :daily, traffic: :shifting, counting: each(:whole, :capped) }
   var rng = random.new(1), slow = Tally {}
   for _ in 0..2000 {
-    slow.add(Tally.of(plain.run(setup, rule, 180, (_, side, visitors) => {
-      gifts_one_by_one(edit rng, if side is :a { page_a } else { page_b }, visitors)
-    })))
+    slow.add(Tally.of_all([
+      plain.run(setup, rule, 180, (_, side, visitors) => {
+        gifts_one_by_one(edit rng, if side is :a { page_a } else { page_b }, visitors)
+      }),
+    ]))
   }
 
   (a, b) = (Donors(page_a, steady(100)), Donors(page_b, steady(100)))
