@@ -45,14 +45,18 @@ fn are_inverses(one: [Size], other: [Size]) -> Bool {
 // Draws how many visitors give, at one rate.
 pub type Giving { pub readonly tables: Binomial, sheets: Sheets }
 
+pub spec fn Giving.is_for(self, page: Page, giving: Scale) -> Bool {
+  identical(@tables.chance, F64(page.rate.units * giving) / 1e8)
+}
+
 // `by_day` has an entry for each day of the experiment. Days with the same giving share one.
 pub type Donors { pub readonly by_day: List<Frozen<Giving>>, pub readonly mix: Frozen<Mix> }
 
 // They were made from this page's gifts, and from its rate as each of these days scales it.
 pub spec fn Donors.are_for(self, page: Page, days: [Day]) -> Bool {
-  @mix.made_from == page.gifts.sizes and @by_day.size == days.size and every at, day in days {
-    identical(@by_day[at].tables.chance, F64(page.rate.units * day.giving) / 1e8)
-  }
+  @mix.made_from == page.gifts.sizes
+    and @by_day.size == days.size
+    and every at, day in days { @by_day[at].is_for(page, day.giving) }
 }
 
 // A count that's exceeded about once in a billion days, if this is its mean.
@@ -127,15 +131,31 @@ fn Mix.new(page: Page, days: [Day]) -> Mix {
 }
 
 fn Giving.new(page: Page, giving: Scale, days: [Day]) -> Giving {
+  claim result.is_for(page, giving)
+
   most_visitors = most_visitors_in(days.filter(day => day.giving == giving))
   tables = Binomial(page.giving_chance(giving), most_visitors, most_visitors)
   Giving { sheets: Sheets(tables), tables }
 }
 
 fn Donors.with_mix(page: Page, days: [Day], take mix: Frozen<Mix>) -> Donors {
+  claim if mix.made_from == page.gifts.sizes { result.are_for(page, days) }
+
   scales = Set.of(days.map(day => day.giving)).keys()
-  made = parallel.map(scales, giving => Frozen.of(Giving(page, giving, days)))
-  by_day = days.map(day => made[scales.find(day.giving) else panic("each day's giving is listed")])
+  var made: List<Frozen<Giving>?> = List.filled(scales.size, none)
+  made.parallel_chunks(1, (at, edit slot) => {
+    invariant every done in 0..at {
+      made[done] is some(giving) and giving.is_for(page, scales[done])
+    }
+
+    slot[0] = Frozen.of(Giving(page, scales[at], days))
+  })
+
+  by_day = days.map(day => {
+    at = scales.find(day.giving) else panic("each day's giving is listed")
+    made[at] else panic("each giving has its tables")
+  })
+
   Donors { by_day, mix }
 }
 

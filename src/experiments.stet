@@ -336,6 +336,10 @@ type Batch {
   leads: [Floats; books] = [[0.0; lanes]; books],
 }
 
+spec fn Batch.splits(self, visitors: Int) -> Bool {
+  every route in 0..routes { add_up_to(@to_a[route], @to_b[route], visitors) }
+}
+
 spec fn Batch.has_seen(self, visitors: Int) -> Bool {
   every route in 0..routes {
     add_up_to(@flows[route].seen_a, @flows[route].seen_b, visitors)
@@ -359,6 +363,7 @@ inline fn Source.take_gifts(
 ) {
   proved require @donors.can_give(day, visitors, totals)
   claim donors.have_given(visitors, @till, totals, old totals)
+  claim ledger.have_same_sums(ledgers, old ledgers)
 
   match adding {
     :quickly => @donors.give_quickly(day, visitors, keys, position, @till, edit tray, edit totals)
@@ -378,7 +383,7 @@ inline fn Source.take_gifts(
 
 // Splits a day's visitors between the pages.
 simd fn Batch.admit(edit self, today: Day) {
-  claim every route in 0..routes { add_up_to(@to_a[route], @to_b[route], today.visitors) }
+  claim @splits(today.visitors)
   claim @has_admitted(old self, today)
   claim every so_far: Int {
     if (old self).has_seen(so_far) { @has_seen(so_far + today.visitors) }
@@ -390,6 +395,29 @@ simd fn Batch.admit(edit self, today: Day) {
     flow.admit(to_a, to_b, today.giving)
     (@to_a[route], @to_b[route]) = (to_a, to_b)
   }
+}
+
+inline fn Batch.take_gifts(
+  edit self,
+  day: Days,
+  setup: Setup,
+  sources: [Source; 2],
+  keys: Keys,
+  adding: Adding,
+  edit tray: Tray,
+) {
+  proved require day <= setup.days and sources.all(source => setup.can_use(source.donors))
+  proved require @splits(setup.day(day).visitors) and @has_room(setup, sources, day - 1, 0)
+  claim @has_room(setup, sources, day - 1, 1)
+  claim ledger.have_same_sums(@ledgers, old @ledgers)
+
+  // Only a calendar needs the ledgers kept.
+  kept = if setup.calendar is none { 0 } else { books }
+  (a, b) = (sources[0], sources[1])
+  start_a = (day - 1) * (a.donors.positions() + b.donors.positions())
+  start_b = start_a + a.donors.positions()
+  a.take_gifts(day, @to_a, keys, start_a, adding, edit tray, edit @totals, edit @ledgers[..kept])
+  b.take_gifts(day, @to_b, keys, start_b, adding, edit tray, edit @totals, edit @ledgers[..kept])
 }
 
 // A calendar's day can have more visitors than a usual one.
@@ -529,10 +557,6 @@ fn run_batch(
   var peaks = List.filled(contenders.size, [0.0; lanes])
   var tray: Tray =
     List.filled(max(sources[0].till.pairs(), sources[1].till.pairs()), [sheets.nobody; 2])
-
-  // Only a calendar needs the ledgers kept.
-  kept = if setup.calendar is none { 0 } else { books }
-  (a, b) = (sources[0], sources[1])
   for day in 1..setup.days + 1 {
     invariant batch.has_seen(setup.visitors_by(day - 1))
     invariant every each in standings { each.has_counted_everyone(setup) }
@@ -557,28 +581,7 @@ fn run_batch(
     spec earlier = standings
     spec earlier_peaks = peaks
     batch.admit(setup.day(day))
-    position = (day - 1) * (a.donors.positions() + b.donors.positions())
-    a.take_gifts(
-      day,
-      batch.to_a,
-      keys,
-      position,
-      adding,
-      edit tray,
-      edit batch.totals,
-      edit batch.ledgers[..kept],
-    )
-    b.take_gifts(
-      day,
-      batch.to_b,
-      keys,
-      position + a.donors.positions(),
-      adding,
-      edit tray,
-      edit batch.totals,
-      edit batch.ledgers[..kept],
-    )
-    prove batch.has_room(setup, sources, day - 1, 1)
+    batch.take_gifts(day, setup, sources, keys, adding, edit tray)
     if setup.calendar is none {
       batch.review(day, setup, sources)
     } else {
@@ -642,6 +645,14 @@ pub fn run(
   // Lane k draws its random numbers from the key of trial `first + k`.
   claim before run_batch(_, _, _, used, _) {
     every k in 0..lanes { used.key(k) == noise.key(setup.seed, first + k) }
+  }
+
+  prove every standings: Standings, contender: Contender, k: masks.Lane64 {
+    if standings.ends_as_alone(contender.terms(setup)) {
+      standings.outcomes[k].has_whole_stake(setup)
+    }
+  } by {
+    stakes_add_up(setup, contender, standings.takings(k))
   }
 
   keys = Keys(setup.seed, first)

@@ -43,6 +43,8 @@ pub fn Ledger.open_day(edit self, side: Side) { @today[Int(side)] = [0; lanes] }
 
 // Adds one size of gift to the day's money in each book's ledger.
 pub simd fn add_gifts(till: Till, amount: Amount, counts: Crowds, edit ledgers: [Ledger]) {
+  claim have_same_sums(ledgers, old ledgers)
+
   for at, edit ledger in ledgers {
     book = Book.all[at]
     cents = bank.cents(amount, book.counting, till.cap)
@@ -106,5 +108,12 @@ pub spec fn Ledger.has_leads(
   every k in 0..lanes {
     seen = F64(seen_a[k]) + F64(seen_b[k])
     identical(leads[k], model.lead_within_days(@surpluses[k], @weights[k], seen, totals.in_lane(k)))
+  }
+}
+
+pub spec fn have_same_sums(now: [Ledger], earlier: [Ledger]) -> Bool {
+  now.size == earlier.size and every at in 0..now.size {
+    identical(now[at].surpluses, earlier[at].surpluses)
+      and identical(now[at].weights, earlier[at].weights)
   }
 }

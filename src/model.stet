@@ -147,3 +147,65 @@ pub proof fn verdict_is_final(terms: Terms, by_day: [Receipts], day: Size) {
     identical(run(terms, by_day), run(terms, by_day[..day]))
   }
 }
+
+// The pages raised the same per visitor on the day between these two times.
+pub spec fn Receipts.is_level(self, morning: Experiment, evening: Experiment) -> Bool {
+  @on_b * (evening.seen_a - morning.seen_a) == @on_a * (evening.seen_b - morning.seen_b)
+}
+
+pub spec fn are_level(terms: Terms, by_day: [Receipts]) -> Bool {
+  today = by_day.last() else return true
+  earlier = by_day[..by_day.size - 1]
+  are_level(terms, earlier) and today.is_level(run(terms, earlier), run(terms, by_day))
+}
+
+// On a calendar, neither of two such pages ever has a lead, more traffic or a crown.
+pub proof fn level_pages_never_lead(terms: Terms, by_day: [Receipts]) {
+  require terms.calendar is not none, are_level(terms, by_day)
+
+  spec now = run(terms, by_day)
+  claim now.is_level()
+  claim every seen: F64, money: Takings {
+    lead_within_days(now.surpluses, now.weights, seen, money) == 0.0
+  }
+
+  if by_day.last() is some(today) {
+    earlier = by_day[..by_day.size - 1]
+    level_pages_never_lead(terms, earlier)
+    stays_level(run(terms, earlier), terms, today)
+  }
+}
+
+spec fn Experiment.is_level(self) -> Bool {
+  @surpluses == 0.0 and @peak == 0.0 and @percent_b == 50 and @winner is none
+}
+
+proof fn stays_level(morning: Experiment, terms: Terms, today: Receipts) {
+  require terms.calendar is not none, morning.is_in_range(), morning.is_level()
+  require today.is_level(morning, morning.a_day_later(terms, today))
+  claim morning.a_day_later(terms, today).is_level()
+
+  if not morning.has_stopped(terms) {
+    visitors = terms.day(morning.days + 1).visitors
+    to_b = sent_to_b(visitors, 50)
+    no_surplus(u32(visitors - to_b), today.on_a, u32(to_b), today.on_b)
+    evening = morning.a_day_later(terms, today)
+    no_lead(
+      evening.surpluses,
+      evening.weights,
+      F64(evening.seen_a) + F64(evening.seen_b),
+      today.so_far,
+    )
+  }
+}
+
+proof fn no_lead(surpluses: F64, weights: F64, seen: F64, money: Takings) {
+  require surpluses == 0.0
+  claim lead_within_days(surpluses, weights, seen, money) == 0.0
+}
+
+// However a day's visitors were split, it has no surplus if they gave the same on average.
+pub proof fn no_surplus(to_a: u32, on_a: Int, to_b: u32, on_b: Int) {
+  require to_b > 0, on_b * to_a == on_a * to_b
+  claim surplus(to_a, on_a, to_b, on_b) == 0.0
+}

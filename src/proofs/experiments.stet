@@ -203,6 +203,13 @@ proof fn a_day_keeps_step(
   prove identical(terms.weight(day), now.looks.weight(day, setup.days))
 }
 
+proof fn stakes_add_up(setup: Setup, contender: Contender, by_day: [model.Receipts]) {
+  spec alone = model.run(contender.terms(setup), by_day)
+  claim alone.stake_a + alone.stake_b == setup.stake_by(alone.days)
+
+  if not by_day.is_empty() { stakes_add_up(setup, contender, by_day[..by_day.size - 1]) }
+}
+
 spec fn Batch.has_read(
   self,
   at: Int,
