@@ -95,14 +95,29 @@ pub data Pair { a: Page, b: Page }
 
 pub type Side = a | b
 
-// The page that raises more from a visitor, or none for a tie. Floats could break a true tie.
-pub fn Pair.better(self) -> Side? {
+// How much more B raises from a visitor than A does, over `worth_scale`.
+fn Pair.scaled_gain(self) -> i128 {
   a = @a.gifts.cents() * @a.rate.units * @b.gifts.count()
   b = @b.gifts.cents() * @b.rate.units * @a.gifts.count()
-  if a > b { :a } else if b > a { :b } else { none }
+  b - a
+}
+
+// Money's units are hundredths, and a rate's are millionths.
+fn Pair.worth_scale(self) -> i128 { i128(@a.gifts.count()) * @b.gifts.count() * 100_000_000 }
+
+// The page that raises more from a visitor, or none for a tie. Floats could break a true tie.
+pub fn Pair.better(self) -> Side? {
+  gain = @scaled_gain()
+  if gain < 0 { :a } else if gain > 0 { :b } else { none }
 }
 
 // The donations lost, on average, by showing a visitor the worse page.
 pub fn Pair.gap(self) -> F64 {
   if @better() is none { 0.0 } else { (@a.worth() - @b.worth()).abs() }
+}
+
+// The gap times `visitors / per`, to the nearest whole number, however large.
+pub fn Pair.loss(self, visitors: i128, per: Int) -> i128 {
+  @scaled_gain().abs().mul_div(visitors, @worth_scale() * per, :half_up)
+    else panic("a loss fits in 128 bits")
 }

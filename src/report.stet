@@ -18,9 +18,12 @@ fn average_days(finding: Finding, plan: Plan) -> Text {
 }
 
 fn average_loss(stake: i128, plan: Plan) -> Text {
-  // Dividing first keeps a whole number of usual visitors from being rounded twice.
-  visitors = F64(stake / usual) + F64(stake % usual) / F64(usual)
-  (visitors / F64(plan.trials) * plan.pages.gap()).to_fixed(0).with_commas()
+  if plan.setup.calendar is not none {
+    return plan.pages.loss(stake, usual * plan.trials).text().with_commas()
+  }
+
+  // Floats can get a huge loss's last digits wrong, but these reports mustn't change.
+  (F64(stake / usual) / F64(plan.trials) * plan.pages.gap()).to_fixed(0).with_commas()
 }
 
 fn standard_errors(score: Score) -> Text {

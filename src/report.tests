@@ -75,15 +75,24 @@ test "a whole report" {
     """
 }
 
-test "a loss counts part of a usual visitor, and more of them than 64 bits hold" {
-  expect average_loss(150, Plan {
-    ..sample_plan(),
-    trials: 1,
-    pages: Pair { a: page(0), b: page(100, "100:1") },
-  }) == "150"
+fn loss_on_calendar(stake: i128, trials: tuning.Trials, a: Page, b: Page) -> Text {
+  setup = Setup { ..sample_plan().setup, calendar: samples.calendar_of("1:100:100", 2000) }
+  average_loss(stake, Plan { ..sample_plan(), pages: Pair { a, b }, setup, trials })
+}
 
-  expect average_loss(i128(1 << 40) * 1_000_000_000, Plan { ..sample_plan(), trials: 10_000_000 })
-    == (1 << 39).with_commas()
+test "a calendar's loss counts part of a usual visitor, and is rounded to the nearest" {
+  (stake, loss) = each((144, "14"), (145, "15"), (150, "15"))
+  expect loss_on_calendar(stake, 1, page(0), page(100, "10:1")) == loss
+  expect loss_on_calendar(stake, 1, page(100, "10:1"), page(0)) == loss
+}
+
+test "a calendar's loss is right to the last digit at the largest settings" {
+  // A century of 10 million visitors a day at 10,000%, in each of 10 million trials.
+  stake = i128(365_000_000_000) * 10_000 * 10_000_000
+  (rich, richer) = (page(1, "999999999.99:1000000000"), page(1, "1000000000:1000000000"))
+  nobody = page(0, "1:1000000000")
+  expect loss_on_calendar(stake, 10_000_000, nobody, rich) == "364,999,999,996,350,000,000"
+  expect loss_on_calendar(stake, 10_000_000, rich, richer) == "3,650,000,000"
 }
 
 test "a rule that seldom finds the better page comes with a warning" {
