@@ -42,21 +42,34 @@ fn are_inverses(one: [Size], other: [Size]) -> Bool {
   }
 }
 
-// Draws how many visitors give, at one rate.
-pub type Giving { pub readonly tables: Binomial, sheets: Sheets }
-
-pub spec fn Giving.is_for(self, page: Page, giving: Scale) -> Bool {
-  identical(@tables.chance, F64(page.rate.units * giving) / 1e8)
+// Days of one kind have the same giving, and share the tables and the sheets that draw how many
+// visitors give. `kinds` has each day's. The sheets have a list to themselves, which keeps them on
+// whole cache lines.
+pub type Donors {
+  kinds: List<Size>,
+  giving: List<Binomial>,
+  giving_sheets: List<Sheets>,
+  pub readonly mix: Frozen<Mix>,
 }
+  claim @giving_sheets.size == @giving.size and every kind in @kinds { kind < @giving.size }
 
-// `by_day` has an entry for each day of the experiment. Days with the same giving share one.
-pub type Donors { pub readonly by_day: List<Frozen<Giving>>, pub readonly mix: Frozen<Mix> }
+pub fn Donors.days(self) -> Size { @kinds.size }
+
+pub fn Donors.giving_on(self, day: Days) -> read Binomial {
+  require day <= @days()
+
+  @giving[@kinds[day - 1]]
+}
 
 // They were made from this page's gifts, and from its rate as each of these days scales it.
 pub spec fn Donors.are_for(self, page: Page, days: [Day]) -> Bool {
   @mix.made_from == page.gifts.sizes
-    and @by_day.size == days.size
-    and every at, day in days { @by_day[at].is_for(page, day.giving) }
+    and @kinds.size == days.size
+    and every at, day in days { has_rate(@giving[@kinds[at]], page, day.giving) }
+}
+
+spec fn has_rate(tables: Binomial, page: Page, giving: Scale) -> Bool {
+  identical(tables.chance, F64(page.rate.units * giving) / 1e8)
 }
 
 // A count that's exceeded about once in a billion days, if this is its mean.
@@ -130,33 +143,20 @@ fn Mix.new(page: Page, days: [Day]) -> Mix {
   }
 }
 
-fn Giving.new(page: Page, giving: Scale, days: [Day]) -> Giving {
-  claim result.is_for(page, giving)
-
-  most_visitors = most_visitors_in(days.filter(day => day.giving == giving))
-  tables = Binomial(page.giving_chance(giving), most_visitors, most_visitors)
-  Giving { sheets: Sheets(tables), tables }
-}
-
 fn Donors.with_mix(page: Page, days: [Day], take mix: Frozen<Mix>) -> Donors {
   claim if mix.made_from == page.gifts.sizes { result.are_for(page, days) }
 
   scales = Set.of(days.map(day => day.giving)).keys()
-  var made: List<Frozen<Giving>?> = List.filled(scales.size, none)
-  made.parallel_chunks(1, (at, edit slot) => {
-    invariant every done in 0..at {
-      made[done] is some(giving) and giving.is_for(page, scales[done])
-    }
+  var giving = List.filled(scales.size, Binomial(0.0, 0, 0))
+  giving.parallel_chunks(1, (kind, edit slot) => {
+    invariant every done in 0..kind { has_rate(giving[done], page, scales[done]) }
 
-    slot[0] = Frozen.of(Giving(page, scales[at], days))
+    most_visitors = most_visitors_in(days.filter(day => day.giving == scales[kind]))
+    slot[0] = Binomial(page.giving_chance(scales[kind]), most_visitors, most_visitors)
   })
 
-  by_day = days.map(day => {
-    at = scales.find(day.giving) else panic("each day's giving is listed")
-    made[at] else panic("each giving has its tables")
-  })
-
-  Donors { by_day, mix }
+  kinds = days.map(day => Size(scales.find(day.giving) else panic("each day's giving is listed")))
+  Donors { kinds, giving_sheets: giving.map(tables => Sheets(tables)), giving, mix }
 }
 
 pub fn Donors.new(page: Page, days: [Day]) -> Donors {
@@ -185,7 +185,7 @@ fn tier_position(position: Size, tier: Size) -> Size { position + (tier + 1) * p
 simd fn Donors.among(self, day: Days, visitors: Crowds, keys: Keys, position: Size) -> Crowds {
   claim are_among(result, visitors)
 
-  donors = @by_day[day - 1].tables.draw_rows(visitors, keys, position)
+  donors = @giving_on(day).draw_rows(visitors, keys, position)
   var excess: Row = [0; lanes]
   for route in 0..routes {
     for k in 0..lanes {
@@ -250,9 +250,9 @@ pub const most_in_tray = (1 << 15) - 1
 
 // The day's tables are ready for these visitors, and each book has room for their gifts.
 pub spec fn Donors.can_give(self, day: Days, visitors: Crowds, totals: [Totals; books]) -> Bool {
-  day <= @by_day.size
+  day <= @days()
     and (every route in 0..routes {
-      every k in 0..lanes { visitors[route][k] <= @by_day[day - 1].tables.ready }
+      every k in 0..lanes { visitors[route][k] <= @giving_on(day).ready }
     })
     and every at in 0..books {
       every k in 0..lanes {
@@ -304,10 +304,10 @@ pub simd fn Donors.give_quickly(
 
   // Donors only get fewer from tier to tier, so their counts go from four bytes to two, and to one.
   var at: Size = 0, rest = ShortCrowds.zero(), counts = ShortCrowds.zero()
-  giving = @by_day[day - 1]
-  if giving.tables.ready <= most_in_tray {
+  kind = @kinds[day - 1]
+  if @giving[kind].ready <= most_in_tray {
     var others = ShortCrowds.of(visitors)
-    giving.sheets.draw_shorts(giving.tables, others, keys, position, edit rest)
+    @giving_sheets[kind].draw_shorts(@giving[kind], others, keys, position, edit rest)
     others.subtract(rest)  // This checks that there are no more donors than visitors.
   } else {
     many = @among(day, visitors, keys, position)

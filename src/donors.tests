@@ -74,7 +74,7 @@ test "a tail is drawn the same on the rare day that it has 16 donors or more" {
   var crowded_days = 0
   for day in 0..60 {
     (visitors, keys, position) = (samples.crowds((_, _) => 340), Keys(1, 0), day * 400)
-    var rest = donors.by_day[0].tables.draw_rows(visitors, keys, position)
+    var rest = donors.giving_on(1).draw_rows(visitors, keys, position)
     _ = donors.mix.draw_tier(0, edit rest, keys, position)
     crowded_days += Int(binomial.largest(rest) >= 16)
     expect_same_totals(donors, visitors, keys, position)
@@ -117,7 +117,7 @@ type Millionths = Int where 0 <= it <= 1_000_000
 
 // The size at position i is of i + 1 dollars.
 fn expect_staff_chances(donors: Donors, rate: Millionths, counts: [Int]) {
-  textbook.expect_chances(donors.by_day[0].tables, F64(rate) / 1e6)
+  textbook.expect_chances(donors.giving_on(1), F64(rate) / 1e6)
 
   var left = copy counts
   for tier in donors.mix.tiers {
@@ -164,8 +164,8 @@ test "each day's tables hold its own giving, unrounded, and are ready for its vi
 
   donors = Donors(page(pages.Percent.units(rate)), days)
   for at, day in days {
-    expect donors.by_day[at].tables.ready >= day.visitors
-    textbook.expect_chances(donors.by_day[at].tables, F64(rate) * F64(day.giving) / 100.0 / 1e6)
+    expect donors.giving_on(at + 1).ready >= day.visitors
+    textbook.expect_chances(donors.giving_on(at + 1), F64(rate) * F64(day.giving) / 100.0 / 1e6)
   }
 }
 

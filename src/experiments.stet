@@ -76,8 +76,8 @@ pub fn Setup.count_stake(self, days: Size) -> Int {
 
 // These donors have tables for each day's visitors.
 pub fn Setup.can_use(self, givers: Donors) -> Bool {
-  @days <= givers.by_day.size
-    and every at in 0..@days { @day(at + 1).visitors <= givers.by_day[at].tables.ready }
+  @days <= givers.days()
+    and every at in 0..@days { @day(at + 1).visitors <= givers.giving_on(at + 1).ready }
 }
 
 // A score is a weighted lead, in hundredths of a standard error. An experiment stops at the first

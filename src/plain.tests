@@ -132,7 +132,7 @@ pub fn drawn_gifts(a: Donors, b: Donors, key: u64, day: Int, side: Side, visitor
   if side is :b { draw += a.mix.tiers.size + 1 }
 
   donors = if side is :a { a } else { b }
-  var rest = donors.by_day[day - 1].tables.draw(u32(visitors), key, draw * positions_per_draw)
+  var rest = donors.giving_on(day).draw(u32(visitors), key, draw * positions_per_draw)
   var takings: Takings = []
   for tier in donors.mix.tiers {
     draw += 1
