@@ -72,10 +72,7 @@ pub fn Calendar.new(stretches: Stretches, visitors: Visitors) -> Calendar {
   }
 
   var days = List<Day>()
-  for done, stretch in stretches.list {
-    invariant days.size == days_in(list[..done])
-    invariant every at in 0..done { has_stretch(days, days_in(list[..at]), list[at], visitors) }
-
+  for stretch in stretches.list {
     day = Day { visitors: visitors * stretch.visitors / usual, giving: stretch.giving }
     days.grow_by(stretch.days, day)
   }

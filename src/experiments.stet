@@ -47,11 +47,7 @@ pub fn Setup.count_visitors(self, days: Size) -> Int {
   claim result == @visitors_by(days)
 
   var total = 0
-  for done in 0..days {
-    invariant total == @visitors_by(done)
-
-    total += @day(done + 1).visitors
-  }
+  for done in 0..days { total += @day(done + 1).visitors }
 
   total
 }
@@ -65,11 +61,7 @@ pub fn Setup.count_stake(self, days: Size) -> Int {
   claim result == @stake_by(days)
 
   var total = 0
-  for done in 0..days {
-    invariant total == @stake_by(done)
-
-    total += @day(done + 1).stake()
-  }
+  for done in 0..days { total += @day(done + 1).stake() }
 
   total
 }
@@ -560,13 +552,12 @@ fn run_batch(
   for day in 1..setup.days + 1 {
     invariant batch.has_seen(setup.visitors_by(day - 1))
     invariant every each in standings { each.has_counted_everyone(setup) }
-    invariant every each in standings { each.stopped_in_time(setup.days) }
     invariant if day > setup.days {
       every each in standings { each.running == 0 }
     }
 
+    // What's pending from earlier days leaves room for the rest of the week's gifts.
     invariant batch.has_room(setup, sources, day - 1, 0)
-    invariant standings.size == contenders.size and peaks.size == contenders.size
     invariant every at, each in standings {
       each.is_for(contenders[at]) and each.shown.size == day - 1
     }

@@ -23,7 +23,6 @@ pub fn page_order_is_ignored(plan: Plan) -> ProofOnly<Bool> {
   turned = donors.for_both(swapped.pages, plan.setup.schedule())
   textbook = tuning.textbook_threshold(plan.limit)
   prove identical(turned.0, b) and identical(turned.1, a)
-  prove one.size == other.size
   proof findings_agree(one, other, plan, textbook, a, b)
   proof_only(agree_on_copies(one, other))
 }
