@@ -20,15 +20,10 @@ None.
     0, however the days and the traffic differed.
 
 ## Other rules that a user would notice
-- Without a calendar, every day is alike. Nobody comes back.
-- A calendar starts on day 1 and repeats. It scales each day's visitors, rounded down, and both pages'
-  rates, unrounded.
-- A calendar is refused if it's malformed or given twice, if a stretch has no days or they total over
-  366, if a percentage is outside 0 to 10,000, or if any stretch, reached or not, gives a day under 2
-  or over 10,000,000 visitors or a page a rate over 100%.
-- With any calendar, even a flat one, the lead compares the pages within each day.
-- A visitor who sees the worse page loses the usual gap times that day's giving.
-- Without a calendar, a report that recommends a shifting rule ends with a warning.
+- Nobody comes back on a later day.
+- A calendar's numbers may have spaces around them, as those in a list of gifts may.
+- With a calendar, losses are exact, and a half rounds up. Without one they're worked out in floats,
+  so a huge loss's last digits can be wrong.
 - A run where B is much more work than A may take several times as long as one on A alone.
 - B's visitors are rounded down, but each page gets at least one a day.
 - A lead that's exactly on a threshold may round to either side of it.

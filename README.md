@@ -25,12 +25,39 @@ The report ranks the rules, and ends with instructions for the best. Here are th
 So stopping on the first day that a calculator says "significant" would crown one of two identical
 pages a third of the time. With the threshold raised from 1.96 to 2.85, daily looks are safe.
 
+## Busy and quiet days
+Without a calendar, every day is alike. That matters most to a rule that shifts traffic: if giving
+surges, the page with more traffic gets the credit. So a report that recommends one ends with a
+warning.
+
+`--calendar DAYS:VISITORS:GIVING,...` lists stretches of days, each with a percentage of `--visitors`
+and a percentage of both pages' rates, in whole numbers. It starts on day 1, and repeats until the
+campaign ends. For a week that starts on Monday, and whose weekend has 60% of the visitors, giving at
+80% of the usual rate, add this to the command above:
+
+    --calendar 5:100:100,2:60:80
+
+For a campaign from November 1 to the year's end, with a busier December and a last week that has
+three times the visitors and three times the rate:
+
+    --horizon 61 --calendar 30:100:100,24:150:150,7:300:300
+
+A day's visitors are rounded down. Rates aren't rounded, and gift sizes don't vary. A calendar is
+given once, has at most 366 days, and has percentages from 0 to 10,000. Each stretch needs at least
+a day, from 2 to 10,000,000 visitors a day and no rate over 100%, even if it's never reached.
+
 ## The rules
 At each look, a rule works out B's *lead*: B's money per visitor minus A's, divided by the standard
 error `s * sqrt(1/visitors on A + 1/visitors on B)`. Here `s` is the standard deviation of what all
 visitors so far gave, counting 0 for those who didn't. A page that leads by more than the threshold
 is crowned, which ends the experiment. Use that formula, and not a calculator that gives each page
 its own `s`: with one of those, a shifting rule's false winners can go from 4% to over 30%.
+
+With a calendar, even a flat one, every rule compares the pages within each day instead.
+- A day's *surplus* is B's money less both pages' money times B's share of that day's visitors.
+- A day's *weight* is its `visitors on A * visitors on B / visitors on both`.
+- B's lead is `sum of surpluses / (s * sqrt(sum of weights))`, or 0 if `s` is. The sums cover every day
+  so far, with a look or without.
 
 | Column | Choices |
 |-|-|
@@ -50,7 +77,8 @@ Each rule gets three separate sets of trials, of 20,000 each unless you set `--t
 
 *Lost while learning* is what the worse page's visitors would be expected to give on the better one,
 less what they'd give where they were. *Lost in all* adds the rest of the campaign (`--horizon`), in
-which everyone sees the winner, or A if there's none. The safe rule that loses least is recommended.
+which everyone sees the winner, or A if there's none. On a calendar, each visitor's loss is scaled by
+their day's giving. The safe rule that loses least is recommended.
 
 The recommendation is for the pages that you entered. Another guess about B may favor another rule,
 so try a few.
@@ -80,22 +108,34 @@ million visitors a day takes 4 s. These are the first three rehearsals in test/l
 Time and memory grow with the number of gift sizes and of donors. 300 equally common sizes take
 about 100 MB if 10 million visitors a day all give.
 
+A calendar about doubles the example's time, since each day has its own surplus (src/ledger.stet).
+Each different giving percentage that the experiment reaches needs its own tables. With `--days 365`
+and 365 different days of up to four times the usual figures, the example takes three times as long
+as it does with no calendar, and 43 MB. At 10 million visitors a day, of whom half give, that many
+tables take 1.5 GB.
+
 ## What's proved, and what's tested
 Proved, for every run that finishes:
 - **Every trial ends.** Each rule has an outcome for each trial, on a day from the first to the
   last, and only a winner ends one early.
 - **Every visitor sees one page.** Each day's visitors are split with none lost or counted twice,
   and an experiment's two totals add up to its days' visitors.
-- **Lanes decide as a lone experiment does.** Given the money that a lane has taken in by each day,
-  its visitors, stopping day, verdict and peak score are those of src/model.stet, which follows
-  "The rules" above. That the money is right is only tested.
+- **Each day follows the calendar.** Its stretches come in turn and repeat. Each day has its
+  stretch's visitors, rounded down, and has tables for each page's rate times its giving. Reading the
+  calendar's text, and that a day's gifts are drawn from its own tables, are only tested.
+- **Lanes decide as a lone experiment does.** Given the money that a lane has taken in on each day
+  and by its end, its visitors, stopping day, verdict and peak score are those of src/model.stet,
+  which follows "The rules" above. That the money is right is only tested.
+- **Level pages never lead.** With a calendar, if that money is the same per visitor on both pages on
+  each day so far, the lead is exactly 0, traffic stays even and nobody is crowned. Such a day has no
+  surplus, however its visitors were split.
 - **A verdict is final.** The outcome that's counted is the one from the day that the experiment
   stopped, whatever came in later.
 - **A rule is checked on fresh trials.** Its false winners are counted over the checking trials,
   each once, with the threshold that was tuned, on copies of A and on copies of B, and the higher
   count is kept. Its right and wrong winners and its days are counted over the comparing trials with
   that same threshold. No two trials of the three sets have the same key for their random numbers,
-  though A's copies and B's use the same keys.
+  though A's copies and B's use the same keys. All three sets have the same calendar.
 - **The threshold is the lowest** for which, on both pages, the tuning trials that peak above it are
   within the allowance, which is five standard errors under the limit, or else 0. That those trials
   are the ones that the threshold would crown is only tested.
@@ -103,12 +143,13 @@ Proved, for every run that finishes:
   threshold, nor either of its counts of false winners. That the default cap stays the same is only
   tested.
 - **The losses count the right visitors.** Given which page is worse, they count those who saw it in
-  each comparing trial, and those who'd see it for the rest of the campaign.
+  each comparing trial, and those who'd see it for the rest of the campaign, each weighted by their
+  day's giving. Turning that count into money is only tested.
 - **No rule is left out.** The findings are for all 14 rules, or for the seven uncapped ones if no
   gift is above the cap.
 - **The recommended rule is safe.** Its false winners on copies of either page are two standard
-  errors under the limit, its wrong winners are under it, and no other safe rule has a lower count
-  of visitors sent to the worse page. One is recommended whenever any is safe.
+  errors under the limit, its wrong winners are under it, and no other safe rule has a lower
+  weighted count of visitors sent to the worse page. One is recommended whenever any is safe.
 - **The report names that rule.** What's printed is the report for the findings just worked out, and
   it ends with the chosen rule's name and a step that gives its threshold, or with no recommendation.
 - **Adding up a list loses no gift.** Each amount in it gets exactly one size, whose count is the
@@ -128,7 +169,8 @@ Checked at run time, so that a fault stops the run:
 Only tested:
 - That a lane's money is right: that the shuffles and the sieve draw what the tables do, that prices
   are cut into integers and put back correctly, and that a total which may have rounded is added
-  again in floats. Lanes are compared with a plain run (src/plain.tests), on generated pages too.
+  again in floats. Lanes are compared with a plain run (src/plain.tests), on generated pages and
+  calendars too.
 - That rounding changes no verdict, unless a lead is within 0.001 of a boundary, and that the printed
   steps are the rule that was rehearsed. Lanes are compared with staff who go by those steps alone,
   and measure each gift from the exact mean (src/staff.tests).
@@ -136,10 +178,10 @@ Only tested:
   that staff entered, to within 4 in 10 billion (src/textbook.tests). The results also agree with a
   simulation of each visitor that shares neither the tables nor the random numbers.
 - That the random numbers look independent.
-- Reading the options, refusing a second list of gifts, which page is better and by how much, the
-  untuned threshold, the table's figures and the rest of the report's wording. Findings are compared
-  with plain runs of all three sets, and one test follows the printed steps to get the printed false
-  winners.
+- Reading the options, refusing a second list or an unsuitable calendar, which page is better and by
+  how much, the untuned threshold, the table's figures and the rest of the report's wording. Findings
+  are compared with plain runs of all three sets, and one test follows the printed steps to get the
+  printed false winners.
 - That the report is the same on one core as on several, and the same as when each rule ran by
   itself (test/reports.sh, and slow/reports.sh at full size).
 
