@@ -1,4 +1,3 @@
-import arrays
 import ./pages { Money, Side }
 import ./policy { books }
 import ./samples
@@ -48,14 +47,16 @@ type Few = Int where 1 <= it <= 2236
 // Each page's visitors come in groups of one size, and each group has as many donors.
 data LevelDay { size: Few, donors: u16, groups: [Few; 2] }
 
+fn LevelDay.turnout(self, side: Side) -> Turnout {
+  groups = @groups[Int(side)]
+  Turnout { visitors: groups * @size, donors: groups * (@donors % (@size + 1)) }
+}
+
 test "pages that raised the same per visitor each day are exactly level, however rich" (
   cents: Cents,
   level: [LevelDay; 3],
 ) {
-  days = level.map(day => arrays.map(day.groups, groups => {
-    Turnout { visitors: groups * day.size, donors: groups * (day.donors % (day.size + 1)) }
-  }))
-
+  days = level.map(day => [day.turnout(:a), day.turnout(:b)])
   expect lead_after(Money.units(cents), days) == 0.0
   expect lead_after(999_999_999.99, days) == 0.0
 }
