@@ -1,14 +1,19 @@
 # Notes
 
 ## Open questions
-None.
+- What should `--prefer` do if the rule that it names is marked `unsafe`? The ticket says to recommend
+  the preferred rule, but SPEC.md and rule 4 forbid recommending one that failed its check. For now
+  the report says that the preferred rule is unsafe, and recommends the `best` row in its place. That
+  goes for a rule that's unsafe only by its wrong winners too. Staff may be unable to follow the
+  `best` row, so the owner may rather have no recommendation there.
 
 ## Rules that must always hold
 1. Every visitor sees exactly one page, and gives at most once.
 2. An experiment stops on the same day, with the same verdict, as it would in a plain run by itself.
 3. A stopped experiment's verdict never changes.
 4. A rule is recommended only if it stays under the false winner limit on copies of A and on copies
-   of B, on the calendar if there is one, in trials that weren't used to tune it.
+   of B, on the calendar if there is one, in trials that weren't used to tune it. That holds
+   whichever rule staff prefer.
 5. Simulated visitors give as often and as much as staff said they do, huge gifts included.
 6. The same command prints the same report, on any number of cores. It does in later versions too,
    except where a ticket changes the answer.
@@ -18,6 +23,8 @@ None.
 10. Each day has the visitors and the giving that the calendar says.
 11. With a calendar, if the pages raised the same per visitor on each day so far, the lead is exactly
     0, however the days and the traffic differed.
+12. A preference changes no figure, mark or row of the table.
+13. The printed steps and threshold are those of the rule that the "Recommended:" line names.
 
 ## Other rules that a user would notice
 - Nobody comes back on a later day.
@@ -28,8 +35,11 @@ None.
 - B's visitors are rounded down, but each page gets at least one a day.
 - A lead that's exactly on a threshold may round to either side of it.
 - If the pages raise exactly the same, any winner is wrong and nothing is lost.
-- Among safe rules that lose the same, the one that takes the fewest days is recommended.
-- Capped rules are left out if no gift is above the cap.
+- Among safe rules that lose the same, the one that takes the fewest days is `best`.
+- Capped rules are left out if no gift is above the cap. A preferred `capped` then means `whole`.
+- `--prefer` takes the table's three words, in order and in lower case, and they may have spaces around
+  them. Anything but one of the 14 rules is refused.
+- If no rule is safe, a preference changes nothing in the report.
 - The report warns if the recommended rule crowns the better page less than half the time, or if its
   threshold is 0.
 - The table's percentages have two places, so under a limit below 0.01%, a safe rule and an unsafe
