@@ -208,7 +208,7 @@ fn no_advice(plan: Plan) -> List<Text> {
 
 pub fn text(plan: Plan, findings: [Finding]) -> Text {
   // It ends with the advice for the finding that was chosen, and has no other.
-  spec chosen = study.recommend(findings, plan.trials, plan.limit)
+  spec chosen = study.find_best(findings, plan.trials, plan.limit)
   claim before advice(advised, _) { advised == chosen }
   claim if chosen is some(best) {
     result.ends_with(advice(best, plan).join("\n") + "\n")
@@ -216,7 +216,7 @@ pub fn text(plan: Plan, findings: [Finding]) -> Text {
     result.ends_with(no_advice(plan).join("\n") + "\n")
   }
 
-  best = study.recommend(findings, plan.trials, plan.limit)
+  best = study.find_best(findings, plan.trials, plan.limit)
   paragraphs: List<Text> = [
     introduction(plan).join("\n"),
     comparison(findings, best, plan).trim_end(),

@@ -270,7 +270,7 @@ pub fn Finding.is_safe(self, trials: Trials, limit: Limit) -> Bool {
 }
 
 // The safe rule that loses the least over the campaign, and of those the quickest.
-pub fn recommend(findings: [Finding], trials: Trials, limit: Limit) -> Finding? {
+pub fn find_best(findings: [Finding], trials: Trials, limit: Limit) -> Finding? {
   claim (result is none) == findings.all(finding => not finding.is_safe(trials, limit))
   claim if result is some(best) {
     findings.has(best)

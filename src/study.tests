@@ -52,12 +52,12 @@ fn finding(false_winners: Size, wrong_winners: Size, lost: Int, days: Size = 9) 
 
 test "the richest rule is passed over if it's unsafe" {
   unsafe = each(finding(50, 0, 1), finding(45, 0, 1), finding(0, 50, 1))
-  expect recommend([unsafe, finding(30, 0, 7), finding(36, 49, 5)], 1000, 5) == finding(36, 49, 5)
-  expect recommend([unsafe], 1000, 5) is none
+  expect find_best([unsafe, finding(30, 0, 7), finding(36, 49, 5)], 1000, 5) == finding(36, 49, 5)
+  expect find_best([unsafe], 1000, 5) is none
 }
 
-expect recommend([], 1000, 5) is none
-expect recommend([finding(0, 0, 0, 9), finding(0, 0, 0, 8)], 1000, 5) == finding(0, 0, 0, 8)
+expect find_best([], 1000, 5) is none
+expect find_best([finding(0, 0, 0, 9), finding(0, 0, 0, 8)], 1000, 5) == finding(0, 0, 0, 8)
 
 // The winners on copies of A or on copies of B, whichever has more.
 fn most_winners(plan: Plan, rule: Rule, threshold: Score, purpose: trials.Purpose) -> Size {
