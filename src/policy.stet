@@ -15,6 +15,25 @@ pub type Counting = whole | capped
 
 pub data Rule { looks: Looks, traffic: Traffic, counting: Counting }
 
+pub Rule is Shown {
+  fn text(self) -> Text { "{@looks.name}, {@traffic.name}, {@counting.name}" }
+}
+
+pub Rule is FromText {
+  misfit = "has to be LOOKS,TRAFFIC,GIFTS, as in weekly,even,capped: once, weekly, daily or cautious, then even or shifting, then whole or capped. No rule both looks once and is shifting"
+
+  fn read(text: Str) -> Rule? {
+    [looks, traffic, counting] = text.split(',').list() else return none
+    rule = Rule {
+      looks: try Looks.from_name(looks.trim()),
+      traffic: try Traffic.from_name(traffic.trim()),
+      counting: try Counting.from_name(counting.trim()),
+    }
+
+    if all_rules(true).has(rule) { rule } else { none }
+  }
+}
+
 // A rule that looks once has nothing to shift traffic by.
 pub fn all_rules(with_capped: Bool) -> List<Rule> {
   claim result.size == if with_capped { 14 } else { 7 }

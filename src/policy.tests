@@ -1,6 +1,38 @@
 expect all_rules(true).size == 14
 expect all_rules(false).size == 7 and all_rules(false).all(rule => rule.counting is :whole)
 
+test "exactly the 14 rules can be named, with spaces or without" {
+  rule = Rule { looks: each(Looks.all), traffic: each(Traffic.all), counting: each(Counting.all) }
+  gap = each("", "  ")
+  words = [rule.looks.name, rule.traffic.name, rule.counting.name].map(word => "{gap}{word}{gap}")
+  if rule.looks is :once and rule.traffic is :shifting {
+    expect Rule.read(words.join(",")) is none
+  } else {
+    expect Rule.read(words.join(",")) == rule and Rule.read(rule.text()) == rule
+  }
+}
+
+test "a rule's name is three whole words, in order and in lower case" {
+  text = each(
+    "",
+    ",,",
+    "weekly,even",
+    "weekly,even,",
+    "weekly,even,capped,",
+    "weekly,even,capped,whole",
+    "even,weekly,capped",
+    "weekly,capped,even",
+    "Weekly,even,capped",
+    "weekly,EVEN,capped",
+    "weekly even capped",
+    "week,even,cap",
+    "wee kly,even,capped",
+    "weekly,even,capped.",
+    "1,0,1",
+  )
+  expect Rule.read(text) is none
+}
+
 fn days_looked(looks: Looks) -> List<Int> {
   List.filled_by(16, i => i + 1).filter(day => looks.is_due(day, 16))
 }
