@@ -291,3 +291,18 @@ pub fn find_best(findings: [Finding], trials: Trials, limit: Limit) -> Finding? 
     .filter(finding => finding.is_safe(trials, limit))
     .min_by(finding => (finding.performance.misdirected_in_all, finding.performance.days))
 }
+
+// The rule that a preference stands for. Capped rules are only left out if they'd repeat their
+// uncapped twins.
+pub fn rule_meant(preferred: Rule, findings: [Finding]) -> Rule {
+  has_capped = findings.any(finding => finding.rule.counting is :capped)
+  if has_capped { preferred } else { Rule { ..preferred, counting: :whole } }
+}
+
+// The rule that staff prefer, though another may lose less. If they have no preference, or theirs
+// is unsafe, it's the best one.
+pub fn recommend(findings: [Finding], preferred: Rule?, trials: Trials, limit: Limit) -> Finding? {
+  wanted = preferred.map(rule => rule_meant(rule, findings))
+  findings.first_where(finding => finding.rule == wanted and finding.is_safe(trials, limit))
+    else find_best(findings, trials, limit)
+}

@@ -59,6 +59,33 @@ test "the richest rule is passed over if it's unsafe" {
 expect find_best([], 1000, 5) is none
 expect find_best([finding(0, 0, 0, 9), finding(0, 0, 0, 8)], 1000, 5) == finding(0, 0, 0, 8)
 
+const weekly_whole = Rule { looks: :weekly, traffic: :even, counting: :whole }
+const weekly_capped = Rule { ..weekly_whole, counting: :capped }
+
+test "a preferred rule is recommended, though another loses less" {
+  (best, slower) = (finding(0, 0, 1), Finding { ..finding(36, 49, 900), rule: weekly_whole })
+  expect recommend([best, slower], weekly_whole, 1000, 5) == slower
+  expect recommend([best, slower], none, 1000, 5) == best
+}
+
+test "a preferred rule is passed over if it's unsafe" {
+  (false_winners, wrong_winners) = each((50, 0), (45, 0), (0, 50))
+  unsafe = Finding { ..finding(false_winners, wrong_winners, 1), rule: weekly_whole }
+  expect recommend([unsafe, finding(0, 0, 7), finding(0, 0, 5)], weekly_whole, 1000, 5)
+    == finding(0, 0, 5)
+  expect recommend([unsafe], weekly_whole, 1000, 5) is none
+}
+
+test "a preferred capped means whole only if the capped rules are left out" {
+  (best, whole) = (finding(0, 0, 1), Finding { ..finding(0, 0, 5), rule: weekly_whole })
+  capped = Finding { ..finding(0, 0, 7), rule: weekly_capped }
+  expect recommend([best, whole], weekly_capped, 1000, 5) == whole
+  expect recommend([best, whole, capped], weekly_capped, 1000, 5) == capped
+
+  unsafe = Finding { ..capped, false_winners: 50 }
+  expect recommend([best, whole, unsafe], weekly_capped, 1000, 5) == best
+}
+
 // The winners on copies of A or on copies of B, whichever has more.
 fn most_winners(plan: Plan, rule: Rule, threshold: Score, purpose: trials.Purpose) -> Size {
   var most: Size = 0
