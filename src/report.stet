@@ -168,25 +168,25 @@ fn instructions(rule: Rule, threshold: Score, plan: Plan) -> List<Text> {
   steps
 }
 
-fn advice(best: Finding, plan: Plan) -> List<Text> {
+fn advice(chosen: Finding, plan: Plan) -> List<Text> {
   claim result.first()
-    == "Recommended: {best.rule.looks.name}, {best.rule.traffic.name}, {best.rule.counting.name}."
-  claim every at, step in instructions(best.rule, best.threshold, plan) {
+    == "Recommended: {chosen.rule.looks.name}, {chosen.rule.traffic.name}, {chosen.rule.counting.name}."
+  claim every at, step in instructions(chosen.rule, chosen.threshold, plan) {
     result.get(at + 1) == "- {step}"
   }
 
-  rule = best.rule
+  rule = chosen.rule
   var lines: List<Text> = [
     "Recommended: {rule.looks.name}, {rule.traffic.name}, {rule.counting.name}.",
   ]
-  for step in instructions(rule, best.threshold, plan) { lines.push("- {step}") }
-  if plan.pages.better() is not none and best.performance.right_winners * 2 < plan.trials {
+  for step in instructions(rule, chosen.threshold, plan) { lines.push("- {step}") }
+  if plan.pages.better() is not none and chosen.performance.right_winners * 2 < plan.trials {
     lines.push(
       "This rule usually fails to crown the better page. More days or visitors would help."
     )
   }
 
-  if best.threshold == 0 {
+  if chosen.threshold == 0 {
     lines.push("Don't rely on this threshold: identical pages too seldom differed to tune one.")
   }
 
@@ -206,23 +206,39 @@ fn no_advice(plan: Plan) -> List<Text> {
   ]
 }
 
-pub fn text(plan: Plan, findings: [Finding]) -> Text {
-  // It ends with the advice for the finding that was chosen, and has no other.
-  spec chosen = study.find_best(findings, plan.trials, plan.limit)
-  claim before advice(advised, _) { advised == chosen }
-  claim if chosen is some(best) {
-    result.ends_with(advice(best, plan).join("\n") + "\n")
-  } else {
-    result.ends_with(no_advice(plan).join("\n") + "\n")
-  }
+fn passed_over(preferred: Rule, plan: Plan) -> Text {
+  "The rule that you prefer ({preferred}) wasn't shown to stay under the {percent(plan.limit)} limit.\nThe safe rule that loses least is recommended instead.\n"
+}
 
+// The introduction, the table and its key, which no preference changes.
+fn figures(plan: Plan, findings: [Finding]) -> Text {
   best = study.find_best(findings, plan.trials, plan.limit)
   paragraphs: List<Text> = [
     introduction(plan).join("\n"),
     comparison(findings, best, plan).trim_end(),
     key(plan).join("\n"),
-    (if best is some(finding) { advice(finding, plan) } else { no_advice(plan) }).join("\n"),
   ]
 
-  paragraphs.join("\n\n") + "\n"
+  paragraphs.join("\n\n") + "\n\n"
+}
+
+pub fn text(plan: Plan, findings: [Finding], preferred: Rule? = none) -> Text {
+  // It ends with the advice for the finding that was chosen, and has no other.
+  spec chosen = study.recommend(findings, preferred, plan.trials, plan.limit)
+  claim before advice(advised, _) { advised == chosen }
+  claim if chosen is some(finding) {
+    result.ends_with(advice(finding, plan).join("\n") + "\n")
+  } else {
+    result.ends_with(no_advice(plan).join("\n") + "\n")
+  }
+
+  var report = figures(plan, findings)
+  recommended = study.recommend(findings, preferred, plan.trials, plan.limit)
+    else return report + no_advice(plan).join("\n") + "\n"
+  if preferred is some(rule) {
+    meant = study.rule_meant(rule, findings)
+    if recommended.rule != meant { report.add(passed_over(meant, plan)) }
+  }
+
+  report + advice(recommended, plan).join("\n") + "\n"
 }

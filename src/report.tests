@@ -121,6 +121,35 @@ test "an unsafe rule isn't recommended, even if it's the only one" {
   expect not report.contains("Recommended:") and not report.contains("best")
 }
 
+// What follows the table's key.
+fn ending(report: Str) -> Text { report.split_text("\n\n").list()[3] }
+
+test "the warnings go by the preferred rule, and not by the best" {
+  troubled = Finding { ..finding(bold, 0, 499, 5), threshold: 0 }
+  warnings = ["This rule usually fails", "Don't rely on this threshold", "Shifting traffic is only"]
+  warned = text(sample_plan(), [troubled, finding(weekly, 0, 900, 1)], bold)
+  expect warnings.all(warning => warned.contains(warning))
+
+  quiet = text(sample_plan(), [troubled, finding(weekly, 0, 900, 9)], weekly)
+  expect not warnings.any(warning => quiet.contains(warning))
+}
+
+test "the report says why an unsafe preference isn't followed" {
+  findings = [finding(weekly, 60, 950, 1), finding(patient, 20, 700, 9)]
+  preferred = Rule { ..weekly, counting: each(:whole, :capped) }
+  explanation = """
+    The rule that you prefer (weekly, even, whole) wasn't shown to stay under the 5% limit.
+    The safe rule that loses least is recommended instead.
+    """
+  expect ending(text(sample_plan(), findings, preferred))
+    == explanation + "\n" + ending(text(sample_plan(), findings))
+}
+
+test "if no rule is safe, a preference changes nothing" {
+  findings = [finding(weekly, 60, 950, 1)]
+  expect text(sample_plan(), findings, weekly) == text(sample_plan(), findings)
+}
+
 // Under every rule, staff who follow its steps end a trial as its lane does.
 fn expect_steps_match_lanes(pair: Pair, cap: Amount, seed: u64, has_calendar: Bool = false) {
   visitors = 2 + (Sim.below(9_999_999) >> (23 - Sim.below(24)))
