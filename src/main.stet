@@ -3,7 +3,7 @@ import io
 import ./calendar { Calendar, Stretches }
 import ./experiments { Setup }
 import ./pages { Amount, Gifts, Page, Pair, Rate }
-import ./policy { Days, Visitors }
+import ./policy { Days, Rule, Visitors }
 import ./report
 import ./study { Horizon, Plan }
 import ./tuning { Limit, Trials }
@@ -21,8 +21,10 @@ data Options {
   calendar: Stretches?,  // busy and quiet days, in percent of the usual, as in 35:100:100,7:200:300
   limit: Limit = 5,  // the false winner limit, as a percentage
   cap: Amount?,  // the most that capped rules count a gift as, or else the 99th percentile
+  // the rule to recommend if it's safe, in the table's words, as in weekly,even,capped
+  prefer: Rule?,
   trials: Trials = 20_000,  // experiments in each set of trials
-  seed: u64 = 1,  // another seed gives other trials
+  seed: u64 = 1,            // another seed gives other trials
 }
   where days <= horizon, "--horizon can't be shorter than --days",
     calendar?.suit_visitors(visitors) else true,
@@ -37,7 +39,8 @@ Options is cli.Cli {
   gifts_b as "--gifts-b AMOUNT:COUNT,...",
   calendar as "--calendar DAYS:VISITORS:GIVING,...",
   limit as "--limit PERCENT",
-  cap as "--cap AMOUNT"
+  cap as "--cap AMOUNT",
+  prefer as "--prefer LOOKS,TRAFFIC,GIFTS"
 }
 
 fn Options.plan(self) -> Plan {
@@ -80,20 +83,22 @@ fn refuse_second_lists() {
 }
 
 fn main() -> u8 {
-  // The report is of the findings for the plan that staff entered.
+  // The report is of the findings for the plan that staff entered, and goes by their preference.
   claim before study.assess_rules(assessed) {
     any cli.read<Options>(_, _, _, _, _) returned entered { assessed == entered.plan() }
   }
 
   claim before io.write_stdout(printed) {
     last study.assess_rules(assessed) returned findings
-      and printed == report.text(assessed, findings).bytes
+      and any cli.read<Options>(_, _, _, _, _) returned entered {
+        printed == report.text(assessed, findings, entered.prefer).bytes
+      }
   }
 
   options = cli.read<Options>("rehearse") catch e { return cli.report(e) }
   refuse_second_lists() catch e { return cli.report(e) }
   plan = options.plan()
-  io.write_stdout(report.text(plan, study.assess_rules(plan))) catch e {
+  io.write_stdout(report.text(plan, study.assess_rules(plan), options.prefer)) catch e {
     return io.report(1, "rehearse: the report is incomplete: {e}")
   }
 

@@ -211,6 +211,70 @@ test "following the printed steps gives the best row's false winners, under the 
   })
 }
 
+test "each safe row can be preferred, gets its own steps, and leaves the table alone"
+    with scenarios {
+  // With this seed, some rows are unsafe.
+  options = "{small} --seed 7 {each("", "--calendar 5:100:100,2:60:80")}"
+  with_tool(() => {
+    usual = run_command(options).stdout
+    figures = usual.cut_text("Recommended: ").0
+    for rule in policy.all_rules(true) {
+      words = [rule.looks.name, rule.traffic.name, rule.counting.name]
+      row = figures.lines()
+          .map(line => line.words().list())
+          .first_where(cells => { cells.first_items(3).join(" ") == words.join(" ") })
+        else panic("each rule has a row")
+
+      run = run_command("{options} --prefer {words.join(",")}")
+      expect run.exit_code == 0 and run.stderr == ""
+      ending = run.stdout.strip_prefix(figures) else panic("the figures don't change")
+      if row.has("unsafe") {
+        expect ending.starts_with("The rule that you prefer ({words.join(", ")}) wasn't shown")
+        expect ending.cut_text("Recommended: ").1 == usual.cut_text("Recommended: ").1
+      } else {
+        expect ending.starts_with("Recommended: {words.join(", ")}.\n")
+        expect rule_in_steps(ending) == rule and ending.contains("leads by more than {row[3]}")
+      }
+    }
+  })
+}
+
+test "a preferred rule that has too many false winners isn't recommended" with scenarios {
+  with_tool(() => {
+    printed = run_command("{small} --seed 7 --prefer daily,shifting,capped").stdout
+    expect line_after(printed, "daily     shifting  capped")?.ends_with("unsafe") == true
+    expect line_after(printed, "Recommended: ") == "daily, even, capped."
+  })
+}
+
+test "the last preference counts, and may have spaces" with scenarios {
+  with_tool(() => {
+    earlier = each("daily,even,capped", "once,shifting,whole")
+    printed = run_command("{small} --prefer {earlier} --prefer ' weekly , even,whole '").stdout
+    expect line_after(printed, "Recommended: ") == "weekly, even, whole."
+  })
+}
+
+test "a preference that isn't one of the 14 rules is refused by name" with scenarios {
+  with_tool(() => {
+    for name in [
+      "once,shifting,whole", "weekly,even", "Weekly,even,capped", "even,weekly,whole", "",
+    ] {
+      run = run_command(
+        "--visitors 2000 --rate-a 3 --rate-b 3.8 --days 56 --gifts {samples.usual_gifts} --prefer={name}"
+      )
+      expect run.exit_code == 2 and run.stdout == ""
+      expect run.stderr.lines()[0].contains("--prefer")
+    }
+  })
+}
+
+test "--help describes --prefer" with scenarios {
+  with_tool(() => {
+    expect run_command("--help").stdout.contains("--prefer LOOKS,TRAFFIC,GIFTS ")
+  })
+}
+
 // How many of 200 new experiments on two copies of this page crown one, if staff follow the report.
 fn false_winners_by_hand(printed: Str, shown: Page, days: [calendar.Day]) -> Int {
   (twin, visitors) = (Donors(shown, days), days.map(day => Int(day.visitors)))
