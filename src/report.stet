@@ -223,6 +223,9 @@ fn figures(plan: Plan, findings: [Finding]) -> Text {
 }
 
 pub fn text(plan: Plan, findings: [Finding], preferred: Rule? = none) -> Text {
+  // It begins the same way whatever staff prefer.
+  claim result.starts_with(figures(plan, findings))
+
   // It ends with the advice for the finding that was chosen, and has no other.
   spec chosen = study.recommend(findings, preferred, plan.trials, plan.limit)
   claim before advice(advised, _) { advised == chosen }

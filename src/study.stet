@@ -295,13 +295,43 @@ pub fn find_best(findings: [Finding], trials: Trials, limit: Limit) -> Finding? 
 // The rule that a preference stands for. Capped rules are only left out if they'd repeat their
 // uncapped twins.
 pub fn rule_meant(preferred: Rule, findings: [Finding]) -> Rule {
+  claim result.looks == preferred.looks and result.traffic == preferred.traffic
+
+  // Whichever of the 14 rules staff prefer, `assess_rules` has a finding for it.
+  spec assessed = findings.map(each => each.rule)
+  claim if assessed == policy.all_rules(true) { result == preferred }
+  claim if assessed == policy.all_rules(false) { result.counting is :whole }
+  claim if assessed == policy.all_rules(findings.size == 14)
+      and policy.all_rules(true).has(preferred) {
+    assessed.has(result)
+  }
+
   has_capped = findings.any(finding => finding.rule.counting is :capped)
+  prove if assessed.has(Rule { looks: :once, traffic: :even, counting: :capped }) { has_capped }
   if has_capped { preferred } else { Rule { ..preferred, counting: :whole } }
 }
 
 // The rule that staff prefer, though another may lose less. If they have no preference, or theirs
 // is unsafe, it's the best one.
 pub fn recommend(findings: [Finding], preferred: Rule?, trials: Trials, limit: Limit) -> Finding? {
+  claim if preferred is some(rule)
+      and findings.any(
+        each => each.rule == rule_meant(rule, findings) and each.is_safe(trials, limit)
+      ) {
+    result is some(chosen) and chosen.rule == rule_meant(rule, findings)
+  } else {
+    result == find_best(findings, trials, limit)
+  }
+
+  // No preference gets staff an unsafe rule, or costs them a recommendation.
+  claim (result is none) == findings.all(finding => not finding.is_safe(trials, limit))
+  claim if result is some(chosen) {
+    findings.has(chosen)
+      and chosen.is_safe(trials, limit)
+      and chosen.false_winners * 1_000_000 < trials * limit.units
+      and chosen.performance.wrong_winners * 1_000_000 < trials * limit.units
+  }
+
   wanted = preferred.map(rule => rule_meant(rule, findings))
   findings.first_where(finding => finding.rule == wanted and finding.is_safe(trials, limit))
     else find_best(findings, trials, limit)
