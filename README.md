@@ -25,6 +25,25 @@ The report ranks the rules, and ends with instructions for the best. Here are th
 So stopping on the first day that a calculator says "significant" would crown one of two identical
 pages a third of the time. With the threshold raised from 1.96 to 2.85, daily looks are safe.
 
+## Preferring a rule
+If your tools can't shift traffic, or your team can only look once a week, name another row of the
+table by its three words. Add this to the command above:
+
+    --prefer weekly,even,capped
+
+The report then recommends that rule, with its own steps, threshold and warnings:
+
+    Recommended: weekly, even, capped.
+    - Look at the results after every seventh day, and after day 56.
+    ...
+    - Crown a page if it leads by more than 2.58.
+
+The table doesn't change, and `best` stays on its row, so you can see what the preference costs. Here
+it loses 9,842 in all, against 9,269. If no gift is above the cap, `capped` means `whole`.
+
+A rule that's marked `unsafe` is never recommended. If you prefer one, the report says that it wasn't
+shown to stay under the limit, and recommends the `best` row instead, if there is one.
+
 ## Busy and quiet days
 Without a calendar, every day is alike. That matters most to a rule that shifts traffic: if giving
 surges, the page with more traffic gets the credit. So a report that recommends one ends with a
@@ -78,7 +97,8 @@ Each rule gets three separate sets of trials, of 20,000 each unless you set `--t
 *Lost while learning* is what the worse page's visitors would be expected to give on the better one,
 less what they'd give where they were. *Lost in all* adds the rest of the campaign (`--horizon`), in
 which everyone sees the winner, or A if there's none. On a calendar, each visitor's loss is scaled by
-their day's giving. The safe rule that loses least is recommended.
+their day's giving. The safe rule that loses least is marked `best`, and is recommended unless you
+prefer another safe one.
 
 The recommendation is for the pages that you entered. Another guess about B may favor another rule,
 so try a few.
@@ -147,11 +167,16 @@ Proved, for every run that finishes:
   day's giving. Turning that count into money is only tested.
 - **No rule is left out.** The findings are for all 14 rules, or for the seven uncapped ones if no
   gift is above the cap.
-- **The recommended rule is safe.** Its false winners on copies of either page are two standard
-  errors under the limit, its wrong winners are under it, and no other safe rule has a lower
-  weighted count of visitors sent to the worse page. One is recommended whenever any is safe.
+- **The recommended rule is safe,** whatever staff prefer. Its false winners on copies of either page
+  are two standard errors under the limit, and its wrong winners are under it. One is recommended
+  whenever any is safe.
+- **A preferred rule is recommended if it's safe,** with `whole` for `capped` only where the capped
+  rules are left out. Otherwise, or with no preference, no safe rule has a lower weighted count of
+  visitors sent to the worse page than the one that's recommended.
 - **The report names that rule.** What's printed is the report for the findings just worked out, and
   it ends with the chosen rule's name and a step that gives its threshold, or with no recommendation.
+- **A preference leaves the table alone.** The report begins with the same introduction, table and
+  two lines under it, whatever staff prefer.
 - **Adding up a list loses no gift.** Each amount in it gets exactly one size, whose count is the
   total that was listed for that amount. Reading the list's text, and the sizes' order, are only
   tested.
@@ -178,10 +203,10 @@ Only tested:
   that staff entered, to within 4 in 10 billion (src/textbook.tests). The results also agree with a
   simulation of each visitor that shares neither the tables nor the random numbers.
 - That the random numbers look independent.
-- Reading the options, refusing a second list or an unsuitable calendar, which page is better and by
-  how much, the untuned threshold, the table's figures and the rest of the report's wording. Findings
-  are compared with plain runs of all three sets, and one test follows the printed steps to get the
-  printed false winners.
+- Reading the options, refusing a second list, an unsuitable calendar or an unknown rule, which page is
+  better and by how much, the untuned threshold, the table's figures and the rest of the report's
+  wording, including why a preference was passed over. Findings are compared with plain runs of all
+  three sets, and one test follows the printed steps to get the printed false winners.
 - That the report is the same on one core as on several, and the same as when each rule ran by
   itself (test/reports.sh, and slow/reports.sh at full size).
 
