@@ -135,6 +135,11 @@ as it does with no calendar, and 43 MB. At 10 million visitors a day, of whom ha
 tables take 1.5 GB.
 
 ## What's proved, and what's tested
+The proofs are about the rehearsed trials, in which B gets its share of each day's visitors rounded
+down, but at least one. The printed steps don't say to round that way. If you expect only a handful
+of gifts, sending visitors to the pages in turn or at random can take false winners over the limit
+(REVIEWS.md).
+
 Proved, for every run that finishes:
 - **Every trial ends.** Each rule has an outcome for each trial, on a day from the first to the
   last, and only a winner ends one early.
@@ -146,9 +151,9 @@ Proved, for every run that finishes:
 - **Lanes decide as a lone experiment does.** Given the money that a lane has taken in on each day
   and by its end, its visitors, stopping day, verdict and peak score are those of src/model.stet,
   which follows "The rules" above. That the money is right is only tested.
-- **Level pages never lead.** With a calendar, if that money is the same per visitor on both pages on
-  each day so far, the lead is exactly 0, traffic stays even and nobody is crowned. Such a day has no
-  surplus, however its visitors were split.
+- **Level pages never lead.** With a calendar, if both pages took in the same per visitor on each day
+  so far, the lead is exactly 0, traffic stays even and nobody is crowned. Such a day has no surplus,
+  however its visitors were split.
 - **A verdict is final.** The outcome that's counted is the one from the day that the experiment
   stopped, whatever came in later.
 - **A rule is checked on fresh trials.** Its false winners are counted over the checking trials,
@@ -156,32 +161,32 @@ Proved, for every run that finishes:
   count is kept. Its right and wrong winners and its days are counted over the comparing trials with
   that same threshold. No two trials of the three sets have the same key for their random numbers,
   though A's copies and B's use the same keys. All three sets have the same calendar.
-- **The threshold is the lowest** for which, on both pages, the tuning trials that peak above it are
-  within the allowance, which is five standard errors under the limit, or else 0. That those trials
-  are the ones that the threshold would crown is only tested.
-- **It doesn't matter which page is A.** With the same cap, swapping the pages changes no rule's
-  threshold, nor either of its counts of false winners. That the default cap stays the same is only
-  tested.
+- **The threshold is the lowest that tuning allows.** On each page's copies, the share of tuning
+  trials that ever score above it is five standard errors under the limit. With too few trials for
+  that, none scores above it. That those trials are the ones that it would crown is only tested.
+- **Tuning and checking treat the pages alike.** With the same cap, swapping the pages changes no
+  rule's threshold, nor either of its counts of false winners. That the default cap stays the same is
+  only tested.
 - **The losses count the right visitors.** Given which page is worse, they count those who saw it in
   each comparing trial, and those who'd see it for the rest of the campaign, each weighted by their
   day's giving. Turning that count into money is only tested.
 - **No rule is left out.** The findings are for all 14 rules, or for the seven uncapped ones if no
   gift is above the cap.
-- **The recommended rule is safe,** whatever staff prefer. Its false winners on copies of either page
-  are two standard errors under the limit, and its wrong winners are under it. One is recommended
-  whenever any is safe.
+- **The recommended rule was safe in its trials,** whatever staff prefer. Its false winners on copies
+  of either page were two standard errors under the limit. Its wrong winners were under it too, but
+  with no margin for luck. One is recommended whenever any is safe.
 - **A preferred rule is recommended if it's safe,** with `whole` for `capped` only where the capped
-  rules are left out. Otherwise, or with no preference, no safe rule has a lower weighted count of
-  visitors sent to the worse page than the one that's recommended.
-- **The report names that rule.** What's printed is the report for the findings just worked out, and
-  it ends with the chosen rule's name and a step that gives its threshold, or with no recommendation.
+  rules are left out. Otherwise, or with no preference, it's the safe rule that sends the fewest
+  visitors to the worse page, weighted as for the losses.
+- **The report names that rule,** and a step gives its threshold, or it says that none is recommended.
+  The other steps, on when to look, the lead, the cap and the traffic, are only tested.
 - **A preference leaves the table alone.** The report begins with the same introduction, table and
   two lines under it, whatever staff prefer.
 - **Adding up a list loses no gift.** Each amount in it gets exactly one size, whose count is the
   total that was listed for that amount. Reading the list's text, and the sizes' order, are only
   tested.
-- **The integer sums are exact.** A day's or a week's gifts always fit in them (src/bank.stet), and
-  no sum of byte counts overflows unnoticed (src/sheets.stet).
+- **No sum of gifts overflows unnoticed.** A day's or a week's gifts always fit in the integer sums
+  (src/bank.stet), and sums of byte counts either fit or stop the run (src/sheets.stet).
 - **The tables of chances are whole.** Each has as many cells as its width says, each digit that it's
   ready for has one, and each holds exactly the weights that it was built from.
 
@@ -197,16 +202,16 @@ Only tested:
   again in floats. Lanes are compared with a plain run (src/plain.tests), on generated pages and
   calendars too.
 - That rounding changes no verdict, unless a lead is within 0.001 of a boundary, and that the printed
-  steps are the rule that was rehearsed. Lanes are compared with staff who go by those steps alone,
-  and measure each gift from the exact mean (src/staff.tests).
+  steps are the rule that was rehearsed. Lanes are compared with staff who go by those steps, round
+  the split as the trials do, and measure each gift from the exact mean (src/staff.tests).
 - That the tables, which the plain run shares, hold the textbook's chances for the rates and counts
   that staff entered, to within 4 in 10 billion (src/textbook.tests). The results also agree with a
   simulation of each visitor that shares neither the tables nor the random numbers.
 - That the random numbers look independent.
 - Reading the options, refusing a second list, an unsuitable calendar or an unknown rule, which page is
-  better and by how much, the untuned threshold, the table's figures and the rest of the report's
-  wording, including why a preference was passed over. Findings are compared with plain runs of all
-  three sets, and one test follows the printed steps to get the printed false winners.
+  better and by how much, the untuned threshold, the table's rows, figures and marks, and the rest of
+  the report's wording, including why a preference was passed over. Findings are compared with plain
+  runs of all three sets, and one test follows the printed steps to get the printed false winners.
 - That the report is the same on one core as on several, and the same as when each rule ran by
   itself (test/reports.sh, and slow/reports.sh at full size).
 
