@@ -55,3 +55,49 @@ better page, but nothing warns about false winners.
    slower". At 2,000 visitors a day and 3,000 different amounts, adding one such gift took the run
    from 4 s to 46 s, and so did multiplying every amount by 1,000, as for a currency with small units.
    With 9,000 amounts, the one gift took it from 15 s to 68 s.
+
+## 2027-01-08, at 22e196c
+
+I found no new bug. The code hasn't changed since the review above, so its bug and questions stand.
+
+### What I tried
+- 10,000 generated rehearsals at the edges of the lanes' counters: visitors around 16, 256, 4,096,
+  32,768 and 65,536, rates up to 100, up to 300 sizes, and calendars with days of 2 visitors or no
+  giving. None panicked. Scaling up the amounts, which makes the sums run in floats, changed only
+  the losses. Swapping the pages changed no threshold or false winners. A quarter were also run on
+  fewer cores, and gave the same report.
+- A separate simulation of three rows from each of 160 rehearsals, with 1,000 to 3 million visitors a
+  day, gifts of up to 100 million, and a calendar in half. False, right and wrong winners, days and
+  losses while learning agreed to within chance.
+- `once, even, whole` at 10 million trials, against exact chances, in three rehearsals. They agreed to
+  about 0.02 points.
+- Leads that land on a threshold: 1,200 tiny rehearsals, with a gift of 25 and then of 33.33. No
+  threshold moved, and false and right winners moved by at most 0.01 points.
+- Following the steps on five kinds of uneven campaign that the rehearsal wasn't told about, 900 runs
+  on other seeds, lists of up to 5,642 amounts, about 45 more odd options and numbers, and a full or
+  closed output.
+
+### For the owner to decide
+1. **Should the report say when the cap hides the pages' whole difference?** With
+   `--visitors 2000 --rate-a 3 --rate-b 3 --gifts 25:995,1000:5 --gifts-b 25:990,1000:10
+   --prefer weekly,even,capped`, the cap is 25, so the pages look the same to the recommended rule. It
+   crowns B 1.89% of the time, and the report says "More days or visitors would help." They can't: with
+   `--visitors 1000000 --days 365` it's 1.93%, and the advice is the same, while `weekly, even, whole`
+   goes from 18% to 100%. The ticket does ask for this warning on these conditions.
+2. **Should a cautious, even rule also warn about unlike days?** Only shifting rules do. Take
+   README.md's first example with `--days 61 --horizon 61 --prefer cautious,even,capped`. It gives 2.24
+   and 4.30% false winners, with no warning. On README.md's campaign from November 1, those steps
+   crowned one of two copies of B in 6.2% of 150,000 experiments. With that `--calendar` given, the
+   threshold is 2.41, and they crowned one in 4.0%.
+3. **Should an amount such as `5.000` be refused?** It's five thousand in much of Europe, and is read as
+   5.00, though `25.005` is refused. With `--visitors 2000 --rate-a 3 --rate-b 3.8
+   --gifts 25:500,50:300,100:150,250:48,5.000:2`, the huge gifts vanish, and `best` moves from a capped
+   rule to a whole one. The introduction's average gift is 54.51 and not 64.50, but nothing warns.
+4. **Should a busy site with a long list be told to group its amounts?** README.md says only that time
+   grows. `--visitors 100000 --rate-a 3 --rate-b 3.1 --gifts $(seq -s, -f %.2f:1 5 0.05 254.95)` has
+   5,000 amounts and no huge gift, and printed nothing for 141 s. The same gifts in 50 bands took 1 s,
+   and the best rule's loss was within 3%.
+5. **Should staff be told that a preference may have failed by luck?** README.md's first example with
+   `--seed 97 --prefer once,even,capped` passes that rule over at 4.93%, and gives steps for daily
+   looks. Over 300 seeds, 12 of its 4,200 rows were marked `unsafe`. The report suggests more
+   `--trials` only if no rule is safe, and never another `--seed`.
