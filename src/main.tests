@@ -324,6 +324,19 @@ test "staff stay under the limit if both pages really give at B's rate" with sce
   })
 }
 
+// Fewer than three gifts are expected in the whole experiment.
+const tiny = "--visitors 15 --rate-a 0.5 --rate-b 1 --days 14 --gifts 25:1"
+
+test "the steps say who gets a visitor that's left over" with scenarios {
+  with_tool(() => {
+    expect run_command(tiny).stdout
+      .contains("\n- Split each day's visitors evenly, and give A the odd one.\n")
+    expect run_command("{tiny} --prefer daily,shifting,whole").stdout.contains(
+      "to 90%.\n- Round that to the nearest percent. Each day, round B's visitors down, but give it at least one.\n"
+    )
+  })
+}
+
 test "staff stay under the limit when everybody gives nearly the same" with scenarios {
   mix = "1000000:1,1000000.01:1"
   with_tool(() => {
