@@ -51,6 +51,25 @@ fn hundredths_after(printed: Str, words: Str) -> Int? {
   Money.read(word.replace(",", "").trim_suffix("."))?.units
 }
 
+// Staff do no rounding of their own, since any other way of rounding wasn't rehearsed.
+fn sent_to_b(printed: Str, visitors: Int, percent_b: Int) -> Int {
+  if printed.contains("Split each day's visitors evenly, and give A the odd one.") {
+    visitors / 2
+  } else if printed.contains("Each day, round B's visitors down, but give it at least one.") {
+    max(visitors * percent_b / 100, 1)
+  } else {
+    panic("no step says how to round a day's visitors")
+  }
+}
+
+fn percent_for(printed: Str, ahead: F64) -> Int {
+  if not printed.contains("Round that to the nearest percent.") {
+    panic("no step says how to round B's share")
+  }
+
+  (50.0 + 20.0 * ahead).round().to_int_clamped(10, 90)
+}
+
 // A close call is one where a lead was so near to a boundary that rounding may have decided.
 pub data Ending { winner: Side?, days: Int, seen_b: Int, had_close_call: Bool }
 
@@ -68,7 +87,7 @@ pub fn follow(printed: Str, visitors: [Int], give: fn(Int, Side, Int) -> Takings
   while winner is none and day < last_day {
     day += 1
     days.push([[], []])
-    to_b = max(visitors[day - 1] * percent_b / 100, 1)
+    to_b = sent_to_b(printed, visitors[day - 1], percent_b)
     for (side, shown) in [(Side.a, visitors[day - 1] - to_b), (Side.b, to_b)] {
       gifts: Ledger =
         give(day, side, shown).map(((amount, count)) => (min(amount.units, cap), count))
@@ -100,12 +119,12 @@ pub fn follow(printed: Str, visitors: [Int], give: fn(Int, Side, Int) -> Takings
 
     if ahead != 0.0 and (ahead.abs() - bar).abs() < close { had_close_call = true }
     if printed.contains("give B (50 + 20 x its lead)%, from 10% to 90%") {
-      percent_b = percent_for(ahead)
-      if percent_for(ahead - close) != percent_for(ahead + close) { had_close_call = true }
+      percent_b = percent_for(printed, ahead)
+      if percent_for(printed, ahead - close) != percent_for(printed, ahead + close) {
+        had_close_call = true
+      }
     }
   }
 
   Ending { winner, days: day, seen_b: visitors_in(ledgers[1]), had_close_call }
 }
-
-fn percent_for(ahead: F64) -> Int { (50.0 + 20.0 * ahead).round().to_int_clamped(10, 90) }
