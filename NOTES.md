@@ -17,7 +17,8 @@
 5. Simulated visitors give as often and as much as staff said they do, huge gifts included.
 6. The same command prints the same report, on any number of cores. It does in later versions too,
    except where a ticket changes the answer.
-7. Staff who go by the printed steps alone decide as the rehearsed trials did.
+7. Staff who go by the printed steps alone, with no rounding of their own, split each day's visitors
+   and decide as the rehearsed trials did.
 8. Swapping the two pages changes no rule's threshold, nor either of its columns of false winners.
 9. Every gift that staff list is counted, or the command is refused.
 10. Each day has the visitors and the giving that the calendar says.
@@ -32,7 +33,7 @@
 - With a calendar, losses are exact, and a half rounds up. Without one they're worked out in floats,
   so a huge loss's last digits can be wrong.
 - A run where B is much more work than A may take several times as long as one on A alone.
-- B's visitors are rounded down, but each page gets at least one a day.
+- A share of traffic that's halfway between two whole percents rounds up.
 - A lead that's exactly on a threshold may round to either side of it.
 - If the pages raise exactly the same, any winner is wrong and nothing is lost.
 - Among safe rules that lose the same, the one that takes the fewest days is `best`.

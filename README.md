@@ -81,7 +81,7 @@ With a calendar, even a flat one, every rule compares the pages within each day 
 | Column | Choices |
 |-|-|
 | Looks | `once`, `weekly` or `daily`, and always on the last day. `cautious` looks daily, but multiplies the threshold by `sqrt(most days / days so far)`. |
-| Traffic | `even` is half and half. `shifting` starts even, and after each look gives B `50 + 20 * lead` percent, rounded and kept from 10 to 90. |
+| Traffic | `even` is half and half each day, and A gets the odd visitor. `shifting` starts even, and after each look gives B `50 + 20 * lead` percent, rounded to the nearest and kept from 10 to 90. Each day, B's visitors are rounded down, but it gets at least one. |
 | Gifts | `whole` counts gifts in full. `capped` counts each as at most `--cap` when it works out the lead. By default that's the higher of the two pages' 99th percentiles. |
 
 Each rule gets three separate sets of trials, of 20,000 each unless you set `--trials`.
@@ -135,10 +135,7 @@ as it does with no calendar, and 43 MB. At 10 million visitors a day, of whom ha
 tables take 1.5 GB.
 
 ## What's proved, and what's tested
-The proofs are about the rehearsed trials, in which B gets its share of each day's visitors rounded
-down, but at least one. The printed steps don't say to round that way. If you expect only a handful
-of gifts, sending visitors to the pages in turn or at random can take false winners over the limit
-(REVIEWS.md).
+The proofs are about the rehearsed trials, which split each day's visitors as the printed steps say.
 
 Proved, for every run that finishes:
 - **Every trial ends.** Each rule has an outcome for each trial, on a day from the first to the
@@ -203,7 +200,7 @@ Only tested:
   calendars too.
 - That rounding changes no verdict, unless a lead is within 0.001 of a boundary, and that the printed
   steps are the rule that was rehearsed. Lanes are compared with staff who go by those steps, round
-  the split as the trials do, and measure each gift from the exact mean (src/staff.tests).
+  the split only as they're told to, and measure each gift from the exact mean (src/staff.tests).
 - That the tables, which the plain run shares, hold the textbook's chances for the rates and counts
   that staff entered, to within 4 in 10 billion (src/textbook.tests). The results also agree with a
   simulation of each visitor that shares neither the tables nor the random numbers.

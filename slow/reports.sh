@@ -6,4 +6,4 @@ set -eu
 grep -v '^#' "$(dirname "$0")/../test/loads.txt" | while read -r name options; do
   echo "== $name"
   "$PROGRAM" $options
-done | cksum | grep -qx '2760136757 20772'
+done | cksum | grep -qx '4179705380 21014'

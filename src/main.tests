@@ -173,7 +173,7 @@ fn rule_in_steps(printed: Str) -> Rule {
     } else {
       :once
     },
-    traffic: if printed.contains("Split visitors evenly") { :even } else { :shifting },
+    traffic: if printed.contains("Split each day's visitors") { :even } else { :shifting },
     counting: if printed.contains("count any larger gift as 20.00.") { :capped } else { :whole },
   }
 }
@@ -399,7 +399,7 @@ test "B's copies set the thresholds if hardly anybody gives on A" with scenarios
     - A standard error is s x sqrt(1 / visitors on A + 1 / visitors on B), with one s for both pages.
     - s is the standard deviation of what all visitors so far gave, counting 0 for those who didn't.
     - Crown a page if it leads by more than 2.78.
-    - Split visitors evenly throughout.
+    - Split each day's visitors evenly, and give A the odd one.
     - If there's no winner after day 14, keep page A.
     """
   expect_report(options, printed)
@@ -433,7 +433,7 @@ test "B's copies have B's own gifts" with scenarios {
     - A standard error is s x sqrt(1 / visitors on A + 1 / visitors on B), with one s for both pages.
     - s is the standard deviation of what all visitors so far gave, counting 0 for those who didn't.
     - Crown a page if it leads by more than 2.80.
-    - Split visitors evenly throughout.
+    - Split each day's visitors evenly, and give A the odd one.
     - If there's no winner after day 14, keep page A.
     """
   expect_report(options, printed)
@@ -477,6 +477,7 @@ test "A's copies set the thresholds if nobody gives on B" with scenarios {
     - In those sums, count any larger gift as 250.00.
     - Crown a page if it leads by more than 2.63.
     - Start with an even split. After a look, give B (50 + 20 x its lead)%, from 10% to 90%.
+    - Round that to the nearest percent. Each day, round B's visitors down, but give it at least one.
     - If there's no winner after day 14, keep page A.
     Shifting traffic is only safe if all days are alike. If yours aren't, give a --calendar.
     """
@@ -519,7 +520,7 @@ test "pages that are the same get the figures for one page's copies" with scenar
     - A standard error is s x sqrt(1 / visitors on A + 1 / visitors on B), with one s for both pages.
     - s is the standard deviation of what all visitors so far gave, counting 0 for those who didn't.
     - Crown a page if it leads by more than 2.54.
-    - Split visitors evenly throughout.
+    - Split each day's visitors evenly, and give A the odd one.
     - If there's no winner after day 14, keep page A.
     """
   expect_report(options, printed)
@@ -560,7 +561,7 @@ test "both pages' lists are added up" with scenarios {
     - A standard error is s x sqrt(1 / visitors on A + 1 / visitors on B), with one s for both pages.
     - s is the standard deviation of what all visitors so far gave, counting 0 for those who didn't.
     - Crown a page if it leads by more than 2.52.
-    - Split visitors evenly throughout.
+    - Split each day's visitors evenly, and give A the odd one.
     - If there's no winner after day 14, keep page A.
     """
   expect_report(options, printed)
@@ -595,7 +596,7 @@ test "other options may be repeated, and a threshold of 0 is recommended with a 
     - A standard error is s x sqrt(1 / visitors on A + 1 / visitors on B), with one s for both pages.
     - s is the standard deviation of what all visitors so far gave, counting 0 for those who didn't.
     - Crown a page if it leads by more than 0.00.
-    - Split visitors evenly throughout.
+    - Split each day's visitors evenly, and give A the odd one.
     - If there's no winner after day 8, keep page A.
     Don't rely on this threshold: identical pages too seldom differed to tune one.
     """
@@ -632,7 +633,7 @@ test "a calendar scales the visitors and the giving, and repeats" with scenarios
     - B's lead is the sum of the surpluses / (s x sqrt(the sum of the weights)), with one s for both pages.
     - s is the standard deviation of what all visitors so far gave, counting 0 for those who didn't.
     - Crown a page if it leads by more than 0.00.
-    - Split visitors evenly throughout.
+    - Split each day's visitors evenly, and give A the odd one.
     - If there's no winner after day 9, keep page A.
     Don't rely on this threshold: identical pages too seldom differed to tune one.
     """
@@ -669,7 +670,7 @@ test "pages that raise the same per visitor each day never lead" with scenarios 
     - B's lead is the sum of the surpluses / (s x sqrt(the sum of the weights)), with one s for both pages.
     - s is the standard deviation of what all visitors so far gave, counting 0 for those who didn't.
     - Crown a page if it leads by more than 0.00.
-    - Split visitors evenly throughout.
+    - Split each day's visitors evenly, and give A the odd one.
     - If there's no winner after day 10, keep page A.
     Don't rely on this threshold: identical pages too seldom differed to tune one.
     """
@@ -714,7 +715,7 @@ test "a calendar weighs the losses after the experiment, and capped rules cap ea
     - B's lead is the sum of the surpluses / (s x sqrt(the sum of the weights)), with one s for both pages.
     - s is the standard deviation of what all visitors so far gave, counting 0 for those who didn't.
     - Crown a page if it leads by more than 0.00.
-    - Split visitors evenly throughout.
+    - Split each day's visitors evenly, and give A the odd one.
     - If there's no winner after day 7, keep page A.
     Don't rely on this threshold: identical pages too seldom differed to tune one.
     """
@@ -751,7 +752,7 @@ test "days on which nobody gives cost nothing, and crown nobody" with scenarios 
     - B's lead is the sum of the surpluses / (s x sqrt(the sum of the weights)), with one s for both pages.
     - s is the standard deviation of what all visitors so far gave, counting 0 for those who didn't.
     - Crown a page if it leads by more than 0.00.
-    - Split visitors evenly throughout.
+    - Split each day's visitors evenly, and give A the odd one.
     - If there's no winner after day 15, keep page A.
     Don't rely on this threshold: identical pages too seldom differed to tune one.
     """
@@ -788,7 +789,7 @@ test "the losses are right for the longest and richest calendar" with scenarios 
     - B's lead is the sum of the surpluses / (s x sqrt(the sum of the weights)), with one s for both pages.
     - s is the standard deviation of what all visitors so far gave, counting 0 for those who didn't.
     - Crown a page if it leads by more than 0.00.
-    - Split visitors evenly throughout.
+    - Split each day's visitors evenly, and give A the odd one.
     - If there's no winner after day 1, keep page A.
     This rule usually fails to crown the better page. More days or visitors would help.
     Don't rely on this threshold: identical pages too seldom differed to tune one.

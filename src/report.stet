@@ -130,8 +130,18 @@ const lead_within_days: List<Text> = [
   "B's lead is the sum of the surpluses / (s x sqrt(the sum of the weights)), with one s for both pages.",
 ]
 
+// These round as `policy.split` does. With few gifts, any other way can go over the limit.
+const even_split: List<Text> = ["Split each day's visitors evenly, and give A the odd one."]
+
+const shifting_split: List<Text> = [
+  "Start with an even split. After a look, give B (50 + 20 x its lead)%, from 10% to 90%.",
+  "Round that to the nearest percent. Each day, round B's visitors down, but give it at least one.",
+]
+
 fn instructions(rule: Rule, threshold: Score, plan: Plan) -> List<Text> {
-  claim result.size >= 3 and gives_threshold(result[result.size - 3], rule, threshold, plan)
+  spec from_end = if rule.traffic is :even { 3 } else { 4 }
+  claim result.size >= from_end
+    and gives_threshold(result[result.size - from_end], rule, threshold, plan)
 
   last_day = plan.setup.days
   var steps = List<Text>()
@@ -158,11 +168,7 @@ fn instructions(rule: Rule, threshold: Score, plan: Plan) -> List<Text> {
     }
   )
 
-  steps.push(match rule.traffic {
-    :even => "Split visitors evenly throughout."
-    :shifting =>
-      "Start with an even split. After a look, give B (50 + 20 x its lead)%, from 10% to 90%."
-  })
+  steps.extend(if rule.traffic is :even { even_split } else { shifting_split })
 
   steps.push("If there's no winner after day {last_day}, keep page A.")
   steps

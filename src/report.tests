@@ -69,6 +69,7 @@ test "a whole report" {
     - In those sums, count any larger gift as 100.00.
     - Crown a page as soon as it leads by more than 2.05 x sqrt(28 / days so far).
     - Start with an even split. After a look, give B (50 + 20 x its lead)%, from 10% to 90%.
+    - Round that to the nearest percent. Each day, round B's visitors down, but give it at least one.
     - If there's no winner after day 28, keep page A.
     Shifting traffic is only safe if all days are alike. If yours aren't, give a --calendar.
 
@@ -98,7 +99,9 @@ test "a calendar's loss is right to the last digit at the largest settings" {
 test "a rule that seldom finds the better page comes with a warning" {
   report = text(sample_plan(), [finding(patient, 20, 499, 1)])
   expect report.contains("- Don't look at the results until day 28 is over.\n")
-  expect report.contains("- Crown a page if it leads by more than 2.05.\n- Split visitors evenly")
+  expect report.contains(
+    "- Crown a page if it leads by more than 2.05.\n- Split each day's visitors"
+  )
   expect report.contains("\nThis rule usually fails to crown the better page")
 }
 

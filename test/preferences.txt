@@ -32,7 +32,7 @@ Recommended: weekly, even, capped.
 - s is the standard deviation of what all visitors so far gave, counting 0 for those who didn't.
 - In those sums, count any larger gift as 250.00.
 - Crown a page if it leads by more than 2.52.
-- Split visitors evenly throughout.
+- Split each day's visitors evenly, and give A the odd one.
 - If there's no winner after day 42, keep page A.
 == cautious,shifting,capped
 Page A: 3% give, 64.50 on average, which is 1.9350 a visitor.
@@ -69,6 +69,7 @@ Recommended: cautious, shifting, capped.
 - In those sums, count any larger gift as 250.00.
 - Crown a page as soon as it leads by more than 2.29 x sqrt(56 / days so far).
 - Start with an even split. After a look, give B (50 + 20 x its lead)%, from 10% to 90%.
+- Round that to the nearest percent. Each day, round B's visitors down, but give it at least one.
 - If there's no winner after day 56, keep page A.
 Shifting traffic is only safe if all days are alike. If yours aren't, give a --calendar.
 == daily,shifting,whole
@@ -105,6 +106,7 @@ Recommended: daily, shifting, whole.
 - s is the standard deviation of what all visitors so far gave, counting 0 for those who didn't.
 - Crown a page if it leads by more than 2.40.
 - Start with an even split. After a look, give B (50 + 20 x its lead)%, from 10% to 90%.
+- Round that to the nearest percent. Each day, round B's visitors down, but give it at least one.
 - If there's no winner after day 56, keep page A.
 This rule usually fails to crown the better page. More days or visitors would help.
 Shifting traffic is only safe if all days are alike. If yours aren't, give a --calendar.
@@ -142,7 +144,7 @@ Recommended: daily, even, capped.
 - s is the standard deviation of what all visitors so far gave, counting 0 for those who didn't.
 - In those sums, count any larger gift as 250.00.
 - Crown a page if it leads by more than 2.85.
-- Split visitors evenly throughout.
+- Split each day's visitors evenly, and give A the odd one.
 - If there's no winner after day 56, keep page A.
 == once,even,capped
 Page A: 3% give, 64.50 on average, which is 1.9350 a visitor.
@@ -180,7 +182,7 @@ Recommended: once, even, capped.
 - s is the standard deviation of what all visitors so far gave, counting 0 for those who didn't.
 - In those sums, count any larger gift as 250.00.
 - Crown a page if it leads by more than 2.04.
-- Split visitors evenly throughout.
+- Split each day's visitors evenly, and give A the odd one.
 - If there's no winner after day 56, keep page A.
 == weekly,even,capped
 Page A: 0% give, 10.00 on average, which is 0.0000 a visitor.
@@ -208,6 +210,6 @@ Recommended: weekly, even, whole.
 - A standard error is s x sqrt(1 / visitors on A + 1 / visitors on B), with one s for both pages.
 - s is the standard deviation of what all visitors so far gave, counting 0 for those who didn't.
 - Crown a page if it leads by more than 0.00.
-- Split visitors evenly throughout.
+- Split each day's visitors evenly, and give A the odd one.
 - If there's no winner after day 10, keep page A.
 Don't rely on this threshold: identical pages too seldom differed to tune one.

@@ -32,7 +32,7 @@ Recommended: cautious, even, capped.
 - s is the standard deviation of what all visitors so far gave, counting 0 for those who didn't.
 - In those sums, count any larger gift as 250.00.
 - Crown a page as soon as it leads by more than 2.33 x sqrt(56 / days so far).
-- Split visitors evenly throughout.
+- Split each day's visitors evenly, and give A the odd one.
 - If there's no winner after day 56, keep page A.
 This rule usually fails to crown the better page. More days or visitors would help.
 == sixty_sizes
@@ -69,7 +69,7 @@ Recommended: weekly, even, capped.
 - s is the standard deviation of what all visitors so far gave, counting 0 for those who didn't.
 - In those sums, count any larger gift as 279.54.
 - Crown a page if it leads by more than 2.79.
-- Split visitors evenly throughout.
+- Split each day's visitors evenly, and give A the odd one.
 - If there's no winner after day 90, keep page A.
 == three_hundred_sizes
 Page A: 3% give, 66.37 on average, which is 1.9910 a visitor.
@@ -105,7 +105,7 @@ Recommended: cautious, even, capped.
 - s is the standard deviation of what all visitors so far gave, counting 0 for those who didn't.
 - In those sums, count any larger gift as 283.00.
 - Crown a page as soon as it leads by more than 2.37 x sqrt(42 / days so far).
-- Split visitors evenly throughout.
+- Split each day's visitors evenly, and give A the odd one.
 - If there's no winner after day 42, keep page A.
 This rule usually fails to crown the better page. More days or visitors would help.
 == sixty_sizes_thin_tail
@@ -142,7 +142,7 @@ Recommended: weekly, even, capped.
 - s is the standard deviation of what all visitors so far gave, counting 0 for those who didn't.
 - In those sums, count any larger gift as 250.00.
 - Crown a page if it leads by more than 2.87.
-- Split visitors evenly throughout.
+- Split each day's visitors evenly, and give A the odd one.
 - If there's no winner after day 90, keep page A.
 == tiny
 Page A: 3% give, 20.00 on average, which is 0.6000 a visitor.
@@ -171,6 +171,7 @@ Recommended: cautious, shifting, whole.
 - s is the standard deviation of what all visitors so far gave, counting 0 for those who didn't.
 - Crown a page as soon as it leads by more than 1.49 x sqrt(3 / days so far).
 - Start with an even split. After a look, give B (50 + 20 x its lead)%, from 10% to 90%.
+- Round that to the nearest percent. Each day, round B's visitors down, but give it at least one.
 - If there's no winner after day 3, keep page A.
 This rule usually fails to crown the better page. More days or visitors would help.
 Shifting traffic is only safe if all days are alike. If yours aren't, give a --calendar.
@@ -208,7 +209,7 @@ Recommended: weekly, even, capped.
 - s is the standard deviation of what all visitors so far gave, counting 0 for those who didn't.
 - In those sums, count any larger gift as 279.54.
 - Crown a page if it leads by more than 2.64.
-- Split visitors evenly throughout.
+- Split each day's visitors evenly, and give A the odd one.
 - If there's no winner after day 30, keep page A.
 == sums_that_round
 Page A: 3% give, 249,410.85 on average, which is 7,482.3255 a visitor.
@@ -244,7 +245,7 @@ Recommended: cautious, even, capped.
 - s is the standard deviation of what all visitors so far gave, counting 0 for those who didn't.
 - In those sums, count any larger gift as 50.01.
 - Crown a page as soon as it leads by more than 2.40 x sqrt(56 / days so far).
-- Split visitors evenly throughout.
+- Split each day's visitors evenly, and give A the odd one.
 - If there's no winner after day 56, keep page A.
 == other_gifts_on_b
 Page A: 60% give, 14.20 on average, which is 8.5215 a visitor.
@@ -280,5 +281,6 @@ Recommended: cautious, shifting, whole.
 - s is the standard deviation of what all visitors so far gave, counting 0 for those who didn't.
 - Crown a page as soon as it leads by more than 2.31 x sqrt(20 / days so far).
 - Start with an even split. After a look, give B (50 + 20 x its lead)%, from 10% to 90%.
+- Round that to the nearest percent. Each day, round B's visitors down, but give it at least one.
 - If there's no winner after day 20, keep page A.
 Shifting traffic is only safe if all days are alike. If yours aren't, give a --calendar.
