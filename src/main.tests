@@ -314,6 +314,17 @@ test "if giving surges late, a shifting rule's steps only hold the limit when th
   })
 }
 
+test "an even rule that looks early warns about unlike days" with scenarios {
+  with_tool(() => {
+    printed = run_command(
+      "--visitors 2000 --rate-a 3 --rate-b 3.8 --gifts {samples.usual_gifts} --days 61 --horizon 61 --trials 1000 --prefer cautious,even,capped"
+    ).stdout
+    expect line_after(printed, "Recommended: ") == "cautious, even, capped."
+    expect printed.lines().last()
+      == "Looking early can go over the limit if days differ. If yours do, give a --calendar."
+  })
+}
+
 test "staff stay under the limit if both pages really give at B's rate" with scenarios {
   (visitors, rate_a, days) = each((50, "0.5", 14), (200, "0.01", 42))
   with_tool(() => {
