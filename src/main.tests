@@ -275,10 +275,10 @@ test "--help describes --prefer" with scenarios {
   })
 }
 
-// How many of 200 new experiments on two copies of this page crown one, if staff follow the report.
-fn false_winners_by_hand(printed: Str, shown: Page, days: [calendar.Day]) -> Int {
+// How many new experiments on two copies of this page crown one, if staff follow the report.
+fn false_winners_by_hand(printed: Str, shown: Page, days: [calendar.Day], count: Int = 200) -> Int {
   (twin, visitors) = (Donors(shown, days), days.map(day => Int(day.visitors)))
-  endings = List.filled_by(200, trial => {
+  endings = List.filled_by(count, trial => {
     staff.follow(printed, visitors, (day, side, seen) => {
       plain.drawn_gifts(twin, twin, noise.key(99, trial), day, side, seen)
     })
@@ -322,6 +322,21 @@ test "an even rule that looks early warns about unlike days" with scenarios {
     expect line_after(printed, "Recommended: ") == "cautious, even, capped."
     expect printed.lines().last()
       == "Looking early can go over the limit if days differ. If yours do, give a --calendar."
+  })
+}
+
+test "steps that don't ask for a calendar hold the limit when days differ" with scenarios {
+  rule = each(policy.all_rules(false))
+  stretches = each("14:20:20,7:300:300", "7:300:300,14:20:20", "9:100:50,3:300:400,9:100:50")
+  with_tool(() => {
+    printed = run_command(
+      "--visitors 500 --rate-a 8 --rate-b 8 --gifts 20:1 --days 21 --trials 4000 --limit 20 --prefer '{rule}'"
+    ).stdout
+    expect line_after(printed, "Recommended: ") == "{rule}."
+    if printed.contains("give a --calendar.") { return }
+
+    days = samples.calendar_of(stretches, 500).days
+    expect false_winners_by_hand(printed, samples.page(8, "20:1"), days, 2000) < 400
   })
 }
 

@@ -181,6 +181,11 @@ fn advice(chosen: Finding, plan: Plan) -> List<Text> {
     result.get(at + 1) == "- {step}"
   }
 
+  // Staff are never told to look early, on days that were taken to be alike, without a warning.
+  claim if chosen.rule.looks is not :once and plan.setup.calendar is none {
+    result.any(line => line.ends_with("give a --calendar."))
+  }
+
   rule = chosen.rule
   var lines: List<Text> = [
     "Recommended: {rule.looks.name}, {rule.traffic.name}, {rule.counting.name}.",
