@@ -26,6 +26,7 @@
     0, however the days and the traffic differed.
 12. A preference changes no figure, mark or row of the table.
 13. The printed steps and threshold are those of the rule that the "Recommended:" line names.
+14. With no calendar, a rule that looks early is only recommended with a warning about unlike days.
 
 ## Other rules that a user would notice
 - Nobody comes back on a later day.

@@ -46,8 +46,10 @@ shown to stay under the limit, and recommends the `best` row instead, if there i
 
 ## Busy and quiet days
 Without a calendar, every day is alike. That matters most to a rule that shifts traffic: if giving
-surges, the page with more traffic gets the credit. So a report that recommends one ends with a
-warning.
+surges, the page with more traffic gets the credit. But an even rule that looks early can go over the
+limit too. With `--days 61`, the example's `cautious, even, capped` shows 4.30% false winners, and its
+steps give over 6% on the campaign from November 1 below. So with no calendar, the report warns about
+this unless the recommended rule looks only `once`.
 
 `--calendar DAYS:VISITORS:GIVING,...` lists stretches of days, each with a percentage of `--visitors`
 and a percentage of both pages' rates, in whole numbers. It starts on day 1, and repeats until the

@@ -6,4 +6,4 @@ set -eu
 grep -v '^#' "$(dirname "$0")/../test/loads.txt" | while read -r name options; do
   echo "== $name"
   "$PROGRAM" $options
-done | cksum | grep -qx '4179705380 21014'
+done | cksum | grep -qx '1232476980 21350'

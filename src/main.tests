@@ -427,6 +427,7 @@ test "B's copies set the thresholds if hardly anybody gives on A" with scenarios
     - Crown a page if it leads by more than 2.78.
     - Split each day's visitors evenly, and give A the odd one.
     - If there's no winner after day 14, keep page A.
+    Looking early can go over the limit if days differ. If yours do, give a --calendar.
     """
   expect_report(options, printed)
 }
@@ -461,6 +462,7 @@ test "B's copies have B's own gifts" with scenarios {
     - Crown a page if it leads by more than 2.80.
     - Split each day's visitors evenly, and give A the odd one.
     - If there's no winner after day 14, keep page A.
+    Looking early can go over the limit if days differ. If yours do, give a --calendar.
     """
   expect_report(options, printed)
 }
@@ -548,6 +550,7 @@ test "pages that are the same get the figures for one page's copies" with scenar
     - Crown a page if it leads by more than 2.54.
     - Split each day's visitors evenly, and give A the odd one.
     - If there's no winner after day 14, keep page A.
+    Looking early can go over the limit if days differ. If yours do, give a --calendar.
     """
   expect_report(options, printed)
 }
@@ -589,6 +592,7 @@ test "both pages' lists are added up" with scenarios {
     - Crown a page if it leads by more than 2.52.
     - Split each day's visitors evenly, and give A the odd one.
     - If there's no winner after day 14, keep page A.
+    Looking early can go over the limit if days differ. If yours do, give a --calendar.
     """
   expect_report(options, printed)
 }
@@ -625,6 +629,7 @@ test "other options may be repeated, and a threshold of 0 is recommended with a 
     - Split each day's visitors evenly, and give A the odd one.
     - If there's no winner after day 8, keep page A.
     Don't rely on this threshold: identical pages too seldom differed to tune one.
+    Looking early can go over the limit if days differ. If yours do, give a --calendar.
     """
   expect_report(options, printed)
 }

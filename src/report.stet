@@ -201,10 +201,16 @@ fn advice(chosen: Finding, plan: Plan) -> List<Text> {
     lines.push("Don't rely on this threshold: identical pages too seldom differed to tune one.")
   }
 
-  if rule.traffic is :shifting and plan.setup.calendar is none {
-    lines.push(
-      "Shifting traffic is only safe if all days are alike. If yours aren't, give a --calendar."
-    )
+  if plan.setup.calendar is none {
+    if rule.traffic is :shifting {
+      lines.push(
+        "Shifting traffic is only safe if all days are alike. If yours aren't, give a --calendar."
+      )
+    } else if rule.looks is not :once {
+      lines.push(
+        "Looking early can go over the limit if days differ. If yours do, give a --calendar."
+      )
+    }
   }
 
   lines

@@ -110,9 +110,18 @@ test "a threshold of zero, as when nobody gives on page A, comes with a warning"
   expect text(sample_plan(), [untunable]).contains("Don't rely on this threshold")
 }
 
-test "the warning about shifting comes last, and only if there's no calendar" {
-  (plan, findings) = (sample_plan(), [Finding { ..finding(bold, 0, 1, 1), threshold: 0 }])
-  expect text(plan, findings).ends_with("give a --calendar.\n")
+test "the warning about unlike days follows the others, and only if there's no calendar" {
+  rule = each(policy.all_rules(true))
+  (plan, findings) = (sample_plan(), [Finding { ..finding(rule, 0, 1, 1), threshold: 0 }])
+  warning = match (rule.looks, rule.traffic) {
+    (:once, _) => ""
+    (_, :even) =>
+      "Looking early can go over the limit if days differ. If yours do, give a --calendar.\n"
+    (_, :shifting) =>
+      "Shifting traffic is only safe if all days are alike. If yours aren't, give a --calendar.\n"
+  }
+
+  expect text(plan, findings).ends_with("to tune one.\n{warning}")
 
   flat = Setup { ..plan.setup, calendar: samples.calendar_of("1:100:100", 2000) }
   expect text(Plan { ..plan, setup: flat }, findings).ends_with("to tune one.\n")

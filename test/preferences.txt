@@ -34,6 +34,7 @@ Recommended: weekly, even, capped.
 - Crown a page if it leads by more than 2.52.
 - Split each day's visitors evenly, and give A the odd one.
 - If there's no winner after day 42, keep page A.
+Looking early can go over the limit if days differ. If yours do, give a --calendar.
 == cautious,shifting,capped
 Page A: 3% give, 64.50 on average, which is 1.9350 a visitor.
 Page B: 3.8% give, 64.50 on average, which is 2.4510 a visitor.
@@ -146,6 +147,7 @@ Recommended: daily, even, capped.
 - Crown a page if it leads by more than 2.85.
 - Split each day's visitors evenly, and give A the odd one.
 - If there's no winner after day 56, keep page A.
+Looking early can go over the limit if days differ. If yours do, give a --calendar.
 == once,even,capped
 Page A: 3% give, 64.50 on average, which is 1.9350 a visitor.
 Page B: 3.8% give, 64.50 on average, which is 2.4510 a visitor.
@@ -213,3 +215,4 @@ Recommended: weekly, even, whole.
 - Split each day's visitors evenly, and give A the odd one.
 - If there's no winner after day 10, keep page A.
 Don't rely on this threshold: identical pages too seldom differed to tune one.
+Looking early can go over the limit if days differ. If yours do, give a --calendar.

@@ -35,6 +35,7 @@ Recommended: cautious, even, capped.
 - Split each day's visitors evenly, and give A the odd one.
 - If there's no winner after day 56, keep page A.
 This rule usually fails to crown the better page. More days or visitors would help.
+Looking early can go over the limit if days differ. If yours do, give a --calendar.
 == sixty_sizes
 Page A: 4% give, 66.37 on average, which is 2.6547 a visitor.
 Page B: 4.2% give, 66.37 on average, which is 2.7874 a visitor.
@@ -71,6 +72,7 @@ Recommended: weekly, even, capped.
 - Crown a page if it leads by more than 2.79.
 - Split each day's visitors evenly, and give A the odd one.
 - If there's no winner after day 90, keep page A.
+Looking early can go over the limit if days differ. If yours do, give a --calendar.
 == three_hundred_sizes
 Page A: 3% give, 66.37 on average, which is 1.9910 a visitor.
 Page B: 3.3% give, 66.37 on average, which is 2.1901 a visitor.
@@ -108,6 +110,7 @@ Recommended: cautious, even, capped.
 - Split each day's visitors evenly, and give A the odd one.
 - If there's no winner after day 42, keep page A.
 This rule usually fails to crown the better page. More days or visitors would help.
+Looking early can go over the limit if days differ. If yours do, give a --calendar.
 == sixty_sizes_thin_tail
 Page A: 4% give, 60.62 on average, which is 2.4246 a visitor.
 Page B: 4.2% give, 60.62 on average, which is 2.5458 a visitor.
@@ -144,6 +147,7 @@ Recommended: weekly, even, capped.
 - Crown a page if it leads by more than 2.87.
 - Split each day's visitors evenly, and give A the odd one.
 - If there's no winner after day 90, keep page A.
+Looking early can go over the limit if days differ. If yours do, give a --calendar.
 == tiny
 Page A: 3% give, 20.00 on average, which is 0.6000 a visitor.
 Page B: 5% give, 20.00 on average, which is 1.0000 a visitor.
@@ -211,6 +215,7 @@ Recommended: weekly, even, capped.
 - Crown a page if it leads by more than 2.64.
 - Split each day's visitors evenly, and give A the odd one.
 - If there's no winner after day 30, keep page A.
+Looking early can go over the limit if days differ. If yours do, give a --calendar.
 == sums_that_round
 Page A: 3% give, 249,410.85 on average, which is 7,482.3255 a visitor.
 Page B: 3.2% give, 249,410.85 on average, which is 7,981.1473 a visitor.
@@ -247,6 +252,7 @@ Recommended: cautious, even, capped.
 - Crown a page as soon as it leads by more than 2.40 x sqrt(56 / days so far).
 - Split each day's visitors evenly, and give A the odd one.
 - If there's no winner after day 56, keep page A.
+Looking early can go over the limit if days differ. If yours do, give a --calendar.
 == other_gifts_on_b
 Page A: 60% give, 14.20 on average, which is 8.5215 a visitor.
 Page B: 55% give, 1,208.92 on average, which is 664.9060 a visitor.
