@@ -363,6 +363,13 @@ test "the steps say who gets a visitor that's left over" with scenarios {
   })
 }
 
+test "a report on a handful of gifts warns against other ways of splitting" with scenarios {
+  with_tool(() => {
+    expect run_command(tiny).stdout.lines().last()
+      == "So few gifts are expected that splitting visitors in turn or at random can go over the limit."
+  })
+}
+
 test "staff stay under the limit when everybody gives nearly the same" with scenarios {
   mix = "1000000:1,1000000.01:1"
   with_tool(() => {
