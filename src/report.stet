@@ -174,6 +174,9 @@ fn instructions(rule: Rule, threshold: Score, plan: Plan) -> List<Text> {
   steps
 }
 
+const few_gifts_warning =
+  "So few gifts are expected that splitting visitors in turn or at random can go over the limit."
+
 fn advice(chosen: Finding, plan: Plan) -> List<Text> {
   claim result.first()
     == "Recommended: {chosen.rule.looks.name}, {chosen.rule.traffic.name}, {chosen.rule.counting.name}."
@@ -185,6 +188,13 @@ fn advice(chosen: Finding, plan: Plan) -> List<Text> {
   claim if chosen.rule.looks is not :once and plan.setup.calendar is none {
     result.any(line => line.ends_with("give a --calendar."))
   }
+
+  // Whatever the rule, the last line is that warning just when either page would expect under 30
+  // gifts from all the experiment's visitors. A stake is in hundredths, and a rate in millionths.
+  spec stake = plan.setup.stake_by(plan.setup.days)
+  claim (result.last() == few_gifts_warning)
+    == (stake * plan.pages.a.rate.units < 30 * 100 * 1_000_000
+      or stake * plan.pages.b.rate.units < 30 * 100 * 1_000_000)
 
   rule = chosen.rule
   var lines: List<Text> = [
