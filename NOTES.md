@@ -27,6 +27,8 @@
 12. A preference changes no figure, mark or row of the table.
 13. The printed steps and threshold are those of the rule that the "Recommended:" line names.
 14. With no calendar, a rule that looks early is only recommended with a warning about unlike days.
+15. If fewer than 30 gifts are expected, a rule is only recommended with a warning about other ways of
+    splitting visitors.
 
 ## Other rules that a user would notice
 - Nobody comes back on a later day.

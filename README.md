@@ -67,6 +67,14 @@ A day's visitors are rounded down. Rates aren't rounded, and gift sizes don't va
 given once, has at most 366 days, and has percentages from 0 to 10,000. Each stretch needs at least
 a day, from 2 to 10,000,000 visitors a day and no rate over 100%, even if it's never reached.
 
+## Few gifts
+The figures are for visitors who are split each day exactly as the steps say. With a handful of gifts,
+other ways can go over the limit. `--visitors 15 --rate-a 0.5 --rate-b 1 --days 14 --gifts 25:1` shows
+4.28% false winners, but sending visitors to the pages in turn gives 6.8%.
+
+So a recommendation ends with a warning if **fewer than 30 gifts** are expected. That counts all the
+visitors of the full `--days`, at the lower of the two rates, on the calendar if there is one.
+
 ## The rules
 At each look, a rule works out B's *lead*: B's money per visitor minus A's, divided by the standard
 error `s * sqrt(1/visitors on A + 1/visitors on B)`. Here `s` is the standard deviation of what all

@@ -435,6 +435,7 @@ test "B's copies set the thresholds if hardly anybody gives on A" with scenarios
     - Split each day's visitors evenly, and give A the odd one.
     - If there's no winner after day 14, keep page A.
     Looking early can go over the limit if days differ. If yours do, give a --calendar.
+    So few gifts are expected that splitting visitors in turn or at random can go over the limit.
     """
   expect_report(options, printed)
 }
@@ -470,6 +471,7 @@ test "B's copies have B's own gifts" with scenarios {
     - Split each day's visitors evenly, and give A the odd one.
     - If there's no winner after day 14, keep page A.
     Looking early can go over the limit if days differ. If yours do, give a --calendar.
+    So few gifts are expected that splitting visitors in turn or at random can go over the limit.
     """
   expect_report(options, printed)
 }
@@ -515,6 +517,7 @@ test "A's copies set the thresholds if nobody gives on B" with scenarios {
     - Round that to the nearest percent. Each day, round B's visitors down, but give it at least one.
     - If there's no winner after day 14, keep page A.
     Shifting traffic is only safe if all days are alike. If yours aren't, give a --calendar.
+    So few gifts are expected that splitting visitors in turn or at random can go over the limit.
     """
   expect_report(options, printed)
 }
@@ -637,6 +640,7 @@ test "other options may be repeated, and a threshold of 0 is recommended with a 
     - If there's no winner after day 8, keep page A.
     Don't rely on this threshold: identical pages too seldom differed to tune one.
     Looking early can go over the limit if days differ. If yours do, give a --calendar.
+    So few gifts are expected that splitting visitors in turn or at random can go over the limit.
     """
   expect_report(options, printed)
 }
@@ -674,6 +678,7 @@ test "a calendar scales the visitors and the giving, and repeats" with scenarios
     - Split each day's visitors evenly, and give A the odd one.
     - If there's no winner after day 9, keep page A.
     Don't rely on this threshold: identical pages too seldom differed to tune one.
+    So few gifts are expected that splitting visitors in turn or at random can go over the limit.
     """
   expect_report(options, printed)
 }
@@ -831,6 +836,7 @@ test "the losses are right for the longest and richest calendar" with scenarios 
     - If there's no winner after day 1, keep page A.
     This rule usually fails to crown the better page. More days or visitors would help.
     Don't rely on this threshold: identical pages too seldom differed to tune one.
+    So few gifts are expected that splitting visitors in turn or at random can go over the limit.
     """
   expect_report(options, printed)
 }

@@ -177,6 +177,19 @@ fn instructions(rule: Rule, threshold: Score, plan: Plan) -> List<Text> {
 const few_gifts_warning =
   "So few gifts are expected that splitting visitors in turn or at random can go over the limit."
 
+// With fewer gifts than this, the limit may only hold for the trials' own way of splitting
+// visitors.
+const enough_gifts = 30
+
+// Goes by the lower rate, and by all the visitors of the longest experiment.
+fn expects_few_gifts(plan: Plan) -> Bool {
+  rate = min(plan.pages.a.rate, plan.pages.b.rate)
+  stake = i128(plan.setup.count_stake(plan.setup.days))
+
+  // A rate's units are millionths.
+  stake * rate.units < enough_gifts * usual * 1_000_000
+}
+
 fn advice(chosen: Finding, plan: Plan) -> List<Text> {
   claim result.first()
     == "Recommended: {chosen.rule.looks.name}, {chosen.rule.traffic.name}, {chosen.rule.counting.name}."
@@ -223,6 +236,7 @@ fn advice(chosen: Finding, plan: Plan) -> List<Text> {
     }
   }
 
+  if expects_few_gifts(plan) { lines.push(few_gifts_warning) }
   lines
 }
 

@@ -127,6 +127,35 @@ test "the warning about unlike days follows the others, and only if there's no c
   expect text(Plan { ..plan, setup: flat }, findings).ends_with("to tune one.\n")
 }
 
+// Whether the report on a 10-day experiment warns about few gifts.
+fn warns_of_few_gifts(visitors: Int, a: pages.Rate, b: pages.Rate, stretches: Str?) -> Bool {
+  given = stretches.map(written => samples.calendar_of(written, visitors))
+  setup = Setup { ..sample_plan().setup, visitors, days: 10, calendar: given }
+  plan = Plan { ..sample_plan(), pages: Pair { a: page(a), b: page(b) }, setup }
+  text(plan, [finding(bold, 0, 900, 1)]).contains("So few gifts")
+}
+
+test warns_of_few_gifts {
+  100, 3, 50, none                             => false
+  100, 2.9999, 50, none                        => true
+  100, 50, 2.9999, none                        => true
+  10_000_000, 0, 100, none                     => true
+  10_000_000, 100, 100, none                   => false
+  3_000_000, 0.0001, 0.0001, none              => false
+  2_999_999, 0.0001, 0.0001, none              => true
+  100, 2, 3, "5:100:100,5:50:400"              => false
+  100, 2, 3, "5:100:100,5:50:399,1:900:900"    => true  // The busy day comes too late.
+  101, 2, 3, "5:100:100,5:50:396"              => true  // A day of 50.5 visitors has 50.
+  100, 2, 3, "1:100:0,1:100:300"               => false
+  100_000, 1, 1, "1:10000:10000"               => false
+  10_000_000, 100, 100, "10:100:0,300:100:100" => true
+}
+
+test "few gifts bring no warning if no rule is recommended" {
+  plan = Plan { ..sample_plan(), pages: Pair { a: page(0), b: page(1) } }
+  expect not text(plan, [finding(weekly, 60, 950, 1)]).contains("So few gifts")
+}
+
 test "an unsafe rule isn't recommended, even if it's the only one" {
   report = text(sample_plan(), [finding(weekly, 60, 950, 1)])
   expect report.contains("No rule is recommended")

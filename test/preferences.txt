@@ -216,3 +216,4 @@ Recommended: weekly, even, whole.
 - If there's no winner after day 10, keep page A.
 Don't rely on this threshold: identical pages too seldom differed to tune one.
 Looking early can go over the limit if days differ. If yours do, give a --calendar.
+So few gifts are expected that splitting visitors in turn or at random can go over the limit.

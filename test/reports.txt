@@ -179,6 +179,7 @@ Recommended: cautious, shifting, whole.
 - If there's no winner after day 3, keep page A.
 This rule usually fails to crown the better page. More days or visitors would help.
 Shifting traffic is only safe if all days are alike. If yours aren't, give a --calendar.
+So few gifts are expected that splitting visitors in turn or at random can go over the limit.
 == busy
 Page A: 5% give, 66.37 on average, which is 3.3184 a visitor.
 Page B: 5.1% give, 66.37 on average, which is 3.3847 a visitor.
