@@ -77,6 +77,21 @@ test "a value that's out of range is refused by its option's name" with scenario
   })
 }
 
+test "an amount with three decimal places is refused, even if they're zeros" with scenarios {
+  (option, amounts) = each(
+    ("--gifts", "--gifts 25:500,50:300,100:150,250:48,5.000:2"),
+    ("--gifts-b", "--gifts 25:1 --gifts-b 5.000:2,25:500"),
+    ("--cap", "--gifts {samples.usual_gifts} --cap 1.000"),
+  )
+
+  with_tool(() => {
+    run = run_command("--visitors 2000 --rate-a 3 --rate-b 3.8 --trials 20 {amounts}")
+    expect run.exit_code == 2
+    expect run.stdout == "" and run.stderr.starts_with("rehearse: {option} ")
+    expect run.stderr.contains("amounts have at most 2 decimal places")
+  })
+}
+
 test "a second list of gifts is refused by its option's name" with scenarios {
   (lists, option) = each(
     ("--gifts 5000:2 --gifts 25:500,50:300,100:150,250:48", "--gifts"),
