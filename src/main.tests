@@ -92,6 +92,53 @@ test "an amount with three decimal places is refused, even if they're zeros" wit
   })
 }
 
+// The amount that the plan gets from this option, or none if the command is refused.
+fn amount_read(option: Str, written: Str) -> Amount? {
+  value = if option == "--cap" { "{written}" } else { "{written}:1" }
+  var words: List<Str> = ["--visitors", "9", "--rate-a", "1", "--rate-b", "2", option, value]
+  if option != "--gifts" { words.extend(["--gifts", "1:1"]) }
+  plan = (cli.parse<Options>("rehearse", words) catch _ { return none }).plan()
+  if option == "--cap" { plan.setup.cap } else { plan.pages.b.gifts.sizes[0].amount }
+}
+
+type Whole = Int where 1 <= it <= 999
+type Cents = Int where 0 <= it <= 99
+
+test "however an amount is written, it's read as it was meant, or refused" (
+  lead: Whole,
+  group: Whole,
+  cents: Cents,
+) {
+  option = each("--gifts", "--gifts-b", "--cap")
+  units = each(0, group / 10 * 10, group)
+  (mark, point) = each(("", "."), (".", ","), (",", "."), (" ", ","), ("'", "."), ("", ","))
+  (fraction, part) = each(("", 0), ("{point}{cents.zero_pad(2)}", Int(cents)))
+  meant = pages.Money.units((lead * 1000 + units) * 100 + part)
+  amount = amount_read(option, "{lead}{mark}{units.zero_pad(3)}{fraction}")
+  if mark == "" and point == "." {
+    expect amount == meant
+  } else {
+    expect amount is none or amount == meant
+  }
+}
+
+test "an amount may have two digits after its point, and no more" {
+  option = each("--gifts", "--gifts-b", "--cap")
+  for written in ["1250", "1250.", "+1250.0", "01250.00", "1.25e3", "12.50E+02", "125000e-002"] {
+    expect amount_read(option, written) == 1250
+  }
+
+  for written in ["1250.000", "1.250", ".500", "5.0000", "25.005", "1.250e3", "1.2345E4"] {
+    expect amount_read(option, written) is none
+  }
+}
+
+test "a percentage may have more places" {
+  line = "--visitors 9 --rate-a 3.000 --rate-b 0.0125 --limit 5.000000 --gifts 10:1"
+  plan = cli.parse<Options>("rehearse", line.words().list()).plan()
+  expect plan.pages.a.rate == 3 and plan.pages.b.rate == 0.0125 and plan.limit == 5
+}
+
 test "a second list of gifts is refused by its option's name" with scenarios {
   (lists, option) = each(
     ("--gifts 5000:2 --gifts 25:500,50:300,100:150,250:48", "--gifts"),
