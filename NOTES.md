@@ -20,7 +20,8 @@
 7. Staff who go by the printed steps alone, with no rounding of their own, split each day's visitors
    and decide as the rehearsed trials did.
 8. Swapping the two pages changes no rule's threshold, nor either of its columns of false winners.
-9. Every gift that staff list is counted, or the command is refused.
+9. Every gift that staff list is counted, and every amount is read as it was written, or the command
+   is refused.
 10. Each day has the visitors and the giving that the calendar says.
 11. With a calendar, if the pages raised the same per visitor on each day so far, the lead is exactly
     0, however the days and the traffic differed.
@@ -48,9 +49,11 @@
   threshold is 0.
 - The table's percentages have two places, so under a limit below 0.01%, a safe rule and an unsafe
   one can both show 0.00%.
-- If an option other than `--gifts`, `--gifts-b` or `--calendar` is repeated, the last one counts.
+- If an option other than `--gifts`, `--gifts-b` or `--calendar` is repeated, the last one counts, and
+  the earlier ones aren't read.
 - A run exits with 0 even if it recommends no rule, with 2 for a wrong option, and with 1 if the
   report couldn't be written.
-- Amounts have two decimal places and go up to a billion, as does a page's total count of gifts.
-  Percentages have four places. `--help` has the other ranges, which keep the counters from
-  overflowing.
+- An amount may have an exponent, which doesn't count as digits after its point. So `1.25e3` is 1,250,
+  and `1.250e3` is refused.
+- Amounts go up to a billion, as does a page's total count of gifts. Percentages have four places, and
+  may have zeros after those. `--help` has the other ranges, which keep the counters from overflowing.

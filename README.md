@@ -12,7 +12,8 @@ every 1,000 gifts, 500 are of 25, and so on up to 2 huge ones of 5,000. Counts f
 records will do, and so will the gifts one by one, as in `25:1,50:1,25.00:1`. An amount that's
 listed more than once is one size, with its counts added, in the place where it first appears.
 `--gifts-b` gives B its own mix. Each page's gifts go in one list, so a second `--gifts` or
-`--gifts-b` is refused. `--help` lists the other options.
+`--gifts-b` is refused. Amounts, there and in `--cap`, have at most two digits after the point and no
+mark between thousands, so `5.000` is refused. `--help` lists the other options.
 
 The report ranks the rules, and ends with instructions for the best. Here are three of its 14 rows:
 

@@ -2,7 +2,7 @@ import cli
 import io
 import ./calendar { Calendar, Stretches }
 import ./experiments { Setup }
-import ./pages { Amount, Gifts, Page, Pair, Rate }
+import ./pages { Gifts, Page, Pair, Rate, WrittenAmount }
 import ./policy { Days, Rule, Visitors }
 import ./report
 import ./study { Horizon, Plan }
@@ -20,7 +20,7 @@ data Options {
   horizon: Horizon = 365,  // days in the whole campaign, counting the experiment
   calendar: Stretches?,  // busy and quiet days, in percent of the usual, as in 35:100:100,7:200:300
   limit: Limit = 5,  // the false winner limit, as a percentage
-  cap: Amount?,  // the most that capped rules count a gift as, or else the 99th percentile
+  cap: WrittenAmount?,  // the most that capped rules count a gift as, or else the 99th percentile
   // the rule to recommend if it's safe, in the table's words, as in weekly,even,capped
   prefer: Rule?,
   trials: Trials = 20_000,  // experiments in each set of trials
@@ -46,7 +46,7 @@ Options is cli.Cli {
 fn Options.plan(self) -> Plan {
   a = Page { rate: @rate_a, gifts: @gifts }
   b = Page { rate: @rate_b, gifts: @gifts_b else @gifts }
-  cap = @cap else max(a.gifts.usual_top(), b.gifts.usual_top())
+  cap = @cap?.amount else max(a.gifts.usual_top(), b.gifts.usual_top())
   Plan {
     pages: Pair { a, b },
     setup: Setup {

@@ -93,7 +93,7 @@ test "an amount with three decimal places is refused, even if they're zeros" wit
 }
 
 // The amount that the plan gets from this option, or none if the command is refused.
-fn amount_read(option: Str, written: Str) -> Amount? {
+fn amount_read(option: Str, written: Str) -> pages.Amount? {
   value = if option == "--cap" { "{written}" } else { "{written}:1" }
   var words: List<Str> = ["--visitors", "9", "--rate-a", "1", "--rate-b", "2", option, value]
   if option != "--gifts" { words.extend(["--gifts", "1:1"]) }

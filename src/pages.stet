@@ -4,9 +4,28 @@ pub type Money = Decimal(2)
 pub type Percent = Decimal(4)
 
 // The upper limits are far beyond any charity's. They let `better` compare pages exactly.
-pub type Amount = Money where 0.01 <= it <= 1_000_000_000, "has to be from 0.01 to 1000000000"
+pub type Amount = Money where 0.01 <= it <= 1_000_000_000
 pub type Rate = Percent where 0 <= it <= 100, "has to be a percentage from 0 to 100"
 type Count = Int where 1 <= it <= 1_000_000_000
+
+// An amount as staff write it. It has at most two digits after its point, even if they're zeros,
+// since much of Europe writes five thousand as 5.000.
+pub data WrittenAmount { amount: Amount }
+
+pub WrittenAmount is Shown {
+  fn text(self) -> Text { @amount.text() }
+}
+
+pub WrittenAmount is FromText {
+  misfit = "has to be from 0.01 to 1000000000, and amounts have at most 2 decimal places"
+
+  fn read(text: Str) -> WrittenAmount? {
+    if text.cut('.').1 is some(fraction) and fraction.skip(0, digits) > 2 { return none }
+    WrittenAmount { amount: try Amount.of(try Money.read(text)) }
+  }
+}
+
+const digits = ascii_set("0123456789")
 
 // `count` of a page's gifts are of this amount.
 pub data GiftSize { amount: Amount, count: Count }
@@ -22,7 +41,7 @@ pub type Gifts { pub readonly sizes: List<GiftSize> }
 fn GiftSize.read(text: Str) -> GiftSize? {
   (amount, count) = text.cut(':')
   GiftSize {
-    amount: try Amount.of(try Money.read(amount.trim())),
+    amount: (try WrittenAmount.read(amount.trim())).amount,
     count: try Count.of(try (try count).trim().to_int()),
   }
 }
@@ -55,7 +74,7 @@ pub Gifts is Shown {
 }
 
 pub Gifts is FromText {
-  misfit = "has to be AMOUNT:COUNT pairs, as in 25:600,50:300,5000:2, with each amount and the total count above 0 and at most a billion"
+  misfit = "has to be AMOUNT:COUNT pairs, as in 25:600,50:300,5000:2, with each amount and the total count above 0 and at most a billion, and amounts have at most 2 decimal places"
 
   fn read(text: Str) -> Gifts? {
     var listed = List<GiftSize>()
