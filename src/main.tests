@@ -442,6 +442,16 @@ test "staff stay under the limit when everybody gives nearly the same" with scen
   })
 }
 
+test "a higher cap is advised if the pages differ only above it" with scenarios {
+  with_tool(() => {
+    printed = run_command(
+      "--visitors 2000 --rate-a 3 --rate-b 3 --gifts 25:995,1000:5 --gifts-b 25:990,1000:10 --trials 1000 --prefer weekly,even,capped"
+    ).stdout
+    expect line_after(printed, "This rule usually fails to crown the better page. ")
+      == "Its cap hides the difference, so try a higher --cap."
+  })
+}
+
 test "rounding doesn't hide that identical pages never differed" with scenarios {
   with_tool(() => {
     printed = run_command(
