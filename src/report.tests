@@ -105,6 +105,32 @@ test "a rule that seldom finds the better page comes with a warning" {
   expect report.contains("\nThis rule usually fails to crown the better page")
 }
 
+// With such small numbers, two pages often tie, and otherwise differ by enough to see.
+data CoarsePage { tenths_who_give: Few, small_gift: Few, large_gifts: Few }
+type Few = Int where 1 <= it <= 3
+
+fn CoarsePage.page(self) -> Page {
+  page(pages.Percent.units(@tenths_who_give * 100_000), "{@small_gift}:2,6:{@large_gifts}")
+}
+
+test "more visitors are advised just where they'd help" (a: CoarsePage, b: CoarsePage, top: Few) {
+  pair = Pair { a: a.page(), b: b.page() }
+  better = pair.better() else return
+  setup = Setup { ..sample_plan().setup, cap: Money.units(top * 100) }
+  plan = Plan { ..sample_plan(), pages: pair, setup }
+
+  busy = Setup { ..setup, visitors: 10_000_000, days: 28 }
+  (on_a, on_b) = donors.for_both(pair, busy.schedule())
+  rules = policy.all_rules(true)
+  contenders = rules.map(rule => Contender { rule, threshold: 300 })
+  for at, ended in experiments.run(busy, on_a, on_b, contenders, 0) {
+    would_help = ended.outcomes.count(outcome => outcome.winner == better) * 2 >= lanes
+    report = text(plan, [finding(rules[at], 20, 499, 1)])
+    expect report.contains("More days or visitors would help.") == would_help
+    expect report.contains("Its cap hides the difference, so try a higher --cap.") != would_help
+  }
+}
+
 test "a threshold of zero, as when nobody gives on page A, comes with a warning" {
   untunable = Finding { ..finding(patient, 0, 900, 1), threshold: 0 }
   expect text(sample_plan(), [untunable]).contains("Don't rely on this threshold")
