@@ -30,6 +30,7 @@
 14. With no calendar, a rule that looks early is only recommended with a warning about unlike days.
 15. If fewer than 30 gifts are expected, a rule is only recommended with a warning about other ways of
     splitting visitors.
+16. More days or visitors are never advised for a recommended rule whose cap hides which page is better.
 
 ## Other rules that a user would notice
 - Nobody comes back on a later day.
@@ -45,8 +46,9 @@
 - `--prefer` takes the table's three words, in order and in lower case, and they may have spaces around
   them. Anything but one of the 14 rules is refused.
 - If no rule is safe, a preference changes nothing in the report.
-- The report warns if the recommended rule crowns the better page less than half the time, or if its
-  threshold is 0.
+- The report warns if the recommended rule's threshold is 0.
+- Warnings come in this order: the better page is usually missed, the threshold is 0, days may differ,
+  and few gifts are expected.
 - The table's percentages have two places, so under a limit below 0.01%, a safe rule and an unsafe
   one can both show 0.00%.
 - If an option other than `--gifts`, `--gifts-b` or `--calendar` is repeated, the last one counts, and

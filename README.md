@@ -111,6 +111,10 @@ which everyone sees the winner, or A if there's none. On a calendar, each visito
 their day's giving. The safe rule that loses least is marked `best`, and is recommended unless you
 prefer another safe one.
 
+The report warns if the recommended rule crowns the better page less than half the time, and advises
+more days or visitors. Those can't help a capped rule if, with gifts counted only up to the cap, the
+better page raises no more per visitor than the other. Then it advises a higher `--cap` instead.
+
 The recommendation is for the pages that you entered. Another guess about B may favor another rule,
 so try a few.
 

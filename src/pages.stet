@@ -86,7 +86,12 @@ pub Gifts is FromText {
 
 pub fn Gifts.count(self) -> Int { @sizes.sum(size => size.count) }
 
-fn Gifts.cents(self) -> i128 { @sizes.sum(size => i128(size.amount.units) * size.count) }
+// No gift is above this.
+const no_cap: Amount = 1_000_000_000
+
+fn Gifts.cents(self, cap: Amount = no_cap) -> i128 {
+  @sizes.sum(size => i128(min(size.amount, cap).units) * size.count)
+}
 
 pub fn Gifts.average(self) -> F64 { F64(@cents()) / F64(@count()) / 100.0 }
 
@@ -115,18 +120,19 @@ pub data Pair { a: Page, b: Page }
 pub type Side = a | b
 
 // How much more B raises from a visitor than A does, over `worth_scale`.
-fn Pair.scaled_gain(self) -> i128 {
-  a = @a.gifts.cents() * @a.rate.units * @b.gifts.count()
-  b = @b.gifts.cents() * @b.rate.units * @a.gifts.count()
+fn Pair.scaled_gain(self, cap: Amount = no_cap) -> i128 {
+  a = @a.gifts.cents(cap) * @a.rate.units * @b.gifts.count()
+  b = @b.gifts.cents(cap) * @b.rate.units * @a.gifts.count()
   b - a
 }
 
 // Money's units are hundredths, and a rate's are millionths.
 fn Pair.worth_scale(self) -> i128 { i128(@a.gifts.count()) * @b.gifts.count() * 100_000_000 }
 
-// The page that raises more from a visitor, or none for a tie. Floats could break a true tie.
-pub fn Pair.better(self) -> Side? {
-  gain = @scaled_gain()
+// The page that raises more from a visitor, counting gifts only up to `cap`, or none for a tie.
+// Floats could break a true tie.
+pub fn Pair.better(self, cap: Amount = no_cap) -> Side? {
+  gain = @scaled_gain(cap)
   if gain < 0 { :a } else if gain > 0 { :b } else { none }
 }
 

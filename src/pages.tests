@@ -52,3 +52,14 @@ test "the largest pages can be compared" {
   a = page(100, "1000000000:1000000000")
   expect Pair { a, b: page(100, "1000000000:999999999,999999999.99:1") }.better() == :a
 }
+
+test "a cap can tie the pages exactly, or reverse them" {
+  pair = Pair { a: page(3, "0.1:1"), b: page(1, "0.2:7,9:7") }
+  expect pair.better(0.41) == :b and pair.better(0.4) is none and pair.better(0.39) == :a
+}
+
+test "a cap can hide the last cent between the largest pages" {
+  a = page(100, "1000000000:1000000000")
+  pair = Pair { a, b: page(100, "1000000000:999999999,999999999.98:1") }
+  expect pair.better(999_999_999.99) == :a and pair.better(999_999_999.98) is none
+}

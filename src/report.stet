@@ -190,6 +190,15 @@ fn expects_few_gifts(plan: Plan) -> Bool {
   stake * rate.units < enough_gifts * usual * 1_000_000
 }
 
+// For a rule that usually misses the better page.
+fn remedy(rule: Rule, plan: Plan) -> Str {
+  if rule.counting is :capped and plan.pages.better(plan.setup.cap) != plan.pages.better() {
+    "Its cap hides the difference, so try a higher --cap."
+  } else {
+    "More days or visitors would help."
+  }
+}
+
 fn advice(chosen: Finding, plan: Plan) -> List<Text> {
   claim result.first()
     == "Recommended: {chosen.rule.looks.name}, {chosen.rule.traffic.name}, {chosen.rule.counting.name}."
@@ -215,9 +224,7 @@ fn advice(chosen: Finding, plan: Plan) -> List<Text> {
   ]
   for step in instructions(rule, chosen.threshold, plan) { lines.push("- {step}") }
   if plan.pages.better() is not none and chosen.performance.right_winners * 2 < plan.trials {
-    lines.push(
-      "This rule usually fails to crown the better page. More days or visitors would help."
-    )
+    lines.push("This rule usually fails to crown the better page. {remedy(rule, plan)}")
   }
 
   if chosen.threshold == 0 {
