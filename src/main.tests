@@ -389,7 +389,6 @@ test "an even rule that looks early warns about unlike days" with scenarios {
 
 test "steps that don't ask for a calendar hold the limit when days differ" with scenarios {
   rule = each(policy.all_rules(false))
-  stretches = each("14:20:20,7:300:300", "7:300:300,14:20:20", "9:100:50,3:300:400,9:100:50")
   with_tool(() => {
     printed = run_command(
       "--visitors 500 --rate-a 8 --rate-b 8 --gifts 20:1 --days 21 --trials 4000 --limit 20 --prefer '{rule}'"
@@ -397,8 +396,10 @@ test "steps that don't ask for a calendar hold the limit when days differ" with 
     expect line_after(printed, "Recommended: ") == "{rule}."
     if printed.contains("give a --calendar.") { return }
 
-    days = samples.calendar_of(stretches, 500).days
-    expect false_winners_by_hand(printed, samples.page(8, "20:1"), days, 2000) < 400
+    for stretches in ["14:20:20,7:300:300", "7:300:300,14:20:20", "9:100:50,3:300:400,9:100:50"] {
+      days = samples.calendar_of(stretches, 500).days
+      expect false_winners_by_hand(printed, samples.page(8, "20:1"), days, 2000) < 400
+    }
   })
 }
 
