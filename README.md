@@ -143,6 +143,11 @@ million visitors a day takes 4 s. These are the first three rehearsals in test/l
 Time and memory grow with the number of gift sizes and of donors. 300 equally common sizes take
 about 100 MB if 10 million visitors a day all give.
 
+**A long list of gifts can take minutes,** and nothing is printed until the run ends. 5,000 different
+amounts at 100,000 visitors a day take over two minutes. So group your amounts into about 50 bands,
+and list each band's average amount with its count. The same gifts then take a second. Keep the rare
+huge gifts apart, since averaging them in would hide them.
+
 A calendar about doubles the example's time, since each day has its own surplus (src/ledger.stet).
 Each different giving percentage that the experiment reaches needs its own tables. With `--days 365`
 and 365 different days of up to four times the usual figures, the example takes three times as long
