@@ -1,11 +1,7 @@
 # Notes
 
 ## Open questions
-- What should `--prefer` do if the rule that it names is marked `unsafe`? The ticket says to recommend
-  the preferred rule, but SPEC.md and rule 4 forbid recommending one that failed its check. For now
-  the report says that the preferred rule is unsafe, and recommends the `best` row in its place. That
-  goes for a rule that's unsafe only by its wrong winners too. Staff may be unable to follow the
-  `best` row, so the owner may rather have no recommendation there.
+None.
 
 ## Rules that must always hold
 1. Every visitor sees exactly one page, and gives at most once.

@@ -42,8 +42,9 @@ The report then recommends that rule, with its own steps, threshold and warnings
 The table doesn't change, and `best` stays on its row, so you can see what the preference costs. Here
 it loses 9,842 in all, against 9,269. If no gift is above the cap, `capped` means `whole`.
 
-A rule that's marked `unsafe` is never recommended. If you prefer one, the report says that it wasn't
-shown to stay under the limit, and recommends the `best` row instead, if there is one.
+A rule that's marked `unsafe` is never recommended, even if it's unsafe only by its wrong winners or by
+luck. If you prefer one, the report says that it wasn't shown to stay under the limit, and recommends
+the `best` row instead, if there is one.
 
 ## Busy and quiet days
 Without a calendar, every day is alike. That matters most to a rule that shifts traffic: if giving
