@@ -1,7 +1,9 @@
 # Notes
 
 ## Open questions
-None.
+- Should the steps say that `s` divides by the number of visitors? The trials do, but a spreadsheet's
+  usual standard deviation divides by one less. That makes a lead slightly smaller, by 0.5% at 100
+  visitors, so a close call could go the other way (rule 7). For now the step is as tickets word it.
 
 ## Rules that must always hold
 1. Every visitor sees exactly one page, and gives at most once.

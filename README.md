@@ -198,6 +198,10 @@ Proved, for every run that finishes:
   visitors to the worse page, weighted as for the losses.
 - **The report names that rule,** and a step gives its threshold, or it says that none is recommended.
   The other steps, on when to look, the lead, the cap and the traffic, are only tested.
+- **Staff are warned.** With no calendar, the advice for a rule that looks early has a line that asks
+  for one. The advice ends with the warning about few gifts just when fewer than 30 are expected.
+  That the limit holds on unlike days for a rule that looks once is only tested. That 30 gifts are
+  enough for other ways of splitting is a rule of thumb, which is neither proved nor tested.
 - **A preference leaves the table alone.** The report begins with the same introduction, table and
   two lines under it, whatever staff prefer.
 - **Adding up a list loses no gift.** Each amount in it gets exactly one size, whose count is the
@@ -226,6 +230,9 @@ Only tested:
   that staff entered, to within 4 in 10 billion (src/textbook.tests). The results also agree with a
   simulation of each visitor that shares neither the tables nor the random numbers.
 - That the random numbers look independent.
+- That an amount is read as it was written, or refused, with each common mark for thousands and cents.
+- That more visitors are advised just where they'd help, and a higher cap otherwise. The advice is
+  tried on generated pages, with 10 million visitors a day (src/report.tests).
 - Reading the options, refusing a second list, an unsuitable calendar or an unknown rule, which page is
   better and by how much, the untuned threshold, the table's rows, figures and marks, and the rest of
   the report's wording, including why a preference was passed over. Findings are compared with plain
