@@ -110,15 +110,16 @@ test "however an amount is written, it's read as it was meant, or refused" (
   cents: Cents,
 ) {
   option = each("--gifts", "--gifts-b", "--cap")
-  units = each(0, group / 10 * 10, group)
-  (mark, point) = each(("", "."), (".", ","), (",", "."), (" ", ","), ("'", "."), ("", ","))
-  (fraction, part) = each(("", 0), ("{point}{cents.zero_pad(2)}", Int(cents)))
-  meant = pages.Money.units((lead * 1000 + units) * 100 + part)
-  amount = amount_read(option, "{lead}{mark}{units.zero_pad(3)}{fraction}")
-  if mark == "" and point == "." {
-    expect amount == meant
-  } else {
-    expect amount is none or amount == meant
+  for units in [0, group / 10 * 10, Int(group)] {
+    for (mark, point) in [("", "."), (".", ","), (",", "."), (" ", ","), ("'", "."), ("", ",")] {
+      whole = "{lead}{mark}{units.zero_pad(3)}"
+      for (written, part) in [(whole, 0), ("{whole}{point}{cents.zero_pad(2)}", Int(cents))] {
+        meant = pages.Money.units((lead * 1000 + units) * 100 + part)
+        amount = amount_read(option, written)
+        is_plain = mark == "" and point == "."
+        expect amount == meant or (amount is none and not is_plain)
+      }
+    }
   }
 }
 
