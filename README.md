@@ -80,9 +80,10 @@ visitors of the full `--days`, at the lower of the two rates, on the calendar if
 ## The rules
 At each look, a rule works out B's *lead*: B's money per visitor minus A's, divided by the standard
 error `s * sqrt(1/visitors on A + 1/visitors on B)`. Here `s` is the standard deviation of what all
-visitors so far gave, counting 0 for those who didn't. A page that leads by more than the threshold
-is crowned, which ends the experiment. Use that formula, and not a calculator that gives each page
-its own `s`: with one of those, a shifting rule's false winners can go from 4% to over 30%.
+visitors so far gave, counting 0 for those who didn't. It divides by the number of visitors, and not
+by one less. A page that leads by more than the threshold is crowned, which ends the experiment. Use
+that formula, and not a calculator that gives each page its own `s`: with one of those, a shifting
+rule's false winners can go from 4% to over 30%.
 
 With a calendar, even a flat one, every rule compares the pages within each day instead.
 - A day's *surplus* is B's money less both pages' money times B's share of that day's visitors.
