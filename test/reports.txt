@@ -1,4 +1,13 @@
-== eight_sizes
+# Whole reports, grouped by subject. Each follows the reason that it's pinned and the command that
+# prints it. reports.sh checks them, and says how to add one.
+#
+# ---- The loads in loads.txt ----
+#
+# These figures came from running each rule by itself, so a faster design has to print exactly the
+# same.
+#
+# A few sizes, with two rare huge ones.
+$ rehearse $(load eight_sizes) --trials 3000
 Page A: 3% give, 69.14 on average, which is 2.0742 a visitor.
 Page B: 3.2% give, 69.14 on average, which is 2.2124 a visitor.
 Page B raises more.
@@ -36,7 +45,9 @@ Recommended: cautious, even, capped.
 - If there's no winner after day 56, keep page A.
 This rule usually fails to crown the better page. More days or visitors would help.
 Looking early can go over the limit if days differ. If yours do, give a --calendar.
-== sixty_sizes
+
+# Sixty sizes, at a large charity.
+$ rehearse $(load sixty_sizes) --trials 3000
 Page A: 4% give, 66.37 on average, which is 2.6547 a visitor.
 Page B: 4.2% give, 66.37 on average, which is 2.7874 a visitor.
 Page B raises more.
@@ -73,7 +84,9 @@ Recommended: weekly, even, capped.
 - Split each day's visitors evenly, and give A the odd one.
 - If there's no winner after day 90, keep page A.
 Looking early can go over the limit if days differ. If yours do, give a --calendar.
-== three_hundred_sizes
+
+# Three hundred sizes, most of which hardly anybody gives.
+$ rehearse $(load three_hundred_sizes) --trials 3000
 Page A: 3% give, 66.37 on average, which is 1.9910 a visitor.
 Page B: 3.3% give, 66.37 on average, which is 2.1901 a visitor.
 Page B raises more.
@@ -111,7 +124,9 @@ Recommended: cautious, even, capped.
 - If there's no winner after day 42, keep page A.
 This rule usually fails to crown the better page. More days or visitors would help.
 Looking early can go over the limit if days differ. If yours do, give a --calendar.
-== sixty_sizes_thin_tail
+
+# Sixty sizes, of which all but a few are rare.
+$ rehearse $(load sixty_sizes_thin_tail) --trials 3000
 Page A: 4% give, 60.62 on average, which is 2.4246 a visitor.
 Page B: 4.2% give, 60.62 on average, which is 2.5458 a visitor.
 Page B raises more.
@@ -148,7 +163,9 @@ Recommended: weekly, even, capped.
 - Split each day's visitors evenly, and give A the odd one.
 - If there's no winner after day 90, keep page A.
 Looking early can go over the limit if days differ. If yours do, give a --calendar.
-== tiny
+
+# So few visitors that most days have no gift.
+$ rehearse $(load tiny) --trials 3000
 Page A: 3% give, 20.00 on average, which is 0.6000 a visitor.
 Page B: 5% give, 20.00 on average, which is 1.0000 a visitor.
 Page B raises more.
@@ -180,7 +197,9 @@ Recommended: cautious, shifting, whole.
 This rule usually fails to crown the better page. More days or visitors would help.
 Shifting traffic is only safe if all days are alike. If yours aren't, give a --calendar.
 So few gifts are expected that splitting visitors in turn or at random can go over the limit.
-== busy
+
+# So many donors that a day's counts don't fit in a byte.
+$ rehearse $(load busy) --trials 3000
 Page A: 5% give, 66.37 on average, which is 3.3184 a visitor.
 Page B: 5.1% give, 66.37 on average, which is 3.3847 a visitor.
 Page B raises more.
@@ -217,7 +236,9 @@ Recommended: weekly, even, capped.
 - Split each day's visitors evenly, and give A the odd one.
 - If there's no winner after day 30, keep page A.
 Looking early can go over the limit if days differ. If yours do, give a --calendar.
-== sums_that_round
+
+# Gifts so large that their sums round.
+$ rehearse $(load sums_that_round) --trials 3000
 Page A: 3% give, 249,410.85 on average, which is 7,482.3255 a visitor.
 Page B: 3.2% give, 249,410.85 on average, which is 7,981.1473 a visitor.
 Page B raises more.
@@ -254,7 +275,9 @@ Recommended: cautious, even, capped.
 - Split each day's visitors evenly, and give A the odd one.
 - If there's no winner after day 56, keep page A.
 Looking early can go over the limit if days differ. If yours do, give a --calendar.
-== other_gifts_on_b
+
+# B has its own gifts, and most visitors give.
+$ rehearse $(load other_gifts_on_b) --trials 3000
 Page A: 60% give, 14.20 on average, which is 8.5215 a visitor.
 Page B: 55% give, 1,208.92 on average, which is 664.9060 a visitor.
 Page B raises more.
@@ -291,3 +314,4 @@ Recommended: cautious, shifting, whole.
 - Round that to the nearest percent. Each day, round B's visitors down, but give it at least one.
 - If there's no winner after day 20, keep page A.
 Shifting traffic is only safe if all days are alike. If yours aren't, give a --calendar.
+
