@@ -1,6 +1,463 @@
 # Whole reports, grouped by subject. Each follows the reason that it's pinned and the command that
 # prints it. reports.sh checks them, and says how to add one.
 #
+# ---- Preferences ----
+#
+# The best row keeps its mark when another rule is preferred.
+$ rehearse --prefer weekly,even,capped --visitors 2000 --rate-a 3 --rate-b 2.4 --gifts $usual_gifts
+Page A: 3% give, 64.50 on average, which is 1.9350 a visitor.
+Page B: 2.4% give, 64.50 on average, which is 1.5480 a visitor.
+Page A raises more.
+2,000 visitors a day, for up to 42 days of a 365-day campaign.
+Trials per rule: 20,000 to tune it, and as many again to check it and to compare it.
+
+                                       False if    False    Right    Wrong        Lost while    Lost
+Looks     Traffic   Gifts   Threshold   untuned  winners  winners  winners  Days    learning  in all
+daily     shifting  capped       2.70    29.41%    4.21%   72.64%    0.04%  26.7       4,400   4,513  best
+cautious  shifting  capped       2.24     9.30%    4.55%   84.95%    0.00%  31.4       4,802   4,802
+weekly    shifting  capped       2.46    15.02%    4.57%   84.77%    0.00%  23.8       5,318   5,318
+daily     even      capped       2.82    30.57%    4.08%   90.67%    0.03%  20.4       7,905   7,989
+daily     shifting  whole        2.41    14.61%    3.94%   24.57%    0.10%  34.1       8,069   8,364
+weekly    even      capped       2.52    15.34%    4.28%   93.60%    0.00%  21.6       8,378   8,378
+cautious  shifting  whole        1.77     0.96%    4.46%   49.55%    0.02%  37.4       8,815   8,866
+weekly    shifting  whole        1.99     4.82%    4.33%   47.38%    0.01%  31.5       9,013   9,055
+cautious  even      capped       2.23     8.24%    4.21%   96.17%    0.00%  25.1       9,699   9,699
+daily     even      whole        2.56    23.14%    4.11%   43.68%    0.07%  30.3      11,731  11,914
+weekly    even      whole        2.27    11.27%    4.50%   45.01%    0.00%  32.1      12,435  12,435
+cautious  even      whole        2.10     6.25%    4.31%   41.12%    0.00%  36.5      14,131  14,131
+once      even      capped       2.03     4.95%    4.42%   96.83%    0.00%  42.0      16,254  16,254
+once      even      whole        1.97     4.33%    4.63%   34.62%    0.01%  42.0      16,254  16,292
+
+False winners are on identical pages, where the limit is 5%. Untuned means a threshold of 1.96.
+The later columns are on your pages. Losses are against showing the better page all along.
+
+Recommended: weekly, even, capped.
+- Look at the results after every seventh day, and after day 42.
+- Work out B's lead over A in money per visitor, in standard errors.
+- A standard error is s x sqrt(1 / visitors on A + 1 / visitors on B), with one s for both pages.
+- s is the standard deviation of what all visitors so far gave, counting 0 for those who didn't.
+- In those sums, count any larger gift as 250.00.
+- Crown a page if it leads by more than 2.52.
+- Split each day's visitors evenly, and give A the odd one.
+- If there's no winner after day 42, keep page A.
+Looking early can go over the limit if days differ. If yours do, give a --calendar.
+
+# A preferred rule that shifts traffic gets the warning about that.
+$ rehearse --prefer cautious,shifting,capped --visitors 2000 --rate-a 3 --rate-b 3.8 --days 56 --gifts $usual_gifts
+Page A: 3% give, 64.50 on average, which is 1.9350 a visitor.
+Page B: 3.8% give, 64.50 on average, which is 2.4510 a visitor.
+Page B raises more.
+2,000 visitors a day, for up to 56 days of a 365-day campaign.
+Trials per rule: 20,000 to tune it, and as many again to check it and to compare it.
+
+                                       False if    False    Right    Wrong        Lost while     Lost
+Looks     Traffic   Gifts   Threshold   untuned  winners  winners  winners  Days    learning   in all
+daily     even      capped       2.85    32.81%    4.19%   99.68%    0.01%  16.0       8,240    9,269  best
+weekly    even      capped       2.58    17.77%    4.24%   99.83%    0.00%  18.0       9,284    9,842
+cautious  even      capped       2.24     8.72%    4.33%   99.92%    0.00%  24.6      12,700   12,955
+cautious  shifting  capped       2.29     9.99%    3.99%   97.63%    0.00%  34.4       5,904   13,478
+weekly    shifting  capped       2.54    17.39%    4.41%   97.59%    0.00%  20.7       6,079   13,764
+daily     shifting  capped       2.75    32.31%    4.00%   93.81%    0.02%  24.0       4,798   24,533
+once      even      capped       2.05     5.27%    4.12%   99.97%    0.00%  56.0      28,896   28,992
+weekly    shifting  whole        2.06     7.00%    4.02%   61.74%    0.01%  36.8      12,885  134,879
+cautious  shifting  whole        1.89     2.67%    3.83%   58.96%    0.00%  48.6      13,261  144,133
+weekly    even      whole        2.36    14.77%    4.42%   58.02%    0.00%  38.3      19,756  153,641
+daily     even      whole        2.62    26.73%    4.18%   56.94%    0.02%  35.5      18,308  155,648
+cautious  even      whole        2.16     7.51%    4.21%   55.69%    0.00%  46.0      23,756  165,056
+once      even      whole        2.01     4.82%    4.38%   52.15%    0.00%  56.0      28,896  181,484
+daily     shifting  whole        2.40    15.75%    4.00%   39.72%    0.07%  41.9      11,591  203,871
+
+False winners are on identical pages, where the limit is 5%. Untuned means a threshold of 1.96.
+The later columns are on your pages. Losses are against showing the better page all along.
+
+Recommended: cautious, shifting, capped.
+- Look at the results after each day.
+- Work out B's lead over A in money per visitor, in standard errors.
+- A standard error is s x sqrt(1 / visitors on A + 1 / visitors on B), with one s for both pages.
+- s is the standard deviation of what all visitors so far gave, counting 0 for those who didn't.
+- In those sums, count any larger gift as 250.00.
+- Crown a page as soon as it leads by more than 2.29 x sqrt(56 / days so far).
+- Start with an even split. After a look, give B (50 + 20 x its lead)%, from 10% to 90%.
+- Round that to the nearest percent. Each day, round B's visitors down, but give it at least one.
+- If there's no winner after day 56, keep page A.
+Shifting traffic is only safe if all days are alike. If yours aren't, give a --calendar.
+
+# A preferred rule that seldom finds the better page gets the warning about that.
+$ rehearse --prefer daily,shifting,whole --visitors 2000 --rate-a 3 --rate-b 3.8 --days 56 --gifts $usual_gifts
+Page A: 3% give, 64.50 on average, which is 1.9350 a visitor.
+Page B: 3.8% give, 64.50 on average, which is 2.4510 a visitor.
+Page B raises more.
+2,000 visitors a day, for up to 56 days of a 365-day campaign.
+Trials per rule: 20,000 to tune it, and as many again to check it and to compare it.
+
+                                       False if    False    Right    Wrong        Lost while     Lost
+Looks     Traffic   Gifts   Threshold   untuned  winners  winners  winners  Days    learning   in all
+daily     even      capped       2.85    32.81%    4.19%   99.68%    0.01%  16.0       8,240    9,269  best
+weekly    even      capped       2.58    17.77%    4.24%   99.83%    0.00%  18.0       9,284    9,842
+cautious  even      capped       2.24     8.72%    4.33%   99.92%    0.00%  24.6      12,700   12,955
+cautious  shifting  capped       2.29     9.99%    3.99%   97.63%    0.00%  34.4       5,904   13,478
+weekly    shifting  capped       2.54    17.39%    4.41%   97.59%    0.00%  20.7       6,079   13,764
+daily     shifting  capped       2.75    32.31%    4.00%   93.81%    0.02%  24.0       4,798   24,533
+once      even      capped       2.05     5.27%    4.12%   99.97%    0.00%  56.0      28,896   28,992
+weekly    shifting  whole        2.06     7.00%    4.02%   61.74%    0.01%  36.8      12,885  134,879
+cautious  shifting  whole        1.89     2.67%    3.83%   58.96%    0.00%  48.6      13,261  144,133
+weekly    even      whole        2.36    14.77%    4.42%   58.02%    0.00%  38.3      19,756  153,641
+daily     even      whole        2.62    26.73%    4.18%   56.94%    0.02%  35.5      18,308  155,648
+cautious  even      whole        2.16     7.51%    4.21%   55.69%    0.00%  46.0      23,756  165,056
+once      even      whole        2.01     4.82%    4.38%   52.15%    0.00%  56.0      28,896  181,484
+daily     shifting  whole        2.40    15.75%    4.00%   39.72%    0.07%  41.9      11,591  203,871
+
+False winners are on identical pages, where the limit is 5%. Untuned means a threshold of 1.96.
+The later columns are on your pages. Losses are against showing the better page all along.
+
+Recommended: daily, shifting, whole.
+- Look at the results after each day.
+- Work out B's lead over A in money per visitor, in standard errors.
+- A standard error is s x sqrt(1 / visitors on A + 1 / visitors on B), with one s for both pages.
+- s is the standard deviation of what all visitors so far gave, counting 0 for those who didn't.
+- Crown a page if it leads by more than 2.40.
+- Start with an even split. After a look, give B (50 + 20 x its lead)%, from 10% to 90%.
+- Round that to the nearest percent. Each day, round B's visitors down, but give it at least one.
+- If there's no winner after day 56, keep page A.
+This rule usually fails to crown the better page. More days or visitors would help.
+Shifting traffic is only safe if all days are alike. If yours aren't, give a --calendar.
+
+# Preferring the best rule gives the usual report.
+$ rehearse --prefer daily,even,capped --visitors 2000 --rate-a 3 --rate-b 3.8 --days 56 --gifts $usual_gifts
+Page A: 3% give, 64.50 on average, which is 1.9350 a visitor.
+Page B: 3.8% give, 64.50 on average, which is 2.4510 a visitor.
+Page B raises more.
+2,000 visitors a day, for up to 56 days of a 365-day campaign.
+Trials per rule: 20,000 to tune it, and as many again to check it and to compare it.
+
+                                       False if    False    Right    Wrong        Lost while     Lost
+Looks     Traffic   Gifts   Threshold   untuned  winners  winners  winners  Days    learning   in all
+daily     even      capped       2.85    32.81%    4.19%   99.68%    0.01%  16.0       8,240    9,269  best
+weekly    even      capped       2.58    17.77%    4.24%   99.83%    0.00%  18.0       9,284    9,842
+cautious  even      capped       2.24     8.72%    4.33%   99.92%    0.00%  24.6      12,700   12,955
+cautious  shifting  capped       2.29     9.99%    3.99%   97.63%    0.00%  34.4       5,904   13,478
+weekly    shifting  capped       2.54    17.39%    4.41%   97.59%    0.00%  20.7       6,079   13,764
+daily     shifting  capped       2.75    32.31%    4.00%   93.81%    0.02%  24.0       4,798   24,533
+once      even      capped       2.05     5.27%    4.12%   99.97%    0.00%  56.0      28,896   28,992
+weekly    shifting  whole        2.06     7.00%    4.02%   61.74%    0.01%  36.8      12,885  134,879
+cautious  shifting  whole        1.89     2.67%    3.83%   58.96%    0.00%  48.6      13,261  144,133
+weekly    even      whole        2.36    14.77%    4.42%   58.02%    0.00%  38.3      19,756  153,641
+daily     even      whole        2.62    26.73%    4.18%   56.94%    0.02%  35.5      18,308  155,648
+cautious  even      whole        2.16     7.51%    4.21%   55.69%    0.00%  46.0      23,756  165,056
+once      even      whole        2.01     4.82%    4.38%   52.15%    0.00%  56.0      28,896  181,484
+daily     shifting  whole        2.40    15.75%    4.00%   39.72%    0.07%  41.9      11,591  203,871
+
+False winners are on identical pages, where the limit is 5%. Untuned means a threshold of 1.96.
+The later columns are on your pages. Losses are against showing the better page all along.
+
+Recommended: daily, even, capped.
+- Look at the results after each day.
+- Work out B's lead over A in money per visitor, in standard errors.
+- A standard error is s x sqrt(1 / visitors on A + 1 / visitors on B), with one s for both pages.
+- s is the standard deviation of what all visitors so far gave, counting 0 for those who didn't.
+- In those sums, count any larger gift as 250.00.
+- Crown a page if it leads by more than 2.85.
+- Split each day's visitors evenly, and give A the odd one.
+- If there's no winner after day 56, keep page A.
+Looking early can go over the limit if days differ. If yours do, give a --calendar.
+
+# On a calendar, a preferred rule gets the calendar's steps.
+$ rehearse --prefer once,even,capped --visitors 2000 --rate-a 3 --rate-b 3.8 --days 56 --gifts $usual_gifts --horizon 61 --calendar 30:100:100,24:150:150,7:300:300
+Page A: 3% give, 64.50 on average, which is 1.9350 a visitor.
+Page B: 3.8% give, 64.50 on average, which is 2.4510 a visitor.
+Page B raises more.
+2,000 visitors a day, for up to 56 days of a 61-day campaign.
+The 61-day calendar scales those figures and repeats, so the campaign has 174,000 visitors.
+Trials per rule: 20,000 to tune it, and as many again to check it and to compare it.
+
+                                       False if    False    Right    Wrong        Lost while    Lost
+Looks     Traffic   Gifts   Threshold   untuned  winners  winners  winners  Days    learning  in all
+daily     shifting  capped       2.80    36.96%    4.10%   98.97%    0.02%  25.6       5,631   6,128  best
+cautious  shifting  capped       2.34    12.51%    4.08%   99.84%    0.00%  34.5       6,786   6,860
+weekly    shifting  capped       2.60    20.38%    4.00%   99.63%    0.00%  23.2       6,906   7,078
+daily     even      capped       2.90    36.24%    4.25%   99.98%    0.01%  16.1       8,598   8,615
+weekly    even      capped       2.63    20.07%    4.18%  100.00%    0.00%  18.2       9,824   9,824
+cautious  even      capped       2.35    11.26%    4.17%  100.00%    0.00%  25.2      13,554  13,554
+weekly    shifting  whole        2.18    12.26%    4.45%   72.14%    0.01%  38.0      18,814  31,761
+cautious  shifting  whole        2.02     6.04%    4.14%   69.86%    0.00%  49.1      20,563  34,560
+daily     shifting  whole        2.44    21.34%    4.20%   52.87%    0.10%  41.6      17,971  39,968
+daily     even      whole        2.70    30.64%    4.16%   72.06%    0.02%  35.1      28,184  41,180
+weekly    even      whole        2.45    17.22%    4.26%   73.33%    0.00%  38.3      30,980  43,368
+cautious  even      whole        2.29    10.47%    4.17%   75.19%    0.00%  45.0      35,541  47,065
+once      even      capped       2.04     5.17%    4.14%  100.00%    0.00%  56.0      52,632  52,632
+once      even      whole        2.02     4.92%    4.25%   75.86%    0.00%  56.0      52,632  63,843
+
+False winners are on identical pages, where the limit is 5%. Untuned means a threshold of 1.96.
+The later columns are on your pages. Losses are against showing the better page all along.
+
+Recommended: once, even, capped.
+- Don't look at the results until day 56 is over.
+- A day's surplus is B's money - both pages' money x B's share of the visitors, all for that day.
+- A day's weight is its visitors on A x its visitors on B / its visitors on both.
+- B's lead is the sum of the surpluses / (s x sqrt(the sum of the weights)), with one s for both pages.
+- s is the standard deviation of what all visitors so far gave, counting 0 for those who didn't.
+- In those sums, count any larger gift as 250.00.
+- Crown a page if it leads by more than 2.04.
+- Split each day's visitors evenly, and give A the odd one.
+- If there's no winner after day 56, keep page A.
+
+# No gift is above the cap, so a preferred capped means whole.
+$ rehearse --prefer weekly,even,capped --visitors 100 --rate-a 0 --rate-b 100 --gifts 10:1 --days 10 --horizon 30 --trials 1000
+Page A: 0% give, 10.00 on average, which is 0.0000 a visitor.
+Page B: 100% give, 10.00 on average, which is 10.0000 a visitor.
+Page B raises more.
+100 visitors a day, for up to 10 days of a 30-day campaign.
+Trials per rule: 1,000 to tune it, and as many again to check it and to compare it.
+
+                                      False if    False    Right    Wrong        Lost while    Lost
+Looks     Traffic   Gifts  Threshold   untuned  winners  winners  winners  Days    learning  in all
+daily     even      whole       0.00     0.00%    0.00%  100.00%    0.00%   1.0         500     500  best
+daily     shifting  whole       0.00     0.00%    0.00%  100.00%    0.00%   1.0         500     500
+cautious  even      whole       0.00     0.00%    0.00%  100.00%    0.00%   1.0         500     500
+cautious  shifting  whole       0.00     0.00%    0.00%  100.00%    0.00%   1.0         500     500
+weekly    even      whole       0.00     0.00%    0.00%  100.00%    0.00%   7.0       3,500   3,500
+weekly    shifting  whole       0.00     0.00%    0.00%  100.00%    0.00%   7.0       3,500   3,500
+once      even      whole       0.00     0.00%    0.00%  100.00%    0.00%  10.0       5,000   5,000
+
+False winners are on identical pages, where the limit is 5%. Untuned means a threshold of 1.96.
+The later columns are on your pages. Losses are against showing the better page all along.
+
+Recommended: weekly, even, whole.
+- Look at the results after every seventh day, and after day 10.
+- Work out B's lead over A in money per visitor, in standard errors.
+- A standard error is s x sqrt(1 / visitors on A + 1 / visitors on B), with one s for both pages.
+- s is the standard deviation of what all visitors so far gave, counting 0 for those who didn't.
+- Crown a page if it leads by more than 0.00.
+- Split each day's visitors evenly, and give A the odd one.
+- If there's no winner after day 10, keep page A.
+Don't rely on this threshold: identical pages too seldom differed to tune one.
+Looking early can go over the limit if days differ. If yours do, give a --calendar.
+So few gifts are expected that splitting visitors in turn or at random can go over the limit.
+
+# ---- Warnings ----
+#
+# A handful of gifts brings the warning about other ways of splitting.
+$ rehearse --visitors 15 --rate-a 0.5 --rate-b 1 --days 14 --gifts 25:1
+Page A: 0.5% give, 25.00 on average, which is 0.1250 a visitor.
+Page B: 1% give, 25.00 on average, which is 0.2500 a visitor.
+Page B raises more.
+15 visitors a day, for up to 14 days of a 365-day campaign.
+Trials per rule: 20,000 to tune it, and as many again to check it and to compare it.
+
+                                      False if    False    Right    Wrong        Lost while    Lost
+Looks     Traffic   Gifts  Threshold   untuned  winners  winners  winners  Days    learning  in all
+cautious  even      whole       1.66     0.94%    4.28%    4.74%    0.17%  13.9          14     641  best
+weekly    even      whole       1.65     0.88%    4.16%    4.63%    0.17%  13.9          14     642
+once      even      whole       1.64     0.84%    3.79%    4.38%    0.17%  14.0          14     643
+cautious  shifting  whole       1.42     0.01%    3.98%    4.04%    0.14%  14.0          13     645
+daily     shifting  whole       1.53     0.04%    4.06%    4.01%    0.09%  13.8          13     645
+daily     even      whole       1.87     1.01%    3.48%    2.69%    0.17%  13.8          14     654
+weekly    shifting  whole       1.54     0.18%    3.73%    2.27%    0.28%  13.9          13     657
+
+False winners are on identical pages, where the limit is 5%. Untuned means a threshold of 1.96.
+The later columns are on your pages. Losses are against showing the better page all along.
+
+Recommended: cautious, even, whole.
+- Look at the results after each day.
+- Work out B's lead over A in money per visitor, in standard errors.
+- A standard error is s x sqrt(1 / visitors on A + 1 / visitors on B), with one s for both pages.
+- s is the standard deviation of what all visitors so far gave, counting 0 for those who didn't.
+- Crown a page as soon as it leads by more than 1.66 x sqrt(14 / days so far).
+- Split each day's visitors evenly, and give A the odd one.
+- If there's no winner after day 14, keep page A.
+This rule usually fails to crown the better page. More days or visitors would help.
+Looking early can go over the limit if days differ. If yours do, give a --calendar.
+So few gifts are expected that splitting visitors in turn or at random can go over the limit.
+
+# Exactly 30 gifts are expected, which is enough to go without that warning.
+$ rehearse --visitors 100 --rate-b 2 --days 10 --gifts 10.5:3,25.00:5,50:2 --rate-a 3.000 --calendar 5:100:100,5:50:400
+Page A: 3% give, 25.65 on average, which is 0.7695 a visitor.
+Page B: 2% give, 25.65 on average, which is 0.5130 a visitor.
+Page A raises more.
+100 visitors a day, for up to 10 days of a 365-day campaign.
+The 10-day calendar scales those figures and repeats, so the campaign has 27,500 visitors.
+Trials per rule: 20,000 to tune it, and as many again to check it and to compare it.
+
+                                      False if    False    Right    Wrong        Lost while    Lost
+Looks     Traffic   Gifts  Threshold   untuned  winners  winners  winners  Days    learning  in all
+cautious  shifting  whole       1.99     4.59%    4.08%    9.88%    0.19%   9.9         144     170  best
+weekly    shifting  whole       2.10     6.27%    4.08%   13.62%    0.17%   9.7         165     188
+daily     shifting  whole       2.14    11.34%    4.01%    6.05%    0.36%   9.8         143     193
+cautious  even      whole       2.12     6.63%    4.54%   18.17%    0.07%   9.7         185     196
+weekly    even      whole       2.19     7.28%    4.09%   16.77%    0.11%   9.7         186     201
+once      even      whole       2.00     4.54%    4.38%   18.66%    0.08%  10.0         192     203
+daily     even      whole       2.46    16.85%    4.28%   13.92%    0.21%   9.6         182     211
+
+False winners are on identical pages, where the limit is 5%. Untuned means a threshold of 1.96.
+The later columns are on your pages. Losses are against showing the better page all along.
+
+Recommended: cautious, shifting, whole.
+- Look at the results after each day.
+- A day's surplus is B's money - both pages' money x B's share of the visitors, all for that day.
+- A day's weight is its visitors on A x its visitors on B / its visitors on both.
+- B's lead is the sum of the surpluses / (s x sqrt(the sum of the weights)), with one s for both pages.
+- s is the standard deviation of what all visitors so far gave, counting 0 for those who didn't.
+- Crown a page as soon as it leads by more than 1.99 x sqrt(10 / days so far).
+- Start with an even split. After a look, give B (50 + 20 x its lead)%, from 10% to 90%.
+- Round that to the nearest percent. Each day, round B's visitors down, but give it at least one.
+- If there's no winner after day 10, keep page A.
+This rule usually fails to crown the better page. More days or visitors would help.
+
+# Just under 30 gifts are expected, since the busy day comes after the experiment.
+$ rehearse --visitors 100 --rate-b 2 --days 10 --gifts 10.5:3,25.00:5,50:2 --rate-a 3 --calendar 5:100:100,5:50:399,1:900:900 --prefer daily,even,whole
+Page A: 3% give, 25.65 on average, which is 0.7695 a visitor.
+Page B: 2% give, 25.65 on average, which is 0.5130 a visitor.
+Page A raises more.
+100 visitors a day, for up to 10 days of a 365-day campaign.
+The 11-day calendar scales those figures and repeats, so the campaign has 54,650 visitors.
+Trials per rule: 20,000 to tune it, and as many again to check it and to compare it.
+
+                                      False if    False    Right    Wrong        Lost while    Lost
+Looks     Traffic   Gifts  Threshold   untuned  winners  winners  winners  Days    learning  in all
+cautious  even      whole       2.12     6.63%    4.54%   18.11%    0.07%   9.7         185     246  best
+once      even      whole       2.00     4.54%    4.39%   18.60%    0.08%  10.0         192     257
+weekly    even      whole       2.18     7.26%    4.25%   17.07%    0.12%   9.7         185     278
+cautious  shifting  whole       1.99     4.61%    4.08%    9.85%    0.18%   9.9         144     290
+weekly    shifting  whole       2.10     6.29%    4.04%   13.54%    0.17%   9.7         165     299
+daily     even      whole       2.46    16.82%    4.25%   13.86%    0.21%   9.6         181     356
+daily     shifting  whole       2.14    11.36%    4.01%    6.06%    0.36%   9.8         143     435
+
+False winners are on identical pages, where the limit is 5%. Untuned means a threshold of 1.96.
+The later columns are on your pages. Losses are against showing the better page all along.
+
+Recommended: daily, even, whole.
+- Look at the results after each day.
+- A day's surplus is B's money - both pages' money x B's share of the visitors, all for that day.
+- A day's weight is its visitors on A x its visitors on B / its visitors on both.
+- B's lead is the sum of the surpluses / (s x sqrt(the sum of the weights)), with one s for both pages.
+- s is the standard deviation of what all visitors so far gave, counting 0 for those who didn't.
+- Crown a page if it leads by more than 2.46.
+- Split each day's visitors evenly, and give A the odd one.
+- If there's no winner after day 10, keep page A.
+This rule usually fails to crown the better page. More days or visitors would help.
+So few gifts are expected that splitting visitors in turn or at random can go over the limit.
+
+# An even rule that looks early warns about unlike days.
+$ rehearse --visitors 2000 --rate-a 3 --rate-b 3.8 --days 61 --horizon 61 --gifts $usual_gifts --prefer cautious,even,capped
+Page A: 3% give, 64.50 on average, which is 1.9350 a visitor.
+Page B: 3.8% give, 64.50 on average, which is 2.4510 a visitor.
+Page B raises more.
+2,000 visitors a day, for up to 61 days of a 61-day campaign.
+Trials per rule: 20,000 to tune it, and as many again to check it and to compare it.
+
+                                       False if    False    Right    Wrong        Lost while    Lost
+Looks     Traffic   Gifts   Threshold   untuned  winners  winners  winners  Days    learning  in all
+daily     shifting  capped       2.76    32.98%    4.02%   95.42%    0.01%  24.6       4,856   4,865  best
+cautious  shifting  capped       2.30    10.07%    3.96%   98.38%    0.00%  36.4       6,112   6,112
+weekly    shifting  capped       2.56    18.05%    4.38%   98.31%    0.00%  21.2       6,127   6,127
+daily     even      capped       2.86    33.44%    4.21%   99.81%    0.01%  16.1       8,298   8,308
+weekly    even      capped       2.59    18.45%    4.33%   99.92%    0.00%  18.1       9,345   9,345
+daily     shifting  whole        2.40    16.44%    4.03%   43.34%    0.07%  44.9      12,194  12,237
+cautious  even      capped       2.24     8.68%    4.30%   99.96%    0.00%  25.6      13,225  13,225
+weekly    shifting  whole        2.08     7.63%    4.04%   63.49%    0.01%  39.3      13,481  13,485
+cautious  shifting  whole        1.90     3.00%    4.08%   61.33%    0.00%  52.5      14,049  14,049
+daily     even      whole        2.63    27.46%    4.30%   58.94%    0.02%  37.8      19,501  19,514
+weekly    even      whole        2.39    15.54%    4.31%   59.83%    0.00%  40.9      21,123  21,123
+cautious  even      whole        2.18     7.61%    4.14%   57.59%    0.00%  49.8      25,721  25,721
+once      even      whole        2.02     4.88%    4.13%   55.26%    0.00%  61.0      31,476  31,476
+once      even      capped       2.04     5.04%    4.22%   99.98%    0.00%  61.0      31,476  31,476
+
+False winners are on identical pages, where the limit is 5%. Untuned means a threshold of 1.96.
+The later columns are on your pages. Losses are against showing the better page all along.
+
+Recommended: cautious, even, capped.
+- Look at the results after each day.
+- Work out B's lead over A in money per visitor, in standard errors.
+- A standard error is s x sqrt(1 / visitors on A + 1 / visitors on B), with one s for both pages.
+- s is the standard deviation of what all visitors so far gave, counting 0 for those who didn't.
+- In those sums, count any larger gift as 250.00.
+- Crown a page as soon as it leads by more than 2.24 x sqrt(61 / days so far).
+- Split each day's visitors evenly, and give A the odd one.
+- If there's no winner after day 61, keep page A.
+Looking early can go over the limit if days differ. If yours do, give a --calendar.
+
+# The cap ties the pages, so a higher one is advised.
+$ rehearse --visitors 2000 --rate-a 3 --rate-b 3 --gifts 25:995,1000:5 --gifts-b 25:990,1000:10 --prefer weekly,even,capped
+Page A: 3% give, 29.88 on average, which is 0.8962 a visitor.
+Page B: 3% give, 34.75 on average, which is 1.0425 a visitor.
+Page B raises more.
+2,000 visitors a day, for up to 42 days of a 365-day campaign.
+Trials per rule: 20,000 to tune it, and as many again to check it and to compare it.
+
+                                       False if    False    Right    Wrong        Lost while    Lost
+Looks     Traffic   Gifts   Threshold   untuned  winners  winners  winners  Days    learning  in all
+once      even      whole        2.05     5.13%    4.29%   24.07%    0.04%  42.0       6,143  77,875  best
+cautious  even      whole        2.23     7.99%    3.98%   22.43%    0.05%  40.1       5,870  79,162
+weekly    even      whole        2.45    15.01%    4.03%   18.07%    0.16%  39.4       5,769  83,187
+daily     even      whole        2.67    26.28%    4.00%   15.15%    0.56%  39.3       5,746  85,972
+cautious  shifting  whole        2.08     6.70%    3.88%   12.51%    0.10%  41.4       4,312  86,976
+weekly    shifting  whole        2.27    13.06%    4.02%   10.63%    0.21%  40.4       4,389  88,844
+daily     shifting  whole        2.30    17.13%    4.13%    7.79%    1.43%  40.3       4,197  91,478
+daily     shifting  capped       2.79    31.21%    3.96%    2.23%    2.03%  40.8       5,947  98,478
+cautious  shifting  capped       2.30    10.06%    3.97%    2.21%    1.91%  41.7       6,069  98,498
+weekly    shifting  capped       2.51    15.81%    3.93%    2.10%    2.09%  41.1       5,993  98,622
+once      even      capped       2.06     5.38%    4.08%    2.04%    2.06%  42.0       6,143  98,697
+cautious  even      capped       2.25     8.79%    4.04%    2.00%    1.97%  41.7       6,094  98,728
+daily     even      capped       2.84    31.28%    4.17%    1.99%    2.09%  40.8       5,972  98,748
+weekly    even      capped       2.54    16.01%    4.12%    1.89%    2.10%  41.1       6,017  98,844
+
+False winners are on identical pages, where the limit is 5%. Untuned means a threshold of 1.96.
+The later columns are on your pages. Losses are against showing the better page all along.
+
+Recommended: weekly, even, capped.
+- Look at the results after every seventh day, and after day 42.
+- Work out B's lead over A in money per visitor, in standard errors.
+- A standard error is s x sqrt(1 / visitors on A + 1 / visitors on B), with one s for both pages.
+- s is the standard deviation of what all visitors so far gave, counting 0 for those who didn't.
+- In those sums, count any larger gift as 25.00.
+- Crown a page if it leads by more than 2.54.
+- Split each day's visitors evenly, and give A the odd one.
+- If there's no winner after day 42, keep page A.
+This rule usually fails to crown the better page. Its cap hides the difference, so try a higher --cap.
+Looking early can go over the limit if days differ. If yours do, give a --calendar.
+
+# The cap reverses the pages, so a higher one is advised.
+$ rehearse --visitors 20 --rate-a 2.9 --rate-b 3 --gifts 25:990,1000:10 --gifts-b 25:995,1000:5 --prefer weekly,shifting,capped
+Page A: 2.9% give, 34.75 on average, which is 1.0078 a visitor.
+Page B: 3% give, 29.88 on average, which is 0.8962 a visitor.
+Page A raises more.
+20 visitors a day, for up to 42 days of a 365-day campaign.
+Trials per rule: 20,000 to tune it, and as many again to check it and to compare it.
+
+                                       False if    False    Right    Wrong        Lost while    Lost
+Looks     Traffic   Gifts   Threshold   untuned  winners  winners  winners  Days    learning  in all
+weekly    shifting  whole        2.23    12.03%    4.13%    1.58%    2.23%  41.2          45      62  best
+weekly    shifting  capped       2.25    12.72%    4.06%    1.72%    2.23%  41.2          45      62
+weekly    even      whole        2.38    13.71%    4.11%    1.68%    2.31%  41.3          46      64
+once      even      whole        1.99     4.46%    4.22%    1.56%    2.40%  42.0          47      64
+cautious  shifting  whole        2.01     5.20%    4.11%    1.44%    2.56%  41.8          45      64
+cautious  shifting  capped       2.04     5.87%    4.13%    1.53%    2.54%  41.8          46      64
+daily     even      capped       2.55    21.84%    4.31%    2.00%    2.47%  41.1          46      65
+cautious  even      capped       2.21     7.63%    4.00%    1.72%    2.48%  41.7          46      65
+daily     even      whole        2.53    20.87%    4.32%    1.87%    2.48%  41.1          46      65
+weekly    even      capped       2.39    14.48%    4.36%    1.85%    2.50%  41.2          46      65
+once      even      capped       2.02     4.95%    4.24%    1.69%    2.58%  42.0          47      65
+cautious  even      whole        2.16     6.98%    4.17%    1.65%    2.59%  41.7          46      66
+daily     shifting  capped       2.17    12.55%    4.08%    1.42%    2.73%  41.5          45      66
+daily     shifting  whole        2.15    11.58%    4.10%    1.41%    2.80%  41.4          45      66
+
+False winners are on identical pages, where the limit is 5%. Untuned means a threshold of 1.96.
+The later columns are on your pages. Losses are against showing the better page all along.
+
+Recommended: weekly, shifting, capped.
+- Look at the results after every seventh day, and after day 42.
+- Work out B's lead over A in money per visitor, in standard errors.
+- A standard error is s x sqrt(1 / visitors on A + 1 / visitors on B), with one s for both pages.
+- s is the standard deviation of what all visitors so far gave, counting 0 for those who didn't.
+- In those sums, count any larger gift as 25.00.
+- Crown a page if it leads by more than 2.25.
+- Start with an even split. After a look, give B (50 + 20 x its lead)%, from 10% to 90%.
+- Round that to the nearest percent. Each day, round B's visitors down, but give it at least one.
+- If there's no winner after day 42, keep page A.
+This rule usually fails to crown the better page. Its cap hides the difference, so try a higher --cap.
+Shifting traffic is only safe if all days are alike. If yours aren't, give a --calendar.
+So few gifts are expected that splitting visitors in turn or at random can go over the limit.
+
 # ---- The loads in loads.txt ----
 #
 # These figures came from running each rule by itself, so a faster design has to print exactly the
