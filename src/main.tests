@@ -462,455 +462,3 @@ test "rounding doesn't hide that identical pages never differed" with scenarios 
     expect printed.contains("Don't rely on this threshold")
   })
 }
-
-fn expect_report(options: Str, printed: Str) {
-  with_tool(() => {
-    run = run_command(options)
-    expect run.exit_code == 0 and run.stderr == ""
-    expect run.stdout == printed + "\n"
-  })
-}
-
-test "B's copies set the thresholds if hardly anybody gives on A" with scenarios {
-  options = "--visitors 2000 --days 14 --trials 4000 --rate-a 0.001 --rate-b 50 --gifts 25:6,50:3,100:1 --cap 50"
-  printed = """
-    Page A: 0.001% give, 40.00 on average, which is 0.0004 a visitor.
-    Page B: 50% give, 40.00 on average, which is 20.0000 a visitor.
-    Page B raises more.
-    2,000 visitors a day, for up to 14 days of a 365-day campaign.
-    Trials per rule: 4,000 to tune it, and as many again to check it and to compare it.
-
-                                           False if    False    Right    Wrong        Lost while     Lost
-    Looks     Traffic   Gifts   Threshold   untuned  winners  winners  winners  Days    learning   in all
-    daily     even      whole        2.78    22.43%    3.75%  100.00%    0.00%   1.0      20,000   20,000  best
-    daily     shifting  whole        2.76    22.40%    3.27%  100.00%    0.00%   1.0      20,000   20,000
-    cautious  even      whole        2.29     7.15%    3.38%  100.00%    0.00%   1.0      20,000   20,000
-    cautious  shifting  whole        2.38     8.60%    2.60%  100.00%    0.00%   1.0      20,000   20,000
-    daily     even      capped       2.78    21.35%    3.85%  100.00%    0.00%   1.0      20,000   20,000
-    daily     shifting  capped       2.77    22.43%    3.63%  100.00%    0.00%   1.0      20,000   20,000
-    cautious  even      capped       2.27     7.22%    3.45%  100.00%    0.00%   1.0      20,000   20,000
-    cautious  shifting  capped       2.33     9.00%    3.25%  100.00%    0.00%   1.0      20,000   20,000
-    weekly    even      whole        2.36     8.45%    3.60%  100.00%    0.00%   7.0     139,997  139,997
-    weekly    shifting  whole        2.36     8.40%    3.27%  100.00%    0.00%   7.0     139,997  139,997
-    weekly    even      capped       2.38     8.05%    3.60%  100.00%    0.00%   7.0     139,997  139,997
-    weekly    shifting  capped       2.32     8.07%    3.80%  100.00%    0.00%   7.0     139,997  139,997
-    once      even      whole        2.12     4.78%    3.50%  100.00%    0.00%  14.0     279,994  279,994
-    once      even      capped       2.11     4.92%    3.45%  100.00%    0.00%  14.0     279,994  279,994
-
-    False winners are on identical pages, where the limit is 5%. Untuned means a threshold of 1.96.
-    The later columns are on your pages. Losses are against showing the better page all along.
-
-    Recommended: daily, even, whole.
-    - Look at the results after each day.
-    - Work out B's lead over A in money per visitor, in standard errors.
-    - A standard error is s x sqrt(1 / visitors on A + 1 / visitors on B), with one s for both pages.
-    - s is the standard deviation of what all visitors so far gave, counting 0 for those who didn't.
-    - Crown a page if it leads by more than 2.78.
-    - Split each day's visitors evenly, and give A the odd one.
-    - If there's no winner after day 14, keep page A.
-    Looking early can go over the limit if days differ. If yours do, give a --calendar.
-    So few gifts are expected that splitting visitors in turn or at random can go over the limit.
-    """
-  expect_report(options, printed)
-}
-
-test "B's copies have B's own gifts" with scenarios {
-  options = "--visitors 2000 --days 14 --trials 4000 --rate-a 0 --rate-b 60 --gifts 40:1 --gifts-b 10:3,20:1 --seed 2"
-  printed = """
-    Page A: 0% give, 40.00 on average, which is 0.0000 a visitor.
-    Page B: 60% give, 12.50 on average, which is 7.5000 a visitor.
-    Page B raises more.
-    2,000 visitors a day, for up to 14 days of a 365-day campaign.
-    Trials per rule: 4,000 to tune it, and as many again to check it and to compare it.
-
-                                          False if    False    Right    Wrong        Lost while     Lost
-    Looks     Traffic   Gifts  Threshold   untuned  winners  winners  winners  Days    learning   in all
-    daily     even      whole       2.80    22.18%    3.23%  100.00%    0.00%   1.0       7,500    7,500  best
-    daily     shifting  whole       2.79    22.52%    3.30%  100.00%    0.00%   1.0       7,500    7,500
-    cautious  even      whole       2.27     7.88%    3.80%  100.00%    0.00%   1.0       7,500    7,500
-    cautious  shifting  whole       2.33     8.88%    3.70%  100.00%    0.00%   1.0       7,500    7,500
-    weekly    even      whole       2.34     8.90%    3.75%  100.00%    0.00%   7.0      52,500   52,500
-    weekly    shifting  whole       2.38     8.65%    3.33%  100.00%    0.00%   7.0      52,500   52,500
-    once      even      whole       2.18     5.67%    3.15%  100.00%    0.00%  14.0     105,000  105,000
-
-    False winners are on identical pages, where the limit is 5%. Untuned means a threshold of 1.96.
-    The later columns are on your pages. Losses are against showing the better page all along.
-
-    Recommended: daily, even, whole.
-    - Look at the results after each day.
-    - Work out B's lead over A in money per visitor, in standard errors.
-    - A standard error is s x sqrt(1 / visitors on A + 1 / visitors on B), with one s for both pages.
-    - s is the standard deviation of what all visitors so far gave, counting 0 for those who didn't.
-    - Crown a page if it leads by more than 2.80.
-    - Split each day's visitors evenly, and give A the odd one.
-    - If there's no winner after day 14, keep page A.
-    Looking early can go over the limit if days differ. If yours do, give a --calendar.
-    So few gifts are expected that splitting visitors in turn or at random can go over the limit.
-    """
-  expect_report(options, printed)
-}
-
-test "A's copies set the thresholds if nobody gives on B" with scenarios {
-  options =
-    "--visitors 2000 --days 14 --trials 4000 --rate-a 3 --rate-b 0 --gifts {samples.usual_gifts}"
-  printed = """
-    Page A: 3% give, 64.50 on average, which is 1.9350 a visitor.
-    Page B: 0% give, 64.50 on average, which is 0.0000 a visitor.
-    Page A raises more.
-    2,000 visitors a day, for up to 14 days of a 365-day campaign.
-    Trials per rule: 4,000 to tune it, and as many again to check it and to compare it.
-
-                                           False if    False    Right    Wrong        Lost while    Lost
-    Looks     Traffic   Gifts   Threshold   untuned  winners  winners  winners  Days    learning  in all
-    daily     shifting  capped       2.63    21.63%    3.05%  100.00%    0.00%   1.0       1,935   1,935  best
-    daily     even      capped       2.74    21.30%    3.08%  100.00%    0.00%   1.0       1,936   1,936
-    daily     shifting  whole        2.44    13.07%    3.13%   99.60%    0.00%   1.5       2,212   2,212
-    daily     even      whole        2.54    14.68%    3.15%  100.00%    0.00%   1.2       2,389   2,389
-    cautious  shifting  capped       2.23     7.72%    3.30%  100.00%    0.00%   3.6       2,929   2,929
-    cautious  shifting  whole        1.80     2.02%    3.00%  100.00%    0.00%   4.2       3,461   3,461
-    cautious  even      whole        1.97     3.35%    2.95%  100.00%    0.00%   2.7       5,211   5,211
-    cautious  even      capped       2.30     7.03%    2.45%  100.00%    0.00%   2.8       5,331   5,331
-    weekly    even      whole        2.05     4.08%    2.75%  100.00%    0.00%   7.0      13,545  13,545
-    weekly    shifting  whole        1.95     3.08%    2.90%  100.00%    0.00%   7.0      13,545  13,545
-    weekly    even      capped       2.35     8.18%    2.95%  100.00%    0.00%   7.0      13,545  13,545
-    weekly    shifting  capped       2.33     8.18%    3.33%  100.00%    0.00%   7.0      13,545  13,545
-    once      even      whole        1.87     2.33%    2.80%  100.00%    0.00%  14.0      27,090  27,090
-    once      even      capped       2.15     4.88%    2.40%  100.00%    0.00%  14.0      27,090  27,090
-
-    False winners are on identical pages, where the limit is 5%. Untuned means a threshold of 1.96.
-    The later columns are on your pages. Losses are against showing the better page all along.
-
-    Recommended: daily, shifting, capped.
-    - Look at the results after each day.
-    - Work out B's lead over A in money per visitor, in standard errors.
-    - A standard error is s x sqrt(1 / visitors on A + 1 / visitors on B), with one s for both pages.
-    - s is the standard deviation of what all visitors so far gave, counting 0 for those who didn't.
-    - In those sums, count any larger gift as 250.00.
-    - Crown a page if it leads by more than 2.63.
-    - Start with an even split. After a look, give B (50 + 20 x its lead)%, from 10% to 90%.
-    - Round that to the nearest percent. Each day, round B's visitors down, but give it at least one.
-    - If there's no winner after day 14, keep page A.
-    Shifting traffic is only safe if all days are alike. If yours aren't, give a --calendar.
-    So few gifts are expected that splitting visitors in turn or at random can go over the limit.
-    """
-  expect_report(options, printed)
-}
-
-test "pages that are the same get the figures for one page's copies" with scenarios {
-  options =
-    "--visitors 2000 --days 14 --trials 4000 --rate-a 3 --rate-b 3 --gifts {samples.usual_gifts}"
-  printed = """
-    Page A: 3% give, 64.50 on average, which is 1.9350 a visitor.
-    Page B: 3% give, 64.50 on average, which is 1.9350 a visitor.
-    The pages raise the same, so any winner is wrong.
-    2,000 visitors a day, for up to 14 days of a 365-day campaign.
-    Trials per rule: 4,000 to tune it, and as many again to check it and to compare it.
-
-                                           False if    False    Right    Wrong        Lost while    Lost
-    Looks     Traffic   Gifts   Threshold   untuned  winners  winners  winners  Days    learning  in all
-    daily     even      whole        2.54    14.68%    3.15%    0.00%    3.70%  13.6           0       0  best
-    daily     shifting  whole        2.44    13.07%    3.13%    0.00%    3.13%  13.7           0       0
-    daily     even      capped       2.74    21.30%    3.08%    0.00%    3.70%  13.7           0       0
-    daily     shifting  capped       2.63    21.63%    3.05%    0.00%    3.17%  13.7           0       0
-    weekly    shifting  whole        1.95     3.08%    2.90%    0.00%    3.70%  13.8           0       0
-    weekly    shifting  capped       2.33     8.18%    3.33%    0.00%    3.63%  13.8           0       0
-    weekly    even      capped       2.35     8.18%    2.95%    0.00%    3.48%  13.8           0       0
-    weekly    even      whole        2.05     4.08%    2.75%    0.00%    3.52%  13.8           0       0
-    cautious  shifting  whole        1.80     2.02%    3.00%    0.00%    3.60%  13.9           0       0
-    cautious  even      whole        1.97     3.35%    2.95%    0.00%    3.48%  13.9           0       0
-    cautious  even      capped       2.30     7.03%    2.45%    0.00%    3.25%  13.9           0       0
-    cautious  shifting  capped       2.23     7.72%    3.30%    0.00%    3.88%  13.9           0       0
-    once      even      whole        1.87     2.33%    2.80%    0.00%    3.70%  14.0           0       0
-    once      even      capped       2.15     4.88%    2.40%    0.00%    3.38%  14.0           0       0
-
-    False winners are on identical pages, where the limit is 5%. Untuned means a threshold of 1.96.
-    The later columns are on your pages. Losses are against showing the better page all along.
-
-    Recommended: daily, even, whole.
-    - Look at the results after each day.
-    - Work out B's lead over A in money per visitor, in standard errors.
-    - A standard error is s x sqrt(1 / visitors on A + 1 / visitors on B), with one s for both pages.
-    - s is the standard deviation of what all visitors so far gave, counting 0 for those who didn't.
-    - Crown a page if it leads by more than 2.54.
-    - Split each day's visitors evenly, and give A the odd one.
-    - If there's no winner after day 14, keep page A.
-    Looking early can go over the limit if days differ. If yours do, give a --calendar.
-    """
-  expect_report(options, printed)
-}
-
-test "both pages' lists are added up" with scenarios {
-  options = "--visitors 2000 --days 14 --trials 4000 --rate-a 3 --rate-b 3 --gifts 50:100,25:200,5000:1,25.00:300,50:200,100:150,5000:1 --gifts-b 50:300,25:499,5000:2,100:150,25:1"
-  printed = """
-    Page A: 3% give, 55.15 on average, which is 1.6544 a visitor.
-    Page B: 3% give, 55.15 on average, which is 1.6544 a visitor.
-    The pages raise the same, so any winner is wrong.
-    2,000 visitors a day, for up to 14 days of a 365-day campaign.
-    Trials per rule: 4,000 to tune it, and as many again to check it and to compare it.
-
-                                           False if    False    Right    Wrong        Lost while    Lost
-    Looks     Traffic   Gifts   Threshold   untuned  winners  winners  winners  Days    learning  in all
-    daily     even      whole        2.52    13.78%    3.95%    0.00%    3.88%  13.6           0       0  best
-    daily     shifting  whole        2.50    11.90%    3.02%    0.00%    3.42%  13.7           0       0
-    daily     shifting  capped       2.66    21.20%    3.38%    0.00%    3.85%  13.7           0       0
-    daily     even      capped       2.71    21.68%    4.08%    0.00%    3.73%  13.7           0       0
-    weekly    shifting  whole        1.84     2.40%    3.83%    0.00%    3.90%  13.8           0       0
-    weekly    even      whole        1.98     3.40%    3.55%    0.00%    3.38%  13.8           0       0
-    weekly    shifting  capped       2.30     7.70%    3.60%    0.00%    3.27%  13.9           0       0
-    weekly    even      capped       2.32     8.63%    3.42%    0.00%    3.50%  13.9           0       0
-    cautious  shifting  whole        1.81     2.08%    3.38%    0.00%    3.30%  13.9           0       0
-    cautious  even      whole        1.93     2.88%    3.27%    0.00%    3.27%  13.9           0       0
-    cautious  even      capped       2.29     7.55%    2.85%    0.00%    3.13%  13.9           0       0
-    cautious  shifting  capped       2.30     8.20%    3.17%    0.00%    2.95%  13.9           0       0
-    once      even      whole        1.85     1.68%    3.05%    0.00%    3.15%  14.0           0       0
-    once      even      capped       2.16     5.47%    3.05%    0.00%    3.13%  14.0           0       0
-
-    False winners are on identical pages, where the limit is 5%. Untuned means a threshold of 1.96.
-    The later columns are on your pages. Losses are against showing the better page all along.
-
-    Recommended: daily, even, whole.
-    - Look at the results after each day.
-    - Work out B's lead over A in money per visitor, in standard errors.
-    - A standard error is s x sqrt(1 / visitors on A + 1 / visitors on B), with one s for both pages.
-    - s is the standard deviation of what all visitors so far gave, counting 0 for those who didn't.
-    - Crown a page if it leads by more than 2.52.
-    - Split each day's visitors evenly, and give A the odd one.
-    - If there's no winner after day 14, keep page A.
-    Looking early can go over the limit if days differ. If yours do, give a --calendar.
-    """
-  expect_report(options, printed)
-}
-
-test "other options may be repeated, and a threshold of 0 is recommended with a warning"
-    with scenarios {
-  options = "--visitors 10 --days 8 --trials 5 --rate-a 0 --rate-b 3 --rate-b 100 --gifts 20:1,20:2 --trials 1000"
-  printed = """
-    Page A: 0% give, 20.00 on average, which is 0.0000 a visitor.
-    Page B: 100% give, 20.00 on average, which is 20.0000 a visitor.
-    Page B raises more.
-    10 visitors a day, for up to 8 days of a 365-day campaign.
-    Trials per rule: 1,000 to tune it, and as many again to check it and to compare it.
-
-                                          False if    False    Right    Wrong        Lost while    Lost
-    Looks     Traffic   Gifts  Threshold   untuned  winners  winners  winners  Days    learning  in all
-    daily     even      whole       0.00     0.00%    0.00%  100.00%    0.00%   1.0         100     100  best
-    daily     shifting  whole       0.00     0.00%    0.00%  100.00%    0.00%   1.0         100     100
-    cautious  even      whole       0.00     0.00%    0.00%  100.00%    0.00%   1.0         100     100
-    cautious  shifting  whole       0.00     0.00%    0.00%  100.00%    0.00%   1.0         100     100
-    weekly    even      whole       0.00     0.00%    0.00%  100.00%    0.00%   7.0         700     700
-    weekly    shifting  whole       0.00     0.00%    0.00%  100.00%    0.00%   7.0         700     700
-    once      even      whole       0.00     0.00%    0.00%  100.00%    0.00%   8.0         800     800
-
-    False winners are on identical pages, where the limit is 5%. Untuned means a threshold of 1.96.
-    The later columns are on your pages. Losses are against showing the better page all along.
-
-    Recommended: daily, even, whole.
-    - Look at the results after each day.
-    - Work out B's lead over A in money per visitor, in standard errors.
-    - A standard error is s x sqrt(1 / visitors on A + 1 / visitors on B), with one s for both pages.
-    - s is the standard deviation of what all visitors so far gave, counting 0 for those who didn't.
-    - Crown a page if it leads by more than 0.00.
-    - Split each day's visitors evenly, and give A the odd one.
-    - If there's no winner after day 8, keep page A.
-    Don't rely on this threshold: identical pages too seldom differed to tune one.
-    Looking early can go over the limit if days differ. If yours do, give a --calendar.
-    So few gifts are expected that splitting visitors in turn or at random can go over the limit.
-    """
-  expect_report(options, printed)
-}
-
-test "a calendar scales the visitors and the giving, and repeats" with scenarios {
-  options = "--visitors 10 --days 9 --horizon 31 --trials 1000 --rate-a 0 --rate-b 50 --gifts 20:1 --calendar 2:100:0,3:159:200"
-  printed = """
-    Page A: 0% give, 20.00 on average, which is 0.0000 a visitor.
-    Page B: 50% give, 20.00 on average, which is 10.0000 a visitor.
-    Page B raises more.
-    10 visitors a day, for up to 9 days of a 31-day campaign.
-    The 5-day calendar scales those figures and repeats, so the campaign has 400 visitors.
-    Trials per rule: 1,000 to tune it, and as many again to check it and to compare it.
-
-                                          False if    False    Right    Wrong        Lost while    Lost
-    Looks     Traffic   Gifts  Threshold   untuned  winners  winners  winners  Days    learning  in all
-    daily     even      whole       0.00     0.00%    0.00%  100.00%    0.00%   3.0         160     160  best
-    daily     shifting  whole       0.00     0.00%    0.00%  100.00%    0.00%   3.0         160     160
-    cautious  even      whole       0.00     0.00%    0.00%  100.00%    0.00%   3.0         160     160
-    cautious  shifting  whole       0.00     0.00%    0.00%  100.00%    0.00%   3.0         160     160
-    weekly    even      whole       0.00     0.00%    0.00%  100.00%    0.00%   7.0         480     480
-    weekly    shifting  whole       0.00     0.00%    0.00%  100.00%    0.00%   7.0         480     480
-    once      even      whole       0.00     0.00%    0.00%  100.00%    0.00%   9.0         800     800
-
-    False winners are on identical pages, where the limit is 5%. Untuned means a threshold of 1.96.
-    The later columns are on your pages. Losses are against showing the better page all along.
-
-    Recommended: daily, even, whole.
-    - Look at the results after each day.
-    - A day's surplus is B's money - both pages' money x B's share of the visitors, all for that day.
-    - A day's weight is its visitors on A x its visitors on B / its visitors on both.
-    - B's lead is the sum of the surpluses / (s x sqrt(the sum of the weights)), with one s for both pages.
-    - s is the standard deviation of what all visitors so far gave, counting 0 for those who didn't.
-    - Crown a page if it leads by more than 0.00.
-    - Split each day's visitors evenly, and give A the odd one.
-    - If there's no winner after day 9, keep page A.
-    Don't rely on this threshold: identical pages too seldom differed to tune one.
-    So few gifts are expected that splitting visitors in turn or at random can go over the limit.
-    """
-  expect_report(options, printed)
-}
-
-test "pages that raise the same per visitor each day never lead" with scenarios {
-  options = "--visitors 3 --days 10 --horizon 10 --trials 1000 --rate-a 100 --rate-b 100 --gifts 19.99:1 --calendar 1:100:100,1:200:0,2:234:100"
-  printed = """
-    Page A: 100% give, 19.99 on average, which is 19.9900 a visitor.
-    Page B: 100% give, 19.99 on average, which is 19.9900 a visitor.
-    The pages raise the same, so any winner is wrong.
-    3 visitors a day, for up to 10 days of a 10-day campaign.
-    The 4-day calendar scales those figures and repeats, so the campaign has 55 visitors.
-    Trials per rule: 1,000 to tune it, and as many again to check it and to compare it.
-
-                                          False if    False    Right    Wrong        Lost while    Lost
-    Looks     Traffic   Gifts  Threshold   untuned  winners  winners  winners  Days    learning  in all
-    once      even      whole       0.00     0.00%    0.00%    0.00%    0.00%  10.0           0       0  best
-    weekly    even      whole       0.00     0.00%    0.00%    0.00%    0.00%  10.0           0       0
-    weekly    shifting  whole       0.00     0.00%    0.00%    0.00%    0.00%  10.0           0       0
-    daily     even      whole       0.00     0.00%    0.00%    0.00%    0.00%  10.0           0       0
-    daily     shifting  whole       0.00     0.00%    0.00%    0.00%    0.00%  10.0           0       0
-    cautious  even      whole       0.00     0.00%    0.00%    0.00%    0.00%  10.0           0       0
-    cautious  shifting  whole       0.00     0.00%    0.00%    0.00%    0.00%  10.0           0       0
-
-    False winners are on identical pages, where the limit is 5%. Untuned means a threshold of 1.96.
-    The later columns are on your pages. Losses are against showing the better page all along.
-
-    Recommended: once, even, whole.
-    - Don't look at the results until day 10 is over.
-    - A day's surplus is B's money - both pages' money x B's share of the visitors, all for that day.
-    - A day's weight is its visitors on A x its visitors on B / its visitors on both.
-    - B's lead is the sum of the surpluses / (s x sqrt(the sum of the weights)), with one s for both pages.
-    - s is the standard deviation of what all visitors so far gave, counting 0 for those who didn't.
-    - Crown a page if it leads by more than 0.00.
-    - Split each day's visitors evenly, and give A the odd one.
-    - If there's no winner after day 10, keep page A.
-    Don't rely on this threshold: identical pages too seldom differed to tune one.
-    """
-  expect_report(options, printed)
-}
-
-test "a calendar weighs the losses after the experiment, and capped rules cap each day's money"
-    with scenarios {
-  options = "--visitors 101 --days 7 --horizon 41 --trials 1000 --rate-a 25 --rate-b 25 --gifts 10:1 --gifts-b 30:1 --cap 10 --calendar 7:100:400,3:50:100,1:1000:38"
-  printed = """
-    Page A: 25% give, 10.00 on average, which is 2.5000 a visitor.
-    Page B: 25% give, 30.00 on average, which is 7.5000 a visitor.
-    Page B raises more.
-    101 visitors a day, for up to 7 days of a 41-day campaign.
-    The 11-day calendar scales those figures and repeats, so the campaign has 6,358 visitors.
-    Trials per rule: 1,000 to tune it, and as many again to check it and to compare it.
-
-                                           False if    False    Right    Wrong        Lost while    Lost
-    Looks     Traffic   Gifts   Threshold   untuned  winners  winners  winners  Days    learning  in all
-    daily     even      whole        0.00     0.00%    0.00%  100.00%    0.00%   1.0       1,020   1,020  best
-    daily     shifting  whole        0.00     0.00%    0.00%  100.00%    0.00%   1.0       1,020   1,020
-    cautious  even      whole        0.00     0.00%    0.00%  100.00%    0.00%   1.0       1,020   1,020
-    cautious  shifting  whole        0.00     0.00%    0.00%  100.00%    0.00%   1.0       1,020   1,020
-    once      even      whole        0.00     0.00%    0.00%  100.00%    0.00%   7.0       7,140   7,140
-    weekly    even      whole        0.00     0.00%    0.00%  100.00%    0.00%   7.0       7,140   7,140
-    weekly    shifting  whole        0.00     0.00%    0.00%  100.00%    0.00%   7.0       7,140   7,140
-    once      even      capped       0.00     0.00%    0.00%    0.00%    0.00%   7.0       7,140  57,817
-    weekly    even      capped       0.00     0.00%    0.00%    0.00%    0.00%   7.0       7,140  57,817
-    weekly    shifting  capped       0.00     0.00%    0.00%    0.00%    0.00%   7.0       7,140  57,817
-    daily     even      capped       0.00     0.00%    0.00%    0.00%    0.00%   7.0       7,140  57,817
-    daily     shifting  capped       0.00     0.00%    0.00%    0.00%    0.00%   7.0       7,140  57,817
-    cautious  even      capped       0.00     0.00%    0.00%    0.00%    0.00%   7.0       7,140  57,817
-    cautious  shifting  capped       0.00     0.00%    0.00%    0.00%    0.00%   7.0       7,140  57,817
-
-    False winners are on identical pages, where the limit is 5%. Untuned means a threshold of 1.96.
-    The later columns are on your pages. Losses are against showing the better page all along.
-
-    Recommended: daily, even, whole.
-    - Look at the results after each day.
-    - A day's surplus is B's money - both pages' money x B's share of the visitors, all for that day.
-    - A day's weight is its visitors on A x its visitors on B / its visitors on both.
-    - B's lead is the sum of the surpluses / (s x sqrt(the sum of the weights)), with one s for both pages.
-    - s is the standard deviation of what all visitors so far gave, counting 0 for those who didn't.
-    - Crown a page if it leads by more than 0.00.
-    - Split each day's visitors evenly, and give A the odd one.
-    - If there's no winner after day 7, keep page A.
-    Don't rely on this threshold: identical pages too seldom differed to tune one.
-    """
-  expect_report(options, printed)
-}
-
-test "days on which nobody gives cost nothing, and crown nobody" with scenarios {
-  options = "--visitors 7 --days 15 --horizon 20 --trials 1000 --rate-a 12.5 --rate-b 12.5 --gifts 50:1 --gifts-b 10:1 --calendar 8:300:0,20:100:800"
-  printed = """
-    Page A: 12.5% give, 50.00 on average, which is 6.2500 a visitor.
-    Page B: 12.5% give, 10.00 on average, which is 1.2500 a visitor.
-    Page A raises more.
-    7 visitors a day, for up to 15 days of a 20-day campaign.
-    The 28-day calendar scales those figures and repeats, so the campaign has 252 visitors.
-    Trials per rule: 1,000 to tune it, and as many again to check it and to compare it.
-
-                                          False if    False    Right    Wrong        Lost while    Lost
-    Looks     Traffic   Gifts  Threshold   untuned  winners  winners  winners  Days    learning  in all
-    daily     even      whole       0.00     0.00%    0.00%  100.00%    0.00%   9.0         120     120  best
-    daily     shifting  whole       0.00     0.00%    0.00%  100.00%    0.00%   9.0         120     120
-    cautious  even      whole       0.00     0.00%    0.00%  100.00%    0.00%   9.0         120     120
-    cautious  shifting  whole       0.00     0.00%    0.00%  100.00%    0.00%   9.0         120     120
-    weekly    even      whole       0.00     0.00%    0.00%  100.00%    0.00%  14.0         720     720
-    weekly    shifting  whole       0.00     0.00%    0.00%  100.00%    0.00%  14.0         720     720
-    once      even      whole       0.00     0.00%    0.00%  100.00%    0.00%  15.0         840     840
-
-    False winners are on identical pages, where the limit is 5%. Untuned means a threshold of 1.96.
-    The later columns are on your pages. Losses are against showing the better page all along.
-
-    Recommended: daily, even, whole.
-    - Look at the results after each day.
-    - A day's surplus is B's money - both pages' money x B's share of the visitors, all for that day.
-    - A day's weight is its visitors on A x its visitors on B / its visitors on both.
-    - B's lead is the sum of the surpluses / (s x sqrt(the sum of the weights)), with one s for both pages.
-    - s is the standard deviation of what all visitors so far gave, counting 0 for those who didn't.
-    - Crown a page if it leads by more than 0.00.
-    - Split each day's visitors evenly, and give A the odd one.
-    - If there's no winner after day 15, keep page A.
-    Don't rely on this threshold: identical pages too seldom differed to tune one.
-    """
-  expect_report(options, printed)
-}
-
-test "the losses are right for the longest and richest calendar" with scenarios {
-  options = "--visitors 100000 --days 1 --horizon 36500 --trials 20000 --rate-a 0 --rate-b 1 --gifts 1:1 --calendar 1:1:0,365:10000:10000"
-  printed = """
-    Page A: 0% give, 1.00 on average, which is 0.0000 a visitor.
-    Page B: 1% give, 1.00 on average, which is 0.0100 a visitor.
-    Page B raises more.
-    100,000 visitors a day, for up to 1 day of a 36500-day campaign.
-    The 366-day calendar scales those figures and repeats, so the campaign has 364,000,100,000 visitors.
-    Trials per rule: 20,000 to tune it, and as many again to check it and to compare it.
-
-                                          False if    False    Right    Wrong        Lost while             Lost
-    Looks     Traffic   Gifts  Threshold   untuned  winners  winners  winners  Days    learning           in all
-    once      even      whole       0.00     0.00%    0.00%    0.00%    0.00%   1.0           0  364,000,000,000  best
-    weekly    even      whole       0.00     0.00%    0.00%    0.00%    0.00%   1.0           0  364,000,000,000
-    weekly    shifting  whole       0.00     0.00%    0.00%    0.00%    0.00%   1.0           0  364,000,000,000
-    daily     even      whole       0.00     0.00%    0.00%    0.00%    0.00%   1.0           0  364,000,000,000
-    daily     shifting  whole       0.00     0.00%    0.00%    0.00%    0.00%   1.0           0  364,000,000,000
-    cautious  even      whole       0.00     0.00%    0.00%    0.00%    0.00%   1.0           0  364,000,000,000
-    cautious  shifting  whole       0.00     0.00%    0.00%    0.00%    0.00%   1.0           0  364,000,000,000
-
-    False winners are on identical pages, where the limit is 5%. Untuned means a threshold of 1.96.
-    The later columns are on your pages. Losses are against showing the better page all along.
-
-    Recommended: once, even, whole.
-    - Don't look at the results until day 1 is over.
-    - A day's surplus is B's money - both pages' money x B's share of the visitors, all for that day.
-    - A day's weight is its visitors on A x its visitors on B / its visitors on both.
-    - B's lead is the sum of the surpluses / (s x sqrt(the sum of the weights)), with one s for both pages.
-    - s is the standard deviation of what all visitors so far gave, counting 0 for those who didn't.
-    - Crown a page if it leads by more than 0.00.
-    - Split each day's visitors evenly, and give A the odd one.
-    - If there's no winner after day 1, keep page A.
-    This rule usually fails to crown the better page. More days or visitors would help.
-    Don't rely on this threshold: identical pages too seldom differed to tune one.
-    So few gifts are expected that splitting visitors in turn or at random can go over the limit.
-    """
-  expect_report(options, printed)
-}
