@@ -1,9 +1,5 @@
 #!/bin/sh
-# Does what test/reports.sh does, with all of each rehearsal's trials. That takes a second if
-# $PROGRAM is from `stet build`, and minutes if it's a development build.
-set -eu
-
-grep -v '^#' "$(dirname "$0")/../test/loads.txt" | while read -r name options; do
-  echo "== $name"
-  "$PROGRAM" $options
-done | cksum | grep -qx '1232476980 21350'
+# Does what test/reports.sh does, for the reports that are too slow for the gate. That takes seconds
+# if $PROGRAM is from `stet build`, and minutes if it's a development build.
+here=$(dirname "$0")
+PINNED=$here/reports.txt exec "$here/../test/reports.sh" "$@"
