@@ -140,6 +140,17 @@ test "a percentage may have more places" {
   expect plan.pages.a.rate == 3 and plan.pages.b.rate == 0.0125 and plan.limit == 5
 }
 
+test "a short horizon, or a bad amount late in B's list, is refused by name" with scenarios {
+  (option, rest) =
+    each(("--horizon", "--days 56 --horizon 55"), ("--gifts-b", "--gifts-b 25:500,5.000:2"))
+
+  with_tool(() => {
+    run = run_command("--visitors 2000 --rate-a 3 --rate-b 3.8 --gifts 25:1 {rest}")
+    expect run.exit_code == 2
+    expect run.stdout == "" and run.stderr.lines()[0].contains(option)
+  })
+}
+
 test "a second list of gifts is refused by its option's name" with scenarios {
   (lists, option) = each(
     ("--gifts 5000:2 --gifts 25:500,50:300,100:150,250:48", "--gifts"),

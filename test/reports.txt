@@ -153,6 +153,36 @@ Recommended: daily, even, whole.
 - If there's no winner after day 14, keep page A.
 Looking early can go over the limit if days differ. If yours do, give a --calendar.
 
+# Everybody gives nearly the same, and rounding must not swamp the cent between the gifts.
+$ rehearse --trials 4000 --visitors 41 --rate-a 100 --rate-b 100 --gifts 1000000:1,1000000.01:1 --gifts-b 1000000:2,1000000.01:3 --days 14
+Page A: 100% give, 1,000,000.01 on average, which is 1,000,000.0050 a visitor.
+Page B: 100% give, 1,000,000.01 on average, which is 1,000,000.0060 a visitor.
+Page B raises more.
+41 visitors a day, for up to 14 days of a 365-day campaign.
+Trials per rule: 4,000 to tune it, and as many again to check it and to compare it.
+
+                                      False if    False    Right    Wrong        Lost while    Lost
+Looks     Traffic   Gifts  Threshold   untuned  winners  winners  winners  Days    learning  in all
+once      even      whole       2.15     5.03%    3.88%   60.13%    0.00%  14.0           0       6  best
+cautious  even      whole       2.29     7.67%    3.58%   57.73%    0.00%  12.0           0       6
+weekly    even      whole       2.37     8.85%    3.52%   54.90%    0.00%  12.2           0       7
+weekly    shifting  whole       2.40     9.05%    2.92%   51.30%    0.00%  12.2           0       7
+daily     even      whole       2.79    23.27%    3.30%   45.52%    0.10%  11.3           0       8
+cautious  shifting  whole       2.40     9.40%    3.00%   42.23%    0.00%  12.8           0       8
+daily     shifting  whole       2.82    23.98%    3.10%   31.00%    0.07%  12.1           0      10
+
+False winners are on identical pages, where the limit is 5%. Untuned means a threshold of 1.96.
+The later columns are on your pages. Losses are against showing the better page all along.
+
+Recommended: once, even, whole.
+- Don't look at the results until day 14 is over.
+- Work out B's lead over A in money per visitor, in standard errors.
+- A standard error is s x sqrt(1 / visitors on A + 1 / visitors on B), with one s for both pages.
+- s is the standard deviation of what all visitors so far gave, counting 0 for those who didn't.
+- Crown a page if it leads by more than 2.15.
+- Split each day's visitors evenly, and give A the odd one.
+- If there's no winner after day 14, keep page A.
+
 # ---- Reading the options ----
 #
 # Both pages' lists are added up.
@@ -224,6 +254,41 @@ Recommended: daily, even, whole.
 - If there's no winner after day 8, keep page A.
 Don't rely on this threshold: identical pages too seldom differed to tune one.
 Looking early can go over the limit if days differ. If yours do, give a --calendar.
+So few gifts are expected that splitting visitors in turn or at random can go over the limit.
+
+# An amount may have an exponent and spaces. Even a flat calendar has its own steps, and a loss of
+# half a unit rounds up on it.
+$ rehearse --visitors 5 --rate-a 0 --rate-b 100 --gifts '1.25e1 : 1' --days 9 --horizon 30 --trials 1000 --calendar 1:100:100
+Page A: 0% give, 12.50 on average, which is 0.0000 a visitor.
+Page B: 100% give, 12.50 on average, which is 12.5000 a visitor.
+Page B raises more.
+5 visitors a day, for up to 9 days of a 30-day campaign.
+The 1-day calendar scales those figures and repeats, so the campaign has 150 visitors.
+Trials per rule: 1,000 to tune it, and as many again to check it and to compare it.
+
+                                      False if    False    Right    Wrong        Lost while    Lost
+Looks     Traffic   Gifts  Threshold   untuned  winners  winners  winners  Days    learning  in all
+daily     even      whole       0.00     0.00%    0.00%  100.00%    0.00%   1.0          38      38  best
+daily     shifting  whole       0.00     0.00%    0.00%  100.00%    0.00%   1.0          38      38
+cautious  even      whole       0.00     0.00%    0.00%  100.00%    0.00%   1.0          38      38
+cautious  shifting  whole       0.00     0.00%    0.00%  100.00%    0.00%   1.0          38      38
+weekly    even      whole       0.00     0.00%    0.00%  100.00%    0.00%   7.0         263     263
+weekly    shifting  whole       0.00     0.00%    0.00%  100.00%    0.00%   7.0         263     263
+once      even      whole       0.00     0.00%    0.00%  100.00%    0.00%   9.0         338     338
+
+False winners are on identical pages, where the limit is 5%. Untuned means a threshold of 1.96.
+The later columns are on your pages. Losses are against showing the better page all along.
+
+Recommended: daily, even, whole.
+- Look at the results after each day.
+- A day's surplus is B's money - both pages' money x B's share of the visitors, all for that day.
+- A day's weight is its visitors on A x its visitors on B / its visitors on both.
+- B's lead is the sum of the surpluses / (s x sqrt(the sum of the weights)), with one s for both pages.
+- s is the standard deviation of what all visitors so far gave, counting 0 for those who didn't.
+- Crown a page if it leads by more than 0.00.
+- Split each day's visitors evenly, and give A the odd one.
+- If there's no winner after day 9, keep page A.
+Don't rely on this threshold: identical pages too seldom differed to tune one.
 So few gifts are expected that splitting visitors in turn or at random can go over the limit.
 
 # ---- Calendars ----
@@ -402,6 +467,89 @@ Recommended: once, even, whole.
 This rule usually fails to crown the better page. More days or visitors would help.
 Don't rely on this threshold: identical pages too seldom differed to tune one.
 So few gifts are expected that splitting visitors in turn or at random can go over the limit.
+
+# A long tail of rare sizes is drawn on a calendar, which may have spaces, under a limit of 10%.
+$ rehearse --trials 4000 --limit 10 --seed 7 --visitors 150 --rate-a 6 --rate-b 9 --gifts 25:900,10:400,30.5:1,37.5:1,44.5:1,51.5:1,58.5:1,65.5:1,72.5:1,79.5:1,86.5:1,93.5:1,100.5:1,107.5:1,114.5:1,121.5:1,128.5:1,135.5:1,142.5:1,149.5:1,156.5:1,163.5:1,170.5:1,177.5:1,184.5:1,191.5:1,198.5:1,205.5:1,212.5:1,219.5:1,226.5:1,233.5:1,240.5:1,247.5:1,254.5:1,261.5:1,268.5:1,275.5:1,282.5:1,289.5:1,296.5:1,303.5:1,310.5:1,317.5:1,324.5:1,331.5:1,338.5:1,5000:1 --days 15 --horizon 60 --calendar '5:100:100, 2 : 60 : 80'
+Page A: 6% give, 29.57 on average, which is 1.7743 a visitor.
+Page B: 9% give, 29.57 on average, which is 2.6614 a visitor.
+Page B raises more.
+150 visitors a day, for up to 15 days of a 60-day campaign.
+The 7-day calendar scales those figures and repeats, so the campaign has 8,040 visitors.
+Trials per rule: 4,000 to tune it, and as many again to check it and to compare it.
+
+                                       False if    False    Right    Wrong        Lost while    Lost
+Looks     Traffic   Gifts   Threshold   untuned  winners  winners  winners  Days    learning  in all
+cautious  even      capped       1.93    14.60%    7.05%   45.13%    0.00%  13.2         764   3,595  best
+weekly    even      capped       2.02    17.70%    7.45%   43.83%    0.03%  13.2         752   3,650
+weekly    shifting  capped       1.94    16.02%    7.78%   41.40%    0.03%  13.0         637   3,659
+daily     even      capped       2.31    37.42%    7.03%   41.45%    0.05%  11.8         683   3,704
+cautious  shifting  capped       1.83    13.65%    7.30%   38.42%    0.25%  14.0         535   3,712
+cautious  even      whole        1.87    13.55%    7.38%   42.75%    0.07%  13.2         765   3,718
+weekly    shifting  whole        1.88    14.88%    8.25%   39.67%    0.07%  13.0         649   3,761
+once      even      capped       1.81    11.22%    6.85%   43.67%    0.03%  15.0         860   3,765
+weekly    even      whole        1.97    16.52%    7.58%   41.00%    0.07%  13.2         753   3,797
+daily     even      whole        2.28    35.50%    7.40%   39.38%    0.07%  11.8         685   3,813
+cautious  shifting  whole        1.78    12.05%    7.75%   35.73%    0.60%  14.0         556   3,874
+once      even      whole        1.78    10.25%    6.78%   38.52%    0.03%  15.0         860   4,030
+daily     shifting  capped       2.17    33.58%    7.50%   27.48%    0.45%  12.6         501   4,246
+daily     shifting  whole        2.16    31.82%    7.35%   25.68%    0.53%  12.7         519   4,359
+
+False winners are on identical pages, where the limit is 10%. Untuned means a threshold of 1.65.
+The later columns are on your pages. Losses are against showing the better page all along.
+
+Recommended: cautious, even, capped.
+- Look at the results after each day.
+- A day's surplus is B's money - both pages' money x B's share of the visitors, all for that day.
+- A day's weight is its visitors on A x its visitors on B / its visitors on both.
+- B's lead is the sum of the surpluses / (s x sqrt(the sum of the weights)), with one s for both pages.
+- s is the standard deviation of what all visitors so far gave, counting 0 for those who didn't.
+- In those sums, count any larger gift as 254.50.
+- Crown a page as soon as it leads by more than 1.93 x sqrt(15 / days so far).
+- Split each day's visitors evenly, and give A the odd one.
+- If there's no winner after day 15, keep page A.
+This rule usually fails to crown the better page. More days or visitors would help.
+
+# Gifts so large that their sums round are compared within each day, under a limit of 1%.
+$ rehearse --trials 4000 --limit 1 --seed 3 --visitors 121 --rate-a 12 --rate-b 7.5 --gifts 20:300,75:98,2000000:2 --days 16 --horizon 90 --calendar 3:100:100,2:250:40,1:50:300
+Page A: 12% give, 10,033.38 on average, which is 1,204.0050 a visitor.
+Page B: 7.5% give, 10,033.38 on average, which is 752.5031 a visitor.
+Page A raises more.
+121 visitors a day, for up to 16 days of a 90-day campaign.
+The 6-day calendar scales those figures and repeats, so the campaign has 15,405 visitors.
+Trials per rule: 4,000 to tune it, and as many again to check it and to compare it.
+
+                                       False if    False    Right    Wrong        Lost while     Lost
+Looks     Traffic   Gifts   Threshold   untuned  winners  winners  winners  Days    learning   in all
+daily     shifting  capped       3.14     3.33%    0.38%    6.90%    0.00%  15.7     211,807  211,807  best
+cautious  shifting  capped       2.81     0.72%    0.23%   13.75%    0.00%  15.8     212,383  212,383
+weekly    shifting  capped       3.17     1.45%    0.20%   16.48%    0.00%  15.1     293,419  293,419
+daily     shifting  whole        3.13     2.50%    0.25%    3.25%    0.03%  15.8     303,227  304,323
+cautious  shifting  whole        2.73     0.60%    0.33%    6.22%    0.42%  15.9     304,073  322,853
+weekly    shifting  whole        2.90     0.68%    0.25%   13.43%    0.00%  15.1     347,369  347,369
+daily     even      capped       3.45     4.95%    0.15%   30.73%    0.00%  14.4     416,602  416,602
+daily     even      whole        3.32     3.10%    0.15%   19.20%    0.00%  14.8     426,130  426,130
+cautious  even      capped       2.98     1.15%    0.15%   43.77%    0.00%  14.8     427,296  427,296
+weekly    even      capped       3.22     1.88%    0.13%   36.25%    0.00%  14.9     430,573  430,573
+weekly    even      whole        3.03     0.95%    0.15%   20.57%    0.00%  15.1     436,565  436,565
+cautious  even      whole        2.93     0.53%    0.10%   20.38%    0.00%  15.4     443,182  443,182
+once      even      whole        2.81     0.35%    0.28%   17.25%    0.00%  16.0     461,435  461,435
+once      even      capped       2.95     0.85%    0.10%   43.00%    0.00%  16.0     461,435  461,435
+
+False winners are on identical pages, where the limit is 1%. Untuned means a threshold of 2.58.
+The later columns are on your pages. Losses are against showing the better page all along.
+
+Recommended: daily, shifting, capped.
+- Look at the results after each day.
+- A day's surplus is B's money - both pages' money x B's share of the visitors, all for that day.
+- A day's weight is its visitors on A x its visitors on B / its visitors on both.
+- B's lead is the sum of the surpluses / (s x sqrt(the sum of the weights)), with one s for both pages.
+- s is the standard deviation of what all visitors so far gave, counting 0 for those who didn't.
+- In those sums, count any larger gift as 75.00.
+- Crown a page if it leads by more than 3.14.
+- Start with an even split. After a look, give B (50 + 20 x its lead)%, from 10% to 90%.
+- Round that to the nearest percent. Each day, round B's visitors down, but give it at least one.
+- If there's no winner after day 16, keep page A.
+This rule usually fails to crown the better page. More days or visitors would help.
 
 # ---- Preferences ----
 #
@@ -635,6 +783,78 @@ Recommended: weekly, even, whole.
 Don't rely on this threshold: identical pages too seldom differed to tune one.
 Looking early can go over the limit if days differ. If yours do, give a --calendar.
 So few gifts are expected that splitting visitors in turn or at random can go over the limit.
+
+# The last preference counts, and may have spaces. Its wrong winners make it unsafe, so the report
+# says why the best rule is recommended instead.
+$ rehearse --trials 4000 --visitors 200 --rate-a 10 --rate-b 12 --gifts 10:98,200:2 --gifts-b 10:1 --cap 10 --days 14 --horizon 100 --prefer once,even,whole --prefer ' weekly , even,capped'
+Page A: 10% give, 13.80 on average, which is 1.3800 a visitor.
+Page B: 12% give, 10.00 on average, which is 1.2000 a visitor.
+Page A raises more.
+200 visitors a day, for up to 14 days of a 100-day campaign.
+Trials per rule: 4,000 to tune it, and as many again to check it and to compare it.
+
+                                       False if    False    Right    Wrong        Lost while    Lost
+Looks     Traffic   Gifts   Threshold   untuned  winners  winners  winners  Days    learning  in all
+once      even      whole        2.15     5.15%    3.00%    1.55%    2.23%  14.0         252     321  best
+cautious  even      whole        2.29     7.13%    2.98%    0.78%    4.20%  13.8         249     385
+weekly    even      whole        2.36     8.28%    3.20%    0.53%    4.63%  13.7         247     400
+weekly    shifting  whole        2.32     7.75%    3.60%    0.15%    5.97%  13.7         233     427  unsafe
+daily     even      whole        2.81    21.98%    2.92%    0.13%    5.85%  13.5         243     442  unsafe
+daily     shifting  whole        2.70    22.07%    3.15%    0.05%    8.55%  13.4         243     530  unsafe
+cautious  shifting  whole        2.30     8.20%    3.50%    0.17%    9.25%  13.7         253     548  unsafe
+daily     shifting  capped       2.70    22.07%    3.15%    0.05%   14.32%  13.1         317     792  unsafe
+daily     even      capped       2.81    22.32%    2.92%    0.07%   20.80%  12.8         231     917  unsafe
+cautious  shifting  capped       2.30     8.20%    3.50%    0.05%   20.65%  13.5         330     986  unsafe
+weekly    shifting  capped       2.32     7.75%    3.60%    0.00%   27.35%  13.1         278   1,157  unsafe
+weekly    even      capped       2.36     8.28%    3.20%    0.03%   28.95%  13.2         237   1,164  unsafe
+cautious  even      capped       2.29     7.13%    2.98%    0.05%   31.18%  13.1         236   1,233  unsafe
+once      even      capped       2.15     5.15%    3.00%    0.03%   33.00%  14.0         252   1,274  unsafe
+
+False winners are on identical pages, where the limit is 5%. Untuned means a threshold of 1.96.
+The later columns are on your pages. Losses are against showing the better page all along.
+
+The rule that you prefer (weekly, even, capped) wasn't shown to stay under the 5% limit.
+The safe rule that loses least is recommended instead.
+Recommended: once, even, whole.
+- Don't look at the results until day 14 is over.
+- Work out B's lead over A in money per visitor, in standard errors.
+- A standard error is s x sqrt(1 / visitors on A + 1 / visitors on B), with one s for both pages.
+- s is the standard deviation of what all visitors so far gave, counting 0 for those who didn't.
+- Crown a page if it leads by more than 2.15.
+- Split each day's visitors evenly, and give A the odd one.
+- If there's no winner after day 14, keep page A.
+This rule usually fails to crown the better page. More days or visitors would help.
+
+# If every rule is unsafe, none is recommended, not even the preferred one.
+$ rehearse --trials 4000 --visitors 200 --rate-a 10 --rate-b 20 --gifts 10:999,50000:1 --gifts-b 10:1 --days 8 --horizon 100 --prefer daily,even,capped
+Page A: 10% give, 59.99 on average, which is 5.9990 a visitor.
+Page B: 20% give, 10.00 on average, which is 2.0000 a visitor.
+Page A raises more.
+200 visitors a day, for up to 8 days of a 100-day campaign.
+Trials per rule: 4,000 to tune it, and as many again to check it and to compare it.
+
+                                       False if    False    Right    Wrong        Lost while    Lost
+Looks     Traffic   Gifts   Threshold   untuned  winners  winners  winners  Days    learning  in all
+once      even      whole        2.15     4.83%    3.35%    0.00%   92.05%   8.0       3,199  70,931  unsafe
+weekly    shifting  whole        2.25     6.72%    3.38%    0.00%   93.05%   7.1       2,816  72,028  unsafe
+weekly    even      whole        2.30     6.70%    2.90%    0.00%   93.05%   7.1       2,828  72,038  unsafe
+cautious  even      whole        2.22     6.45%    3.50%    0.00%   96.50%   3.9       1,571  75,834  unsafe
+daily     shifting  whole        2.64    18.43%    3.00%    0.00%   96.03%   3.1       1,784  76,348  unsafe
+once      even      capped       2.15     4.83%    3.35%    0.00%  100.00%   8.0       3,199  76,781  unsafe
+cautious  shifting  whole        2.31     7.80%    2.88%    0.00%   97.15%   5.0       3,119  77,019  unsafe
+weekly    even      capped       2.30     6.70%    2.90%    0.00%  100.00%   7.0       2,800  77,180  unsafe
+weekly    shifting  capped       2.25     6.72%    3.38%    0.00%  100.00%   7.0       2,800  77,181  unsafe
+daily     even      whole        2.67    17.43%    3.30%    0.00%   97.85%   2.6       1,032  77,366  unsafe
+daily     shifting  capped       2.64    18.43%    3.00%    0.00%   97.50%   3.0       1,779  77,480  unsafe
+cautious  shifting  capped       2.31     7.80%    2.88%    0.00%   98.90%   4.9       3,133  78,360  unsafe
+cautious  even      capped       2.23     6.50%    3.33%    0.00%  100.00%   3.8       1,521  78,459  unsafe
+daily     even      capped       2.70    18.30%    3.00%    0.00%   99.95%   2.5       1,005  78,939  unsafe
+
+False winners are on identical pages, where the limit is 5%. Untuned means a threshold of 1.96.
+The later columns are on your pages. Losses are against showing the better page all along.
+
+No rule is recommended, since none was shown to stay under the 5% limit.
+If false winners are under it or near it, try more --trials. If wrong winners are over it, try more --days.
 
 # ---- Warnings ----
 #
