@@ -1,4 +1,4 @@
-// These tests run the real main on a simulated machine.
+// These tests run the real main on a simulated machine. Whole reports are in test/reports.txt.
 import server/scenarios { run_command }
 import ./donors { Donors }
 import ./noise
@@ -10,6 +10,33 @@ import ./staff
 fn with_tool(scene: fn()) { scenarios.run(main, autostart: false, scene) }
 
 const small = "--visitors 200 --rate-a 5 --rate-b 15 --gifts 20:199,900:1 --days 8 --trials 200"
+
+// Fewer than three gifts are expected in the whole experiment.
+const tiny = "--visitors 15 --rate-a 0.5 --rate-b 1 --days 14 --gifts 25:1"
+
+// The rest of the line that begins this way.
+fn line_after(printed: Str, start: Str) -> Str? {
+  printed.lines().filter_map(line => line.strip_prefix(start)).first()
+}
+
+// Reads the rule from the steps that staff would follow, and not from its name.
+fn rule_in_steps(printed: Str) -> Rule {
+  Rule {
+    looks: if printed.contains("x sqrt(8 / days so far)") {
+      :cautious
+    } else if printed.contains("after each day") {
+      :daily
+    } else if printed.contains("after every seventh day") {
+      :weekly
+    } else {
+      :once
+    },
+    traffic: if printed.contains("Split each day's visitors") { :even } else { :shifting },
+    counting: if printed.contains("count any larger gift as 20.00.") { :capped } else { :whole },
+  }
+}
+
+// ---- A whole run ----
 
 test "a run reports on every rule, and recommends one" with scenarios {
   with_tool(() => {
@@ -36,6 +63,8 @@ test "too few trials can't earn a recommendation" with scenarios {
   })
 }
 
+// ---- Reading the options ----
+
 test "options reach the plan" {
   words: List<Str> = "--visitors 9 --rate-a 1 --rate-b 2.5 --gifts 10:1 --gifts-b 30:1 --days 3 --horizon 4 --limit 0.5 --trials 6 --seed 7".words()
     .list()
@@ -52,44 +81,10 @@ test "the default cap is the higher of the pages' usual tops, whichever is A" {
   expect cli.parse<Options>("rehearse", line.words().list()).plan().setup.cap == 30
 }
 
-test "a value that's out of range is refused by its option's name" with scenarios {
-  with_tool(() => {
-    for (option, value) in [
-      ("--visitors", "1"),
-      ("--visitors", "10000001"),
-      ("--rate-a", "100.1"),
-      ("--rate-b", "-1"),
-      ("--gifts", "25"),
-      ("--gifts-b", "0:1"),
-      ("--days", "0"),
-      ("--days", "366"),
-      ("--horizon", "7"),
-      ("--limit", "0"),
-      ("--limit", "100"),
-      ("--cap", "0"),
-      ("--trials", "0"),
-    ] {
-      // A second --gifts would be refused whatever its value.
-      others = small.replace("{option} 20:199,900:1 ", "")
-      run = run_command("{others} {option} {value}")
-      expect run.exit_code == 2 and run.stdout == "" and run.stderr.contains(option)
-    }
-  })
-}
-
-test "an amount with three decimal places is refused, even if they're zeros" with scenarios {
-  (option, amounts) = each(
-    ("--gifts", "--gifts 25:500,50:300,100:150,250:48,5.000:2"),
-    ("--gifts-b", "--gifts 25:1 --gifts-b 5.000:2,25:500"),
-    ("--cap", "--gifts {samples.usual_gifts} --cap 1.000"),
-  )
-
-  with_tool(() => {
-    run = run_command("--visitors 2000 --rate-a 3 --rate-b 3.8 --trials 20 {amounts}")
-    expect run.exit_code == 2
-    expect run.stdout == "" and run.stderr.starts_with("rehearse: {option} ")
-    expect run.stderr.contains("amounts have at most 2 decimal places")
-  })
+test "a percentage may have more places" {
+  line = "--visitors 9 --rate-a 3.000 --rate-b 0.0125 --limit 5.000000 --gifts 10:1"
+  plan = cli.parse<Options>("rehearse", line.words().list()).plan()
+  expect plan.pages.a.rate == 3 and plan.pages.b.rate == 0.0125 and plan.limit == 5
 }
 
 // The amount that the plan gets from this option, or none if the command is refused.
@@ -132,56 +127,6 @@ test "an amount may have two digits after its point, and no more" {
   for written in ["1250.000", "1.250", ".500", "5.0000", "25.005", "1.250e3", "1.2345E4"] {
     expect amount_read(option, written) is none
   }
-}
-
-test "a percentage may have more places" {
-  line = "--visitors 9 --rate-a 3.000 --rate-b 0.0125 --limit 5.000000 --gifts 10:1"
-  plan = cli.parse<Options>("rehearse", line.words().list()).plan()
-  expect plan.pages.a.rate == 3 and plan.pages.b.rate == 0.0125 and plan.limit == 5
-}
-
-test "a short horizon, or a bad amount late in B's list, is refused by name" with scenarios {
-  (option, rest) =
-    each(("--horizon", "--days 56 --horizon 55"), ("--gifts-b", "--gifts-b 25:500,5.000:2"))
-
-  with_tool(() => {
-    run = run_command("--visitors 2000 --rate-a 3 --rate-b 3.8 --gifts 25:1 {rest}")
-    expect run.exit_code == 2
-    expect run.stdout == "" and run.stderr.lines()[0].contains(option)
-  })
-}
-
-test "a second list of gifts is refused by its option's name" with scenarios {
-  (lists, option) = each(
-    ("--gifts 5000:2 --gifts 25:500,50:300,100:150,250:48", "--gifts"),
-    ("--gifts-b 25:1 --gifts 50:1 --gifts-b 25:1", "--gifts-b"),
-  )
-
-  with_tool(() => {
-    run = run_command("--visitors 2000 --rate-a 3 --rate-b 3.8 --trials 20 {lists}")
-    expect run.exit_code == 2
-    expect run.stdout == "" and run.stderr.starts_with("rehearse: {option} ")
-  })
-}
-
-test "a calendar that's wrong, or doesn't suit the other options, is refused by name"
-    with scenarios {
-  with_tool(() => {
-    for options in [
-      "--visitors 2000 --rate-a 3 --rate-b 40 --days 14 --horizon 14 --calendar 35:100:100,7:100:251",
-      "--visitors 2000 --rate-a 40 --rate-b 3 --calendar 35:100:100,7:100:251",
-      "--visitors 10 --rate-a 3 --rate-b 4 --calendar 5:100:100,2:19:100",
-      "--visitors 10000000 --rate-a 3 --rate-b 4 --calendar 365:100:100,1:101:100",
-      "--visitors 2000 --rate-a 3 --rate-b 4 --calendar 35:100:100 --calendar=7:200:300",
-      "--visitors 2000 --rate-a 3 --rate-b 4 --calendar 35:100",
-      "--visitors 2000 --rate-a 3 --rate-b 4 --calendar -1:100:100",
-      "--visitors 2000 --rate-a 3 --rate-b 4 --calendar=",
-    ] {
-      run = run_command("--gifts {samples.usual_gifts} {options}")
-      expect run.exit_code == 2 and run.stdout == ""
-      expect run.stderr.lines()[0].contains("--calendar")
-    }
-  })
 }
 
 // One use of --gifts or --gifts-b, which may be joined to its value by `=`.
@@ -230,60 +175,107 @@ test "a year's gifts, pasted one by one, give the report for their totals" with 
   })
 }
 
-// The rest of the line that begins this way.
-fn line_after(printed: Str, start: Str) -> Str? {
-  printed.lines().filter_map(line => line.strip_prefix(start)).first()
-}
+// ---- Refusals ----
 
-// Reads the rule from the steps that staff would follow, and not from its name.
-fn rule_in_steps(printed: Str) -> Rule {
-  Rule {
-    looks: if printed.contains("x sqrt(8 / days so far)") {
-      :cautious
-    } else if printed.contains("after each day") {
-      :daily
-    } else if printed.contains("after every seventh day") {
-      :weekly
-    } else {
-      :once
-    },
-    traffic: if printed.contains("Split each day's visitors") { :even } else { :shifting },
-    counting: if printed.contains("count any larger gift as 20.00.") { :capped } else { :whole },
-  }
-}
-
-test "following the printed steps gives the best row's false winners, under the limit"
-    with scenarios {
-  (rate_b, horizon, seed) = each((15, 365, 1), (4, 8, 2), (11, 20, 3), (9, 365, 4))
+test "a value that's out of range is refused by its option's name" with scenarios {
   with_tool(() => {
-    printed = run_command(
-      "--visitors 200 --rate-a 8 --rate-b {rate_b} --gifts 20:199,60:1 --days 8 --trials 400 --limit 20 --horizon {horizon} --seed {seed}"
-    ).stdout
-    rule = rule_in_steps(printed)
-    (looks, traffic, counting) = (rule.looks.name, rule.traffic.name, rule.counting.name)
-    expect line_after(printed, "Recommended: ") == "{looks}, {traffic}, {counting}."
-
-    step = line_after(printed, "- Crown a page ") else panic("a step gives the threshold")
-    bar = step.words().first_where(word => word[0].is_digit())?.trim_suffix(".")
-      else panic("it has a number")
-    threshold = bar.replace(".", "").to_int() else panic("the number is in hundredths")
-    setup = Setup { visitors: 200, days: 8, cap: 20, seed: u64(seed) }
-    var false_winners = 0
-    for rate in [8, rate_b] {
-      twin =
-        Donors(samples.page(pages.Percent.units(rate * 10_000), "20:199,60:1"), setup.schedule())
-      checked = plain.run_set(setup, twin, twin, rule, threshold, 1, 400)
-      crowned = checked.count(each => each.winner is not none)
-      expect 0 < crowned < 80
-      false_winners = max(false_winners, crowned)
+    for (option, value) in [
+      ("--visitors", "1"),
+      ("--visitors", "10000001"),
+      ("--rate-a", "100.1"),
+      ("--rate-b", "-1"),
+      ("--gifts", "25"),
+      ("--gifts-b", "0:1"),
+      ("--days", "0"),
+      ("--days", "366"),
+      ("--horizon", "7"),
+      ("--limit", "0"),
+      ("--limit", "100"),
+      ("--cap", "0"),
+      ("--trials", "0"),
+    ] {
+      // A second --gifts would be refused whatever its value.
+      others = small.replace("{option} 20:199,900:1 ", "")
+      run = run_command("{others} {option} {value}")
+      expect run.exit_code == 2 and run.stdout == "" and run.stderr.contains(option)
     }
-
-    best = printed.lines().first_where(line => line.ends_with("best")) else panic("a row is best")
-    row = best.words().list()
-    expect row[..4].join(" ") == "{looks} {traffic} {counting} {bar}"
-    expect row[5] == "{(F64(false_winners) / 4.0).to_fixed(2)}%"
   })
 }
+
+test "a short horizon, or a bad amount late in B's list, is refused by name" with scenarios {
+  (option, rest) =
+    each(("--horizon", "--days 56 --horizon 55"), ("--gifts-b", "--gifts-b 25:500,5.000:2"))
+
+  with_tool(() => {
+    run = run_command("--visitors 2000 --rate-a 3 --rate-b 3.8 --gifts 25:1 {rest}")
+    expect run.exit_code == 2
+    expect run.stdout == "" and run.stderr.lines()[0].contains(option)
+  })
+}
+
+test "an amount with three decimal places is refused, even if they're zeros" with scenarios {
+  (option, amounts) = each(
+    ("--gifts", "--gifts 25:500,50:300,100:150,250:48,5.000:2"),
+    ("--gifts-b", "--gifts 25:1 --gifts-b 5.000:2,25:500"),
+    ("--cap", "--gifts {samples.usual_gifts} --cap 1.000"),
+  )
+
+  with_tool(() => {
+    run = run_command("--visitors 2000 --rate-a 3 --rate-b 3.8 --trials 20 {amounts}")
+    expect run.exit_code == 2
+    expect run.stdout == "" and run.stderr.starts_with("rehearse: {option} ")
+    expect run.stderr.contains("amounts have at most 2 decimal places")
+  })
+}
+
+test "a second list of gifts is refused by its option's name" with scenarios {
+  (lists, option) = each(
+    ("--gifts 5000:2 --gifts 25:500,50:300,100:150,250:48", "--gifts"),
+    ("--gifts-b 25:1 --gifts 50:1 --gifts-b 25:1", "--gifts-b"),
+  )
+
+  with_tool(() => {
+    run = run_command("--visitors 2000 --rate-a 3 --rate-b 3.8 --trials 20 {lists}")
+    expect run.exit_code == 2
+    expect run.stdout == "" and run.stderr.starts_with("rehearse: {option} ")
+  })
+}
+
+test "a calendar that's wrong, or doesn't suit the other options, is refused by name"
+    with scenarios {
+  with_tool(() => {
+    for options in [
+      "--visitors 2000 --rate-a 3 --rate-b 40 --days 14 --horizon 14 --calendar 35:100:100,7:100:251",
+      "--visitors 2000 --rate-a 40 --rate-b 3 --calendar 35:100:100,7:100:251",
+      "--visitors 10 --rate-a 3 --rate-b 4 --calendar 5:100:100,2:19:100",
+      "--visitors 10000000 --rate-a 3 --rate-b 4 --calendar 365:100:100,1:101:100",
+      "--visitors 2000 --rate-a 3 --rate-b 4 --calendar 35:100:100 --calendar=7:200:300",
+      "--visitors 2000 --rate-a 3 --rate-b 4 --calendar 35:100",
+      "--visitors 2000 --rate-a 3 --rate-b 4 --calendar -1:100:100",
+      "--visitors 2000 --rate-a 3 --rate-b 4 --calendar=",
+    ] {
+      run = run_command("--gifts {samples.usual_gifts} {options}")
+      expect run.exit_code == 2 and run.stdout == ""
+      expect run.stderr.lines()[0].contains("--calendar")
+    }
+  })
+}
+
+test "a preference that isn't one of the 14 rules is refused by name" with scenarios {
+  with_tool(() => {
+    for name in [
+      "once,shifting,whole", "weekly,even", "Weekly,even,capped", "even,weekly,whole", "",
+    ] {
+      run = run_command(
+        "--visitors 2000 --rate-a 3 --rate-b 3.8 --days 56 --gifts {samples.usual_gifts} --prefer={name}"
+      )
+      expect run.exit_code == 2 and run.stdout == ""
+      expect run.stderr.lines()[0].contains("--prefer")
+    }
+  })
+}
+
+// ---- Preferences ----
 
 test "each safe row can be preferred, gets its own steps, and leaves the table alone"
     with scenarios {
@@ -329,23 +321,93 @@ test "the last preference counts, and may have spaces" with scenarios {
   })
 }
 
-test "a preference that isn't one of the 14 rules is refused by name" with scenarios {
-  with_tool(() => {
-    for name in [
-      "once,shifting,whole", "weekly,even", "Weekly,even,capped", "even,weekly,whole", "",
-    ] {
-      run = run_command(
-        "--visitors 2000 --rate-a 3 --rate-b 3.8 --days 56 --gifts {samples.usual_gifts} --prefer={name}"
-      )
-      expect run.exit_code == 2 and run.stdout == ""
-      expect run.stderr.lines()[0].contains("--prefer")
-    }
-  })
-}
-
 test "--help describes --prefer" with scenarios {
   with_tool(() => {
     expect run_command("--help").stdout.contains("--prefer LOOKS,TRAFFIC,GIFTS ")
+  })
+}
+
+// ---- Warnings ----
+
+test "a higher cap is advised if the pages differ only above it" with scenarios {
+  with_tool(() => {
+    printed = run_command(
+      "--visitors 2000 --rate-a 3 --rate-b 3 --gifts 25:995,1000:5 --gifts-b 25:990,1000:10 --trials 1000 --prefer weekly,even,capped"
+    ).stdout
+    expect line_after(printed, "This rule usually fails to crown the better page. ")
+      == "Its cap hides the difference, so try a higher --cap."
+  })
+}
+
+test "rounding doesn't hide that identical pages never differed" with scenarios {
+  with_tool(() => {
+    printed = run_command(
+      "--visitors 9999999 --rate-a 100 --rate-b 100 --gifts 999999999.99:1 --trials 100"
+    ).stdout
+    expect printed.contains("Don't rely on this threshold")
+  })
+}
+
+test "an even rule that looks early warns about unlike days" with scenarios {
+  with_tool(() => {
+    printed = run_command(
+      "--visitors 2000 --rate-a 3 --rate-b 3.8 --gifts {samples.usual_gifts} --days 61 --horizon 61 --trials 1000 --prefer cautious,even,capped"
+    ).stdout
+    expect line_after(printed, "Recommended: ") == "cautious, even, capped."
+    expect printed.lines().last()
+      == "Looking early can go over the limit if days differ. If yours do, give a --calendar."
+  })
+}
+
+test "a report on a handful of gifts warns against other ways of splitting" with scenarios {
+  with_tool(() => {
+    expect run_command(tiny).stdout.lines().last()
+      == "So few gifts are expected that splitting visitors in turn or at random can go over the limit."
+  })
+}
+
+// ---- Staff who follow the steps ----
+
+test "the steps say who gets a visitor that's left over" with scenarios {
+  with_tool(() => {
+    expect run_command(tiny).stdout
+      .contains("\n- Split each day's visitors evenly, and give A the odd one.\n")
+    expect run_command("{tiny} --prefer daily,shifting,whole").stdout.contains(
+      "to 90%.\n- Round that to the nearest percent. Each day, round B's visitors down, but give it at least one.\n"
+    )
+  })
+}
+
+test "following the printed steps gives the best row's false winners, under the limit"
+    with scenarios {
+  (rate_b, horizon, seed) = each((15, 365, 1), (4, 8, 2), (11, 20, 3), (9, 365, 4))
+  with_tool(() => {
+    printed = run_command(
+      "--visitors 200 --rate-a 8 --rate-b {rate_b} --gifts 20:199,60:1 --days 8 --trials 400 --limit 20 --horizon {horizon} --seed {seed}"
+    ).stdout
+    rule = rule_in_steps(printed)
+    (looks, traffic, counting) = (rule.looks.name, rule.traffic.name, rule.counting.name)
+    expect line_after(printed, "Recommended: ") == "{looks}, {traffic}, {counting}."
+
+    step = line_after(printed, "- Crown a page ") else panic("a step gives the threshold")
+    bar = step.words().first_where(word => word[0].is_digit())?.trim_suffix(".")
+      else panic("it has a number")
+    threshold = bar.replace(".", "").to_int() else panic("the number is in hundredths")
+    setup = Setup { visitors: 200, days: 8, cap: 20, seed: u64(seed) }
+    var false_winners = 0
+    for rate in [8, rate_b] {
+      twin =
+        Donors(samples.page(pages.Percent.units(rate * 10_000), "20:199,60:1"), setup.schedule())
+      checked = plain.run_set(setup, twin, twin, rule, threshold, 1, 400)
+      crowned = checked.count(each => each.winner is not none)
+      expect 0 < crowned < 80
+      false_winners = max(false_winners, crowned)
+    }
+
+    best = printed.lines().first_where(line => line.ends_with("best")) else panic("a row is best")
+    row = best.words().list()
+    expect row[..4].join(" ") == "{looks} {traffic} {counting} {bar}"
+    expect row[5] == "{(F64(false_winners) / 4.0).to_fixed(2)}%"
   })
 }
 
@@ -388,17 +450,6 @@ test "if giving surges late, a shifting rule's steps only hold the limit when th
   })
 }
 
-test "an even rule that looks early warns about unlike days" with scenarios {
-  with_tool(() => {
-    printed = run_command(
-      "--visitors 2000 --rate-a 3 --rate-b 3.8 --gifts {samples.usual_gifts} --days 61 --horizon 61 --trials 1000 --prefer cautious,even,capped"
-    ).stdout
-    expect line_after(printed, "Recommended: ") == "cautious, even, capped."
-    expect printed.lines().last()
-      == "Looking early can go over the limit if days differ. If yours do, give a --calendar."
-  })
-}
-
 test "steps that don't ask for a calendar hold the limit when days differ" with scenarios {
   rule = each(policy.all_rules(false))
   with_tool(() => {
@@ -425,26 +476,6 @@ test "staff stay under the limit if both pages really give at B's rate" with sce
   })
 }
 
-// Fewer than three gifts are expected in the whole experiment.
-const tiny = "--visitors 15 --rate-a 0.5 --rate-b 1 --days 14 --gifts 25:1"
-
-test "the steps say who gets a visitor that's left over" with scenarios {
-  with_tool(() => {
-    expect run_command(tiny).stdout
-      .contains("\n- Split each day's visitors evenly, and give A the odd one.\n")
-    expect run_command("{tiny} --prefer daily,shifting,whole").stdout.contains(
-      "to 90%.\n- Round that to the nearest percent. Each day, round B's visitors down, but give it at least one.\n"
-    )
-  })
-}
-
-test "a report on a handful of gifts warns against other ways of splitting" with scenarios {
-  with_tool(() => {
-    expect run_command(tiny).stdout.lines().last()
-      == "So few gifts are expected that splitting visitors in turn or at random can go over the limit."
-  })
-}
-
 test "staff stay under the limit when everybody gives nearly the same" with scenarios {
   mix = "1000000:1,1000000.01:1"
   with_tool(() => {
@@ -452,24 +483,5 @@ test "staff stay under the limit when everybody gives nearly the same" with scen
       "--visitors 2000 --rate-a 100 --rate-b 100 --gifts {mix} --days 21 --trials 1000"
     ).stdout
     expect false_winners_by_hand(printed, samples.page(100, mix), samples.steady(2000)) < 10
-  })
-}
-
-test "a higher cap is advised if the pages differ only above it" with scenarios {
-  with_tool(() => {
-    printed = run_command(
-      "--visitors 2000 --rate-a 3 --rate-b 3 --gifts 25:995,1000:5 --gifts-b 25:990,1000:10 --trials 1000 --prefer weekly,even,capped"
-    ).stdout
-    expect line_after(printed, "This rule usually fails to crown the better page. ")
-      == "Its cap hides the difference, so try a higher --cap."
-  })
-}
-
-test "rounding doesn't hide that identical pages never differed" with scenarios {
-  with_tool(() => {
-    printed = run_command(
-      "--visitors 9999999 --rate-a 100 --rate-b 100 --gifts 999999999.99:1 --trials 100"
-    ).stdout
-    expect printed.contains("Don't rely on this threshold")
   })
 }
