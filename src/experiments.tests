@@ -42,10 +42,7 @@ fn expect_plain_outcomes(
   outcomes = run_alone(setup, a, b, rule, threshold, first)
   expect outcomes.size == lanes
   for k, outcome in outcomes {
-    key = noise.key(setup.seed, first + k)
-    expect outcome == plain.run(setup, rule, threshold, (day, side, visitors) => {
-      plain.drawn_gifts(a, b, key, day, side, visitors)
-    })
+    expect outcome == plain.run_trial(setup, a, b, rule, threshold, first + k)
   }
 }
 
@@ -75,9 +72,7 @@ fn expect_all_rules_match(setup: Setup, pair: pages.Pair) {
     policy.all_rules(true).map(rule => Contender { rule, threshold: sim.one_of([none, some(250)]) })
   for at, ended in run(setup, a, b, contenders, 0) {
     (Contender { rule, threshold }, k) = (contenders[at], Sim.below(lanes))
-    expect ended.outcomes[k] == plain.run(setup, rule, threshold, (day, side, shown) => {
-      plain.drawn_gifts(a, b, noise.key(setup.seed, k), day, side, shown)
-    })
+    expect ended.outcomes[k] == plain.run_trial(setup, a, b, rule, threshold, k)
   }
 }
 
@@ -115,9 +110,7 @@ test "rules that run together end as they do alone" (a: Sample, b: Sample, seed:
   for at, ended in run(setup, donors_a, donors_b, contenders, 0) {
     Contender { rule, threshold } = contenders[at]
     for k in 0..lanes by 9 {
-      expect ended.outcomes[k] == plain.run(setup, rule, threshold, (day, side, visitors) => {
-        plain.drawn_gifts(donors_a, donors_b, noise.key(seed, k), day, side, visitors)
-      })
+      expect ended.outcomes[k] == plain.run_trial(setup, donors_a, donors_b, rule, threshold, k)
     }
   }
 }
@@ -188,7 +181,8 @@ test "nor does one overflow when a calendar makes a small site busy" {
   rule = Rule { looks: :weekly, traffic: :shifting, counting: :capped }
   quick = run_quickly(setup, everybody, [Contender { rule, threshold: none }])
     else panic("no total rounds")
-  expect quick[0].outcomes[..2] == plain.run_set(setup, everybody, everybody, rule, none, 0, 2)
+  expect quick[0].outcomes[..2]
+    == plain.run_set(setup, everybody, everybody, rule, none, :tuning, 2)
 }
 
 test "gifts whose squares round are added in order, as in a plain run" {

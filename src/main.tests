@@ -398,7 +398,7 @@ test "following the printed steps gives the best row's false winners, under the 
     for rate in [8, rate_b] {
       twin =
         Donors(samples.page(pages.Percent.units(rate * 10_000), "20:199,60:1"), setup.schedule())
-      checked = plain.run_set(setup, twin, twin, rule, threshold, 1, 400)
+      checked = plain.run_set(setup, twin, twin, rule, threshold, :checking, 400)
       crowned = checked.count(each => each.winner is not none)
       expect 0 < crowned < 80
       false_winners = max(false_winners, crowned)

@@ -7,6 +7,7 @@ import ./experiments { Outcome, Setup }
 import ./noise
 import ./pages { Amount, Side }
 import ./policy { Rule }
+import ./trials { Purpose }
 
 // Each size of gift, with how many were given.
 pub type Takings = List<(Amount, Int)>
@@ -105,25 +106,36 @@ pub fn run(
   }
 }
 
-// A whole set of trials. Set 0 is for tuning, 1 for checking and 2 for comparing.
+// The trial with this number, on the gifts that it draws from the two pages' tables.
+pub fn run_trial(
+  setup: Setup,
+  a: Donors,
+  b: Donors,
+  rule: Rule,
+  threshold: Int?,
+  number: Int,
+) -> Outcome {
+  key = noise.key(setup.seed, number)
+  run(setup, rule, threshold, (day, side, visitors) => drawn_gifts(a, b, key, day, side, visitors))
+}
+
+// A whole set of trials. They're numbered here, so that the tests check trials.stet's numbering.
 pub fn run_set(
   setup: Setup,
   a: Donors,
   b: Donors,
   rule: Rule,
   threshold: Int?,
-  set: Int,
-  trials: Int,
+  purpose: Purpose,
+  count: Int,
 ) -> List<Outcome> {
-  List.filled_by(trials, index => {
-    key = noise.key(setup.seed, (set << 32) + index)
-    run(
-      setup,
-      rule,
-      threshold,
-      (day, side, visitors) => drawn_gifts(a, b, key, day, side, visitors),
-    )
-  })
+  first = match purpose {
+    :tuning => 0
+    :checking => 1 << 32
+    :comparing => 2 << 32
+  }
+
+  List.filled_by(count, index => run_trial(setup, a, b, rule, threshold, first + index))
 }
 
 // The gifts that the trial with this key gets on this day, one draw at a time.

@@ -2,6 +2,7 @@ import sim
 import ./pages { Page }
 import ./plain
 import ./samples { page }
+import ./trials { Purpose }
 
 fn small_plan(a: Page, b: Page, trials: Trials = 1000) -> Plan {
   setup = Setup { visitors: 200, days: 8, cap: 250, seed: 1 }
@@ -87,7 +88,7 @@ test "a preferred capped means whole only if the capped rules are left out" {
 }
 
 // The winners on copies of A or on copies of B, whichever has more.
-fn most_winners(plan: Plan, rule: Rule, threshold: Score, purpose: trials.Purpose) -> Size {
+fn most_winners(plan: Plan, rule: Rule, threshold: Score, purpose: Purpose) -> Size {
   var most: Size = 0
   for shown in [plan.pages.a, plan.pages.b] {
     twin = Donors(shown, plan.setup.schedule())
@@ -141,13 +142,19 @@ fn misdirected_in(outcome: Outcome, worse: Side?, plan: Plan) -> (Int, Int) {
 }
 
 fn plain_threshold(twin: Donors, rule: Rule, plan: Plan) -> Score {
-  outcomes = plain.run_set(plan.setup, twin, twin, rule, none, 0, plan.trials)
+  outcomes = plain.run_set(plan.setup, twin, twin, rule, none, :tuning, plan.trials)
   peaks = outcomes.map(each => each.peak).sorted()
   peaks[plan.trials - 1 - tuning.tuning_allowance(plan.trials, plan.limit)]
 }
 
-fn plain_false_winners(twin: Donors, rule: Rule, threshold: Score, set: Int, plan: Plan) -> Size {
-  plain.run_set(plan.setup, twin, twin, rule, threshold, set, plan.trials)
+fn plain_false_winners(
+  twin: Donors,
+  rule: Rule,
+  threshold: Score,
+  purpose: Purpose,
+  plan: Plan,
+) -> Size {
+  plain.run_set(plan.setup, twin, twin, rule, threshold, purpose, plan.trials)
     .count(each => each.winner is not none)
 }
 
@@ -157,19 +164,19 @@ fn plain_finding(rule: Rule, worse: Side?, plan: Plan) -> Finding {
   (a, b) = (Donors(plan.pages.a, setup.schedule()), Donors(plan.pages.b, setup.schedule()))
   threshold = max(plain_threshold(a, rule, plan), plain_threshold(b, rule, plan))
   textbook = tuning.textbook_threshold(plan.limit)
-  compared = plain.run_set(setup, a, b, rule, threshold, 2, count)
+  compared = plain.run_set(setup, a, b, rule, threshold, :comparing, count)
   winners = compared.filter_map(each => each.winner)
   wrong_winners = winners.count(winner => worse is none or worse == winner)
   Finding {
     rule,
     threshold,
     untuned_false_winners: max(
-      plain_false_winners(a, rule, textbook, 0, plan),
-      plain_false_winners(b, rule, textbook, 0, plan),
+      plain_false_winners(a, rule, textbook, :tuning, plan),
+      plain_false_winners(b, rule, textbook, :tuning, plan),
     ),
     false_winners: max(
-      plain_false_winners(a, rule, threshold, 1, plan),
-      plain_false_winners(b, rule, threshold, 1, plan),
+      plain_false_winners(a, rule, threshold, :checking, plan),
+      plain_false_winners(b, rule, threshold, :checking, plan),
     ),
     performance: Performance {
       right_winners: winners.size - wrong_winners,

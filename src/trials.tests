@@ -1,5 +1,4 @@
 import random
-import ./noise
 import ./pages { Page }
 import ./plain
 import ./samples { page, steady }
@@ -20,13 +19,7 @@ test "a tally adds up plain runs" (
   purpose: Purpose,
 ) {
   (a, b) = (Donors(page(5), steady(301)), Donors(page(6), steady(301)))
-  outcomes = List.filled_by(trials, index => {
-    key = noise.key(small.seed, trial_number(purpose, index))
-    plain.run(small, rule, threshold, (day, side, visitors) => {
-      plain.drawn_gifts(a, b, key, day, side, visitors)
-    })
-  })
-
+  outcomes = plain.run_set(small, a, b, rule, threshold, purpose, trials)
   tally = Stage { setup: small, a, b, trials }.tally(rule, threshold, purpose)
   expect tally.stake_a + tally.stake_b == 30_100 * tally.days
   expect tally == Tally {
