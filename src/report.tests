@@ -4,9 +4,8 @@ import ./experiments { Contender, Setup }
 import ./noise { lanes }
 import ./pages { Amount, Money, Pair }
 import ./plain
-import ./samples { any_page, page }
+import ./samples { any_page, finding, page }
 import ./staff
-import ./study { Performance }
 
 // Page B is worth 0.50 more a visitor.
 fn sample_plan() -> Plan {
@@ -19,31 +18,34 @@ fn sample_plan() -> Plan {
   }
 }
 
-fn finding(rule: Rule, false_winners: Size, right_winners: Size, lost: Int) -> Finding {
-  Finding {
-    rule,
-    threshold: 205,
-    untuned_false_winners: 251,
-    false_winners,
-    performance: Performance {
-      right_winners,
-      wrong_winners: 2,
-      days: 12_340,
-      misdirected_while_learning: 500_000_000,
-      misdirected_in_all: lost * 200_000,
-    },
-  }
-}
-
 const bold = Rule { looks: :cautious, traffic: :shifting, counting: :capped }
 const patient = Rule { looks: :once, traffic: :even, counting: :whole }
 const weekly = Rule { looks: :weekly, traffic: :even, counting: :whole }
 
 test "a whole report" {
+  // Over these trials, a stake of 200,000 is an average loss of 1.
   findings = [
-    finding(patient, 20, 700, 40_000),
-    finding(bold, 30, 900, 9000),
-    finding(weekly, 60, 950, 3000),
+    finding(
+      patient,
+      false_winners: 20,
+      right_winners: 700,
+      wrong_winners: 2,
+      stake_lost: 40_000 * 200_000,
+    ),
+    finding(
+      bold,
+      false_winners: 30,
+      right_winners: 900,
+      wrong_winners: 2,
+      stake_lost: 9000 * 200_000,
+    ),
+    finding(
+      weekly,
+      false_winners: 60,
+      right_winners: 950,
+      wrong_winners: 2,
+      stake_lost: 3000 * 200_000,
+    ),
   ]
   expect text(sample_plan(), findings) == """
     Page A: 2.5% give, 100.00 on average, which is 2.5000 a visitor.
@@ -97,7 +99,7 @@ test "a calendar's loss is right to the last digit at the largest settings" {
 }
 
 test "a rule that seldom finds the better page comes with a warning" {
-  report = text(sample_plan(), [finding(patient, 20, 499, 1)])
+  report = text(sample_plan(), [finding(patient, right_winners: 499)])
   expect report.contains("- Don't look at the results until day 28 is over.\n")
   expect report.contains(
     "- Crown a page if it leads by more than 2.05.\n- Split each day's visitors"
@@ -125,20 +127,20 @@ test "more visitors are advised just where they'd help" (a: CoarsePage, b: Coars
   contenders = rules.map(rule => Contender { rule, threshold: 300 })
   for at, ended in experiments.run(busy, on_a, on_b, contenders, 0) {
     would_help = ended.outcomes.count(outcome => outcome.winner == better) * 2 >= lanes
-    report = text(plan, [finding(rules[at], 20, 499, 1)])
+    report = text(plan, [finding(rules[at], right_winners: 499)])
     expect report.contains("More days or visitors would help.") == would_help
     expect report.contains("Its cap hides the difference, so try a higher --cap.") != would_help
   }
 }
 
 test "a threshold of zero, as when nobody gives on page A, comes with a warning" {
-  untunable = Finding { ..finding(patient, 0, 900, 1), threshold: 0 }
+  untunable = finding(patient, threshold: 0)
   expect text(sample_plan(), [untunable]).contains("Don't rely on this threshold")
 }
 
 test "the warning about unlike days follows the others, and only if there's no calendar" {
   rule = each(policy.all_rules(true))
-  (plan, findings) = (sample_plan(), [Finding { ..finding(rule, 0, 1, 1), threshold: 0 }])
+  (plan, findings) = (sample_plan(), [finding(rule, threshold: 0, right_winners: 1)])
   warning = match (rule.looks, rule.traffic) {
     (:once, _) => ""
     (_, :even) =>
@@ -158,7 +160,7 @@ fn warns_of_few_gifts(visitors: Int, a: pages.Rate, b: pages.Rate, stretches: St
   given = stretches.map(written => samples.calendar_of(written, visitors))
   setup = Setup { ..sample_plan().setup, visitors, days: 10, calendar: given }
   plan = Plan { ..sample_plan(), pages: Pair { a: page(a), b: page(b) }, setup }
-  text(plan, [finding(bold, 0, 900, 1)]).contains("So few gifts")
+  text(plan, [finding(bold)]).contains("So few gifts")
 }
 
 test warns_of_few_gifts {
@@ -179,11 +181,11 @@ test warns_of_few_gifts {
 
 test "few gifts bring no warning if no rule is recommended" {
   plan = Plan { ..sample_plan(), pages: Pair { a: page(0), b: page(1) } }
-  expect not text(plan, [finding(weekly, 60, 950, 1)]).contains("So few gifts")
+  expect not text(plan, [finding(weekly, false_winners: 60)]).contains("So few gifts")
 }
 
 test "an unsafe rule isn't recommended, even if it's the only one" {
-  report = text(sample_plan(), [finding(weekly, 60, 950, 1)])
+  report = text(sample_plan(), [finding(weekly, false_winners: 60)])
   expect report.contains("No rule is recommended")
   expect not report.contains("Recommended:") and not report.contains("best")
 }
@@ -192,17 +194,17 @@ test "an unsafe rule isn't recommended, even if it's the only one" {
 fn ending(report: Str) -> Text { report.split_text("\n\n").list()[3] }
 
 test "the warnings go by the preferred rule, and not by the best" {
-  troubled = Finding { ..finding(bold, 0, 499, 5), threshold: 0 }
+  troubled = finding(bold, threshold: 0, right_winners: 499, stake_lost: 5)
   warnings = ["This rule usually fails", "Don't rely on this threshold", "Shifting traffic is only"]
-  warned = text(sample_plan(), [troubled, finding(weekly, 0, 900, 1)], bold)
+  warned = text(sample_plan(), [troubled, finding(weekly, stake_lost: 1)], bold)
   expect warnings.all(warning => warned.contains(warning))
 
-  quiet = text(sample_plan(), [troubled, finding(weekly, 0, 900, 9)], weekly)
+  quiet = text(sample_plan(), [troubled, finding(weekly, stake_lost: 9)], weekly)
   expect not warnings.any(warning => quiet.contains(warning))
 }
 
 test "the report says why an unsafe preference isn't followed" {
-  findings = [finding(weekly, 60, 950, 1), finding(patient, 20, 700, 9)]
+  findings = [finding(weekly, false_winners: 60, stake_lost: 1), finding(patient, stake_lost: 9)]
   preferred = Rule { ..weekly, counting: each(:whole, :capped) }
   explanation = """
     The rule that you prefer (weekly, even, whole) wasn't shown to stay under the 5% limit.
@@ -213,7 +215,7 @@ test "the report says why an unsafe preference isn't followed" {
 }
 
 test "if no rule is safe, a preference changes nothing" {
-  findings = [finding(weekly, 60, 950, 1)]
+  findings = [finding(weekly, false_winners: 60)]
   expect text(sample_plan(), findings, weekly) == text(sample_plan(), findings)
 }
 

@@ -1,10 +1,12 @@
-// Pages for the tests to share.
+// Pages, calendars and findings for the tests to share.
 import sim
 import ./binomial { Crowds }
 import ./calendar { Calendar, Day, Stretches }
+import ./experiments { Score }
 import ./noise { lanes }
 import ./pages { Amount, Gifts, Money, Page, Pair, Rate }
-import ./policy { routes }
+import ./policy { Rule, routes }
+import ./study { Finding, Performance }
 
 // Two gifts in a thousand are huge.
 pub const usual_gifts = "25:500,50:300,100:150,250:48,5000:2"
@@ -80,4 +82,29 @@ fn close_page(least: Int, span: Int) -> Page {
   if Sim.below(4) == 3 { sizes.push("{Money.units(1 + any_cents())}:1") }
   rates: List<Rate> = [100, 99.9999, 99, 50]
   page(sim.one_of(rates), sizes.join(","))
+}
+
+// A made-up finding from 1,000 trials. Unless it's told otherwise, it's safe and usually right.
+pub fn finding(
+  rule: Rule,
+  threshold: Score = 205,
+  false_winners: Size = 0,
+  right_winners: Size = 900,
+  wrong_winners: Size = 0,
+  days: Size = 12_340,
+  stake_lost: Int = 0,
+) -> Finding {
+  Finding {
+    rule,
+    threshold,
+    untuned_false_winners: 251,
+    false_winners,
+    performance: Performance {
+      right_winners,
+      wrong_winners,
+      days,
+      misdirected_while_learning: 500_000_000,
+      misdirected_in_all: stake_lost,
+    },
+  }
 }

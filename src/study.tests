@@ -1,7 +1,7 @@
 import sim
 import ./pages { Page }
 import ./plain
-import ./samples { page }
+import ./samples { finding, page }
 import ./trials { Purpose }
 
 fn small_plan(a: Page, b: Page, trials: Trials = 1000) -> Plan {
@@ -35,51 +35,43 @@ test "losses count the worse page's visitors, during the experiment and after it
     is Performance { right_winners: 0, wrong_winners: 2, misdirected_in_all: 0, .. }
 }
 
-fn finding(false_winners: Size, wrong_winners: Size, lost: Int, days: Size = 9) -> Finding {
-  Finding {
-    rule: Rule { looks: :daily, traffic: :even, counting: :whole },
-    threshold: 200,
-    untuned_false_winners: 0,
-    false_winners,
-    performance: Performance {
-      right_winners: 0,
-      wrong_winners,
-      days,
-      misdirected_while_learning: 0,
-      misdirected_in_all: lost,
-    },
-  }
-}
+const daily = Rule { looks: :daily, traffic: :even, counting: :whole }
+const weekly_whole = Rule { looks: :weekly, traffic: :even, counting: :whole }
+const weekly_capped = Rule { ..weekly_whole, counting: :capped }
 
 test "the richest rule is passed over if it's unsafe" {
-  unsafe = each(finding(50, 0, 1), finding(45, 0, 1), finding(0, 50, 1))
-  expect find_best([unsafe, finding(30, 0, 7), finding(36, 49, 5)], 1000, 5) == finding(36, 49, 5)
+  (false_winners, wrong_winners) = each((50, 0), (45, 0), (0, 50))
+  unsafe = finding(daily, false_winners: false_winners, wrong_winners: wrong_winners, stake_lost: 1)
+  poorer = finding(daily, false_winners: 30, stake_lost: 7)
+  barely_safe = finding(daily, false_winners: 36, wrong_winners: 49, stake_lost: 5)
+  expect find_best([unsafe, poorer, barely_safe], 1000, 5) == barely_safe
   expect find_best([unsafe], 1000, 5) is none
 }
 
 expect find_best([], 1000, 5) is none
-expect find_best([finding(0, 0, 0, 9), finding(0, 0, 0, 8)], 1000, 5) == finding(0, 0, 0, 8)
 
-const weekly_whole = Rule { looks: :weekly, traffic: :even, counting: :whole }
-const weekly_capped = Rule { ..weekly_whole, counting: :capped }
+expect find_best([finding(daily, days: 9), finding(daily, days: 8)], 1000, 5)
+  == finding(daily, days: 8)
 
 test "a preferred rule is recommended, though another loses less" {
-  (best, slower) = (finding(0, 0, 1), Finding { ..finding(36, 49, 900), rule: weekly_whole })
+  best = finding(daily, stake_lost: 1)
+  slower = finding(weekly_whole, false_winners: 36, wrong_winners: 49, stake_lost: 900)
   expect recommend([best, slower], weekly_whole, 1000, 5) == slower
   expect recommend([best, slower], none, 1000, 5) == best
 }
 
 test "a preferred rule is passed over if it's unsafe" {
   (false_winners, wrong_winners) = each((50, 0), (45, 0), (0, 50))
-  unsafe = Finding { ..finding(false_winners, wrong_winners, 1), rule: weekly_whole }
-  expect recommend([unsafe, finding(0, 0, 7), finding(0, 0, 5)], weekly_whole, 1000, 5)
-    == finding(0, 0, 5)
+  unsafe =
+    finding(weekly_whole, false_winners: false_winners, wrong_winners: wrong_winners, stake_lost: 1)
+  (poorer, best) = (finding(daily, stake_lost: 7), finding(daily, stake_lost: 5))
+  expect recommend([unsafe, poorer, best], weekly_whole, 1000, 5) == best
   expect recommend([unsafe], weekly_whole, 1000, 5) is none
 }
 
 test "a preferred capped means whole only if the capped rules are left out" {
-  (best, whole) = (finding(0, 0, 1), Finding { ..finding(0, 0, 5), rule: weekly_whole })
-  capped = Finding { ..finding(0, 0, 7), rule: weekly_capped }
+  (best, whole) = (finding(daily, stake_lost: 1), finding(weekly_whole, stake_lost: 5))
+  capped = finding(weekly_capped, stake_lost: 7)
   expect recommend([best, whole], weekly_capped, 1000, 5) == whole
   expect recommend([best, whole, capped], weekly_capped, 1000, 5) == capped
 
