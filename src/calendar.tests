@@ -12,7 +12,7 @@ test "a malformed calendar isn't read" {
   expect Stretches.read(text) is none
 }
 
-test "nor is one whose days or percentages are out of range" {
+test "a calendar whose days or percentages are out of range isn't read" {
   text = each(
     "0:100:100",
     "7:100:100,0:100:100",

@@ -167,7 +167,7 @@ test "no sum overflows when everyone gives the amount that fills it fastest" {
   }
 }
 
-test "nor does one overflow when a calendar makes a small site busy" {
+test "no sum overflows when a calendar makes a small site busy" {
   setup = Setup {
     visitors: 700,
     days: 8,

@@ -10,7 +10,7 @@ import ./policy { Rule }
 import ./trials { Purpose }
 
 // Each size of gift, with how many were given.
-pub type Takings = List<(Amount, Int)>
+pub type Donations = List<(Amount, Int)>
 
 // The campaign's first days, for which the calendar is laid end to end.
 pub fn first_days(setup: Setup, count: Int) -> List<Day> {
@@ -33,7 +33,7 @@ pub fn run(
   setup: Setup,
   rule: Rule,
   threshold: Int?,
-  give: fn(Int, Side, Int) -> Takings,
+  give: fn(Int, Side, Int) -> Donations,
 ) -> Outcome {
   days = first_days(setup, setup.days)
   var seen = [0, 0], stakes = [0, 0], raised = [0.0, 0.0], squares = 0.0, percent_b = 50, peak = 0
@@ -139,20 +139,27 @@ pub fn run_set(
 }
 
 // The gifts that the trial with this key gets on this day, one draw at a time.
-pub fn drawn_gifts(a: Donors, b: Donors, key: u64, day: Int, side: Side, visitors: Int) -> Takings {
+pub fn drawn_gifts(
+  a: Donors,
+  b: Donors,
+  key: u64,
+  day: Int,
+  side: Side,
+  visitors: Int,
+) -> Donations {
   var draw = (day - 1) * (a.mix.tiers.size + b.mix.tiers.size + 2)
   if side is :b { draw += a.mix.tiers.size + 1 }
 
   donors = if side is :a { a } else { b }
   var rest = donors.giving_on(day).draw(u32(visitors), key, draw * positions_per_draw)
-  var takings: Takings = []
+  var donations: Donations = []
   for tier in donors.mix.tiers {
     draw += 1
     count = tier.among_rest.draw(rest, key, draw * positions_per_draw)
-    takings.push((tier.amount, Int(count)))
+    donations.push((tier.amount, Int(count)))
     rest -= count
   }
 
-  takings.push((donors.mix.last_amount, Int(rest)))
-  takings
+  donations.push((donors.mix.last_amount, Int(rest)))
+  donations
 }

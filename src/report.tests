@@ -253,12 +253,12 @@ test "rounding changes no verdict, however large and close together the gifts ar
   expect_steps_match_lanes(pair, cap, seed)
 }
 
-test "the steps for a calendar say all that's needed too" (seed: u64) {
+test "the steps for a calendar say all that's needed to do what was rehearsed" (seed: u64) {
   cap: Amount = Money.units(1 + Sim.below(1_000_000))
   expect_steps_match_lanes(Pair { a: any_page(), b: any_page() }, cap, seed, has_calendar: true)
 }
 
-test "nor does rounding change a verdict on a calendar" (seed: u64) {
+test "rounding changes no verdict on a calendar" (seed: u64) {
   (pair, cap) = samples.any_close_pages()
   expect_steps_match_lanes(pair, cap, seed, has_calendar: true)
 }

@@ -1,19 +1,19 @@
 // Runs an experiment as staff would who have only the report's steps to go by. They keep every
 // gift, and measure each from the mean, so they share no running total or formula with the lanes.
 import ./pages { Money, Side }
-import ./plain { Takings }
+import ./plain { Donations }
 
 // What some visitors gave, in cents, and how many gave that much.
-type Ledger = List<(Int, Int)>
+type GiftLog = List<(Int, Int)>
 
-fn visitors_in(ledger: Ledger) -> Int { ledger.sum(((_, count)) => count) }
+fn visitors_in(log: GiftLog) -> Int { log.sum(((_, count)) => count) }
 
-fn raised(ledger: Ledger) -> i128 { ledger.sum(((cents, count)) => i128(cents) * count) }
+fn raised(log: GiftLog) -> i128 { log.sum(((cents, count)) => i128(cents) * count) }
 
-fn variance(ledger: Ledger) -> F64 {
-  (seen, total) = (visitors_in(ledger), raised(ledger))
+fn variance(log: GiftLog) -> F64 {
+  (seen, total) = (visitors_in(log), raised(log))
   var squares = 0.0
-  for (cents, count) in ledger {
+  for (cents, count) in log {
     squares += F64(count) * (F64(i128(cents) * seen - total) / F64(seen)).powi(2)
   }
 
@@ -21,7 +21,7 @@ fn variance(ledger: Ledger) -> F64 {
 }
 
 // Unless it's told to pool them, a calculator gives each page its own variance, as in Welch's test.
-fn lead(a: Ledger, b: Ledger, is_pooled: Bool) -> F64 {
+fn lead(a: GiftLog, b: GiftLog, is_pooled: Bool) -> F64 {
   (on_a, on_b) = (F64(visitors_in(a)), F64(visitors_in(b)))
   ahead = F64(raised(b) * visitors_in(a) - raised(a) * visitors_in(b)) / on_a / on_b
   squared_error = if is_pooled {
@@ -34,7 +34,7 @@ fn lead(a: Ledger, b: Ledger, is_pooled: Bool) -> F64 {
 }
 
 // `days` has each day's gifts on A and on B.
-fn lead_within_days(days: [[Ledger; 2]], s: F64) -> F64 {
+fn lead_within_days(days: [[GiftLog; 2]], s: F64) -> F64 {
   var surpluses = 0.0, weights = 0.0
   for [a, b] in days {
     both = visitors_in(a + b)
@@ -77,24 +77,24 @@ pub data Ending { winner: Side?, days: Int, seen_b: Int, had_close_call: Bool }
 const close = 0.001
 
 // `visitors` has each day's. `give` is passed a day, a page and that page's visitors.
-pub fn follow(printed: Str, visitors: [Int], give: fn(Int, Side, Int) -> Takings) -> Ending {
+pub fn follow(printed: Str, visitors: [Int], give: fn(Int, Side, Int) -> Donations) -> Ending {
   last_day = (hundredths_after(printed, "no winner after day ") else panic("a step ends it")) / 100
   threshold = hundredths_after(printed, "leads by more than ") else panic("a step crowns a page")
   cap = hundredths_after(printed, "count any larger gift as ") else Int.max_value()
 
-  var ledgers: [Ledger; 2] = [[], []], days = List<[Ledger; 2]>(), percent_b = 50
+  var logs: [GiftLog; 2] = [[], []], days = List<[GiftLog; 2]>(), percent_b = 50
   var winner: Side? = none, day = 0, had_close_call = false
   while winner is none and day < last_day {
     day += 1
     days.push([[], []])
     to_b = sent_to_b(printed, visitors[day - 1], percent_b)
     for (side, shown) in [(Side.a, visitors[day - 1] - to_b), (Side.b, to_b)] {
-      gifts: Ledger =
+      gifts: GiftLog =
         give(day, side, shown).map(((amount, count)) => (min(amount.units, cap), count))
       edit today = days[day - 1][Int(side)]
       today.push((0, shown - visitors_in(gifts)))
       today.append(gifts)
-      ledgers[Int(side)].extend(today)
+      logs[Int(side)].extend(today)
     }
 
     looks_today = day == last_day
@@ -103,9 +103,9 @@ pub fn follow(printed: Str, visitors: [Int], give: fn(Int, Side, Int) -> Takings
     if not looks_today { continue }
 
     ahead = if printed.contains("sum of the surpluses / (s x sqrt(the sum of the weights))") {
-      lead_within_days(days, variance(ledgers[0] + ledgers[1]).sqrt())
+      lead_within_days(days, variance(logs[0] + logs[1]).sqrt())
     } else {
-      lead(ledgers[0], ledgers[1], printed.contains("one s for both pages"))
+      lead(logs[0], logs[1], printed.contains("one s for both pages"))
     }
 
     var bar = F64(threshold) / 100.0
@@ -126,5 +126,5 @@ pub fn follow(printed: Str, visitors: [Int], give: fn(Int, Side, Int) -> Takings
     }
   }
 
-  Ending { winner, days: day, seen_b: visitors_in(ledgers[1]), had_close_call }
+  Ending { winner, days: day, seen_b: visitors_in(logs[1]), had_close_call }
 }

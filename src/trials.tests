@@ -61,18 +61,18 @@ test "each trial is counted once when a part has several batches, and the last i
 }
 
 // Asks every visitor in turn, with the library's random numbers and none of our tables.
-fn gifts_one_by_one(edit rng: random.Rng, shown: Page, visitors: Int) -> plain.Takings {
+fn gifts_one_by_one(edit rng: random.Rng, shown: Page, visitors: Int) -> plain.Donations {
   weights = shown.gifts.sizes.map(size => F64(size.count))
-  var takings: plain.Takings = []
+  var donations: plain.Donations = []
   for _ in 0..visitors {
     if rng.below(1_000_000) < shown.rate.units {
-      takings.push(
+      donations.push(
         (shown.gifts.sizes[rng.weighted(weights) else panic("counts are above 0")].amount, 1)
       )
     }
   }
 
-  takings
+  donations
 }
 
 test "lanes agree with a simulation of each visitor" {
