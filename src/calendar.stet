@@ -1,5 +1,5 @@
 // A charity's busy and quiet days.
-import ./pages { Rate }
+import ./pages { Rate, hundred_percent }
 import ./policy { Visitors }
 
 // A percentage of the usual visitors, or of a page's usual rate.
@@ -45,9 +45,9 @@ pub fn Stretches.suit_visitors(self, visitors: Visitors) -> Bool {
   @list.all(stretch => Visitors.of(visitors * stretch.visitors / usual) is not none)
 }
 
-// No stretch takes this rate over 100%, which is a million of its units.
+// No stretch takes this rate over 100%.
 pub fn Stretches.suit_rate(self, rate: Rate) -> Bool {
-  @list.all(stretch => rate.units * stretch.giving <= 1_000_000 * usual)
+  @list.all(stretch => rate.units * stretch.giving <= hundred_percent * usual)
 }
 
 pub data Day { visitors: Visitors, giving: Scale = usual }

@@ -68,6 +68,7 @@ pub spec fn Donors.are_for(self, page: Page, days: [Day]) -> Bool {
     and every at, day in days { has_rate(@giving[@kinds[at]], page, day.giving) }
 }
 
+// It spells out the scales of a rate and of a day's giving, to check the code's.
 spec fn has_rate(tables: Binomial, page: Page, giving: Scale) -> Bool {
   identical(tables.chance, F64(page.rate.units * giving) / 1e8)
 }

@@ -3,6 +3,13 @@
 pub type Money = Decimal(2)
 pub type Percent = Decimal(4)
 
+// How many of Money's units make 1.00, and how many of a Percent's make 100%.
+const cents_in_one = 100
+pub const hundred_percent = 1_000_000
+
+// Claims about limits and rates use this scale too, so it's checked against the type.
+claim every share: Percent { (share.units == hundred_percent) == (share == 100) }
+
 // The upper limits are far beyond any charity's. They let `better` compare pages exactly.
 pub type Amount = Money where 0.01 <= it <= 1_000_000_000
 pub type Rate = Percent where 0 <= it <= 100, "has to be a percentage from 0 to 100"
@@ -93,7 +100,7 @@ fn Gifts.cents(self, cap: Amount = no_cap) -> i128 {
   @sizes.sum(size => i128(min(size.amount, cap).units) * size.count)
 }
 
-pub fn Gifts.average(self) -> F64 { F64(@cents()) / F64(@count()) / 100.0 }
+pub fn Gifts.average(self) -> F64 { F64(@cents()) / F64(@count()) / F64(cents_in_one) }
 
 // The smallest size that at least 99 gifts in 100 don't exceed.
 pub fn Gifts.usual_top(self) -> Amount {
@@ -110,7 +117,9 @@ pub fn Gifts.usual_top(self) -> Amount {
 pub data Page { rate: Rate, gifts: Gifts }
 
 // `giving` is a percentage of the page's usual rate.
-pub fn Page.giving_chance(self, giving: Int = 100) -> F64 { F64(@rate.units * giving) / 1e8 }
+pub fn Page.giving_chance(self, giving: Int = 100) -> F64 {
+  F64(@rate.units * giving) / F64(100 * hundred_percent)
+}
 
 // What a visitor gives on average, with huge gifts counted in full.
 pub fn Page.worth(self) -> F64 { @giving_chance() * @gifts.average() }
@@ -126,8 +135,9 @@ fn Pair.scaled_gain(self, cap: Amount = no_cap) -> i128 {
   b - a
 }
 
-// Money's units are hundredths, and a rate's are millionths.
-fn Pair.worth_scale(self) -> i128 { i128(@a.gifts.count()) * @b.gifts.count() * 100_000_000 }
+fn Pair.worth_scale(self) -> i128 {
+  i128(@a.gifts.count()) * @b.gifts.count() * (cents_in_one * hundred_percent)
+}
 
 // The page that raises more from a visitor, counting gifts only up to `cap`, or none for a tie.
 // Floats could break a true tie.

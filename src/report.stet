@@ -2,7 +2,7 @@
 import unicode { Align }
 import ./calendar { usual }
 import ./experiments { Score }
-import ./pages { Page, Percent }
+import ./pages { Page, Percent, hundred_percent }
 import ./policy { Rule }
 import ./study { Finding, Plan }
 import ./tuning
@@ -185,9 +185,7 @@ const enough_gifts = 30
 fn expects_few_gifts(plan: Plan) -> Bool {
   rate = min(plan.pages.a.rate, plan.pages.b.rate)
   stake = i128(plan.setup.count_stake(plan.setup.days))
-
-  // A rate's units are millionths.
-  stake * rate.units < enough_gifts * usual * 1_000_000
+  stake * rate.units < enough_gifts * usual * hundred_percent
 }
 
 // For a rule that usually misses the better page.
@@ -212,11 +210,11 @@ fn advice(chosen: Finding, plan: Plan) -> List<Text> {
   }
 
   // Whatever the rule, the last line is that warning just when either page would expect under 30
-  // gifts from all the experiment's visitors. A stake is in hundredths, and a rate in millionths.
+  // gifts from all the experiment's visitors. A stake is in hundredths of a visitor.
   spec stake = plan.setup.stake_by(plan.setup.days)
   claim (result.last() == few_gifts_warning)
-    == (stake * plan.pages.a.rate.units < 30 * 100 * 1_000_000
-      or stake * plan.pages.b.rate.units < 30 * 100 * 1_000_000)
+    == (stake * plan.pages.a.rate.units < 30 * 100 * hundred_percent
+      or stake * plan.pages.b.rate.units < 30 * 100 * hundred_percent)
 
   rule = chosen.rule
   var lines: List<Text> = [

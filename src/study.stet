@@ -3,7 +3,7 @@ part proofs/study
 
 import ./donors { Donors }
 import ./experiments { Contender, Outcome, Score, Setup }
-import ./pages { Pair, Side }
+import ./pages { Pair, Side, hundred_percent }
 import ./policy { Rule }
 import ./trials { Stage, Tally }
 import ./tuning { Limit, Peaks, Trials }
@@ -146,7 +146,7 @@ spec fn holds_limit(findings: [Finding], at: Size, plan: Plan, page: Donors) -> 
   require at < findings.size <= 14
 
   twins = Stage { setup: plan.setup, a: page, b: page, trials: plan.trials }
-  crowned_in_checking(twins, findings, at) * 1_000_000 < plan.trials * plan.limit.units
+  crowned_in_checking(twins, findings, at) * hundred_percent < plan.trials * plan.limit.units
 }
 
 pub fn assess_rules(plan: Plan) -> List<Finding> {
@@ -263,10 +263,10 @@ proof fn losses_add_up(outcomes: [Outcome], better: Side?, plan: Plan) {
 pub fn Finding.is_safe(self, trials: Trials, limit: Limit) -> Bool {
   claim result
     == (tuning.passes_check(@false_winners, trials, limit)
-      and @performance.wrong_winners * 1_000_000 < trials * limit.units)
+      and @performance.wrong_winners * hundred_percent < trials * limit.units)
 
   tuning.passes_check(@false_winners, trials, limit)
-    and @performance.wrong_winners < (trials * limit.units).ceil_div(1_000_000)
+    and @performance.wrong_winners < (trials * limit.units).ceil_div(hundred_percent)
 }
 
 // The safe rule that loses the least over the campaign, and of those the quickest.
@@ -275,8 +275,8 @@ pub fn find_best(findings: [Finding], trials: Trials, limit: Limit) -> Finding? 
   claim if result is some(best) {
     findings.has(best)
       and best.is_safe(trials, limit)
-      and best.false_winners * 1_000_000 < trials * limit.units
-      and best.performance.wrong_winners * 1_000_000 < trials * limit.units
+      and best.false_winners * hundred_percent < trials * limit.units
+      and best.performance.wrong_winners * hundred_percent < trials * limit.units
   }
 
   claim if result is some(best) {
@@ -328,8 +328,8 @@ pub fn recommend(findings: [Finding], preferred: Rule?, trials: Trials, limit: L
   claim if result is some(chosen) {
     findings.has(chosen)
       and chosen.is_safe(trials, limit)
-      and chosen.false_winners * 1_000_000 < trials * limit.units
-      and chosen.performance.wrong_winners * 1_000_000 < trials * limit.units
+      and chosen.false_winners * hundred_percent < trials * limit.units
+      and chosen.performance.wrong_winners * hundred_percent < trials * limit.units
   }
 
   wanted = preferred.map(rule => rule_meant(rule, findings))

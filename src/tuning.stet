@@ -1,31 +1,28 @@
 // Chooses a rule's threshold, and judges a count of false winners against the limit.
 import ./experiments { Score }
-import ./pages { Percent }
+import ./pages { Percent, hundred_percent }
 
 // The upper limit keeps the counts over all trials within 64 bits.
 pub type Trials = Int where 1 <= it <= 10_000_000
 pub type Limit = Percent where 0 < it < 100, "has to be a percentage above 0 and below 100"
 
-// A Percent's units are millionths.
-const million = 1_000_000
-
 // The most false winners that are still under the limit by this many standard errors. It's
 // negative if there are too few trials for even none to be.
 fn most_false_winners(trials: Trials, limit: Limit, standard_errors: u8) -> Int {
-  claim result * million < trials * limit.units
+  claim result * hundred_percent < trials * limit.units
 
-  standard_error = (trials * limit.units * (million - limit.units)).isqrt()
-  (trials * limit.units - standard_errors * standard_error - 1).floor_div(million)
+  standard_error = (trials * limit.units * (hundred_percent - limit.units)).isqrt()
+  (trials * limit.units - standard_errors * standard_error - 1).floor_div(hundred_percent)
 }
 
 // A count that's only just under the limit may be luck, so the check asks for two standard errors.
 pub fn passes_check(false_winners: Size, trials: Trials, limit: Limit) -> Bool {
-  claim if result { false_winners * million < trials * limit.units }
+  claim if result { false_winners * hundred_percent < trials * limit.units }
 
   // The margin is in millionths of a trial, and two standard errors are right to within one of
   // those.
-  spec margin = trials * limit.units - false_winners * million
-  spec variance = trials * limit.units * (million - limit.units)
+  spec margin = trials * limit.units - false_winners * hundred_percent
+  spec variance = trials * limit.units * (hundred_percent - limit.units)
   claim if result { (margin + 1) * (margin + 1) > 4 * variance }
   claim if margin > 0 and margin * margin > 4 * variance { result }
 
@@ -40,14 +37,15 @@ pub fn passes_check(false_winners: Size, trials: Trials, limit: Limit) -> Bool {
 pub fn tuning_allowance(trials: Trials, limit: Limit) -> Size {
   // It's five standard errors under the limit, to within five millionths of a trial, and one more
   // false winner wouldn't be.
-  spec margin = trials * limit.units - result * million
-  spec variance = trials * limit.units * (million - limit.units)
+  spec margin = trials * limit.units - result * hundred_percent
+  spec variance = trials * limit.units * (hundred_percent - limit.units)
   claim result == 0 or (margin > 0 and (margin + 4) * (margin + 4) > 25 * variance)
-  claim margin <= million or (margin - million) * (margin - million) <= 25 * variance
+  claim margin <= hundred_percent
+    or (margin - hundred_percent) * (margin - hundred_percent) <= 25 * variance
 
   allowed = max(most_false_winners(trials, limit, 5), 0)
   proof within_five_roots(
-    trials * limit.units - (allowed + 1) * million,
+    trials * limit.units - (allowed + 1) * hundred_percent,
     variance.isqrt(),
     variance,
   )
@@ -156,6 +154,9 @@ pub fn lowest_threshold(peaks: Peaks, allowed: Size) -> Score {
 // The threshold that a significance calculator would use, which is 1.96 for a limit of 5%.
 pub fn textbook_threshold(limit: Limit) -> Score {
   var score: Score = 0
-  while (F64(score) / 100.0 / 2.0.sqrt()).erfc() * F64(million) > F64(limit.units) { score += 1 }
+  while (F64(score) / 100.0 / 2.0.sqrt()).erfc() * F64(hundred_percent) > F64(limit.units) {
+    score += 1
+  }
+
   score
 }
