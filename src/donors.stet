@@ -19,22 +19,23 @@ pub data Tier { amount: Amount, among_rest: Binomial }
 // How a page's donors are shared among its sizes. Those in none of the tiers give `last_amount`.
 //
 // The first tiers are common ones, which have `sheets`, and the others are in the `tail`. Each
-// common size has a slot in a tray, and so does the last size. `amounts` has each slot's amount,
-// and `sizes` says whose it is.
+// common size has a slot in a tray, and so does the last size. `slots` has those slots in the order
+// that the sizes are drawn, and `slot_owners` has each slot's place in that order. `amounts` has
+// each slot's amount.
 pub type Mix {
   pub readonly tiers: List<Tier>,
   pub readonly last_amount: Amount,
   sheets: List<Sheets>,
   tail: Tail,
   slots: List<Size>,
-  sizes: List<Size>,
+  slot_owners: List<Size>,
   pub readonly amounts: List<Amount>,
   made_from: ProofOnly<List<GiftSize>>,
 }
   where sheets.size <= tiers.size
     and slots.size == sheets.size + 1
     and amounts.size == slots.size
-    and are_inverses(slots, sizes)
+    and are_inverses(slots, slot_owners)
 
 fn are_inverses(one: [Size], other: [Size]) -> Bool {
   one.size == other.size and every i in 0..one.size {
@@ -138,7 +139,7 @@ fn Mix.new(page: Page, days: [Day]) -> Mix {
     tiers,
     last_amount,
     slots,
-    sizes: by_amount,
+    slot_owners: by_amount,
     amounts: amounts.sorted(),
     made_from: proof_only(page.gifts.sizes),
   }

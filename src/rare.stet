@@ -172,6 +172,7 @@ pub simd fn Tail.give(
       }
     }
 
+    // Book 0 shares its route with book 1, so it has the same donors left and needn't be copied.
     for at in 1..books {
       for k in 0..lanes { donors[Book.all[at].route][k] = rest[padded_books * k + at] }
     }

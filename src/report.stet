@@ -83,8 +83,8 @@ fn row(finding: Finding, plan: Plan, is_best: Bool) -> List<Text> {
     share_of_trials(performance.right_winners, plan),
     share_of_trials(performance.wrong_winners, plan),
     average_days(finding, plan),
-    average_loss(performance.misdirected_while_learning, plan),
-    average_loss(performance.misdirected_in_all, plan),
+    average_loss(performance.stake_lost_while_learning, plan),
+    average_loss(performance.stake_lost_in_all, plan),
   ]
 
   if is_best { cells.push("best") }
@@ -93,7 +93,7 @@ fn row(finding: Finding, plan: Plan, is_best: Bool) -> List<Text> {
 }
 
 fn comparison(findings: [Finding], best: Finding?, plan: Plan) -> Text {
-  ranked = findings.sorted_by(each => (each.performance.misdirected_in_all, each.performance.days))
+  ranked = findings.sorted_by(each => (each.performance.stake_lost_in_all, each.performance.days))
   var alignments = List.filled(3, Align.left)
   alignments.grow_by(8, :right)
   unicode.format_table(headings + ranked.map(each => row(each, plan, each == best)), alignments)

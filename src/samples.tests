@@ -103,8 +103,8 @@ pub fn finding(
       right_winners,
       wrong_winners,
       days,
-      misdirected_while_learning: 500_000_000,
-      misdirected_in_all: stake_lost,
+      stake_lost_while_learning: 500_000_000,
+      stake_lost_in_all: stake_lost,
     },
   }
 }

@@ -503,7 +503,7 @@ pub fn Sheets.new(tables: Binomial) -> Sheets {
 const most_drawn_singly = 4
 
 // Draws the lanes that are in doubt from the tables.
-simd fn settle(
+simd fn draw_doubtful_lanes(
   tables: Binomial,
   people: ShortCrowds,
   keys: Keys,
@@ -575,5 +575,7 @@ pub simd fn Sheets.draw_shorts(
     (counts.low[route], counts.high[route]) = (drawn.low[route], drawn.high[route])
   }
 
-  if doubts != 0 { settle(tables, people, keys, position, doubts, edit counts) }
+  if doubts != 0 {
+    draw_doubtful_lanes(tables, people, keys, position, doubts, edit counts)
+  }
 }

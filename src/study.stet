@@ -14,14 +14,14 @@ pub type Horizon = Int where 1 <= it <= 36_500
 pub data Plan { pages: Pair, setup: Setup, horizon: Horizon, trials: Trials, limit: Limit }
   where setup.days <= horizon
 
-// How a rule did on the staff's pages, summed over the trials. A visitor is misdirected if they see
-// the worse page, and is counted by their stake. A century's, over the most trials, needs 75 bits.
+// How a rule did on the staff's pages, summed over the trials. A visitor's stake is lost if they
+// see the worse page. A century's lost stakes, over the most trials, need 75 bits.
 pub data Performance {
   right_winners: Size,
   wrong_winners: Size,
   days: Size,
-  misdirected_while_learning: i128,
-  misdirected_in_all: i128,
+  stake_lost_while_learning: i128,
+  stake_lost_in_all: i128,
 }
 
 // The two counts of false winners are on copies of A or on copies of B, whichever has more: with
@@ -39,7 +39,7 @@ fn performance(tally: Tally, better: Side?, plan: Plan) -> Performance {
   campaign = i128(plan.setup.count_stake(plan.horizon))
   later = campaign * plan.trials - tally.stake_a - tally.stake_b
   later_on_b = campaign * tally.b_wins - tally.stake_to_crown_b
-  (right_winners, misdirected, later_on_worse) = match better {
+  (right_winners, learning_on_worse, later_on_worse) = match better {
     some(:a) => (tally.a_wins, tally.stake_b, later_on_b)
     some(:b) => (tally.b_wins, tally.stake_a, later - later_on_b)
     none => (0, 0, 0)
@@ -49,8 +49,8 @@ fn performance(tally: Tally, better: Side?, plan: Plan) -> Performance {
     right_winners,
     wrong_winners: tally.winners() - right_winners,
     days: tally.days,
-    misdirected_while_learning: misdirected,
-    misdirected_in_all: misdirected + later_on_worse,
+    stake_lost_while_learning: learning_on_worse,
+    stake_lost_in_all: learning_on_worse + later_on_worse,
   }
 }
 
@@ -63,7 +63,7 @@ spec fn later_on_worse_page(outcome: Outcome, better: Side?, plan: Plan) -> Int 
   plan.setup.stake_by(plan.horizon) - plan.setup.stake_by(outcome.days)
 }
 
-spec fn Performance.counts_misdirected(
+spec fn Performance.counts_lost_stakes(
   self,
   outcomes: [Outcome],
   better: Side?,
@@ -71,7 +71,7 @@ spec fn Performance.counts_misdirected(
 ) -> Bool {
   learning = outcomes.sum(each => saw_worse_page(each, better))
   later = outcomes.sum(each => later_on_worse_page(each, better, plan))
-  @misdirected_while_learning == learning and @misdirected_in_all == learning + later
+  @stake_lost_while_learning == learning and @stake_lost_in_all == learning + later
 }
 
 spec fn contenders(findings: [Finding], are_tuned: Bool) -> [Contender] {
@@ -138,7 +138,7 @@ spec fn is_borne_out(findings: [Finding], at: Size, plan: Plan, a: Donors, b: Do
     and found.performance.wrong_winners
       == compared_on.count(each => each.winner is not none and each.winner != better)
     and found.performance.days == compared_on.sum(each => each.days)
-    and found.performance.counts_misdirected(compared_on, better, plan)
+    and found.performance.counts_lost_stakes(compared_on, better, plan)
 }
 
 // On two copies of a page, the finding at `at` crowns one in fewer checking trials than the limit.
@@ -157,10 +157,10 @@ pub fn assess_rules(plan: Plan) -> List<Finding> {
     every at in 0..result.size { is_borne_out(result, at, plan, both.0, both.1) }
   }
 
-  spec usual = tuning.textbook_threshold(plan.limit)
+  spec untuned_threshold = tuning.textbook_threshold(plan.limit)
   claim if donors.for_both(plan.pages, plan.setup.schedule()) returns both {
     every at in 0..result.size {
-      is_tuned_and_checked(result, at, plan, usual, both.0, both.1)
+      is_tuned_and_checked(result, at, plan, untuned_threshold, both.0, both.1)
     }
   }
 
@@ -282,14 +282,14 @@ pub fn find_best(findings: [Finding], trials: Trials, limit: Limit) -> Finding? 
   claim if result is some(best) {
     every other in findings {
       if other.is_safe(trials, limit) {
-        best.performance.misdirected_in_all <= other.performance.misdirected_in_all
+        best.performance.stake_lost_in_all <= other.performance.stake_lost_in_all
       }
     }
   }
 
   findings
     .filter(finding => finding.is_safe(trials, limit))
-    .min_by(finding => (finding.performance.misdirected_in_all, finding.performance.days))
+    .min_by(finding => (finding.performance.stake_lost_in_all, finding.performance.days))
 }
 
 // The rule that a preference stands for. Capped rules are only left out if they'd repeat their

@@ -25,14 +25,14 @@ test "losses count the worse page's visitors, during the experiment and after it
     right_winners: 1,
     wrong_winners: 1,
     days: 13,
-    misdirected_while_learning: 150_000,
-    misdirected_in_all: 150_000 + (98 + 92) * 20_000,
+    stake_lost_while_learning: 150_000,
+    stake_lost_in_all: 150_000 + (98 + 92) * 20_000,
   }
 
-  expect performance(tally, :a, plan).misdirected_while_learning == 110_000
-  expect performance(tally, :a, plan).misdirected_in_all == 110_000 + 97 * 20_000
+  expect performance(tally, :a, plan).stake_lost_while_learning == 110_000
+  expect performance(tally, :a, plan).stake_lost_in_all == 110_000 + 97 * 20_000
   expect performance(tally, none, plan)
-    is Performance { right_winners: 0, wrong_winners: 2, misdirected_in_all: 0, .. }
+    is Performance { right_winners: 0, wrong_winners: 2, stake_lost_in_all: 0, .. }
 }
 
 const daily = Rule { looks: :daily, traffic: :even, counting: :whole }
@@ -122,7 +122,7 @@ test "a capped rule that crowns the poorer page isn't recommended" {
 }
 
 // The stake of those who see the worse page in one trial's whole campaign, counted a day at a time.
-fn misdirected_in(outcome: Outcome, worse: Side?, plan: Plan) -> (Int, Int) {
+fn lost_stakes(outcome: Outcome, worse: Side?, plan: Plan) -> (Int, Int) {
   some(side) = worse else return (0, 0)
   learning = if side is :a { outcome.stake_a } else { outcome.stake_b }
   var later = 0
@@ -174,8 +174,8 @@ fn plain_finding(rule: Rule, worse: Side?, plan: Plan) -> Finding {
       right_winners: winners.size - wrong_winners,
       wrong_winners,
       days: compared.sum(each => Int(each.days)),
-      misdirected_while_learning: compared.sum(each => misdirected_in(each, worse, plan).0),
-      misdirected_in_all: compared.sum(each => misdirected_in(each, worse, plan).1),
+      stake_lost_while_learning: compared.sum(each => lost_stakes(each, worse, plan).0),
+      stake_lost_in_all: compared.sum(each => lost_stakes(each, worse, plan).1),
     },
   }
 }

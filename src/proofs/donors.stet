@@ -22,7 +22,10 @@ spec fn Mix.fresh_gifts(
   route: policy.Route,
   k: masks.Lane64,
 ) -> Int {
-  if not 0 <= slot < 2 * tray.size or (slot < @sizes.size and @sizes[slot] >= done) { return 0 }
+  if not 0 <= slot < 2 * tray.size or (slot < @slot_owners.size and @slot_owners[slot] >= done) {
+    return 0
+  }
+
   tray[slot / 2][slot % 2][route][k]
 }
 
