@@ -6,6 +6,7 @@ import ./pages { Page, Percent, hundred_percent }
 import ./policy { Rule }
 import ./study { Finding, Plan }
 import ./tuning
+import ./warnings { Warning }
 
 fn percent(rate: Percent) -> Text { "{rate.text().without_trailing_zeros()}%" }
 
@@ -174,29 +175,6 @@ fn instructions(rule: Rule, threshold: Score, plan: Plan) -> List<Text> {
   steps
 }
 
-const few_gifts_warning =
-  "So few gifts are expected that splitting visitors in turn or at random can go over the limit."
-
-// With fewer gifts than this, the limit may only hold for the trials' own way of splitting
-// visitors.
-const enough_gifts = 30
-
-// Goes by the lower rate, and by all the visitors of the longest experiment.
-fn expects_few_gifts(plan: Plan) -> Bool {
-  rate = min(plan.pages.a.rate, plan.pages.b.rate)
-  stake = i128(plan.setup.count_stake(plan.setup.days))
-  stake * rate.units < enough_gifts * usual * hundred_percent
-}
-
-// For a rule that usually misses the better page.
-fn remedy(rule: Rule, plan: Plan) -> Str {
-  if rule.counting is :capped and plan.pages.better(plan.setup.cap) != plan.pages.better() {
-    "Its cap hides the difference, so try a higher --cap."
-  } else {
-    "More days or visitors would help."
-  }
-}
-
 fn advice(chosen: Finding, plan: Plan) -> List<Text> {
   claim result.first()
     == "Recommended: {chosen.rule.looks.name}, {chosen.rule.traffic.name}, {chosen.rule.counting.name}."
@@ -209,40 +187,17 @@ fn advice(chosen: Finding, plan: Plan) -> List<Text> {
     result.any(line => line.ends_with("give a --calendar."))
   }
 
-  // Whatever the rule, the last line is that warning just when either page would expect under 30
-  // gifts from all the experiment's visitors. A stake is in hundredths of a visitor.
+  // Whatever the rule, the last line warns of few gifts just when either page would expect under 30
+  // from all the experiment's visitors. A stake is in hundredths of a visitor.
   spec stake = plan.setup.stake_by(plan.setup.days)
-  claim (result.last() == few_gifts_warning)
+  claim (result.last() == Warning.few_gifts.words)
     == (stake * plan.pages.a.rate.units < 30 * 100 * hundred_percent
       or stake * plan.pages.b.rate.units < 30 * 100 * hundred_percent)
 
-  rule = chosen.rule
-  var lines: List<Text> = [
-    "Recommended: {rule.looks.name}, {rule.traffic.name}, {rule.counting.name}.",
-  ]
-  for step in instructions(rule, chosen.threshold, plan) { lines.push("- {step}") }
-  if plan.pages.better() is not none and chosen.performance.right_winners * 2 < plan.trials {
-    lines.push("This rule usually fails to crown the better page. {remedy(rule, plan)}")
-  }
-
-  if chosen.threshold == 0 {
-    lines.push("Don't rely on this threshold: identical pages too seldom differed to tune one.")
-  }
-
-  if plan.setup.calendar is none {
-    if rule.traffic is :shifting {
-      lines.push(
-        "Shifting traffic is only safe if all days are alike. If yours aren't, give a --calendar."
-      )
-    } else if rule.looks is not :once {
-      lines.push(
-        "Looking early can go over the limit if days differ. If yours do, give a --calendar."
-      )
-    }
-  }
-
-  if expects_few_gifts(plan) { lines.push(few_gifts_warning) }
-  lines
+  Rule { looks, traffic, counting } = chosen.rule
+  heading: List<Text> = ["Recommended: {looks.name}, {traffic.name}, {counting.name}."]
+  steps = instructions(chosen.rule, chosen.threshold, plan).map(step => "- {step}")
+  heading + steps + warnings.due(chosen, plan).map(warning => "{warning.words}")
 }
 
 fn no_advice(plan: Plan) -> List<Text> {
