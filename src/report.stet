@@ -23,7 +23,8 @@ fn average_loss(stake: i128, plan: Plan) -> Text {
     return plan.pages.loss(stake, usual * plan.trials).text().with_commas()
   }
 
-  // Floats can get a huge loss's last digits wrong, but these reports mustn't change.
+  // Reports with no calendar have always used floats, and a command's report has to stay the same
+  // in later versions. The exact way could round a half, or a huge loss's last digits, differently.
   (F64(stake / usual) / F64(plan.trials) * plan.pages.gap()).to_fixed(0).with_commas()
 }
 
@@ -94,7 +95,7 @@ fn row(finding: Finding, plan: Plan, is_best: Bool) -> List<Text> {
 }
 
 fn comparison(findings: [Finding], best: Finding?, plan: Plan) -> Text {
-  ranked = findings.sorted_by(each => (each.performance.stake_lost_in_all, each.performance.days))
+  ranked = findings.sorted_by(each => each.rank())
   var alignments = List.filled(3, Align.left)
   alignments.grow_by(8, :right)
   unicode.format_table(headings + ranked.map(each => row(each, plan, each == best)), alignments)
@@ -140,9 +141,9 @@ const shifting_split: List<Text> = [
 ]
 
 fn instructions(rule: Rule, threshold: Score, plan: Plan) -> List<Text> {
-  spec from_end = if rule.traffic is :even { 3 } else { 4 }
-  claim result.size >= from_end
-    and gives_threshold(result[result.size - from_end], rule, threshold, plan)
+  // A step gives the threshold, and no other step says when to crown a page.
+  claim result.any(step => gives_threshold(step, rule, threshold, plan))
+  claim result.count(step => step.starts_with("Crown")) == 1
 
   last_day = plan.setup.days
   var steps = List<Text>()

@@ -269,7 +269,10 @@ pub fn Finding.is_safe(self, trials: Trials, limit: Limit) -> Bool {
     and @performance.wrong_winners < (trials * limit.units).ceil_div(hundred_percent)
 }
 
-// The safe rule that loses the least over the campaign, and of those the quickest.
+// Lower is better: the rule that loses least over the campaign, and of those the quickest.
+pub fn Finding.rank(self) -> (i128, Size) { (@performance.stake_lost_in_all, @performance.days) }
+
+// The safe rule that ranks first.
 pub fn find_best(findings: [Finding], trials: Trials, limit: Limit) -> Finding? {
   claim (result is none) == findings.all(finding => not finding.is_safe(trials, limit))
   claim if result is some(best) {
@@ -287,9 +290,7 @@ pub fn find_best(findings: [Finding], trials: Trials, limit: Limit) -> Finding? 
     }
   }
 
-  findings
-    .filter(finding => finding.is_safe(trials, limit))
-    .min_by(finding => (finding.performance.stake_lost_in_all, finding.performance.days))
+  findings.filter(finding => finding.is_safe(trials, limit)).min_by(finding => finding.rank())
 }
 
 // The rule that a preference stands for. Capped rules are only left out if they'd repeat their
