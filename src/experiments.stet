@@ -217,12 +217,6 @@ pub spec fn Standings.ends_as_alone(self, terms: Terms) -> Bool {
     and every k in 0..lanes { @outcomes[k].is_end_of(model.run(terms, @takings(k))) }
 }
 
-spec fn Standings.has_counted_everyone(self, setup: Setup) -> Bool {
-  every k in 0..lanes {
-    @outcomes[k].seen_a + @outcomes[k].seen_b == setup.visitors_by(@outcomes[k].days)
-  }
-}
-
 // Only a winner ends an experiment before its last day.
 pub spec fn Outcome.ends_in_time(self, last_day: Int) -> Bool {
   1 <= @days <= last_day and (@days == last_day or @winner is not none)
@@ -231,19 +225,6 @@ pub spec fn Outcome.ends_in_time(self, last_day: Int) -> Bool {
 // Its two stakes add up to that of its days' visitors.
 pub spec fn Outcome.has_whole_stake(self, setup: Setup) -> Bool {
   @stake_a + @stake_b == setup.stake_by(@days)
-}
-
-spec fn Standings.stopped_in_time(self, last_day: Int) -> Bool {
-  every k in 0..lanes { has_bit(@running, k) or @outcomes[k].ends_in_time(last_day) }
-}
-
-// Each lane that had stopped by then still has the same verdict, stopping day and visitors.
-spec fn Standings.keeps_verdicts_of(self, earlier: Standings) -> Bool {
-  every k in 0..lanes {
-    if not has_bit(earlier.running, k) {
-      not has_bit(@running, k) and @outcomes[k] == earlier.outcomes[k]
-    }
-  }
 }
 
 // Peeks at the results so far. A running lane ends if it has a winner, or if this is the last day.
@@ -255,21 +236,10 @@ inline fn Standings.look(
   leads: Floats,
   weight: F64,
   day: Days,
-  setup: Setup,
+  last_day: Days,
 ) {
-  claim @keeps_verdicts_of(old self)
-  claim if (old self).has_counted_everyone(setup)
-      and add_up_to(flow.seen_a, flow.seen_b, setup.visitors_by(day)) {
-    @has_counted_everyone(setup)
-  }
-
-  claim if (old self).stopped_in_time(setup.days) and day <= setup.days {
-    @stopped_in_time(setup.days)
-  }
-
-  claim if day == setup.days { @running == 0 }
   claim every k in 0..lanes {
-    @has_looked(k, old self, peak, old peak, flow, leads, weight, day, setup.days)
+    @has_looked(k, old self, peak, old peak, flow, leads, weight, day, last_day)
   }
 
   var scores: Floats = [0.0; lanes]
@@ -279,7 +249,7 @@ inline fn Standings.look(
   }
 
   won = bank.above(scores, @bar)
-  var ending = if day == setup.days { @running } else { @running & won }
+  var ending = if day == last_day { @running } else { @running & won }
   @running &= ~ending
   while ending != 0 {
     invariant every k in 0..lanes {
@@ -292,12 +262,6 @@ inline fn Standings.look(
 
     invariant every k in 0..lanes {
       if has_bit(ending, k) { has_bit(old @running, k) and not has_bit(@running, k) }
-    }
-
-    invariant if (old self).stopped_in_time(setup.days) and day <= setup.days {
-      every k in 0..lanes {
-        has_bit(@running, k) or has_bit(ending, k) or @outcomes[k].ends_in_time(setup.days)
-      }
     }
 
     k = masks.first_set_bit(ending)
@@ -330,12 +294,6 @@ type Batch {
 
 spec fn Batch.splits(self, visitors: Int) -> Bool {
   every route in 0..routes { add_up_to(@to_a[route], @to_b[route], visitors) }
-}
-
-spec fn Batch.has_seen(self, visitors: Int) -> Bool {
-  every route in 0..routes {
-    add_up_to(@flows[route].seen_a, @flows[route].seen_b, visitors)
-  }
 }
 
 // Adding gifts `:quickly` gives the same totals as `:in_order` with no baselines, unless they may
@@ -377,9 +335,6 @@ inline fn Source.take_gifts(
 simd fn Batch.admit(edit self, today: Day) {
   claim @splits(today.visitors)
   claim @has_admitted(old self, today)
-  claim every so_far: Int {
-    if (old self).has_seen(so_far) { @has_seen(so_far + today.visitors) }
-  }
 
   for route, edit flow in @flows {
     var to_a: Row = [0; lanes], to_b: Row = [0; lanes]
@@ -494,23 +449,6 @@ simd fn Batch.judge(
   edit peaks: [Floats],
 ) {
   proved require peaks.size == standings.size
-  claim every at in 0..standings.size { standings[at].keeps_verdicts_of((old standings)[at]) }
-  claim every at in 0..standings.size {
-    if (old standings)[at].has_counted_everyone(setup) and @has_seen(setup.visitors_by(day)) {
-      standings[at].has_counted_everyone(setup)
-    }
-  }
-
-  claim every at in 0..standings.size {
-    if (old standings)[at].stopped_in_time(setup.days) and day <= setup.days {
-      standings[at].stopped_in_time(setup.days)
-    }
-  }
-
-  claim if day == setup.days {
-    every each in standings { each.running == 0 }
-  }
-
   claim every at in 0..standings.size {
     @has_judged(standings[at], (old standings)[at], peaks[at], (old peaks)[at], day, setup)
   }
@@ -519,7 +457,14 @@ simd fn Batch.judge(
     each.shown = proof_only(each.shown + [(@totals[Int(each.book)], @ledgers[Int(each.book)])])
     if not each.looks.is_due(day, setup.days) { continue }
     weight = each.looks.weight(day, setup.days)
-    each.look(edit peaks[at], @flows[each.book.route], @leads[Int(each.book)], weight, day, setup)
+    each.look(
+      edit peaks[at],
+      @flows[each.book.route],
+      @leads[Int(each.book)],
+      weight,
+      day,
+      setup.days,
+    )
   }
 }
 
@@ -533,12 +478,7 @@ fn run_batch(
   adding: Adding,
 ) -> List<Standings>? {
   proved require sources.all(source => setup.can_use(source.donors))
-  claim if result is some(all) {
-    all.size == contenders.size and every each in all {
-      each.has_counted_everyone(setup) and each.stopped_in_time(setup.days) and each.running == 0
-    }
-  }
-
+  claim if result is some(all) { all.size == contenders.size }
   claim if result is some(all) {
     every at, each in all { each.ends_as_alone(contenders[at].terms(setup)) }
   }
@@ -550,12 +490,6 @@ fn run_batch(
   var tray: Tray =
     List.filled(max(sources[0].till.pairs(), sources[1].till.pairs()), [sheets.nobody; 2])
   for day in 1..setup.days + 1 {
-    invariant batch.has_seen(setup.visitors_by(day - 1))
-    invariant every each in standings { each.has_counted_everyone(setup) }
-    invariant if day > setup.days {
-      every each in standings { each.running == 0 }
-    }
-
     // What's pending from earlier days leaves room for the rest of the week's gifts.
     invariant batch.has_room(setup, sources, day - 1, 0)
     invariant every at, each in standings {
@@ -640,10 +574,13 @@ pub fn run(
 
   prove every standings: Standings, contender: Contender, k: masks.Lane64 {
     if standings.ends_as_alone(contender.terms(setup)) {
-      standings.outcomes[k].has_whole_stake(setup)
+      outcome = standings.outcomes[k]
+      outcome.ends_in_time(setup.days)
+        and outcome.seen_a + outcome.seen_b == setup.visitors_by(outcome.days)
+        and outcome.has_whole_stake(setup)
     }
   } by {
-    stakes_add_up(setup, contender, standings.takings(k))
+    days_add_up(setup, contender, standings.takings(k))
   }
 
   keys = Keys(setup.seed, first)

@@ -203,11 +203,20 @@ proof fn a_day_keeps_step(
   prove identical(terms.weight(day), now.looks.weight(day, setup.days))
 }
 
-proof fn stakes_add_up(setup: Setup, contender: Contender, by_day: [model.Receipts]) {
+// By itself, an experiment runs each day until it stops, and counts all of those days' visitors.
+proof fn days_add_up(setup: Setup, contender: Contender, by_day: [model.Receipts]) {
   spec alone = model.run(contender.terms(setup), by_day)
+  claim alone.days <= setup.days
+  claim if alone.winner is none {
+    alone.days == min(by_day.size, setup.days)
+  } else {
+    alone.days >= 1
+  }
+
+  claim alone.seen_a + alone.seen_b == setup.visitors_by(alone.days)
   claim alone.stake_a + alone.stake_b == setup.stake_by(alone.days)
 
-  if not by_day.is_empty() { stakes_add_up(setup, contender, by_day[..by_day.size - 1]) }
+  if not by_day.is_empty() { days_add_up(setup, contender, by_day[..by_day.size - 1]) }
 }
 
 spec fn Batch.has_read(
