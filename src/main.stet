@@ -1,10 +1,10 @@
 import cli
 import io
 import ./calendar { Calendar, Stretches }
-import ./experiments { Setup }
 import ./pages { Gifts, Page, Pair, Rate, WrittenAmount }
 import ./policy { Days, Rule, Visitors }
 import ./report
+import ./setup { Setup }
 import ./study { Horizon, Plan }
 import ./tuning { Limit, Trials }
 

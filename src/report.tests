@@ -1,10 +1,11 @@
 import sim
 import ./donors
-import ./experiments { Contender, Setup }
+import ./experiments { Contender }
 import ./noise { lanes }
 import ./pages { Amount, Money, Pair }
 import ./plain
 import ./samples { any_page, finding, page }
+import ./setup { Setup }
 import ./staff
 
 // Page B is worth 0.50 more a visitor.

@@ -1,9 +1,10 @@
 // Runs a whole set of trials on all cores, and sums up how they ended.
 import parallel
 import ./donors { Donors }
-import ./experiments { Contender, Outcome, Score, Setup }
+import ./experiments { Contender, Outcome, Score }
 import ./noise { lanes }
 import ./policy { Rule }
+import ./setup { Setup }
 import ./tuning { Peaks, Trials }
 
 // Each purpose has its own trials. Every rule gets the same ones, so luck favors none of them.
