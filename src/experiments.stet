@@ -7,8 +7,9 @@ import masks
 import ./bank { Baselines, Floats, Till, Totals, Tray, quarter_lanes }
 import ./baseline
 import ./binomial { Crowds }
-import ./calendar { Day, Scale }
+import ./calendar { Day }
 import ./donors { Donors }
+import ./flow { Flow }
 import ./ledger { Ledger }
 import ./model { Experiment, Terms }
 import ./noise { Keys, Row, lanes }
@@ -34,45 +35,12 @@ pub data Outcome {
   peak: Score,
 }
 
-// The visitors so far on one route. It runs to the last day, since some of its rules may.
-// `extra_a` is how far the stake of A's visitors is above the usual, so a usual day adds nothing.
-type Flow {
-  seen_a: Row = [0; lanes],
-  seen_b: Row = [0; lanes],
-  extra_a: [Int; lanes] = [0; lanes],
-  extra_b: [Int; lanes] = [0; lanes],
-}
-
-inline fn stake(seen: u32, extra: Int) -> Int { Int(seen) * calendar.usual + extra }
+type Shares = [Share; lanes]
 
 // In every lane, the two pages have this many visitors between them.
 spec fn add_up_to(on_a: Row, on_b: Row, visitors: Int) -> Bool {
   every k in 0..lanes { on_a[k] + on_b[k] == visitors }
 }
-
-inline fn Flow.admit(edit self, to_a: Row, to_b: Row, giving: Scale) {
-  claim every k in 0..lanes {
-    @seen_a[k] == old @seen_a[k] + to_a[k] and @seen_b[k] == old @seen_b[k] + to_b[k]
-  }
-
-  claim every k in 0..lanes {
-    @stake_a(k) == (old self).stake_a(k) + to_a[k] * giving
-      and @stake_b(k) == (old self).stake_b(k) + to_b[k] * giving
-  }
-
-  for k in 0..lanes {
-    @seen_a[k] += to_a[k]
-    @seen_b[k] += to_b[k]
-  }
-
-  if giving == calendar.usual { return }
-  for k in 0..lanes {
-    @extra_a[k] += Int(to_a[k]) * (giving - calendar.usual)
-    @extra_b[k] += Int(to_b[k]) * (giving - calendar.usual)
-  }
-}
-
-type Shares = [Share; lanes]
 
 // Sets how many of a day's visitors each lane sends to A and to B.
 inline fn split(visitors: Visitors, shares: Shares, edit to_a: Row, edit to_b: Row) {
@@ -211,13 +179,14 @@ inline fn Standings.look(
 
     k = masks.first_set_bit(ending)
     ending = masks.clear_first_set_bit(ending)
+    (stake_a, stake_b) = flow.stakes(k)
     @outcomes[k] = Outcome {
       winner: if (won >> k) & 1 == 0 { none } else if leads[k] > 0.0 { :b } else { :a },
       days: u32(day),
       seen_a: flow.seen_a[k],
       seen_b: flow.seen_b[k],
-      stake_a: stake(flow.seen_a[k], flow.extra_a[k]),
-      stake_b: stake(flow.seen_b[k], flow.extra_b[k]),
+      stake_a,
+      stake_b,
       peak: peak[k].ceil().to_int(0, 1 << 56) else panic("a score is finite"),
     }
   }
@@ -231,7 +200,7 @@ type Batch {
   shares: [Shares; routes] = [[policy.even_share; lanes]; routes],
   to_a: Crowds = [[0; lanes]; routes],
   to_b: Crowds = [[0; lanes]; routes],
-  flows: [Flow; routes] = [Flow {}; routes],
+  flows: [Flow; routes] = [Flow(); routes],
   totals: [Totals; books] = [Totals(); books],
   ledgers: [Ledger; books] = [Ledger(); books],
   leads: [Floats; books] = [[0.0; lanes]; books],

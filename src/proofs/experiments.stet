@@ -3,9 +3,6 @@
 // the days whose gifts are pending in a book, to show that its sums have room for them.
 part of experiments
 
-spec fn Flow.stake_a(self, k: masks.Lane64) -> Int { @seen_a[k] * 100 + @extra_a[k] }
-spec fn Flow.stake_b(self, k: masks.Lane64) -> Int { @seen_b[k] * 100 + @extra_b[k] }
-
 spec fn are_leads(leads: Floats, flow: Flow, totals: Totals) -> Bool {
   every k in 0..lanes {
     identical(leads[k], model.lead(F64(flow.seen_a[k]), F64(flow.seen_b[k]), totals.in_lane(k)))
