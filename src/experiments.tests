@@ -1,7 +1,9 @@
 import sim
-import ./pages
+import ./pages { Amount }
 import ./plain
+import ./policy { Rule }
 import ./samples { any_page, page, steady }
+import ./standings { Outcome, Score }
 
 table Sample | rate: Int | gifts: Str {
   usual      | 3         | "25:500,50:300,100:150,250:48,5000:2"

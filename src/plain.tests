@@ -3,11 +3,11 @@
 import ./binomial { positions_per_draw }
 import ./calendar { Day }
 import ./donors { Donors }
-import ./experiments { Outcome }
 import ./noise
 import ./pages { Amount, Side }
 import ./policy { Rule }
 import ./setup { Setup }
+import ./standings { Outcome }
 import ./trials { Purpose }
 
 // Each size of gift, with how many were given.

@@ -1,9 +1,9 @@
 // Words a study's findings for the staff.
 import unicode { Align }
 import ./calendar { usual }
-import ./experiments { Score }
 import ./pages { Page, Percent, hundred_percent }
 import ./policy { Rule }
+import ./standings { Score }
 import ./study { Finding, Plan }
 import ./tuning
 import ./warnings { Warning }

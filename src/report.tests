@@ -1,12 +1,13 @@
 import sim
 import ./donors
-import ./experiments { Contender }
+import ./experiments
 import ./noise { lanes }
 import ./pages { Amount, Money, Pair }
 import ./plain
 import ./samples { any_page, finding, page }
 import ./setup { Setup }
 import ./staff
+import ./standings { Contender }
 
 // Page B is worth 0.50 more a visitor.
 fn sample_plan() -> Plan {

@@ -2,10 +2,10 @@
 import sim
 import ./binomial { Crowds }
 import ./calendar { Calendar, Day, Stretches }
-import ./experiments { Score }
 import ./noise { lanes }
 import ./pages { Amount, Gifts, Money, Page, Pair, Rate }
 import ./policy { Rule, routes }
+import ./standings { Score }
 import ./study { Finding, Performance }
 
 // Two gifts in a thousand are huge.

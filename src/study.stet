@@ -2,10 +2,10 @@
 part proofs/study
 
 import ./donors { Donors }
-import ./experiments { Contender, Outcome, Score }
 import ./pages { Pair, Side, hundred_percent }
 import ./policy { Rule }
 import ./setup { Setup }
+import ./standings { Contender, Outcome, Score }
 import ./trials { Stage, Tally }
 import ./tuning { Limit, Peaks, Trials }
 

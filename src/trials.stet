@@ -1,10 +1,11 @@
 // Runs a whole set of trials on all cores, and sums up how they ended.
 import parallel
 import ./donors { Donors }
-import ./experiments { Contender, Outcome, Score }
+import ./experiments
 import ./noise { lanes }
 import ./policy { Rule }
 import ./setup { Setup }
+import ./standings { Contender, Outcome, Score }
 import ./tuning { Peaks, Trials }
 
 // Each purpose has its own trials. Every rule gets the same ones, so luck favors none of them.

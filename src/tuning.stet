@@ -1,6 +1,6 @@
 // Chooses a rule's threshold, and judges a count of false winners against the limit.
-import ./experiments { Score }
 import ./pages { Percent, hundred_percent }
+import ./standings { Score }
 
 // The upper limit keeps the counts over all trials within 64 bits.
 pub type Trials = Int where 1 <= it <= 10_000_000
