@@ -1,7 +1,7 @@
 // Why each lane ends as model.stet says. Each step of a day claims just what it does to a lane, and
 // `a_day_keeps_step` shows that together they do what the model's day does. The last terms count
 // the days whose gifts are pending in a book, to show that its sums have room for them.
-part of experiments
+part of batch
 
 spec fn are_leads(leads: Floats, flow: Flow, totals: Totals) -> Bool {
   every k in 0..lanes {
@@ -144,22 +144,6 @@ proof fn a_day_keeps_step(
   )
   prove terms.looks_on(day) == now.looks.is_due(day, setup.days)
   prove identical(terms.weight(day), now.looks.weight(day, setup.days))
-}
-
-// By itself, an experiment runs each day until it stops, and counts all of those days' visitors.
-proof fn days_add_up(setup: Setup, contender: Contender, by_day: [model.Receipts]) {
-  spec alone = model.run(contender.terms(setup), by_day)
-  claim alone.days <= setup.days
-  claim if alone.winner is none {
-    alone.days == min(by_day.size, setup.days)
-  } else {
-    alone.days >= 1
-  }
-
-  claim alone.seen_a + alone.seen_b == setup.visitors_by(alone.days)
-  claim alone.stake_a + alone.stake_b == setup.stake_by(alone.days)
-
-  if not by_day.is_empty() { days_add_up(setup, contender, by_day[..by_day.size - 1]) }
 }
 
 spec fn Batch.has_read(
