@@ -7,7 +7,7 @@ import ./bank { Floats, Till, Totals }
 import ./binomial { Crowds }
 import ./model { Receipts }
 import ./noise { Row, lanes }
-import ./pages { Amount, Side }
+import ./pages { Amount }
 import ./policy { Book }
 
 // One book's sums of its days' surpluses and weights. `today` is the latest day's cents by side,
@@ -38,8 +38,8 @@ pub inline fn Ledger.read_off(edit self, totals: Totals) {
   @banked = totals.raised
 }
 
-// Starts a page's day, whose gifts will be passed to `add_gifts`.
-pub fn Ledger.open_day(edit self, side: Side) { @today[Int(side)] = [0; lanes] }
+// Starts a day whose gifts will be passed to `add_gifts`.
+pub fn Ledger.open_day(edit self) { @today = [[0; lanes]; 2] }
 
 // Adds one size of gift to the day's money in each book's ledger.
 pub simd fn add_gifts(till: Till, amount: Amount, counts: Crowds, edit ledgers: [Ledger]) {

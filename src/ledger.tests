@@ -9,8 +9,8 @@ data Turnout { visitors: Int, donors: Int }
 fn lead_after(amount: Amount, days: [[Turnout; 2]]) -> F64 {
   var ledgers = [Ledger(); books], totals = [Totals(); books], seen = [0, 0]
   for day in days {
+    for edit ledger in ledgers { ledger.open_day() }
     for at, side in Side.all {
-      for edit ledger in ledgers { ledger.open_day(side) }
       (till, counts) = (Till(side, [amount], amount), samples.crowds((_, _) => day[at].donors))
       till.add(amount, counts, edit totals)
       add_gifts(till, amount, counts, edit ledgers)
@@ -64,8 +64,8 @@ test "pages that raised the same per visitor each day are exactly level, however
 test "a day's money is read off a book as it would be added up" {
   var added = [Ledger(); books], totals = [Totals(); books], found = Ledger()
   for day in 1..4 {
+    added[0].open_day()
     for side in Side.all {
-      added[0].open_day(side)
       (till, counts) = (Till(side, [12.5], 100), samples.crowds((_, k) => day * k + Int(side)))
       till.add(12.5, counts, edit totals)
       add_gifts(till, 12.5, counts, edit added)

@@ -1,7 +1,16 @@
 // Why each lane ends as model.stet says. Each step of a day claims just what it does to a lane, and
 // `a_day_keeps_step` shows that together they do what the model's day does. The last terms count
-// the days whose gifts are pending in a book, to show that its sums have room for them.
+// the gifts that are pending in a book, to show that its sums have room for them.
 part of batch
+
+// In every lane, the two pages have this many visitors between them.
+spec fn add_up_to(on_a: Row, on_b: Row, visitors: Int) -> Bool {
+  every k in 0..lanes { on_a[k] + on_b[k] == visitors }
+}
+
+spec fn Batch.splits(self, visitors: Int) -> Bool {
+  every route in 0..routes { add_up_to(@to_a[route], @to_b[route], visitors) }
+}
 
 spec fn are_leads(leads: Floats, flow: Flow, totals: Totals) -> Bool {
   every k in 0..lanes {
@@ -24,22 +33,20 @@ spec fn Batch.has_admitted(self, earlier: Batch, today: Day) -> Bool {
   }
 }
 
-spec fn Batch.has_reviewed(
+spec fn Batch.has_found_leads(
   self,
   book: Book,
-  earlier_shares: [Shares; routes],
-  earlier_ledgers: [Ledger; books],
+  earlier: [Ledger; books],
   day: Days,
   setup: Setup,
 ) -> Bool {
-  @has_shifted(book, earlier_shares, day, setup)
-    and if setup.calendar is not none {
-      @has_closed_day(book, earlier_ledgers[Int(book)])
-    } else if (book.shifts_after else :daily).is_due(day, setup.days) {
-      are_leads(@leads[Int(book)], @flows[book.route], @totals[Int(book)])
-    } else {
-      true
-    }
+  if setup.calendar is not none {
+    @has_closed_day(book, earlier[Int(book)])
+  } else if (book.shifts_after else :daily).is_due(day, setup.days) {
+    are_leads(@leads[Int(book)], @flows[book.route], @totals[Int(book)])
+  } else {
+    true
+  }
 }
 
 spec fn Batch.has_closed_day(self, book: Book, earlier: Ledger) -> Bool {
@@ -131,7 +138,8 @@ proof fn a_day_keeps_step(
   require day <= setup.days, earlier.is_for(contender)
   require yesterday.keeps_step(earlier, earlier_peak, contender.terms(setup), k, day - 1)
   require today.has_admitted(yesterday, setup.day(day)),
-    today.has_reviewed(earlier.book, yesterday.shares, yesterday.ledgers, day, setup)
+    today.has_found_leads(earlier.book, yesterday.ledgers, day, setup),
+    today.has_shifted(earlier.book, yesterday.shares, day, setup)
   require today.has_judged(now, earlier, peak, earlier_peak, day, setup)
   claim today.keeps_step(now, peak, contender.terms(setup), k, day)
 
@@ -158,7 +166,7 @@ spec fn Batch.has_read(
   is_settled = @totals[at].has_settled(earlier, 4, has_high_limbs_in(book, sources))
   if (book.shifts_after else :daily).is_due(day, setup.days) {
     is_settled and are_leads(@leads[at], @flows[book.route], @totals[at])
-  } else if can_wait_a_week(setup) {
+  } else if can_wait_a_week(setup.visitors) {
     identical(@totals[at], earlier)
   } else {
     is_settled
@@ -181,20 +189,31 @@ spec fn Batch.has_shifted(
   }
 }
 
-spec fn days_pending(book: Book, setup: Setup, days: Int) -> Int {
-  if book.shifts_after == :weekly and can_wait_a_week(setup) { days % 7 } else { 0 }
+// The most gifts that are still pending in a book after this many days.
+spec fn gifts_pending(book: Book, setup: Setup, days: Int) -> Int {
+  can_wait =
+    setup.calendar is none and book.shifts_after == :weekly and can_wait_a_week(setup.visitors)
+  if can_wait { days % 7 * most_gifts_a_day(setup.visitors) } else { 0 }
 }
 
 spec fn has_high_limbs_in(book: Book, sources: [Source; 2]) -> Bool {
   sources[0].till.has_high_limbs(book.counting) or sources[1].till.has_high_limbs(book.counting)
 }
 
-// Each book's sums hold no more than what `days` days left pending, and `more` days' gifts.
-spec fn Batch.has_room(self, setup: Setup, sources: [Source; 2], days: Int, more: Int) -> Bool {
+// Each book's sums hold no more than what `days` days left pending.
+spec fn Batch.has_room(self, setup: Setup, sources: [Source; 2], days: Int) -> Bool {
   every at, book in Book.all {
     @totals[at].has_room(
-      bank.most_pending_gifts - (days_pending(book, setup, days) + more) * most_gifts_a_day(setup),
+      bank.most_pending_gifts - gifts_pending(book, setup, days),
       has_high_limbs_in(book, sources),
     )
   }
+}
+
+// The day's visitors are split, the tables are ready for them, and the books have room.
+spec fn Batch.is_ready_for_gifts(self, day: Days, setup: Setup, sources: [Source; 2]) -> Bool {
+  day <= setup.days
+    and sources.all(source => setup.can_use(source.donors))
+    and @splits(setup.day(day).visitors)
+    and @has_room(setup, sources, day - 1)
 }
