@@ -41,7 +41,5 @@
 - Among safe rules that lose the same, the one that takes the fewest days is `best`.
 - The table's percentages have two places, so under a limit below 0.01%, a safe rule and an unsafe
   one can both show 0.00%.
-- Warnings come in this order: the better page is usually missed, the recommended rule's threshold is
-  0, days may differ, and few gifts are expected.
 - A run exits with 0 even if it recommends no rule, with 2 for a wrong option, and with 1 if the
   report couldn't be written.
